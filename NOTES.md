@@ -1,0 +1,19 @@
+# Notes
+
+## Open questions
+SPEC.md is a brief, so these were decided here. The owner may want them otherwise.
+
+- **Can a buyer have several shopping lists?** No. A buyer's live offers are their one list, since a deal suspends "that buyer's other offers". After a purchase they can start a new one.
+- **Do backups step in together or one at a time?** Together. They're revived oldest first, each is asked for consent, and the seller chooses among those who give it. They aren't ranked by price, since a rank would say something about the others' prices.
+- **Does an offer expire while it's on hold?** No, or a three-day inspection would outlast every backup. It binds nobody until its buyer renews it, with a new expiry.
+- **When is a deal over?** Not when the inspection passes, since the payment can still fail. The backend reports the completed sale, or that one side backed out. A firm deal has no deadline, since payments are the backend's.
+- **Should a backup be told that the car failed an inspection?** The library doesn't tell them why a deal fell through. The report belongs to the first buyer, and the site can choose to share it.
+
+## Rules that must always hold
+1. My car is never promised to two buyers at once.
+2. I'm never in deals for two cars at once.
+3. I'm only bound to the exact terms that one side proposed and the other accepted, while they were current and before they expired.
+4. Once my offer has been put on hold, nobody can hold me to it until I agree again.
+5. No other buyer is told my price.
+6. My offer is on hold only while a deal stands in its way, and comes back when that deal fails.
+7. I'm told whenever my offer changes, and no deadline is missed.
