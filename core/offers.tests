@@ -1,0 +1,37 @@
+import ./samples { agreeing, ali, as_is, bea, bid, hour, patrol, proposing, sam }
+
+const first = bid(1, ali, patrol)
+
+test "a counteroffer replaces the terms and passes the turn" {
+  second = first.counter(proposing(sam, first, as_is(99_000)), hour(0)).offer
+  expect second == Offer { ..first, revision: 2, terms: as_is(99_000), stage: :awaiting_buyer }
+
+  third = second.counter(proposing(ali, second, as_is(95_000)), hour(0)).offer
+  expect third == Offer { ..first, revision: 3, terms: as_is(95_000) }
+}
+
+test "a buyer can change their own offer" {
+  raised = first.counter(proposing(ali, first, as_is(91_000)), hour(0))
+  expect raised.offer.stage == :awaiting_seller and raised.news == :countered
+}
+
+test "of two counteroffers that cross, the second is refused" {
+  second = first.counter(proposing(sam, first, as_is(99_000)), hour(0)).offer
+  expect second.counter(proposing(ali, first, as_is(91_000)), hour(0)) fails :out_of_date
+}
+
+test "a counteroffer has to expire in the future" {
+  expect first.counter(agreeing(sam, first), hour(48)) fails :expiry_passed
+}
+
+test "either side can withdraw" {
+  expect first.withdraw(ali).news == :withdrawn
+  expect first.withdraw(sam).news == :declined
+  expect first.withdraw(each(ali, sam)).offer.stage == :closed
+}
+
+test "a stranger can't tell that the offer exists" {
+  guess = Reply { ..agreeing(bea, first), revision: each(1, 2) }
+  expect first.counter(guess, hour(0)) fails :no_such_offer
+  expect first.withdraw(bea) fails :no_such_offer
+}

@@ -1,0 +1,34 @@
+// People, cars and terms for the tests.
+
+import ./offers { Aed, CarId, Offer, OfferId, Reply, Terms, UserId }
+
+pub const ali = UserId("ali")
+pub const bea = UserId("bea")
+pub const cy = UserId("cy")
+pub const sam = UserId("sam")
+pub const patrol = CarId("patrol")
+pub const camry = CarId("camry")
+
+pub fn hour(count: Int) -> Moment { Moment.epoch() + count * 1h }
+
+// These expire at hour 48, and have no inspection.
+pub fn as_is(price: Aed) -> Terms { Terms { price, inspection: none, expires: hour(48) } }
+
+// A new offer for one of Sam's cars.
+pub fn bid(number: Int, buyer: UserId, car: CarId) -> Offer {
+  Offer {
+    id: OfferId(number),
+    car,
+    buyer,
+    seller: sam,
+    revision: 1,
+    terms: as_is(90_000),
+    stage: :awaiting_seller,
+  }
+}
+
+pub fn proposing(by: UserId, offer: Offer, terms: Terms) -> Reply {
+  Reply { offer: offer.id, by, revision: offer.revision, terms }
+}
+
+pub fn agreeing(by: UserId, offer: Offer) -> Reply { proposing(by, offer, offer.terms) }
