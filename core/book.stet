@@ -1,0 +1,44 @@
+// Keeps the live offers, and finds them without looking through the rest.
+
+import ./index { Index }
+import ./offers { CarId, Offer, OfferId, UserId }
+
+pub type Book {
+  offers: Map<OfferId, Offer> = Map(),
+  by_car: Index<CarId, UserId> = Index.new(),
+  by_buyer: Index<UserId, CarId> = Index.new(),
+}
+
+pub fn Book.new() -> Book { Book {} }
+
+pub fn Book.get(self, id: OfferId) -> read Offer? { @offers.get(id) }
+
+// Looks up an id that the book itself gave out.
+pub fn Book.at(self, id: OfferId) -> read Offer {
+  @offers.get(id) else panic("the book only lists live offers")
+}
+
+pub fn Book.between(self, car: CarId, buyer: UserId) -> OfferId? { @by_car.get(car, buyer) }
+
+// The oldest offer comes first, here and in `of_buyer`.
+pub fn Book.for_car(self, car: CarId) -> List<OfferId> { @by_car.all_in(car).sorted() }
+
+pub fn Book.of_buyer(self, buyer: UserId) -> List<OfferId> { @by_buyer.all_in(buyer).sorted() }
+
+// Stores a new offer or replaces an earlier revision. An offer that's closed is forgotten.
+pub fn Book.put(edit self, offer: Offer) {
+  @remove(offer.id)
+  if offer.stage != :closed { @insert(offer) }
+}
+
+fn Book.insert(edit self, offer: Offer) {
+  @offers[offer.id] = offer
+  @by_car.put(offer.car, offer.buyer, offer.id)
+  @by_buyer.put(offer.buyer, offer.car, offer.id)
+}
+
+fn Book.remove(edit self, id: OfferId) {
+  offer = @offers.swap_remove(id) else return
+  @by_car.remove(offer.car, offer.buyer)
+  @by_buyer.remove(offer.buyer, offer.car)
+}

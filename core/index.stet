@@ -1,0 +1,33 @@
+// Finds an offer by two names, or all of the offers that share the first one.
+
+import ./offers { OfferId }
+
+pub type Index<Row: Key + Copy + Owned, Column: Key + Copy + Owned> {
+  rows: Map<Row, Map<Column, OfferId>>,
+}
+
+pub fn Index.new() -> Index<Row, Column> { Index { rows: Map() } }
+
+pub fn Index.get(self, row: Row, column: Column) -> OfferId? {
+  cells = try @rows.get(row)
+  try cells.get(column)
+}
+
+// The offers come in no particular order.
+pub fn Index.all_in(self, row: Row) -> List<OfferId> {
+  cells = @rows.get(row) else return []
+  cells.values()
+}
+
+pub fn Index.put(edit self, row: Row, column: Column, id: OfferId) {
+  edit cells = @rows.get_or_insert(row, Map())
+  cells[column] = id
+}
+
+pub fn Index.remove(edit self, row: Row, column: Column) {
+  edit cells = @rows.get(row) else return
+  cells.swap_remove(column)
+
+  // Otherwise every buyer and car that the site ever had would stay in memory.
+  if cells.is_empty() { @rows.swap_remove(row) }
+}
