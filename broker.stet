@@ -1,1 +1,44 @@
 // Runs private offers and counteroffers between the buyers and sellers of used cars.
+//
+// The backend reports each event with its time, and gets back the notices to send. The broker reads
+// no clock and sends nothing, so the same events always give the same answers.
+
+import ./core/events { Event }
+import ./core/market { Market }
+import ./core/notices { Notice }
+import ./core/offers { CarId, Offer, OfferId, Refusal, UserId }
+
+// All of one site's listed cars and live offers.
+pub type Broker { market: Market }
+
+// What the backend has to do after an event.
+pub data Outcome {
+  // Send each one only to the person that it names, and in this order.
+  notices: List<Notice>,
+  // If the event made an offer, this is its number.
+  new_offer: OfferId?,
+}
+
+// Makes a broker that has no cars.
+export fn Broker.new() -> Broker { Broker { market: Market.new() } }
+
+// Applies an event that happened at `now`. One that's refused changes nothing.
+export fn Broker.report(edit self, now: Moment, event: Event) -> Outcome fails Refusal {
+  plan = @market.plan(event, now)
+  var notices = List<Notice>()
+  @market.carry_out(plan, edit notices)
+  Outcome { notices, new_offer: if plan is :open(offer) { offer.id } else { none } }
+}
+
+// Returns a buyer's live offers, oldest first.
+export fn Broker.shopping_list(self, buyer: UserId) -> List<Offer> {
+  @market.book.of_buyer(buyer).map(id => copy @market.book.at(id))
+}
+
+// Returns those of a car's live offers that the viewer may see, oldest first. The seller sees them
+// all, and a buyer only their own.
+export fn Broker.offers_for(self, car: CarId, viewer: UserId) -> List<Offer> {
+  @market.book.for_car(car)
+    .map(id => copy @market.book.at(id))
+    .filter(offer => offer.involves(viewer))
+}

@@ -65,12 +65,18 @@ pub type News =
   | withdrawn
   // The seller withdrew, which closed it.
   | declined
+  // The seller took the car off the market, which closed it.
+  | car_delisted
 
 // An offer as it stands after some news.
 pub data Change { offer: Offer, news: News }
 
 // Why an event was refused.
 pub table Refusal | reason: Str {
+  already_listed  | "the car is already listed"
+  no_such_car     | "the car isn't listed, or it's somebody else's to delist"
+  own_car         | "a seller can't bid for their own car"
+  already_bidding | "the buyer already has a live offer for this car"
   no_such_offer   | "there's no such live offer, or it's somebody else's"
   out_of_date     | "the offer has changed since it was shown"
   expiry_passed   | "the terms have already expired"

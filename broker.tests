@@ -1,0 +1,77 @@
+import ./core/offers { News, Terms }
+import ./core/samples { agreeing, ali, as_is, bea, camry, cy, hour, patrol, proposing, sam }
+
+// Sam is selling a Patrol and a Camry.
+fn showroom() -> Broker {
+  var broker = Broker.new()
+  for car in [patrol, camry] { _ = broker.report(hour(0), :list_car(car, sam)) }
+  broker
+}
+
+// Makes an offer at hour 0.
+fn Broker.bid(edit self, buyer: UserId, car: CarId, terms: Terms) -> Offer {
+  _ = @report(hour(0), :make_offer(car, buyer, terms))
+  @offer(buyer, car)
+}
+
+fn Broker.offer(self, buyer: UserId, car: CarId) -> Offer {
+  @offers_for(car, buyer).first() else panic("the test expects a live offer")
+}
+
+// What the buyers are told, in order.
+fn Outcome.heard(self) -> List<(UserId, CarId, News)> {
+  @notices.filter(notice => notice.to != sam).map(n => (n.to, n.offer.car, n.news))
+}
+
+test "an offer and a counteroffer are announced to both sides" {
+  var broker = showroom()
+  made = broker.report(hour(0), :make_offer(patrol, ali, as_is(90_000)))
+  offer = broker.offer(ali, patrol)
+  expect made.new_offer == offer.id and offer.terms == as_is(90_000)
+  expect made.notices == [ali, sam].map(to => Notice { to, news: :offered, offer })
+
+  countered = broker.report(hour(1), :counter(proposing(sam, offer, as_is(99_000))))
+  expect countered.heard() == [(ali, patrol, :countered)] and countered.new_offer is none
+  expect broker.offer(ali, patrol).terms == as_is(99_000)
+}
+
+test "an offer needs a listed car, somebody else's, and a future expiry" {
+  var broker = showroom()
+  terms = as_is(90_000)
+  expect broker.report(hour(0), :make_offer(CarId("sunny"), ali, terms)) fails :no_such_car
+  expect broker.report(hour(0), :make_offer(patrol, sam, terms)) fails :own_car
+  expect broker.report(hour(48), :make_offer(patrol, ali, terms)) fails :expiry_passed
+}
+
+test "a buyer has one offer at a time for a car, and each has a new number" {
+  var broker = showroom()
+  first = broker.bid(ali, patrol, as_is(90_000))
+  expect broker.report(hour(0), :make_offer(patrol, ali, as_is(1))) fails :already_bidding
+
+  _ = broker.report(hour(0), :withdraw(first.id, ali))
+  expect broker.bid(ali, patrol, as_is(80_000)).id != first.id
+  expect broker.report(hour(0), :counter(agreeing(sam, first))) fails :no_such_offer
+}
+
+test "only its seller can delist a car, which closes its offers" {
+  var broker = showroom()
+  _ = broker.bid(ali, patrol, as_is(90_000))
+  _ = broker.bid(bea, patrol, as_is(85_000))
+  kept = broker.bid(ali, camry, as_is(40_000))
+  expect broker.report(hour(1), :list_car(patrol, cy)) fails :already_listed
+  expect broker.report(hour(1), :delist_car(patrol, ali)) fails :no_such_car
+
+  delisted = broker.report(hour(1), :delist_car(patrol, sam))
+  expect delisted.heard() == [(ali, patrol, :car_delisted), (bea, patrol, :car_delisted)]
+  expect broker.shopping_list(ali) == [kept]
+  expect broker.report(hour(1), :make_offer(patrol, cy, as_is(1))) fails :no_such_car
+}
+
+test "a seller sees every offer for their car, and a buyer only their own" {
+  var broker = showroom()
+  alis = broker.bid(ali, patrol, as_is(90_000))
+  beas = broker.bid(bea, patrol, as_is(85_000))
+  expect broker.offers_for(patrol, sam) == [alis, beas]
+  expect broker.offers_for(patrol, bea) == [beas]
+  expect broker.offers_for(patrol, cy).is_empty()
+}

@@ -1,0 +1,75 @@
+// How an event changes the cars and offers. It's first checked and turned into a plan, which
+// changes nothing, and the plan is then carried out, which can't fail.
+
+import ./book { Book }
+import ./events { Event }
+import ./notices { Notice, announce }
+import ./offers { CarId, Change, News, Offer, OfferId, Refusal, Terms, UserId, check_expiry }
+
+pub type Market {
+  // The seller of each car that's listed.
+  pub readonly sellers: Map<CarId, UserId> = Map(),
+  pub readonly book: Book = Book.new(),
+  pub readonly offers_made: Int = 0,
+}
+
+pub type Plan = list(CarId, UserId) | delist(CarId) | open(Offer) | change(Change)
+
+pub fn Market.new() -> Market { Market {} }
+
+pub fn Market.plan(self, event: Event, now: Moment) -> Plan fails Refusal {
+  match event {
+    :list_car(car, seller) => {
+      if @sellers.has(car) { fail :already_listed }
+      :list(car, seller)
+    }
+    :delist_car(car, seller) => {
+      if @sellers.get(car) != seller { fail :no_such_car }
+      :delist(car)
+    }
+    :make_offer(car, buyer, terms) => :open(@new_offer(car, buyer, terms, now))
+    :counter(reply) => :change(@live(reply.offer).counter(reply, now))
+    :withdraw(id, by) => :change(@live(id).withdraw(by))
+  }
+}
+
+fn Market.new_offer(self, car: CarId, buyer: UserId, terms: Terms, now: Moment) -> Offer
+    fails Refusal {
+  seller = @sellers.get(car) else fail :no_such_car
+  if buyer == seller { fail :own_car }
+  if @book.between(car, buyer) is not none { fail :already_bidding }
+  check_expiry(terms, now)
+  id = OfferId(@offers_made + 1)
+  Offer { id, car, buyer, seller, revision: 1, terms, stage: :awaiting_seller }
+}
+
+fn Market.live(self, id: OfferId) -> read Offer fails Refusal {
+  @book.get(id) else fail :no_such_offer
+}
+
+pub fn Market.carry_out(edit self, plan: Plan, edit notices: List<Notice>) {
+  match plan {
+    :list(car, seller) => @sellers[car] = seller
+    :delist(car) => @delist(car, edit notices)
+    :open(offer) => {
+      @offers_made += 1
+      @record(Change { offer, news: :offered }, edit notices)
+    }
+    :change(change) => @record(change, edit notices)
+  }
+}
+
+fn Market.delist(edit self, car: CarId, edit notices: List<Notice>) {
+  @close_all(@book.for_car(car), :car_delisted, edit notices)
+  @sellers.swap_remove(car)
+}
+
+fn Market.close_all(edit self, ids: [OfferId], news: News, edit notices: List<Notice>) {
+  for id in ids { @record(@book.at(id).moved(:closed, news), edit notices) }
+}
+
+// Every change to an offer goes through here, so none goes unannounced.
+fn Market.record(edit self, change: Change, edit notices: List<Notice>) {
+  @book.put(change.offer)
+  announce(edit notices, change)
+}
