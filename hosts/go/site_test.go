@@ -1,0 +1,109 @@
+package main
+
+import (
+	"errors"
+	"slices"
+	"testing"
+	"time"
+
+	"stet/broker"
+)
+
+// A Go time has nanoseconds and a zone, and the broker's has neither.
+var opening = time.Date(2027, 1, 7, 9, 0, 0, 123_456_789, time.FixedZone("Dubai", 4*60*60))
+
+// testSite is a site whose clock the test sets, and whose notices are kept.
+type testSite struct {
+	*Site
+	t     *testing.T
+	clock time.Time
+	inbox map[string][]broker.Notice
+}
+
+// newTestSite returns a site where Sam has listed the cars.
+func newTestSite(t *testing.T, cars ...string) *testSite {
+	b, err := broker.NewBroker()
+	if err != nil {
+		t.Fatal(err)
+	}
+	s := &testSite{t: t, clock: opening, inbox: map[string][]broker.Notice{}}
+	s.Site = NewSite(b, func() time.Time { return s.clock }, func(notice broker.Notice) {
+		s.inbox[notice.To] = append(s.inbox[notice.To], notice)
+	})
+	for _, car := range cars {
+		s.must(broker.EventListCar{Car: car, Seller: "sam"})
+	}
+	return s
+}
+
+func (s *testSite) must(event broker.Event) broker.Outcome {
+	s.t.Helper()
+	outcome, err := s.Report(event)
+	if err != nil {
+		s.t.Fatalf("%+v: %v", event, err)
+	}
+	return outcome
+}
+
+func (s *testSite) mustFail(event broker.Event, want error) {
+	s.t.Helper()
+	if _, err := s.Report(event); !errors.Is(err, want) {
+		s.t.Fatalf("%+v: got %v, want %v", event, err, want)
+	}
+}
+
+func (s *testSite) bid(buyer, car string, terms broker.Terms) broker.Offer {
+	s.t.Helper()
+	s.must(broker.EventMakeOffer{Car: car, Buyer: buyer, Terms: terms})
+	return s.latest(buyer)
+}
+
+// latest returns the offer in the last notice that a person got.
+func (s *testSite) latest(user string) broker.Offer {
+	return s.inbox[user][len(s.inbox[user])-1].Offer
+}
+
+func (s *testSite) mustHaveHeard(user string, want ...broker.News) {
+	s.t.Helper()
+	var got []broker.News
+	for _, notice := range s.inbox[user] {
+		got = append(got, notice.News)
+	}
+	if !slices.Equal(got, want) {
+		s.t.Fatalf("%s heard %v, want %v", user, got, want)
+	}
+}
+
+func asIs(price int64) broker.Terms {
+	return broker.Terms{Price: dirhams(price), Expires: opening.Add(48 * time.Hour)}
+}
+
+func TestBargaining(t *testing.T) {
+	s := newTestSite(t, "patrol")
+	offer := s.bid("ali", "patrol", asIs(90_000))
+	s.must(broker.EventCounter{Reply: reply("sam", offer, asIs(99_000))})
+	s.mustFail(broker.EventCounter{Reply: reply("ali", offer, asIs(91_000))}, broker.RefusalOutOfDate)
+
+	s.mustHaveHeard("ali", broker.NewsOffered, broker.NewsCountered)
+	if price := s.latest("ali").Terms.Price.String(); price != "99000.00" {
+		t.Fatalf("the price is %s", price)
+	}
+}
+
+func TestBadValuesAreRejectedAndTheBrokerCarriesOn(t *testing.T) {
+	s := newTestSite(t, "patrol")
+	noTime := asIs(90_000)
+	noTime.Inspection = new(time.Duration)
+	for _, event := range []broker.Event{
+		nil,
+		broker.EventListCar{Car: "", Seller: "sam"},
+		broker.EventListCar{Car: "\xff", Seller: "sam"},
+		broker.EventMakeOffer{Car: "patrol", Buyer: "", Terms: asIs(90_000)},
+		broker.EventMakeOffer{Car: "patrol", Buyer: "ali", Terms: asIs(0)},
+		broker.EventMakeOffer{Car: "patrol", Buyer: "ali", Terms: asIs(-1)},
+		broker.EventMakeOffer{Car: "patrol", Buyer: "ali", Terms: noTime},
+	} {
+		s.mustFail(event, broker.ErrInvalidArgument)
+	}
+	s.bid("ali", "patrol", asIs(90_000))
+}
