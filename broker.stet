@@ -6,7 +6,7 @@
 import ./core/events { Event }
 import ./core/market { Market }
 import ./core/notices { Notice }
-import ./core/offers { CarId, Offer, OfferId, Refusal, UserId }
+import ./core/offers { CarId, Offer, OfferId, Refusal, UserId, Window }
 
 // All of one site's listed cars and live offers.
 pub type Broker { market: Market }
@@ -19,14 +19,16 @@ pub data Outcome {
   new_offer: OfferId?,
 }
 
-// Makes a broker that has no cars.
-export fn Broker.new() -> Broker { Broker { market: Market.new() } }
+// Makes a broker that has no cars. A buyer gets `renewal_window` to renew an offer that's revived.
+export fn Broker.new(renewal_window: Window) -> Broker {
+  Broker { market: Market.new(renewal_window) }
+}
 
 // Applies an event that happened at `now`. One that's refused changes nothing.
 export fn Broker.report(edit self, now: Moment, event: Event) -> Outcome fails Refusal {
   plan = @market.plan(event, now)
   var notices = List<Notice>()
-  @market.carry_out(plan, edit notices)
+  @market.carry_out(plan, now, edit notices)
   Outcome { notices, new_offer: if plan is :open(offer) { offer.id } else { none } }
 }
 

@@ -1,9 +1,9 @@
 import ./core/offers { News, Terms }
 import ./core/samples { agreeing, ali, as_is, bea, camry, cy, hour, patrol, proposing, sam }
 
-// Sam is selling a Patrol and a Camry.
+// Sam is selling a Patrol and a Camry. A revived offer has 12 hours to be renewed.
 fn showroom() -> Broker {
-  var broker = Broker.new()
+  var broker = Broker.new(12h)
   for car in [patrol, camry] { _ = broker.report(hour(0), :list_car(car, sam)) }
   broker
 }
@@ -74,4 +74,69 @@ test "a seller sees every offer for their car, and a buyer only their own" {
   expect broker.offers_for(patrol, sam) == [alis, beas]
   expect broker.offers_for(patrol, bea) == [beas]
   expect broker.offers_for(patrol, cy).is_empty()
+}
+
+// Ali bids for both cars, Bea for the Patrol and Cy for the Camry. Sam accepts Ali's for the
+// Patrol.
+fn after_deal(terms: Terms) -> (Broker, Outcome) {
+  var broker = showroom()
+  _ = broker.bid(bea, patrol, as_is(85_000))
+  offer = broker.bid(ali, patrol, terms)
+  _ = broker.bid(ali, camry, as_is(40_000))
+  _ = broker.bid(cy, camry, as_is(38_000))
+  outcome = broker.report(hour(1), :accept(agreeing(sam, offer)))
+  (broker, outcome)
+}
+
+fn with_deal(terms: Terms) -> Broker { after_deal(terms).0 }
+
+test "a deal lines up the car's other bidders and suspends the buyer's other offers" {
+  var (broker, outcome) = after_deal(as_is(90_000))
+  expect outcome.heard()
+    == [(ali, patrol, :accepted), (bea, patrol, :lined_up), (ali, camry, :suspended)]
+  expect broker.offer(cy, camry).stage == :awaiting_seller
+
+  held = each(broker.offer(bea, patrol), broker.offer(ali, camry))
+  expect broker.report(hour(2), :accept(agreeing(sam, held))) fails :on_hold
+  expect broker.report(hour(2), :counter(agreeing(held.buyer, held))) fails :on_hold
+  expect broker.report(hour(2), :renew(agreeing(held.buyer, held))) fails :not_renewable
+  expect broker.report(hour(2), :delist_car(patrol, sam)) fails :car_in_deal
+}
+
+test "an offer that's made during a deal starts on hold" {
+  var broker = with_deal(as_is(90_000))
+  _ = broker.report(hour(2), :withdraw(broker.offer(ali, camry).id, ali))
+  expect broker.bid(ali, camry, as_is(41_000)).stage == :suspended
+  expect broker.bid(cy, patrol, as_is(200_000)).stage == :backup
+}
+
+test "a revived offer needs its buyer's fresh consent" {
+  var broker = with_deal(as_is(90_000))
+  held = broker.offer(bea, patrol)
+  outcome = broker.report(hour(2), :back_out(broker.offer(ali, patrol).id, ali))
+  expect outcome.heard()
+    == [(ali, patrol, :buyer_backed_out), (bea, patrol, :revived), (ali, camry, :revived)]
+
+  revived = broker.offer(bea, patrol)
+  expect revived.stage == :revived(hour(14))
+  expect broker.report(hour(3), :accept(agreeing(sam, revived))) fails :needs_renewal
+  expect broker.report(hour(3), :counter(agreeing(sam, revived))) fails :needs_renewal
+  expect broker.report(hour(3), :renew(agreeing(sam, revived))) fails :not_renewable
+  expect broker.report(hour(3), :renew(agreeing(bea, held))) fails :out_of_date
+
+  _ = broker.report(hour(3), :renew(proposing(bea, revived, as_is(84_000))))
+  _ = broker.report(hour(4), :accept(agreeing(sam, broker.offer(bea, patrol))))
+  expect broker.offer(bea, patrol).stage == :firm
+  expect broker.offer(bea, patrol).terms == as_is(84_000)
+}
+
+test "an offer that two deals hold is revived only when both have failed" {
+  var broker = with_deal(as_is(90_000))
+  second = broker.report(hour(2), :accept(agreeing(sam, broker.offer(cy, camry))))
+  expect second.heard() == [(cy, camry, :accepted)]
+
+  _ = broker.report(hour(3), :back_out(broker.offer(ali, patrol).id, sam))
+  expect broker.offer(ali, camry).stage == :backup
+  _ = broker.report(hour(4), :back_out(broker.offer(cy, camry).id, sam))
+  expect broker.offer(ali, camry).stage == :revived(hour(16))
 }

@@ -12,5 +12,11 @@ pub type Event =
   | make_offer(car: CarId, buyer: UserId, terms: Terms)
   // Either side proposes new terms.
   | counter(reply: Reply)
-  // Either side stops bargaining.
+  // One side accepts the other's current terms, which the reply has to repeat exactly.
+  | accept(reply: Reply)
+  // A buyer gives fresh consent to a revived offer, on the same terms or on others.
+  | renew(reply: Reply)
+  // Either side closes an offer that isn't a deal.
   | withdraw(offer: OfferId, by: UserId)
+  // Either side breaks off a deal. Report a payment that never came as the buyer's doing.
+  | back_out(offer: OfferId, by: UserId)

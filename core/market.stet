@@ -4,9 +4,12 @@
 import ./book { Book }
 import ./events { Event }
 import ./notices { Notice, announce }
-import ./offers { CarId, Change, News, Offer, OfferId, Refusal, Terms, UserId, check_expiry }
+import ./offers {
+  CarId, Change, News, Offer, OfferId, Refusal, Terms, UserId, Window, check_expiry,
+}
 
 pub type Market {
+  pub readonly renewal_window: Window,
   // The seller of each car that's listed.
   pub readonly sellers: Map<CarId, UserId> = Map(),
   pub readonly book: Book = Book.new(),
@@ -15,7 +18,7 @@ pub type Market {
 
 pub type Plan = list(CarId, UserId) | delist(CarId) | open(Offer) | change(Change)
 
-pub fn Market.new() -> Market { Market {} }
+pub fn Market.new(renewal_window: Window) -> Market { Market { renewal_window } }
 
 pub fn Market.plan(self, event: Event, now: Moment) -> Plan fails Refusal {
   match event {
@@ -25,11 +28,15 @@ pub fn Market.plan(self, event: Event, now: Moment) -> Plan fails Refusal {
     }
     :delist_car(car, seller) => {
       if @sellers.get(car) != seller { fail :no_such_car }
+      if @book.deal_for(car) is not none { fail :car_in_deal }
       :delist(car)
     }
     :make_offer(car, buyer, terms) => :open(@new_offer(car, buyer, terms, now))
     :counter(reply) => :change(@live(reply.offer).counter(reply, now))
+    :accept(reply) => :change(@live(reply.offer).accept(reply))
+    :renew(reply) => :change(@live(reply.offer).renew(reply, now))
     :withdraw(id, by) => :change(@live(id).withdraw(by))
+    :back_out(id, by) => :change(@live(id).back_out(by))
   }
 }
 
@@ -47,15 +54,38 @@ fn Market.live(self, id: OfferId) -> read Offer fails Refusal {
   @book.get(id) else fail :no_such_offer
 }
 
-pub fn Market.carry_out(edit self, plan: Plan, edit notices: List<Notice>) {
+pub fn Market.carry_out(edit self, plan: Plan, now: Moment, edit notices: List<Notice>) {
   match plan {
     :list(car, seller) => @sellers[car] = seller
     :delist(car) => @delist(car, edit notices)
-    :open(offer) => {
-      @offers_made += 1
-      @record(Change { offer, news: :offered }, edit notices)
+    :open(offer) => @open(offer, edit notices)
+    :change(change) => @apply(change, now, edit notices)
+  }
+}
+
+fn Market.open(edit self, offer: Offer, edit notices: List<Notice>) {
+  @offers_made += 1
+  stage = @book.obstacle(offer.car, offer.buyer).first_stage
+  @record(Change { offer: Offer { ..offer, stage }, news: :offered }, edit notices)
+}
+
+// Changes an offer. If that strikes a deal or ends one, the offers around it follow.
+fn Market.apply(edit self, change: Change, now: Moment, edit notices: List<Notice>) {
+  offer = change.offer
+  was_deal = @book.at(offer.id).is_deal()
+  @record(change, edit notices)
+  if offer.is_deal() != was_deal {
+    @realign(@book.for_car(offer.car) + @book.of_buyer(offer.buyer), now, edit notices)
+  }
+}
+
+fn Market.realign(edit self, ids: [OfferId], now: Moment, edit notices: List<Notice>) {
+  for id in ids {
+    offer = @book.at(id)
+    obstacle = @book.obstacle(offer.car, offer.buyer)
+    if offer.realigned(obstacle, now + @renewal_window) is some(change) {
+      @record(change, edit notices)
     }
-    :change(change) => @record(change, edit notices)
   }
 }
 

@@ -30,6 +30,14 @@ pub type Stage =
   | awaiting_seller
   // The seller proposed the terms, and the buyer may accept them.
   | awaiting_buyer
+  // On hold, because the car is in a deal with another buyer.
+  | backup
+  // On hold, because the buyer is in a deal for another car. The car may be in one too.
+  | suspended
+  // No longer on hold. It binds nobody, and the buyer may renew it before `until`.
+  | revived(until: Moment)
+  // A deal that only waits for the sale to be completed.
+  | firm
   // It's over, and the broker has forgotten it. Only a notice shows this stage.
   | closed
 
@@ -61,15 +69,36 @@ pub type News =
   | offered
   // One side proposed new terms.
   | countered
+  // One side accepted the other's terms, so it's a deal.
+  | accepted
+  // Another buyer has a deal for the car, so it's a backup.
+  | lined_up
+  // The buyer has a deal for another car.
+  | suspended
+  // No deal stands in its way any more, so its buyer is asked to renew it.
+  | revived
+  // The buyer gave fresh consent, so the seller may accept it.
+  | renewed
   // The buyer withdrew, which closed it.
   | withdrawn
   // The seller withdrew, which closed it.
   | declined
+  // The buyer broke off the deal, which closed it.
+  | buyer_backed_out
+  // The seller broke off the deal, which closed it.
+  | seller_backed_out
   // The seller took the car off the market, which closed it.
   | car_delisted
 
 // An offer as it stands after some news.
 pub data Change { offer: Offer, news: News }
+
+// What stands in the way of a buyer and a car, and the stage that a new offer then starts at.
+pub table Obstacle | first_stage: Stage {
+  nothing          | :awaiting_seller
+  car_in_deal      | :backup
+  buyer_in_deal    | :suspended
+}
 
 // Why an event was refused.
 pub table Refusal | reason: Str {
@@ -79,6 +108,14 @@ pub table Refusal | reason: Str {
   already_bidding | "the buyer already has a live offer for this car"
   no_such_offer   | "there's no such live offer, or it's somebody else's"
   out_of_date     | "the offer has changed since it was shown"
+  terms_differ    | "those aren't the offer's current terms"
+  own_proposal    | "only the other side can accept these terms"
+  on_hold         | "the offer is on hold while another deal is live"
+  needs_renewal   | "the offer's buyer has to renew it first"
+  not_renewable   | "only a revived offer can be renewed, and only by its buyer"
+  is_a_deal       | "the offer has been accepted"
+  not_a_deal      | "the offer hasn't been accepted"
+  car_in_deal     | "the car has a live deal"
   expiry_passed   | "the terms have already expired"
 }
 
@@ -88,6 +125,10 @@ pub Refusal is Shown {
 
 pub fn Offer.involves(self, user: UserId) -> Bool { user == @buyer or user == @seller }
 
+pub fn Offer.is_deal(self) -> Bool { @stage == :firm }
+
+pub fn Offer.is_on_hold(self) -> Bool { @stage is :backup | :suspended }
+
 pub fn Offer.moved(self, stage: Stage, news: News) -> Change {
   Change { offer: Offer { ..self, revision: @revision + 1, stage }, news }
 }
@@ -95,15 +136,55 @@ pub fn Offer.moved(self, stage: Stage, news: News) -> Change {
 // Either side may counter, even if the last word was theirs. It's then the other's turn.
 pub fn Offer.counter(self, reply: Reply, now: Moment) -> Change fails Refusal {
   @check_current(reply)
+  @check_open()
   check_expiry(reply.terms, now)
   turn: Stage = if reply.by == @buyer { :awaiting_seller } else { :awaiting_buyer }
   Offer { ..self, terms: reply.terms }.moved(turn, :countered)
 }
 
-// This asks for no revision, since whoever wants out wants it whatever the terms are by now.
+// The terms are compared as well as the revision, since a broker that's restored from an old copy
+// can give the same revision to other terms.
+pub fn Offer.accept(self, reply: Reply) -> Change fails Refusal {
+  @check_current(reply)
+  @check_open()
+  awaited = if @stage == :awaiting_seller { @seller } else { @buyer }
+  if reply.by != awaited { fail :own_proposal }
+  if reply.terms != @terms { fail :terms_differ }
+  @moved(:firm, :accepted)
+}
+
+// Whoever spoke last before the hold, the seller has to accept the renewed terms.
+pub fn Offer.renew(self, reply: Reply, now: Moment) -> Change fails Refusal {
+  @check_current(reply)
+  if @stage is not :revived(_) or reply.by != @buyer { fail :not_renewable }
+  check_expiry(reply.terms, now)
+  Offer { ..self, terms: reply.terms }.moved(:awaiting_seller, :renewed)
+}
+
+// This asks for no revision, since whoever wants out wants it whatever the terms are by now. But if
+// an acceptance got in first, they have to hear of that before they break a deal.
 pub fn Offer.withdraw(self, by: UserId) -> Change fails Refusal {
   @check_party(by)
+  if @is_deal() { fail :is_a_deal }
   @moved(:closed, if by == @buyer { :withdrawn } else { :declined })
+}
+
+pub fn Offer.back_out(self, by: UserId) -> Change fails Refusal {
+  @check_party(by)
+  if not @is_deal() { fail :not_a_deal }
+  @moved(:closed, if by == @buyer { :buyer_backed_out } else { :seller_backed_out })
+}
+
+// Puts the offer on hold or revives it, as the deals around it require. Returns none if it's
+// already where it should be.
+pub fn Offer.realigned(self, obstacle: Obstacle, renew_by: Moment) -> Change? {
+  if @is_deal() { return none }
+  match obstacle {
+    :buyer_in_deal if @stage != :suspended => @moved(:suspended, :suspended)
+    :car_in_deal if @stage != :backup => @moved(:backup, :lined_up)
+    :nothing if @is_on_hold() => @moved(:revived(renew_by), :revived)
+    else => none
+  }
 }
 
 pub fn check_expiry(terms: Terms, now: Moment) fails Refusal {
@@ -118,4 +199,14 @@ fn Offer.check_party(self, user: UserId) fails Refusal {
 fn Offer.check_current(self, reply: Reply) fails Refusal {
   @check_party(reply.by)
   if reply.revision != @revision { fail :out_of_date }
+}
+
+fn Offer.check_open(self) fails Refusal {
+  match @stage {
+    :awaiting_seller | :awaiting_buyer => {}
+    :backup | :suspended => fail :on_hold
+    :revived(_) => fail :needs_renewal
+    :firm => fail :is_a_deal
+    :closed => fail :no_such_offer
+  }
 }

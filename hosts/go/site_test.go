@@ -22,7 +22,7 @@ type testSite struct {
 
 // newTestSite returns a site where Sam has listed the cars.
 func newTestSite(t *testing.T, cars ...string) *testSite {
-	b, err := broker.NewBroker()
+	b, err := broker.NewBroker(12 * time.Hour)
 	if err != nil {
 		t.Fatal(err)
 	}
