@@ -1,5 +1,7 @@
 import ./core/offers { News, Terms }
-import ./core/samples { agreeing, ali, as_is, bea, camry, cy, hour, patrol, proposing, sam }
+import ./core/samples {
+  agreeing, ali, as_is, bea, camry, cy, hour, inspected, patrol, proposing, sam,
+}
 
 // Sam is selling a Patrol and a Camry. A revived offer has 12 hours to be renewed.
 fn showroom() -> Broker {
@@ -139,4 +141,37 @@ test "an offer that two deals hold is revived only when both have failed" {
   expect broker.offer(ali, camry).stage == :backup
   _ = broker.report(hour(4), :back_out(broker.offer(cy, camry).id, sam))
   expect broker.offer(ali, camry).stage == :revived(hour(16))
+}
+
+test "a failed inspection revives the backups and the buyer's other offers" {
+  var broker = with_deal(inspected(90_000))
+  deal = broker.offer(ali, patrol)
+  expect deal.stage == :inspecting(hour(73))
+
+  outcome = broker.report(hour(5), :fail_inspection(deal.id))
+  expect outcome.heard()
+    == [(ali, patrol, :inspection_failed), (bea, patrol, :revived), (ali, camry, :revived)]
+  expect broker.report(hour(5), :pass_inspection(deal.id)) fails :no_such_offer
+}
+
+test "a passed inspection is final, and the backups wait for the sale" {
+  var broker = with_deal(inspected(90_000))
+  deal = broker.offer(ali, patrol)
+  expect broker.report(hour(5), :complete_sale(deal.id)) fails :inspection_due
+
+  outcome = broker.report(hour(5), :pass_inspection(deal.id))
+  expect outcome.heard() == [(ali, patrol, :inspection_passed)]
+  expect broker.offer(bea, patrol).stage == :backup
+  expect broker.report(hour(6), :fail_inspection(deal.id)) fails :no_inspection_due
+}
+
+test "a sale closes the car's offers and the buyer's, and the buyer can start again" {
+  var broker = with_deal(as_is(90_000))
+  expect broker.report(hour(2), :complete_sale(broker.offer(cy, camry).id)) fails :not_a_deal
+
+  outcome = broker.report(hour(2), :complete_sale(broker.offer(ali, patrol).id))
+  expect outcome.heard()
+    == [(ali, patrol, :sold), (bea, patrol, :sold_elsewhere), (ali, camry, :bought_elsewhere)]
+  expect broker.report(hour(3), :make_offer(patrol, cy, as_is(1))) fails :no_such_car
+  expect broker.bid(ali, camry, as_is(40_000)).stage == :awaiting_seller
 }

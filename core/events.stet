@@ -20,3 +20,9 @@ pub type Event =
   | withdraw(offer: OfferId, by: UserId)
   // Either side breaks off a deal. Report a payment that never came as the buyer's doing.
   | back_out(offer: OfferId, by: UserId)
+  // The car in a deal passed its inspection.
+  | pass_inspection(offer: OfferId)
+  // The car in a deal failed its inspection.
+  | fail_inspection(offer: OfferId)
+  // A firm deal has been paid for. That delists the car, and ends the buyer's shopping list.
+  | complete_sale(offer: OfferId)

@@ -16,7 +16,7 @@ pub type Market {
   pub readonly offers_made: Int = 0,
 }
 
-pub type Plan = list(CarId, UserId) | delist(CarId) | open(Offer) | change(Change)
+pub type Plan = list(CarId, UserId) | delist(CarId) | open(Offer) | change(Change) | sell(Offer)
 
 pub fn Market.new(renewal_window: Window) -> Market { Market { renewal_window } }
 
@@ -33,10 +33,17 @@ pub fn Market.plan(self, event: Event, now: Moment) -> Plan fails Refusal {
     }
     :make_offer(car, buyer, terms) => :open(@new_offer(car, buyer, terms, now))
     :counter(reply) => :change(@live(reply.offer).counter(reply, now))
-    :accept(reply) => :change(@live(reply.offer).accept(reply))
+    :accept(reply) => :change(@live(reply.offer).accept(reply, now))
     :renew(reply) => :change(@live(reply.offer).renew(reply, now))
     :withdraw(id, by) => :change(@live(id).withdraw(by))
     :back_out(id, by) => :change(@live(id).back_out(by))
+    :pass_inspection(id) => :change(@live(id).pass_inspection())
+    :fail_inspection(id) => :change(@live(id).fail_inspection())
+    :complete_sale(id) => {
+      deal = @live(id)
+      deal.check_firm()
+      :sell(deal)
+    }
   }
 }
 
@@ -57,9 +64,10 @@ fn Market.live(self, id: OfferId) -> read Offer fails Refusal {
 pub fn Market.carry_out(edit self, plan: Plan, now: Moment, edit notices: List<Notice>) {
   match plan {
     :list(car, seller) => @sellers[car] = seller
-    :delist(car) => @delist(car, edit notices)
+    :delist(car) => @delist(car, :car_delisted, edit notices)
     :open(offer) => @open(offer, edit notices)
     :change(change) => @apply(change, now, edit notices)
+    :sell(deal) => @sell(deal, edit notices)
   }
 }
 
@@ -89,8 +97,14 @@ fn Market.realign(edit self, ids: [OfferId], now: Moment, edit notices: List<Not
   }
 }
 
-fn Market.delist(edit self, car: CarId, edit notices: List<Notice>) {
-  @close_all(@book.for_car(car), :car_delisted, edit notices)
+fn Market.sell(edit self, deal: Offer, edit notices: List<Notice>) {
+  @record(deal.moved(:closed, :sold), edit notices)
+  @delist(deal.car, :sold_elsewhere, edit notices)
+  @close_all(@book.of_buyer(deal.buyer), :bought_elsewhere, edit notices)
+}
+
+fn Market.delist(edit self, car: CarId, news: News, edit notices: List<Notice>) {
+  @close_all(@book.for_car(car), news, edit notices)
   @sellers.swap_remove(car)
 }
 

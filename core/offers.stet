@@ -36,6 +36,8 @@ pub type Stage =
   | suspended
   // No longer on hold. It binds nobody, and the buyer may renew it before `until`.
   | revived(until: Moment)
+  // A deal whose car has to pass its inspection before `until`.
+  | inspecting(until: Moment)
   // A deal that only waits for the sale to be completed.
   | firm
   // It's over, and the broker has forgotten it. Only a notice shows this stage.
@@ -79,6 +81,16 @@ pub type News =
   | revived
   // The buyer gave fresh consent, so the seller may accept it.
   | renewed
+  // The car passed its inspection, so the deal is firm.
+  | inspection_passed
+  // The car failed its inspection, which closed the deal.
+  | inspection_failed
+  // The sale was completed, which closed the deal.
+  | sold
+  // The car was sold to another buyer, which closed it.
+  | sold_elsewhere
+  // The buyer bought another car, which closed it.
+  | bought_elsewhere
   // The buyer withdrew, which closed it.
   | withdrawn
   // The seller withdrew, which closed it.
@@ -101,22 +113,24 @@ pub table Obstacle | first_stage: Stage {
 }
 
 // Why an event was refused.
-pub table Refusal | reason: Str {
-  already_listed  | "the car is already listed"
-  no_such_car     | "the car isn't listed, or it's somebody else's to delist"
-  own_car         | "a seller can't bid for their own car"
-  already_bidding | "the buyer already has a live offer for this car"
-  no_such_offer   | "there's no such live offer, or it's somebody else's"
-  out_of_date     | "the offer has changed since it was shown"
-  terms_differ    | "those aren't the offer's current terms"
-  own_proposal    | "only the other side can accept these terms"
-  on_hold         | "the offer is on hold while another deal is live"
-  needs_renewal   | "the offer's buyer has to renew it first"
-  not_renewable   | "only a revived offer can be renewed, and only by its buyer"
-  is_a_deal       | "the offer has been accepted"
-  not_a_deal      | "the offer hasn't been accepted"
-  car_in_deal     | "the car has a live deal"
-  expiry_passed   | "the terms have already expired"
+pub table Refusal   | reason: Str {
+  already_listed    | "the car is already listed"
+  no_such_car       | "the car isn't listed, or it's somebody else's to delist"
+  own_car           | "a seller can't bid for their own car"
+  already_bidding   | "the buyer already has a live offer for this car"
+  no_such_offer     | "there's no such live offer, or it's somebody else's"
+  out_of_date       | "the offer has changed since it was shown"
+  terms_differ      | "those aren't the offer's current terms"
+  own_proposal      | "only the other side can accept these terms"
+  on_hold           | "the offer is on hold while another deal is live"
+  needs_renewal     | "the offer's buyer has to renew it first"
+  not_renewable     | "only a revived offer can be renewed, and only by its buyer"
+  is_a_deal         | "the offer has been accepted"
+  not_a_deal        | "the offer hasn't been accepted"
+  no_inspection_due | "the offer isn't waiting for an inspection"
+  inspection_due    | "the car hasn't passed its inspection yet"
+  car_in_deal       | "the car has a live deal"
+  expiry_passed     | "the terms have already expired"
 }
 
 pub Refusal is Shown {
@@ -125,7 +139,7 @@ pub Refusal is Shown {
 
 pub fn Offer.involves(self, user: UserId) -> Bool { user == @buyer or user == @seller }
 
-pub fn Offer.is_deal(self) -> Bool { @stage == :firm }
+pub fn Offer.is_deal(self) -> Bool { @stage is :inspecting(_) | :firm }
 
 pub fn Offer.is_on_hold(self) -> Bool { @stage is :backup | :suspended }
 
@@ -144,13 +158,16 @@ pub fn Offer.counter(self, reply: Reply, now: Moment) -> Change fails Refusal {
 
 // The terms are compared as well as the revision, since a broker that's restored from an old copy
 // can give the same revision to other terms.
-pub fn Offer.accept(self, reply: Reply) -> Change fails Refusal {
+pub fn Offer.accept(self, reply: Reply, now: Moment) -> Change fails Refusal {
   @check_current(reply)
   @check_open()
   awaited = if @stage == :awaiting_seller { @seller } else { @buyer }
   if reply.by != awaited { fail :own_proposal }
   if reply.terms != @terms { fail :terms_differ }
-  @moved(:firm, :accepted)
+  @moved(
+    if @terms.inspection is some(window) { :inspecting(now + window) } else { :firm },
+    :accepted,
+  )
 }
 
 // Whoever spoke last before the hold, the seller has to accept the renewed terms.
@@ -173,6 +190,21 @@ pub fn Offer.back_out(self, by: UserId) -> Change fails Refusal {
   @check_party(by)
   if not @is_deal() { fail :not_a_deal }
   @moved(:closed, if by == @buyer { :buyer_backed_out } else { :seller_backed_out })
+}
+
+pub fn Offer.pass_inspection(self) -> Change fails Refusal {
+  if @stage is not :inspecting(_) { fail :no_inspection_due }
+  @moved(:firm, :inspection_passed)
+}
+
+pub fn Offer.fail_inspection(self) -> Change fails Refusal {
+  if @stage is not :inspecting(_) { fail :no_inspection_due }
+  @moved(:closed, :inspection_failed)
+}
+
+pub fn Offer.check_firm(self) fails Refusal {
+  if not @is_deal() { fail :not_a_deal }
+  if @stage != :firm { fail :inspection_due }
 }
 
 // Puts the offer on hold or revives it, as the deals around it require. Returns none if it's
@@ -206,7 +238,7 @@ fn Offer.check_open(self) fails Refusal {
     :awaiting_seller | :awaiting_buyer => {}
     :backup | :suspended => fail :on_hold
     :revived(_) => fail :needs_renewal
-    :firm => fail :is_a_deal
+    :inspecting(_) | :firm => fail :is_a_deal
     :closed => fail :no_such_offer
   }
 }

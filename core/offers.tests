@@ -37,25 +37,26 @@ test "a stranger can't tell that the offer exists" {
 }
 
 test "an acceptance binds only the exact current terms" {
-  expect first.accept(agreeing(sam, first)).offer == Offer { ..first, revision: 2, stage: :firm }
-  expect first.accept(agreeing(ali, first)) fails :own_proposal
+  expect first.accept(agreeing(sam, first), hour(0)).offer
+    == Offer { ..first, revision: 2, stage: :firm }
+  expect first.accept(agreeing(ali, first), hour(0)) fails :own_proposal
 
   other = each(
     as_is(90_000.01),
     Terms { ..first.terms, inspection: 1h },
     Terms { ..first.terms, expires: hour(49) },
   )
-  expect first.accept(proposing(sam, first, other)) fails :terms_differ
+  expect first.accept(proposing(sam, first, other), hour(0)) fails :terms_differ
 }
 
 test "terms that change and change back have to be seen again" {
   lowered = first.counter(proposing(ali, first, as_is(80_000)), hour(0)).offer
   restored = lowered.counter(proposing(ali, lowered, first.terms), hour(0)).offer
-  expect restored.accept(agreeing(sam, first)) fails :out_of_date
+  expect restored.accept(agreeing(sam, first), hour(0)) fails :out_of_date
 }
 
 test "a withdrawal that comes too late doesn't break the deal" {
-  deal = first.accept(agreeing(sam, first)).offer
+  deal = first.accept(agreeing(sam, first), hour(0)).offer
   expect deal.withdraw(ali) fails :is_a_deal
   expect deal.counter(agreeing(ali, deal), hour(0)) fails :is_a_deal
   expect deal.back_out(sam).news == :seller_backed_out

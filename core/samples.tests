@@ -14,6 +14,9 @@ pub fn hour(count: Int) -> Moment { Moment.epoch() + count * 1h }
 // These expire at hour 48, and have no inspection.
 pub fn as_is(price: Aed) -> Terms { Terms { price, inspection: none, expires: hour(48) } }
 
+// These allow 72 hours for an inspection.
+pub fn inspected(price: Aed) -> Terms { Terms { ..as_is(price), inspection: 72h } }
+
 // A new offer for one of Sam's cars.
 pub fn bid(number: Int, buyer: UserId, car: CarId) -> Offer {
   Offer {
