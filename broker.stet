@@ -1,7 +1,8 @@
 // Runs private offers and counteroffers between the buyers and sellers of used cars.
 //
-// The backend reports each event with its time, and gets back the notices to send. The broker reads
-// no clock and sends nothing, so the same events always give the same answers.
+// The backend reports each event with its time, and gets back the notices to send and the next
+// deadline. The broker reads no clock and sends nothing, so the same events always give the same
+// answers.
 
 import ./core/events { Event }
 import ./core/market { Market }
@@ -17,6 +18,8 @@ pub data Outcome {
   notices: List<Notice>,
   // If the event made an offer, this is its number.
   new_offer: OfferId?,
+  // When to report a tick, if nothing else has happened by then. It replaces any earlier one.
+  next_deadline: Moment?,
 }
 
 // Makes a broker that has no cars. A buyer gets `renewal_window` to renew an offer that's revived.
@@ -24,13 +27,19 @@ export fn Broker.new(renewal_window: Window) -> Broker {
   Broker { market: Market.new(renewal_window) }
 }
 
-// Applies an event that happened at `now`. One that's refused changes nothing.
+// Applies an event that happened at `now`, after closing the offers whose deadlines have come. An
+// event that's refused changes nothing, so those offers then wait for the next one.
 export fn Broker.report(edit self, now: Moment, event: Event) -> Outcome fails Refusal {
   plan = @market.plan(event, now)
   var notices = List<Notice>()
+  @market.close_overdue(now, edit notices)
   @market.carry_out(plan, now, edit notices)
-  Outcome { notices, new_offer: if plan is :open(offer) { offer.id } else { none } }
+  new_offer = if plan is :open(offer) { some(offer.id) } else { none }
+  Outcome { notices, new_offer, next_deadline: @next_deadline() }
 }
+
+// Returns the earliest deadline of any offer.
+export fn Broker.next_deadline(self) -> Moment? { @market.book.next_deadline() }
 
 // Returns a buyer's live offers, oldest first.
 export fn Broker.shopping_list(self, buyer: UserId) -> List<Offer> {

@@ -30,7 +30,8 @@ test "an offer and a counteroffer are announced to both sides" {
   made = broker.report(hour(0), :make_offer(patrol, ali, as_is(90_000)))
   offer = broker.offer(ali, patrol)
   expect made.new_offer == offer.id and offer.terms == as_is(90_000)
-  expect made.notices == [ali, sam].map(to => Notice { to, news: :offered, offer })
+  expect made.notices
+    == [ali, sam].map(to => Notice { to, news: :offered, offer, deadline: hour(48) })
 
   countered = broker.report(hour(1), :counter(proposing(sam, offer, as_is(99_000))))
   expect countered.heard() == [(ali, patrol, :countered)] and countered.new_offer is none
@@ -174,4 +175,48 @@ test "a sale closes the car's offers and the buyer's, and the buyer can start ag
     == [(ali, patrol, :sold), (bea, patrol, :sold_elsewhere), (ali, camry, :bought_elsewhere)]
   expect broker.report(hour(3), :make_offer(patrol, cy, as_is(1))) fails :no_such_car
   expect broker.bid(ali, camry, as_is(40_000)).stage == :awaiting_seller
+}
+
+test "an offer expires at its deadline, whether or not a tick has come" {
+  var broker = showroom()
+  offer = broker.bid(ali, patrol, as_is(90_000))
+  early = broker.report(hour(48) - 1us, :tick)
+  expect early.notices.is_empty() and early.next_deadline == hour(48)
+  expect broker.report(hour(48), :accept(agreeing(sam, offer))) fails :no_such_offer
+
+  due = broker.report(hour(48), :tick)
+  expect due.heard() == [(ali, patrol, :expired)] and due.next_deadline is none
+}
+
+test "a clock that goes back doesn't bring back an expired offer" {
+  var broker = showroom()
+  offer = broker.bid(ali, patrol, as_is(90_000))
+  _ = broker.report(hour(48), :tick)
+  expect broker.report(hour(47), :accept(agreeing(sam, offer))) fails :no_such_offer
+}
+
+test "a new offer can replace one that's overdue" {
+  var broker = showroom()
+  _ = broker.bid(ali, patrol, as_is(90_000))
+  outcome =
+    broker.report(hour(48), :make_offer(patrol, ali, Terms { ..as_is(1), expires: hour(50) }))
+  expect outcome.heard() == [(ali, patrol, :expired), (ali, patrol, :offered)]
+}
+
+test "backups outlast their own expiry, and get a full window after an overdue inspection" {
+  var broker = with_deal(inspected(90_000))
+  deal = broker.offer(ali, patrol)
+  expect broker.report(hour(72), :tick).heard() == [(cy, camry, :expired)]
+  expect broker.report(hour(73), :pass_inspection(deal.id)) fails :no_such_offer
+
+  late = broker.report(hour(100), :tick)
+  expect late.heard()
+    == [(ali, patrol, :inspection_overdue), (bea, patrol, :revived), (ali, camry, :revived)]
+  expect late.next_deadline == hour(112)
+
+  // The old terms have expired by now, so consent needs a new expiry.
+  revived = broker.offer(bea, patrol)
+  expect broker.report(hour(101), :renew(agreeing(bea, revived))) fails :expiry_passed
+  expect broker.report(hour(112), :tick).heard()
+    == [(bea, patrol, :not_renewed), (ali, camry, :not_renewed)]
 }

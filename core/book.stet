@@ -2,6 +2,7 @@
 
 import ./index { Index }
 import ./offers { CarId, Obstacle, Offer, OfferId, UserId }
+import ./timers { Timers }
 
 pub type Book {
   offers: Map<OfferId, Offer> = Map(),
@@ -9,6 +10,7 @@ pub type Book {
   by_buyer: Index<UserId, CarId> = Index.new(),
   car_deals: Map<CarId, OfferId> = Map(),
   buyer_deals: Map<UserId, OfferId> = Map(),
+  timers: Timers = Timers.new(),
 }
 
 pub fn Book.new() -> Book { Book {} }
@@ -35,6 +37,10 @@ pub fn Book.for_car(self, car: CarId) -> List<OfferId> { @by_car.all_in(car).sor
 
 pub fn Book.of_buyer(self, buyer: UserId) -> List<OfferId> { @by_buyer.all_in(buyer).sorted() }
 
+pub fn Book.next_deadline(self) -> Moment? { @timers.earliest() }
+
+pub fn Book.overdue(self, now: Moment) -> List<OfferId> { @timers.due_by(now) }
+
 // Stores a new offer or replaces an earlier revision. An offer that's closed is forgotten.
 pub fn Book.put(edit self, offer: Offer) {
   @remove(offer.id)
@@ -45,6 +51,7 @@ fn Book.insert(edit self, offer: Offer) {
   @offers[offer.id] = offer
   @by_car.put(offer.car, offer.buyer, offer.id)
   @by_buyer.put(offer.buyer, offer.car, offer.id)
+  if offer.deadline() is some(due) { @timers.add(due, offer.id) }
   if offer.is_deal() {
     @car_deals[offer.car] = offer.id
     @buyer_deals[offer.buyer] = offer.id
@@ -55,6 +62,7 @@ fn Book.remove(edit self, id: OfferId) {
   offer = @offers.swap_remove(id) else return
   @by_car.remove(offer.car, offer.buyer)
   @by_buyer.remove(offer.buyer, offer.car)
+  if offer.deadline() is some(due) { @timers.remove(due, id) }
   if offer.is_deal() {
     @car_deals.swap_remove(offer.car)
     @buyer_deals.swap_remove(offer.buyer)

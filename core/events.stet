@@ -26,3 +26,5 @@ pub type Event =
   | fail_inspection(offer: OfferId)
   // A firm deal has been paid for. That delists the car, and ends the buyer's shopping list.
   | complete_sale(offer: OfferId)
+  // Nothing but time has passed. Report this when the next deadline comes.
+  | tick

@@ -1,5 +1,7 @@
 // How an event changes the cars and offers. It's first checked and turned into a plan, which
 // changes nothing, and the plan is then carried out, which can't fail.
+//
+// Overdue offers are closed between the two, so a plan has to treat them as already gone.
 
 import ./book { Book }
 import ./events { Event }
@@ -16,7 +18,13 @@ pub type Market {
   pub readonly offers_made: Int = 0,
 }
 
-pub type Plan = list(CarId, UserId) | delist(CarId) | open(Offer) | change(Change) | sell(Offer)
+pub type Plan =
+  | wait
+  | list(CarId, UserId)
+  | delist(CarId)
+  | open(Offer)
+  | change(Change)
+  | sell(Offer)
 
 pub fn Market.new(renewal_window: Window) -> Market { Market { renewal_window } }
 
@@ -28,22 +36,23 @@ pub fn Market.plan(self, event: Event, now: Moment) -> Plan fails Refusal {
     }
     :delist_car(car, seller) => {
       if @sellers.get(car) != seller { fail :no_such_car }
-      if @book.deal_for(car) is not none { fail :car_in_deal }
+      if @is_live(@book.deal_for(car), now) { fail :car_in_deal }
       :delist(car)
     }
     :make_offer(car, buyer, terms) => :open(@new_offer(car, buyer, terms, now))
-    :counter(reply) => :change(@live(reply.offer).counter(reply, now))
-    :accept(reply) => :change(@live(reply.offer).accept(reply, now))
-    :renew(reply) => :change(@live(reply.offer).renew(reply, now))
-    :withdraw(id, by) => :change(@live(id).withdraw(by))
-    :back_out(id, by) => :change(@live(id).back_out(by))
-    :pass_inspection(id) => :change(@live(id).pass_inspection())
-    :fail_inspection(id) => :change(@live(id).fail_inspection())
+    :counter(reply) => :change(@live(reply.offer, now).counter(reply, now))
+    :accept(reply) => :change(@live(reply.offer, now).accept(reply, now))
+    :renew(reply) => :change(@live(reply.offer, now).renew(reply, now))
+    :withdraw(id, by) => :change(@live(id, now).withdraw(by))
+    :back_out(id, by) => :change(@live(id, now).back_out(by))
+    :pass_inspection(id) => :change(@live(id, now).pass_inspection())
+    :fail_inspection(id) => :change(@live(id, now).fail_inspection())
     :complete_sale(id) => {
-      deal = @live(id)
+      deal = @live(id, now)
       deal.check_firm()
       :sell(deal)
     }
+    :tick => :wait
   }
 }
 
@@ -51,18 +60,31 @@ fn Market.new_offer(self, car: CarId, buyer: UserId, terms: Terms, now: Moment) 
     fails Refusal {
   seller = @sellers.get(car) else fail :no_such_car
   if buyer == seller { fail :own_car }
-  if @book.between(car, buyer) is not none { fail :already_bidding }
+  if @is_live(@book.between(car, buyer), now) { fail :already_bidding }
   check_expiry(terms, now)
   id = OfferId(@offers_made + 1)
   Offer { id, car, buyer, seller, revision: 1, terms, stage: :awaiting_seller }
 }
 
-fn Market.live(self, id: OfferId) -> read Offer fails Refusal {
-  @book.get(id) else fail :no_such_offer
+fn Market.live(self, id: OfferId, now: Moment) -> read Offer fails Refusal {
+  offer = @book.get(id) else fail :no_such_offer
+  if offer.is_overdue(now) { fail :no_such_offer }
+  offer
+}
+
+fn Market.is_live(self, found: OfferId?, now: Moment) -> Bool {
+  found is some(id) and not @book.at(id).is_overdue(now)
+}
+
+// Closing one of these only changes offers that are on hold, so the rest stay overdue. What it
+// revives gets a full window from `now`, so a buyer loses nothing if the backend was down.
+pub fn Market.close_overdue(edit self, now: Moment, edit notices: List<Notice>) {
+  for id in @book.overdue(now) { @apply(@book.at(id).lapsed(), now, edit notices) }
 }
 
 pub fn Market.carry_out(edit self, plan: Plan, now: Moment, edit notices: List<Notice>) {
   match plan {
+    :wait => {}
     :list(car, seller) => @sellers[car] = seller
     :delist(car) => @delist(car, :car_delisted, edit notices)
     :open(offer) => @open(offer, edit notices)

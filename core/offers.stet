@@ -99,6 +99,12 @@ pub type News =
   | buyer_backed_out
   // The seller broke off the deal, which closed it.
   | seller_backed_out
+  // Nobody accepted its terms in time, which closed it.
+  | expired
+  // Its buyer didn't renew it in time, which closed it.
+  | not_renewed
+  // No inspection result came in time, which closed the deal.
+  | inspection_overdue
   // The seller took the car off the market, which closed it.
   | car_delisted
 
@@ -142,6 +148,18 @@ pub fn Offer.involves(self, user: UserId) -> Bool { user == @buyer or user == @s
 pub fn Offer.is_deal(self) -> Bool { @stage is :inspecting(_) | :firm }
 
 pub fn Offer.is_on_hold(self) -> Bool { @stage is :backup | :suspended }
+
+// Returns the moment at which the offer closes unless something happens first. One that's on hold
+// has none, whatever its terms say, and nor does a firm deal.
+export fn Offer.deadline(self) -> Moment? {
+  match @stage {
+    :awaiting_seller | :awaiting_buyer => @terms.expires
+    :revived(until) | :inspecting(until) => until
+    :backup | :suspended | :firm | :closed => none
+  }
+}
+
+pub fn Offer.is_overdue(self, now: Moment) -> Bool { @deadline() is some(due) and due <= now }
 
 pub fn Offer.moved(self, stage: Stage, news: News) -> Change {
   Change { offer: Offer { ..self, revision: @revision + 1, stage }, news }
@@ -205,6 +223,17 @@ pub fn Offer.fail_inspection(self) -> Change fails Refusal {
 pub fn Offer.check_firm(self) fails Refusal {
   if not @is_deal() { fail :not_a_deal }
   if @stage != :firm { fail :inspection_due }
+}
+
+// Closes an offer whose deadline has come.
+pub fn Offer.lapsed(self) -> Change {
+  news: News = match @stage {
+    :revived(_) => :not_renewed
+    :inspecting(_) => :inspection_overdue
+    else => :expired
+  }
+
+  @moved(:closed, news)
 }
 
 // Puts the offer on hold or revives it, as the deals around it require. Returns none if it's

@@ -38,6 +38,16 @@ func (s *Site) Report(event broker.Event) (broker.Outcome, error) {
 	return outcome, nil
 }
 
+// CloseOverdue reports a tick if a deadline has come. A backend calls it from a timer.
+func (s *Site) CloseOverdue() error {
+	deadline, err := s.broker.NextDeadline()
+	if err != nil || deadline == nil || deadline.After(s.now()) {
+		return err
+	}
+	_, err = s.Report(broker.EventTick{})
+	return err
+}
+
 // reply answers an offer as somebody was shown it. To accept or renew, pass the offer's own terms.
 func reply(by string, shown broker.Offer, terms broker.Terms) broker.Reply {
 	return broker.Reply{Offer: shown.ID, By: by, Revision: shown.Revision, Terms: terms}

@@ -107,3 +107,32 @@ func TestBadValuesAreRejectedAndTheBrokerCarriesOn(t *testing.T) {
 	}
 	s.bid("ali", "patrol", asIs(90_000))
 }
+
+func TestABackupStepsInWhenTheInspectionIsOverdue(t *testing.T) {
+	s := newTestSite(t, "patrol")
+	window := 72 * time.Hour
+	terms := asIs(90_000)
+	terms.Inspection = &window
+	offer := s.bid("ali", "patrol", terms)
+	s.bid("bea", "patrol", asIs(85_000))
+
+	// These terms still have their nanoseconds and zone, and have to count as the same.
+	s.clock = *s.must(broker.EventAccept{Reply: reply("sam", offer, terms)}).NextDeadline
+	if want := opening.Add(window).Truncate(time.Microsecond); !s.clock.Equal(want) {
+		t.Fatalf("the deadline is %v, want %v", s.clock, want)
+	}
+	if err := s.CloseOverdue(); err != nil {
+		t.Fatal(err)
+	}
+
+	revived := s.latest("bea")
+	s.mustFail(broker.EventAccept{Reply: reply("sam", revived, revived.Terms)}, broker.RefusalNeedsRenewal)
+	fresh := broker.Terms{Price: dirhams(85_000), Expires: s.clock.Add(time.Hour)}
+	s.must(broker.EventRenew{Reply: reply("bea", revived, fresh)})
+	s.must(broker.EventAccept{Reply: reply("sam", s.latest("bea"), fresh)})
+	s.must(broker.EventCompleteSale{Offer: revived.ID})
+
+	s.mustHaveHeard("ali", broker.NewsOffered, broker.NewsAccepted, broker.NewsInspectionOverdue)
+	s.mustHaveHeard("bea", broker.NewsOffered, broker.NewsLinedUp, broker.NewsRevived,
+		broker.NewsRenewed, broker.NewsAccepted, broker.NewsSold)
+}
