@@ -220,3 +220,13 @@ test "backups outlast their own expiry, and get a full window after an overdue i
   expect broker.report(hour(112), :tick).heard()
     == [(bea, patrol, :not_renewed), (ali, camry, :not_renewed)]
 }
+
+test "an offer that's revived and withdrawn in one call gets a revision for each" {
+  var broker = with_deal(inspected(90_000))
+  held = broker.offer(bea, patrol)
+  outcome = broker.report(hour(73), :withdraw(held.id, bea))
+  told = outcome.notices.filter(notice => notice.to == bea)
+  expect told.map(notice => (notice.news, notice.offer.revision))
+    == [(:revived, 3), (:withdrawn, 4)]
+  expect told[1].offer.stage == :closed
+}

@@ -24,6 +24,8 @@ pub type Plan =
   | delist(CarId)
   | open(Offer)
   | change(Change)
+  // This keeps only the id, since an offer that's on hold may be revived before it's carried out.
+  | close(OfferId, News)
   | sell(Offer)
 
 pub fn Market.new(renewal_window: Window) -> Market { Market { renewal_window } }
@@ -43,7 +45,7 @@ pub fn Market.plan(self, event: Event, now: Moment) -> Plan fails Refusal {
     :counter(reply) => :change(@live(reply.offer, now).counter(reply, now))
     :accept(reply) => :change(@live(reply.offer, now).accept(reply, now))
     :renew(reply) => :change(@live(reply.offer, now).renew(reply, now))
-    :withdraw(id, by) => :change(@live(id, now).withdraw(by))
+    :withdraw(id, by) => :close(id, @live(id, now).withdrawal(by))
     :back_out(id, by) => :change(@live(id, now).back_out(by))
     :pass_inspection(id) => :change(@live(id, now).pass_inspection())
     :fail_inspection(id) => :change(@live(id, now).fail_inspection())
@@ -89,6 +91,7 @@ pub fn Market.carry_out(edit self, plan: Plan, now: Moment, edit notices: List<N
     :delist(car) => @delist(car, :car_delisted, edit notices)
     :open(offer) => @open(offer, edit notices)
     :change(change) => @apply(change, now, edit notices)
+    :close(id, news) => @close_all([id], news, edit notices)
     :sell(deal) => @sell(deal, edit notices)
   }
 }

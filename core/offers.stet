@@ -198,10 +198,10 @@ pub fn Offer.renew(self, reply: Reply, now: Moment) -> Change fails Refusal {
 
 // This asks for no revision, since whoever wants out wants it whatever the terms are by now. But if
 // an acceptance got in first, they have to hear of that before they break a deal.
-pub fn Offer.withdraw(self, by: UserId) -> Change fails Refusal {
+pub fn Offer.withdrawal(self, by: UserId) -> News fails Refusal {
   @check_party(by)
   if @is_deal() { fail :is_a_deal }
-  @moved(:closed, if by == @buyer { :withdrawn } else { :declined })
+  if by == @buyer { :withdrawn } else { :declined }
 }
 
 pub fn Offer.back_out(self, by: UserId) -> Change fails Refusal {

@@ -25,15 +25,14 @@ test "a counteroffer has to expire in the future" {
 }
 
 test "either side can withdraw" {
-  expect first.withdraw(ali).news == :withdrawn
-  expect first.withdraw(sam).news == :declined
-  expect first.withdraw(each(ali, sam)).offer.stage == :closed
+  expect first.withdrawal(ali) == :withdrawn
+  expect first.withdrawal(sam) == :declined
 }
 
 test "a stranger can't tell that the offer exists" {
   guess = Reply { ..agreeing(bea, first), revision: each(1, 2) }
   expect first.counter(guess, hour(0)) fails :no_such_offer
-  expect first.withdraw(bea) fails :no_such_offer
+  expect first.withdrawal(bea) fails :no_such_offer
 }
 
 test "an acceptance binds only the exact current terms" {
@@ -57,7 +56,7 @@ test "terms that change and change back have to be seen again" {
 
 test "a withdrawal that comes too late doesn't break the deal" {
   deal = first.accept(agreeing(sam, first), hour(0)).offer
-  expect deal.withdraw(ali) fails :is_a_deal
+  expect deal.withdrawal(ali) fails :is_a_deal
   expect deal.counter(agreeing(ali, deal), hour(0)) fails :is_a_deal
   expect deal.back_out(sam).news == :seller_backed_out
   expect first.back_out(ali) fails :not_a_deal

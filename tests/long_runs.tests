@@ -1,0 +1,81 @@
+import ../broker { Broker, Outcome }
+import ../core/events { Event }
+import ../core/notices { Notice }
+import ../core/offers { News, Offer, Refusal }
+import ../core/samples { bea }
+import ./model { Model, deadline_of }
+import ./traffic { Traffic, cars, people }
+
+const window = 3h
+
+fn Broker.live_offers(self) -> List<Offer> {
+  people.flat_map(buyer => @shopping_list(buyer)).sorted_by(offer => offer.id)
+}
+
+// The model keeps each offer's notices in order, but goes through the offers in its own.
+fn by_offer(notices: [Notice]) -> List<Notice> { notices.sorted_by(notice => notice.offer.id) }
+
+// Returns the names of the news and the refusals that came up.
+fn compare_with_model(seed: Int, steps: Int) -> Set<Text> {
+  var broker = Broker.new(window), model = Model { window }, traffic = Traffic.new(seed)
+  var met = Set<Text>()
+  for _ in 0..steps {
+    event = traffic.next(model.offers)
+    now = traffic.now
+    made_before = model.made
+    model = model.after(now, event) catch refusal {
+      expect broker.refusal(now, event) == refusal
+      met.add(refusal.name)
+      continue
+    }
+
+    outcome = broker.report(now, event)
+    expect by_offer(outcome.notices) == by_offer(model.notices)
+    expect outcome.next_deadline == model.offers.filter_map(deadline_of).min()
+    expect outcome.new_offer.map(id => Int(id))
+      == if model.made > made_before { some(model.made) } else { none }
+    expect broker.live_offers() == model.offers
+    for notice in outcome.notices { met.add(notice.news.name) }
+
+    (car, viewer) = (cars[model.made % cars.size], people[model.made % people.size])
+    expect broker.offers_for(car, viewer) == model.offers.filter(offer => {
+      offer.car == car and (offer.buyer == viewer or offer.seller == viewer)
+    })
+  }
+
+  met
+}
+
+fn Broker.refusal(edit self, now: Moment, event: Event) -> Refusal? {
+  _ = @report(now, event) catch refusal { return refusal }
+  none
+}
+
+test "the broker agrees with a plain model" (seed: Int) { _ = compare_with_model(seed, 200) }
+
+test "a long run agrees too, and meets every kind of news and refusal" {
+  met = compare_with_model(1, 10_000)
+  expect News.all.filter(news => not met.has(news.name)) == []
+  expect Refusal.all.filter(refusal => not met.has(refusal.name)) == []
+}
+
+// Returns all that Bea, who sells nothing, could learn from a run.
+fn beas_view(take traffic: Traffic) -> (List<Notice>, List<Refusal?>) {
+  var broker = Broker.new(window), notices = List<Notice>(), refusals = List<Refusal?>()
+  for _ in 0..200 {
+    event = traffic.next(broker.live_offers())
+    outcome = broker.report(traffic.now, event) catch refusal {
+      refusals.push(refusal)
+      continue
+    }
+
+    refusals.push(none)
+    notices.extend(outcome.notices.filter(notice => notice.to == bea))
+  }
+
+  (notices, refusals)
+}
+
+test "nothing that Bea hears depends on whether Ali outbids her" (seed: Int) {
+  expect beas_view(Traffic.new(seed, -4_000)) == beas_view(Traffic.new(seed, 4_000))
+}

@@ -1,0 +1,166 @@
+// A slow, plain broker to compare the real one with. It shares only the types, keeps no index, and
+// looks at every offer after every change.
+
+import ../core/events { Event }
+import ../core/notices { Notice }
+import ../core/offers { CarId, News, Offer, OfferId, Refusal, Reply, Stage, UserId }
+
+pub data Model {
+  window: Duration,
+  listings: List<(CarId, UserId)> = [],
+  offers: List<Offer> = [],
+  made: Int = 0,
+  notices: List<Notice> = [],
+}
+
+pub fn deadline_of(offer: Offer) -> Moment? {
+  if offer.stage is :revived(until) | :inspecting(until) { return until }
+  if offer.stage is :awaiting_buyer | :awaiting_seller { offer.terms.expires } else { none }
+}
+
+fn is_deal(offer: Offer) -> Bool { offer.stage is :firm | :inspecting(_) }
+
+// Returns the model after the event, with that event's notices.
+pub fn Model.after(self, now: Moment, event: Event) -> Model fails Refusal {
+  var next = Model { ..self, notices: [] }
+  overdue = @offers.filter(offer => deadline_of(offer) is some(due) and due <= now)
+  for offer in overdue.sorted_by(offer => deadline_of(offer) else now) {
+    var news = News.expired
+    if offer.stage is :revived(_) { news = :not_renewed }
+    if is_deal(offer) { news = :inspection_overdue }
+    next.set(offer, :closed, news)
+    next.review(now)
+  }
+
+  // The real broker refuses before it closes anything, so it sees a held offer as still held.
+  if event is :counter(reply) | :accept(reply) | :renew(reply) {
+    _ = next.find(reply.offer)
+    @check_reply(event, reply)
+  }
+
+  next.act(now, event)
+  next.review(now)
+  next
+}
+
+fn Model.check_reply(self, event: Event, reply: Reply) fails Refusal {
+  offer = @find_for(reply.offer, reply.by)
+  if offer.revision != reply.revision { fail :out_of_date }
+  if event is :renew(_) {
+    if offer.stage is :revived(_) and reply.by == offer.buyer { return }
+    fail :not_renewable
+  }
+
+  if offer.stage is :backup | :suspended { fail :on_hold }
+  if offer.stage is :revived(_) { fail :needs_renewal }
+  if is_deal(offer) { fail :is_a_deal }
+}
+
+fn Model.act(edit self, now: Moment, event: Event) fails Refusal {
+  match event {
+    :tick => {}
+    :list_car(car, seller) => {
+      if @listings.any(listing => listing.0 == car) { fail :already_listed }
+      @listings.push((car, seller))
+    }
+    :delist_car(car, seller) => {
+      if not @listings.has((car, seller)) { fail :no_such_car }
+      if @offers.any(offer => offer.car == car and is_deal(offer)) { fail :car_in_deal }
+      @take_off_market(car, :car_delisted)
+    }
+    :make_offer(car, buyer, terms) => {
+      (_, seller) = @listings.first_where(listing => listing.0 == car) else fail :no_such_car
+      if seller == buyer { fail :own_car }
+      if @offers.any(offer => offer.car == car and offer.buyer == buyer) { fail :already_bidding }
+      if terms.expires <= now { fail :expiry_passed }
+      @made += 1
+      offer = Offer { id: OfferId(@made), car, buyer, seller, revision: 0, terms, stage: :closed }
+      @set(offer, @hold_on(offer) else :awaiting_seller, :offered)
+    }
+    :counter(reply) | :renew(reply) => {
+      if reply.terms.expires <= now { fail :expiry_passed }
+      offer = Offer { ..@find(reply.offer), terms: reply.terms }
+      stage: Stage = if reply.by == offer.seller { :awaiting_buyer } else { :awaiting_seller }
+      @set(offer, stage, if event is :renew(_) { :renewed } else { :countered })
+    }
+    :accept(reply) => {
+      offer = @find(reply.offer)
+      if (reply.by == offer.buyer) != (offer.stage == :awaiting_buyer) { fail :own_proposal }
+      if reply.terms != offer.terms { fail :terms_differ }
+      var stage = Stage.firm
+      if offer.terms.inspection is some(allowed) { stage = :inspecting(now + allowed) }
+      @set(offer, stage, :accepted)
+    }
+    :withdraw(id, by) => {
+      offer = @find_for(id, by)
+      if is_deal(offer) { fail :is_a_deal }
+      @set(offer, :closed, if by == offer.seller { :declined } else { :withdrawn })
+    }
+    :back_out(id, by) => {
+      offer = @find_for(id, by)
+      if not is_deal(offer) { fail :not_a_deal }
+      @set(offer, :closed, if by == offer.seller { :seller_backed_out } else { :buyer_backed_out })
+    }
+    :pass_inspection(id) => @set(@inspected(id), :firm, :inspection_passed)
+    :fail_inspection(id) => @set(@inspected(id), :closed, :inspection_failed)
+    :complete_sale(id) => {
+      deal = @find(id)
+      if deal.stage is :inspecting(_) { fail :inspection_due }
+      if deal.stage != :firm { fail :not_a_deal }
+      @set(deal, :closed, :sold)
+      @take_off_market(deal.car, :sold_elsewhere)
+      for offer in copy @offers {
+        if offer.buyer == deal.buyer { @set(offer, :closed, :bought_elsewhere) }
+      }
+    }
+  }
+}
+
+fn Model.find(self, id: OfferId) -> Offer fails Refusal {
+  @offers.first_where(offer => offer.id == id) else fail :no_such_offer
+}
+
+fn Model.find_for(self, id: OfferId, user: UserId) -> Offer fails Refusal {
+  offer = @find(id)
+  if [offer.buyer, offer.seller].has(user) { offer } else { fail :no_such_offer }
+}
+
+fn Model.inspected(self, id: OfferId) -> Offer fails Refusal {
+  offer = @find(id)
+  if offer.stage is :inspecting(_) { offer } else { fail :no_inspection_due }
+}
+
+fn Model.take_off_market(edit self, car: CarId, news: News) {
+  @listings.retain(listing => listing.0 != car)
+  for offer in copy @offers {
+    if offer.car == car { @set(offer, :closed, news) }
+  }
+}
+
+fn Model.hold_on(self, offer: Offer) -> Stage? {
+  deals = @offers.filter(other => is_deal(other) and other.id != offer.id)
+  if deals.any(deal => deal.buyer == offer.buyer) { return :suspended }
+  if deals.any(deal => deal.car == offer.car) { :backup } else { none }
+}
+
+fn Model.review(edit self, now: Moment) {
+  for offer in copy @offers {
+    if @hold_on(offer) is some(hold) {
+      if offer.stage != hold {
+        @set(offer, hold, if hold == :backup { :lined_up } else { :suspended })
+      }
+    } else if offer.stage is :backup | :suspended {
+      @set(offer, :revived(now + @window), :revived)
+    }
+  }
+}
+
+fn Model.set(edit self, before: Offer, stage: Stage, news: News) {
+  offer = Offer { ..before, stage, revision: before.revision + 1 }
+  @offers.retain(other => other.id != offer.id)
+  if stage != :closed { @offers.push(offer) }
+  @offers.sort_by(each_offer => each_offer.id)
+  for to in [offer.buyer, offer.seller] {
+    @notices.push(Notice { to, news, offer, deadline: deadline_of(offer) })
+  }
+}

@@ -1,0 +1,74 @@
+// Makes up events for a small, busy site. Most fit the offers as they stand, so that runs reach
+// deals and revivals, and the rest are stale, late or from the wrong person.
+
+import random { Rng }
+import ../core/events { Event }
+import ../core/offers { Aed, CarId, Offer, Reply, Terms, UserId }
+import ../core/samples { ali, bea, camry, cy, hour, patrol, sam }
+
+pub const people = [ali, bea, cy, sam]
+pub const cars = [patrol, camry, CarId("sunny")]
+
+pub type Traffic {
+  rng: Rng,
+  pub readonly now: Moment = hour(0),
+  // This is added to every price in Ali's offers.
+  alis_markup: Int,
+  // Recent offers as they once stood.
+  seen: List<Offer> = [],
+}
+
+pub fn Traffic.new(seed: Int, alis_markup: Int = 0) -> Traffic {
+  Traffic { rng: random.new(seed), alis_markup }
+}
+
+// Moves the clock, and returns the next event. Only Sam and Cy sell, and everyone bids.
+pub fn Traffic.next(edit self, live: [Offer]) -> Event {
+  // Whole hours make events land exactly on deadlines.
+  if @one_in(4) { @now += @pick([1h, 1h, 1h, 2h, -1h, 9h]) }
+  car = @pick(cars)
+  if @one_in(10) { return :list_car(car, @pick([sam, cy])) }
+  if @one_in(30) { return :delist_car(car, @pick([sam, cy])) }
+  if @one_in(20) { return :tick }
+  if live.is_empty() or @one_in(3) {
+    buyer = @pick(people)
+    return :make_offer(car, buyer, @terms_for(buyer))
+  }
+
+  @seen = @seen.last_items(5) + [@pick(live)]
+  @about(if @one_in(8) { @pick(copy @seen) } else { @seen[@seen.size - 1] })
+}
+
+fn Traffic.about(edit self, offer: Offer) -> Event {
+  by = if @one_in(8) { @pick(people) } else { @pick([offer.buyer, offer.seller]) }
+  agreed = Reply { offer: offer.id, by, revision: offer.revision, terms: offer.terms }
+  changed = Reply { ..agreed, terms: @terms_for(offer.buyer) }
+  if offer.stage is :revived(_) and @one_in(2) { return :renew(changed) }
+  @pick([
+    Event.accept(agreed),
+    :accept(agreed),
+    :accept(agreed),
+    :accept(changed),
+    :counter(changed),
+    :counter(changed),
+    :renew(agreed),
+    :withdraw(offer.id, by),
+    :back_out(offer.id, by),
+    :pass_inspection(offer.id),
+    :fail_inspection(offer.id),
+    :complete_sale(offer.id),
+  ])
+}
+
+fn Traffic.terms_for(edit self, buyer: UserId) -> Terms {
+  fils = @pick([5_000, 6_000, 7_000]) + if buyer == ali { @alis_markup } else { 0 }
+  Terms {
+    price: Aed.units(fils),
+    inspection: if @one_in(3) { none } else { @pick([1h, 3h, 12h]) },
+    expires: @now + @pick([0h, 1h, 4h, 12h, 24h, 24h]),
+  }
+}
+
+fn Traffic.one_in(edit self, count: Int) -> Bool { @rng.below(count) == 0 }
+
+fn Traffic.pick<T: Copy + Owned>(edit self, choices: [T]) -> T { choices[@rng.below(choices.size)] }
