@@ -4,10 +4,12 @@
 // deadline. The broker reads no clock and sends nothing, so the same events always give the same
 // answers.
 
+import bytes
 import ./core/events { Event }
 import ./core/market { Market }
 import ./core/notices { Notice }
 import ./core/offers { CarId, Offer, OfferId, Refusal, UserId, Window }
+import ./core/snapshots { BadSnapshot, Snapshot }
 
 // All of one site's listed cars and live offers.
 pub type Broker { market: Market }
@@ -52,4 +54,13 @@ export fn Broker.offers_for(self, car: CarId, viewer: UserId) -> List<Offer> {
   @market.book.for_car(car)
     .map(id => copy @market.book.at(id))
     .filter(offer => offer.involves(viewer))
+}
+
+// Returns all that the broker knows, to be restored after a restart. It has everybody's prices.
+export fn Broker.save(self) -> List<u8> { bytes.encode(@market.snapshot()) }
+
+// Makes a broker that carries on from where a saved one was.
+export fn Broker.restore(saved: [u8]) -> Broker fails BadSnapshot {
+  snapshot = bytes.try_decode<Snapshot>(saved) else fail :unreadable
+  Broker { market: Market.restore(snapshot) }
 }

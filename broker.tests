@@ -1,4 +1,4 @@
-import ./core/offers { News, Terms }
+import ./core/offers { News, Stage, Terms }
 import ./core/samples {
   agreeing, ali, as_is, bea, camry, cy, hour, inspected, patrol, proposing, sam,
 }
@@ -229,4 +229,29 @@ test "an offer that's revived and withdrawn in one call gets a revision for each
   expect told.map(notice => (notice.news, notice.offer.revision))
     == [(:revived, 3), (:withdrawn, 4)]
   expect told[1].offer.stage == :closed
+}
+
+test "a snapshot that's cut short is refused" {
+  saved = with_deal(inspected(90_000)).save()
+  expect Broker.restore(saved[..each(0..saved.size)]) fails :unreadable
+}
+
+test "a snapshot that breaks a rule is refused" {
+  broker = with_deal(as_is(90_000))
+  good = broker.market.snapshot()
+  backup = broker.offer(bea, patrol)
+  suspended = broker.offer(ali, camry)
+  open = broker.offer(cy, camry)
+  spoiled = each(
+    Offer { ..backup, stage: each(Stage.firm, :awaiting_seller, :suspended, :closed) },
+    Offer { ..suspended, stage: :firm },
+    Offer { ..open, stage: :backup },
+    Offer { ..open, buyer: each(ali, sam) },
+    Offer { ..open, seller: bea },
+    Offer { ..open, car: CarId("sunny") },
+  )
+
+  offers = good.offers.map(offer => if offer.id == spoiled.id { spoiled } else { offer })
+  expect Broker.restore(bytes.encode(Snapshot { ..good, offers })) fails :inconsistent
+  expect Broker.restore(bytes.encode(Snapshot { ..good, offers_made: 3 })) fails :inconsistent
 }

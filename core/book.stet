@@ -17,6 +17,8 @@ pub fn Book.new() -> Book { Book {} }
 
 pub fn Book.get(self, id: OfferId) -> read Offer? { @offers.get(id) }
 
+pub fn Book.all(self) -> List<Offer> { @offers.values() }
+
 // Looks up an id that the book itself gave out.
 pub fn Book.at(self, id: OfferId) -> read Offer {
   @offers.get(id) else panic("the book only lists live offers")

@@ -9,6 +9,7 @@ import ./notices { Notice, announce }
 import ./offers {
   CarId, Change, News, Offer, OfferId, Refusal, Terms, UserId, Window, check_expiry,
 }
+import ./snapshots { BadSnapshot, Snapshot }
 
 pub type Market {
   pub readonly renewal_window: Window,
@@ -116,8 +117,8 @@ fn Market.realign(edit self, ids: [OfferId], now: Moment, edit notices: List<Not
   for id in ids {
     offer = @book.at(id)
     obstacle = @book.obstacle(offer.car, offer.buyer)
-    if offer.realigned(obstacle, now + @renewal_window) is some(change) {
-      @record(change, edit notices)
+    if not offer.is_aligned(obstacle) {
+      @record(offer.realigned(obstacle, now + @renewal_window), edit notices)
     }
   }
 }
@@ -141,4 +142,39 @@ fn Market.close_all(edit self, ids: [OfferId], news: News, edit notices: List<No
 fn Market.record(edit self, change: Change, edit notices: List<Notice>) {
   @book.put(change.offer)
   announce(edit notices, change)
+}
+
+pub fn Market.snapshot(self) -> Snapshot {
+  Snapshot {
+    renewal_window: @renewal_window,
+    sellers: @sellers,
+    offers: @book.all(),
+    offers_made: @offers_made,
+  }
+}
+
+// Refuses offers that break the rules which events keep, since later events rely on those.
+pub fn Market.restore(snapshot: Snapshot) -> Market fails BadSnapshot {
+  Snapshot { renewal_window, sellers, offers, offers_made } = snapshot
+  var market = Market { renewal_window, sellers, offers_made }
+  for offer in offers {
+    if not market.has_room_for(offer) { fail :inconsistent }
+    market.book.put(offer)
+  }
+
+  for offer in market.book.all() {
+    if not offer.is_aligned(market.book.obstacle(offer.car, offer.buyer)) { fail :inconsistent }
+  }
+
+  market
+}
+
+fn Market.has_room_for(self, offer: Offer) -> Bool {
+  offer.stage != :closed
+    and Int(offer.id) <= @offers_made
+    and @sellers.get(offer.car) == offer.seller
+    and offer.buyer != offer.seller
+    and @book.get(offer.id) is none
+    and @book.between(offer.car, offer.buyer) is none
+    and (not offer.is_deal() or @book.obstacle(offer.car, offer.buyer) == :nothing)
 }

@@ -236,15 +236,18 @@ pub fn Offer.lapsed(self) -> Change {
   @moved(:closed, news)
 }
 
-// Puts the offer on hold or revives it, as the deals around it require. Returns none if it's
-// already where it should be.
-pub fn Offer.realigned(self, obstacle: Obstacle, renew_by: Moment) -> Change? {
-  if @is_deal() { return none }
+// Says whether the offer is where the deals around it require it to be.
+pub fn Offer.is_aligned(self, obstacle: Obstacle) -> Bool {
+  @is_deal()
+    or if obstacle == :nothing { not @is_on_hold() } else { @stage == obstacle.first_stage }
+}
+
+// Puts an offer that isn't aligned on hold, or revives it.
+pub fn Offer.realigned(self, obstacle: Obstacle, renew_by: Moment) -> Change {
   match obstacle {
-    :buyer_in_deal if @stage != :suspended => @moved(:suspended, :suspended)
-    :car_in_deal if @stage != :backup => @moved(:backup, :lined_up)
-    :nothing if @is_on_hold() => @moved(:revived(renew_by), :revived)
-    else => none
+    :buyer_in_deal => @moved(:suspended, :suspended)
+    :car_in_deal => @moved(:backup, :lined_up)
+    :nothing => @moved(:revived(renew_by), :revived)
   }
 }
 

@@ -19,7 +19,9 @@ fn by_offer(notices: [Notice]) -> List<Notice> { notices.sorted_by(notice => not
 fn compare_with_model(seed: Int, steps: Int) -> Set<Text> {
   var broker = Broker.new(window), model = Model { window }, traffic = Traffic.new(seed)
   var met = Set<Text>()
-  for _ in 0..steps {
+  for step in 0..steps {
+    // The model never restarts, so this shows that a restart loses nothing.
+    if step % 37 == 36 { broker = restarted(broker) }
     event = traffic.next(model.offers)
     now = traffic.now
     made_before = model.made
@@ -44,6 +46,10 @@ fn compare_with_model(seed: Int, steps: Int) -> Set<Text> {
   }
 
   met
+}
+
+fn restarted(broker: Broker) -> Broker {
+  Broker.restore(broker.save()) catch problem { panic("a broker's own snapshot is {problem.name}") }
 }
 
 fn Broker.refusal(edit self, now: Moment, event: Event) -> Refusal? {

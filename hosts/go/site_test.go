@@ -2,6 +2,7 @@ package main
 
 import (
 	"errors"
+	"math"
 	"slices"
 	"testing"
 	"time"
@@ -135,4 +136,34 @@ func TestABackupStepsInWhenTheInspectionIsOverdue(t *testing.T) {
 	s.mustHaveHeard("ali", broker.NewsOffered, broker.NewsAccepted, broker.NewsInspectionOverdue)
 	s.mustHaveHeard("bea", broker.NewsOffered, broker.NewsLinedUp, broker.NewsRevived,
 		broker.NewsRenewed, broker.NewsAccepted, broker.NewsSold)
+}
+
+func TestARestartKeepsDealsAndDeadlines(t *testing.T) {
+	s := newTestSite(t, "patrol")
+	longest := time.Duration(math.MaxInt64)
+	farOff := broker.Terms{
+		Price:      broker.AedFromUnits(math.MaxInt64),
+		Inspection: &longest,
+		Expires:    time.Date(12_000, 1, 1, 0, 0, 0, 0, time.UTC),
+	}
+	offer := s.bid("ali", "patrol", farOff)
+	s.bid("bea", "patrol", asIs(85_000))
+	deadline := *s.must(broker.EventAccept{Reply: reply("sam", offer, farOff)}).NextDeadline
+
+	saved, err := s.broker.Save()
+	if err != nil {
+		t.Fatal(err)
+	}
+	if _, err := broker.BrokerRestore(saved[1:]); !errors.Is(err, broker.BadSnapshotUnreadable) {
+		t.Fatalf("a damaged snapshot gave %v", err)
+	}
+	if s.broker, err = broker.BrokerRestore(saved); err != nil {
+		t.Fatal(err)
+	}
+
+	if restored := s.must(broker.EventTick{}).NextDeadline; !restored.Equal(deadline) {
+		t.Fatalf("the deadline is %v, want %v", restored, deadline)
+	}
+	s.must(broker.EventFailInspection{Offer: offer.ID})
+	s.mustHaveHeard("bea", broker.NewsOffered, broker.NewsLinedUp, broker.NewsRevived)
 }
