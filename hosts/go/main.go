@@ -1,0 +1,83 @@
+// This is a small caller of the broker. It plays out one sale on a made-up clock, and prints what
+// the buyers are told.
+package main
+
+import (
+	"fmt"
+	"log"
+	"time"
+
+	"stet/broker"
+)
+
+var dubai = time.FixedZone("Dubai", 4*60*60)
+
+func main() {
+	b, err := broker.NewBroker(12 * time.Hour)
+	if err != nil {
+		log.Fatal(err)
+	}
+	defer b.Close()
+
+	// Each person answers the last notice that they got about an offer.
+	now := time.Date(2027, 1, 7, 9, 0, 0, 0, dubai)
+	shown := map[broker.Int]broker.Offer{}
+	site := NewSite(b, func() time.Time { return now }, func(notice broker.Notice) {
+		shown[notice.Offer.ID] = notice.Offer
+		if notice.To == notice.Offer.Buyer {
+			fmt.Println("  " + describe(notice))
+		}
+	})
+	report := func(event broker.Event) broker.Outcome {
+		outcome, err := site.Report(event)
+		if err != nil {
+			fmt.Println("  refused:", err)
+		}
+		return outcome
+	}
+	threeDays := 72 * time.Hour
+	terms := func(price int64) broker.Terms {
+		return broker.Terms{Price: dirhams(price), Inspection: &threeDays, Expires: now.Add(24 * time.Hour)}
+	}
+
+	fmt.Println("Ali bids for two of Sam's cars, and Bea for one of them.")
+	report(broker.EventListCar{Car: "Patrol", Seller: "Sam"})
+	report(broker.EventListCar{Car: "Camry", Seller: "Sam"})
+	alis := *report(broker.EventMakeOffer{Car: "Patrol", Buyer: "Ali", Terms: terms(90_000)}).NewOffer
+	report(broker.EventMakeOffer{Car: "Camry", Buyer: "Ali", Terms: terms(40_000)})
+	beas := *report(broker.EventMakeOffer{Car: "Patrol", Buyer: "Bea", Terms: terms(88_000)}).NewOffer
+
+	fmt.Println("Sam counters Ali's offer for the Patrol, and Ali accepts.")
+	report(broker.EventCounter{Reply: reply("Sam", shown[alis], terms(95_000))})
+	report(broker.EventAccept{Reply: reply("Ali", shown[alis], shown[alis].Terms)})
+
+	fmt.Println("Two days later, the Patrol fails its inspection.")
+	now = now.Add(48 * time.Hour)
+	report(broker.EventFailInspection{Offer: alis})
+
+	fmt.Println("Sam tries to hold Bea to her old offer.")
+	report(broker.EventAccept{Reply: reply("Sam", shown[beas], shown[beas].Terms)})
+
+	fmt.Println("Bea renews it at a lower price, and Sam accepts.")
+	report(broker.EventRenew{Reply: reply("Bea", shown[beas], terms(82_000))})
+	outcome := report(broker.EventAccept{Reply: reply("Sam", shown[beas], shown[beas].Terms)})
+
+	fmt.Println("The next deadline comes.")
+	now = *outcome.NextDeadline
+	if err := site.CloseOverdue(); err != nil {
+		log.Fatal(err)
+	}
+
+	fmt.Println("The repaired Patrol passes, and Bea pays.")
+	report(broker.EventPassInspection{Offer: beas})
+	report(broker.EventCompleteSale{Offer: beas})
+}
+
+func describe(notice broker.Notice) string {
+	offer := notice.Offer
+	line := fmt.Sprintf("to %s: %s at AED %s: %s", notice.To, offer.Car, offer.Terms.Price, notice.News)
+	if notice.Deadline != nil {
+		line += notice.Deadline.In(dubai).Format(", until 2 Jan 15:04")
+	}
+	return line
+}

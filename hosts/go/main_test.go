@@ -1,0 +1,29 @@
+package main
+
+func Example() {
+	main()
+	// Output:
+	// Ali bids for two of Sam's cars, and Bea for one of them.
+	//   to Ali: Patrol at AED 90000.00: offered, until 8 Jan 09:00
+	//   to Ali: Camry at AED 40000.00: offered, until 8 Jan 09:00
+	//   to Bea: Patrol at AED 88000.00: offered, until 8 Jan 09:00
+	// Sam counters Ali's offer for the Patrol, and Ali accepts.
+	//   to Ali: Patrol at AED 95000.00: countered, until 8 Jan 09:00
+	//   to Ali: Patrol at AED 95000.00: accepted, until 10 Jan 09:00
+	//   to Bea: Patrol at AED 88000.00: lined_up
+	//   to Ali: Camry at AED 40000.00: suspended
+	// Two days later, the Patrol fails its inspection.
+	//   to Ali: Patrol at AED 95000.00: inspection_failed
+	//   to Bea: Patrol at AED 88000.00: revived, until 9 Jan 21:00
+	//   to Ali: Camry at AED 40000.00: revived, until 9 Jan 21:00
+	// Sam tries to hold Bea to her old offer.
+	//   refused: the offer's buyer has to renew it first
+	// Bea renews it at a lower price, and Sam accepts.
+	//   to Bea: Patrol at AED 82000.00: renewed, until 10 Jan 09:00
+	//   to Bea: Patrol at AED 82000.00: accepted, until 12 Jan 09:00
+	// The next deadline comes.
+	//   to Ali: Camry at AED 40000.00: not_renewed
+	// The repaired Patrol passes, and Bea pays.
+	//   to Bea: Patrol at AED 82000.00: inspection_passed
+	//   to Bea: Patrol at AED 82000.00: sold
+}
