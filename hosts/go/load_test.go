@@ -1,0 +1,114 @@
+package main
+
+import (
+	"errors"
+	"fmt"
+	"sync"
+	"testing"
+	"time"
+
+	"stet/broker"
+)
+
+func names(prefix string, count int) []string {
+	list := make([]string, count)
+	for i := range list {
+		list[i] = fmt.Sprint(prefix, i)
+	}
+	return list
+}
+
+// This calls the broker directly, so that it doesn't rely on the site's lock.
+func TestAcceptancesThatRaceNeverShareACarOrABuyer(t *testing.T) {
+	const size = 12
+	s := newTestSite(t, names("car", size)...)
+	var offers []broker.Offer
+	for _, buyer := range names("buyer", size) {
+		for _, car := range names("car", size) {
+			offers = append(offers, s.bid(buyer, car, asIs(50_000)))
+		}
+	}
+
+	start := make(chan struct{})
+	deals := make(chan broker.Offer, len(offers))
+	var group sync.WaitGroup
+	for _, offer := range offers {
+		group.Add(1)
+		go func() {
+			defer group.Done()
+			<-start
+			_, err := s.broker.Report(opening, broker.EventAccept{Reply: reply("sam", offer, offer.Terms)})
+			if err == nil {
+				deals <- offer
+			} else if !errors.Is(err, broker.RefusalOutOfDate) {
+				t.Error(err)
+			}
+			if list, err := s.broker.ShoppingList(offer.Buyer); err != nil || len(list) != size {
+				t.Errorf("%s has %d offers: %v", offer.Buyer, len(list), err)
+			}
+		}()
+	}
+	close(start)
+	group.Wait()
+	close(deals)
+
+	// Everybody bid for everything, so each car ends up with its own buyer.
+	count, cars, buyers := 0, map[string]bool{}, map[string]bool{}
+	for deal := range deals {
+		count++
+		cars[deal.Car], buyers[deal.Buyer] = true, true
+	}
+	if count != size || len(cars) != size || len(buyers) != size {
+		t.Fatalf("%d deals, for %d cars and %d buyers", count, len(cars), len(buyers))
+	}
+}
+
+func TestALargeSite(t *testing.T) {
+	const size = 50_000
+	cars, buyers := names("car", size), names("buyer", size)
+	s := newTestSite(t, cars...)
+	s.send = func(broker.Notice) {}
+	timed := func(what string, work func()) {
+		began := time.Now()
+		work()
+		t.Log(what, time.Since(began))
+	}
+	mustChange := func(event broker.Event, offers int) {
+		if got := len(s.must(event).Notices); got != 2*offers {
+			t.Fatalf("%+v gave %d notices, want %d", event, got, 2*offers)
+		}
+	}
+
+	// Every buyer wants the first car and two others, and a dealer bids for them all.
+	var first broker.Offer
+	timed("200,000 offers", func() {
+		for i, buyer := range buyers {
+			for _, car := range []string{cars[0], cars[1+i%(size-1)], cars[1+(i+1)%(size-1)]} {
+				mustChange(broker.EventMakeOffer{Car: car, Buyer: buyer, Terms: asIs(50_000)}, 1)
+			}
+			outcome := s.must(broker.EventMakeOffer{Car: cars[i], Buyer: "dealer", Terms: asIs(40_000)})
+			if i == 0 {
+				first = outcome.Notices[0].Offer
+			}
+		}
+	})
+	timed("a deal that holds 100,000", func() {
+		mustChange(broker.EventAccept{Reply: reply("sam", first, first.Terms)}, 2*size)
+	})
+	timed("saving and restoring", func() {
+		saved, err := s.broker.Save()
+		if err != nil {
+			t.Fatal(err)
+		}
+		if s.broker, err = broker.BrokerRestore(saved); err != nil {
+			t.Fatal(err)
+		}
+	})
+	timed("reviving 100,000", func() {
+		mustChange(broker.EventBackOut{Offer: first.ID, By: "dealer"}, 2*size)
+	})
+	timed("closing them all", func() {
+		s.clock = opening.Add(48 * time.Hour)
+		mustChange(broker.EventTick{}, 4*size-1)
+	})
+}
