@@ -4,17 +4,50 @@ import sorted { SortedMap }
 import ./offers { OfferId }
 
 pub type Timers { queue: SortedMap<(Moment, OfferId), ()> }
+  claim @queue.is_valid()
 
-pub fn Timers.new() -> Timers { Timers { queue: SortedMap.new() } }
+pub fn Timers.new() -> Timers {
+  claim every due: Moment, id: OfferId { not result.has(due, id) }
 
-pub fn Timers.add(edit self, due: Moment, id: OfferId) { _ = @queue.put((due, id), ()) }
+  Timers { queue: SortedMap.new() }
+}
 
-pub fn Timers.remove(edit self, due: Moment, id: OfferId) { _ = @queue.remove((due, id)) }
+pub fn Timers.add(edit self, due: Moment, id: OfferId) {
+  claim @has(due, id) and @differs_only_at(old self, due, id)
 
-pub fn Timers.earliest(self) -> Moment? { (try @queue.first()).key.0 }
+  _ = @queue.put((due, id), ())
+}
+
+pub fn Timers.remove(edit self, due: Moment, id: OfferId) {
+  claim not @has(due, id) and @differs_only_at(old self, due, id)
+
+  _ = @queue.remove((due, id))
+}
+
+pub fn Timers.earliest(self) -> Moment? {
+  claim every due: Moment, id: OfferId {
+    if @has(due, id) { result is some(first) and first <= due }
+  }
+
+  claim if result is some(first) {
+    any id: OfferId { @has(first, id) }
+  }
+
+  (due, id) = (try @queue.first()).key
+  prove @has(due, id)
+  due
+}
 
 // The earliest deadline comes first, and in a tie the oldest offer.
 pub fn Timers.due_by(self, now: Moment) -> List<OfferId> {
+  claim every due: Moment, id: OfferId {
+    if @has(due, id) and due <= now { result.has(id) }
+  }
+
+  claim every id in result {
+    any due: Moment { @has(due, id) and due <= now }
+  }
+
   var ids = List<OfferId>()
   for entry in @queue.iter() {
     (due, id) = entry.key
@@ -23,4 +56,12 @@ pub fn Timers.due_by(self, now: Moment) -> List<OfferId> {
   }
 
   ids
+}
+
+pub spec fn Timers.has(self, due: Moment, id: OfferId) -> Bool {
+  any entry in @queue.entries() { entry.key == (due, id) }
+}
+
+spec fn Timers.differs_only_at(self, other: Timers, due: Moment, id: OfferId) -> Bool {
+  every d: Moment, i: OfferId { (d, i) == (due, id) or @has(d, i) == other.has(d, i) }
 }
