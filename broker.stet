@@ -13,6 +13,7 @@ import ./core/snapshots { BadSnapshot, Snapshot }
 
 // All of one site's listed cars and live offers.
 pub type Broker { market: Market }
+  claim @market.is_sound() and @market.is_aligned()
 
 // What the backend has to do after an event.
 pub data Outcome {

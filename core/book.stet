@@ -12,12 +12,54 @@ pub type Book {
   buyer_deals: Map<UserId, OfferId> = Map(),
   timers: Timers = Timers.new(),
 }
+  // Every offer is in the indexes.
+  claim every id, offer in @offers {
+    offer.id == id
+      and offer.stage != :closed
+      and @by_car.get(offer.car, offer.buyer) == id
+      and @by_buyer.get(offer.buyer, offer.car) == id
+  }
+  claim every id, offer in @offers {
+    if offer.is_deal() {
+      @car_deals.get(offer.car) == id and @buyer_deals.get(offer.buyer) == id
+    }
+  }
+  claim every id, offer in @offers {
+    if offer.deadline() is some(due) { @timers.has(due, id) }
+  }
 
-pub fn Book.new() -> Book { Book {} }
+  // The indexes have nothing else.
+  claim every car: CarId, buyer: UserId {
+    if @by_car.get(car, buyer) is some(id) {
+      @offers.get(id) is some(offer) and offer.car == car and offer.buyer == buyer
+    }
+  }
+  claim every car: CarId, buyer: UserId { @by_buyer.get(buyer, car) == @by_car.get(car, buyer) }
+  claim every car, id in @car_deals {
+    @offers.get(id) is some(offer) and offer.is_deal() and offer.car == car
+  }
+  claim every buyer, id in @buyer_deals {
+    @offers.get(id) is some(offer) and offer.is_deal() and offer.buyer == buyer
+  }
+  claim every due: Moment, id: OfferId {
+    if @timers.has(due, id) { @offers.get(id) is some(offer) and offer.deadline() == due }
+  }
+
+pub fn Book.new() -> Book {
+  claim every id: OfferId { result.get(id) is none }
+
+  Book {}
+}
 
 pub fn Book.get(self, id: OfferId) -> read Offer? { @offers.get(id) }
 
-pub fn Book.all(self) -> List<Offer> { @offers.values() }
+pub fn Book.all(self) -> List<Offer> {
+  claim every id: OfferId {
+    if @get(id) is some(offer) { result.has(offer) }
+  }
+
+  @offers.values()
+}
 
 // Looks up an id that the book itself gave out.
 pub fn Book.at(self, id: OfferId) -> read Offer {
@@ -35,21 +77,74 @@ pub fn Book.obstacle(self, car: CarId, buyer: UserId) -> Obstacle {
 }
 
 // The oldest offer comes first, here and in `of_buyer`.
-pub fn Book.for_car(self, car: CarId) -> List<OfferId> { @by_car.all_in(car).sorted() }
+pub fn Book.for_car(self, car: CarId) -> List<OfferId> {
+  claim every id in result { @get(id) is some(offer) and offer.car == car }
+  claim every id: OfferId {
+    if @get(id) is some(offer) and offer.car == car { result.has(id) }
+  }
 
-pub fn Book.of_buyer(self, buyer: UserId) -> List<OfferId> { @by_buyer.all_in(buyer).sorted() }
+  @by_car.all_in(car).sorted()
+}
 
-pub fn Book.next_deadline(self) -> Moment? { @timers.earliest() }
+pub fn Book.of_buyer(self, buyer: UserId) -> List<OfferId> {
+  claim every id in result { @get(id) is some(offer) and offer.buyer == buyer }
+  claim every id: OfferId {
+    if @get(id) is some(offer) and offer.buyer == buyer { result.has(id) }
+  }
 
-pub fn Book.overdue(self, now: Moment) -> List<OfferId> { @timers.due_by(now) }
+  @by_buyer.all_in(buyer).sorted()
+}
+
+pub fn Book.next_deadline(self) -> Moment? {
+  claim every id: OfferId {
+    if @get(id) is some(offer) and offer.deadline() is some(due) {
+      result is some(next) and next <= due
+    }
+  }
+
+  claim if result is some(next) {
+    any id: OfferId { @get(id) is some(offer) and offer.deadline() == next }
+  }
+
+  @timers.earliest()
+}
+
+pub fn Book.overdue(self, now: Moment) -> List<OfferId> {
+  claim every id in result { @get(id) is some(offer) and offer.is_overdue(now) }
+  claim every id: OfferId {
+    if @get(id) is some(offer) and offer.is_overdue(now) { result.has(id) }
+  }
+
+  @timers.due_by(now)
+}
 
 // Stores a new offer or replaces an earlier revision. An offer that's closed is forgotten.
 pub fn Book.put(edit self, offer: Offer) {
+  proved require @admits(offer)
+  claim @reflects(offer) and @differs_only_at(old self, offer.id)
+
+  // Only a deal that's struck or ended changes an obstacle, and only for its own car and buyer.
+  claim if offer.is_deal() == (old self).has_deal(offer.id) { @has_same_obstacles(old self) }
+  claim every car: CarId, buyer: UserId {
+    if car != offer.car and buyer != offer.buyer {
+      @obstacle(car, buyer) == (old self).obstacle(car, buyer)
+    }
+  }
+
+  claim every car: CarId, buyer: UserId {
+    if not offer.is_deal() and (old self).obstacle(car, buyer) == :nothing {
+      @obstacle(car, buyer) == :nothing
+    }
+  }
+
   @remove(offer.id)
   if offer.stage != :closed { @insert(offer) }
 }
 
 fn Book.insert(edit self, offer: Offer) {
+  proved require @admits(offer) and @get(offer.id) is none and offer.stage != :closed
+  claim @get(offer.id) == offer and @differs_only_at(old self, offer.id)
+
   @offers[offer.id] = offer
   @by_car.put(offer.car, offer.buyer, offer.id)
   @by_buyer.put(offer.buyer, offer.car, offer.id)
@@ -61,6 +156,8 @@ fn Book.insert(edit self, offer: Offer) {
 }
 
 fn Book.remove(edit self, id: OfferId) {
+  claim @get(id) is none and @differs_only_at(old self, id)
+
   offer = @offers.swap_remove(id) else return
   @by_car.remove(offer.car, offer.buyer)
   @by_buyer.remove(offer.buyer, offer.car)
@@ -69,4 +166,34 @@ fn Book.remove(edit self, id: OfferId) {
     @car_deals.swap_remove(offer.car)
     @buyer_deals.swap_remove(offer.buyer)
   }
+}
+
+// No other offer is between the same car and buyer, and if this is a deal, no other deal has
+// either.
+pub spec fn Book.admits(self, offer: Offer) -> Bool {
+  every id: OfferId {
+    if @get(id) is some(other) {
+      if id == offer.id {
+        other.car == offer.car and other.buyer == offer.buyer
+      } else if offer.is_deal() and other.is_deal() {
+        other.car != offer.car and other.buyer != offer.buyer
+      } else {
+        other.car != offer.car or other.buyer != offer.buyer
+      }
+    }
+  }
+}
+
+pub spec fn Book.differs_only_at(self, other: Book, changed: OfferId) -> Bool {
+  every id: OfferId { id == changed or @get(id) == other.get(id) }
+}
+
+pub spec fn Book.has_deal(self, id: OfferId) -> Bool { @get(id) is some(offer) and offer.is_deal() }
+
+pub spec fn Book.reflects(self, offer: Offer) -> Bool {
+  if offer.stage == :closed { @get(offer.id) is none } else { @get(offer.id) == offer }
+}
+
+pub spec fn Book.has_same_obstacles(self, other: Book) -> Bool {
+  every car: CarId, buyer: UserId { @obstacle(car, buyer) == other.obstacle(car, buyer) }
 }

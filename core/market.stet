@@ -3,6 +3,8 @@
 //
 // Overdue offers are closed between the two, so a plan has to treat them as already gone.
 
+part invariants
+
 import ./book { Book }
 import ./events { Event }
 import ./notices { Notice, announce }
@@ -29,7 +31,11 @@ pub type Plan =
   | close(OfferId, News)
   | sell(Offer)
 
-pub fn Market.new(renewal_window: Window) -> Market { Market { renewal_window } }
+pub fn Market.new(renewal_window: Window) -> Market {
+  claim result.is_sound() and result.is_aligned()
+
+  Market { renewal_window }
+}
 
 pub fn Market.plan(self, event: Event, now: Moment) -> Plan fails Refusal {
   match event {
@@ -82,10 +88,35 @@ fn Market.is_live(self, found: OfferId?, now: Moment) -> Bool {
 // Closing one of these only changes offers that are on hold, so the rest stay overdue. What it
 // revives gets a full window from `now`, so a buyer loses nothing if the backend was down.
 pub fn Market.close_overdue(edit self, now: Moment, edit notices: List<Notice>) {
-  for id in @book.overdue(now) { @apply(@book.at(id).lapsed(), now, edit notices) }
+  proved require @is_sound() and @is_aligned()
+  claim @is_sound() and @is_aligned() and @differs_only_in_offers(old self)
+  claim every id: OfferId {
+    if (old self).is_overdue(id, now) {
+      @book.get(id) is none
+    } else {
+      is_eased((old @book).get(id), @book.get(id))
+    }
+  }
+
+  ids = @book.overdue(now)
+  for done, id in ids {
+    invariant @is_sound() and @is_aligned() and @differs_only_in_offers(old self)
+    invariant every other: OfferId {
+      if ids[..done].has(other) {
+        @book.get(other) is none
+      } else {
+        is_eased((old @book).get(other), @book.get(other))
+      }
+    }
+
+    @apply(@book.at(id).lapsed(), now, edit notices)
+  }
 }
 
 pub fn Market.carry_out(edit self, plan: Plan, now: Moment, edit notices: List<Notice>) {
+  proved require @is_sound() and @is_aligned() and @fits(plan)
+  claim @is_sound() and @is_aligned()
+
   match plan {
     :wait => {}
     :list(car, seller) => @sellers[car] = seller
@@ -98,6 +129,9 @@ pub fn Market.carry_out(edit self, plan: Plan, now: Moment, edit notices: List<N
 }
 
 fn Market.open(edit self, offer: Offer, edit notices: List<Notice>) {
+  proved require @is_sound() and @is_aligned() and @fits(:open(offer))
+  claim @is_sound() and @is_aligned()
+
   @offers_made += 1
   stage = @book.obstacle(offer.car, offer.buyer).first_stage
   @record(Change { offer: Offer { ..offer, stage }, news: :offered }, edit notices)
@@ -105,6 +139,19 @@ fn Market.open(edit self, offer: Offer, edit notices: List<Notice>) {
 
 // Changes an offer. If that strikes a deal or ends one, the offers around it follow.
 fn Market.apply(edit self, change: Change, now: Moment, edit notices: List<Notice>) {
+  proved require @is_sound() and @is_aligned() and @fits(:change(change))
+  claim @is_sound() and @is_aligned() and @differs_only_in_offers(old self)
+  claim @book.reflects(change.offer)
+  claim every id: OfferId {
+    id == change.offer.id or is_nudged((old @book).get(id), @book.get(id))
+  }
+
+  claim if change.offer.stage == :closed {
+    every id: OfferId {
+      id == change.offer.id or is_eased((old @book).get(id), @book.get(id))
+    }
+  }
+
   offer = change.offer
   was_deal = @book.at(offer.id).is_deal()
   @record(change, edit notices)
@@ -114,7 +161,21 @@ fn Market.apply(edit self, change: Change, now: Moment, edit notices: List<Notic
 }
 
 fn Market.realign(edit self, ids: [OfferId], now: Moment, edit notices: List<Notice>) {
-  for id in ids {
+  claim @differs_only_in_offers(old self) and @book.has_same_obstacles(old @book)
+  claim every id in ids { @is_aligned_at(id) }
+  claim every id: OfferId { is_nudged((old @book).get(id), @book.get(id)) }
+  claim every id: OfferId {
+    if (old self).is_aligned_at(id) { @book.get(id) == (old @book).get(id) }
+  }
+
+  for done, id in ids {
+    invariant @differs_only_in_offers(old self) and @book.has_same_obstacles(old @book)
+    invariant every other in ids[..done] { @is_aligned_at(other) }
+    invariant every other: OfferId { is_nudged((old @book).get(other), @book.get(other)) }
+    invariant every other: OfferId {
+      if (old self).is_aligned_at(other) { @book.get(other) == (old @book).get(other) }
+    }
+
     offer = @book.at(id)
     obstacle = @book.obstacle(offer.car, offer.buyer)
     if not offer.is_aligned(obstacle) {
@@ -124,22 +185,59 @@ fn Market.realign(edit self, ids: [OfferId], now: Moment, edit notices: List<Not
 }
 
 fn Market.sell(edit self, deal: Offer, edit notices: List<Notice>) {
+  proved require @is_sound() and @is_aligned() and @fits(:sell(deal))
+  claim @is_sound() and @is_aligned()
+  claim every id: OfferId {
+    was = (old @book).get(id)
+    if was?.car == deal.car or was?.buyer == deal.buyer {
+      @book.get(id) is none
+    } else {
+      @book.get(id) == was
+    }
+  }
+
   @record(deal.moved(:closed, :sold), edit notices)
   @delist(deal.car, :sold_elsewhere, edit notices)
   @close_all(@book.of_buyer(deal.buyer), :bought_elsewhere, edit notices)
 }
 
 fn Market.delist(edit self, car: CarId, news: News, edit notices: List<Notice>) {
+  proved require @is_sound() and @fits(:delist(car))
+  claim @is_sound() and @book.has_same_obstacles(old @book)
+  claim every id: OfferId {
+    was = (old @book).get(id)
+    if was?.car == car { @book.get(id) is none } else { @book.get(id) == was }
+  }
+
   @close_all(@book.for_car(car), news, edit notices)
   @sellers.swap_remove(car)
 }
 
 fn Market.close_all(edit self, ids: [OfferId], news: News, edit notices: List<Notice>) {
-  for id in ids { @record(@book.at(id).moved(:closed, news), edit notices) }
+  proved require every id in ids { not @book.has_deal(id) }
+  claim @differs_only_in_offers(old self) and @book.has_same_obstacles(old @book)
+  claim every id: OfferId {
+    if ids.has(id) { @book.get(id) is none } else { @book.get(id) == (old @book).get(id) }
+  }
+
+  for done, id in ids {
+    invariant @differs_only_in_offers(old self) and @book.has_same_obstacles(old @book)
+    invariant every other: OfferId {
+      if ids[..done].has(other) {
+        @book.get(other) is none
+      } else {
+        @book.get(other) == (old @book).get(other)
+      }
+    }
+
+    @record(@book.at(id).moved(:closed, news), edit notices)
+  }
 }
 
 // Every change to an offer goes through here, so none goes unannounced.
 fn Market.record(edit self, change: Change, edit notices: List<Notice>) {
+  proved require @book.admits(change.offer)
+
   @book.put(change.offer)
   announce(edit notices, change)
 }
@@ -155,9 +253,13 @@ pub fn Market.snapshot(self) -> Snapshot {
 
 // Refuses offers that break the rules which events keep, since later events rely on those.
 pub fn Market.restore(snapshot: Snapshot) -> Market fails BadSnapshot {
+  claim if succeeds { result.is_sound() and result.is_aligned() }
+
   Snapshot { renewal_window, sellers, offers, offers_made } = snapshot
   var market = Market { renewal_window, sellers, offers_made }
   for offer in offers {
+    invariant market.is_sound()
+
     if not market.has_room_for(offer) { fail :inconsistent }
     market.book.put(offer)
   }

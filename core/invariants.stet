@@ -1,0 +1,71 @@
+// The terms in which the market's steps say what they need and what they change.
+
+part of market
+
+// Every offer is for a listed car, names its seller, and has a number that's been given out.
+pub spec fn Market.is_sound(self) -> Bool {
+  every id: OfferId {
+    if @book.get(id) is some(offer) {
+      Int(id) <= @offers_made
+        and @sellers.get(offer.car) == offer.seller
+        and offer.buyer != offer.seller
+    }
+  }
+}
+
+// Every offer is on hold or not, as the deals around it require.
+pub spec fn Market.is_aligned(self) -> Bool {
+  every id: OfferId { @is_aligned_at(id) }
+}
+
+spec fn Market.is_aligned_at(self, id: OfferId) -> Bool {
+  offer = @book.get(id) else return true
+  offer.is_aligned(@book.obstacle(offer.car, offer.buyer))
+}
+
+// The plan can be carried out on the market as it stands.
+spec fn Market.fits(self, plan: Plan) -> Bool {
+  match plan {
+    :wait => true
+    :list(car, _) => not @sellers.has(car)
+    :delist(car) => @book.deal_for(car) is none
+    :open(offer) => Int(offer.id) == @offers_made + 1
+      and @sellers.get(offer.car) == offer.seller
+      and offer.buyer != offer.seller
+      and @book.between(offer.car, offer.buyer) is none
+    :change(change) => @book.get(change.offer.id) is some(was) and may_become(was, change.offer)
+    :close(id, _) => not @book.has_deal(id)
+    :sell(deal) => @book.get(deal.id) == deal and deal.is_deal()
+  }
+}
+
+// Only `realign` puts an offer on hold or takes it off, and a deal stays one until it's closed.
+spec fn may_become(was: Offer, offer: Offer) -> Bool {
+  offer == Offer { ..was, revision: offer.revision, terms: offer.terms, stage: offer.stage }
+    and not was.is_on_hold()
+    and not offer.is_on_hold()
+    and (offer.stage == :closed or offer.is_deal() or not was.is_deal())
+}
+
+// All that other people's deals can do to an offer: put it on hold or revive it.
+spec fn is_nudged(before: Offer?, after: Offer?) -> Bool {
+  was = before else return after is none
+  offer = after else return false
+  offer == was
+    or (not was.is_deal()
+      and offer.stage is :backup | :suspended | :revived(_)
+      and offer == Offer { ..was, revision: offer.revision, stage: offer.stage })
+}
+
+// All that the end of other people's deals can do to an offer. It has to have been on hold.
+spec fn is_eased(before: Offer?, after: Offer?) -> Bool {
+  after == before or (before is some(was) and was.is_on_hold() and is_nudged(before, after))
+}
+
+spec fn Market.is_overdue(self, id: OfferId, now: Moment) -> Bool {
+  @book.get(id) is some(offer) and offer.is_overdue(now)
+}
+
+spec fn Market.differs_only_in_offers(self, other: Market) -> Bool {
+  identical(@sellers, other.sellers) and @offers_made == other.offers_made
+}
