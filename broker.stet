@@ -9,11 +9,14 @@ import ./core/events { Event }
 import ./core/market { Market }
 import ./core/notices { Notice }
 import ./core/offers { CarId, Offer, OfferId, Refusal, UserId, Window }
+import ./core/rules
 import ./core/snapshots { BadSnapshot, Snapshot }
 
 // All of one site's listed cars and live offers.
 pub type Broker { market: Market }
   claim @market.is_sound() and @market.is_aligned()
+  claim rules.no_deals_overlap(@market.book)
+  claim rules.held_exactly_when_blocked(@market.book)
 
 // What the backend has to do after an event.
 pub data Outcome {
@@ -33,10 +36,34 @@ export fn Broker.new(renewal_window: Window) -> Broker {
 // Applies an event that happened at `now`, after closing the offers whose deadlines have come. An
 // event that's refused changes nothing, so those offers then wait for the next one.
 export fn Broker.report(edit self, now: Moment, event: Event) -> Outcome fails Refusal {
+  spec before = old @market.book
+
+  claim if fails { identical(self, old self) }
+  claim rules.deals_are_agreed(before, @market.book, event, now)
+  claim rules.proposals_are_meant(before, @market.book, event)
+  claim if succeeds {
+    rules.closed_exactly_when_due(before, @market.book, event, now)
+  }
+
+  claim if succeeds {
+    rules.is_earliest_deadline(result.next_deadline, @market.book)
+  }
+
+  // A broker that refused everything would keep the rules too, but not these.
+  claim if event is :tick { succeeds }
+  claim if event is :accept(reply)
+      and before.get(reply.offer) is some(offer)
+      and rules.accepts_exactly(reply, offer, now) {
+    succeeds
+      and @market.book.get(reply.offer) is some(deal)
+      and deal.stage is :inspecting(_) | :firm
+  }
+
   plan = @market.plan(event, now)
   var notices = List<Notice>()
   @market.close_overdue(now, edit notices)
   @market.carry_out(plan, now, edit notices)
+  proof @market.holds_are_justified()
   new_offer = if plan is :open(offer) { some(offer.id) } else { none }
   Outcome { notices, new_offer, next_deadline: @next_deadline() }
 }
@@ -63,5 +90,7 @@ export fn Broker.save(self) -> List<u8> { bytes.encode(@market.snapshot()) }
 // Makes a broker that carries on from where a saved one was.
 export fn Broker.restore(saved: [u8]) -> Broker fails BadSnapshot {
   snapshot = bytes.try_decode<Snapshot>(saved) else fail :unreadable
-  Broker { market: Market.restore(snapshot) }
+  market = Market.restore(snapshot)
+  proof market.holds_are_justified()
+  Broker { market }
 }

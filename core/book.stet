@@ -2,6 +2,7 @@
 
 import ./index { Index }
 import ./offers { CarId, Obstacle, Offer, OfferId, UserId }
+import ./rules
 import ./timers { Timers }
 
 pub type Book {
@@ -196,4 +197,11 @@ pub spec fn Book.reflects(self, offer: Offer) -> Bool {
 
 pub spec fn Book.has_same_obstacles(self, other: Book) -> Bool {
   every car: CarId, buyer: UserId { @obstacle(car, buyer) == other.obstacle(car, buyer) }
+}
+
+pub proof fn Book.obstacles_are_deals(self, offer: Offer) {
+  claim (@obstacle(offer.car, offer.buyer) != :nothing) == rules.is_blocked(self, offer)
+
+  if @car_deals.get(offer.car) is some(id) { prove @has_deal(id) }
+  if @buyer_deals.get(offer.buyer) is some(id) { prove @has_deal(id) }
 }

@@ -39,6 +39,27 @@ spec fn Market.fits(self, plan: Plan) -> Bool {
   }
 }
 
+// What carrying out the plan does to one offer.
+spec fn Plan.turns(self, id: OfferId, before: Offer?, after: Offer?) -> Bool {
+  match self {
+    :wait | :list(_, _) => after == before
+    :delist(car) if before?.car == car => after is none
+    :open(offer) if id == offer.id => before is none
+      and after is some(opened)
+      and opened == Offer { ..offer, stage: opened.stage }
+      and opened.stage is :awaiting_seller | :backup | :suspended
+    :change(change) if id != change.offer.id => is_nudged(before, after)
+    :change(change) => if change.offer.stage == :closed {
+      after is none
+    } else {
+      after == change.offer
+    }
+    :close(closed, _) if id == closed => after is none
+    :sell(deal) if before?.car == deal.car or before?.buyer == deal.buyer => after is none
+    else => after == before
+  }
+}
+
 // Only `realign` puts an offer on hold or takes it off, and a deal stays one until it's closed.
 spec fn may_become(was: Offer, offer: Offer) -> Bool {
   offer == Offer { ..was, revision: offer.revision, terms: offer.terms, stage: offer.stage }
@@ -68,4 +89,17 @@ spec fn Market.is_overdue(self, id: OfferId, now: Moment) -> Bool {
 
 spec fn Market.differs_only_in_offers(self, other: Market) -> Bool {
   identical(@sellers, other.sellers) and @offers_made == other.offers_made
+}
+
+pub proof fn Market.holds_are_justified(self) {
+  require @is_aligned()
+  claim rules.held_exactly_when_blocked(@book)
+
+  prove every id: OfferId {
+    if @book.get(id) is some(offer) and not offer.is_deal() {
+      offer.is_on_hold() == rules.is_blocked(@book, offer)
+    }
+  } by {
+    if @book.get(id) is some(offer) { @book.obstacles_are_deals(offer) }
+  }
 }

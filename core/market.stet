@@ -11,6 +11,7 @@ import ./notices { Notice, announce }
 import ./offers {
   CarId, Change, News, Offer, OfferId, Refusal, Terms, UserId, Window, check_expiry,
 }
+import ./rules
 import ./snapshots { BadSnapshot, Snapshot }
 
 pub type Market {
@@ -116,6 +117,7 @@ pub fn Market.close_overdue(edit self, now: Moment, edit notices: List<Notice>) 
 pub fn Market.carry_out(edit self, plan: Plan, now: Moment, edit notices: List<Notice>) {
   proved require @is_sound() and @is_aligned() and @fits(plan)
   claim @is_sound() and @is_aligned()
+  claim every id: OfferId { plan.turns(id, (old @book).get(id), @book.get(id)) }
 
   match plan {
     :wait => {}
@@ -131,6 +133,9 @@ pub fn Market.carry_out(edit self, plan: Plan, now: Moment, edit notices: List<N
 fn Market.open(edit self, offer: Offer, edit notices: List<Notice>) {
   proved require @is_sound() and @is_aligned() and @fits(:open(offer))
   claim @is_sound() and @is_aligned()
+  claim every id: OfferId {
+    Plan.open(offer).turns(id, (old @book).get(id), @book.get(id))
+  }
 
   @offers_made += 1
   stage = @book.obstacle(offer.car, offer.buyer).first_stage

@@ -1,0 +1,132 @@
+// The rules in NOTES.md, as broker.stet claims them. They read the offers with `Book.get` alone,
+// and call none of the code that they judge.
+
+import ./book { Book }
+import ./events { Event }
+import ./offers { Offer, OfferId, Reply, Stage, Terms, UserId }
+
+// Rules 1 and 2.
+pub spec fn no_deals_overlap(book: Book) -> Bool {
+  every a: OfferId, b: OfferId {
+    if a != b and book.get(a) is some(one) and book.get(b) is some(other) {
+      not (is_deal(one) and is_deal(other) and overlap(one, other))
+    }
+  }
+}
+
+// Rule 3. A deal keeps its terms, and a new one comes only from an exact acceptance.
+pub spec fn deals_are_agreed(before: Book, after: Book, event: Event, now: Moment) -> Bool {
+  every id: OfferId {
+    if after.get(id) is some(deal) and is_deal(deal) {
+      before.get(id) is some(was)
+        and is_same_bargain(was, deal)
+        and (is_deal(was) or (event is :accept(reply) and accepts_exactly(reply, was, now)))
+    }
+  }
+}
+
+pub spec fn accepts_exactly(reply: Reply, offer: Offer, now: Moment) -> Bool {
+  reply.offer == offer.id
+    and reply.revision == offer.revision
+    and reply.terms == offer.terms
+    and now < offer.terms.expires
+    and ((offer.stage == :awaiting_seller and reply.by == offer.seller)
+      or (offer.stage == :awaiting_buyer and reply.by == offer.buyer))
+}
+
+// Rules 3 and 4. An offer only gets new terms, or comes to await an acceptance, when the side that
+// would be bound proposes them. After a hold, that takes its buyer's renewal.
+pub spec fn proposals_are_meant(before: Book, after: Book, event: Event) -> Bool {
+  every id: OfferId {
+    if after.get(id) is some(offer) {
+      if before.get(id) is some(was) {
+        offer == was
+          or (is_same_bargain(was, offer) and not is_open(offer))
+          or (event is :counter(reply) and is_open(was) and proposes(reply, was, offer))
+          or (event is :renew(reply)
+            and was.stage is :revived(_)
+            and reply.by == was.buyer
+            and proposes(reply, was, offer))
+      } else {
+        event == :make_offer(offer.car, offer.buyer, offer.terms) and offer.stage != :awaiting_buyer
+      }
+    }
+  }
+}
+
+spec fn proposes(reply: Reply, was: Offer, offer: Offer) -> Bool {
+  reply.offer == was.id
+    and reply.revision == was.revision
+    and offer.revision > was.revision
+    and is_same_bargain(Offer { ..was, terms: reply.terms }, offer)
+    and ((reply.by == was.buyer and offer.stage == :awaiting_seller)
+      or (reply.by == was.seller and offer.stage == :awaiting_buyer))
+}
+
+// Rule 6.
+pub spec fn held_exactly_when_blocked(book: Book) -> Bool {
+  opaque
+  every id: OfferId {
+    if book.get(id) is some(offer) and not is_deal(offer) {
+      (offer.stage is :backup | :suspended) == is_blocked(book, offer)
+    }
+  }
+}
+
+pub spec fn is_blocked(book: Book, offer: Offer) -> Bool {
+  any id: OfferId {
+    book.get(id) is some(deal) and is_deal(deal) and overlap(deal, offer)
+  }
+}
+
+// Rules 6 and 7. An offer is closed when its deadline has come or the event ends it, and never
+// otherwise. So a deal that fails takes no other offer with it.
+pub spec fn closed_exactly_when_due(before: Book, after: Book, event: Event, now: Moment) -> Bool {
+  every id: OfferId {
+    if before.get(id) is some(was) {
+      (after.get(id) is none)
+        == ((deadline(was) is some(due) and due <= now) or ends(event, was, before))
+    }
+  }
+}
+
+spec fn ends(event: Event, offer: Offer, book: Book) -> Bool {
+  match event {
+    :withdraw(id, by) | :back_out(id, by) => id == offer.id and is_party(by, offer)
+    :fail_inspection(id) => id == offer.id
+    :delist_car(car, seller) => car == offer.car and seller == offer.seller
+    :complete_sale(id) =>
+      book.get(id) is some(deal) and deal.stage == :firm and overlap(deal, offer)
+    else => false
+  }
+}
+
+// Rule 7.
+pub spec fn is_earliest_deadline(next: Moment?, book: Book) -> Bool {
+  (every id: OfferId {
+    if book.get(id) is some(offer) and deadline(offer) is some(due) {
+      next is some(first) and first <= due
+    }
+  })
+    and (next is none
+      or any id: OfferId { book.get(id) is some(offer) and deadline(offer) == next })
+}
+
+spec fn deadline(offer: Offer) -> Moment? {
+  if offer.stage is :revived(until) | :inspecting(until) { return until }
+  if is_open(offer) { offer.terms.expires } else { none }
+}
+
+spec fn is_deal(offer: Offer) -> Bool { offer.stage is :inspecting(_) | :firm }
+
+spec fn is_open(offer: Offer) -> Bool { offer.stage is :awaiting_seller | :awaiting_buyer }
+
+pub spec fn is_party(user: UserId, offer: Offer) -> Bool {
+  user == offer.buyer or user == offer.seller
+}
+
+spec fn overlap(a: Offer, b: Offer) -> Bool { a.car == b.car or a.buyer == b.buyer }
+
+spec fn is_same_bargain(a: Offer, b: Offer) -> Bool {
+  a.car == b.car and a.buyer == b.buyer and a.seller == b.seller and a.terms == b.terms
+}
