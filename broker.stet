@@ -49,6 +49,13 @@ export fn Broker.report(edit self, now: Moment, event: Event) -> Outcome fails R
     rules.is_earliest_deadline(result.next_deadline, @market.book)
   }
 
+  claim if succeeds { rules.changes_are_told(before, @market.book, result.notices) }
+  claim if succeeds {
+    every notice in result.notices {
+      rules.is_private(notice, before) or rules.is_private(notice, @market.book)
+    }
+  }
+
   // A broker that refused everything would keep the rules too, but not these.
   claim if event is :tick { succeeds }
   claim if event is :accept(reply)
@@ -73,12 +80,16 @@ export fn Broker.next_deadline(self) -> Moment? { @market.book.next_deadline() }
 
 // Returns a buyer's live offers, oldest first.
 export fn Broker.shopping_list(self, buyer: UserId) -> List<Offer> {
+  claim every offer in result { offer.buyer == buyer }
+
   @market.book.of_buyer(buyer).map(id => copy @market.book.at(id))
 }
 
 // Returns those of a car's live offers that the viewer may see, oldest first. The seller sees them
 // all, and a buyer only their own.
 export fn Broker.offers_for(self, car: CarId, viewer: UserId) -> List<Offer> {
+  claim every offer in result { rules.is_party(viewer, offer) }
+
   @market.book.for_car(car)
     .map(id => copy @market.book.at(id))
     .filter(offer => offer.involves(viewer))

@@ -65,6 +65,7 @@ spec fn may_become(was: Offer, offer: Offer) -> Bool {
   offer == Offer { ..was, revision: offer.revision, terms: offer.terms, stage: offer.stage }
     and not was.is_on_hold()
     and not offer.is_on_hold()
+    and (offer.stage != :closed or offer.terms == was.terms)
     and (offer.stage == :closed or offer.is_deal() or not was.is_deal())
 }
 
@@ -89,6 +90,25 @@ spec fn Market.is_overdue(self, id: OfferId, now: Moment) -> Bool {
 
 spec fn Market.differs_only_in_offers(self, other: Market) -> Bool {
   identical(@sellers, other.sellers) and @offers_made == other.offers_made
+}
+
+// A step keeps the earlier notices, and adds private ones that tell of all its changes. Each shows
+// the terms from before the step, or else those in `proposed`.
+spec fn Market.has_announced(
+  self,
+  was: Market,
+  earlier: [Notice],
+  notices: [Notice],
+  proposed: Book,
+) -> Bool {
+  opaque
+  (every notice in earlier { notices.has(notice) })
+    and (every notice in notices {
+      earlier.has(notice)
+        or rules.is_private(notice, was.book)
+        or rules.is_private(notice, proposed)
+    })
+    and rules.changes_are_told(was.book, @book, notices)
 }
 
 pub proof fn Market.holds_are_justified(self) {

@@ -91,6 +91,7 @@ fn Market.is_live(self, found: OfferId?, now: Moment) -> Bool {
 pub fn Market.close_overdue(edit self, now: Moment, edit notices: List<Notice>) {
   proved require @is_sound() and @is_aligned()
   claim @is_sound() and @is_aligned() and @differs_only_in_offers(old self)
+  claim @has_announced(old self, old notices, notices, old @book)
   claim every id: OfferId {
     if (old self).is_overdue(id, now) {
       @book.get(id) is none
@@ -102,6 +103,7 @@ pub fn Market.close_overdue(edit self, now: Moment, edit notices: List<Notice>) 
   ids = @book.overdue(now)
   for done, id in ids {
     invariant @is_sound() and @is_aligned() and @differs_only_in_offers(old self)
+    invariant @has_announced(old self, old notices, notices, old @book)
     invariant every other: OfferId {
       if ids[..done].has(other) {
         @book.get(other) is none
@@ -117,6 +119,7 @@ pub fn Market.close_overdue(edit self, now: Moment, edit notices: List<Notice>) 
 pub fn Market.carry_out(edit self, plan: Plan, now: Moment, edit notices: List<Notice>) {
   proved require @is_sound() and @is_aligned() and @fits(plan)
   claim @is_sound() and @is_aligned()
+  claim @has_announced(old self, old notices, notices, @book)
   claim every id: OfferId { plan.turns(id, (old @book).get(id), @book.get(id)) }
 
   match plan {
@@ -133,6 +136,7 @@ pub fn Market.carry_out(edit self, plan: Plan, now: Moment, edit notices: List<N
 fn Market.open(edit self, offer: Offer, edit notices: List<Notice>) {
   proved require @is_sound() and @is_aligned() and @fits(:open(offer))
   claim @is_sound() and @is_aligned()
+  claim @has_announced(old self, old notices, notices, @book)
   claim every id: OfferId {
     Plan.open(offer).turns(id, (old @book).get(id), @book.get(id))
   }
@@ -146,6 +150,12 @@ fn Market.open(edit self, offer: Offer, edit notices: List<Notice>) {
 fn Market.apply(edit self, change: Change, now: Moment, edit notices: List<Notice>) {
   proved require @is_sound() and @is_aligned() and @fits(:change(change))
   claim @is_sound() and @is_aligned() and @differs_only_in_offers(old self)
+  claim if change.offer.stage == :closed {
+    @has_announced(old self, old notices, notices, old @book)
+  } else {
+    @has_announced(old self, old notices, notices, @book)
+  }
+
   claim @book.reflects(change.offer)
   claim every id: OfferId {
     id == change.offer.id or is_nudged((old @book).get(id), @book.get(id))
@@ -167,6 +177,7 @@ fn Market.apply(edit self, change: Change, now: Moment, edit notices: List<Notic
 
 fn Market.realign(edit self, ids: [OfferId], now: Moment, edit notices: List<Notice>) {
   claim @differs_only_in_offers(old self) and @book.has_same_obstacles(old @book)
+  claim @has_announced(old self, old notices, notices, old @book)
   claim every id in ids { @is_aligned_at(id) }
   claim every id: OfferId { is_nudged((old @book).get(id), @book.get(id)) }
   claim every id: OfferId {
@@ -175,6 +186,7 @@ fn Market.realign(edit self, ids: [OfferId], now: Moment, edit notices: List<Not
 
   for done, id in ids {
     invariant @differs_only_in_offers(old self) and @book.has_same_obstacles(old @book)
+    invariant @has_announced(old self, old notices, notices, old @book)
     invariant every other in ids[..done] { @is_aligned_at(other) }
     invariant every other: OfferId { is_nudged((old @book).get(other), @book.get(other)) }
     invariant every other: OfferId {
@@ -192,6 +204,7 @@ fn Market.realign(edit self, ids: [OfferId], now: Moment, edit notices: List<Not
 fn Market.sell(edit self, deal: Offer, edit notices: List<Notice>) {
   proved require @is_sound() and @is_aligned() and @fits(:sell(deal))
   claim @is_sound() and @is_aligned()
+  claim @has_announced(old self, old notices, notices, old @book)
   claim every id: OfferId {
     was = (old @book).get(id)
     if was?.car == deal.car or was?.buyer == deal.buyer {
@@ -202,13 +215,16 @@ fn Market.sell(edit self, deal: Offer, edit notices: List<Notice>) {
   }
 
   @record(deal.moved(:closed, :sold), edit notices)
+  prove @has_announced(old self, old notices, notices, old @book)
   @delist(deal.car, :sold_elsewhere, edit notices)
+  prove @has_announced(old self, old notices, notices, old @book)
   @close_all(@book.of_buyer(deal.buyer), :bought_elsewhere, edit notices)
 }
 
 fn Market.delist(edit self, car: CarId, news: News, edit notices: List<Notice>) {
   proved require @is_sound() and @fits(:delist(car))
   claim @is_sound() and @book.has_same_obstacles(old @book)
+  claim @has_announced(old self, old notices, notices, old @book)
   claim every id: OfferId {
     was = (old @book).get(id)
     if was?.car == car { @book.get(id) is none } else { @book.get(id) == was }
@@ -221,12 +237,14 @@ fn Market.delist(edit self, car: CarId, news: News, edit notices: List<Notice>) 
 fn Market.close_all(edit self, ids: [OfferId], news: News, edit notices: List<Notice>) {
   proved require every id in ids { not @book.has_deal(id) }
   claim @differs_only_in_offers(old self) and @book.has_same_obstacles(old @book)
+  claim @has_announced(old self, old notices, notices, old @book)
   claim every id: OfferId {
     if ids.has(id) { @book.get(id) is none } else { @book.get(id) == (old @book).get(id) }
   }
 
   for done, id in ids {
     invariant @differs_only_in_offers(old self) and @book.has_same_obstacles(old @book)
+    invariant @has_announced(old self, old notices, notices, old @book)
     invariant every other: OfferId {
       if ids[..done].has(other) {
         @book.get(other) is none

@@ -3,6 +3,7 @@
 
 import ./book { Book }
 import ./events { Event }
+import ./notices { Notice }
 import ./offers { Offer, OfferId, Reply, Stage, Terms, UserId }
 
 // Rules 1 and 2.
@@ -63,6 +64,13 @@ spec fn proposes(reply: Reply, was: Offer, offer: Offer) -> Bool {
       or (reply.by == was.seller and offer.stage == :awaiting_buyer))
 }
 
+// Rule 5. The notice goes to the buyer or the seller of an offer, and has that offer's own terms.
+pub spec fn is_private(notice: Notice, book: Book) -> Bool {
+  book.get(notice.offer.id) is some(offer)
+    and is_party(notice.to, offer)
+    and is_same_bargain(offer, notice.offer)
+}
+
 // Rule 6.
 pub spec fn held_exactly_when_blocked(book: Book) -> Bool {
   opaque
@@ -99,6 +107,24 @@ spec fn ends(event: Event, offer: Offer, book: Book) -> Bool {
       book.get(id) is some(deal) and deal.stage == :firm and overlap(deal, offer)
     else => false
   }
+}
+
+// Rule 7. Both sides of each offer that changed are told how it now stands.
+pub spec fn changes_are_told(before: Book, after: Book, notices: [Notice]) -> Bool {
+  opaque
+  every id: OfferId {
+    after.get(id) == before.get(id) or is_told(id, after.get(id), notices)
+  }
+}
+
+pub spec fn is_told(id: OfferId, now: Offer?, notices: [Notice]) -> Bool {
+  (any notice in notices { notice.to == notice.offer.buyer and shows(notice, id, now) })
+    and (any notice in notices { notice.to == notice.offer.seller and shows(notice, id, now) })
+}
+
+spec fn shows(notice: Notice, id: OfferId, now: Offer?) -> Bool {
+  notice.offer.id == id
+    and if now is none { notice.offer.stage == :closed } else { notice.offer == now }
 }
 
 // Rule 7.
