@@ -40,6 +40,8 @@ export fn Broker.report(edit self, now: Moment, event: Event) -> Outcome fails R
 
   claim if fails { identical(self, old self) }
   claim rules.deals_are_agreed(before, @market.book, event, now)
+  claim rules.inspections_are_kept(before, @market.book, event)
+  claim rules.revisions_rise(before, @market.book)
   claim rules.proposals_are_meant(before, @market.book, event)
   claim if succeeds {
     rules.closed_exactly_when_due(before, @market.book, event, now)

@@ -76,6 +76,7 @@ spec fn is_nudged(before: Offer?, after: Offer?) -> Bool {
   offer == was
     or (not was.is_deal()
       and offer.stage is :backup | :suspended | :revived(_)
+      and offer.revision > was.revision
       and offer == Offer { ..was, revision: offer.revision, stage: offer.stage })
 }
 

@@ -35,6 +35,24 @@ pub spec fn accepts_exactly(reply: Reply, offer: Offer, now: Moment) -> Bool {
       or (offer.stage == :awaiting_buyer and reply.by == offer.buyer))
 }
 
+// Rule 3. A deal with an inspection condition only becomes firm by passing it.
+pub spec fn inspections_are_kept(before: Book, after: Book, event: Event) -> Bool {
+  every id: OfferId {
+    if after.get(id) is some(deal) and deal.stage == :firm and deal.terms.inspection is not none {
+      before.get(id) == deal or event == :pass_inspection(id)
+    }
+  }
+}
+
+// Rules 3 and 4. Every change raises the revision, so a reply from before it can never be current.
+pub spec fn revisions_rise(before: Book, after: Book) -> Bool {
+  every id: OfferId {
+    if before.get(id) is some(was) and after.get(id) is some(offer) {
+      offer == was or offer.revision > was.revision
+    }
+  }
+}
+
 // Rules 3 and 4. An offer only gets new terms, or comes to await an acceptance, when the side that
 // would be bound proposes them. After a hold, that takes its buyer's renewal.
 pub spec fn proposals_are_meant(before: Book, after: Book, event: Event) -> Bool {
@@ -58,7 +76,6 @@ pub spec fn proposals_are_meant(before: Book, after: Book, event: Event) -> Bool
 spec fn proposes(reply: Reply, was: Offer, offer: Offer) -> Bool {
   reply.offer == was.id
     and reply.revision == was.revision
-    and offer.revision > was.revision
     and is_same_bargain(Offer { ..was, terms: reply.terms }, offer)
     and ((reply.by == was.buyer and offer.stage == :awaiting_seller)
       or (reply.by == was.seller and offer.stage == :awaiting_buyer))
