@@ -4,6 +4,9 @@
 // deadline. The broker reads no clock and sends nothing, so the same events always give the same
 // answers.
 
+// A panic would cost the backend every live offer, so a release has to prove each guard.
+must only panic explicitly
+
 import bytes
 import ./core/events { Event }
 import ./core/market { Market }

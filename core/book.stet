@@ -1,6 +1,6 @@
 // Keeps the live offers, and finds them without looking through the rest.
 
-import ./index { Index }
+import ./index { Index, has_no_repeats }
 import ./offers { CarId, Obstacle, Offer, OfferId, UserId }
 import ./rules
 import ./timers { Timers }
@@ -64,6 +64,8 @@ pub fn Book.all(self) -> List<Offer> {
 
 // Looks up an id that the book itself gave out.
 pub fn Book.at(self, id: OfferId) -> read Offer {
+  proved require @get(id) is not none
+
   @offers.get(id) else panic("the book only lists live offers")
 }
 
@@ -79,6 +81,7 @@ pub fn Book.obstacle(self, car: CarId, buyer: UserId) -> Obstacle {
 
 // The oldest offer comes first, here and in `of_buyer`.
 pub fn Book.for_car(self, car: CarId) -> List<OfferId> {
+  claim has_no_repeats(result)
   claim every id in result { @get(id) is some(offer) and offer.car == car }
   claim every id: OfferId {
     if @get(id) is some(offer) and offer.car == car { result.has(id) }
@@ -88,6 +91,7 @@ pub fn Book.for_car(self, car: CarId) -> List<OfferId> {
 }
 
 pub fn Book.of_buyer(self, buyer: UserId) -> List<OfferId> {
+  claim has_no_repeats(result)
   claim every id in result { @get(id) is some(offer) and offer.buyer == buyer }
   claim every id: OfferId {
     if @get(id) is some(offer) and offer.buyer == buyer { result.has(id) }
@@ -111,11 +115,13 @@ pub fn Book.next_deadline(self) -> Moment? {
 }
 
 pub fn Book.overdue(self, now: Moment) -> List<OfferId> {
+  claim has_no_repeats(result)
   claim every id in result { @get(id) is some(offer) and offer.is_overdue(now) }
   claim every id: OfferId {
     if @get(id) is some(offer) and offer.is_overdue(now) { result.has(id) }
   }
 
+  proof @timers.deadlines_are_unique()
   @timers.due_by(now)
 }
 

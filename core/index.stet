@@ -23,6 +23,8 @@ pub fn Index.all_in(self, row: Row) -> List<OfferId> {
     if @get(row, column) is some(id) { result.has(id) }
   }
 
+  claim if @has_distinct_ids(row) { has_no_repeats(result) }
+
   claim every id in result {
     any column: Column { @get(row, column) == id }
   }
@@ -52,4 +54,17 @@ pub fn Index.remove(edit self, row: Row, column: Column) {
 
 spec fn Index.differs_only_at(self, other: Index<Row, Column>, row: Row, column: Column) -> Bool {
   every r: Row, c: Column { (r, c) == (row, column) or @get(r, c) == other.get(r, c) }
+}
+
+pub spec fn has_no_repeats(ids: [OfferId]) -> Bool {
+  every j in 0..ids.size {
+    every i in 0..j { ids[i] != ids[j] }
+  }
+}
+
+spec fn Index.has_distinct_ids(self, row: Row) -> Bool {
+  cells = @rows.get(row) else return true
+  every a, one in cells {
+    every b, other in cells { one != other or a == b }
+  }
 }

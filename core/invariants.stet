@@ -34,7 +34,7 @@ spec fn Market.fits(self, plan: Plan) -> Bool {
       and offer.buyer != offer.seller
       and @book.between(offer.car, offer.buyer) is none
     :change(change) => @book.get(change.offer.id) is some(was) and may_become(was, change.offer)
-    :close(id, _) => not @book.has_deal(id)
+    :close(id, _) => @book.get(id) is some(offer) and not offer.is_deal()
     :sell(deal) => @book.get(deal.id) == deal and deal.is_deal()
   }
 }

@@ -7,6 +7,7 @@ part invariants
 
 import ./book { Book }
 import ./events { Event }
+import ./index { has_no_repeats }
 import ./notices { Notice, announce }
 import ./offers {
   CarId, Change, News, Offer, OfferId, Refusal, Terms, UserId, Window, check_expiry,
@@ -19,7 +20,7 @@ pub type Market {
   // The seller of each car that's listed.
   pub readonly sellers: Map<CarId, UserId> = Map(),
   pub readonly book: Book = Book.new(),
-  pub readonly offers_made: Int = 0,
+  pub readonly offers_made: Size = 0,
 }
 
 pub type Plan =
@@ -83,6 +84,8 @@ fn Market.live(self, id: OfferId, now: Moment) -> read Offer fails Refusal {
 }
 
 fn Market.is_live(self, found: OfferId?, now: Moment) -> Bool {
+  proved require if found is some(id) { @book.get(id) is not none }
+
   found is some(id) and not @book.at(id).is_overdue(now)
 }
 
@@ -176,6 +179,7 @@ fn Market.apply(edit self, change: Change, now: Moment, edit notices: List<Notic
 }
 
 fn Market.realign(edit self, ids: [OfferId], now: Moment, edit notices: List<Notice>) {
+  proved require every id in ids { @book.get(id) is not none }
   claim @differs_only_in_offers(old self) and @book.has_same_obstacles(old @book)
   claim @has_announced(old self, old notices, notices, old @book)
   claim every id in ids { @is_aligned_at(id) }
@@ -235,7 +239,8 @@ fn Market.delist(edit self, car: CarId, news: News, edit notices: List<Notice>) 
 }
 
 fn Market.close_all(edit self, ids: [OfferId], news: News, edit notices: List<Notice>) {
-  proved require every id in ids { not @book.has_deal(id) }
+  proved require has_no_repeats(ids)
+  proved require every id in ids { @book.get(id) is some(offer) and not offer.is_deal() }
   claim @differs_only_in_offers(old self) and @book.has_same_obstacles(old @book)
   claim @has_announced(old self, old notices, notices, old @book)
   claim every id: OfferId {

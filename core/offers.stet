@@ -50,7 +50,7 @@ pub data Offer {
   buyer: UserId,
   seller: UserId,
   // This starts at 1, and goes up with every change.
-  revision: Int,
+  revision: Size,
   terms: Terms,
   stage: Stage,
 }
@@ -162,7 +162,8 @@ export fn Offer.deadline(self) -> Moment? {
 pub fn Offer.is_overdue(self, now: Moment) -> Bool { @deadline() is some(due) and due <= now }
 
 pub fn Offer.moved(self, stage: Stage, news: News) -> Change {
-  Change { offer: Offer { ..self, revision: @revision + 1, stage }, news }
+  revision = Size.of(@revision + 1) else panic("no offer changes 2^56 times")
+  Change { offer: Offer { ..self, revision, stage }, news }
 }
 
 // Either side may counter, even if the last word was theirs. It's then the other's turn.

@@ -7,7 +7,7 @@ pub data Snapshot {
   renewal_window: Window,
   sellers: Map<CarId, UserId>,
   offers: List<Offer>,
-  offers_made: Int,
+  offers_made: Size,
 }
 
 pub Snapshot is Bytes { is_saved = true }

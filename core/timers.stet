@@ -1,6 +1,7 @@
 // Keeps the offers' deadlines in order.
 
 import sorted { SortedMap }
+import ./index { has_no_repeats }
 import ./offers { OfferId }
 
 pub type Timers { queue: SortedMap<(Moment, OfferId), ()> }
@@ -44,6 +45,8 @@ pub fn Timers.due_by(self, now: Moment) -> List<OfferId> {
     if @has(due, id) and due <= now { result.has(id) }
   }
 
+  claim if @has_one_per_offer() { has_no_repeats(result) }
+
   claim every id in result {
     any due: Moment { @has(due, id) and due <= now }
   }
@@ -64,4 +67,17 @@ pub spec fn Timers.has(self, due: Moment, id: OfferId) -> Bool {
 
 spec fn Timers.differs_only_at(self, other: Timers, due: Moment, id: OfferId) -> Bool {
   every d: Moment, i: OfferId { (d, i) == (due, id) or @has(d, i) == other.has(d, i) }
+}
+
+spec fn Timers.has_one_per_offer(self) -> Bool {
+  every a in @queue.entries() {
+    every b in @queue.entries() { a.key.1 != b.key.1 or a.key == b.key }
+  }
+}
+
+pub proof fn Timers.deadlines_are_unique(self) {
+  require every a: Moment, b: Moment, id: OfferId { a == b or not @has(a, id) or not @has(b, id) }
+  claim @has_one_per_offer()
+
+  prove every entry in @queue.entries() { @has(entry.key.0, entry.key.1) }
 }
