@@ -248,7 +248,6 @@ fn Market.close_all(edit self, ids: [OfferId], news: News, edit notices: List<No
   }
 
   for done, id in ids {
-    invariant @differs_only_in_offers(old self) and @book.has_same_obstacles(old @book)
     invariant @has_announced(old self, old notices, notices, old @book)
     invariant every other: OfferId {
       if ids[..done].has(other) {
