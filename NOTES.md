@@ -17,3 +17,19 @@ SPEC.md is a brief, so these were decided here. The owner may want them otherwis
 5. No other buyer is told my price.
 6. My offer is on hold only while a deal stands in its way, and comes back when that deal fails.
 7. I'm told whenever my offer changes, and no deadline is missed.
+
+## Other rules
+- A buyer has one live offer for a car at a time, and a seller can't bid for their own car.
+- Either side may counter while an offer is open, even twice in a row.
+- An offer that's made while its car or its buyer is in a deal starts on hold. One that's held for both reasons is `suspended`.
+- An offer that's on hold can be withdrawn by either side, but not changed.
+- A renewal may change the terms, and the seller always has to accept it, whoever spoke last before the hold.
+- A deadline is missed at its very moment. Times count to the microsecond.
+- An inspection's window runs from the acceptance. If no result comes in time, the deal fails, and a later result is refused.
+- A renewal's window runs from the call that revived the offer, so a late tick doesn't shorten it.
+- Each event is judged by its own time, which may be earlier than the last one's. Nothing that has closed comes back.
+- A deal that fails is closed, and its buyer may make a new offer for the same car.
+- A deal can't be withdrawn, only backed out of, so that a withdrawal which crosses an acceptance doesn't break it unawares.
+- A car that's in a deal can't be delisted until the deal ends. A car that was sold or delisted can be listed again.
+- Both sides get every notice. So a seller learns that a bidder has a deal elsewhere, though not for which car or at what price.
+- A closed offer is forgotten. An event about one, or about somebody else's offer, is refused as `no_such_offer`.
