@@ -86,14 +86,14 @@ These hold for any events at any times, and for a restored broker. core/rules.st
 - A car has at most one live deal, and so does a buyer.
 - A deal comes only from the awaited side accepting the current revision and its exact terms before they expire, and such an acceptance always succeeds. A deal's terms never change, and one with an inspection condition only becomes firm by passing it.
 - An offer only gets new terms when its own buyer or seller proposes them. After a hold, it can't be accepted until its buyer renews its current revision. Every change raises the revision.
-- Each notice goes to the buyer or the seller of one offer, and carries that offer's own terms. The two lists of offers show a person only those that they're a side of.
+- Each notice goes to the buyer or the seller of one offer, and carries that offer's own terms. The two lists of offers show a person all of the ones asked for that they're a side of, and no others.
 - An offer that isn't a deal is on hold exactly while its car or its buyer is in one.
 - After an event that succeeds, an offer is gone exactly if its deadline had come or the event ended it. Both sides of each offer that changed have a notice of how it now stands, and the next deadline is the earliest one.
 - A refused event changes nothing, and a tick is never refused.
 - No arithmetic overflows, and no lookup misses, short of 2^56 offers or changes to one.
 
 ## What's only tested
-- Long random runs are compared with a plain model, for the rest of the rules: which other events are refused and why, each notice's news and deadline, the length of the inspection and renewal windows, that the lists are complete, and that saving and restoring loses nothing.
+- Long random runs are compared with a plain model, for the rest of the rules: which other events are refused and why, each notice's news and deadline, the length of the inspection and renewal windows, the order of the lists, and that saving and restoring loses nothing.
 - The same run with one buyer's prices changed tells another buyer exactly the same things.
 - Examples check the order of the notices, and that a snapshot which is cut short is refused. A snapshot has no checksum, so keep it in storage that has its own.
 - The proofs are about the Stet source. The Go module is generated from it by a part of the toolchain that's still experimental, and only the tests in hosts/go cover it. They include racing acceptances and the large site above.

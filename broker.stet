@@ -86,6 +86,9 @@ export fn Broker.next_deadline(self) -> Moment? { @market.book.next_deadline() }
 // Returns a buyer's live offers, oldest first.
 export fn Broker.shopping_list(self, buyer: UserId) -> List<Offer> {
   claim every offer in result { offer.buyer == buyer }
+  claim every id: OfferId {
+    if @market.book.get(id) is some(offer) and offer.buyer == buyer { result.has(offer) }
+  }
 
   @market.book.of_buyer(buyer).map(id => copy @market.book.at(id))
 }
@@ -93,7 +96,12 @@ export fn Broker.shopping_list(self, buyer: UserId) -> List<Offer> {
 // Returns those of a car's live offers that the viewer may see, oldest first. The seller sees them
 // all, and a buyer only their own.
 export fn Broker.offers_for(self, car: CarId, viewer: UserId) -> List<Offer> {
-  claim every offer in result { rules.is_party(viewer, offer) }
+  claim every offer in result { rules.is_party(viewer, offer) and offer.car == car }
+  claim every id: OfferId {
+    if @market.book.get(id) is some(offer) and rules.is_party(viewer, offer) and offer.car == car {
+      result.has(offer)
+    }
+  }
 
   @market.book.for_car(car)
     .map(id => copy @market.book.at(id))
