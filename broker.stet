@@ -33,6 +33,8 @@ pub data Outcome {
 
 // Makes a broker that has no cars. A buyer gets `renewal_window` to renew an offer that's revived.
 export fn Broker.new(renewal_window: Window) -> Broker {
+  claim result.market.renewal_window == renewal_window
+
   Broker { market: Market.new(renewal_window) }
 }
 
@@ -44,6 +46,10 @@ export fn Broker.report(edit self, now: Moment, event: Event) -> Outcome fails R
   claim if fails { identical(self, old self) }
   claim rules.deals_are_agreed(before, @market.book, event, now)
   claim rules.inspections_are_kept(before, @market.book, event)
+  claim rules.deals_stand(before, @market.book, event)
+  claim rules.inspections_get_their_window(before, @market.book, now)
+  claim rules.only_holds_are_revived(before, @market.book, now, @market.renewal_window)
+  claim @market.renewal_window == old @market.renewal_window
   claim rules.revisions_rise(before, @market.book)
   claim rules.proposals_are_meant(before, @market.book, event)
   claim if succeeds {

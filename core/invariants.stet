@@ -40,15 +40,12 @@ spec fn Market.fits(self, plan: Plan) -> Bool {
 }
 
 // What carrying out the plan does to one offer.
-spec fn Plan.turns(self, id: OfferId, before: Offer?, after: Offer?) -> Bool {
+spec fn Plan.turns(self, id: OfferId, before: Offer?, after: Offer?, renew_by: Moment) -> Bool {
   match self {
     :wait | :list(_, _) => after == before
     :delist(car) if before?.car == car => after is none
-    :open(offer) if id == offer.id => before is none
-      and after is some(opened)
-      and opened == Offer { ..offer, stage: opened.stage }
-      and opened.stage is :awaiting_seller | :backup | :suspended
-    :change(change) if id != change.offer.id => is_nudged(before, after)
+    :open(offer) => is_opened(offer, id, before, after)
+    :change(change) if id != change.offer.id => is_nudged(before, after, renew_by)
     :change(change) => if change.offer.stage == :closed {
       after is none
     } else {
@@ -60,6 +57,15 @@ spec fn Plan.turns(self, id: OfferId, before: Offer?, after: Offer?) -> Bool {
   }
 }
 
+// What opening an offer does to the one that has this id.
+spec fn is_opened(offer: Offer, id: OfferId, before: Offer?, after: Offer?) -> Bool {
+  if id != offer.id { return after == before }
+  before is none
+    and after is some(opened)
+    and opened == Offer { ..offer, stage: opened.stage }
+    and opened.stage is :awaiting_seller | :backup | :suspended
+}
+
 // Only `realign` puts an offer on hold or takes it off, and a deal stays one until it's closed.
 spec fn may_become(was: Offer, offer: Offer) -> Bool {
   offer == Offer { ..was, revision: offer.revision, terms: offer.terms, stage: offer.stage }
@@ -69,20 +75,21 @@ spec fn may_become(was: Offer, offer: Offer) -> Bool {
     and (offer.stage == :closed or offer.is_deal() or not was.is_deal())
 }
 
-// All that other people's deals can do to an offer: put it on hold or revive it.
-spec fn is_nudged(before: Offer?, after: Offer?) -> Bool {
+// All that other people's deals can do to an offer: put it on hold, or revive it from one.
+spec fn is_nudged(before: Offer?, after: Offer?, renew_by: Moment) -> Bool {
   was = before else return after is none
   offer = after else return false
   offer == was
     or (not was.is_deal()
-      and offer.stage is :backup | :suspended | :revived(_)
+      and (offer.is_on_hold() or (was.is_on_hold() and offer.stage == :revived(renew_by)))
       and offer.revision > was.revision
       and offer == Offer { ..was, revision: offer.revision, stage: offer.stage })
 }
 
 // All that the end of other people's deals can do to an offer. It has to have been on hold.
-spec fn is_eased(before: Offer?, after: Offer?) -> Bool {
-  after == before or (before is some(was) and was.is_on_hold() and is_nudged(before, after))
+spec fn is_eased(before: Offer?, after: Offer?, renew_by: Moment) -> Bool {
+  after == before
+    or (before is some(was) and was.is_on_hold() and is_nudged(before, after, renew_by))
 }
 
 spec fn Market.is_overdue(self, id: OfferId, now: Moment) -> Bool {
@@ -90,7 +97,7 @@ spec fn Market.is_overdue(self, id: OfferId, now: Moment) -> Bool {
 }
 
 spec fn Market.differs_only_in_offers(self, other: Market) -> Bool {
-  identical(@sellers, other.sellers) and @offers_made == other.offers_made
+  identical(self, Market { ..other, book: @book })
 }
 
 // A step keeps the earlier notices, and adds private ones that tell of all its changes. Each shows

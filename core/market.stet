@@ -99,7 +99,7 @@ pub fn Market.close_overdue(edit self, now: Moment, edit notices: List<Notice>) 
     if (old self).is_overdue(id, now) {
       @book.get(id) is none
     } else {
-      is_eased((old @book).get(id), @book.get(id))
+      is_eased((old @book).get(id), @book.get(id), now + @renewal_window)
     }
   }
 
@@ -111,7 +111,7 @@ pub fn Market.close_overdue(edit self, now: Moment, edit notices: List<Notice>) 
       if ids[..done].has(other) {
         @book.get(other) is none
       } else {
-        is_eased((old @book).get(other), @book.get(other))
+        is_eased((old @book).get(other), @book.get(other), now + @renewal_window)
       }
     }
 
@@ -123,7 +123,11 @@ pub fn Market.carry_out(edit self, plan: Plan, now: Moment, edit notices: List<N
   proved require @is_sound() and @is_aligned() and @fits(plan)
   claim @is_sound() and @is_aligned()
   claim @has_announced(old self, old notices, notices, @book)
-  claim every id: OfferId { plan.turns(id, (old @book).get(id), @book.get(id)) }
+  claim every id: OfferId {
+    plan.turns(id, (old @book).get(id), @book.get(id), now + @renewal_window)
+  }
+
+  claim @renewal_window == old @renewal_window
 
   match plan {
     :wait => {}
@@ -140,9 +144,7 @@ fn Market.open(edit self, offer: Offer, edit notices: List<Notice>) {
   proved require @is_sound() and @is_aligned() and @fits(:open(offer))
   claim @is_sound() and @is_aligned()
   claim @has_announced(old self, old notices, notices, @book)
-  claim every id: OfferId {
-    Plan.open(offer).turns(id, (old @book).get(id), @book.get(id))
-  }
+  claim every id: OfferId { is_opened(offer, id, (old @book).get(id), @book.get(id)) }
 
   @offers_made += 1
   stage = @book.obstacle(offer.car, offer.buyer).first_stage
@@ -161,12 +163,12 @@ fn Market.apply(edit self, change: Change, now: Moment, edit notices: List<Notic
 
   claim @book.reflects(change.offer)
   claim every id: OfferId {
-    id == change.offer.id or is_nudged((old @book).get(id), @book.get(id))
+    id == change.offer.id or is_nudged((old @book).get(id), @book.get(id), now + @renewal_window)
   }
 
   claim if change.offer.stage == :closed {
     every id: OfferId {
-      id == change.offer.id or is_eased((old @book).get(id), @book.get(id))
+      id == change.offer.id or is_eased((old @book).get(id), @book.get(id), now + @renewal_window)
     }
   }
 
@@ -183,7 +185,10 @@ fn Market.realign(edit self, ids: [OfferId], now: Moment, edit notices: List<Not
   claim @differs_only_in_offers(old self) and @book.has_same_obstacles(old @book)
   claim @has_announced(old self, old notices, notices, old @book)
   claim every id in ids { @is_aligned_at(id) }
-  claim every id: OfferId { is_nudged((old @book).get(id), @book.get(id)) }
+  claim every id: OfferId {
+    is_nudged((old @book).get(id), @book.get(id), now + @renewal_window)
+  }
+
   claim every id: OfferId {
     if (old self).is_aligned_at(id) { @book.get(id) == (old @book).get(id) }
   }
@@ -192,7 +197,14 @@ fn Market.realign(edit self, ids: [OfferId], now: Moment, edit notices: List<Not
     invariant @differs_only_in_offers(old self) and @book.has_same_obstacles(old @book)
     invariant @has_announced(old self, old notices, notices, old @book)
     invariant every other in ids[..done] { @is_aligned_at(other) }
-    invariant every other: OfferId { is_nudged((old @book).get(other), @book.get(other)) }
+    invariant every other: OfferId {
+      is_nudged((old @book).get(other), @book.get(other), now + @renewal_window)
+    }
+
+    invariant every other: OfferId {
+      @is_aligned_at(other) or @book.get(other) == (old @book).get(other)
+    }
+
     invariant every other: OfferId {
       if (old self).is_aligned_at(other) { @book.get(other) == (old @book).get(other) }
     }

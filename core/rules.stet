@@ -4,7 +4,7 @@
 import ./book { Book }
 import ./events { Event }
 import ./notices { Notice }
-import ./offers { Offer, OfferId, Reply, Stage, Terms, UserId }
+import ./offers { Offer, OfferId, Reply, Stage, Terms, UserId, Window }
 
 // Rules 1 and 2.
 pub spec fn no_deals_overlap(book: Book) -> Bool {
@@ -40,6 +40,42 @@ pub spec fn inspections_are_kept(before: Book, after: Book, event: Event) -> Boo
   every id: OfferId {
     if after.get(id) is some(deal) and deal.stage == :firm and deal.terms.inspection is not none {
       before.get(id) == deal or event == :pass_inspection(id)
+    }
+  }
+}
+
+// Rules 3 and 7. Until a deal closes, the only thing that can happen to it is that it passes its
+// inspection. So it's never held or revived, its deadline stays put, and once firm it stays firm.
+pub spec fn deals_stand(before: Book, after: Book, event: Event) -> Bool {
+  every id: OfferId {
+    if before.get(id) is some(was) and is_deal(was) and after.get(id) is some(deal) {
+      deal == was
+        or (event == :pass_inspection(id) and was.stage is :inspecting(_) and deal.stage == :firm)
+    }
+  }
+}
+
+// Rule 7. A new deal has the time that its terms allow for an inspection, from the acceptance.
+pub spec fn inspections_get_their_window(before: Book, after: Book, now: Moment) -> Bool {
+  every id: OfferId {
+    if before.get(id) is some(was) and not is_deal(was) and after.get(id) is some(deal) {
+      if deal.stage is :inspecting(until) {
+        was.terms.inspection is some(window) and until == now + window
+      }
+    }
+  }
+}
+
+// Rules 4 and 6. An offer is revived only from a hold, with a full window that then stays put. And
+// that's the only way out of a hold.
+pub spec fn only_holds_are_revived(before: Book, after: Book, now: Moment, window: Window) -> Bool {
+  every id: OfferId {
+    if after.get(id) is some(offer) {
+      if before.get(id) is some(was) and is_held(was) {
+        is_held(offer) or offer.stage == :revived(now + window)
+      } else {
+        offer.stage is not :revived(_) or before.get(id) == offer
+      }
     }
   }
 }
@@ -93,7 +129,7 @@ pub spec fn held_exactly_when_blocked(book: Book) -> Bool {
   opaque
   every id: OfferId {
     if book.get(id) is some(offer) and not is_deal(offer) {
-      (offer.stage is :backup | :suspended) == is_blocked(book, offer)
+      is_held(offer) == is_blocked(book, offer)
     }
   }
 }
@@ -161,6 +197,8 @@ spec fn deadline(offer: Offer) -> Moment? {
 }
 
 spec fn is_deal(offer: Offer) -> Bool { offer.stage is :inspecting(_) | :firm }
+
+spec fn is_held(offer: Offer) -> Bool { offer.stage is :backup | :suspended }
 
 spec fn is_open(offer: Offer) -> Bool { offer.stage is :awaiting_seller | :awaiting_buyer }
 
