@@ -51,7 +51,7 @@ export fn Broker.report(edit self, now: Moment, event: Event) -> Outcome fails R
   claim rules.only_holds_are_revived(before, @market.book, now, @market.renewal_window)
   claim @market.renewal_window == old @market.renewal_window
   claim rules.revisions_rise(before, @market.book)
-  claim rules.proposals_are_meant(before, @market.book, event)
+  claim rules.proposals_are_meant(before, @market.book, event) by { cases event }
   claim if succeeds {
     rules.closed_exactly_when_due(before, @market.book, event, now)
   }
@@ -68,13 +68,15 @@ export fn Broker.report(edit self, now: Moment, event: Event) -> Outcome fails R
   }
 
   // A broker that refused everything would keep the rules too, but not these.
-  claim if event is :tick { succeeds }
-  claim if event is :accept(reply)
-      and before.get(reply.offer) is some(offer)
-      and rules.accepts_exactly(reply, offer, now) {
-    succeeds
-      and @market.book.get(reply.offer) is some(deal)
-      and deal.stage is :inspecting(_) | :firm
+  claim succeeds == rules.is_valid(event, before, old @market.sellers, now)
+  claim if succeeds {
+    rules.takes_effect(event, before, @market.book, result.new_offer)
+  }
+
+  claim every id: OfferId {
+    if before.get(id) is some(deal) and rules.breaks(event, deal, now) {
+      succeeds and rules.backups_step_in(deal, before, @market.book, now + @market.renewal_window)
+    }
   }
 
   plan = @market.plan(event, now)

@@ -1,10 +1,12 @@
 // The rules in NOTES.md, as broker.stet claims them. They read the offers with `Book.get` alone,
 // and call none of the code that they judge.
 
+part requests
+
 import ./book { Book }
 import ./events { Event }
 import ./notices { Notice }
-import ./offers { Offer, OfferId, Reply, Stage, Terms, UserId, Window }
+import ./offers { CarId, Offer, OfferId, Reply, Stage, Terms, UserId, Window }
 
 // Rules 1 and 2.
 pub spec fn no_deals_overlap(book: Book) -> Bool {
@@ -145,8 +147,7 @@ pub spec fn is_blocked(book: Book, offer: Offer) -> Bool {
 pub spec fn closed_exactly_when_due(before: Book, after: Book, event: Event, now: Moment) -> Bool {
   every id: OfferId {
     if before.get(id) is some(was) {
-      (after.get(id) is none)
-        == ((deadline(was) is some(due) and due <= now) or ends(event, was, before))
+      (after.get(id) is none) == (is_due(was, now) or ends(event, was, before))
     }
   }
 }
@@ -195,6 +196,8 @@ spec fn deadline(offer: Offer) -> Moment? {
   if offer.stage is :revived(until) | :inspecting(until) { return until }
   if is_open(offer) { offer.terms.expires } else { none }
 }
+
+spec fn is_due(offer: Offer, now: Moment) -> Bool { deadline(offer) is some(due) and due <= now }
 
 spec fn is_deal(offer: Offer) -> Bool { offer.stage is :inspecting(_) | :firm }
 
