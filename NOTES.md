@@ -17,6 +17,8 @@ SPEC.md is a brief, so these were decided here. The owner may want them otherwis
 5. No other buyer is told my price.
 6. My offer is on hold only while a deal stands in its way, and comes back when that deal fails.
 7. I'm told whenever my offer changes, and no deadline is missed.
+8. My car takes offers only from when I list it until I delist or sell it, and nobody else becomes its seller meanwhile.
+9. An offer's number is never used again, so a late reply can't reach another offer.
 
 ## Other rules
 - A buyer has one live offer for a car at a time, and a seller can't bid for their own car.

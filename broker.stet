@@ -7,6 +7,8 @@
 // A panic would cost the backend every live offer, so a release has to prove each guard.
 must only panic explicitly
 
+part proved
+
 import bytes
 import ./core/events { Event }
 import ./core/market { Market }
@@ -33,7 +35,8 @@ pub data Outcome {
 
 // Makes a broker that has no cars. A buyer gets `renewal_window` to renew an offer that's revived.
 export fn Broker.new(renewal_window: Window) -> Broker {
-  claim result.market.renewal_window == renewal_window
+  claim result.market.renewal_window == renewal_window and result.market.sellers.is_empty()
+  claim every id: OfferId { result.market.book.get(id) is none }
 
   Broker { market: Market.new(renewal_window) }
 }
@@ -65,6 +68,20 @@ export fn Broker.report(edit self, now: Moment, event: Event) -> Outcome fails R
     every notice in result.notices {
       rules.is_private(notice, before) or rules.is_private(notice, @market.book)
     }
+  }
+
+  claim if succeeds {
+    rules.listings_follow(old @market.sellers, @market.sellers, before, event)
+  }
+
+  claim if succeeds {
+    rules.numbers_are_fresh(
+      before,
+      @market.book,
+      old @market.offers_made,
+      @market.offers_made,
+      result.new_offer,
+    )
   }
 
   // A broker that refused everything would keep the rules too, but not these.

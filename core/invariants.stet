@@ -57,6 +57,16 @@ spec fn Plan.turns(self, id: OfferId, before: Offer?, after: Offer?, renew_by: M
   }
 }
 
+// Who's selling a car once the plan has been carried out.
+spec fn Plan.seller_after(self, car: CarId, before: UserId?) -> UserId? {
+  match self {
+    :list(listed, seller) if listed == car => seller
+    :delist(delisted) if delisted == car => none
+    :sell(deal) if deal.car == car => none
+    else => before
+  }
+}
+
 // What opening an offer does to the one that has this id.
 spec fn is_opened(offer: Offer, id: OfferId, before: Offer?, after: Offer?) -> Bool {
   if id != offer.id { return after == before }
@@ -98,6 +108,12 @@ spec fn Market.is_overdue(self, id: OfferId, now: Moment) -> Bool {
 
 spec fn Market.differs_only_in_offers(self, other: Market) -> Bool {
   identical(self, Market { ..other, book: @book })
+}
+
+spec fn Market.has_delisted(self, was: Market, car: CarId) -> Bool {
+  not @sellers.has(car) and every other: CarId {
+    other == car or @sellers.get(other) == was.sellers.get(other)
+  }
 }
 
 // A step keeps the earlier notices, and adds private ones that tell of all its changes. Each shows

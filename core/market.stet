@@ -128,6 +128,10 @@ pub fn Market.carry_out(edit self, plan: Plan, now: Moment, edit notices: List<N
   }
 
   claim @renewal_window == old @renewal_window
+  claim @offers_made == old @offers_made + if plan is :open(_) { 1 } else { 0 }
+  claim every car: CarId {
+    @sellers.get(car) == plan.seller_after(car, (old @sellers).get(car))
+  }
 
   match plan {
     :wait => {}
@@ -219,7 +223,7 @@ fn Market.realign(edit self, ids: [OfferId], now: Moment, edit notices: List<Not
 
 fn Market.sell(edit self, deal: Offer, edit notices: List<Notice>) {
   proved require @is_sound() and @is_aligned() and @fits(:sell(deal))
-  claim @is_sound() and @is_aligned()
+  claim @is_sound() and @is_aligned() and @has_delisted(old self, deal.car)
   claim @has_announced(old self, old notices, notices, old @book)
   claim every id: OfferId {
     was = (old @book).get(id)
@@ -239,7 +243,7 @@ fn Market.sell(edit self, deal: Offer, edit notices: List<Notice>) {
 
 fn Market.delist(edit self, car: CarId, news: News, edit notices: List<Notice>) {
   proved require @is_sound() and @fits(:delist(car))
-  claim @is_sound() and @book.has_same_obstacles(old @book)
+  claim @is_sound() and @book.has_same_obstacles(old @book) and @has_delisted(old self, car)
   claim @has_announced(old self, old notices, notices, old @book)
   claim every id: OfferId {
     was = (old @book).get(id)

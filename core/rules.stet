@@ -192,6 +192,43 @@ pub spec fn is_earliest_deadline(next: Moment?, book: Book) -> Bool {
       or any id: OfferId { book.get(id) is some(offer) and deadline(offer) == next })
 }
 
+// Rule 8. A car is listed, under one seller, from that seller's listing until it's delisted or
+// sold.
+pub spec fn listings_follow(
+  before: Map<CarId, UserId>,
+  after: Map<CarId, UserId>,
+  book: Book,
+  event: Event,
+) -> Bool {
+  every car: CarId {
+    match event {
+      :list_car(listed, seller) if listed == car => after.get(car) == seller
+      :delist_car(delisted, _) if delisted == car => not after.has(car)
+      :complete_sale(id) if book.get(id)?.car == car => not after.has(car)
+      else => after.get(car) == before.get(car)
+    }
+  }
+}
+
+// Rule 9. The only offer that appears is the one that the outcome names. Its number is above all
+// those that had been given out, and now counts among them.
+pub spec fn numbers_are_fresh(
+  before: Book,
+  after: Book,
+  made_before: Int,
+  made_after: Int,
+  new_offer: OfferId?,
+) -> Bool {
+  (every id: OfferId {
+    (before.get(id) is none and after.get(id) is not none) == (new_offer == id)
+  })
+    and if new_offer is some(id) {
+      Int(id) == made_after and made_after == made_before + 1
+    } else {
+      made_after == made_before
+    }
+}
+
 spec fn deadline(offer: Offer) -> Moment? {
   if offer.stage is :revived(until) | :inspecting(until) { return until }
   if is_open(offer) { offer.terms.expires } else { none }
