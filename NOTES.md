@@ -14,7 +14,7 @@ SPEC.md is a brief, so these were decided here. The owner may want them otherwis
 2. I'm never in deals for two cars at once.
 3. I'm only bound to the exact terms that one side proposed and the other accepted, while they were current and before they expired.
 4. Once my offer has been put on hold, nobody can hold me to it until I agree again.
-5. No other buyer is told my price.
+5. No other buyer is told my price, or can learn it from a refusal.
 6. My offer is on hold only while a deal stands in its way, and comes back when that deal fails.
 7. I'm told whenever my offer changes, and no deadline is missed.
 8. My car takes offers only from when I list it until I delist or sell it, and nobody else becomes its seller meanwhile.

@@ -70,6 +70,7 @@ export fn Broker.report(edit self, now: Moment, event: Event) -> Outcome fails R
     }
   }
 
+  claim if rules.is_from_stranger(event, before) { fails :no_such_offer }
   claim if succeeds {
     rules.listings_follow(old @market.sellers, @market.sellers, before, event)
   }

@@ -79,6 +79,15 @@ test "a seller sees every offer for their car, and a buyer only their own" {
   expect broker.offers_for(patrol, cy).is_empty()
 }
 
+test "a stranger is refused alike for a right guess at a price and for a wrong one" {
+  var broker = showroom()
+  alis = broker.bid(ali, patrol, as_is(90_000))
+  _ = broker.bid(bea, patrol, as_is(85_000))
+  guess = proposing(bea, alis, as_is(each(89_999.99, 90_000, 90_000.01)))
+  probe = each(Event.accept(guess), :counter(guess), :renew(guess))
+  expect broker.report(hour(1), probe) fails :no_such_offer
+}
+
 // Ali bids for both cars, Bea for the Patrol and Cy for the Camry. Sam accepts Ali's for the
 // Patrol.
 fn after_deal(terms: Terms) -> (Broker, Outcome) {

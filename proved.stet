@@ -23,3 +23,39 @@ pub fn never_comes_back(edit broker: Broker, id: OfferId, later: [Reported]) -> 
 
   true
 }
+
+// Rule 5. Whether an event is refused, and why, never depends on a price that's somebody else's.
+pub fn refusals_hide_prices(edit one: Broker, edit other: Broker, now: Moment, event: Event) -> Bool
+    fails nothing {
+  proved require identical(one.market.sellers, other.market.sellers)
+  proved require rules.differ_only_in_secrets(one.market.book, other.market.book, event)
+  claim result
+
+  proof plans_hide_prices(one.market, other.market, now, event)
+  refusal_of(edit one, now, event) == refusal_of(edit other, now, event)
+}
+
+fn refusal_of(edit broker: Broker, now: Moment, event: Event) -> Refusal? {
+  claim if (old broker.market).plan(event, now) fails refusal {
+    result == refusal
+  } else {
+    result is none
+  }
+
+  _ = broker.report(now, event) catch refusal { return refusal }
+  none
+}
+
+proof fn plans_hide_prices(one: Market, other: Market, now: Moment, event: Event) {
+  require identical(one.sellers, other.sellers)
+  require rules.differ_only_in_secrets(one.book, other.book, event)
+  claim if one.plan(event, now) fails refusal { other.plan(event, now) fails refusal }
+  claim if one.plan(event, now) succeeds { other.plan(event, now) succeeds }
+
+  if event is :delist_car(car, user) | :make_offer(car, user, _) {
+    one.book.is_found_in(other.book, car, user)
+    other.book.is_found_in(one.book, car, user)
+  }
+
+  cases event
+}

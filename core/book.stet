@@ -211,3 +211,21 @@ pub proof fn Book.obstacles_are_deals(self, offer: Offer) {
   if @car_deals.get(offer.car) is some(id) { prove @has_deal(id) }
   if @buyer_deals.get(offer.buyer) is some(id) { prove @has_deal(id) }
 }
+
+// What this book's indexes find, so do those of a book whose offers only have other terms.
+pub proof fn Book.is_found_in(self, other: Book, car: CarId, buyer: UserId) {
+  require every id: OfferId {
+    if @get(id) is some(offer) {
+      other.get(id) is some(twin) and twin == Offer { ..offer, terms: twin.terms }
+    }
+  }
+
+  claim if @between(car, buyer) is some(id) { other.between(car, buyer) == id }
+  claim if @deal_for(car) is some(id) { other.deal_for(car) == id }
+
+  if @between(car, buyer) is some(id) {
+    prove other.get(id) is some(twin) and twin.car == car and twin.buyer == buyer
+  }
+
+  if @deal_for(car) is some(id) { prove other.has_deal(id) }
+}

@@ -126,6 +126,40 @@ pub spec fn is_private(notice: Notice, book: Book) -> Bool {
     and is_same_bargain(offer, notice.offer)
 }
 
+// Rule 5. Somebody names an offer that isn't theirs, or that doesn't exist.
+pub spec fn is_from_stranger(event: Event, book: Book) -> Bool {
+  match event {
+    :counter(reply) | :accept(reply) | :renew(reply) => not is_own(reply.offer, reply.by, book)
+    :withdraw(id, by) | :back_out(id, by) => not is_own(id, by, book)
+    else => false
+  }
+}
+
+spec fn is_own(id: OfferId, user: UserId, book: Book) -> Bool {
+  book.get(id) is some(offer) and is_party(user, offer)
+}
+
+// Rule 5. The books differ only in prices that whoever is behind the event may not see.
+pub spec fn differ_only_in_secrets(one: Book, other: Book, event: Event) -> Bool {
+  every id: OfferId {
+    one.get(id) == other.get(id)
+      or (one.get(id) is some(a)
+        and other.get(id) is some(b)
+        and b == Offer { ..a, terms: Terms { ..a.terms, price: b.terms.price } }
+        and not (actor(event) is some(user) and is_party(user, a)))
+  }
+}
+
+// This is none for the backend's own events.
+spec fn actor(event: Event) -> UserId? {
+  match event {
+    :list_car(_, user) | :delist_car(_, user) | :make_offer(_, user, _) => user
+    :withdraw(_, user) | :back_out(_, user) => user
+    :counter(reply) | :accept(reply) | :renew(reply) => reply.by
+    :pass_inspection(_) | :fail_inspection(_) | :complete_sale(_) | :tick => none
+  }
+}
+
 // Rule 6.
 pub spec fn held_exactly_when_blocked(book: Book) -> Bool {
   opaque
