@@ -1,16 +1,12 @@
 import ../broker { Broker, Outcome }
 import ../core/events { Event }
 import ../core/notices { Notice }
-import ../core/offers { News, Offer, Refusal }
+import ../core/offers { News, Refusal }
 import ../core/samples { bea }
 import ./model { Model, deadline_of }
-import ./traffic { Traffic, cars, people }
+import ./traffic { Traffic, cars, live_offers, people }
 
 const window = 3h
-
-fn Broker.live_offers(self) -> List<Offer> {
-  people.flat_map(buyer => @shopping_list(buyer)).sorted_by(offer => offer.id)
-}
 
 // The model keeps each offer's notices in order, but goes through the offers in its own.
 fn by_offer(notices: [Notice]) -> List<Notice> { notices.sorted_by(notice => notice.offer.id) }
@@ -36,7 +32,7 @@ fn compare_with_model(seed: Int, steps: Int) -> Set<Text> {
     expect outcome.next_deadline == model.offers.filter_map(deadline_of).min()
     expect outcome.new_offer.map(id => Int(id))
       == if model.made > made_before { some(model.made) } else { none }
-    expect broker.live_offers() == model.offers
+    expect live_offers(broker) == model.offers
     for notice in outcome.notices { met.add(notice.news.name) }
 
     (car, viewer) = (cars[model.made % cars.size], people[model.made % people.size])
@@ -69,7 +65,7 @@ test "a long run agrees too, and meets every kind of news and refusal" {
 fn beas_view(take traffic: Traffic) -> (List<Notice>, List<Refusal?>) {
   var broker = Broker.new(window), notices = List<Notice>(), refusals = List<Refusal?>()
   for _ in 0..200 {
-    event = traffic.next(broker.live_offers())
+    event = traffic.next(live_offers(broker))
     outcome = broker.report(traffic.now, event) catch refusal {
       refusals.push(refusal)
       continue

@@ -2,12 +2,17 @@
 // deals and revivals, and the rest are stale, late or from the wrong person.
 
 import random { Rng }
+import ../broker { Broker }
 import ../core/events { Event }
 import ../core/offers { Aed, CarId, Offer, Reply, Terms, UserId }
 import ../core/samples { ali, bea, camry, cy, hour, patrol, sam }
 
 pub const people = [ali, bea, cy, sam]
 pub const cars = [patrol, camry, CarId("sunny")]
+
+pub fn live_offers(broker: Broker) -> List<Offer> {
+  people.flat_map(buyer => broker.shopping_list(buyer)).sorted_by(offer => offer.id)
+}
 
 pub type Traffic {
   rng: Rng,
