@@ -59,3 +59,18 @@ proof fn plans_hide_prices(one: Market, other: Market, now: Moment, event: Event
 
   cases event
 }
+
+// A restart loses nothing: a broker's own snapshot is restored, with all that the broker knew.
+pub fn survives_restart(broker: Broker) -> ProofOnly<Bool> fails nothing {
+  claim result
+
+  restored = Broker.restore(broker.save()) catch _ { return proof_only(false) }
+  proof_only(knows_the_same(broker.market, restored.market))
+}
+
+spec fn knows_the_same(one: Market, other: Market) -> Bool {
+  one.renewal_window == other.renewal_window
+    and one.offers_made == other.offers_made
+    and one.sellers == other.sellers
+    and every id: OfferId { one.book.get(id) == other.book.get(id) }
+}

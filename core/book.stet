@@ -59,6 +59,11 @@ pub fn Book.all(self) -> List<Offer> {
     if @get(id) is some(offer) { result.has(offer) }
   }
 
+  claim every offer in result { @get(offer.id) == offer }
+  claim every j in 0..result.size {
+    every i in 0..j { result[i].id != result[j].id }
+  }
+
   @offers.values()
 }
 
@@ -222,10 +227,12 @@ pub proof fn Book.is_found_in(self, other: Book, car: CarId, buyer: UserId) {
 
   claim if @between(car, buyer) is some(id) { other.between(car, buyer) == id }
   claim if @deal_for(car) is some(id) { other.deal_for(car) == id }
+  claim if @obstacle(car, buyer) == :buyer_in_deal { other.obstacle(car, buyer) == :buyer_in_deal }
 
   if @between(car, buyer) is some(id) {
     prove other.get(id) is some(twin) and twin.car == car and twin.buyer == buyer
   }
 
   if @deal_for(car) is some(id) { prove other.has_deal(id) }
+  if @buyer_deals.get(buyer) is some(id) { prove other.has_deal(id) }
 }

@@ -286,6 +286,8 @@ fn Market.record(edit self, change: Change, edit notices: List<Notice>) {
 }
 
 pub fn Market.snapshot(self) -> Snapshot {
+  claim @is_held_in(result)
+
   Snapshot {
     renewal_window: @renewal_window,
     sellers: @sellers,
@@ -296,15 +298,33 @@ pub fn Market.snapshot(self) -> Snapshot {
 
 // Refuses offers that break the rules which events keep, since later events rely on those.
 pub fn Market.restore(snapshot: Snapshot) -> Market fails BadSnapshot {
-  claim if succeeds { result.is_sound() and result.is_aligned() }
+  claim if succeeds {
+    result.is_sound() and result.is_aligned() and result.is_held_in(snapshot)
+  }
+
+  claim every saver: Market {
+    if saver.is_sound() and saver.is_aligned() and saver.is_held_in(snapshot) { succeeds }
+  }
 
   Snapshot { renewal_window, sellers, offers, offers_made } = snapshot
   var market = Market { renewal_window, sellers, offers_made }
-  for offer in offers {
-    invariant market.is_sound()
+  for done, offer in offers {
+    invariant market.is_sound() and market.has_offers(offers[..done])
+
+    prove every saver: Market {
+      if saver.is_sound() and saver.is_held_in(snapshot) { market.has_room_for(offer) }
+    } by {
+      market.has_room_for_part_of(saver, offer)
+    }
 
     if not market.has_room_for(offer) { fail :inconsistent }
     market.book.put(offer)
+  }
+
+  prove every saver: Market {
+    if saver.is_aligned() and saver.is_held_in(snapshot) { market.is_aligned() }
+  } by {
+    market.is_aligned_like(saver)
   }
 
   for offer in market.book.all() {
