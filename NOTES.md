@@ -33,5 +33,6 @@ SPEC.md is a brief, so these were decided here. The owner may want them otherwis
 - A deal that fails is closed, and its buyer may make a new offer for the same car.
 - A deal can't be withdrawn, only backed out of, so that a withdrawal which crosses an acceptance doesn't break it unawares.
 - A car that's in a deal can't be delisted until the deal ends. A car that was sold or delisted can be listed again.
+- Offers that one deal affects are announced oldest first, the car's before the buyer's. Overdue offers are closed before the event takes effect, earliest deadline first, and in a tie oldest first.
 - Both sides get every notice. So a seller learns that a bidder has a deal elsewhere, though not for which car or at what price.
 - A closed offer is forgotten. An event about one, or about somebody else's offer, is refused as `no_such_offer`.

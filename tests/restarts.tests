@@ -3,7 +3,8 @@
 import ../broker { Broker, Outcome }
 import ../core/events { Event }
 import ../core/notices { Notice }
-import ../core/offers { OfferId, UserId }
+import ../core/offers { CarId, OfferId, UserId }
+import ../core/samples { agreeing, ali, as_is, hour, patrol, sam }
 import ./traffic { Traffic, live_offers }
 
 // An event that succeeded, with a snapshot from just before it.
@@ -44,6 +45,48 @@ test "a restored broker gives the same notices in the same order" (seed: Int) {
 }
 
 test "it does so wherever a long run is restarted" { expect_same_outcomes(log_of(1, 3_000)) }
+
+// Others bid for the Patrol, and so does Ali, who also bids for other cars. The counteroffers then
+// shuffle the broker's indexes, which a restored one builds afresh.
+fn crowded_site() -> Broker {
+  var broker = Broker.new(3h)
+  _ = broker.report(hour(0), :list_car(patrol, sam))
+  _ = broker.report(hour(0), :make_offer(patrol, ali, as_is(90_000)))
+  for name in ["e", "b", "f", "a", "d", "c"] {
+    _ = broker.report(hour(0), :list_car(CarId(name), sam))
+    _ = broker.report(hour(0), :make_offer(CarId(name), ali, as_is(40_000)))
+    _ = broker.report(hour(0), :make_offer(patrol, UserId(name), as_is(80_000)))
+  }
+
+  for offer in broker.offers_for(patrol, sam)[1..4] + broker.shopping_list(ali)[1..4] {
+    _ = broker.report(hour(0), :counter(agreeing(sam, offer)))
+  }
+
+  broker
+}
+
+test "a crowd is told oldest first, with a restart or without" {
+  var broker = crowded_site()
+  if each(false, true) { broker = Broker.restore(broker.save()) }
+  first = broker.shopping_list(ali)[0]
+  accept = Event.accept(agreeing(sam, first))
+
+  // A car's offers come before a buyer's, and deadlines that tie go by the offer's number.
+  (for_car, of_buyer) = ([3, 5, 7, 9, 11, 13], [2, 4, 6, 8, 10, 12])
+  around: List<Int> = [1] + for_car + of_buyer
+  steps: List<(Int, Event, List<Int>)> = each(
+    [(1, accept, around), (2, :back_out(first.id, ali), around)],
+    [(1, accept, around), (2, :complete_sale(first.id), around)],
+    [(1, :delist_car(patrol, sam), [1] + for_car)],
+    [(48, :tick, around.sorted())],
+  )
+
+  for (at, event, numbers) in steps {
+    told =
+      broker.report(hour(at), event).notices.map(notice => (Int(notice.offer.id), notice.to == sam))
+    expect told == numbers.flat_map(number => [(number, false), (number, true)])
+  }
+}
 
 test "no two notices share a recipient, an offer and a revision" (seed: Int) {
   var keys = Set<(UserId, OfferId, Int)>()
