@@ -1,0 +1,83 @@
+// Prints a long drawn run of the native broker, for hosts/go/transcript_test.go to repeat with the
+// generated Go. Each line is a call, " => " and all of its answer. Times are in microseconds.
+
+import codec
+import ../broker { Broker, Outcome }
+import ../core/events { Event }
+import ../core/offers { Offer, Reply, Terms }
+import ./traffic { Traffic, cars, live_offers, people }
+
+fn main() {
+  var broker = Broker.new(3h), traffic = Traffic.new(2)
+  Console.print("new {3h.micros()} => ok")
+  for step in 0..20_000 {
+    event = traffic.next(live_offers(broker))
+    answer = outcome_text(broker.report(traffic.now, event)) catch refusal {
+      "refused {refusal.name}: {refusal}"
+    }
+
+    Console.print("report {traffic.now.micros()} {event_text(event)} => {answer}")
+    (car, person) = (cars[step % cars.size], people[step % people.size])
+    Console.print("shopping_list {person} => {list_text(broker.shopping_list(person))}")
+    Console.print("offers_for {car} {person} => {list_text(broker.offers_for(car, person))}")
+    Console.print("next_deadline => {time_text(broker.next_deadline())}")
+    if step % 101 == 100 {
+      saved = broker.save()
+      broker = Broker.restore(saved)
+      Console.print("restart => {codec.hex(saved)}")
+    }
+  }
+}
+
+fn event_text(event: Event) -> Text {
+  match event {
+    :list_car(car, seller) => "list_car {car} {seller}"
+    :delist_car(car, seller) => "delist_car {car} {seller}"
+    :make_offer(car, buyer, terms) => "make_offer {car} {buyer} {terms_text(terms)}"
+    :counter(reply) => "counter {reply_text(reply)}"
+    :accept(reply) => "accept {reply_text(reply)}"
+    :renew(reply) => "renew {reply_text(reply)}"
+    :withdraw(id, by) => "withdraw {id} {by}"
+    :back_out(id, by) => "back_out {id} {by}"
+    :pass_inspection(id) => "pass_inspection {id}"
+    :fail_inspection(id) => "fail_inspection {id}"
+    :complete_sale(id) => "complete_sale {id}"
+    :tick => "tick"
+  }
+}
+
+fn reply_text(reply: Reply) -> Text {
+  "{reply.offer} {reply.by} {reply.revision} {terms_text(reply.terms)}"
+}
+
+fn outcome_text(outcome: Outcome) -> Text {
+  new_offer = if outcome.new_offer is some(id) { "{id}" } else { "-" }
+  notices = outcome.notices.map(notice => {
+    "({notice.to} {notice.news.name} {offer_text(notice.offer)} {time_text(notice.deadline)})"
+  })
+
+  "{new_offer} {time_text(outcome.next_deadline)} [{notices.join(" ")}]"
+}
+
+fn list_text(offers: [Offer]) -> Text { "[{offers.map(offer_text).join(" ")}]" }
+
+fn offer_text(offer: Offer) -> Text {
+  Offer { id, car, buyer, seller, revision, terms, stage } = offer
+  stage_text: Text = match stage {
+    :revived(until) => "revived {until.micros()}"
+    :inspecting(until) => "inspecting {until.micros()}"
+    else => "{stage}"
+  }
+
+  deadline = time_text(offer.deadline())
+  "({id} {car} {buyer} {seller} {revision} {terms_text(terms)} {stage_text} {deadline})"
+}
+
+fn terms_text(terms: Terms) -> Text {
+  inspection = if terms.inspection is some(window) { "{window.micros()}" } else { "-" }
+  "{terms.price} {inspection} {terms.expires.micros()}"
+}
+
+fn time_text(time: Moment?) -> Text {
+  if time is some(at) { "{at.micros()}" } else { "-" }
+}
