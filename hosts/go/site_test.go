@@ -3,6 +3,7 @@ package main
 import (
 	"errors"
 	"math"
+	"reflect"
 	"slices"
 	"testing"
 	"time"
@@ -89,6 +90,58 @@ func TestBargaining(t *testing.T) {
 	if price := s.latest("ali").Terms.Price.String(); price != "99000.00" {
 		t.Fatalf("the price is %s", price)
 	}
+}
+
+func (s *testSite) mustSee(car, viewer string, want ...broker.Offer) {
+	s.t.Helper()
+	got, err := s.broker.OffersFor(car, viewer)
+	same := func(a, b broker.Offer) bool { return reflect.DeepEqual(a, b) }
+	if err != nil || !slices.EqualFunc(got, want, same) {
+		s.t.Fatalf("%s sees %+v, want %+v: %v", viewer, got, want, err)
+	}
+}
+
+func TestASellerSeesEveryOfferAndABuyerOnlyTheirOwn(t *testing.T) {
+	s := newTestSite(t, "patrol")
+	alis := s.bid("علي", "patrol", asIs(90_000))
+	beas := s.bid("bea", "patrol", asIs(85_000))
+
+	s.mustSee("patrol", "sam", alis, beas)
+	s.mustSee("patrol", "علي", alis)
+	s.mustSee("patrol", "cy")
+	s.mustSee("camry", "sam")
+	if _, err := s.broker.OffersFor("patrol", ""); !errors.Is(err, broker.ErrInvalidArgument) {
+		t.Fatalf("a viewer with no name gave %v", err)
+	}
+}
+
+func TestOnlyItsOwnSidesCanWithdrawAnOffer(t *testing.T) {
+	s := newTestSite(t, "patrol")
+	alis := s.bid("ali", "patrol", asIs(90_000))
+	beas := s.bid("bea", "patrol", asIs(85_000))
+	s.mustFail(broker.EventWithdraw{Offer: alis.ID, By: "bea"}, broker.RefusalNoSuchOffer)
+
+	s.must(broker.EventWithdraw{Offer: alis.ID, By: "ali"})
+	s.mustSee("patrol", "sam", beas)
+	s.must(broker.EventWithdraw{Offer: beas.ID, By: "sam"})
+	s.mustHaveHeard("ali", broker.NewsOffered, broker.NewsWithdrawn)
+	s.mustHaveHeard("bea", broker.NewsOffered, broker.NewsDeclined)
+}
+
+func TestACarCanBeDelistedOnlyByItsSellerAndOutsideADeal(t *testing.T) {
+	s := newTestSite(t, "patrol")
+	offer := s.bid("ali", "patrol", asIs(90_000))
+	s.bid("bea", "patrol", asIs(85_000))
+	delist := broker.EventDelistCar{Car: "patrol", Seller: "sam"}
+	s.mustFail(broker.EventDelistCar{Car: "patrol", Seller: "ali"}, broker.RefusalNoSuchCar)
+	s.must(broker.EventAccept{Reply: reply("sam", offer, offer.Terms)})
+	s.mustFail(delist, broker.RefusalCarInDeal)
+
+	s.must(broker.EventBackOut{Offer: offer.ID, By: "sam"})
+	s.must(delist)
+	s.mustHaveHeard("bea", broker.NewsOffered, broker.NewsLinedUp, broker.NewsRevived, broker.NewsCarDelisted)
+	s.mustSee("patrol", "sam")
+	s.mustFail(broker.EventMakeOffer{Car: "patrol", Buyer: "cy", Terms: asIs(1)}, broker.RefusalNoSuchCar)
 }
 
 func TestBadValuesAreRejectedAndTheBrokerCarriesOn(t *testing.T) {
