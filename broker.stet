@@ -107,11 +107,16 @@ export fn Broker.report(edit self, now: Moment, event: Event) -> Outcome fails R
 }
 
 // Returns the earliest deadline of any offer.
-export fn Broker.next_deadline(self) -> Moment? { @market.book.next_deadline() }
+export fn Broker.next_deadline(self) -> Moment? {
+  claim rules.is_earliest_deadline(result, @market.book)
+
+  @market.book.next_deadline()
+}
 
 // Returns a buyer's live offers, oldest first.
 export fn Broker.shopping_list(self, buyer: UserId) -> List<Offer> {
   claim every offer in result { offer.buyer == buyer }
+  claim every offer in result { @market.book.get(offer.id) == offer }
   claim every id: OfferId {
     if @market.book.get(id) is some(offer) and offer.buyer == buyer { result.has(offer) }
   }
@@ -123,6 +128,7 @@ export fn Broker.shopping_list(self, buyer: UserId) -> List<Offer> {
 // all, and a buyer only their own.
 export fn Broker.offers_for(self, car: CarId, viewer: UserId) -> List<Offer> {
   claim every offer in result { rules.is_party(viewer, offer) and offer.car == car }
+  claim every offer in result { @market.book.get(offer.id) == offer }
   claim every id: OfferId {
     if @market.book.get(id) is some(offer) and rules.is_party(viewer, offer) and offer.car == car {
       result.has(offer)
