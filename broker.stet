@@ -51,7 +51,10 @@ export fn Broker.report(edit self, now: Moment, event: Event) -> Outcome fails R
   claim rules.inspections_are_kept(before, @market.book, event)
   claim rules.deals_stand(before, @market.book, event)
   claim rules.inspections_get_their_window(before, @market.book, now)
-  claim rules.only_holds_are_revived(before, @market.book, now, @market.renewal_window)
+  claim rules.only_holds_are_revived(before, @market.book, now, @market.renewal_window) by {
+    cases event
+  }
+
   claim @market.renewal_window == old @market.renewal_window
   claim rules.revisions_rise(before, @market.book)
   claim rules.proposals_are_meant(before, @market.book, event) by { cases event }

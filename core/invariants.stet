@@ -185,7 +185,6 @@ proof fn Market.is_aligned_like(self, other: Market) {
     if @book.get(id) is some(offer) {
       @book.is_found_in(other.book, offer.car, offer.buyer)
       other.book.is_found_in(@book, offer.car, offer.buyer)
-      prove other.is_aligned_at(id)
     }
   }
 }
