@@ -9,7 +9,7 @@ The backend reports each event with its time, and gets back notices and the next
     stet release broker.stet --lib go -o dist/go
     cd hosts/go
     go run .     # plays out one sale
-    go test .
+    go test .    # one test runs stet, for a native build to compare with
 
 dist/go is a plain Go module that needs no cgo. To use it, copy the `require` and `replace` lines from hosts/go/go.mod. hosts/go/site.go is a small backend to start from.
 
@@ -81,19 +81,47 @@ func main() {
 - **Speed.** On a site with 50,000 cars and 200,000 live offers, an offer takes about 7 µs, and a deal about 5 µs more for each offer that it holds.
 
 ## What's proved
-These hold for any events at any times, and for a restored broker. core/rules.stet states them.
+These hold for any events at any times, and for a restored broker. core/rules.stet and core/requests.stet state them, and proved.stet has those that take several calls.
 
+**Deals**
 - A car has at most one live deal, and so does a buyer.
-- A deal comes only from the awaited side accepting the current revision and its exact terms before they expire, and such an acceptance always succeeds. A deal's terms never change, and one with an inspection condition only becomes firm by passing it.
-- An offer only gets new terms when its own buyer or seller proposes them. After a hold, it can't be accepted until its buyer renews its current revision. Every change raises the revision.
-- Each notice goes to the buyer or the seller of one offer, and carries that offer's own terms. The two lists of offers show a person all of the ones asked for that they're a side of, and no others.
+- A deal comes only from the awaited side accepting the current revision and its exact terms before they expire.
+- Until a deal closes, the only thing that can happen to it is that it passes its inspection. Its terms and its deadline never change, and a firm deal stays firm.
+- A deal with an inspection condition gets that long from the acceptance, and only becomes firm by passing.
+
+**Holds and backups**
 - An offer that isn't a deal is on hold exactly while its car or its buyer is in one.
+- When an inspection fails, a side backs out, or a tick finds an inspection overdue, the deal closes and each offer that it held is revived, unless another deal still holds it.
+- An offer is revived only from a hold, and gets the full renewal window. It can't be accepted until its buyer renews its current revision.
+- An offer only gets new terms when its own buyer or seller proposes them. Every change raises the revision.
+
+**Events**
+- An event succeeds exactly if it's valid, as `is_valid` in core/requests.stet spells out for each kind, and then it takes effect. So a side can always withdraw a live offer or back out of a live deal, and a buyer can always renew in time. A refused event changes nothing.
 - After an event that succeeds, an offer is gone exactly if its deadline had come or the event ended it. Both sides of each offer that changed have a notice of how it now stands, and the next deadline is the earliest one.
-- A refused event changes nothing, and a tick is never refused.
+- A car takes offers only from its listing until it's delisted or sold, and keeps its seller for all that time.
+- Each new offer gets the next number, and once it has closed, that number never finds an offer again.
+
+**Privacy**
+- Each notice goes to the buyer or the seller of one offer, and carries that offer's own terms. The two lists show a person all of the offers asked for that they're a side of, as they stand, and nothing else.
+- Whoever names an offer that isn't theirs is refused as `no_such_offer`, just as if it didn't exist, whatever price they guess.
+- Whether anyone's event is refused, and why, doesn't depend on the price of an offer that they aren't a side of.
+
+**Restarts and faults**
+- A broker's own snapshot is always restored, with the same cars, offers, count of offers and renewal window.
 - No arithmetic overflows, and no lookup misses, short of 2^56 offers or changes to one.
 
+**Where the proofs stop**
+- They take each event's person and time on trust, and say nothing of how long a call takes.
+- They're about one broker's history. One that's restored from an old snapshot, and isn't given the later events, hands out those numbers and revisions again.
+- They're about the Stet source. The Go module is generated from it by a part of the toolchain that's still experimental.
+
+## What's checked at run time
+- Arguments from Go are checked on every call, for empty names and for prices and windows that aren't positive.
+- `BrokerRestore` checks a snapshot against the rules, and refuses one that breaks them. A snapshot has no checksum, so keep it in storage that has its own.
+
 ## What's only tested
-- Long random runs are compared with a plain model, for the rest of the rules: which other events are refused and why, each notice's news and deadline, the length of the inspection and renewal windows, the order of the lists, and that saving and restoring loses nothing.
+- Long random runs are compared with a plain model, for the rest of the rules: which reason a refusal gives, each notice's news and deadline, that there are no other notices, and the order of the lists.
 - The same run with one buyer's prices changed tells another buyer exactly the same things.
-- Examples check the order of the notices, and that a snapshot which is cut short is refused. A snapshot has no checksum, so keep it in storage that has its own.
-- The proofs are about the Stet source. The Go module is generated from it by a part of the toolchain that's still experimental, and only the tests in hosts/go cover it. They include racing acceptances and the large site above.
+- Random runs are restarted at every event, and the replayed events give the same notices in the same order. No two notices in a run share a recipient, an offer and a revision, so a backend that skips those it has sent delivers each once.
+- Examples check the order of the notices, and that a snapshot which is cut short is refused.
+- The generated Go repeats a run of 20,000 drawn events, and has to give the same outcomes, lists and snapshots as a native build. That run meets every kind of event, news and refusal. The other tests in hosts/go include racing acceptances and the large site above.
