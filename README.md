@@ -96,7 +96,7 @@ These hold for any events at any times, and for a restored broker. core/rules.st
 - An offer only gets new terms when its own buyer or seller proposes them. Every change raises the revision.
 
 **Events**
-- An event succeeds exactly if it's valid, as `is_valid` in core/requests.stet spells out for each kind, and then it takes effect. So a side can always withdraw a live offer or back out of a live deal, and a buyer can always renew in time. A refused event changes nothing.
+- An event succeeds exactly if it's valid, as `is_valid` in core/requests.stet spells out for each kind, and then it takes effect. So a side can always back out of a live deal or withdraw any other live offer, and a buyer can always renew in time. A refused event changes nothing.
 - After an event that succeeds, an offer is gone exactly if its deadline had come or the event ended it. Both sides of each offer that changed have a notice of how it now stands, and the next deadline is the earliest one.
 - A car takes offers only from its listing until it's delisted or sold, and keeps its seller for all that time.
 - Each new offer gets the next number, and once it has closed, that number never finds an offer again.

@@ -51,10 +51,7 @@ export fn Broker.report(edit self, now: Moment, event: Event) -> Outcome fails R
   claim rules.inspections_are_kept(before, @market.book, event)
   claim rules.deals_stand(before, @market.book, event)
   claim rules.inspections_get_their_window(before, @market.book, now)
-  claim rules.only_holds_are_revived(before, @market.book, now, @market.renewal_window) by {
-    cases event
-  }
-
+  claim rules.only_holds_are_revived(before, @market.book, now, @market.renewal_window)
   claim @market.renewal_window == old @market.renewal_window
   claim rules.revisions_rise(before, @market.book)
   claim rules.proposals_are_meant(before, @market.book, event) by { cases event }
@@ -103,7 +100,12 @@ export fn Broker.report(edit self, now: Moment, event: Event) -> Outcome fails R
   plan = @market.plan(event, now)
   var notices = List<Notice>()
   @market.close_overdue(now, edit notices)
+
+  // Neither step revives an offer that isn't on hold. Saying so of each keeps the proof quick.
+  spec eased = @market.book
+  prove rules.only_holds_are_revived(before, eased, now, @market.renewal_window)
   @market.carry_out(plan, now, edit notices)
+  prove rules.only_holds_are_revived(eased, @market.book, now, @market.renewal_window)
   proof @market.holds_are_justified()
   new_offer = if plan is :open(offer) { some(offer.id) } else { none }
   Outcome { notices, new_offer, next_deadline: @next_deadline() }
