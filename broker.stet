@@ -98,14 +98,17 @@ export fn Broker.report(edit self, now: Moment, event: Event) -> Outcome fails R
   }
 
   plan = @market.plan(event, now)
+
+  // No event moves an offer out of a hold or revives one directly. Only the end of a deal does.
+  prove if plan is :change(change) {
+    before.get(change.offer.id) is some(was)
+      and not was.is_on_hold()
+      and change.offer.stage is not :revived(_)
+  }
+
   var notices = List<Notice>()
   @market.close_overdue(now, edit notices)
-
-  // Neither step revives an offer that isn't on hold. Saying so of each keeps the proof quick.
-  spec eased = @market.book
-  prove rules.only_holds_are_revived(before, eased, now, @market.renewal_window)
   @market.carry_out(plan, now, edit notices)
-  prove rules.only_holds_are_revived(eased, @market.book, now, @market.renewal_window)
   proof @market.holds_are_justified()
   new_offer = if plan is :open(offer) { some(offer.id) } else { none }
   Outcome { notices, new_offer, next_deadline: @next_deadline() }
