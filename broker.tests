@@ -245,6 +245,14 @@ test "a snapshot that's cut short is refused" {
   expect Broker.restore(saved[..each(0..saved.size)]) fails :unreadable
 }
 
+test "a snapshot with a damaged price is refused" {
+  var saved = with_deal(as_is(90_000)).save()
+  price = bytes.encode(9_000_000)  // In fils.
+  at = saved.find_bytes(price) else panic("the snapshot has the deal's price")
+  saved[at + price.size - 1] ^= 0x80
+  expect Broker.restore(saved) fails :unreadable
+}
+
 test "a snapshot that breaks a rule is refused" {
   broker = with_deal(as_is(90_000))
   good = broker.market.snapshot()
