@@ -116,3 +116,52 @@ test "a backend that skips the notices it has sent delivers each one once" (
 
   expect sent == all
 }
+
+// What a disk or a network may do to a snapshot.
+type Damage =
+  | flip(at: u16, bit: u8)
+  | overwrite(at: u16, run: List<u8>)
+  | insert(at: u16, byte: u8)
+  | drop(at: u16)
+  | cut_short(at: u16)
+  // A write stopped partway, so the rest is still the snapshot before it.
+  | tear(at: u16)
+
+fn Damage.done_to(self, saved: [u8], earlier: [u8]) -> List<u8> {
+  var damaged = copy saved
+  match self {
+    :flip(at, bit) => damaged[at % saved.size] ^= u8(1) << (bit % 8)
+    :overwrite(at, run) => for i, byte in run { damaged[(at + i) % saved.size] = byte }
+    :insert(at, byte) => damaged.insert(at % saved.size, byte)
+    :drop(at) => _ = damaged.remove(at % saved.size)
+    :cut_short(at) => damaged.truncate(at % saved.size)
+    :tear(at) => {
+      damaged.truncate(at % saved.size)
+      damaged.extend(earlier[min(damaged.size, earlier.size)..])
+    }
+  }
+
+  damaged
+}
+
+test "a snapshot is restored only if it's just as a broker saved it" (
+  seed: Int,
+  harms: List<Damage>,
+) {
+  [.., earlier, last] = log_of(seed, 100) else return
+  for harm in harms {
+    damaged = harm.done_to(last.saved, earlier.saved)
+    if damaged != last.saved and damaged != earlier.saved { expect Broker.restore(damaged) fails _ }
+  }
+}
+
+test "no bit of a crowded site's snapshot can be flipped unnoticed" {
+  var saved = crowded_site().save()
+  for at in 0..saved.size {
+    for bit in 0..8 {
+      saved[at] ^= u8(1) << bit
+      expect Broker.restore(saved) fails :unreadable
+      saved[at] ^= u8(1) << bit
+    }
+  }
+}
