@@ -117,11 +117,12 @@ These hold for any events at any times, and for a restored broker. core/rules.st
 
 ## What's checked at run time
 - Arguments from Go are checked on every call, for empty names and for prices and windows that aren't positive.
-- `BrokerRestore` checks a snapshot against the rules, and refuses one that breaks them. A snapshot has no checksum, so keep it in storage that has its own.
+- `BrokerRestore` refuses a snapshot that doesn't match its CRC-32, or whose cars, deals and holds don't fit together. That catches damage and not forgery, so keep snapshots where only the backend can write. One from a release that wrote no checksum is still restored, with only the second check.
 
 ## What's only tested
 - Long random runs are compared with a plain model, for the rest of the rules: which reason a refusal gives, each notice's news and deadline, that there are no other notices, and the order of the lists.
 - The same run with one buyer's prices changed tells another buyer exactly the same things.
 - Random runs are restarted at every event, and the replayed events give the same notices in the same order. No two notices in a run share a recipient, an offer and a revision, so a backend that skips those it has sent delivers each once.
-- Examples check the order of the notices, and that a snapshot which is cut short is refused.
+- Snapshots are damaged in drawn ways, such as a flipped bit or a torn write, and have to be refused.
+- Examples check the order of the notices.
 - The generated Go repeats a run of 20,000 drawn events, and has to give the same outcomes, lists and snapshots as a native build. That run meets every kind of event, news and refusal. The other tests in hosts/go include racing acceptances and the large site above.

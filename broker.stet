@@ -9,7 +9,6 @@ must only panic explicitly
 
 part proved
 
-import bytes
 import ./core/events { Event }
 import ./core/market { Market }
 import ./core/notices { Notice }
@@ -149,12 +148,11 @@ export fn Broker.offers_for(self, car: CarId, viewer: UserId) -> List<Offer> {
 }
 
 // Returns all that the broker knows, to be restored after a restart. It has everybody's prices.
-export fn Broker.save(self) -> List<u8> { bytes.encode(@market.snapshot()) }
+export fn Broker.save(self) -> List<u8> { @market.snapshot().to_bytes() }
 
-// Makes a broker that carries on from where a saved one was.
+// Makes a broker that carries on from where a saved one was. Damaged bytes are refused.
 export fn Broker.restore(saved: [u8]) -> Broker fails BadSnapshot {
-  snapshot = bytes.try_decode<Snapshot>(saved) else fail :unreadable
-  market = Market.restore(snapshot)
+  market = Market.restore(Snapshot.from_bytes(saved))
   proof market.holds_are_justified()
   Broker { market }
 }
