@@ -1,0 +1,35 @@
+package main
+
+import (
+	"os"
+	"os/exec"
+	"path/filepath"
+	"strings"
+	"testing"
+)
+
+// This leaves one of Bea's offers overdue, so that the next outcome begins with her notices.
+const overdueOffer = `b.Report(time.Unix(0, 0), broker.EventListCar{Car: "camry", Seller: "cy"})
+b.Report(time.Unix(0, 0), broker.EventMakeOffer{Car: "camry", Buyer: "bea", Terms: broker.Terms{
+	Price: broker.AedFromUnits(40_000_00), Expires: time.Unix(1, 0),
+}})
+`
+
+// Callers copy the example, so it has to work among other people's offers too.
+func TestTheReadmesExampleOnABusySite(t *testing.T) {
+	_, rest, _ := strings.Cut(string(sure(os.ReadFile("../../README.md"))), "```go\n")
+	example, _, _ := strings.Cut(rest, "```")
+	const call = "outcome, err := b.Report("
+	file := filepath.Join(t.TempDir(), "example.go")
+	if err := os.WriteFile(file, []byte(strings.Replace(example, call, overdueOffer+call, 1)), 0o600); err != nil {
+		t.Fatal(err)
+	}
+
+	const expired = "bea expired 40000.00\ncy expired 40000.00\n"
+	const want = expired +
+		expired + "ali offered 90000.00\nsam offered 90000.00\n" +
+		expired + "ali accepted 90000.00\nsam accepted 90000.00\n"
+	if got, err := exec.Command("go", "run", file).CombinedOutput(); err != nil || string(got) != want {
+		t.Fatalf("%v, after printing:\n%s", err, got)
+	}
+}
