@@ -46,11 +46,18 @@ func main() {
 
 	threeDays := 72 * time.Hour
 	report(broker.EventListCar{Car: "patrol", Seller: "sam"})
-	offer := report(broker.EventMakeOffer{Car: "patrol", Buyer: "ali", Terms: broker.Terms{
+	report(broker.EventMakeOffer{Car: "patrol", Buyer: "ali", Terms: broker.Terms{
 		Price:      broker.AedFromUnits(90_000_00), // In fils.
 		Inspection: &threeDays,
 		Expires:    time.Now().Add(24 * time.Hour),
-	}}).Notices[0].Offer
+	}})
+
+	// An outcome may tell of anybody's offers, so a person's page asks for their own.
+	shown, err := b.OffersFor("patrol", "sam")
+	if err != nil {
+		log.Fatal(err)
+	}
+	offer := shown[0]
 
 	// A reply quotes the revision and the terms that the person was shown.
 	report(broker.EventAccept{Reply: broker.Reply{
@@ -74,7 +81,7 @@ func main() {
 | `Tick` | the backend's | Closes whatever is overdue, as any event that isn't refused does |
 
 - **Errors.** A refused event returns a `broker.Refusal`, such as `RefusalOutOfDate`, and changes nothing. An empty name, or a price or a window that isn't positive, returns `ErrInvalidArgument`.
-- **Privacy.** An outcome has notices for several people, so never show it whole to the one who acted. The backend has to vouch for who each person is.
+- **Privacy.** An outcome has notices for several people, and even its first may be about a stranger's overdue offer, so never show it to the one who acted. `NewOffer` has the number of the offer that they made. The backend has to vouch for who each person is.
 - **Pages.** `ShoppingList(buyer)` and `OffersFor(car, viewer)` return offers as of the last event that wasn't refused.
 - **Restarts.** The broker is in memory. Store each event that succeeds, with its time, before you send its notices, and now and then store `Save()`. To restart, call `BrokerRestore` and report the later events again. They give the same notices, and a notice's `To`, offer and revision identify it.
 - **Goroutines** may share a broker. To send notices in order, hold a lock of your own as site.go does.
@@ -125,4 +132,4 @@ These hold for any events at any times, and for a restored broker. core/rules.st
 - Random runs are restarted at every event, and the replayed events give the same notices in the same order. No two notices in a run share a recipient, an offer and a revision, so a backend that skips those it has sent delivers each once.
 - Snapshots are damaged in drawn ways, such as a flipped bit or a torn write, and have to be refused.
 - Examples check the order of the notices.
-- The generated Go repeats a run of 20,000 drawn events, and has to give the same outcomes, lists and snapshots as a native build. That run meets every kind of event, news and refusal. The other tests in hosts/go include racing acceptances and the large site above.
+- The generated Go repeats a run of 20,000 drawn events, and has to give the same outcomes, lists and snapshots as a native build. That run meets every kind of event, news and refusal. The other tests in hosts/go include racing acceptances, and the example and the large site above.

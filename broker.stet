@@ -24,7 +24,8 @@ pub type Broker { market: Market }
 
 // What the backend has to do after an event.
 pub data Outcome {
-  // Send each one only to the person that it names, and in this order.
+  // Send each one only to the person that it names, and in this order. Those about overdue offers
+  // come first, whoever's they are.
   notices: List<Notice>,
   // If the event made an offer, this is its number.
   new_offer: OfferId?,

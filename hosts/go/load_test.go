@@ -80,18 +80,15 @@ func TestALargeSite(t *testing.T) {
 	}
 
 	// Every buyer wants the first car and two others, and a dealer bids for them all.
-	var first broker.Offer
 	timed("200,000 offers", func() {
 		for i, buyer := range buyers {
 			for _, car := range []string{cars[0], cars[1+i%(size-1)], cars[1+(i+1)%(size-1)]} {
 				mustChange(broker.EventMakeOffer{Car: car, Buyer: buyer, Terms: asIs(50_000)}, 1)
 			}
-			outcome := s.must(broker.EventMakeOffer{Car: cars[i], Buyer: "dealer", Terms: asIs(40_000)})
-			if i == 0 {
-				first = outcome.Notices[0].Offer
-			}
+			mustChange(broker.EventMakeOffer{Car: cars[i], Buyer: "dealer", Terms: asIs(40_000)}, 1)
 		}
 	})
+	first := sure(s.broker.OffersFor(cars[0], "dealer"))[0]
 	timed("a deal that holds 100,000", func() {
 		mustChange(broker.EventAccept{Reply: reply("sam", first, first.Terms)}, 2*size)
 	})
