@@ -3,6 +3,7 @@ package main
 import (
 	"errors"
 	"fmt"
+	"runtime"
 	"sync"
 	"testing"
 	"time"
@@ -61,6 +62,40 @@ func TestAcceptancesThatRaceNeverShareACarOrABuyer(t *testing.T) {
 	if count != size || len(cars) != size || len(buyers) != size {
 		t.Fatalf("%d deals, for %d cars and %d buyers", count, len(cars), len(buyers))
 	}
+}
+
+// crowdedSite has Ali's offer for the Patrol, among as many others for it as there are rivals.
+func crowdedSite(t *testing.T, rivals int) *testSite {
+	s := newTestSite(t, "patrol")
+	for _, buyer := range append(names("buyer", rivals), "ali") {
+		s.bid(buyer, "patrol", asIs(50_000))
+	}
+	return s
+}
+
+// bytesPerRun measures work by the memory that it allocates, which is steadier than a clock.
+func bytesPerRun(work func()) uint64 {
+	const runs = 50
+	var before, after runtime.MemStats
+	work()
+	runtime.ReadMemStats(&before)
+	for range runs {
+		work()
+	}
+	runtime.ReadMemStats(&after)
+	return (after.TotalAlloc - before.TotalAlloc) / runs
+}
+
+func mustIgnoreRivals(t *testing.T, work func(*testSite)) {
+	quiet, crowded := crowdedSite(t, 2), crowdedSite(t, 5_000)
+	few, many := bytesPerRun(func() { work(quiet) }), bytesPerRun(func() { work(crowded) })
+	if many > 2*few+1024 {
+		t.Fatalf("it takes %d bytes among 2 rivals, and %d among 5,000", few, many)
+	}
+}
+
+func TestABuyersPageCostsNoMoreForAPopularCar(t *testing.T) {
+	mustIgnoreRivals(t, func(s *testSite) { sure(s.broker.OffersFor("patrol", "ali")) })
 }
 
 func TestALargeSite(t *testing.T) {
