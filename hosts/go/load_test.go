@@ -86,16 +86,30 @@ func bytesPerRun(work func()) uint64 {
 	return (after.TotalAlloc - before.TotalAlloc) / runs
 }
 
-func mustIgnoreRivals(t *testing.T, work func(*testSite)) {
+// Only a call that shows or changes a crowd's offers may cost more for the crowd.
+func TestACallAboutOneOfferCostsNoMoreForAPopularCar(t *testing.T) {
 	quiet, crowded := crowdedSite(t, 2), crowdedSite(t, 5_000)
-	few, many := bytesPerRun(func() { work(quiet) }), bytesPerRun(func() { work(crowded) })
-	if many > 2*few+1024 {
-		t.Fatalf("it takes %d bytes among 2 rivals, and %d among 5,000", few, many)
+	for name, work := range map[string]func(*testSite){
+		"a buyer's page":     func(s *testSite) { sure(s.broker.OffersFor("patrol", "ali")) },
+		"a passer-by's page": func(s *testSite) { sure(s.broker.OffersFor("patrol", "cy")) },
+		"a shopping list":    func(s *testSite) { sure(s.broker.ShoppingList("ali")) },
+		"the next deadline":  func(s *testSite) { sure(s.broker.NextDeadline()) },
+		"an idle tick":       func(s *testSite) { s.must(broker.EventTick{}) },
+		"a refusal": func(s *testSite) {
+			s.mustFail(broker.EventMakeOffer{Car: "patrol", Buyer: "ali", Terms: asIs(1)}, broker.RefusalAlreadyBidding)
+		},
+		"an offer, a counteroffer and a withdrawal": func(s *testSite) {
+			offer := s.bid("bea", "patrol", asIs(40_000))
+			s.must(broker.EventCounter{Reply: reply("sam", offer, asIs(60_000))})
+			s.must(broker.EventWithdraw{Offer: offer.ID, By: "bea"})
+			clear(s.inbox)
+		},
+	} {
+		few, many := bytesPerRun(func() { work(quiet) }), bytesPerRun(func() { work(crowded) })
+		if many > 2*few+1024 {
+			t.Errorf("%s takes %d bytes among 2 rivals, and %d among 5,000", name, few, many)
+		}
 	}
-}
-
-func TestABuyersPageCostsNoMoreForAPopularCar(t *testing.T) {
-	mustIgnoreRivals(t, func(s *testSite) { sure(s.broker.OffersFor("patrol", "ali")) })
 }
 
 func TestALargeSite(t *testing.T) {
