@@ -143,9 +143,12 @@ export fn Broker.offers_for(self, car: CarId, viewer: UserId) -> List<Offer> {
     }
   }
 
-  @market.book.for_car(car)
-    .map(id => copy @market.book.at(id))
-    .filter(offer => offer.involves(viewer))
+  if @market.sellers.get(car) == viewer {
+    return @market.book.for_car(car).map(id => copy @market.book.at(id))
+  }
+
+  own = @market.book.between(car, viewer) else return []
+  [@market.book.at(own)]
 }
 
 // Returns all that the broker knows, to be restored after a restart. It has everybody's prices.

@@ -143,7 +143,7 @@ pub Refusal is Shown {
   fn text(self) -> Text { @reason }
 }
 
-pub fn Offer.involves(self, user: UserId) -> Bool { user == @buyer or user == @seller }
+fn Offer.involves(self, user: UserId) -> Bool { user == @buyer or user == @seller }
 
 pub fn Offer.is_deal(self) -> Bool { @stage is :inspecting(_) | :firm }
 
