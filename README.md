@@ -97,7 +97,7 @@ These hold for any events at any times, and for a restored broker. core/rules.st
 - A deal with an inspection condition gets that long from the acceptance, and only becomes firm by passing.
 
 **Holds and backups**
-- An offer that isn't a deal is on hold exactly while its car or its buyer is in one.
+- An offer that isn't a deal is on hold exactly while its car or its buyer is in one. It's suspended if its buyer is, and otherwise a backup.
 - When an inspection fails, a side backs out, or a tick finds an inspection overdue, the deal closes and each offer that it held is revived, unless another deal still holds it.
 - An offer is revived only from a hold, and gets the full renewal window. It can't be accepted until its buyer renews its current revision.
 - An offer only gets new terms when its own buyer or seller proposes them. Every change raises the revision.

@@ -21,6 +21,7 @@ pub type Broker { market: Market }
   claim @market.is_sound() and @market.is_aligned()
   claim rules.no_deals_overlap(@market.book)
   claim rules.held_exactly_when_blocked(@market.book)
+  claim rules.suspended_exactly_when_buying(@market.book)
 
 // What the backend has to do after an event.
 pub data Outcome {

@@ -212,6 +212,7 @@ pub spec fn Book.has_same_obstacles(self, other: Book) -> Bool {
 
 pub proof fn Book.obstacles_are_deals(self, offer: Offer) {
   claim (@obstacle(offer.car, offer.buyer) != :nothing) == rules.is_blocked(self, offer)
+  claim (@obstacle(offer.car, offer.buyer) == :buyer_in_deal) == rules.is_buying(self, offer.buyer)
 
   if @car_deals.get(offer.car) is some(id) { prove @has_deal(id) }
   if @buyer_deals.get(offer.buyer) is some(id) { prove @has_deal(id) }

@@ -155,11 +155,12 @@ spec fn Market.has_announced(
 
 pub proof fn Market.holds_are_justified(self) {
   require @is_aligned()
-  claim rules.held_exactly_when_blocked(@book)
+  claim rules.held_exactly_when_blocked(@book) and rules.suspended_exactly_when_buying(@book)
 
   prove every id: OfferId {
     if @book.get(id) is some(offer) and not offer.is_deal() {
       offer.is_on_hold() == rules.is_blocked(@book, offer)
+        and (offer.stage == :suspended) == rules.is_buying(@book, offer.buyer)
     }
   } by {
     if @book.get(id) is some(offer) { @book.obstacles_are_deals(offer) }

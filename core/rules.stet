@@ -170,6 +170,23 @@ pub spec fn held_exactly_when_blocked(book: Book) -> Bool {
   }
 }
 
+// Rule 6. A hold says whose deal is in the way. So a backup's buyer is free to step in, and nobody
+// is told that a buyer has a deal elsewhere unless they do.
+pub spec fn suspended_exactly_when_buying(book: Book) -> Bool {
+  opaque
+  every id: OfferId {
+    if book.get(id) is some(offer) and not is_deal(offer) {
+      (offer.stage == :suspended) == is_buying(book, offer.buyer)
+    }
+  }
+}
+
+pub spec fn is_buying(book: Book, buyer: UserId) -> Bool {
+  any id: OfferId {
+    book.get(id) is some(deal) and is_deal(deal) and deal.buyer == buyer
+  }
+}
+
 pub spec fn is_blocked(book: Book, offer: Offer) -> Bool {
   any id: OfferId {
     book.get(id) is some(deal) and is_deal(deal) and overlap(deal, offer)
