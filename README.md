@@ -100,11 +100,12 @@ These hold for any events at any times, and for a restored broker. core/rules.st
 - An offer that isn't a deal is on hold exactly while its car or its buyer is in one. It's suspended if its buyer is, and otherwise a backup.
 - When an inspection fails, a side backs out, or a tick finds an inspection overdue, the deal closes and each offer that it held is revived, unless another deal still holds it.
 - An offer is revived only from a hold, and gets the full renewal window. It can't be accepted until its buyer renews its current revision.
-- An offer only gets new terms when its own buyer or seller proposes them. Every change raises the revision.
+- An offer only gets new terms when its own buyer or seller proposes them. Every change that leaves it live raises the revision.
 
 **Events**
 - An event succeeds exactly if it's valid, as `is_valid` in core/requests.stet spells out for each kind, and then it takes effect. So a side can always back out of a live deal or withdraw any other live offer, and a buyer can always renew in time. A refused event changes nothing.
 - After an event that succeeds, an offer is gone exactly if its deadline had come or the event ended it. Both sides of each offer that changed have a notice of how it now stands, and the next deadline is the earliest one.
+- Each notice has the deadline of the offer that it shows, and news that fits that offer's stage. Nobody is told of a deal that they don't have, or that a car is sold to them unless their deal was firm.
 - A car takes offers only from its listing until it's delisted or sold, and keeps its seller for all that time.
 - Each new offer gets the next number, and once it has closed, that number never finds an offer again.
 
@@ -127,7 +128,7 @@ These hold for any events at any times, and for a restored broker. core/rules.st
 - `BrokerRestore` refuses a snapshot that doesn't match its CRC-32, or whose cars, deals and holds don't fit together. That catches damage and not forgery, so keep snapshots where only the backend can write. One from a release that wrote no checksum is still restored, with only the second check.
 
 ## What's only tested
-- Long random runs are compared with a plain model, for the rest of the rules: which reason a refusal gives, each notice's news and deadline, that there are no other notices, and the order of the lists.
+- Long random runs are compared with a plain model, for the rest of the rules: which reason a refusal gives, exactly which news a notice has (such as why its offer closed), that there are no other notices, and that the lists are in order and have no repeats.
 - The same run with one buyer's prices changed tells another buyer exactly the same things.
 - Random runs are restarted at every event, and the replayed events give the same notices in the same order. No two notices in a run share a recipient, an offer and a revision, so a backend that skips those it has sent delivers each once.
 - Snapshots are damaged in drawn ways, such as a flipped bit or a torn write, and have to be refused.

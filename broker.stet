@@ -71,6 +71,12 @@ export fn Broker.report(edit self, now: Moment, event: Event) -> Outcome fails R
     }
   }
 
+  claim if succeeds {
+    every notice in result.notices {
+      rules.is_truthful(notice, before) or rules.is_truthful(notice, @market.book)
+    }
+  }
+
   claim if rules.is_from_stranger(event, before) { fails :no_such_offer }
   claim if succeeds {
     rules.listings_follow(old @market.sellers, @market.sellers, before, event)

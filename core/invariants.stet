@@ -33,10 +33,18 @@ spec fn Market.fits(self, plan: Plan) -> Bool {
       and @sellers.get(offer.car) == offer.seller
       and offer.buyer != offer.seller
       and @book.between(offer.car, offer.buyer) is none
-    :change(change) => @book.get(change.offer.id) is some(was) and may_become(was, change.offer)
-    :close(id, _) => @book.get(id) is some(offer) and not offer.is_deal()
-    :sell(deal) => @book.get(deal.id) == deal and deal.is_deal()
+    :change(change) => @book.get(change.offer.id) is some(was)
+      and may_become(was, change.offer)
+      and rules.leads_to(change.news, change.offer)
+      and change.news != :sold
+    :close(id, news) => @book.get(id) is some(offer) and not offer.is_deal() and is_letdown(news)
+    :sell(deal) => @book.get(deal.id) == deal and deal.stage == :firm
   }
+}
+
+// The news closes an offer that isn't a deal, before its deadline.
+spec fn is_letdown(news: News) -> Bool {
+  news is :withdrawn | :declined | :car_delisted | :sold_elsewhere | :bought_elsewhere
 }
 
 // What carrying out the plan does to one offer.
@@ -134,8 +142,8 @@ spec fn Market.has_offers(self, offers: [Offer]) -> Bool {
     })
 }
 
-// A step keeps the earlier notices, and adds private ones that tell of all its changes. Each shows
-// the terms from before the step, or else those in `proposed`.
+// A step keeps the earlier notices, and adds private, true ones that tell of all its changes. Each
+// shows the terms from before the step, or else those in `proposed`.
 spec fn Market.has_announced(
   self,
   was: Market,
@@ -146,11 +154,13 @@ spec fn Market.has_announced(
   opaque
   (every notice in earlier { notices.has(notice) })
     and (every notice in notices {
-      earlier.has(notice)
-        or rules.is_private(notice, was.book)
-        or rules.is_private(notice, proposed)
+      earlier.has(notice) or is_fit_to_send(notice, was.book) or is_fit_to_send(notice, proposed)
     })
     and rules.changes_are_told(was.book, @book, notices)
+}
+
+spec fn is_fit_to_send(notice: Notice, book: Book) -> Bool {
+  rules.is_private(notice, book) and rules.is_truthful(notice, book)
 }
 
 pub proof fn Market.holds_are_justified(self) {

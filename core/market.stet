@@ -242,7 +242,7 @@ fn Market.sell(edit self, deal: Offer, edit notices: List<Notice>) {
 }
 
 fn Market.delist(edit self, car: CarId, news: News, edit notices: List<Notice>) {
-  proved require @is_sound() and @fits(:delist(car))
+  proved require @is_sound() and @fits(:delist(car)) and is_letdown(news)
   claim @is_sound() and @book.has_same_obstacles(old @book) and @has_delisted(old self, car)
   claim @has_announced(old self, old notices, notices, old @book)
   claim every id: OfferId {
@@ -255,7 +255,7 @@ fn Market.delist(edit self, car: CarId, news: News, edit notices: List<Notice>) 
 }
 
 fn Market.close_all(edit self, ids: [OfferId], news: News, edit notices: List<Notice>) {
-  proved require has_no_repeats(ids)
+  proved require has_no_repeats(ids) and is_letdown(news)
   proved require every id in ids { @book.get(id) is some(offer) and not offer.is_deal() }
   claim @differs_only_in_offers(old self) and @book.has_same_obstacles(old @book)
   claim @has_announced(old self, old notices, notices, old @book)

@@ -6,7 +6,7 @@ part requests
 import ./book { Book }
 import ./events { Event }
 import ./notices { Notice }
-import ./offers { CarId, Offer, OfferId, Reply, Stage, Terms, UserId, Window }
+import ./offers { CarId, News, Offer, OfferId, Reply, Stage, Terms, UserId, Window }
 
 // Rules 1 and 2.
 pub spec fn no_deals_overlap(book: Book) -> Bool {
@@ -230,6 +230,29 @@ pub spec fn is_told(id: OfferId, now: Offer?, notices: [Notice]) -> Bool {
 spec fn shows(notice: Notice, id: OfferId, now: Offer?) -> Bool {
   notice.offer.id == id
     and if now is none { notice.offer.stage == :closed } else { notice.offer == now }
+}
+
+// Rule 7. A notice has the deadline of the offer that it shows, and news that leads to its stage.
+// Nobody is told of a deal that the book doesn't have, or of a sale unless their deal is firm.
+pub spec fn is_truthful(notice: Notice, book: Book) -> Bool {
+  notice.deadline == deadline(notice.offer)
+    and leads_to(notice.news, notice.offer)
+    and (not is_deal(notice.offer) or book.get(notice.offer.id) == notice.offer)
+    and (notice.news != :sold or (book.get(notice.offer.id) is some(deal) and deal.stage == :firm))
+}
+
+pub spec fn leads_to(news: News, offer: Offer) -> Bool {
+  match news {
+    :offered => offer.stage == :awaiting_seller or is_held(offer)
+    :countered => is_open(offer)
+    :accepted => is_deal(offer)
+    :lined_up => offer.stage == :backup
+    :suspended => offer.stage == :suspended
+    :revived => offer.stage is :revived(_)
+    :renewed => offer.stage == :awaiting_seller
+    :inspection_passed => offer.stage == :firm
+    else => offer.stage == :closed
+  }
 }
 
 // Rule 7.
