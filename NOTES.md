@@ -8,6 +8,7 @@ SPEC.md is a brief, so these were decided here. The owner may want them otherwis
 - **Does an offer expire while it's on hold?** No, or a three-day inspection would outlast every backup. It binds nobody until its buyer renews it, with a new expiry.
 - **When is a deal over?** Not when the inspection passes, since the payment can still fail. The backend reports the completed sale, or that one side backed out. A firm deal has no deadline, since payments are the backend's.
 - **Should a backup be told that the car failed an inspection?** The library doesn't tell them why a deal fell through. The report belongs to the first buyer, and the site can choose to share it.
+- **May the backend backdate an event?** It's told not to, but the broker believes it. A failed inspection that's reported 15 hours late, with its own time, revives the backups with a 12-hour window that's already over. The broker could count from the latest time that it has seen instead, but one wrong time in the future would then spoil every later deadline.
 
 ## Rules that must always hold
 1. My car is never promised to two buyers at once.
@@ -28,7 +29,7 @@ SPEC.md is a brief, so these were decided here. The owner may want them otherwis
 - A renewal may change the terms, and the seller always has to accept it, whoever spoke last before the hold.
 - A deadline is missed at its very moment. Times count to the microsecond.
 - An inspection's window runs from the acceptance. If no result comes in time, the deal fails, and a later result is refused.
-- A renewal's window runs from the call that revived the offer, so a late tick doesn't shorten it.
+- A renewal's window runs from the time of the event that revived the offer, so a late tick doesn't shorten it, but a backdated event does.
 - Each event is judged by its own time, which may be earlier than the last one's. Nothing that has closed comes back.
 - A deal that fails is closed, and its buyer may make a new offer for the same car.
 - A deal can't be withdrawn, only backed out of, so that a withdrawal which crosses an acceptance doesn't break it unawares.

@@ -81,6 +81,7 @@ func main() {
 | `Tick` | the backend's | Closes whatever is overdue, as any event that isn't refused does |
 
 - **Errors.** A refused event returns a `broker.Refusal`, such as `RefusalOutOfDate`, and changes nothing. An empty name, or a price or a window that isn't positive, returns `ErrInvalidArgument`.
+- **Time.** Pass the time of the call, even for an inspection that failed yesterday or a tick that's late. New deadlines run from it, so an earlier time leaves the backups less time to renew, or none.
 - **Privacy.** An outcome has notices for several people, and even its first may be about a stranger's overdue offer, so never show it to the one who acted. `NewOffer` has the number of the offer that they made. The backend has to vouch for who each person is.
 - **Pages.** `ShoppingList(buyer)` and `OffersFor(car, viewer)` return offers as of the last event that wasn't refused.
 - **Restarts.** The broker is in memory. Store each event that succeeds, with its time, before you send its notices, and now and then store `Save()`. To restart, call `BrokerRestore` and report the later events again. They give the same notices, and a notice's `To`, offer and revision identify it.
@@ -99,7 +100,7 @@ These hold for any events at any times, and for a restored broker. core/rules.st
 **Holds and backups**
 - An offer that isn't a deal is on hold exactly while its car or its buyer is in one. It's suspended if its buyer is, and otherwise a backup.
 - When an inspection fails, a side backs out, or a tick finds an inspection overdue, the deal closes and each offer that it held is revived, unless another deal still holds it.
-- An offer is revived only from a hold, and gets the full renewal window. It can't be accepted until its buyer renews its current revision.
+- An offer is revived only from a hold, and gets the full renewal window from the time that was reported. It can't be accepted until its buyer renews its current revision.
 - An offer only gets new terms when its own buyer or seller proposes them. Every change that leaves it live raises the revision.
 
 **Events**
@@ -120,6 +121,7 @@ These hold for any events at any times, and for a restored broker. core/rules.st
 
 **Where the proofs stop**
 - They take each event's person and time on trust, and say nothing of how long a call takes.
+- A deadline that would fall after April of the year 20237 is moved back to then, in the claims as in the code.
 - They're about one broker's history. One that's restored from an old snapshot, and isn't given the later events, hands out those numbers and revisions again.
 - They're about the Stet source. The Go module is generated from it by a part of the toolchain that's still experimental.
 

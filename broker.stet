@@ -42,8 +42,11 @@ export fn Broker.new(renewal_window: Window) -> Broker {
   Broker { market: Market.new(renewal_window) }
 }
 
-// Applies an event that happened at `now`, after closing the offers whose deadlines have come. An
-// event that's refused changes nothing, so those offers then wait for the next one.
+// Applies an event, after closing the offers whose deadlines have come. An event that's refused
+// changes nothing, so those offers then wait for the next one.
+//
+// `now` is the time of this call, even for news of something earlier. New deadlines run from it, so
+// an earlier time would leave the buyers of revived offers less time to renew, or none.
 export fn Broker.report(edit self, now: Moment, event: Event) -> Outcome fails Refusal {
   spec before = old @market.book
 

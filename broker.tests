@@ -206,6 +206,14 @@ test "a clock that goes back doesn't bring back an expired offer" {
   expect broker.report(hour(47), :accept(agreeing(sam, offer))) fails :no_such_offer
 }
 
+test "a failed inspection that's backdated uses up the backups' window" {
+  var broker = with_deal(inspected(90_000))
+  _ = broker.report(hour(20), :tick)
+  _ = broker.report(hour(5), :fail_inspection(broker.offer(ali, patrol).id))
+  expect broker.report(hour(20), :tick).heard()
+    == [(bea, patrol, :not_renewed), (ali, camry, :not_renewed)]
+}
+
 test "a new offer can replace one that's overdue" {
   var broker = showroom()
   _ = broker.bid(ali, patrol, as_is(90_000))
