@@ -9,6 +9,8 @@ SPEC.md is a brief, so these were decided here. The owner may want them otherwis
 - **When is a deal over?** Not when the inspection passes, since the payment can still fail. The backend reports the completed sale, or that one side backed out. A firm deal has no deadline, since payments are the backend's.
 - **Should a backup be told that the car failed an inspection?** The library doesn't tell them why a deal fell through. The report belongs to the first buyer, and the site can choose to share it.
 - **May the backend backdate an event?** It's told not to, but the broker believes it. A failed inspection that's reported 15 hours late, with its own time, revives the backups with a 12-hour window that's already over. The broker could count from the latest time that it has seen instead, but one wrong time in the future would then spoil every later deadline.
+- **Could the backend lose events that it has reported?** It's taken not to. If it restores an old snapshot without them, numbers are used again, and a late `CompleteSale` for one buyer's deal can complete another's. If the backend named each offer, that couldn't happen, and the numbers wouldn't tell users how busy the site is.
+- **Do backups come before newcomers?** No. While they're asked to renew, the seller may accept a new buyer, which puts them on hold again. The car could be kept for them until their window ends, at the cost of the seller's time.
 
 ## Rules that must always hold
 1. My car is never promised to two buyers at once.

@@ -82,10 +82,10 @@ func main() {
 
 - **Errors.** A refused event returns a `broker.Refusal`, such as `RefusalOutOfDate`, and changes nothing. An empty name, or a price or a window that isn't positive, returns `ErrInvalidArgument`.
 - **Time.** Pass the time of the call, even for an inspection that failed yesterday or a tick that's late. New deadlines run from it, so an earlier time leaves the backups less time to renew, or none.
-- **Privacy.** An outcome has notices for several people, and even its first may be about a stranger's overdue offer, so never show it to the one who acted. `NewOffer` has the number of the offer that they made. The backend has to vouch for who each person is.
+- **Privacy.** An outcome has notices for several people, and even its first may be about a stranger's overdue offer, so never show it to the one who acted. `NewOffer` has the number of the offer that they made. The backend has to vouch for who each person is, and that a seller owns the car, since whoever lists it first sees its offers.
 - **Pages.** `ShoppingList(buyer)` and `OffersFor(car, viewer)` return offers as of the last event that wasn't refused.
-- **Restarts.** The broker is in memory. Store each event that succeeds, with its time, before you send its notices, and now and then store `Save()`. To restart, call `BrokerRestore` and report the later events again. They give the same notices, and a notice's `To`, offer and revision identify it.
-- **Goroutines** may share a broker. To send notices in order, hold a lock of your own as site.go does.
+- **Restarts.** The broker is in memory. Store each event that succeeds, with its time, before you send its notices, and now and then store `Save()`. To restart, call `BrokerRestore` and report the later events again. They give the same notices, and a notice's `To`, offer and revision identify it. If an event can't be stored, restart in the same way, since the broker has already applied it.
+- **Goroutines** may share a broker. Hold a lock of your own, as site.go does, from each `Report` until its event is stored and its notices are queued, and around `Save`. Otherwise notices can overtake each other, and a replay can give offers each other's numbers.
 - **Speed.** On a site with 50,000 cars and 200,000 live offers, an offer takes about 7 µs, and a deal about 5 µs more for each offer that it holds.
 
 ## What's proved
@@ -122,7 +122,7 @@ These hold for any events at any times, and for a restored broker. core/rules.st
 **Where the proofs stop**
 - They take each event's person and time on trust, and say nothing of how long a call takes.
 - A deadline that would fall after April of the year 20237 is moved back to then, in the claims as in the code.
-- They're about one broker's history. One that's restored from an old snapshot, and isn't given the later events, hands out those numbers and revisions again.
+- They're about one broker's history. One that's restored from an old snapshot, and isn't given the later events, hands out those numbers and revisions again, so a late result or payment can reach another buyer's deal.
 - They're about the Stet source. The Go module is generated from it by a part of the toolchain that's still experimental.
 
 ## What's checked at run time
@@ -135,4 +135,4 @@ These hold for any events at any times, and for a restored broker. core/rules.st
 - Random runs are restarted at every event, and the replayed events give the same notices in the same order. No two notices in a run share a recipient, an offer and a revision, so a backend that skips those it has sent delivers each once.
 - Snapshots are damaged in drawn ways, such as a flipped bit or a torn write, and have to be refused.
 - Examples check the order of the notices.
-- The generated Go repeats a run of 20,000 drawn events, and has to give the same outcomes, lists and snapshots as a native build. That run meets every kind of event, news and refusal. The other tests in hosts/go include racing acceptances, and the example and the large site above.
+- The generated Go repeats a run of 20,000 drawn events, and has to give the same outcomes, lists and snapshots as a native build. That run meets every kind of event, news and refusal. The other tests in hosts/go include racing acceptances, the example and the large site above, and that a call about one offer allocates no more for a popular car.

@@ -4,7 +4,7 @@ import ./offers { CarId, OfferId, Reply, Terms, UserId }
 
 // Something that happened on the site. The backend vouches that each person is who it says.
 pub type Event =
-  // A seller puts a car up for offers.
+  // A seller puts a car up for offers. The backend vouches that it's theirs.
   | list_car(car: CarId, seller: UserId)
   // A seller takes a car off the market, which closes its offers.
   | delist_car(car: CarId, seller: UserId)
