@@ -95,6 +95,9 @@ export fn Broker.report(edit self, now: Moment, event: Event) -> Outcome fails R
     )
   }
 
+  // proved.stet compares two refusals by their plans.
+  claim if (old @market).plan(event, now) fails refusal { fails refusal } else { succeeds }
+
   // A broker that refused everything would keep the rules too, but not these.
   claim succeeds == rules.is_valid(event, before, old @market.sellers, now)
   claim if succeeds {
