@@ -106,7 +106,7 @@ These hold for any events at any times, and for a restored broker. core/rules.st
 **Events**
 - An event succeeds exactly if it's valid, as `is_valid` in core/requests.stet spells out for each kind, and then it takes effect. So a side can always back out of a live deal or withdraw any other live offer, and a buyer can always renew in time. A refused event changes nothing.
 - After an event that succeeds, an offer is gone exactly if its deadline had come or the event ended it. Both sides of each offer that changed have a notice of how it now stands, and the next deadline is the earliest one.
-- Each notice has the deadline of the offer that it shows, and news that fits that offer's stage. Nobody is told of a deal that they don't have, or that a car is sold to them unless their deal was firm.
+- Each notice has the deadline of the offer that it shows, and news that fits that offer's stage. A deal that it shows is a real one, as it stood before the event or after it, and only a firm deal's sides are told `sold`.
 - A car takes offers only from its listing until it's delisted or sold, and keeps its seller for all that time.
 - Each new offer gets the next number, and once it has closed, that number never finds an offer again.
 
