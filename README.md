@@ -2,7 +2,7 @@
 
 A library for a Go backend that runs private offers and counteroffers between the buyers and sellers of used cars. When a deal is struck, it suspends that buyer's other offers and lines up the car's other bidders as backups. If the deal fails, it revives them and asks each buyer for fresh consent.
 
-The backend reports each event with its time, and gets back notices and the next deadline. It keeps the messaging, the payments and the clock. NOTES.md has the open questions and the finer rules.
+The backend reports each event with its time, and gets back notices and the next deadline. It keeps the messaging, the payments and the clock. NOTES.md has the finer rules.
 
 ## Build it and run the demo
 
