@@ -15,7 +15,8 @@ import (
 )
 
 // The proofs and the model are about the Stet source, so this holds the generated Go to the answers
-// of a native build. tests/transcript.stet draws the calls, and prints each with its answer.
+// of a native build. tests/transcript.stet draws the calls, and prints each with its answer. Each
+// event and notice on the way also has to read back as it was written.
 func TestALongDrawnRunGivesTheNativeAnswers(t *testing.T) {
 	native := exec.Command("stet", "run", "tests/transcript.stet")
 	native.Dir, native.Stderr = "../..", os.Stderr
@@ -24,7 +25,7 @@ func TestALongDrawnRunGivesTheNativeAnswers(t *testing.T) {
 		t.Fatal(err)
 	}
 
-	p := player{met: map[any]bool{}}
+	p := player{t: t, met: map[any]bool{}}
 	for i, line := range strings.Split(strings.TrimSpace(string(transcript)), "\n") {
 		call, want, _ := strings.Cut(line, " => ")
 		if got := p.answer(strings.Fields(call)); got != want {
@@ -52,6 +53,7 @@ func TestALongDrawnRunGivesTheNativeAnswers(t *testing.T) {
 
 // player makes a transcript's calls, and writes the answers as the transcript does.
 type player struct {
+	t      *testing.T
 	broker *broker.Broker
 	// The news and refusals that have come up, and the types of the events that have succeeded.
 	met map[any]bool
@@ -80,6 +82,7 @@ func (p *player) answer(call words) string {
 }
 
 func (p *player) report(now time.Time, event broker.Event) string {
+	checkRecord(p.t, now, event)
 	outcome, err := p.broker.Report(now, event)
 	var refusal broker.Refusal
 	if errors.As(err, &refusal) {
@@ -95,6 +98,7 @@ func (p *player) report(now time.Time, event broker.Event) string {
 		newOffer = fmt.Sprint(*outcome.NewOffer)
 	}
 	notices := listText(outcome.Notices, func(n broker.Notice) string {
+		checkNotice(p.t, n)
 		p.met[n.News] = true
 		return fmt.Sprintf("(%s %s %s %s)", n.To, n.News, offerText(n.Offer), timeText(n.Deadline))
 	})

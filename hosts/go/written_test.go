@@ -21,10 +21,31 @@ func checkRecord(t *testing.T, at time.Time, event broker.Event) string {
 	}
 	line := string(sure(json.Marshal(record{at, event})))
 	var back record
-	if err := json.Unmarshal([]byte(line), &back); err != nil || !back.At.Equal(at) || !reflect.DeepEqual(back.Event, event) {
+	if err := json.Unmarshal([]byte(line), &back); err != nil || !back.At.Equal(at) || !isSameEvent(back.Event, event) {
 		t.Fatalf("%#v is written as %s, and read as %#v: %v", event, line, back, err)
 	}
 	return line
+}
+
+// isSameEvent compares two events, whatever zones their times are in.
+func isSameEvent(a, b broker.Event) bool { return reflect.DeepEqual(inUTC(a), inUTC(b)) }
+
+func inUTC(event broker.Event) broker.Event {
+	switch e := event.(type) {
+	case broker.EventMakeOffer:
+		e.Terms.Expires = e.Terms.Expires.UTC()
+		return e
+	case broker.EventCounter:
+		e.Reply.Terms.Expires = e.Reply.Terms.Expires.UTC()
+		return e
+	case broker.EventAccept:
+		e.Reply.Terms.Expires = e.Reply.Terms.Expires.UTC()
+		return e
+	case broker.EventRenew:
+		e.Reply.Terms.Expires = e.Reply.Terms.Expires.UTC()
+		return e
+	}
+	return event
 }
 
 // checkNotice queues a notice as a backend would, and checks that it reads back.
