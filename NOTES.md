@@ -13,6 +13,8 @@ None.
 7. I'm told whenever my offer changes, and no deadline is missed.
 8. My car takes offers only from when I list it until I delist or sell it, and nobody else becomes its seller meanwhile.
 9. An offer's number is never used again, so a late reply can't reach another offer.
+10. An event that's written and read back is exactly the one that was written. A damaged record is refused, and later releases read today's records.
+11. A restart from a snapshot and the later records gives the same offers, deadlines and notices as if there had been no restart.
 
 ## Other rules
 - A buyer's live offers are their one shopping list. After a purchase they can start a new one.

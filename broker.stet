@@ -13,6 +13,7 @@ import ./core/events { Event }
 import ./core/market { Market }
 import ./core/notices { Notice }
 import ./core/offers { CarId, Offer, OfferId, Refusal, UserId, Window }
+import ./core/records { BadRecord, Record }
 import ./core/rules
 import ./core/snapshots { BadSnapshot, Snapshot }
 
@@ -172,4 +173,15 @@ export fn Broker.restore(saved: [u8]) -> Broker fails BadSnapshot {
   market = Market.restore(Snapshot.from_bytes(saved))
   proof market.holds_are_justified()
   Broker { market }
+}
+
+// Returns a record of an event and the time that was reported with it, to be stored and reported
+// again after a restart. It's one line, with no line break at its end.
+export fn write_record(now: Moment, event: Event) -> Text { Record { at: now, event }.to_line() }
+
+// Returns the time and the event in a record. One that's cut short or damaged is refused. This
+// takes bytes, since a damaged record may not be text.
+export fn read_record(line: [u8]) -> (Moment, Event) fails BadRecord {
+  Record { at, event } = Record.from_line(line)
+  (at, event)
 }

@@ -1,14 +1,14 @@
 // What README.md promises a backend that restarts.
 
-import ../broker { Broker, Outcome }
+import ../broker { Broker, Outcome, read_record, write_record }
 import ../core/events { Event }
 import ../core/notices { Notice }
 import ../core/offers { CarId, OfferId, UserId }
 import ../core/samples { agreeing, ali, as_is, hour, patrol, sam }
 import ./traffic { Traffic, live_offers }
 
-// An event that succeeded, with a snapshot from just before it.
-data Logged { saved: List<u8>, now: Moment, event: Event, outcome: Outcome }
+// The record of an event that succeeded, with a snapshot from just before it.
+data Logged { saved: List<u8>, record: Text, outcome: Outcome }
 
 // Runs a broker that never restarts. Like a backend, this doesn't log the events that are refused.
 fn log_of(seed: Int, steps: Int) -> List<Logged> {
@@ -17,7 +17,7 @@ fn log_of(seed: Int, steps: Int) -> List<Logged> {
     event = traffic.next(live_offers(broker))
     saved = broker.save()
     outcome = broker.report(traffic.now, event) catch _ { continue }
-    log.push(Logged { saved, now: traffic.now, event, outcome })
+    log.push(Logged { saved, record: write_record(traffic.now, event), outcome })
   }
 
   log
@@ -26,7 +26,10 @@ fn log_of(seed: Int, steps: Int) -> List<Logged> {
 // Restores the first entry's snapshot, and reports all of the events again.
 fn replay(log: [Logged]) -> List<Outcome> {
   var broker = Broker.restore((log.first() else return []).saved)
-  log.map(entry => broker.report(entry.now, entry.event))
+  log.map(entry => {
+    (now, event) = read_record(entry.record)
+    broker.report(now, event)
+  })
 }
 
 fn key_of(notice: Notice) -> (UserId, OfferId, Int) {
@@ -117,14 +120,14 @@ test "a backend that skips the notices it has sent delivers each one once" (
   expect sent == all
 }
 
-// What a disk or a network may do to a snapshot.
+// What a disk or a network may do to a snapshot or a record.
 type Damage =
   | flip(at: u16, bit: u8)
   | overwrite(at: u16, run: List<u8>)
   | insert(at: u16, byte: u8)
   | drop(at: u16)
   | cut_short(at: u16)
-  // A write stopped partway, so the rest is still the snapshot before it.
+  // A write stopped partway, so the rest is still the one before it.
   | tear(at: u16)
 
 fn Damage.done_to(self, saved: [u8], earlier: [u8]) -> List<u8> {
@@ -152,6 +155,19 @@ test "a snapshot is restored only if it's just as a broker saved it" (
   for harm in harms {
     damaged = harm.done_to(last.saved, earlier.saved)
     if damaged != last.saved and damaged != earlier.saved { expect Broker.restore(damaged) fails _ }
+  }
+}
+
+test "a record is read only if it's just as it was written" (
+  now: Moment,
+  event: Event,
+  other: Event,
+  harms: List<Damage>,
+) {
+  (record, earlier) = (write_record(now, event).into_bytes(), write_record(now, other).into_bytes())
+  for harm in harms {
+    damaged = harm.done_to(record, earlier)
+    if damaged != record and damaged != earlier { expect read_record(damaged) fails :damaged }
   }
 }
 

@@ -2,12 +2,16 @@ package main
 
 import (
 	"encoding/json"
+	"errors"
 	"reflect"
+	"strings"
 	"testing"
 	"time"
 
 	"stet/broker"
 )
+
+const lineBreaks = "\n\r\v\f\u0085\u2028\u2029"
 
 // january returns a whole hour in January 2027, in UTC as the library gives its times.
 func january(day, hour int) time.Time { return time.Date(2027, 1, day, hour, 0, 0, 0, time.UTC) }
@@ -15,14 +19,10 @@ func january(day, hour int) time.Time { return time.Date(2027, 1, day, hour, 0, 
 // checkRecord stores an event as a backend would, and checks that it reads back.
 func checkRecord(t *testing.T, at time.Time, event broker.Event) string {
 	t.Helper()
-	type record struct {
-		At    time.Time
-		Event broker.Event
-	}
-	line := string(sure(json.Marshal(record{at, event})))
-	var back record
-	if err := json.Unmarshal([]byte(line), &back); err != nil || !back.At.Equal(at) || !isSameEvent(back.Event, event) {
-		t.Fatalf("%#v is written as %s, and read as %#v: %v", event, line, back, err)
+	line := sure(broker.WriteRecord(at, event))
+	backAt, back, err := broker.ReadRecord([]byte(line))
+	if err != nil || !backAt.Equal(at) || !isSameEvent(back, event) || strings.ContainsAny(line, lineBreaks) {
+		t.Fatalf("%#v is written as %q, and read as %#v at %v: %v", event, line, back, backAt, err)
 	}
 	return line
 }
@@ -86,4 +86,91 @@ func TestANoticeOfAFirmDealCanWaitInAQueue(t *testing.T) {
 	s := newTestSite(t, "patrol")
 	offer := s.bid("ali", "patrol", asIs(90_000))
 	checkNotice(t, s.must(broker.EventAccept{Reply: reply("sam", offer, offer.Terms)}).Notices[0])
+}
+
+// timed is an event and the time at which it's reported.
+type timed struct {
+	at    time.Time
+	event broker.Event
+}
+
+// In this story Ali's deal for the Patrol fails its inspection, and Bea is the backup.
+var (
+	threeDays = 72 * time.Hour
+	alisTerms = broker.Terms{Price: dirhams(90_000), Inspection: &threeDays, Expires: january(8, 9)}
+	beasTerms = broker.Terms{Price: dirhams(88_000), Expires: january(8, 9)}
+
+	failedDeal = []timed{
+		{january(7, 9), broker.EventListCar{Car: "Patrol", Seller: "Sam"}},
+		{january(7, 9), broker.EventMakeOffer{Car: "Patrol", Buyer: "Ali", Terms: alisTerms}},
+		{january(7, 9), broker.EventMakeOffer{Car: "Patrol", Buyer: "Bea", Terms: beasTerms}},
+		{january(7, 10), broker.EventAccept{Reply: broker.Reply{Offer: 1, By: "Sam", Revision: 1, Terms: alisTerms}}},
+		{january(7, 15), broker.EventFailInspection{Offer: 1}},
+	}
+	beasRevived = broker.Offer{
+		ID: 2, Car: "Patrol", Buyer: "Bea", Seller: "Sam", Revision: 3, Terms: beasTerms,
+		Stage: broker.StageRevived{Until: january(8, 3)},
+	}
+)
+
+// play reports the events to a new broker, and returns it and all of their notices.
+func play(story []timed) (*broker.Broker, []broker.Notice) {
+	b := sure(broker.NewBroker(12 * time.Hour))
+	var notices []broker.Notice
+	for _, step := range story {
+		notices = append(notices, sure(b.Report(step.at, step.event)).Notices...)
+	}
+	return b, notices
+}
+
+// readAll reads the records back.
+func readAll(t *testing.T, records []string) []timed {
+	t.Helper()
+	var story []timed
+	for _, record := range records {
+		at, event, err := broker.ReadRecord([]byte(record))
+		if err != nil {
+			t.Fatalf("%s: %v", record, err)
+		}
+		story = append(story, timed{at, event})
+	}
+	return story
+}
+
+func mustEqual[T any](t *testing.T, got, want T) {
+	t.Helper()
+	if !reflect.DeepEqual(got, want) {
+		t.Fatalf("\n got: %+v\nwant: %+v", got, want)
+	}
+}
+
+func TestRecordsGiveANewBrokerTheSameNotices(t *testing.T) {
+	var records []string
+	for _, step := range failedDeal {
+		records = append(records, checkRecord(t, step.at, step.event))
+	}
+
+	_, want := play(failedDeal)
+	b, got := play(readAll(t, records))
+	mustEqual(t, got, want)
+	mustEqual(t, sure(b.ShoppingList("Bea")), []broker.Offer{beasRevived})
+}
+
+func TestADamagedRecordIsRefused(t *testing.T) {
+	record := []byte(checkRecord(t, failedDeal[1].at, failedDeal[1].event))
+	mustRefuse := func(line []byte) {
+		if _, event, err := broker.ReadRecord(line); !errors.Is(err, broker.BadRecordDamaged) {
+			t.Fatalf("%q is read as %+v: %v", line, event, err)
+		}
+	}
+
+	mustRefuse(nil)
+	for at := range record {
+		mustRefuse(record[:at])
+		for bit := range 8 {
+			record[at] ^= 1 << bit
+			mustRefuse(record)
+			record[at] ^= 1 << bit
+		}
+	}
 }

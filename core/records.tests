@@ -1,0 +1,64 @@
+import ./offers { OfferId, Reply, UserId }
+import ./samples { ali, as_is, hour, inspected, patrol, sam }
+
+test "any event reads back, with its time" (record: Record) {
+  expect Record.from_line(record.to_line()) == record
+}
+
+test "a record is one line, whatever is in a name" {
+  odd = each("\n", "\r", "\u{b}", "\u{c}", "\u{1e}", "\u{85}", "\u{2028}", "\u{2029}", "\u{0}")
+  record = Record { at: hour(9), event: :list_car(patrol, UserId(each("", " \"", `\`) + odd)) }
+  line = record.to_line()
+  expect not line.contains(odd) and Record.from_line(line) == record
+}
+
+// Sites have stored lines like these, so they must never be edited to suit a change.
+const first_records: List<Text> = [
+  `527ccd53 {"at":"1970-01-01T09:00:00.000Z","event":{"list_car":["patrol","sam"]}}`,
+  `5ff8f669 {"at":"1970-01-01T09:00:00.000Z","event":{"delist_car":["patrol","sam"]}}`,
+  `20fd8e18 {"at":"1970-01-01T09:00:00.000Z","event":{"make_offer":["patrol","ali",{"price":90000.00,"inspection":259200,"expires":"1970-01-03T00:00:00.000Z"}]}}`,
+  `c42b7817 {"at":"1970-01-01T09:00:00.000Z","event":{"counter":{"offer":1,"by":"ali","revision":2,"terms":{"price":88000.50,"expires":"1970-01-03T00:00:00.000Z"}}}}`,
+  `911b85a1 {"at":"1970-01-01T09:00:00.000Z","event":{"accept":{"offer":1,"by":"ali","revision":2,"terms":{"price":88000.50,"expires":"1970-01-03T00:00:00.000Z"}}}}`,
+  `c1885d99 {"at":"1970-01-01T09:00:00.000Z","event":{"renew":{"offer":1,"by":"ali","revision":2,"terms":{"price":88000.50,"expires":"1970-01-03T00:00:00.000Z"}}}}`,
+  `e60b9d3d {"at":"1970-01-01T09:00:00.000Z","event":{"withdraw":[1,"ali"]}}`,
+  `df87afc8 {"at":"1970-01-01T09:00:00.000Z","event":{"back_out":[1,"ali"]}}`,
+  `bf8c8571 {"at":"1970-01-01T09:00:00.000Z","event":{"pass_inspection":1}}`,
+  `369c80be {"at":"1970-01-01T09:00:00.000Z","event":{"fail_inspection":1}}`,
+  `b7329bdc {"at":"1970-01-01T09:00:00.000Z","event":{"complete_sale":1}}`,
+  `7c082c3a {"at":"1970-01-01T09:00:00.000Z","event":"tick"}`,
+]
+
+test "the first release's records are still read" {
+  id = OfferId(1)
+  reply = Reply { offer: id, by: ali, revision: 2, terms: as_is(88_000.5) }
+  events: List<Event> = [
+    :list_car(patrol, sam),
+    :delist_car(patrol, sam),
+    :make_offer(patrol, ali, inspected(90_000)),
+    :counter(reply),
+    :accept(reply),
+    :renew(reply),
+    :withdraw(id, ali),
+    :back_out(id, ali),
+    :pass_inspection(id),
+    :fail_inspection(id),
+    :complete_sale(id),
+    :tick,
+  ]
+
+  expect first_records.map(line => Record.from_line(line))
+    == events.map(event => Record { at: hour(9), event })
+}
+
+test "a whole record is refused if its kind, a field or a value is unknown" {
+  (was, now) = each(
+    ("make_offer", "make_gift"),
+    ("inspection", "test_drive"),
+    ("90000.00", each("90000.001", "0.00")),
+    ("259200", "0"),
+    (`"ali"`, `""`),
+  )
+
+  body = first_records[2][9..].replace(was, now)
+  expect Record.from_line(checksum_of(body) + " " + body) fails :unknown
+}
