@@ -8,12 +8,12 @@ None.
 2. I'm never in deals for two cars at once.
 3. I'm only bound to the exact terms that one side proposed and the other accepted, while they were current and before they expired.
 4. Once my offer has been put on hold, nobody can hold me to it until I agree again.
-5. No other buyer is told my price, or can learn it from a refusal.
+5. No other buyer is told my price, in a notice or in its written form, or can learn it from a refusal.
 6. My offer is on hold only while a deal stands in its way, and comes back when that deal fails.
 7. I'm told whenever my offer changes, and no deadline is missed.
 8. My car takes offers only from when I list it until I delist or sell it, and nobody else becomes its seller meanwhile.
 9. An offer's number is never used again, so a late reply can't reach another offer.
-10. An event that's written and read back is exactly the one that was written. A damaged record is refused, and later releases read today's records.
+10. An event or a notice that's written and read back is exactly the one that was written. A damaged record is refused, and later releases read today's records.
 11. A restart from a snapshot and the later records gives the same offers, deadlines and notices as if there had been no restart.
 
 ## Other rules

@@ -16,6 +16,7 @@ import ./core/offers { CarId, Offer, OfferId, Refusal, UserId, Window }
 import ./core/records { BadRecord, Record }
 import ./core/rules
 import ./core/snapshots { BadSnapshot, Snapshot }
+import ./core/written_notices { BadNotice }
 
 // All of one site's listed cars and live offers.
 pub type Broker { market: Market }
@@ -185,3 +186,9 @@ export fn read_record(line: [u8]) -> (Moment, Event) fails BadRecord {
   Record { at, event } = Record.from_line(line)
   (at, event)
 }
+
+// Returns a notice as one line of JSON, which a messaging service can read without this library.
+export fn write_notice(notice: Notice) -> Text { written_notices.to_line(notice) }
+
+// Returns the notice in what `write_notice` wrote, and refuses text that isn't one.
+export fn read_notice(line: [u8]) -> Notice fails BadNotice { written_notices.from_line(line) }

@@ -1,4 +1,4 @@
-import ../broker { Broker, Outcome }
+import ../broker { Broker, Outcome, write_notice }
 import ../core/events { Event }
 import ../core/notices { Notice }
 import ../core/offers { News, Refusal }
@@ -62,8 +62,8 @@ test "a long run agrees too, and meets every kind of news and refusal" {
 }
 
 // Returns all that Bea, who sells nothing, could learn from a run.
-fn beas_view(take traffic: Traffic) -> (List<Notice>, List<Refusal?>) {
-  var broker = Broker.new(window), notices = List<Notice>(), refusals = List<Refusal?>()
+fn beas_view(take traffic: Traffic) -> (List<Text>, List<Refusal?>) {
+  var broker = Broker.new(window), notices = List<Text>(), refusals = List<Refusal?>()
   for _ in 0..200 {
     event = traffic.next(live_offers(broker))
     outcome = broker.report(traffic.now, event) catch refusal {
@@ -72,7 +72,7 @@ fn beas_view(take traffic: Traffic) -> (List<Notice>, List<Refusal?>) {
     }
 
     refusals.push(none)
-    notices.extend(outcome.notices.filter(notice => notice.to == bea))
+    notices.extend(outcome.notices.filter(notice => notice.to == bea).map(write_notice))
   }
 
   (notices, refusals)

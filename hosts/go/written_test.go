@@ -3,6 +3,7 @@ package main
 import (
 	"encoding/json"
 	"errors"
+	"math"
 	"reflect"
 	"strings"
 	"testing"
@@ -51,10 +52,21 @@ func inUTC(event broker.Event) broker.Event {
 // checkNotice queues a notice as a backend would, and checks that it reads back.
 func checkNotice(t *testing.T, notice broker.Notice) string {
 	t.Helper()
-	line := string(sure(json.Marshal(notice)))
-	var back broker.Notice
-	if err := json.Unmarshal([]byte(line), &back); err != nil || !reflect.DeepEqual(back, notice) {
-		t.Fatalf("%#v is written as %s, and read as %#v: %v", notice, line, back, err)
+	line := sure(broker.WriteNotice(notice))
+	back, err := broker.ReadNotice([]byte(line))
+	if err != nil || !reflect.DeepEqual(back, notice) || strings.ContainsAny(line, lineBreaks) {
+		t.Fatalf("%#v is written as %q, and read as %#v: %v", notice, line, back, err)
+	}
+
+	// A messaging service has only its own reader.
+	var plain struct {
+		To, News string
+		Offer    struct{ Price string }
+	}
+	err = json.Unmarshal([]byte(line), &plain)
+	if err != nil || plain.To != notice.To || plain.News != string(notice.News) ||
+		plain.Offer.Price != notice.Offer.Terms.Price.String() {
+		t.Fatalf("Go reads %s as %+v: %v", line, plain, err)
 	}
 	return line
 }
@@ -172,5 +184,49 @@ func TestADamagedRecordIsRefused(t *testing.T) {
 			mustRefuse(record)
 			record[at] ^= 1 << bit
 		}
+	}
+}
+
+func TestExtremeOffersReadBackExactly(t *testing.T) {
+	shortest, longest := time.Microsecond, time.Duration(math.MaxInt64).Truncate(time.Microsecond)
+	for _, each := range []struct {
+		buyer       string
+		at, expires time.Time
+		inspection  *time.Duration
+	}{
+		{"علي \"Al\"\n", january(7, 9).Add(time.Microsecond), january(7, 10), &shortest},
+		{lineBreaks + "\x00\\u2028🚗", time.UnixMicro(-1 << 59), time.UnixMicro(1 << 59), &longest},
+	} {
+		offer := broker.EventMakeOffer{Car: "Patrol", Buyer: each.buyer, Terms: broker.Terms{
+			Price: sure(broker.ParseAed("92233720368547758.07")), Inspection: each.inspection, Expires: each.expires,
+		}}
+		checkRecord(t, each.at, offer)
+		_, notices := play([]timed{failedDeal[0], {each.at, offer}})
+		mustEqual(t, len(notices), 2)
+		for _, notice := range notices {
+			checkNotice(t, notice)
+		}
+	}
+}
+
+func TestABackupsNoticesAreWrittenWithOnlyHerOwnPrice(t *testing.T) {
+	_, notices := play(failedDeal)
+	var lines []string
+	for _, notice := range notices {
+		if notice.To == "Bea" {
+			lines = append(lines, checkNotice(t, notice))
+		}
+	}
+
+	const offer = `"offer":{"id":2,"car":"Patrol","buyer":"Bea","seller":"Sam",`
+	const terms = `"price":"88000.00","inspection_seconds":null,"expires":"2027-01-08T09:00:00.000Z"}}`
+	mustEqual(t, lines[1:], []string{
+		`{"to":"Bea","news":"lined_up","deadline":null,` + offer +
+			`"revision":2,"stage":"backup","stage_until":null,` + terms,
+		`{"to":"Bea","news":"revived","deadline":"2027-01-08T03:00:00.000Z",` + offer +
+			`"revision":3,"stage":"revived","stage_until":"2027-01-08T03:00:00.000Z",` + terms,
+	})
+	if _, err := broker.ReadNotice([]byte("{}")); !errors.Is(err, broker.BadNoticeUnreadable) {
+		t.Fatalf("{} gave %v", err)
 	}
 }
