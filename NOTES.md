@@ -15,6 +15,7 @@ None.
 9. An offer's number is never used again, so a late reply can't reach another offer.
 10. An event or a notice that's written and read back is exactly the one that was written. A damaged record is refused, and later releases read today's records.
 11. A restart from a snapshot and the later records gives the same offers, deadlines and notices as if there had been no restart.
+12. Events are stored, and notices are sent, in the order in which the broker took the events. An event is stored before its notices are sent.
 
 ## Other rules
 - A buyer's live offers are their one shopping list. After a purchase they can start a new one.

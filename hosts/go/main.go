@@ -13,21 +13,24 @@ import (
 var dubai = time.FixedZone("Dubai", 4*60*60)
 
 func main() {
-	b, err := broker.NewBroker(12 * time.Hour)
-	if err != nil {
-		log.Fatal(err)
-	}
-	defer b.Close()
-
 	// Each person answers the last notice that they got about an offer.
 	now := time.Date(2027, 1, 7, 9, 0, 0, 0, dubai)
 	shown := map[broker.Int]broker.Offer{}
-	site := NewSite(b, func() time.Time { return now }, func(notice broker.Notice) {
+	deliver := func(notice broker.Notice) {
 		shown[notice.Offer.ID] = notice.Offer
 		if notice.To == notice.Offer.Buyer {
 			fmt.Println("  " + describe(notice))
 		}
-	})
+	}
+	store, send := &MemoryStore{}, once(deliver)
+	open := func() *Site {
+		site, err := OpenSite(store, 12*time.Hour, func() time.Time { return now }, send)
+		if err != nil {
+			log.Fatal(err)
+		}
+		return site
+	}
+	site := open()
 	report := func(event broker.Event) broker.Outcome {
 		outcome, err := site.Report(event)
 		if err != nil {
@@ -50,10 +53,16 @@ func main() {
 	fmt.Println("Sam counters Ali's offer for the Patrol, and Ali accepts.")
 	report(broker.EventCounter{Reply: reply("Sam", shown[alis], terms(95_000))})
 	report(broker.EventAccept{Reply: reply("Ali", shown[alis], shown[alis].Terms)})
+	if err := site.Save(); err != nil {
+		log.Fatal(err)
+	}
 
 	fmt.Println("Two days later, the Patrol fails its inspection.")
 	now = now.Add(48 * time.Hour)
 	report(broker.EventFailInspection{Offer: alis})
+
+	fmt.Println("The site restarts, from a snapshot and the record of that inspection.")
+	site = open()
 
 	fmt.Println("Sam tries to hold Bea to her old offer.")
 	report(broker.EventAccept{Reply: reply("Sam", shown[beas], shown[beas].Terms)})
@@ -71,6 +80,21 @@ func main() {
 	fmt.Println("The repaired Patrol passes, and Bea pays.")
 	report(broker.EventPassInspection{Offer: beas})
 	report(broker.EventCompleteSale{Offer: beas})
+}
+
+// once skips the notices that a restart sends again.
+func once(deliver func(broker.Notice)) func(broker.Notice) {
+	type key struct {
+		to              string
+		offer, revision broker.Int
+	}
+	delivered := map[key]bool{}
+	return func(notice broker.Notice) {
+		if k := (key{notice.To, notice.Offer.ID, notice.Offer.Revision}); !delivered[k] {
+			delivered[k] = true
+			deliver(notice)
+		}
+	}
 }
 
 func describe(notice broker.Notice) string {

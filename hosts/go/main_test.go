@@ -16,6 +16,7 @@ func Example() {
 	//   to Ali: Patrol at AED 95000.00: inspection_failed
 	//   to Bea: Patrol at AED 88000.00: revived, until 9 Jan 21:00
 	//   to Ali: Camry at AED 40000.00: revived, until 9 Jan 21:00
+	// The site restarts, from a snapshot and the record of that inspection.
 	// Sam tries to hold Bea to her old offer.
 	//   refused: the offer's buyer has to renew it first
 	// Bea renews it at a lower price, and Sam accepts.

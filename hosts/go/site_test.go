@@ -24,18 +24,23 @@ type testSite struct {
 
 // newTestSite returns a site where Sam has listed the cars.
 func newTestSite(t *testing.T, cars ...string) *testSite {
-	b, err := broker.NewBroker(12 * time.Hour)
-	if err != nil {
+	s := &testSite{t: t, clock: opening, inbox: map[string][]broker.Notice{}}
+	if err := s.open(&MemoryStore{}, 12*time.Hour); err != nil {
 		t.Fatal(err)
 	}
-	s := &testSite{t: t, clock: opening, inbox: map[string][]broker.Notice{}}
-	s.Site = NewSite(b, func() time.Time { return s.clock }, func(notice broker.Notice) {
-		s.inbox[notice.To] = append(s.inbox[notice.To], notice)
-	})
 	for _, car := range cars {
 		s.must(broker.EventListCar{Car: car, Seller: "sam"})
 	}
 	return s
+}
+
+// open starts the site from a store, with every inbox empty.
+func (s *testSite) open(store Store, window time.Duration) (err error) {
+	clear(s.inbox)
+	s.Site, err = OpenSite(store, window, func() time.Time { return s.clock }, func(notice broker.Notice) {
+		s.inbox[notice.To] = append(s.inbox[notice.To], notice)
+	})
+	return err
 }
 
 func (s *testSite) must(event broker.Event) broker.Outcome {
