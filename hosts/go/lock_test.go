@@ -1,0 +1,149 @@
+package main
+
+import (
+	"encoding/json"
+	"os"
+	"os/exec"
+	"path/filepath"
+	"reflect"
+	"strings"
+	"sync"
+	"sync/atomic"
+	"testing"
+	"time"
+
+	"stet/broker"
+)
+
+// laggard is a store and a queue that are slow now and then, so that unless the site holds its lock,
+// other calls overtake. Each has a lock of its own, so the tests fail on order and not on a data race.
+type laggard struct {
+	MemoryStore
+	adds, sends atomic.Int64
+	queue       sync.Mutex
+	sent        []broker.Notice
+}
+
+func lag(calls *atomic.Int64) {
+	if calls.Add(1)%50 == 0 {
+		time.Sleep(time.Millisecond)
+	}
+}
+
+func (l *laggard) Add(record string) error {
+	lag(&l.adds)
+	return l.MemoryStore.Add(record)
+}
+
+// Replace waits a while for more records, which can come only if the site isn't locked.
+func (l *laggard) Replace(snapshot []byte) error {
+	before := l.adds.Load()
+	for waits := 0; waits < 100 && l.adds.Load() < before+10; waits++ {
+		time.Sleep(time.Millisecond)
+	}
+	return l.MemoryStore.Replace(snapshot)
+}
+
+func (l *laggard) send(notice broker.Notice) {
+	lag(&l.sends)
+	l.queue.Lock()
+	defer l.queue.Unlock()
+
+	l.sent = append(l.sent, notice)
+}
+
+func (l *laggard) open() *Site {
+	return sure(OpenSite(l, 12*time.Hour, func() time.Time { return opening }, l.send))
+}
+
+// rush has 2,000 buyers make an offer for one car at once, and returns each one's offer number. The
+// goroutine that gets a number then calls after.
+func rush(site *Site, after func(offer broker.Int)) map[string]broker.Int {
+	sure(site.Report(broker.EventListCar{Car: "patrol", Seller: "sam"}))
+	buyers := names("buyer", 2_000)
+	offers := make([]broker.Int, len(buyers))
+	start := make(chan struct{})
+	var group sync.WaitGroup
+	for i, buyer := range buyers {
+		group.Add(1)
+		go func() {
+			defer group.Done()
+			<-start
+			offers[i] = *sure(site.Report(broker.EventMakeOffer{Car: "patrol", Buyer: buyer, Terms: asIs(50_000)})).NewOffer
+			after(offers[i])
+		}()
+	}
+	close(start)
+	group.Wait()
+
+	numbers := map[string]broker.Int{}
+	for i, buyer := range buyers {
+		numbers[buyer] = offers[i]
+	}
+	return numbers
+}
+
+const renumbered = "after a replay, buyers have lost their offers or their numbers"
+
+func mustHaveNumbers(t *testing.T, b *broker.Broker, want map[string]broker.Int) {
+	t.Helper()
+	got := map[string]broker.Int{}
+	for _, offer := range sure(b.OffersFor("patrol", "sam")) {
+		got[offer.Buyer] = offer.ID
+	}
+	if !reflect.DeepEqual(got, want) {
+		t.Fatal(renumbered)
+	}
+}
+
+func TestARushOfOffersIsStoredAndSentInOrder(t *testing.T) {
+	var l laggard
+	numbers := rush(l.open(), func(broker.Int) {})
+
+	replayed, notices := play(readAll(t, recordsIn(&l)))
+	mustHaveNumbers(t, replayed, numbers)
+	if !reflect.DeepEqual(notices, l.sent) {
+		t.Fatal("a replay gives the notices in another order than they were sent")
+	}
+}
+
+func TestASnapshotDuringARushLosesNoOffer(t *testing.T) {
+	var l laggard
+	site := l.open()
+	numbers := rush(site, func(offer broker.Int) {
+		if offer == 100 {
+			if err := site.Save(); err != nil {
+				t.Error(err)
+			}
+		}
+	})
+	mustHaveNumbers(t, l.open().broker, numbers)
+}
+
+// Whether those two notice a missing lock depends on how goroutines are run, so this tries them on
+// site.go without one.
+func TestTakingALockOutFailsATest(t *testing.T) {
+	const lock = "\ts.mutex.Lock()\n\tdefer s.mutex.Unlock()\n"
+	for method, test := range map[string]string{
+		"Report": "TestARushOfOffersIsStoredAndSentInOrder",
+		"Save":   "TestASnapshotDuringARushLosesNoOffer",
+	} {
+		source := string(sure(os.ReadFile("site.go")))
+		at := strings.Index(source, "func (s *Site) "+method+"(")
+		unlocked := tempFile(t, source[:at]+strings.Replace(source[at:], lock, "", 1))
+		overlay := tempFile(t, string(sure(json.Marshal(map[string]any{"Replace": map[string]string{"site.go": unlocked}}))))
+
+		printed, _ := exec.Command("go", "test", "-count=1", "-overlay", overlay, "-run", test, ".").CombinedOutput()
+		if !strings.Contains(string(printed), renumbered) {
+			t.Errorf("without the lock in %s, %s printed:\n%s", method, test, printed)
+		}
+	}
+}
+
+func tempFile(t *testing.T, text string) string {
+	file := filepath.Join(t.TempDir(), "file")
+	if err := os.WriteFile(file, []byte(text), 0o600); err != nil {
+		t.Fatal(err)
+	}
+	return file
+}
