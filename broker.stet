@@ -13,7 +13,7 @@ import ./core/events { Event }
 import ./core/market { Market }
 import ./core/notices { Notice }
 import ./core/offers { CarId, Offer, OfferId, Refusal, UserId, Window }
-import ./core/records { BadRecord, Record }
+import ./core/records { BadRecord }
 import ./core/rules
 import ./core/snapshots { BadSnapshot, Snapshot }
 import ./core/written_notices { BadNotice }
@@ -178,14 +178,11 @@ export fn Broker.restore(saved: [u8]) -> Broker fails BadSnapshot {
 
 // Returns a record of an event and the time that was reported with it, to be stored and reported
 // again after a restart. It's one line, with no line break at its end.
-export fn write_record(now: Moment, event: Event) -> Text { Record { at: now, event }.to_line() }
+export fn write_record(now: Moment, event: Event) -> Text { records.to_line(now, event) }
 
 // Returns the time and the event in a record. One that's cut short or damaged is refused. This
 // takes bytes, since a damaged record may not be text.
-export fn read_record(line: [u8]) -> (Moment, Event) fails BadRecord {
-  Record { at, event } = Record.from_line(line)
-  (at, event)
-}
+export fn read_record(line: [u8]) -> (Moment, Event) fails BadRecord { records.from_line(line) }
 
 // Returns a notice as one line of JSON, which a messaging service can read without this library.
 export fn write_notice(notice: Notice) -> Text { written_notices.to_line(notice) }

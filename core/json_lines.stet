@@ -1,6 +1,10 @@
 // JSON that takes one line, whoever splits the lines.
 
 import json { Json }
+import time
+
+// A Window, as a number of seconds. JSON has no form for a plain Duration.
+pub type Seconds = time.Seconds where it > 0s
 
 pub fn encode<T: Json + Equal + Owned>(value: T) -> Text {
   plain = json.encode(value)

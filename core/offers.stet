@@ -1,7 +1,5 @@
 // One offer, and what its buyer and seller may do with it. Nothing here knows of other offers.
 
-import time
-
 // The backend's own name for a car.
 pub type CarId = distinct Text where not it.is_empty()
 
@@ -14,8 +12,8 @@ pub type OfferId = distinct Int
 // A price in dirhams, exact to the fils.
 pub type Aed = Decimal(2) where it > 0
 
-// The time that's allowed for something. It's a Duration that JSON writes in seconds.
-pub type Window = time.Seconds where it > 0s
+// The time that's allowed for something.
+pub type Window = Duration where it > 0s
 
 // What one side proposes to the other.
 pub data Terms {

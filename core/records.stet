@@ -4,26 +4,98 @@ import codec
 import crc
 import json { Json }
 import ./events { Event }
-import ./json_lines
+import ./json_lines { Seconds }
+import ./offers { Aed, CarId, OfferId, Reply, Terms, UserId }
 
-pub data Record { at: Moment, event: Event }
+data Record { at: Moment, event: WrittenEvent }
 
-// Later releases have to read these, so `stet check` refuses a change to Event that would stop
+// Later releases have to read these, so `stet check` refuses a change to the types that would stop
 // them. It can't see a change to the checksum, but records.tests has a line of each kind.
 Record is Json { is_saved = true }
 
-pub fn Record.to_line(self) -> Text {
-  body = json_lines.encode(self)
+// This is an Event with its windows in seconds. A Window can't be in seconds itself, since a
+// snapshot that held one couldn't be proved to read back.
+type WrittenEvent =
+  | list_car(car: CarId, seller: UserId)
+  | delist_car(car: CarId, seller: UserId)
+  | make_offer(car: CarId, buyer: UserId, terms: WrittenTerms)
+  | counter(reply: WrittenReply)
+  | accept(reply: WrittenReply)
+  | renew(reply: WrittenReply)
+  | withdraw(offer: OfferId, by: UserId)
+  | back_out(offer: OfferId, by: UserId)
+  | pass_inspection(offer: OfferId)
+  | fail_inspection(offer: OfferId)
+  | complete_sale(offer: OfferId)
+  | tick
+
+data WrittenReply { offer: OfferId, by: UserId, revision: Int, terms: WrittenTerms }
+data WrittenTerms { price: Aed, inspection: Seconds?, expires: Moment }
+
+pub fn to_line(at: Moment, event: Event) -> Text {
+  body = json_lines.encode(Record { at, event: WrittenEvent.of(event) })
   checksum_of(body) + " " + body
 }
 
-pub fn Record.from_line(line: [u8]) -> Record fails BadRecord {
+pub fn from_line(line: [u8]) -> (Moment, Event) fails BadRecord {
   (checksum, some(body)) = line.cut(' ') else fail :damaged
   if checksum != checksum_of(body).bytes { fail :damaged }
-  json_lines.decode<Record>(body) else fail :unknown
+  record = json_lines.decode<Record>(body) else fail :unknown
+  (record.at, record.event.event())
 }
 
 fn checksum_of(body: [u8]) -> Text { codec.hex(crc.crc32(0, body).be_bytes()) }
+
+fn WrittenEvent.of(event: Event) -> WrittenEvent {
+  match event {
+    :list_car(car, seller) => :list_car(car, seller)
+    :delist_car(car, seller) => :delist_car(car, seller)
+    :make_offer(car, buyer, terms) => :make_offer(car, buyer, WrittenTerms.of(terms))
+    :counter(reply) => :counter(WrittenReply.of(reply))
+    :accept(reply) => :accept(WrittenReply.of(reply))
+    :renew(reply) => :renew(WrittenReply.of(reply))
+    :withdraw(id, by) => :withdraw(id, by)
+    :back_out(id, by) => :back_out(id, by)
+    :pass_inspection(id) => :pass_inspection(id)
+    :fail_inspection(id) => :fail_inspection(id)
+    :complete_sale(id) => :complete_sale(id)
+    :tick => :tick
+  }
+}
+
+fn WrittenEvent.event(self) -> Event {
+  match self {
+    :list_car(car, seller) => :list_car(car, seller)
+    :delist_car(car, seller) => :delist_car(car, seller)
+    :make_offer(car, buyer, terms) => :make_offer(car, buyer, terms.terms())
+    :counter(reply) => :counter(reply.reply())
+    :accept(reply) => :accept(reply.reply())
+    :renew(reply) => :renew(reply.reply())
+    :withdraw(id, by) => :withdraw(id, by)
+    :back_out(id, by) => :back_out(id, by)
+    :pass_inspection(id) => :pass_inspection(id)
+    :fail_inspection(id) => :fail_inspection(id)
+    :complete_sale(id) => :complete_sale(id)
+    :tick => :tick
+  }
+}
+
+fn WrittenReply.of(reply: Reply) -> WrittenReply {
+  Reply { offer, by, revision, terms } = reply
+  WrittenReply { offer, by, revision, terms: WrittenTerms.of(terms) }
+}
+
+fn WrittenReply.reply(self) -> Reply {
+  Reply { offer: @offer, by: @by, revision: @revision, terms: @terms.terms() }
+}
+
+fn WrittenTerms.of(terms: Terms) -> WrittenTerms {
+  WrittenTerms { price: terms.price, inspection: terms.inspection, expires: terms.expires }
+}
+
+fn WrittenTerms.terms(self) -> Terms {
+  Terms { price: @price, inspection: @inspection, expires: @expires }
+}
 
 // Why a line couldn't be read as a record.
 pub table BadRecord | reason: Str {

@@ -1,15 +1,14 @@
-import ./offers { OfferId, Reply, UserId }
 import ./samples { ali, as_is, hour, inspected, patrol, sam }
 
-test "any event reads back, with its time" (record: Record) {
-  expect Record.from_line(record.to_line()) == record
+test "any event reads back, with its time" (at: Moment, event: Event) {
+  expect from_line(to_line(at, event)) == (at, event)
 }
 
 test "a record is one line, whatever is in a name" {
   odd = each("\n", "\r", "\u{b}", "\u{c}", "\u{1e}", "\u{85}", "\u{2028}", "\u{2029}", "\u{0}")
-  record = Record { at: hour(9), event: :list_car(patrol, UserId(each("", " \"", `\`) + odd)) }
-  line = record.to_line()
-  expect not line.contains(odd) and Record.from_line(line) == record
+  event = Event.list_car(patrol, UserId(each("", " \"", `\`) + odd))
+  line = to_line(hour(9), event)
+  expect not line.contains(odd) and from_line(line) == (hour(9), event)
 }
 
 // Sites have stored lines like these, so they must never be edited to suit a change.
@@ -46,8 +45,7 @@ test "the first release's records are still read" {
     :tick,
   ]
 
-  expect first_records.map(line => Record.from_line(line))
-    == events.map(event => Record { at: hour(9), event })
+  expect first_records.map(line => from_line(line)) == events.map(event => (hour(9), event))
 }
 
 test "a whole record is refused if its kind, a field or a value is unknown" {
@@ -60,5 +58,5 @@ test "a whole record is refused if its kind, a field or a value is unknown" {
   )
 
   body = first_records[2][9..].replace(was, now)
-  expect Record.from_line(checksum_of(body) + " " + body) fails :unknown
+  expect from_line(checksum_of(body) + " " + body) fails :unknown
 }

@@ -1,9 +1,9 @@
 // How a notice is written for a messaging service: one line of JSON, always with the same fields.
 
 import json { Json }
-import ./json_lines
+import ./json_lines { Seconds }
 import ./notices { Notice }
-import ./offers { Aed, CarId, News, Offer, OfferId, Stage, Terms, UserId, Window }
+import ./offers { Aed, CarId, News, Offer, OfferId, Stage, Terms, UserId }
 
 // A `??` field is written as null if it has no value. A line that leaves one out is refused, or a
 // lost field would read as no deadline or no inspection.
@@ -22,7 +22,7 @@ data WrittenOffer {
   stage_until: Moment??,
   // This is in quotes, since many readers round a long number.
   price: Text,
-  inspection_seconds: Window??,
+  inspection_seconds: Seconds??,
   expires: Moment,
 }
 
