@@ -178,14 +178,22 @@ export fn Broker.restore(saved: [u8]) -> Broker fails BadSnapshot {
 
 // Returns a record of an event and the time that was reported with it, to be stored and reported
 // again after a restart. It's one line, with no line break at its end.
-export fn write_record(now: Moment, event: Event) -> Text { records.to_line(now, event) }
+export fn write_record(now: Moment, event: Event) -> Text {
+  claim not result.has('\n') and not result.has('\r')
+
+  records.to_line(now, event)
+}
 
 // Returns the time and the event in a record. One that's cut short or damaged is refused. This
 // takes bytes, since a damaged record may not be text.
 export fn read_record(line: [u8]) -> (Moment, Event) fails BadRecord { records.from_line(line) }
 
 // Returns a notice as one line of JSON, which a messaging service can read without this library.
-export fn write_notice(notice: Notice) -> Text { written_notices.to_line(notice) }
+export fn write_notice(notice: Notice) -> Text {
+  claim not result.has('\n') and not result.has('\r')
+
+  written_notices.to_line(notice)
+}
 
 // Returns the notice in what `write_notice` wrote, and refuses text that isn't one.
 export fn read_notice(line: [u8]) -> Notice fails BadNotice { written_notices.from_line(line) }

@@ -74,3 +74,19 @@ spec fn knows_the_same(one: Market, other: Market) -> Bool {
     and one.sellers == other.sellers
     and every id: OfferId { one.book.get(id) == other.book.get(id) }
 }
+
+// Rule 10. So no two events, and no two times, ever have the same record.
+pub fn record_reads_back(now: Moment, event: Event) -> Bool fails nothing {
+  claim result
+
+  back = read_record(write_record(now, event)) catch _ { return false }
+  back == (now, event)
+}
+
+// Rule 10.
+pub fn notice_reads_back(notice: Notice) -> Bool fails nothing {
+  claim result
+
+  back = read_notice(write_notice(notice)) catch _ { return false }
+  back == notice
+}
