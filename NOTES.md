@@ -41,3 +41,6 @@ None.
 - Both sides get every notice. So a seller learns that a bidder has a deal elsewhere, though not for which car or at what price.
 - The broker numbers the offers, so the backend must not lose an event that succeeded. An old snapshot without the later events would use their numbers again.
 - A closed offer is forgotten. An event about one, or about somebody else's offer, is refused as `no_such_offer`.
+- A record is read only byte for byte as it was written, so one with a line break left at its end is damaged. A notice's JSON may be spaced and ordered in any way.
+- Writing doesn't judge. An event that a broker would refuse, or a notice that no broker would give, is written and read back like any other.
+- The small caller doesn't start if a record is damaged or its event is refused. A restart keeps the renewal window that the site began with.

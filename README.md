@@ -11,7 +11,7 @@ The backend reports each event with its time, and gets back notices and the next
     go run .     # plays out one sale
     go test .    # one test runs stet, for a native build to compare with
 
-dist/go is a plain Go module that needs no cgo. To use it, copy the `require` and `replace` lines from hosts/go/go.mod. hosts/go/site.go is a small backend to start from.
+dist/go is a plain Go module that needs no cgo. To use it, copy the `require` and `replace` lines from hosts/go/go.mod. hosts/go/site.go is a small backend to start from, which stores its events and can restart. Give it a `Store` on your database, since the one in store.go is only in memory.
 
 ## Use it
 
@@ -84,9 +84,57 @@ func main() {
 - **Time.** Pass the time of the call, even for an inspection that failed yesterday or a tick that's late. New deadlines run from it, so an earlier time leaves the backups less time to renew, or none.
 - **Privacy.** An outcome has notices for several people, and even its first may be about a stranger's overdue offer, so never show it to the one who acted. `NewOffer` has the number of the offer that they made. The backend has to vouch for who each person is, and that a seller owns the car, since whoever lists it first sees its offers.
 - **Pages.** `ShoppingList(buyer)` and `OffersFor(car, viewer)` return offers as of the last event that wasn't refused.
-- **Restarts.** The broker is in memory. Store each event that succeeds, with its time, before you send its notices, and now and then store `Save()`. To restart, call `BrokerRestore` and report the later events again. They give the same notices, and a notice's `To`, offer and revision identify it. If an event can't be stored, restart in the same way, since the broker has already applied it.
+- **Restarts.** The broker is in memory. Store the record of each event that succeeds before you send its notices, and store `Save()` at the start and now and then. To restart, call `BrokerRestore`, read the later records and report them again, in order and with their own times. Never skip one. They give the same notices, so send any that hadn't gone out. A notice's `To`, offer and revision identify it. If an event can't be stored, restart in the same way, since the broker has already applied it.
 - **Goroutines** may share a broker. Hold a lock of your own, as site.go does, from each `Report` until its event is stored and its notices are queued, and around `Save`. Otherwise notices can overtake each other, and a replay can give offers each other's numbers.
-- **Speed.** On a site with 50,000 cars and 200,000 live offers, an offer takes about 7 µs, and a deal about 5 µs more for each offer that it holds.
+- **Speed.** On a site with 50,000 cars and 200,000 live offers, an offer takes about 7 µs, and a deal about 5 µs more for each offer that it holds. Writing or reading a record or a notice takes about 3 µs.
+
+## Records and written notices
+Don't give an event or a notice to Go's `json.Marshal` or `gob`, which lose what kind it is or refuse it. These four functions need no broker.
+
+| To | Call | It refuses with |
+|-|-|-|
+| Store an event | `line, err := broker.WriteRecord(now, event)` | |
+| Read it back | `now, event, err := broker.ReadRecord([]byte(line))` | `BadRecordDamaged`, or `BadRecordUnknown` for a whole record that it doesn't understand, such as a later release's |
+| Queue a notice | `line, err := broker.WriteNotice(notice)` | |
+| Read it back | `notice, err := broker.ReadNotice([]byte(line))` | `BadNoticeUnreadable` |
+
+Each is one line of UTF-8, with no line break at its end. Times are in UTC and to the microsecond, as the broker counts them. They're RFC 3339, except that a year outside 0 to 9999 has a sign and six digits.
+
+### A record
+```text
+69d7e69f {"at":"2027-01-07T09:00:00.000Z","event":{"make_offer":["Patrol","Ali",{"price":90000.00,"inspection":259200,"expires":"2027-01-08T09:00:00.000Z"}]}}
+```
+It begins with the CRC-32 of all that follows the space, in hex, so store it byte for byte. `at` is the time that was reported, and `event` has the event's kind and its values. Later releases will read it. It has names and prices, so keep it as private as a snapshot.
+
+| Kind | Values |
+|-|-|
+| `list_car`, `delist_car` | `[car, seller]` |
+| `make_offer` | `[car, buyer, terms]` |
+| `counter`, `accept`, `renew` | An object with the `offer`'s number, who it's `by`, the `revision` and the `terms` |
+| `withdraw`, `back_out` | `[offer, by]` |
+| `pass_inspection`, `fail_inspection`, `complete_sale` | The offer's number |
+| `tick` | None, so it's just `"event":"tick"` |
+
+Terms have the `price` in dirhams, the `inspection` window in seconds if there is one, and the time when the offer `expires`.
+
+### A notice
+```json
+{"to":"Bea","news":"revived","deadline":"2027-01-08T03:00:00.000Z","offer":{"id":2,"car":"Patrol","buyer":"Bea","seller":"Sam","revision":3,"stage":"revived","stage_until":"2027-01-08T03:00:00.000Z","price":"88000.00","inspection_seconds":null,"expires":"2027-01-08T09:00:00.000Z"}}
+```
+Every field is always there.
+
+| Field | What it is |
+|-|-|
+| `to` | The only person to send it to |
+| `news` | What happened, as the value of one of the `broker.News` constants, such as `lined_up` or `revived` |
+| `deadline` | When the offer closes unless something happens first, or null |
+| `offer.id`, `car`, `buyer`, `seller` | Which offer it's about |
+| `offer.revision` | The revision that a reply has to quote |
+| `offer.stage` | `awaiting_seller`, `awaiting_buyer`, `backup`, `suspended`, `revived`, `inspecting`, `firm` or `closed` |
+| `offer.stage_until` | When the time to renew or to inspect ends, for `revived` and `inspecting`, and otherwise null |
+| `offer.price` | Dirhams with two places, in quotes so that no reader rounds them |
+| `offer.inspection_seconds` | The inspection window, which may have a fraction, or null if there's no inspection |
+| `offer.expires` | The expiry in its terms. Tell people the `deadline`, since this doesn't apply during a hold or a deal |
 
 ## What's proved
 These hold for any events at any times, and for a restored broker. core/rules.stet and core/requests.stet state them, and proved.stet has those that take several calls.
@@ -115,6 +163,9 @@ These hold for any events at any times, and for a restored broker. core/rules.st
 - Whoever names an offer that isn't theirs is refused as `no_such_offer`, just as if it didn't exist, whatever price they guess.
 - Whether anyone's event is refused, and why, doesn't depend on the price of an offer that they aren't a side of.
 
+**Records and written notices**
+- Any event with its time, and any notice, reads back exactly as it was written, and neither line has a CR or an LF in it. For a name that has U+0085, U+2028 or U+2029, which are escaped too, reading back is checked on every call instead.
+
 **Restarts and faults**
 - A broker's own snapshot is always restored, with the same cars, offers, count of offers and renewal window.
 - No arithmetic overflows, and no lookup misses, short of 2^56 offers or changes to one.
@@ -128,11 +179,14 @@ These hold for any events at any times, and for a restored broker. core/rules.st
 ## What's checked at run time
 - Arguments from Go are checked on every call, for empty names and for prices and windows that aren't positive.
 - `BrokerRestore` refuses a snapshot that doesn't match its CRC-32, or whose cars, deals and holds don't fit together. That catches damage and not forgery, so keep snapshots where only the backend can write. One from a release that wrote no checksum is still restored, with only the second check.
+- `ReadRecord` refuses a line that doesn't match its CRC-32. That too catches damage and not forgery, and it can't tell that a whole record is missing, repeated or out of order.
+- `ReadNotice` refuses text that lacks a field, has an unknown one, or has a value that doesn't fit. A notice has no checksum.
 
 ## What's only tested
 - Long random runs are compared with a plain model, for the rest of the rules: which reason a refusal gives, exactly which news a notice has (such as why its offer closed), that there are no other notices, and that the lists are in order and have no repeats.
-- The same run with one buyer's prices changed tells another buyer exactly the same things.
-- Random runs are restarted at every event, and the replayed events give the same notices in the same order. No two notices in a run share a recipient, an offer and a revision, so a backend that skips those it has sent delivers each once.
-- Snapshots are damaged in drawn ways, such as a flipped bit or a torn write, and have to be refused.
-- Examples check the order of the notices.
-- The generated Go repeats a run of 20,000 drawn events, and has to give the same outcomes, lists and snapshots as a native build. That run meets every kind of event, news and refusal. The other tests in hosts/go include racing acceptances, the example and the large site above, and that a call about one offer allocates no more for a popular car.
+- The same run with one buyer's prices changed tells another buyer exactly the same things, down to the text of their written notices.
+- Random runs are restarted at every event, from a snapshot and the later records, which give the same notices in the same order and the same deadlines. No two notices in a run share a recipient, an offer and a revision, so a backend that skips those it has sent delivers each once.
+- Snapshots and records are damaged in drawn ways, such as a flipped bit or a torn write, and have to be refused.
+- Examples check the order of the notices, the fields of a written notice, and that the first release's records are still read.
+- The small caller restarts, stops when it can't store an event, and stores and sends 2,000 simultaneous offers in order. A test fails if the lock is taken out of its `Report` or its `Save`.
+- The generated Go repeats a run of 20,000 drawn events, and has to give the same outcomes, lists and snapshots as a native build. That run meets every kind of event, news and refusal, and writes and reads back each event and notice. The other tests in hosts/go include racing acceptances, the example and the large site above, and that a call about one offer allocates no more for a popular car.

@@ -33,3 +33,14 @@ func TestTheReadmesExampleOnABusySite(t *testing.T) {
 		t.Fatalf("%v, after printing:\n%s", err, got)
 	}
 }
+
+func TestTheReadmeShowsARealRecordAndNotice(t *testing.T) {
+	readme := string(sure(os.ReadFile("../../README.md")))
+	_, notices := play(failedDeal)
+	beas := notices[len(notices)-2]
+	for _, line := range []string{checkRecord(t, failedDeal[1].at, failedDeal[1].event), checkNotice(t, beas)} {
+		if !strings.Contains(readme, "\n"+line+"\n") {
+			t.Errorf("README.md doesn't show %s", line)
+		}
+	}
+}
