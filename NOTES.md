@@ -13,9 +13,12 @@ None.
 7. I'm told whenever my offer changes, and no deadline is missed.
 8. My car takes offers only from when I list it until I delist or sell it, and nobody else becomes its seller meanwhile.
 9. An offer's number is never used again, so a late reply can't reach another offer.
-10. An event or a notice that's written and read back is exactly the one that was written. A damaged record is refused, and later releases read today's records.
+10. An event or a notice that's written and read back is exactly the one that was written. A damaged record is refused, and later releases read today's records, snapshots and written notices.
 11. A restart from a snapshot and the later records gives the same offers, deadlines and notices as if there had been no restart.
 12. Events are stored, and notices are sent, in the order in which the broker took the events. An event is stored before its notices are sent.
+13. My deal's price, or its inspection deadline, is amended only to exactly what one side proposed and the other accepted, while it was pending. A firm deal stays firm.
+14. Proposing, accepting or dropping an amendment, or letting it expire, never ends my deal or releases an offer that it holds, and no other buyer hears of it.
+15. An amended deal is completed only at its agreed price.
 
 ## Other rules
 - A buyer's live offers are their one shopping list. After a purchase they can start a new one.
@@ -29,11 +32,18 @@ None.
 - While backups are asked to renew, the seller may accept a newcomer, which puts them on hold again.
 - A renewal may change the terms, and the seller always has to accept it, whoever spoke last before the hold.
 - A deadline is missed at its very moment. Times count to the microsecond.
-- An inspection's window runs from the acceptance. If no result comes in time, the deal fails, and a later result is refused.
+- An inspection's window runs from the acceptance, unless an amendment moves its end. If no result comes in time, the deal fails, and a later result is refused.
 - A renewal's window runs from the time of the event that revived the offer, so a late tick doesn't shorten it, but a backdated event does.
 - The backend passes the time of the call, and doesn't backdate an event. The broker believes the time that it's given.
 - Each event is judged by its own time, which may be earlier than the last one's. Nothing that has closed comes back.
 - A deal isn't over when its inspection passes, but when the backend reports the completed sale, or that one side backed out. A firm deal has no deadline.
+- Either side of a live deal may propose an amendment, even one that changes nothing. A deal has one pending at most, and either side's new one replaces it. Meanwhile the deal stands as agreed, and its inspection's clock keeps running.
+- An accepted amendment sets the deal's price and the end of its inspection, earlier or later. One with no inspection makes the deal firm and takes the window out of its terms, even if the car had already passed. The rest of the terms stay.
+- Either side may drop an amendment, and it lapses at its expiry. If the inspection is overdue first, or at the same moment, the deal just fails. A pass, or anything that closes the deal, voids a pending amendment with no notice of its own.
+- The next deadline counts an amendment's expiry, but a notice's deadline is when the offer closes.
+- An amendment that has expired is announced by the next event that succeeds, in its turn among the overdue offers, even if that event is a pass or closes the deal. Until then, the revision to quote is the one from before it expired.
+- Proposing, accepting or dropping an amendment is refused for the first of these that applies: `no_such_offer`, `out_of_date`, `not_a_deal`; then for a proposal `no_inspection_due`, `expiry_passed`, `deadline_too_soon`; for the others `no_amendment`; and for an acceptance `own_proposal`, `terms_differ`.
+- A completed sale may give the price that was paid, which has to be the agreed one and not a pending one. It has to give it once any amendment has been accepted, even one that kept the price.
 - A deal that fails is closed, and its buyer may make a new offer for the same car.
 - A deal can't be withdrawn, only backed out of, so that a withdrawal which crosses an acceptance doesn't break it unawares.
 - A car that's in a deal can't be delisted until the deal ends. A car that was sold or delisted can be listed again.
