@@ -11,6 +11,11 @@ pub const camry = CarId("camry")
 
 pub fn hour(count: Int) -> Moment { Moment.epoch() + count * 1h }
 
+// A whole hour in January 2027, in UTC.
+pub fn january(day: Int, hours: Int) -> Moment {
+  Moment.from_seconds(1_798_761_600) + (day - 1) * 24h + hours * 1h
+}
+
 // These expire at hour 48, and have no inspection.
 pub fn as_is(price: Aed) -> Terms { Terms { price, inspection: none, expires: hour(48) } }
 
