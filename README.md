@@ -119,9 +119,9 @@ Terms have the `price` in dirhams, the `inspection` window in seconds if there i
 
 ### A notice
 ```json
-{"to":"Bea","news":"revived","deadline":"2027-01-08T03:00:00.000Z","offer":{"id":2,"car":"Patrol","buyer":"Bea","seller":"Sam","revision":3,"stage":"revived","stage_until":"2027-01-08T03:00:00.000Z","price":"88000.00","inspection_seconds":null,"expires":"2027-01-08T09:00:00.000Z"}}
+{"to":"Bea","news":"revived","deadline":"2027-01-08T03:00:00.000Z","offer":{"id":2,"car":"Patrol","buyer":"Bea","seller":"Sam","revision":3,"stage":"revived","stage_until":"2027-01-08T03:00:00.000Z","price":"88000.00","inspection_seconds":null,"expires":"2027-01-08T09:00:00.000Z","pending":null,"is_amended":false}}
 ```
-Every field is always there.
+Every field is always there. A notice from a release before amendments lacks the last two, and is read as one with nothing pending or amended. Those releases can't read today's notices, so upgrade whatever calls `ReadNotice` first.
 
 | Field | What it is |
 |-|-|
@@ -135,6 +135,8 @@ Every field is always there.
 | `offer.price` | Dirhams with two places, in quotes so that no reader rounds them |
 | `offer.inspection_seconds` | The inspection window, which may have a fraction, or null if there's no inspection |
 | `offer.expires` | The expiry in its terms. Tell people the `deadline`, since this doesn't apply during a hold or a deal |
+| `offer.pending` | The pending amendment, or null. It has who it's `by`, its `price` in quotes, `inspection_until` or null for no inspection, and when it `expires` |
+| `offer.is_amended` | Whether the deal has had an amendment accepted |
 
 ## What's proved
 These hold for any events at any times, and for a restored broker. core/rules.stet and core/requests.stet state them, and proved.stet has those that take several calls.

@@ -1,8 +1,8 @@
 import bytes
 import codec
-import ./core/offers { News, Stage, Terms }
+import ./core/offers { Amendment, News, PendingAmendment, Stage, Terms }
 import ./core/samples {
-  agreeing, ali, as_is, bea, camry, cy, hour, inspected, patrol, proposing, sam,
+  agreeing, ali, as_is, bea, camry, cy, firm_at, hour, inspected, patrol, proposing, sam,
 }
 
 // Sam is selling a Patrol and a Camry. A revived offer has 12 hours to be renewed.
@@ -281,6 +281,30 @@ test "a snapshot that breaks a rule is refused" {
   offers = good.offers.map(offer => if offer.id == spoiled.id { spoiled } else { offer })
   expect Broker.restore(Snapshot { ..good, offers }.to_bytes()) fails :inconsistent
   expect Broker.restore(Snapshot { ..good, offers_made: 3 }.to_bytes()) fails :inconsistent
+}
+
+test "a snapshot with an amendment that nobody could have proposed is refused" {
+  broker = with_deal(inspected(90_000))
+  good = broker.market.snapshot()
+  (deal, backup) = (broker.offer(ali, patrol), broker.offer(bea, patrol))
+  amendment = Amendment { ..firm_at(86_000, hour(9)), inspection_until: hour(9) }
+  pending = PendingAmendment { by: sam, amendment }
+  too_soon = PendingAmendment { ..pending, amendment: Amendment { ..amendment, expires: hour(10) } }
+  (changed, is_sound) = each(
+    (Offer { ..deal, pending, is_amended: true }, true),
+    (Offer { ..deal, pending, stage: :firm }, false),
+    (Offer { ..deal, pending: each(too_soon, PendingAmendment { ..pending, by: bea }) }, false),
+    (Offer { ..backup, pending }, false),
+    (Offer { ..backup, is_amended: true }, false),
+  )
+
+  offers = good.offers.map(offer => if offer.id == changed.id { changed } else { offer })
+  saved = Snapshot { ..good, offers }.to_bytes()
+  if is_sound {
+    expect Broker.restore(saved).offer(ali, patrol) == changed
+  } else {
+    expect Broker.restore(saved) fails :inconsistent
+  }
 }
 
 // Saved from Go by a release that wrote no checksum. Ali has a deal for the Patrol.

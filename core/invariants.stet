@@ -2,13 +2,15 @@
 
 part of market
 
-// Every offer is for a listed car, names its seller, and has a number that's been given out.
+// Every offer is for a listed car, names its seller, has a number that's been given out, and has no
+// amendment that it couldn't have been given.
 pub spec fn Market.is_sound(self) -> Bool {
   every id: OfferId {
     if @book.get(id) is some(offer) {
       Int(id) <= @offers_made
         and @sellers.get(offer.car) == offer.seller
         and offer.buyer != offer.seller
+        and offer.has_sound_amendments()
     }
   }
 }

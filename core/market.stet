@@ -336,6 +336,7 @@ pub fn Market.restore(snapshot: Snapshot) -> Market fails BadSnapshot {
 
 fn Market.has_room_for(self, offer: Offer) -> Bool {
   offer.stage != :closed
+    and offer.has_sound_amendments()
     and Int(offer.id) <= @offers_made
     and @sellers.get(offer.car) == offer.seller
     and offer.buyer != offer.seller

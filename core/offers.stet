@@ -24,6 +24,18 @@ pub data Terms {
   expires: Moment,
 }
 
+// What one side of a deal proposes in place of its price and its inspection's deadline.
+pub data Amendment {
+  price: Aed,
+  // When the inspection is to end. If this isn't given there's no inspection, so the deal is firm.
+  inspection_until: Moment?,
+  // It can be accepted before this moment, but not at it.
+  expires: Moment,
+}
+
+// An amendment that waits for the other side's answer.
+pub data PendingAmendment { by: UserId, amendment: Amendment }
+
 // Where an offer stands.
 pub type Stage =
   // The buyer proposed the terms, and the seller may accept them.
@@ -53,6 +65,10 @@ pub data Offer {
   revision: Size,
   terms: Terms,
   stage: Stage,
+  // Only a deal can have one. It binds nobody, and the deal stands as agreed meanwhile.
+  pending: PendingAmendment? = none,
+  // Whether an amendment has ever been accepted. If so, a completed sale has to give its price.
+  is_amended: Bool = false,
 }
 
 // Somebody's answer to an offer, as they last saw it.
@@ -148,6 +164,14 @@ fn Offer.involves(self, user: UserId) -> Bool { user == @buyer or user == @selle
 pub fn Offer.is_deal(self) -> Bool { @stage is :inspecting(_) | :firm }
 
 pub fn Offer.is_on_hold(self) -> Bool { @stage is :backup | :suspended }
+
+// Only a deal is amended, and what's pending is something that one of its sides could propose.
+pub fn Offer.has_sound_amendments(self) -> Bool {
+  if not @is_deal() { return @pending is none and not @is_amended }
+  pending = @pending else return true
+  until = pending.amendment.inspection_until else return @involves(pending.by)
+  @involves(pending.by) and @stage != :firm and pending.amendment.expires <= until
+}
 
 // Returns the moment at which the offer closes unless something happens first. One that's on hold
 // has none, whatever its terms say, and nor does a firm deal.

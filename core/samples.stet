@@ -1,6 +1,6 @@
 // People, cars and terms for the tests.
 
-import ./offers { Aed, CarId, Offer, OfferId, Reply, Terms, UserId }
+import ./offers { Aed, Amendment, CarId, Offer, OfferId, Reply, Terms, UserId }
 
 pub const ali = UserId("ali")
 pub const bea = UserId("bea")
@@ -21,6 +21,11 @@ pub fn as_is(price: Aed) -> Terms { Terms { price, inspection: none, expires: ho
 
 // These allow 72 hours for an inspection.
 pub fn inspected(price: Aed) -> Terms { Terms { ..as_is(price), inspection: 72h } }
+
+// An amendment that has no inspection.
+pub fn firm_at(price: Aed, expires: Moment) -> Amendment {
+  Amendment { price, inspection_until: none, expires }
+}
 
 // A new offer for one of Sam's cars.
 pub fn bid(number: Int, buyer: UserId, car: CarId) -> Offer {

@@ -3,7 +3,9 @@
 import json { Json }
 import ./json_lines { Seconds }
 import ./notices { Notice }
-import ./offers { Aed, CarId, News, Offer, OfferId, Stage, Terms, UserId }
+import ./offers {
+  Aed, Amendment, CarId, News, Offer, OfferId, PendingAmendment, Stage, Terms, UserId,
+}
 
 // A `??` field is written as null if it has no value. A line that leaves one out is refused, or a
 // lost field would read as no deadline or no inspection.
@@ -24,7 +26,12 @@ data WrittenOffer {
   price: Text,
   inspection_seconds: Seconds??,
   expires: Moment,
+  // A notice from before there were amendments has neither of these.
+  pending: WrittenAmendment??,
+  is_amended: Bool??,
 }
+
+data WrittenAmendment { by: UserId, price: Text, inspection_until: Moment??, expires: Moment }
 
 type StageName =
   | awaiting_seller
@@ -53,7 +60,7 @@ pub fn from_line(line: [u8]) -> Notice fails BadNotice {
 }
 
 fn written(offer: Offer) -> WrittenOffer {
-  Offer { id, car, buyer, seller, revision, terms, stage } = offer
+  Offer { id, car, buyer, seller, revision, terms, stage, pending, is_amended } = offer
   (name, until) = parts_of(stage)
   WrittenOffer {
     id,
@@ -66,6 +73,18 @@ fn written(offer: Offer) -> WrittenOffer {
     price: terms.price.text(),
     inspection_seconds: some(terms.inspection),
     expires: terms.expires,
+    pending: some(pending.map(written_amendment)),
+    is_amended: some(some(is_amended)),
+  }
+}
+
+fn written_amendment(pending: PendingAmendment) -> WrittenAmendment {
+  Amendment { price, inspection_until, expires } = pending.amendment
+  WrittenAmendment {
+    by: pending.by,
+    price: price.text(),
+    inspection_until: some(inspection_until),
+    expires,
   }
 }
 
@@ -74,7 +93,21 @@ fn offer_in(offer: WrittenOffer) -> Offer? {
   stage = try stage_of(offer.stage, try offer.stage_until)
   price = try price_in(offer.price)
   terms = Terms { price, inspection: try offer.inspection_seconds, expires }
-  Offer { id, car, buyer, seller, revision, terms, stage }
+  (pending, is_amended) = try amendments_in(offer)
+  Offer { id, car, buyer, seller, revision, terms, stage, pending, is_amended }
+}
+
+fn amendments_in(offer: WrittenOffer) -> (PendingAmendment?, Bool)? {
+  if offer.pending is none and offer.is_amended is none { return (none, false) }
+  is_amended = try (try offer.is_amended)
+  pending = (try offer.pending) else return (none, is_amended)
+  amendment = Amendment {
+    price: try price_in(pending.price),
+    inspection_until: try pending.inspection_until,
+    expires: pending.expires,
+  }
+
+  (PendingAmendment { by: pending.by, amendment }, is_amended)
 }
 
 fn parts_of(stage: Stage) -> (StageName, Moment?) {

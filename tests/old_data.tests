@@ -37,8 +37,9 @@ test "an old snapshot and old records still sell the car" {
   expect notices[0].offer.terms.price == 90_000
 }
 
-test "an old written notice is still read" {
+test "an old written notice is read as one with nothing pending" {
   deal = restored().shopping_list(ali)[0]
+  expect deal.pending is none and not deal.is_amended
   expect read_notice(acceptance)
     == Notice { to: ali, news: :accepted, offer: deal, deadline: january(10, 10) }
 }

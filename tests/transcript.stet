@@ -4,7 +4,7 @@
 import codec
 import ../broker { Broker, Outcome }
 import ../core/events { Event }
-import ../core/offers { Offer, Reply, Terms }
+import ../core/offers { Amendment, Offer, Reply, Terms }
 import ./traffic { Traffic, cars, live_offers, people }
 
 fn main() {
@@ -62,7 +62,7 @@ fn outcome_text(outcome: Outcome) -> Text {
 fn list_text(offers: [Offer]) -> Text { "[{offers.map(offer_text).join(" ")}]" }
 
 fn offer_text(offer: Offer) -> Text {
-  Offer { id, car, buyer, seller, revision, terms, stage } = offer
+  Offer { id, car, buyer, seller, revision, terms, stage, pending, is_amended } = offer
   stage_text: Text = match stage {
     :revived(until) => "revived {until.micros()}"
     :inspecting(until) => "inspecting {until.micros()}"
@@ -70,7 +70,13 @@ fn offer_text(offer: Offer) -> Text {
   }
 
   deadline = time_text(offer.deadline())
-  "({id} {car} {buyer} {seller} {revision} {terms_text(terms)} {stage_text} {deadline})"
+  proposal = if pending is some(p) { "{p.by} {amendment_text(p.amendment)}" } else { "-" }
+  bargain = "{id} {car} {buyer} {seller} {revision} {terms_text(terms)}"
+  "({bargain} {stage_text} {deadline} {proposal} {is_amended})"
+}
+
+fn amendment_text(amendment: Amendment) -> Text {
+  "{amendment.price} {time_text(amendment.inspection_until)} {amendment.expires.micros()}"
 }
 
 fn terms_text(terms: Terms) -> Text {

@@ -179,8 +179,17 @@ func offerText(o broker.Offer) string {
 	if o.Terms.Inspection != nil {
 		inspection = fmt.Sprint(o.Terms.Inspection.Microseconds())
 	}
-	return fmt.Sprintf("(%d %s %s %s %d %s %s %s %s %s)", o.ID, o.Car, o.Buyer, o.Seller, o.Revision,
-		o.Terms.Price, inspection, timeText(&o.Terms.Expires), stageText(o.Stage), timeText(sure(o.Deadline())))
+	return fmt.Sprintf("(%d %s %s %s %d %s %s %s %s %s %s %t)", o.ID, o.Car, o.Buyer, o.Seller, o.Revision,
+		o.Terms.Price, inspection, timeText(&o.Terms.Expires), stageText(o.Stage), timeText(sure(o.Deadline())),
+		pendingText(o.Pending), o.IsAmended)
+}
+
+func pendingText(pending *broker.PendingAmendment) string {
+	if pending == nil {
+		return "-"
+	}
+	a := pending.Amendment
+	return fmt.Sprintf("%s %s %s %s", pending.By, a.Price, timeText(a.InspectionUntil), timeText(&a.Expires))
 }
 
 func stageText(stage broker.Stage) string {

@@ -219,7 +219,8 @@ func TestABackupsNoticesAreWrittenWithOnlyHerOwnPrice(t *testing.T) {
 	}
 
 	const offer = `"offer":{"id":2,"car":"Patrol","buyer":"Bea","seller":"Sam",`
-	const terms = `"price":"88000.00","inspection_seconds":null,"expires":"2027-01-08T09:00:00.000Z"}}`
+	const terms = `"price":"88000.00","inspection_seconds":null,"expires":"2027-01-08T09:00:00.000Z",` +
+		`"pending":null,"is_amended":false}}`
 	mustEqual(t, lines[1:], []string{
 		`{"to":"Bea","news":"lined_up","deadline":null,` + offer +
 			`"revision":2,"stage":"backup","stage_until":null,` + terms,
