@@ -73,6 +73,8 @@ func main() {
 | `Counter` | either side's | Proposes new terms |
 | `Accept` | the side that's awaited | Strikes a deal, and puts the offers around it on hold |
 | `Withdraw` | either side's | Closes an offer that isn't a deal |
+| `ProposeAmendment` | either side's | Proposes a deal's price, and the end of its inspection or none, until an expiry |
+| `DropAmendment` | either side's | Drops the pending amendment, and leaves the deal as it was |
 | `PassInspection` | the backend's | Makes a deal firm |
 | `FailInspection` | the backend's | Ends a deal, and revives the offers that it held |
 | `BackOut` | either side's | Ends a deal, and revives the offers that it held |
@@ -112,10 +114,12 @@ It begins with the CRC-32 of all that follows the space, in hex, so store it byt
 | `make_offer` | `[car, buyer, terms]` |
 | `counter`, `accept`, `renew` | An object with the `offer`'s number, who it's `by`, the `revision` and the `terms` |
 | `withdraw`, `back_out` | `[offer, by]` |
+| `propose_amendment` | An object with the `offer`'s number, who it's `by`, the `revision` and the `amendment` |
+| `drop_amendment` | `[offer, by, revision]` |
 | `pass_inspection`, `fail_inspection`, `complete_sale` | The offer's number |
 | `tick` | None, so it's just `"event":"tick"` |
 
-Terms have the `price` in dirhams, the `inspection` window in seconds if there is one, and the time when the offer `expires`.
+Terms have the `price` in dirhams, the `inspection` window in seconds if there is one, and the time when the offer `expires`. An amendment has its `price`, `inspection_until` if there's an inspection, and the time when it `expires`.
 
 ### A notice
 ```json

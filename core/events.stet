@@ -1,6 +1,6 @@
 // What the backend reports.
 
-import ./offers { CarId, OfferId, Reply, Terms, UserId }
+import ./offers { AmendmentReply, CarId, OfferId, Reply, Terms, UserId }
 
 // Something that happened on the site. The backend vouches that each person is who it says.
 pub type Event =
@@ -20,6 +20,10 @@ pub type Event =
   | withdraw(offer: OfferId, by: UserId)
   // Either side breaks off a deal. Report a payment that never came as the buyer's doing.
   | back_out(offer: OfferId, by: UserId)
+  // Either side of a deal proposes an amendment, in place of any that's pending.
+  | propose_amendment(reply: AmendmentReply)
+  // Either side drops the pending amendment, and quotes the revision that they were shown.
+  | drop_amendment(offer: OfferId, by: UserId, revision: Int)
   // The car in a deal passed its inspection.
   | pass_inspection(offer: OfferId)
   // The car in a deal failed its inspection.

@@ -56,6 +56,8 @@ pub fn Market.plan(self, event: Event, now: Moment) -> Plan fails Refusal {
     :renew(reply) => :change(@live(reply.offer, now).renew(reply, now))
     :withdraw(id, by) => :close(id, @live(id, now).withdrawal(by))
     :back_out(id, by) => :change(@live(id, now).back_out(by))
+    :propose_amendment(reply) => :change(@live(reply.offer, now).propose_amendment(reply, now))
+    :drop_amendment(id, by, revision) => :change(@live(id, now).drop_amendment(by, revision, now))
     :pass_inspection(id) => :change(@live(id, now).pass_inspection())
     :fail_inspection(id) => :change(@live(id, now).fail_inspection())
     :complete_sale(id) => {
@@ -72,7 +74,7 @@ fn Market.new_offer(self, car: CarId, buyer: UserId, terms: Terms, now: Moment) 
   seller = @sellers.get(car) else fail :no_such_car
   if buyer == seller { fail :own_car }
   if @is_live(@book.between(car, buyer), now) { fail :already_bidding }
-  check_expiry(terms, now)
+  check_expiry(terms.expires, now)
   id = OfferId(@offers_made + 1)
   Offer { id, car, buyer, seller, revision: 1, terms, stage: :awaiting_seller }
 }

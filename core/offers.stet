@@ -81,6 +81,15 @@ pub data Reply {
   terms: Terms,
 }
 
+// Somebody's proposal or acceptance of an amendment, to a deal as they last saw it.
+pub data AmendmentReply {
+  offer: OfferId,
+  by: UserId,
+  // The revision that they were shown.
+  revision: Int,
+  amendment: Amendment,
+}
+
 // What has just happened to an offer.
 pub type News =
   // The buyer made it.
@@ -123,6 +132,10 @@ pub type News =
   | inspection_overdue
   // The seller took the car off the market, which closed it.
   | car_delisted
+  // One side of the deal proposed an amendment.
+  | amendment_proposed
+  // One side dropped the pending amendment, and the deal goes on as it was.
+  | amendment_dropped
 
 // An offer as it stands after some news.
 pub data Change { offer: Offer, news: News }
@@ -153,6 +166,8 @@ pub table Refusal   | reason: Str {
   inspection_due    | "the car hasn't passed its inspection yet"
   car_in_deal       | "the car has a live deal"
   expiry_passed     | "the terms have already expired"
+  deadline_too_soon | "the inspection would end before the amendment expires"
+  no_amendment      | "the deal has no pending amendment, or it has expired"
 }
 
 pub Refusal is Shown {
@@ -185,16 +200,17 @@ export fn Offer.deadline(self) -> Moment? {
 
 pub fn Offer.is_overdue(self, now: Moment) -> Bool { @deadline() is some(due) and due <= now }
 
+// Any change voids a pending amendment, which was proposed for the deal as it stood.
 pub fn Offer.moved(self, stage: Stage, news: News) -> Change {
   revision = Size.of(@revision + 1) else panic("no offer changes 2^56 times")
-  Change { offer: Offer { ..self, revision, stage }, news }
+  Change { offer: Offer { ..self, revision, stage, pending: none }, news }
 }
 
 // Either side may counter, even if the last word was theirs. It's then the other's turn.
 pub fn Offer.counter(self, reply: Reply, now: Moment) -> Change fails Refusal {
-  @check_current(reply)
+  @check_current(reply.by, reply.revision)
   @check_open()
-  check_expiry(reply.terms, now)
+  check_expiry(reply.terms.expires, now)
   turn: Stage = if reply.by == @buyer { :awaiting_seller } else { :awaiting_buyer }
   Offer { ..self, terms: reply.terms }.moved(turn, :countered)
 }
@@ -202,7 +218,7 @@ pub fn Offer.counter(self, reply: Reply, now: Moment) -> Change fails Refusal {
 // The terms are compared as well as the revision, since a broker that's restored from an old copy
 // can give the same revision to other terms.
 pub fn Offer.accept(self, reply: Reply, now: Moment) -> Change fails Refusal {
-  @check_current(reply)
+  @check_current(reply.by, reply.revision)
   @check_open()
   awaited = if @stage == :awaiting_seller { @seller } else { @buyer }
   if reply.by != awaited { fail :own_proposal }
@@ -215,9 +231,9 @@ pub fn Offer.accept(self, reply: Reply, now: Moment) -> Change fails Refusal {
 
 // Whoever spoke last before the hold, the seller has to accept the renewed terms.
 pub fn Offer.renew(self, reply: Reply, now: Moment) -> Change fails Refusal {
-  @check_current(reply)
+  @check_current(reply.by, reply.revision)
   if @stage is not :revived(_) or reply.by != @buyer { fail :not_renewable }
-  check_expiry(reply.terms, now)
+  check_expiry(reply.terms.expires, now)
   Offer { ..self, terms: reply.terms }.moved(:awaiting_seller, :renewed)
 }
 
@@ -233,6 +249,33 @@ pub fn Offer.back_out(self, by: UserId) -> Change fails Refusal {
   @check_party(by)
   if not @is_deal() { fail :not_a_deal }
   @moved(:closed, if by == @buyer { :buyer_backed_out } else { :seller_backed_out })
+}
+
+// The inspection can't end before the expiry, so an acceptance never leaves the deal overdue.
+pub fn Offer.propose_amendment(self, reply: AmendmentReply, now: Moment) -> Change fails Refusal {
+  @check_current_deal(reply.by, reply.revision)
+  amendment = reply.amendment
+  if amendment.inspection_until is not none and @stage == :firm { fail :no_inspection_due }
+  check_expiry(amendment.expires, now)
+  if amendment.inspection_until is some(until) and until < amendment.expires {
+    fail :deadline_too_soon
+  }
+
+  var change = @moved(@stage, :amendment_proposed)
+  change.offer.pending = PendingAmendment { by: reply.by, amendment }
+  change
+}
+
+pub fn Offer.drop_amendment(self, by: UserId, revision: Int, now: Moment) -> Change fails Refusal {
+  @check_current_deal(by, revision)
+  _ = @live_amendment(now)
+  @moved(@stage, :amendment_dropped)
+}
+
+fn Offer.live_amendment(self, now: Moment) -> read PendingAmendment fails Refusal {
+  pending = @pending else fail :no_amendment
+  if pending.amendment.expires <= now { fail :no_amendment }
+  pending
 }
 
 pub fn Offer.pass_inspection(self) -> Change fails Refusal {
@@ -276,8 +319,8 @@ pub fn Offer.realigned(self, obstacle: Obstacle, renew_by: Moment) -> Change {
   }
 }
 
-pub fn check_expiry(terms: Terms, now: Moment) fails Refusal {
-  if terms.expires <= now { fail :expiry_passed }
+pub fn check_expiry(expires: Moment, now: Moment) fails Refusal {
+  if expires <= now { fail :expiry_passed }
 }
 
 // This comes before any other check, so that a stranger learns nothing from a refusal.
@@ -285,9 +328,14 @@ fn Offer.check_party(self, user: UserId) fails Refusal {
   if not @involves(user) { fail :no_such_offer }
 }
 
-fn Offer.check_current(self, reply: Reply) fails Refusal {
-  @check_party(reply.by)
-  if reply.revision != @revision { fail :out_of_date }
+fn Offer.check_current(self, by: UserId, revision: Int) fails Refusal {
+  @check_party(by)
+  if revision != @revision { fail :out_of_date }
+}
+
+fn Offer.check_current_deal(self, by: UserId, revision: Int) fails Refusal {
+  @check_current(by, revision)
+  if not @is_deal() { fail :not_a_deal }
 }
 
 fn Offer.check_open(self) fails Refusal {

@@ -5,7 +5,7 @@ import crc
 import json { Json }
 import ./events { Event }
 import ./json_lines { Seconds }
-import ./offers { Aed, CarId, OfferId, Reply, Terms, UserId }
+import ./offers { Aed, AmendmentReply, CarId, OfferId, Reply, Terms, UserId }
 
 data Record { at: Moment, event: WrittenEvent }
 
@@ -24,6 +24,8 @@ type WrittenEvent =
   | renew(reply: WrittenReply)
   | withdraw(offer: OfferId, by: UserId)
   | back_out(offer: OfferId, by: UserId)
+  | propose_amendment(reply: AmendmentReply)
+  | drop_amendment(offer: OfferId, by: UserId, revision: Int)
   | pass_inspection(offer: OfferId)
   | fail_inspection(offer: OfferId)
   | complete_sale(offer: OfferId)
@@ -56,6 +58,8 @@ fn WrittenEvent.of(event: Event) -> WrittenEvent {
     :renew(reply) => :renew(WrittenReply.of(reply))
     :withdraw(id, by) => :withdraw(id, by)
     :back_out(id, by) => :back_out(id, by)
+    :propose_amendment(reply) => :propose_amendment(reply)
+    :drop_amendment(id, by, revision) => :drop_amendment(id, by, revision)
     :pass_inspection(id) => :pass_inspection(id)
     :fail_inspection(id) => :fail_inspection(id)
     :complete_sale(id) => :complete_sale(id)
@@ -73,6 +77,8 @@ fn WrittenEvent.event(self) -> Event {
     :renew(reply) => :renew(reply.reply())
     :withdraw(id, by) => :withdraw(id, by)
     :back_out(id, by) => :back_out(id, by)
+    :propose_amendment(reply) => :propose_amendment(reply)
+    :drop_amendment(id, by, revision) => :drop_amendment(id, by, revision)
     :pass_inspection(id) => :pass_inspection(id)
     :fail_inspection(id) => :fail_inspection(id)
     :complete_sale(id) => :complete_sale(id)

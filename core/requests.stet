@@ -27,11 +27,27 @@ pub spec fn is_valid(event: Event, book: Book, sellers: Map<CarId, UserId>, now:
       live(book, id, now) is some(offer) and is_party(by, offer) and not is_deal(offer)
     :back_out(id, by) =>
       live(book, id, now) is some(offer) and is_party(by, offer) and is_deal(offer)
+    :propose_amendment(reply) => live(book, reply.offer, now) is some(deal)
+      and may_amend(reply.by, reply.revision, deal)
+      and now < reply.amendment.expires
+      and if reply.amendment.inspection_until is some(until) {
+        deal.stage != :firm and reply.amendment.expires <= until
+      } else {
+        true
+      }
+    :drop_amendment(id, by, revision) => live(book, id, now) is some(deal)
+      and may_amend(by, revision, deal)
+      and deal.pending is some(pending)
+      and now < pending.amendment.expires
     :pass_inspection(id) | :fail_inspection(id) =>
       live(book, id, now) is some(offer) and offer.stage is :inspecting(_)
     :complete_sale(id) => book.get(id) is some(offer) and offer.stage == :firm
     :tick => true
   }
+}
+
+spec fn may_amend(user: UserId, revision: Int, deal: Offer) -> Bool {
+  is_deal(deal) and is_party(user, deal) and revision == deal.revision
 }
 
 // What an event that succeeds does to its own offer. `closed_exactly_when_due` covers the events
@@ -46,6 +62,9 @@ pub spec fn takes_effect(event: Event, before: Book, after: Book, new_offer: Off
       and offer.revision > was.revision
       and proposes(reply, was, offer)
     :accept(reply) => after.get(reply.offer) is some(deal) and is_deal(deal)
+    :propose_amendment(reply) => after.get(reply.offer) is some(deal)
+      and deal.pending == PendingAmendment { by: reply.by, amendment: reply.amendment }
+    :drop_amendment(id, _, _) => after.get(id) is some(deal) and deal.pending is none
     :pass_inspection(id) => after.get(id) is some(deal) and deal.stage == :firm
     else => true
   }

@@ -6,7 +6,9 @@ part requests
 import ./book { Book }
 import ./events { Event }
 import ./notices { Notice }
-import ./offers { CarId, News, Offer, OfferId, Reply, Stage, Terms, UserId, Window }
+import ./offers {
+  CarId, News, Offer, OfferId, PendingAmendment, Reply, Stage, Terms, UserId, Window,
+}
 
 // Rules 1 and 2.
 pub spec fn no_deals_overlap(book: Book) -> Bool {
@@ -130,7 +132,8 @@ pub spec fn is_private(notice: Notice, book: Book) -> Bool {
 pub spec fn is_from_stranger(event: Event, book: Book) -> Bool {
   match event {
     :counter(reply) | :accept(reply) | :renew(reply) => not is_own(reply.offer, reply.by, book)
-    :withdraw(id, by) | :back_out(id, by) => not is_own(id, by, book)
+    :propose_amendment(reply) => not is_own(reply.offer, reply.by, book)
+    :withdraw(id, by) | :back_out(id, by) | :drop_amendment(id, by, _) => not is_own(id, by, book)
     else => false
   }
 }
@@ -154,7 +157,8 @@ pub spec fn differ_only_in_secrets(one: Book, other: Book, event: Event) -> Bool
 spec fn actor(event: Event) -> UserId? {
   match event {
     :list_car(_, user) | :delist_car(_, user) | :make_offer(_, user, _) => user
-    :withdraw(_, user) | :back_out(_, user) => user
+    :withdraw(_, user) | :back_out(_, user) | :drop_amendment(_, user, _) => user
+    :propose_amendment(reply) => reply.by
     :counter(reply) | :accept(reply) | :renew(reply) => reply.by
     :pass_inspection(_) | :fail_inspection(_) | :complete_sale(_) | :tick => none
   }
@@ -251,6 +255,8 @@ pub spec fn leads_to(news: News, offer: Offer) -> Bool {
     :revived => offer.stage is :revived(_)
     :renewed => offer.stage == :awaiting_seller
     :inspection_passed => offer.stage == :firm
+    :amendment_proposed => is_deal(offer) and offer.pending is not none
+    :amendment_dropped => is_deal(offer) and offer.pending is none
     else => offer.stage == :closed
   }
 }

@@ -3,7 +3,9 @@
 
 import ../core/events { Event }
 import ../core/notices { Notice }
-import ../core/offers { CarId, News, Offer, OfferId, Refusal, Reply, Stage, UserId }
+import ../core/offers {
+  CarId, News, Offer, OfferId, PendingAmendment, Refusal, Reply, Stage, UserId,
+}
 
 pub data Model {
   window: Duration,
@@ -36,6 +38,19 @@ pub fn Model.after(self, now: Moment, event: Event) -> Model fails Refusal {
   if event is :counter(reply) | :accept(reply) | :renew(reply) {
     _ = next.find(reply.offer)
     @check_reply(event, reply)
+  }
+
+  // It doesn't count an amendment's expiry in the revision either, as nobody has been told of it.
+  quoted = match event {
+    :propose_amendment(reply) => some((reply.offer, reply.by, reply.revision))
+    :drop_amendment(id, by, revision) => some((id, by, revision))
+    else => none
+  }
+
+  if quoted is some((id, by, revision)) {
+    _ = next.find(id)
+    if @find_for(id, by).revision != revision { fail :out_of_date }
+    if not is_deal(@find(id)) { fail :not_a_deal }
   }
 
   next.act(now, event)
@@ -101,6 +116,21 @@ fn Model.act(edit self, now: Moment, event: Event) fails Refusal {
       if not is_deal(offer) { fail :not_a_deal }
       @set(offer, :closed, if by == offer.seller { :seller_backed_out } else { :buyer_backed_out })
     }
+    :propose_amendment(reply) => {
+      (deal, amendment) = (@find(reply.offer), reply.amendment)
+      if deal.stage == :firm and amendment.inspection_until is not none { fail :no_inspection_due }
+      if amendment.expires <= now { fail :expiry_passed }
+      if (amendment.inspection_until else amendment.expires) < amendment.expires {
+        fail :deadline_too_soon
+      }
+
+      @set(deal, deal.stage, :amendment_proposed, PendingAmendment { by: reply.by, amendment })
+    }
+    :drop_amendment(id, _, _) => {
+      deal = @find(id)
+      if (deal.pending?.amendment.expires else now) <= now { fail :no_amendment }
+      @set(deal, deal.stage, :amendment_dropped)
+    }
     :pass_inspection(id) => @set(@inspected(id), :firm, :inspection_passed)
     :fail_inspection(id) => @set(@inspected(id), :closed, :inspection_failed)
     :complete_sale(id) => {
@@ -155,8 +185,14 @@ fn Model.review(edit self, now: Moment) {
   }
 }
 
-fn Model.set(edit self, before: Offer, stage: Stage, news: News) {
-  offer = Offer { ..before, stage, revision: before.revision + 1 }
+fn Model.set(
+  edit self,
+  before: Offer,
+  stage: Stage,
+  news: News,
+  pending: PendingAmendment? = none,
+) {
+  offer = Offer { ..before, stage, pending, revision: before.revision + 1 }
   @offers.retain(other => other.id != offer.id)
   if stage != :closed { @offers.push(offer) }
   @offers.sort_by(each_offer => each_offer.id)

@@ -4,7 +4,7 @@
 import random { Rng }
 import ../broker { Broker }
 import ../core/events { Event }
-import ../core/offers { Aed, CarId, Offer, Reply, Terms, UserId }
+import ../core/offers { Aed, Amendment, AmendmentReply, CarId, Offer, Reply, Terms, UserId }
 import ../core/samples { ali, bea, camry, cy, hour, patrol, sam }
 
 pub const people = [ali, bea, cy, sam]
@@ -46,6 +46,7 @@ pub fn Traffic.next(edit self, live: [Offer]) -> Event {
 
 fn Traffic.about(edit self, offer: Offer) -> Event {
   by = if @one_in(8) { @pick(people) } else { @pick([offer.buyer, offer.seller]) }
+  if @one_in(if offer.is_deal() { 2 } else { 40 }) { return @about_amending(offer, by) }
   agreed = Reply { offer: offer.id, by, revision: offer.revision, terms: offer.terms }
   changed = Reply { ..agreed, terms: @terms_for(offer.buyer) }
   if offer.stage is :revived(_) and @one_in(2) { return :renew(changed) }
@@ -65,10 +66,25 @@ fn Traffic.about(edit self, offer: Offer) -> Event {
   ])
 }
 
+fn Traffic.about_amending(edit self, offer: Offer, by: UserId) -> Event {
+  amendment = Amendment {
+    price: @price_for(offer.buyer),
+    inspection_until: if @one_in(2) { none } else { @now + @pick([1h, 3h, 12h]) },
+    expires: @now + @pick([0h, 1h, 1h, 3h, 12h]),
+  }
+
+  fresh = AmendmentReply { offer: offer.id, by, revision: offer.revision, amendment }
+  if offer.pending is none and not @one_in(4) { return :propose_amendment(fresh) }
+  @pick([Event.propose_amendment(fresh), :drop_amendment(offer.id, by, offer.revision)])
+}
+
+fn Traffic.price_for(edit self, buyer: UserId) -> Aed {
+  Aed.units(@pick([5_000, 6_000, 7_000]) + if buyer == ali { @alis_markup } else { 0 })
+}
+
 fn Traffic.terms_for(edit self, buyer: UserId) -> Terms {
-  fils = @pick([5_000, 6_000, 7_000]) + if buyer == ali { @alis_markup } else { 0 }
   Terms {
-    price: Aed.units(fils),
+    price: @price_for(buyer),
     inspection: if @one_in(3) { none } else { @pick([1h, 3h, 12h]) },
     expires: @now + @pick([0h, 1h, 4h, 12h, 24h, 24h]),
   }

@@ -4,7 +4,7 @@
 import codec
 import ../broker { Broker, Outcome }
 import ../core/events { Event }
-import ../core/offers { Amendment, Offer, Reply, Terms }
+import ../core/offers { Amendment, AmendmentReply, Offer, Reply, Terms }
 import ./traffic { Traffic, cars, live_offers, people }
 
 fn main() {
@@ -39,6 +39,8 @@ fn event_text(event: Event) -> Text {
     :renew(reply) => "renew {reply_text(reply)}"
     :withdraw(id, by) => "withdraw {id} {by}"
     :back_out(id, by) => "back_out {id} {by}"
+    :propose_amendment(reply) => "propose_amendment {amendment_reply_text(reply)}"
+    :drop_amendment(id, by, revision) => "drop_amendment {id} {by} {revision}"
     :pass_inspection(id) => "pass_inspection {id}"
     :fail_inspection(id) => "fail_inspection {id}"
     :complete_sale(id) => "complete_sale {id}"
@@ -48,6 +50,10 @@ fn event_text(event: Event) -> Text {
 
 fn reply_text(reply: Reply) -> Text {
   "{reply.offer} {reply.by} {reply.revision} {terms_text(reply.terms)}"
+}
+
+fn amendment_reply_text(reply: AmendmentReply) -> Text {
+  "{reply.offer} {reply.by} {reply.revision} {amendment_text(reply.amendment)}"
 }
 
 fn outcome_text(outcome: Outcome) -> Text {

@@ -135,6 +135,21 @@ func (w *words) reply() broker.Reply {
 	return broker.Reply{Offer: w.number(), By: w.text(), Revision: w.number(), Terms: w.terms()}
 }
 
+func (w *words) optionalTime() *time.Time {
+	micros := w.text()
+	if micros == "-" {
+		return nil
+	}
+	at := (&words{micros}).time()
+	return &at
+}
+
+func (w *words) amendmentReply() broker.AmendmentReply {
+	return broker.AmendmentReply{Offer: w.number(), By: w.text(), Revision: w.number(), Amendment: broker.Amendment{
+		Price: sure(broker.ParseAed(w.text())), InspectionUntil: w.optionalTime(), Expires: w.time(),
+	}}
+}
+
 func (w *words) event() broker.Event {
 	switch name := w.text(); name {
 	case "list_car":
@@ -153,6 +168,10 @@ func (w *words) event() broker.Event {
 		return broker.EventWithdraw{Offer: w.number(), By: w.text()}
 	case "back_out":
 		return broker.EventBackOut{Offer: w.number(), By: w.text()}
+	case "propose_amendment":
+		return broker.EventProposeAmendment{Reply: w.amendmentReply()}
+	case "drop_amendment":
+		return broker.EventDropAmendment{Offer: w.number(), By: w.text(), Revision: w.number()}
 	case "pass_inspection":
 		return broker.EventPassInspection{Offer: w.number()}
 	case "fail_inspection":

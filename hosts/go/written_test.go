@@ -45,8 +45,20 @@ func inUTC(event broker.Event) broker.Event {
 	case broker.EventRenew:
 		e.Reply.Terms.Expires = e.Reply.Terms.Expires.UTC()
 		return e
+	case broker.EventProposeAmendment:
+		e.Reply.Amendment = amendmentInUTC(e.Reply.Amendment)
+		return e
 	}
 	return event
+}
+
+func amendmentInUTC(a broker.Amendment) broker.Amendment {
+	a.Expires = a.Expires.UTC()
+	if a.InspectionUntil != nil {
+		until := a.InspectionUntil.UTC()
+		a.InspectionUntil = &until
+	}
+	return a
 }
 
 // checkNotice queues a notice as a backend would, and checks that it reads back.

@@ -1,0 +1,118 @@
+// Ali has a deal for Sam's Patrol, and they amend it.
+
+import ../broker { Broker, Outcome }
+import ../core/events { Event }
+import ../core/offers {
+  Amendment, AmendmentReply, News, Offer, OfferId, PendingAmendment, Terms, UserId,
+}
+import ../core/samples { agreeing, ali, bea, camry, firm_at, january, patrol, sam }
+
+const deal_id = OfferId(1)
+const inspection_end = january(10, 10)
+const alis_cut = firm_at(86_000, today(18))
+
+fn today(hours: Int) -> Moment { january(7, hours) }
+
+// The deal is at revision 2. It holds Bea's offer for the Patrol, and Ali's for Dana's Camry.
+fn struck() -> Broker {
+  var broker = Broker.new(12h)
+  terms = Terms { price: 90_000, inspection: 72h, expires: january(8, 9) }
+  events: List<Event> = [
+    :list_car(patrol, sam),
+    :list_car(camry, UserId("dana")),
+    :make_offer(patrol, ali, terms),
+    :make_offer(patrol, bea, Terms { ..terms, price: 88_000, inspection: none }),
+    :make_offer(camry, ali, Terms { ..terms, price: 40_000, inspection: none }),
+  ]
+
+  for event in events { _ = broker.report(today(9), event) }
+  _ = broker.report(today(10), :accept(agreeing(sam, broker.deal())))
+  broker
+}
+
+// Ali has proposed this at 12:00, so the deal is at revision 3.
+fn proposed(amendment: Amendment) -> Broker {
+  var broker = struck()
+  _ = broker.report(today(12), propose(ali, 2, amendment))
+  broker
+}
+
+fn propose(by: UserId, revision: Int, amendment: Amendment) -> Event {
+  :propose_amendment(AmendmentReply { offer: deal_id, by, revision, amendment })
+}
+
+fn Broker.deal(self) -> Offer { @shopping_list(ali)[0] }
+
+fn Broker.held(self) -> List<Offer> { [@shopping_list(bea)[0], @shopping_list(ali)[1]] }
+
+// Each offer's number, news and revision, as its buyer is told them.
+fn Outcome.heard(self) -> List<(Int, News, Int)> {
+  to_buyers = @notices.filter(notice => notice.to == notice.offer.buyer)
+  to_buyers.map(notice => (Int(notice.offer.id), notice.news, Int(notice.offer.revision)))
+}
+
+// Reports an event that has to give this news to Ali and Sam alone, and returns the next deadline.
+fn Broker.step(edit self, now: Moment, event: Event, news: News) -> Moment? {
+  revision = @deal().revision
+  outcome = @report(now, event)
+  deal = @deal()
+  expect deal.revision == revision + 1 and @offers_for(patrol, sam)[0] == deal
+  expect outcome.notices.map(notice => (notice.to, notice.news, notice.offer, notice.deadline))
+    == [ali, sam].map(to => (to, news, deal, deal.deadline()))
+  expect @held() == struck().held()
+  outcome.next_deadline
+}
+
+test "a proposal leaves the deal as it was agreed" {
+  var broker = struck()
+  agreed = broker.deal()
+  _ = broker.step(today(12), propose(ali, 2, alis_cut), :amendment_proposed)
+  pending = PendingAmendment { by: ali, amendment: alis_cut }
+  expect broker.deal() == Offer { ..agreed, revision: 3, pending }
+  expect broker.deal().deadline() == inspection_end
+}
+
+test "a proposal is refused for the first reason that applies" {
+  var broker = struck()
+  bad = Amendment { ..firm_at(86_000, today(12)), inspection_until: today(11) }
+  beas = AmendmentReply { offer: OfferId(2), by: bea, revision: 2, amendment: bad }
+  expect broker.report(today(12), propose(bea, 1, bad)) fails :no_such_offer
+  expect broker.report(
+    today(12),
+    :propose_amendment(AmendmentReply { ..beas, revision: 1 }),
+  ) fails :out_of_date
+  expect broker.report(today(12), :propose_amendment(beas)) fails :not_a_deal
+  expect broker.report(today(12), propose(ali, 2, bad)) fails :expiry_passed
+  expect broker.report(today(11), propose(ali, 2, bad)) fails :deadline_too_soon
+
+  _ = broker.report(today(12), :pass_inspection(deal_id))
+  expect broker.report(today(12), propose(ali, 3, bad)) fails :no_inspection_due
+}
+
+test "either side can drop an amendment, once" {
+  var broker = proposed(alis_cut)
+  by = each(sam, ali)
+  expect broker.step(today(13), :drop_amendment(deal_id, by, 3), :amendment_dropped)
+    == inspection_end
+  expect broker.deal() == Offer { ..struck().deal(), revision: 4 }
+  expect broker.report(today(13), :drop_amendment(deal_id, by, 4)) fails :no_amendment
+}
+
+test "a pass voids an amendment with no extra notice" {
+  var broker = proposed(alis_cut)
+  expect broker.step(today(13), :pass_inspection(deal_id), :inspection_passed) is none
+  expect broker.deal() == Offer { ..struck().deal(), revision: 4, stage: :firm }
+  expect broker.report(today(13), :complete_sale(deal_id)).heard()[0] == (1, :sold, 5)
+}
+
+test "so does the end of the deal" {
+  var broker = proposed(alis_cut)
+  (event, news) = each(
+    (Event.fail_inspection(deal_id), News.inspection_failed),
+    (:back_out(deal_id, sam), :seller_backed_out),
+  )
+
+  outcome = broker.report(today(13), event)
+  expect outcome.heard() == [(1, news, 4), (2, :revived, 3), (3, :revived, 3)]
+  expect outcome.notices[0].offer.pending is none and outcome.next_deadline == january(8, 1)
+}
