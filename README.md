@@ -80,7 +80,7 @@ func main() {
 | `BackOut` | either side's | Ends a deal, and revives the offers that it held |
 | `Renew` | the buyer's | Gives fresh consent to a revived offer |
 | `CompleteSale` | the backend's | Ends a firm deal, and closes the car's and the buyer's other offers |
-| `Tick` | the backend's | Closes whatever is overdue, as any event that isn't refused does |
+| `Tick` | the backend's | Closes whatever is overdue and ends the amendments that have expired, as any event that isn't refused does |
 
 - **Errors.** A refused event returns a `broker.Refusal`, such as `RefusalOutOfDate`, and changes nothing. An empty name, or a price or a window that isn't positive, returns `ErrInvalidArgument`.
 - **Time.** Pass the time of the call, even for an inspection that failed yesterday or a tick that's late. New deadlines run from it, so an earlier time leaves the backups less time to renew, or none.

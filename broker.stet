@@ -28,7 +28,7 @@ pub type Broker { market: Market }
 // What the backend has to do after an event.
 pub data Outcome {
   // Send each one only to the person that it names, and in this order. Those about overdue offers
-  // come first, whoever's they are.
+  // and expired amendments come first, whoever's they are.
   notices: List<Notice>,
   // If the event made an offer, this is its number.
   new_offer: OfferId?,
@@ -44,8 +44,8 @@ export fn Broker.new(renewal_window: Window) -> Broker {
   Broker { market: Market.new(renewal_window) }
 }
 
-// Applies an event, after closing the offers whose deadlines have come. An event that's refused
-// changes nothing, so those offers then wait for the next one.
+// Applies an event, after ending the offers and amendments whose deadlines have come. An event
+// that's refused changes nothing, so those then wait for the next one.
 //
 // `now` is the time of this call, even for news of something earlier. New deadlines run from it, so
 // an earlier time would leave the buyers of revived offers less time to renew, or none.
@@ -129,7 +129,7 @@ export fn Broker.report(edit self, now: Moment, event: Event) -> Outcome fails R
   Outcome { notices, new_offer, next_deadline: @next_deadline() }
 }
 
-// Returns the earliest deadline of any offer.
+// Returns the earliest deadline of any offer, or expiry of any amendment.
 export fn Broker.next_deadline(self) -> Moment? {
   claim rules.is_earliest_deadline(result, @market.book)
 

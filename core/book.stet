@@ -3,7 +3,7 @@
 import ./index { Index, has_no_repeats }
 import ./offers { CarId, Obstacle, Offer, OfferId, UserId }
 import ./rules
-import ./timers { Timers }
+import ./timers { Timer, Timers, is_in_order }
 
 pub type Book {
   offers: Map<OfferId, Offer> = Map(),
@@ -28,6 +28,9 @@ pub type Book {
   claim every id, offer in @offers {
     if offer.deadline() is some(due) { @timers.has(due, id) }
   }
+  claim every id, offer in @offers {
+    if offer.amendment_deadline() is some(due) { @timers.has(due, id) }
+  }
 
   // The indexes have nothing else.
   claim every car: CarId, buyer: UserId {
@@ -43,7 +46,7 @@ pub type Book {
     @offers.get(id) is some(offer) and offer.is_deal() and offer.buyer == buyer
   }
   claim every due: Moment, id: OfferId {
-    if @timers.has(due, id) { @offers.get(id) is some(offer) and offer.deadline() == due }
+    if @timers.has(due, id) { @offers.get(id) is some(offer) and has_timer(offer, due) }
   }
 
 pub fn Book.new() -> Book {
@@ -106,27 +109,28 @@ pub fn Book.of_buyer(self, buyer: UserId) -> List<OfferId> {
 }
 
 pub fn Book.next_deadline(self) -> Moment? {
-  claim every id: OfferId {
-    if @get(id) is some(offer) and offer.deadline() is some(due) {
-      result is some(next) and next <= due
-    }
+  claim every due: Moment, id: OfferId {
+    if @get(id) is some(offer) and has_timer(offer, due) { result is some(next) and next <= due }
   }
 
   claim if result is some(next) {
-    any id: OfferId { @get(id) is some(offer) and offer.deadline() == next }
+    any id: OfferId { @get(id) is some(offer) and has_timer(offer, next) }
   }
 
   @timers.earliest()
 }
 
-pub fn Book.overdue(self, now: Moment) -> List<OfferId> {
-  claim has_no_repeats(result)
-  claim every id in result { @get(id) is some(offer) and offer.is_overdue(now) }
-  claim every id: OfferId {
-    if @get(id) is some(offer) and offer.is_overdue(now) { result.has(id) }
+// Returns each deadline that has come, in order. A deal's amendment may have one before its own.
+pub fn Book.overdue(self, now: Moment) -> List<Timer> {
+  claim is_in_order(result)
+  claim every timer in result {
+    timer.0 <= now and @get(timer.1) is some(offer) and has_timer(offer, timer.0)
   }
 
-  proof @timers.deadlines_are_unique()
+  claim every due: Moment, id: OfferId {
+    if due <= now and @get(id) is some(offer) and has_timer(offer, due) { result.has((due, id)) }
+  }
+
   @timers.due_by(now)
 }
 
@@ -161,6 +165,7 @@ fn Book.insert(edit self, offer: Offer) {
   @by_car.put(offer.car, offer.buyer, offer.id)
   @by_buyer.put(offer.buyer, offer.car, offer.id)
   if offer.deadline() is some(due) { @timers.add(due, offer.id) }
+  if offer.amendment_deadline() is some(due) { @timers.add(due, offer.id) }
   if offer.is_deal() {
     @car_deals[offer.car] = offer.id
     @buyer_deals[offer.buyer] = offer.id
@@ -174,10 +179,15 @@ fn Book.remove(edit self, id: OfferId) {
   @by_car.remove(offer.car, offer.buyer)
   @by_buyer.remove(offer.buyer, offer.car)
   if offer.deadline() is some(due) { @timers.remove(due, id) }
+  if offer.amendment_deadline() is some(due) { @timers.remove(due, id) }
   if offer.is_deal() {
     @car_deals.swap_remove(offer.car)
     @buyer_deals.swap_remove(offer.buyer)
   }
+}
+
+spec fn has_timer(offer: Offer, due: Moment) -> Bool {
+  offer.deadline() == due or offer.amendment_deadline() == due
 }
 
 // No other offer is between the same car and buyer, and if this is a deal, no other deal has

@@ -1,7 +1,8 @@
 // How an event changes the cars and offers. It's first checked and turned into a plan, which
 // changes nothing, and the plan is then carried out, which can't fail.
 //
-// Overdue offers are closed between the two, so a plan has to treat them as already gone.
+// Overdue offers are closed between the two, so a plan has to treat them as already gone. The same
+// goes for amendments that have expired, each of which will have raised its deal's revision.
 
 part invariants
 
@@ -55,13 +56,13 @@ pub fn Market.plan(self, event: Event, now: Moment) -> Plan fails Refusal {
     :accept(reply) => :change(@live(reply.offer, now).accept(reply, now))
     :renew(reply) => :change(@live(reply.offer, now).renew(reply, now))
     :withdraw(id, by) => :close(id, @live(id, now).withdrawal(by))
-    :back_out(id, by) => :change(@live(id, now).back_out(by))
+    :back_out(id, by) => :change(@live(id, now).as_of(now).back_out(by))
     :propose_amendment(reply) => :change(@live(reply.offer, now).propose_amendment(reply, now))
     :drop_amendment(id, by, revision) => :change(@live(id, now).drop_amendment(by, revision, now))
-    :pass_inspection(id) => :change(@live(id, now).pass_inspection())
-    :fail_inspection(id) => :change(@live(id, now).fail_inspection())
+    :pass_inspection(id) => :change(@live(id, now).as_of(now).pass_inspection())
+    :fail_inspection(id) => :change(@live(id, now).as_of(now).fail_inspection())
     :complete_sale(id) => {
-      deal = @live(id, now)
+      deal = @live(id, now).as_of(now)
       deal.check_firm()
       :sell(deal)
     }
@@ -91,8 +92,9 @@ fn Market.is_live(self, found: OfferId?, now: Moment) -> Bool {
   found is some(id) and not @book.at(id).is_overdue(now)
 }
 
-// Closing one of these only changes offers that are on hold, so the rest stay overdue. What it
-// revives gets a full window from `now`, so a buyer loses nothing if the backend was down.
+// Meets each deadline that has come, of an offer or of an amendment. Closing an offer only changes
+// others that are on hold, so the rest stay overdue. What it revives gets a full window from `now`,
+// so a buyer loses nothing if the backend was down.
 pub fn Market.close_overdue(edit self, now: Moment, edit notices: List<Notice>) {
   proved require @is_sound() and @is_aligned()
   claim @is_sound() and @is_aligned() and @differs_only_in_offers(old self)
@@ -100,23 +102,31 @@ pub fn Market.close_overdue(edit self, now: Moment, edit notices: List<Notice>) 
   claim every id: OfferId {
     if (old self).is_overdue(id, now) {
       @book.get(id) is none
+    } else if (old @book).get(id) is some(was) and was.is_deal() {
+      @book.get(id) == was.as_of(now)
     } else {
       is_eased((old @book).get(id), @book.get(id), now + @renewal_window)
     }
   }
 
-  ids = @book.overdue(now)
-  for done, id in ids {
+  timers = @book.overdue(now)
+  for done, timer in timers {
     invariant @is_sound() and @is_aligned() and @differs_only_in_offers(old self)
     invariant @has_announced(old self, old notices, notices, old @book)
     invariant every other: OfferId {
-      if ids[..done].has(other) {
+      was = (old @book).get(other)
+      if was is some(offer) and offer.deadline() is some(due) and timers[..done].has((due, other)) {
         @book.get(other) is none
+      } else if was is some(deal)
+          and deal.amendment_deadline() is some(due)
+          and timers[..done].has((due, other)) {
+        @book.get(other) == deal.as_of(now)
       } else {
-        is_eased((old @book).get(other), @book.get(other), now + @renewal_window)
+        is_eased(was, @book.get(other), now + @renewal_window)
       }
     }
 
+    (_, id) = timer
     @apply(@book.at(id).lapsed(), now, edit notices)
   }
 }

@@ -136,6 +136,8 @@ pub type News =
   | amendment_proposed
   // One side dropped the pending amendment, and the deal goes on as it was.
   | amendment_dropped
+  // Nobody accepted the pending amendment in time, and the deal goes on as it was.
+  | amendment_expired
 
 // An offer as it stands after some news.
 pub data Change { offer: Offer, news: News }
@@ -200,6 +202,18 @@ export fn Offer.deadline(self) -> Moment? {
 
 pub fn Offer.is_overdue(self, now: Moment) -> Bool { @deadline() is some(due) and due <= now }
 
+// Returns the moment at which the pending amendment lapses. That's none if the deal would fail by
+// then, which voids it.
+pub fn Offer.amendment_deadline(self) -> Moment? {
+  expires = (try @pending).amendment.expires
+  if @is_overdue(expires) { none } else { expires }
+}
+
+// Returns an offer that isn't overdue as it will be once the deadlines up to `now` have been met.
+pub fn Offer.as_of(self, now: Moment) -> Offer {
+  if @amendment_deadline() is some(due) and due <= now { @lapsed().offer } else { self }
+}
+
 // Any change voids a pending amendment, which was proposed for the deal as it stood.
 pub fn Offer.moved(self, stage: Stage, news: News) -> Change {
   revision = Size.of(@revision + 1) else panic("no offer changes 2^56 times")
@@ -261,7 +275,7 @@ pub fn Offer.propose_amendment(self, reply: AmendmentReply, now: Moment) -> Chan
     fail :deadline_too_soon
   }
 
-  var change = @moved(@stage, :amendment_proposed)
+  var change = @as_of(now).moved(@stage, :amendment_proposed)
   change.offer.pending = PendingAmendment { by: reply.by, amendment }
   change
 }
@@ -293,8 +307,9 @@ pub fn Offer.check_firm(self) fails Refusal {
   if @stage != :firm { fail :inspection_due }
 }
 
-// Closes an offer whose deadline has come.
+// Meets the offer's first deadline, which ends its amendment or else closes it.
 pub fn Offer.lapsed(self) -> Change {
+  if @amendment_deadline() is not none { return @moved(@stage, :amendment_expired) }
   news: News = match @stage {
     :revived(_) => :not_renewed
     :inspecting(_) => :inspection_overdue

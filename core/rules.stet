@@ -256,20 +256,21 @@ pub spec fn leads_to(news: News, offer: Offer) -> Bool {
     :renewed => offer.stage == :awaiting_seller
     :inspection_passed => offer.stage == :firm
     :amendment_proposed => is_deal(offer) and offer.pending is not none
-    :amendment_dropped => is_deal(offer) and offer.pending is none
+    :amendment_dropped | :amendment_expired => is_deal(offer) and offer.pending is none
     else => offer.stage == :closed
   }
 }
 
-// Rule 7.
+// Rule 7. It counts each offer's deadline, and each pending amendment's expiry.
 pub spec fn is_earliest_deadline(next: Moment?, book: Book) -> Bool {
   (every id: OfferId {
-    if book.get(id) is some(offer) and deadline(offer) is some(due) {
+    if book.get(id) is some(offer) and first_deadline(offer) is some(due) {
       next is some(first) and first <= due
     }
   })
-    and (next is none
-      or any id: OfferId { book.get(id) is some(offer) and deadline(offer) == next })
+    and (next is none or any id: OfferId {
+      book.get(id) is some(offer) and first_deadline(offer) == next
+    })
 }
 
 // Rule 8. A car is listed, under one seller, from that seller's listing until it's delisted or
@@ -312,6 +313,11 @@ pub spec fn numbers_are_fresh(
 spec fn deadline(offer: Offer) -> Moment? {
   if offer.stage is :revived(until) | :inspecting(until) { return until }
   if is_open(offer) { offer.terms.expires } else { none }
+}
+
+spec fn first_deadline(offer: Offer) -> Moment? {
+  pending = offer.pending else return deadline(offer)
+  if is_due(offer, pending.amendment.expires) { deadline(offer) } else { pending.amendment.expires }
 }
 
 spec fn is_due(offer: Offer, now: Moment) -> Bool { deadline(offer) is some(due) and due <= now }

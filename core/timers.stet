@@ -1,10 +1,11 @@
-// Keeps the offers' deadlines in order.
+// Keeps the deadlines of offers and their amendments in order.
 
 import sorted { SortedMap }
-import ./index { has_no_repeats }
 import ./offers { OfferId }
 
-pub type Timers { queue: SortedMap<(Moment, OfferId), ()> }
+pub type Timer = (Moment, OfferId)
+
+pub type Timers { queue: SortedMap<Timer, ()> }
   claim @queue.is_valid()
 
 pub fn Timers.new() -> Timers {
@@ -40,25 +41,22 @@ pub fn Timers.earliest(self) -> Moment? {
 }
 
 // The earliest deadline comes first, and in a tie the oldest offer.
-pub fn Timers.due_by(self, now: Moment) -> List<OfferId> {
+pub fn Timers.due_by(self, now: Moment) -> List<Timer> {
   claim every due: Moment, id: OfferId {
-    if @has(due, id) and due <= now { result.has(id) }
+    if @has(due, id) and due <= now { result.has((due, id)) }
   }
 
-  claim if @has_one_per_offer() { has_no_repeats(result) }
+  claim is_in_order(result)
+  claim every timer in result { @has(timer.0, timer.1) and timer.0 <= now }
 
-  claim every id in result {
-    any due: Moment { @has(due, id) and due <= now }
-  }
-
-  var ids = List<OfferId>()
+  var timers = List<Timer>()
   for entry in @queue.iter() {
     (due, id) = entry.key
     if due > now { break }
-    ids.push(id)
+    timers.push((due, id))
   }
 
-  ids
+  timers
 }
 
 pub spec fn Timers.has(self, due: Moment, id: OfferId) -> Bool {
@@ -69,15 +67,8 @@ spec fn Timers.differs_only_at(self, other: Timers, due: Moment, id: OfferId) ->
   every d: Moment, i: OfferId { (d, i) == (due, id) or @has(d, i) == other.has(d, i) }
 }
 
-spec fn Timers.has_one_per_offer(self) -> Bool {
-  every a in @queue.entries() {
-    every b in @queue.entries() { a.key.1 != b.key.1 or a.key == b.key }
+pub spec fn is_in_order(timers: [Timer]) -> Bool {
+  every j in 0..timers.size {
+    every i in 0..j { timers[i] < timers[j] }
   }
-}
-
-pub proof fn Timers.deadlines_are_unique(self) {
-  require every a: Moment, b: Moment, id: OfferId { a == b or not @has(a, id) or not @has(b, id) }
-  claim @has_one_per_offer()
-
-  prove every entry in @queue.entries() { @has(entry.key.0, entry.key.1) }
 }

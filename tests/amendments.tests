@@ -5,7 +5,7 @@ import ../core/events { Event }
 import ../core/offers {
   Amendment, AmendmentReply, News, Offer, OfferId, PendingAmendment, Terms, UserId,
 }
-import ../core/samples { agreeing, ali, bea, camry, firm_at, january, patrol, sam }
+import ../core/samples { agreeing, ali, as_is, bea, camry, cy, firm_at, january, patrol, sam }
 
 const deal_id = OfferId(1)
 const inspection_end = january(10, 10)
@@ -66,7 +66,7 @@ fn Broker.step(edit self, now: Moment, event: Event, news: News) -> Moment? {
 test "a proposal leaves the deal as it was agreed" {
   var broker = struck()
   agreed = broker.deal()
-  _ = broker.step(today(12), propose(ali, 2, alis_cut), :amendment_proposed)
+  expect broker.step(today(12), propose(ali, 2, alis_cut), :amendment_proposed) == today(18)
   pending = PendingAmendment { by: ali, amendment: alis_cut }
   expect broker.deal() == Offer { ..agreed, revision: 3, pending }
   expect broker.deal().deadline() == inspection_end
@@ -115,4 +115,50 @@ test "so does the end of the deal" {
   outcome = broker.report(today(13), event)
   expect outcome.heard() == [(1, news, 4), (2, :revived, 3), (3, :revived, 3)]
   expect outcome.notices[0].offer.pending is none and outcome.next_deadline == january(8, 1)
+}
+
+test "an amendment lapses at its expiry, and the deal goes on" {
+  var broker = proposed(alis_cut)
+  expect broker.report(today(18) - 1us, :tick).notices.is_empty()
+  expect broker.report(today(18), :drop_amendment(deal_id, sam, 3)) fails :no_amendment
+  expect broker.step(today(18), :tick, :amendment_expired) == inspection_end
+  expect broker.deal() == Offer { ..struck().deal(), revision: 4 }
+}
+
+test "a late tick tells of the expiry, and then of the overdue inspection" {
+  var broker = proposed(alis_cut)
+  expect broker.report(inspection_end, :tick).heard()
+    == [(1, :amendment_expired, 4), (1, :inspection_overdue, 5), (2, :revived, 3), (3, :revived, 3)]
+}
+
+test "an inspection that's overdue first, or at the same moment, just fails the deal" {
+  expires = inspection_end + each(0s, 1us)
+  var broker = proposed(Amendment { price: 90_000, inspection_until: january(12, 10), expires })
+  expect broker.next_deadline() == inspection_end
+
+  outcome = broker.report(expires, :tick)
+  expect outcome.heard() == [(1, :inspection_overdue, 4), (2, :revived, 3), (3, :revived, 3)]
+  expect outcome.next_deadline == expires + 12h
+}
+
+test "an event that comes before the tick follows the expiry, with a revision of its own" {
+  var broker = proposed(alis_cut)
+  (event, news) = each(
+    (propose(sam, 3, firm_at(87_500, today(20))), News.amendment_proposed),
+    (:pass_inspection(deal_id), :inspection_passed),
+    (:fail_inspection(deal_id), :inspection_failed),
+    (:back_out(deal_id, ali), :buyer_backed_out),
+  )
+
+  expect broker.report(today(18), event).heard()[..2] == [(1, :amendment_expired, 4), (1, news, 5)]
+}
+
+test "an amendment's expiry takes its turn among other offers' deadlines" {
+  var broker = proposed(alis_cut)
+  for (buyer, expires) in [(bea, today(19)), (cy, today(17))] {
+    _ = broker.report(today(12), :make_offer(camry, buyer, Terms { ..as_is(1), expires }))
+  }
+
+  expect broker.report(inspection_end, :tick).heard()[..4]
+    == [(5, :expired, 2), (1, :amendment_expired, 4), (4, :expired, 2), (1, :inspection_overdue, 5)]
 }

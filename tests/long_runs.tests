@@ -3,7 +3,7 @@ import ../core/events { Event }
 import ../core/notices { Notice }
 import ../core/offers { News, Refusal }
 import ../core/samples { bea }
-import ./model { Model, deadline_of }
+import ./model { Model }
 import ./traffic { Traffic, cars, live_offers, people }
 
 const window = 3h
@@ -29,7 +29,7 @@ fn compare_with_model(seed: Int, steps: Int) -> Set<Text> {
 
     outcome = broker.report(now, event)
     expect by_offer(outcome.notices) == by_offer(model.notices)
-    expect outcome.next_deadline == model.offers.filter_map(deadline_of).min()
+    expect outcome.next_deadline == model.deadlines().first()?.0
     expect outcome.new_offer.map(id => Int(id))
       == if model.made > made_before { some(model.made) } else { none }
     expect live_offers(broker) == model.offers

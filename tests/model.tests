@@ -15,18 +15,30 @@ pub data Model {
   notices: List<Notice> = [],
 }
 
-pub fn deadline_of(offer: Offer) -> Moment? {
+fn deadline_of(offer: Offer) -> Moment? {
   if offer.stage is :revived(until) | :inspecting(until) { return until }
   if offer.stage is :awaiting_buyer | :awaiting_seller { offer.terms.expires } else { none }
 }
 
 fn is_deal(offer: Offer) -> Bool { offer.stage is :firm | :inspecting(_) }
 
+// Returns every offer's deadline and every amendment's expiry, earliest first.
+pub fn Model.deadlines(self) -> List<(Moment, OfferId)> {
+  closings = @offers.filter_map(offer => (try deadline_of(offer), offer.id))
+  expiries = @offers.filter_map(offer => ((try offer.pending).amendment.expires, offer.id))
+  (closings + expiries).sorted()
+}
+
 // Returns the model after the event, with that event's notices.
 pub fn Model.after(self, now: Moment, event: Event) -> Model fails Refusal {
   var next = Model { ..self, notices: [] }
-  overdue = @offers.filter(offer => deadline_of(offer) is some(due) and due <= now)
-  for offer in overdue.sorted_by(offer => deadline_of(offer) else now) {
+  for (due, id) in @deadlines().filter(deadline => deadline.0 <= now) {
+    offer = copy (next.offers.first_where(live => live.id == id) else continue)
+    if deadline_of(offer) != due {
+      next.set(offer, offer.stage, :amendment_expired)
+      continue
+    }
+
     var news = News.expired
     if offer.stage is :revived(_) { news = :not_renewed }
     if is_deal(offer) { news = :inspection_overdue }
@@ -128,7 +140,7 @@ fn Model.act(edit self, now: Moment, event: Event) fails Refusal {
     }
     :drop_amendment(id, _, _) => {
       deal = @find(id)
-      if (deal.pending?.amendment.expires else now) <= now { fail :no_amendment }
+      if deal.pending is none { fail :no_amendment }
       @set(deal, deal.stage, :amendment_dropped)
     }
     :pass_inspection(id) => @set(@inspected(id), :firm, :inspection_passed)
