@@ -74,6 +74,7 @@ func main() {
 | `Accept` | the side that's awaited | Strikes a deal, and puts the offers around it on hold |
 | `Withdraw` | either side's | Closes an offer that isn't a deal |
 | `ProposeAmendment` | either side's | Proposes a deal's price, and the end of its inspection or none, until an expiry |
+| `AcceptAmendment` | the other side's | Gives the deal that price and inspection, and makes it firm if there's none |
 | `DropAmendment` | either side's | Drops the pending amendment, and leaves the deal as it was |
 | `PassInspection` | the backend's | Makes a deal firm |
 | `FailInspection` | the backend's | Ends a deal, and revives the offers that it held |
@@ -114,7 +115,7 @@ It begins with the CRC-32 of all that follows the space, in hex, so store it byt
 | `make_offer` | `[car, buyer, terms]` |
 | `counter`, `accept`, `renew` | An object with the `offer`'s number, who it's `by`, the `revision` and the `terms` |
 | `withdraw`, `back_out` | `[offer, by]` |
-| `propose_amendment` | An object with the `offer`'s number, who it's `by`, the `revision` and the `amendment` |
+| `propose_amendment`, `accept_amendment` | An object with the `offer`'s number, who it's `by`, the `revision` and the `amendment` |
 | `drop_amendment` | `[offer, by, revision]` |
 | `pass_inspection`, `fail_inspection`, `complete_sale` | The offer's number |
 | `tick` | None, so it's just `"event":"tick"` |

@@ -22,6 +22,8 @@ pub type Event =
   | back_out(offer: OfferId, by: UserId)
   // Either side of a deal proposes an amendment, in place of any that's pending.
   | propose_amendment(reply: AmendmentReply)
+  // The other side accepts the pending amendment, which the reply has to repeat exactly.
+  | accept_amendment(reply: AmendmentReply)
   // Either side drops the pending amendment, and quotes the revision that they were shown.
   | drop_amendment(offer: OfferId, by: UserId, revision: Int)
   // The car in a deal passed its inspection.

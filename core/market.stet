@@ -58,6 +58,7 @@ pub fn Market.plan(self, event: Event, now: Moment) -> Plan fails Refusal {
     :withdraw(id, by) => :close(id, @live(id, now).withdrawal(by))
     :back_out(id, by) => :change(@live(id, now).as_of(now).back_out(by))
     :propose_amendment(reply) => :change(@live(reply.offer, now).propose_amendment(reply, now))
+    :accept_amendment(reply) => :change(@live(reply.offer, now).accept_amendment(reply, now))
     :drop_amendment(id, by, revision) => :change(@live(id, now).drop_amendment(by, revision, now))
     :pass_inspection(id) => :change(@live(id, now).as_of(now).pass_inspection())
     :fail_inspection(id) => :change(@live(id, now).as_of(now).fail_inspection())

@@ -18,7 +18,8 @@ pub type Window = Duration where it > 0s
 // What one side proposes to the other.
 pub data Terms {
   price: Aed,
-  // If this is given, the car has to pass an inspection within that long of the acceptance.
+  // If this is given, the car has to pass an inspection within that long of the acceptance,
+  // unless an amendment sets another time.
   inspection: Window?,
   // The terms can be accepted before this moment, but not at it.
   expires: Moment,
@@ -134,6 +135,8 @@ pub type News =
   | car_delisted
   // One side of the deal proposed an amendment.
   | amendment_proposed
+  // The other side accepted the pending amendment, so the deal has its price and its inspection.
+  | amended
   // One side dropped the pending amendment, and the deal goes on as it was.
   | amendment_dropped
   // Nobody accepted the pending amendment in time, and the deal goes on as it was.
@@ -278,6 +281,18 @@ pub fn Offer.propose_amendment(self, reply: AmendmentReply, now: Moment) -> Chan
   var change = @as_of(now).moved(@stage, :amendment_proposed)
   change.offer.pending = PendingAmendment { by: reply.by, amendment }
   change
+}
+
+pub fn Offer.accept_amendment(self, reply: AmendmentReply, now: Moment) -> Change fails Refusal {
+  @check_current_deal(reply.by, reply.revision)
+  PendingAmendment { by, amendment } = @live_amendment(now)
+  if reply.by == by { fail :own_proposal }
+  if reply.amendment != amendment { fail :terms_differ }
+  var deal = Offer { ..self, is_amended: true }
+  deal.terms.price = amendment.price
+  if amendment.inspection_until is some(until) { return deal.moved(:inspecting(until), :amended) }
+  deal.terms.inspection = none
+  deal.moved(:firm, :amended)
 }
 
 pub fn Offer.drop_amendment(self, by: UserId, revision: Int, now: Moment) -> Change fails Refusal {

@@ -25,6 +25,7 @@ type WrittenEvent =
   | withdraw(offer: OfferId, by: UserId)
   | back_out(offer: OfferId, by: UserId)
   | propose_amendment(reply: AmendmentReply)
+  | accept_amendment(reply: AmendmentReply)
   | drop_amendment(offer: OfferId, by: UserId, revision: Int)
   | pass_inspection(offer: OfferId)
   | fail_inspection(offer: OfferId)
@@ -59,6 +60,7 @@ fn WrittenEvent.of(event: Event) -> WrittenEvent {
     :withdraw(id, by) => :withdraw(id, by)
     :back_out(id, by) => :back_out(id, by)
     :propose_amendment(reply) => :propose_amendment(reply)
+    :accept_amendment(reply) => :accept_amendment(reply)
     :drop_amendment(id, by, revision) => :drop_amendment(id, by, revision)
     :pass_inspection(id) => :pass_inspection(id)
     :fail_inspection(id) => :fail_inspection(id)
@@ -78,6 +80,7 @@ fn WrittenEvent.event(self) -> Event {
     :withdraw(id, by) => :withdraw(id, by)
     :back_out(id, by) => :back_out(id, by)
     :propose_amendment(reply) => :propose_amendment(reply)
+    :accept_amendment(reply) => :accept_amendment(reply)
     :drop_amendment(id, by, revision) => :drop_amendment(id, by, revision)
     :pass_inspection(id) => :pass_inspection(id)
     :fail_inspection(id) => :fail_inspection(id)

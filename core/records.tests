@@ -52,13 +52,18 @@ test "the first release's records are still read" {
 // The same goes for these, from the release that added amendments.
 const amendment_records: List<Text> = [
   `d0dedb7f {"at":"1970-01-01T09:00:00.000Z","event":{"propose_amendment":{"offer":1,"by":"ali","revision":2,"amendment":{"price":86000.50,"inspection_until":"1970-01-05T00:00:00.000Z","expires":"1970-01-01T18:00:00.000Z"}}}}`,
+  `bdb758f8 {"at":"1970-01-01T09:00:00.000Z","event":{"accept_amendment":{"offer":1,"by":"ali","revision":2,"amendment":{"price":86000.50,"expires":"1970-01-01T18:00:00.000Z"}}}}`,
   `dc4cea69 {"at":"1970-01-01T09:00:00.000Z","event":{"drop_amendment":[1,"ali",2]}}`,
 ]
 
 test "the first records of amendments are still read" {
   amendment = Amendment { ..firm_at(86_000.5, hour(18)), inspection_until: hour(96) }
   reply = AmendmentReply { offer: OfferId(1), by: ali, revision: 2, amendment }
-  events: List<Event> = [:propose_amendment(reply), :drop_amendment(OfferId(1), ali, 2)]
+  events: List<Event> = [
+    :propose_amendment(reply),
+    :accept_amendment(AmendmentReply { ..reply, amendment: firm_at(86_000.5, hour(18)) }),
+    :drop_amendment(OfferId(1), ali, 2),
+  ]
 
   expect amendment_records.map(line => from_line(line)) == events.map(event => (hour(9), event))
 }

@@ -35,6 +35,8 @@ pub spec fn is_valid(event: Event, book: Book, sellers: Map<CarId, UserId>, now:
       } else {
         true
       }
+    :accept_amendment(reply) =>
+      live(book, reply.offer, now) is some(deal) and accepts_amendment_exactly(reply, deal, now)
     :drop_amendment(id, by, revision) => live(book, id, now) is some(deal)
       and may_amend(by, revision, deal)
       and deal.pending is some(pending)
@@ -48,6 +50,15 @@ pub spec fn is_valid(event: Event, book: Book, sellers: Map<CarId, UserId>, now:
 
 spec fn may_amend(user: UserId, revision: Int, deal: Offer) -> Bool {
   is_deal(deal) and is_party(user, deal) and revision == deal.revision
+}
+
+spec fn accepts_amendment_exactly(reply: AmendmentReply, deal: Offer, now: Moment) -> Bool {
+  reply.offer == deal.id
+    and may_amend(reply.by, reply.revision, deal)
+    and deal.pending is some(pending)
+    and reply.by != pending.by
+    and reply.amendment == pending.amendment
+    and now < pending.amendment.expires
 }
 
 // What an event that succeeds does to its own offer. `closed_exactly_when_due` covers the events

@@ -7,7 +7,8 @@ import ./book { Book }
 import ./events { Event }
 import ./notices { Notice }
 import ./offers {
-  CarId, News, Offer, OfferId, PendingAmendment, Reply, Stage, Terms, UserId, Window,
+  AmendmentReply, CarId, News, Offer, OfferId, PendingAmendment, Reply, Stage, Terms, UserId,
+  Window,
 }
 
 // Rules 1 and 2.
@@ -132,7 +133,7 @@ pub spec fn is_private(notice: Notice, book: Book) -> Bool {
 pub spec fn is_from_stranger(event: Event, book: Book) -> Bool {
   match event {
     :counter(reply) | :accept(reply) | :renew(reply) => not is_own(reply.offer, reply.by, book)
-    :propose_amendment(reply) => not is_own(reply.offer, reply.by, book)
+    :propose_amendment(reply) | :accept_amendment(reply) => not is_own(reply.offer, reply.by, book)
     :withdraw(id, by) | :back_out(id, by) | :drop_amendment(id, by, _) => not is_own(id, by, book)
     else => false
   }
@@ -158,7 +159,7 @@ spec fn actor(event: Event) -> UserId? {
   match event {
     :list_car(_, user) | :delist_car(_, user) | :make_offer(_, user, _) => user
     :withdraw(_, user) | :back_out(_, user) | :drop_amendment(_, user, _) => user
-    :propose_amendment(reply) => reply.by
+    :propose_amendment(reply) | :accept_amendment(reply) => reply.by
     :counter(reply) | :accept(reply) | :renew(reply) => reply.by
     :pass_inspection(_) | :fail_inspection(_) | :complete_sale(_) | :tick => none
   }
@@ -256,6 +257,7 @@ pub spec fn leads_to(news: News, offer: Offer) -> Bool {
     :renewed => offer.stage == :awaiting_seller
     :inspection_passed => offer.stage == :firm
     :amendment_proposed => is_deal(offer) and offer.pending is not none
+    :amended => is_deal(offer) and offer.pending is none and offer.is_amended
     :amendment_dropped | :amendment_expired => is_deal(offer) and offer.pending is none
     else => offer.stage == :closed
   }

@@ -10,6 +10,7 @@ import ../core/samples { agreeing, ali, as_is, bea, camry, cy, firm_at, january,
 const deal_id = OfferId(1)
 const inspection_end = january(10, 10)
 const alis_cut = firm_at(86_000, today(18))
+const sams_cut = firm_at(87_500, today(20))
 
 fn today(hours: Int) -> Moment { january(7, hours) }
 
@@ -39,6 +40,10 @@ fn proposed(amendment: Amendment) -> Broker {
 
 fn propose(by: UserId, revision: Int, amendment: Amendment) -> Event {
   :propose_amendment(AmendmentReply { offer: deal_id, by, revision, amendment })
+}
+
+fn accept(by: UserId, revision: Int, amendment: Amendment) -> Event {
+  :accept_amendment(AmendmentReply { offer: deal_id, by, revision, amendment })
 }
 
 fn Broker.deal(self) -> Offer { @shopping_list(ali)[0] }
@@ -120,6 +125,7 @@ test "so does the end of the deal" {
 test "an amendment lapses at its expiry, and the deal goes on" {
   var broker = proposed(alis_cut)
   expect broker.report(today(18) - 1us, :tick).notices.is_empty()
+  expect broker.report(today(18), accept(sam, 3, alis_cut)) fails :no_amendment
   expect broker.report(today(18), :drop_amendment(deal_id, sam, 3)) fails :no_amendment
   expect broker.step(today(18), :tick, :amendment_expired) == inspection_end
   expect broker.deal() == Offer { ..struck().deal(), revision: 4 }
@@ -144,7 +150,7 @@ test "an inspection that's overdue first, or at the same moment, just fails the 
 test "an event that comes before the tick follows the expiry, with a revision of its own" {
   var broker = proposed(alis_cut)
   (event, news) = each(
-    (propose(sam, 3, firm_at(87_500, today(20))), News.amendment_proposed),
+    (propose(sam, 3, sams_cut), News.amendment_proposed),
     (:pass_inspection(deal_id), :inspection_passed),
     (:fail_inspection(deal_id), :inspection_failed),
     (:back_out(deal_id, ali), :buyer_backed_out),
@@ -161,4 +167,77 @@ test "an amendment's expiry takes its turn among other offers' deadlines" {
 
   expect broker.report(inspection_end, :tick).heard()[..4]
     == [(5, :expired, 2), (1, :amendment_expired, 4), (4, :expired, 2), (1, :inspection_overdue, 5)]
+}
+
+test "the price is bargained down, and nobody else is disturbed" {
+  var broker = proposed(alis_cut)
+  expect broker.step(today(13), propose(sam, 3, sams_cut), :amendment_proposed) == today(20)
+  expect broker.deal().pending == PendingAmendment { by: sam, amendment: sams_cut }
+  expect broker.step(today(14), accept(ali, 4, sams_cut), :amended) is none
+
+  terms = Terms { price: 87_500, inspection: none, expires: january(8, 9) }
+  expect broker.deal()
+    == Offer { ..struck().deal(), revision: 5, terms, stage: :firm, is_amended: true }
+  expect broker.held().map(offer => (offer.stage, offer.revision))
+    == [(:backup, 2), (:suspended, 2)]
+  expect broker.report(
+    today(15),
+    propose(ali, 5, Amendment { ..sams_cut, inspection_until: inspection_end }),
+  ) fails :no_inspection_due
+}
+
+test "only the other side accepts, and only exactly what's pending" {
+  var broker = proposed(alis_cut)
+  _ = broker.report(today(13), propose(sam, 3, sams_cut))
+  (now, saved) = (today(13) + 30m, broker.save())
+  other = each(
+    Amendment { ..sams_cut, price: 87_499.99 },
+    Amendment { ..sams_cut, inspection_until: inspection_end },
+    Amendment { ..sams_cut, expires: today(20) + 1us },
+  )
+
+  beas = AmendmentReply { offer: OfferId(2), by: bea, revision: 2, amendment: sams_cut }
+  expect broker.report(now, accept(sam, 3, alis_cut)) fails :out_of_date
+  expect broker.report(now, accept(sam, 4, each(sams_cut, other))) fails :own_proposal
+  expect broker.report(now, accept(ali, 4, other)) fails :terms_differ
+  expect broker.report(now, accept(bea, 4, each(sams_cut, other))) fails :no_such_offer
+  expect broker.report(now, :counter(agreeing(ali, broker.deal()))) fails :is_a_deal
+  expect broker.report(now, :accept(agreeing(ali, broker.deal()))) fails :is_a_deal
+  expect broker.report(now, :propose_amendment(beas)) fails :not_a_deal
+  expect broker.save() == saved
+}
+
+test "both sides can wait for a late garage" {
+  until = january(12, 10)
+  extension = Amendment { price: 90_000, inspection_until: until, expires: inspection_end }
+  var broker = struck()
+  expect broker.report(
+    today(12),
+    propose(ali, 2, Amendment { ..extension, expires: until + 1us }),
+  ) fails :deadline_too_soon
+
+  _ = broker.report(today(12), propose(ali, 2, extension))
+  expect broker.step(today(13), accept(sam, 3, extension), :amended) == until
+  expect broker.deal()
+    == Offer { ..struck().deal(), revision: 4, stage: :inspecting(until), is_amended: true }
+  expect broker.step(january(11, 10), :pass_inspection(deal_id), :inspection_passed) is none
+  expect broker.deal().stage == :firm
+}
+
+test "an inspection can be cut short, but an acceptance never leaves it overdue" {
+  sooner = Amendment { ..alis_cut, inspection_until: today(18) }
+  var broker = proposed(sooner)
+  expect broker.step(today(18) - 1us, accept(sam, 3, sooner), :amended) == today(18)
+  expect broker.report(today(18), :tick).heard()[0] == (1, :inspection_overdue, 5)
+}
+
+test "an extension can't be accepted once the inspection is overdue" {
+  extension = Amendment {
+    price: 90_000,
+    inspection_until: january(12, 10),
+    expires: january(11, 0),
+  }
+
+  var broker = proposed(extension)
+  expect broker.report(inspection_end, accept(sam, 3, extension)) fails :no_such_offer
 }

@@ -54,7 +54,8 @@ pub fn Model.after(self, now: Moment, event: Event) -> Model fails Refusal {
 
   // It doesn't count an amendment's expiry in the revision either, as nobody has been told of it.
   quoted = match event {
-    :propose_amendment(reply) => some((reply.offer, reply.by, reply.revision))
+    :propose_amendment(reply) | :accept_amendment(reply) =>
+      some((reply.offer, reply.by, reply.revision))
     :drop_amendment(id, by, revision) => some((id, by, revision))
     else => none
   }
@@ -137,6 +138,20 @@ fn Model.act(edit self, now: Moment, event: Event) fails Refusal {
       }
 
       @set(deal, deal.stage, :amendment_proposed, PendingAmendment { by: reply.by, amendment })
+    }
+    :accept_amendment(reply) => {
+      var deal = @find(reply.offer)
+      pending = deal.pending else fail :no_amendment
+      if pending.by == reply.by { fail :own_proposal }
+      if pending.amendment != reply.amendment { fail :terms_differ }
+      deal.is_amended = true
+      deal.terms.price = reply.amendment.price
+      if reply.amendment.inspection_until is some(until) {
+        @set(deal, :inspecting(until), :amended)
+      } else {
+        deal.terms.inspection = none
+        @set(deal, :firm, :amended)
+      }
     }
     :drop_amendment(id, _, _) => {
       deal = @find(id)

@@ -75,7 +75,15 @@ fn Traffic.about_amending(edit self, offer: Offer, by: UserId) -> Event {
 
   fresh = AmendmentReply { offer: offer.id, by, revision: offer.revision, amendment }
   if offer.pending is none and not @one_in(4) { return :propose_amendment(fresh) }
-  @pick([Event.propose_amendment(fresh), :drop_amendment(offer.id, by, offer.revision)])
+  agreed = AmendmentReply { ..fresh, amendment: offer.pending?.amendment else amendment }
+  @pick([
+    Event.accept_amendment(agreed),
+    :accept_amendment(agreed),
+    :accept_amendment(agreed),
+    :accept_amendment(fresh),
+    :propose_amendment(fresh),
+    :drop_amendment(offer.id, by, offer.revision),
+  ])
 }
 
 fn Traffic.price_for(edit self, buyer: UserId) -> Aed {

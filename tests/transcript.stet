@@ -40,6 +40,7 @@ fn event_text(event: Event) -> Text {
     :withdraw(id, by) => "withdraw {id} {by}"
     :back_out(id, by) => "back_out {id} {by}"
     :propose_amendment(reply) => "propose_amendment {amendment_reply_text(reply)}"
+    :accept_amendment(reply) => "accept_amendment {amendment_reply_text(reply)}"
     :drop_amendment(id, by, revision) => "drop_amendment {id} {by} {revision}"
     :pass_inspection(id) => "pass_inspection {id}"
     :fail_inspection(id) => "fail_inspection {id}"

@@ -170,6 +170,8 @@ func (w *words) event() broker.Event {
 		return broker.EventBackOut{Offer: w.number(), By: w.text()}
 	case "propose_amendment":
 		return broker.EventProposeAmendment{Reply: w.amendmentReply()}
+	case "accept_amendment":
+		return broker.EventAcceptAmendment{Reply: w.amendmentReply()}
 	case "drop_amendment":
 		return broker.EventDropAmendment{Offer: w.number(), By: w.text(), Revision: w.number()}
 	case "pass_inspection":

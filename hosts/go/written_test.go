@@ -48,6 +48,9 @@ func inUTC(event broker.Event) broker.Event {
 	case broker.EventProposeAmendment:
 		e.Reply.Amendment = amendmentInUTC(e.Reply.Amendment)
 		return e
+	case broker.EventAcceptAmendment:
+		e.Reply.Amendment = amendmentInUTC(e.Reply.Amendment)
+		return e
 	}
 	return event
 }
