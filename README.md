@@ -80,7 +80,7 @@ func main() {
 | `FailInspection` | the backend's | Ends a deal, and revives the offers that it held |
 | `BackOut` | either side's | Ends a deal, and revives the offers that it held |
 | `Renew` | the buyer's | Gives fresh consent to a revived offer |
-| `CompleteSale` | the backend's | Ends a firm deal, and closes the car's and the buyer's other offers |
+| `CompleteSale` | the backend's | Ends a firm deal, and closes the car's and the buyer's other offers. It may give the price that was `Paid`, and has to if the deal `IsAmended` |
 | `Tick` | the backend's | Closes whatever is overdue and ends the amendments that have expired, as any event that isn't refused does |
 
 - **Errors.** A refused event returns a `broker.Refusal`, such as `RefusalOutOfDate`, and changes nothing. An empty name, or a price or a window that isn't positive, returns `ErrInvalidArgument`.
@@ -118,6 +118,7 @@ It begins with the CRC-32 of all that follows the space, in hex, so store it byt
 | `propose_amendment`, `accept_amendment` | An object with the `offer`'s number, who it's `by`, the `revision` and the `amendment` |
 | `drop_amendment` | `[offer, by, revision]` |
 | `pass_inspection`, `fail_inspection`, `complete_sale` | The offer's number |
+| `complete_sale_at` | `[offer, price]`, for a `CompleteSale` that gives its price |
 | `tick` | None, so it's just `"event":"tick"` |
 
 Terms have the `price` in dirhams, the `inspection` window in seconds if there is one, and the time when the offer `expires`. An amendment has its `price`, `inspection_until` if there's an inspection, and the time when it `expires`.

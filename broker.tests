@@ -169,7 +169,7 @@ test "a failed inspection revives the backups and the buyer's other offers" {
 test "a passed inspection is final, and the backups wait for the sale" {
   var broker = with_deal(inspected(90_000))
   deal = broker.offer(ali, patrol)
-  expect broker.report(hour(5), :complete_sale(deal.id)) fails :inspection_due
+  expect broker.report(hour(5), :complete_sale(deal.id, none)) fails :inspection_due
 
   outcome = broker.report(hour(5), :pass_inspection(deal.id))
   expect outcome.heard() == [(ali, patrol, :inspection_passed)]
@@ -179,9 +179,9 @@ test "a passed inspection is final, and the backups wait for the sale" {
 
 test "a sale closes the car's offers and the buyer's, and the buyer can start again" {
   var broker = with_deal(as_is(90_000))
-  expect broker.report(hour(2), :complete_sale(broker.offer(cy, camry).id)) fails :not_a_deal
+  expect broker.report(hour(2), :complete_sale(broker.offer(cy, camry).id, none)) fails :not_a_deal
 
-  outcome = broker.report(hour(2), :complete_sale(broker.offer(ali, patrol).id))
+  outcome = broker.report(hour(2), :complete_sale(broker.offer(ali, patrol).id, none))
   expect outcome.heard()
     == [(ali, patrol, :sold), (bea, patrol, :sold_elsewhere), (ali, camry, :bought_elsewhere)]
   expect broker.report(hour(3), :make_offer(patrol, cy, as_is(1))) fails :no_such_car

@@ -1,6 +1,6 @@
 // What the backend reports.
 
-import ./offers { AmendmentReply, CarId, OfferId, Reply, Terms, UserId }
+import ./offers { Aed, AmendmentReply, CarId, OfferId, Reply, Terms, UserId }
 
 // Something that happened on the site. The backend vouches that each person is who it says.
 pub type Event =
@@ -31,6 +31,7 @@ pub type Event =
   // The car in a deal failed its inspection.
   | fail_inspection(offer: OfferId)
   // A firm deal has been paid for. That delists the car, and ends the buyer's shopping list.
-  | complete_sale(offer: OfferId)
+  // The price that was paid has to be given if the deal has been amended.
+  | complete_sale(offer: OfferId, paid: Aed?)
   // Nothing but time has passed. Report this when the next deadline comes.
   | tick

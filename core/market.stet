@@ -62,9 +62,9 @@ pub fn Market.plan(self, event: Event, now: Moment) -> Plan fails Refusal {
     :drop_amendment(id, by, revision) => :change(@live(id, now).drop_amendment(by, revision, now))
     :pass_inspection(id) => :change(@live(id, now).as_of(now).pass_inspection())
     :fail_inspection(id) => :change(@live(id, now).as_of(now).fail_inspection())
-    :complete_sale(id) => {
+    :complete_sale(id, paid) => {
       deal = @live(id, now).as_of(now)
-      deal.check_firm()
+      deal.check_sale(paid)
       :sell(deal)
     }
     :tick => :wait

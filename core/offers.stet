@@ -173,6 +173,7 @@ pub table Refusal   | reason: Str {
   expiry_passed     | "the terms have already expired"
   deadline_too_soon | "the inspection would end before the amendment expires"
   no_amendment      | "the deal has no pending amendment, or it has expired"
+  price_needed      | "the deal has been amended, so the sale has to give the price that was paid"
 }
 
 pub Refusal is Shown {
@@ -317,9 +318,12 @@ pub fn Offer.fail_inspection(self) -> Change fails Refusal {
   @moved(:closed, :inspection_failed)
 }
 
-pub fn Offer.check_firm(self) fails Refusal {
+// A payment can cross an amendment, so once there's been one, the price is never assumed.
+pub fn Offer.check_sale(self, paid: Aed?) fails Refusal {
   if not @is_deal() { fail :not_a_deal }
   if @stage != :firm { fail :inspection_due }
+  if paid is some(price) and price != @terms.price { fail :terms_differ }
+  if paid is none and @is_amended { fail :price_needed }
 }
 
 // Meets the offer's first deadline, which ends its amendment or else closes it.

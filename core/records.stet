@@ -30,6 +30,8 @@ type WrittenEvent =
   | pass_inspection(offer: OfferId)
   | fail_inspection(offer: OfferId)
   | complete_sale(offer: OfferId)
+  // A sale that gives its price is a kind of its own, so that earlier records keep their form.
+  | complete_sale_at(offer: OfferId, paid: Aed)
   | tick
 
 data WrittenReply { offer: OfferId, by: UserId, revision: Int, terms: WrittenTerms }
@@ -64,7 +66,8 @@ fn WrittenEvent.of(event: Event) -> WrittenEvent {
     :drop_amendment(id, by, revision) => :drop_amendment(id, by, revision)
     :pass_inspection(id) => :pass_inspection(id)
     :fail_inspection(id) => :fail_inspection(id)
-    :complete_sale(id) => :complete_sale(id)
+    :complete_sale(id, none) => :complete_sale(id)
+    :complete_sale(id, some(paid)) => :complete_sale_at(id, paid)
     :tick => :tick
   }
 }
@@ -84,7 +87,8 @@ fn WrittenEvent.event(self) -> Event {
     :drop_amendment(id, by, revision) => :drop_amendment(id, by, revision)
     :pass_inspection(id) => :pass_inspection(id)
     :fail_inspection(id) => :fail_inspection(id)
-    :complete_sale(id) => :complete_sale(id)
+    :complete_sale(id) => :complete_sale(id, none)
+    :complete_sale_at(id, paid) => :complete_sale(id, paid)
     :tick => :tick
   }
 }

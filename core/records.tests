@@ -42,7 +42,7 @@ test "the first release's records are still read" {
     :back_out(id, ali),
     :pass_inspection(id),
     :fail_inspection(id),
-    :complete_sale(id),
+    :complete_sale(id, none),
     :tick,
   ]
 
@@ -54,6 +54,7 @@ const amendment_records: List<Text> = [
   `d0dedb7f {"at":"1970-01-01T09:00:00.000Z","event":{"propose_amendment":{"offer":1,"by":"ali","revision":2,"amendment":{"price":86000.50,"inspection_until":"1970-01-05T00:00:00.000Z","expires":"1970-01-01T18:00:00.000Z"}}}}`,
   `bdb758f8 {"at":"1970-01-01T09:00:00.000Z","event":{"accept_amendment":{"offer":1,"by":"ali","revision":2,"amendment":{"price":86000.50,"expires":"1970-01-01T18:00:00.000Z"}}}}`,
   `dc4cea69 {"at":"1970-01-01T09:00:00.000Z","event":{"drop_amendment":[1,"ali",2]}}`,
+  `95bc2f8e {"at":"1970-01-01T09:00:00.000Z","event":{"complete_sale_at":[1,86000.50]}}`,
 ]
 
 test "the first records of amendments are still read" {
@@ -63,6 +64,7 @@ test "the first records of amendments are still read" {
     :propose_amendment(reply),
     :accept_amendment(AmendmentReply { ..reply, amendment: firm_at(86_000.5, hour(18)) }),
     :drop_amendment(OfferId(1), ali, 2),
+    :complete_sale(OfferId(1), 86_000.5),
   ]
 
   expect amendment_records.map(line => from_line(line)) == events.map(event => (hour(9), event))

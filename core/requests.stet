@@ -43,7 +43,9 @@ pub spec fn is_valid(event: Event, book: Book, sellers: Map<CarId, UserId>, now:
       and now < pending.amendment.expires
     :pass_inspection(id) | :fail_inspection(id) =>
       live(book, id, now) is some(offer) and offer.stage is :inspecting(_)
-    :complete_sale(id) => book.get(id) is some(offer) and offer.stage == :firm
+    :complete_sale(id, paid) => book.get(id) is some(offer)
+      and offer.stage == :firm
+      and (paid == offer.terms.price or (paid is none and not offer.is_amended))
     :tick => true
   }
 }

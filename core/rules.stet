@@ -161,7 +161,7 @@ spec fn actor(event: Event) -> UserId? {
     :withdraw(_, user) | :back_out(_, user) | :drop_amendment(_, user, _) => user
     :propose_amendment(reply) | :accept_amendment(reply) => reply.by
     :counter(reply) | :accept(reply) | :renew(reply) => reply.by
-    :pass_inspection(_) | :fail_inspection(_) | :complete_sale(_) | :tick => none
+    :pass_inspection(_) | :fail_inspection(_) | :complete_sale(_, _) | :tick => none
   }
 }
 
@@ -213,7 +213,7 @@ spec fn ends(event: Event, offer: Offer, book: Book) -> Bool {
     :withdraw(id, by) | :back_out(id, by) => id == offer.id and is_party(by, offer)
     :fail_inspection(id) => id == offer.id
     :delist_car(car, seller) => car == offer.car and seller == offer.seller
-    :complete_sale(id) =>
+    :complete_sale(id, _) =>
       book.get(id) is some(deal) and deal.stage == :firm and overlap(deal, offer)
     else => false
   }
@@ -287,7 +287,7 @@ pub spec fn listings_follow(
     match event {
       :list_car(listed, seller) if listed == car => after.get(car) == seller
       :delist_car(delisted, _) if delisted == car => not after.has(car)
-      :complete_sale(id) if book.get(id)?.car == car => not after.has(car)
+      :complete_sale(id, _) if book.get(id)?.car == car => not after.has(car)
       else => after.get(car) == before.get(car)
     }
   }

@@ -1,6 +1,6 @@
 // Ali has a deal for Sam's Patrol, and they amend it.
 
-import ../broker { Broker, Outcome }
+import ../broker { Broker, Outcome, read_notice, read_record, write_notice, write_record }
 import ../core/events { Event }
 import ../core/offers {
   Amendment, AmendmentReply, News, Offer, OfferId, PendingAmendment, Terms, UserId,
@@ -107,7 +107,7 @@ test "a pass voids an amendment with no extra notice" {
   var broker = proposed(alis_cut)
   expect broker.step(today(13), :pass_inspection(deal_id), :inspection_passed) is none
   expect broker.deal() == Offer { ..struck().deal(), revision: 4, stage: :firm }
-  expect broker.report(today(13), :complete_sale(deal_id)).heard()[0] == (1, :sold, 5)
+  expect broker.report(today(13), :complete_sale(deal_id, none)).heard()[0] == (1, :sold, 5)
 }
 
 test "so does the end of the deal" {
@@ -240,4 +240,64 @@ test "an extension can't be accepted once the inspection is overdue" {
 
   var broker = proposed(extension)
   expect broker.report(inspection_end, accept(sam, 3, extension)) fails :no_such_offer
+}
+
+// At 14:00 the deal became firm at 87,500 and revision 5.
+fn bargained_down() -> Broker {
+  var broker = proposed(alis_cut)
+  _ = broker.report(today(13), propose(sam, 3, sams_cut))
+  _ = broker.report(today(14), accept(ali, 4, sams_cut))
+  broker
+}
+
+test "an amended deal is completed only at its agreed price" {
+  var broker = bargained_down()
+  expect broker.report(today(15), :complete_sale(deal_id, none)) fails :price_needed
+  expect broker.report(today(15), :complete_sale(deal_id, 90_000)) fails :terms_differ
+  _ = broker.step(today(15), propose(sam, 5, firm_at(89_000, today(20))), :amendment_proposed)
+  expect broker.report(today(15), :complete_sale(deal_id, 89_000)) fails :terms_differ
+
+  outcome = broker.report(today(15), :complete_sale(deal_id, 87_500))
+  expect outcome.heard() == [(1, :sold, 7), (2, :sold_elsewhere, 3), (3, :bought_elsewhere, 3)]
+  sold = outcome.notices[0].offer
+  expect sold.terms.price == 87_500 and sold.pending is none and outcome.next_deadline is none
+}
+
+test "a sale that comes before the tick follows the expiry too" {
+  var broker = bargained_down()
+  _ = broker.report(today(15), propose(sam, 5, firm_at(89_000, today(20))))
+  expect broker.report(today(20), :complete_sale(deal_id, 87_500)).heard()[..2]
+    == [(1, :amendment_expired, 7), (1, :sold, 8)]
+}
+
+test "a price is checked last, even if the deal was never amended" {
+  var broker = struck()
+  expect broker.report(today(13), :complete_sale(OfferId(2), 1)) fails :not_a_deal
+  expect broker.report(today(13), :complete_sale(deal_id, 1)) fails :inspection_due
+  _ = broker.report(today(13), :pass_inspection(deal_id))
+  expect broker.report(today(13), :complete_sale(deal_id, 89_999.99)) fails :terms_differ
+  expect broker.report(today(13), :complete_sale(deal_id, 90_000)).heard()[0] == (1, :sold, 4)
+}
+
+test "an amendment that kept the price still makes the sale give it" {
+  same = firm_at(90_000, today(18))
+  var broker = proposed(same)
+  _ = broker.report(today(13), accept(sam, 3, same))
+  expect broker.report(today(13), :complete_sale(deal_id, none)) fails :price_needed
+}
+
+test "a restart keeps what's pending, and that the deal was amended" {
+  var broker = proposed(alis_cut)
+  var restarted = Broker.restore(broker.save())
+  expect restarted.next_deadline() == today(18)
+  for step in [(today(13), propose(sam, 3, sams_cut)), (today(14), accept(ali, 4, sams_cut))] {
+    (now, event) = read_record(write_record(step.0, step.1))
+    expect (now, event) == step
+    outcome = restarted.report(now, event)
+    expect outcome == broker.report(step.0, step.1)
+    for notice in outcome.notices { expect read_notice(write_notice(notice)) == notice }
+  }
+
+  restarted = Broker.restore(restarted.save())
+  expect restarted.report(today(15), :complete_sale(deal_id, none)) fails :price_needed
 }

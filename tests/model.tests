@@ -160,10 +160,12 @@ fn Model.act(edit self, now: Moment, event: Event) fails Refusal {
     }
     :pass_inspection(id) => @set(@inspected(id), :firm, :inspection_passed)
     :fail_inspection(id) => @set(@inspected(id), :closed, :inspection_failed)
-    :complete_sale(id) => {
+    :complete_sale(id, paid) => {
       deal = @find(id)
       if deal.stage is :inspecting(_) { fail :inspection_due }
       if deal.stage != :firm { fail :not_a_deal }
+      if (paid else deal.terms.price) != deal.terms.price { fail :terms_differ }
+      if deal.is_amended and paid is none { fail :price_needed }
       @set(deal, :closed, :sold)
       @take_off_market(deal.car, :sold_elsewhere)
       for offer in copy @offers {

@@ -79,7 +79,7 @@ test "a crowd is told oldest first, with a restart or without" {
   around: List<Int> = [1] + for_car + of_buyer
   steps: List<(Int, Event, List<Int>)> = each(
     [(1, accept, around), (2, :back_out(first.id, ali), around)],
-    [(1, accept, around), (2, :complete_sale(first.id), around)],
+    [(1, accept, around), (2, :complete_sale(first.id, none), around)],
     [(1, :delist_car(patrol, sam), [1] + for_car)],
     [(48, :tick, around.sorted())],
   )

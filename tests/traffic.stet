@@ -50,6 +50,7 @@ fn Traffic.about(edit self, offer: Offer) -> Event {
   agreed = Reply { offer: offer.id, by, revision: offer.revision, terms: offer.terms }
   changed = Reply { ..agreed, terms: @terms_for(offer.buyer) }
   if offer.stage is :revived(_) and @one_in(2) { return :renew(changed) }
+  paid = @pick([offer.terms.price, changed.terms.price])
   @pick([
     Event.accept(agreed),
     :accept(agreed),
@@ -62,7 +63,8 @@ fn Traffic.about(edit self, offer: Offer) -> Event {
     :back_out(offer.id, by),
     :pass_inspection(offer.id),
     :fail_inspection(offer.id),
-    :complete_sale(offer.id),
+    :complete_sale(offer.id, none),
+    :complete_sale(offer.id, paid),
   ])
 }
 

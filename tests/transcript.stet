@@ -44,7 +44,8 @@ fn event_text(event: Event) -> Text {
     :drop_amendment(id, by, revision) => "drop_amendment {id} {by} {revision}"
     :pass_inspection(id) => "pass_inspection {id}"
     :fail_inspection(id) => "fail_inspection {id}"
-    :complete_sale(id) => "complete_sale {id}"
+    :complete_sale(id, none) => "complete_sale {id} -"
+    :complete_sale(id, some(paid)) => "complete_sale {id} {paid}"
     :tick => "tick"
   }
 }

@@ -144,6 +144,15 @@ func (w *words) optionalTime() *time.Time {
 	return &at
 }
 
+func (w *words) optionalPrice() *broker.Aed {
+	text := w.text()
+	if text == "-" {
+		return nil
+	}
+	price := sure(broker.ParseAed(text))
+	return &price
+}
+
 func (w *words) amendmentReply() broker.AmendmentReply {
 	return broker.AmendmentReply{Offer: w.number(), By: w.text(), Revision: w.number(), Amendment: broker.Amendment{
 		Price: sure(broker.ParseAed(w.text())), InspectionUntil: w.optionalTime(), Expires: w.time(),
@@ -179,7 +188,7 @@ func (w *words) event() broker.Event {
 	case "fail_inspection":
 		return broker.EventFailInspection{Offer: w.number()}
 	case "complete_sale":
-		return broker.EventCompleteSale{Offer: w.number()}
+		return broker.EventCompleteSale{Offer: w.number(), Paid: w.optionalPrice()}
 	case "tick":
 		return broker.EventTick{}
 	default:
