@@ -112,6 +112,27 @@ func TestACallAboutOneOfferCostsNoMoreForAPopularCar(t *testing.T) {
 	}
 }
 
+func TestAnAmendmentCostsNoMoreForADealThatHoldsACrowd(t *testing.T) {
+	cost := func(s *testSite) uint64 {
+		s.must(broker.EventAccept{Reply: reply("sam", s.latest("ali"), asIs(50_000))})
+		return bytesPerRun(func() {
+			cut := broker.Amendment{Price: dirhams(49_000), Expires: s.clock.Add(time.Minute)}
+			propose := func() { s.must(broker.EventProposeAmendment{Reply: amendmentReply("ali", s.latest("ali"), cut)}) }
+			propose()
+			s.must(broker.EventAcceptAmendment{Reply: amendmentReply("sam", s.latest("ali"), cut)})
+			propose()
+			s.must(broker.EventDropAmendment{Offer: s.latest("ali").ID, By: "sam", Revision: s.latest("ali").Revision})
+			propose()
+			s.clock = cut.Expires
+			s.must(broker.EventTick{})
+			s.inbox["sam"] = nil
+		})
+	}
+	if few, many := cost(crowdedSite(t, 2)), cost(crowdedSite(t, 5_000)); many > 2*few+1024 {
+		t.Errorf("it takes %d bytes among 2 rivals, and %d among 5,000", few, many)
+	}
+}
+
 func TestALargeSite(t *testing.T) {
 	const size = 50_000
 	cars, buyers := names("car", size), names("buyer", size)
@@ -140,6 +161,16 @@ func TestALargeSite(t *testing.T) {
 	first := sure(s.broker.OffersFor(cars[0], "dealer"))[0]
 	timed("a deal that holds 100,000", func() {
 		mustChange(broker.EventAccept{Reply: reply("sam", first, first.Terms)}, 2*size)
+	})
+	timed("amending it 1,000 times", func() {
+		deal := sure(s.broker.OffersFor(cars[0], "dealer"))[0]
+		for cut := range int64(1_000) {
+			amendment := broker.Amendment{Price: dirhams(39_999 - cut), Expires: opening.Add(time.Hour)}
+			mustChange(broker.EventProposeAmendment{Reply: amendmentReply("dealer", deal, amendment)}, 1)
+			deal.Revision++
+			mustChange(broker.EventAcceptAmendment{Reply: amendmentReply("sam", deal, amendment)}, 1)
+			deal.Revision++
+		}
 	})
 	timed("saving and restoring", func() {
 		saved, err := s.broker.Save()

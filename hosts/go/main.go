@@ -77,9 +77,19 @@ func main() {
 		log.Fatal(err)
 	}
 
-	fmt.Println("The repaired Patrol passes, and Bea pays.")
+	fmt.Println("The repaired Patrol passes, but its tyres are worn, so they bargain the price down.")
 	report(broker.EventPassInspection{Offer: beas})
-	report(broker.EventCompleteSale{Offer: beas})
+	cut := func(price int64) broker.Amendment {
+		return broker.Amendment{Price: dirhams(price), Expires: now.Add(6 * time.Hour)}
+	}
+	report(broker.EventProposeAmendment{Reply: amendmentReply("Bea", shown[beas], cut(79_000))})
+	report(broker.EventProposeAmendment{Reply: amendmentReply("Sam", shown[beas], cut(80_500))})
+	report(broker.EventAcceptAmendment{Reply: amendmentReply("Bea", shown[beas], shown[beas].Pending.Amendment)})
+
+	fmt.Println("A payment comes at the old price, and then one at the new.")
+	for _, paid := range []broker.Aed{dirhams(82_000), dirhams(80_500)} {
+		report(broker.EventCompleteSale{Offer: beas, Paid: &paid})
+	}
 }
 
 // once skips the notices that a restart sends again.
@@ -102,6 +112,9 @@ func describe(notice broker.Notice) string {
 	line := fmt.Sprintf("to %s: %s at AED %s: %s", notice.To, offer.Car, offer.Terms.Price, notice.News)
 	if notice.Deadline != nil {
 		line += notice.Deadline.In(dubai).Format(", until 2 Jan 15:04")
+	}
+	if pending := offer.Pending; pending != nil {
+		line += fmt.Sprintf(" (%s proposes AED %s)", pending.By, pending.Amendment.Price)
 	}
 	return line
 }

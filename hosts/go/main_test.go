@@ -24,7 +24,12 @@ func Example() {
 	//   to Bea: Patrol at AED 82000.00: accepted, until 12 Jan 09:00
 	// The next deadline comes.
 	//   to Ali: Camry at AED 40000.00: not_renewed
-	// The repaired Patrol passes, and Bea pays.
+	// The repaired Patrol passes, but its tyres are worn, so they bargain the price down.
 	//   to Bea: Patrol at AED 82000.00: inspection_passed
-	//   to Bea: Patrol at AED 82000.00: sold
+	//   to Bea: Patrol at AED 82000.00: amendment_proposed (Bea proposes AED 79000.00)
+	//   to Bea: Patrol at AED 82000.00: amendment_proposed (Sam proposes AED 80500.00)
+	//   to Bea: Patrol at AED 80500.00: amended
+	// A payment comes at the old price, and then one at the new.
+	//   refused: those aren't the offer's current terms
+	//   to Bea: Patrol at AED 80500.00: sold
 }

@@ -140,4 +140,9 @@ func reply(by string, shown broker.Offer, terms broker.Terms) broker.Reply {
 	return broker.Reply{Offer: shown.ID, By: by, Revision: shown.Revision, Terms: terms}
 }
 
+// amendmentReply does the same for a deal's amendment. To accept one, pass the one that's pending.
+func amendmentReply(by string, shown broker.Offer, amendment broker.Amendment) broker.AmendmentReply {
+	return broker.AmendmentReply{Offer: shown.ID, By: by, Revision: shown.Revision, Amendment: amendment}
+}
+
 func dirhams(count int64) broker.Aed { return broker.AedFromUnits(count * 100) }
