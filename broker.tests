@@ -1,8 +1,9 @@
 import bytes
 import codec
-import ./core/offers { Amendment, News, PendingAmendment, Stage, Terms }
+import ./core/offers { Amendment, News, Stage, Terms }
 import ./core/samples {
-  agreeing, ali, as_is, bea, camry, cy, firm_at, hour, inspected, patrol, proposing, sam,
+  agreeing, ali, as_is, bea, camry, cy, firm_at, hour, inspected, patrol, proposed_by, proposing,
+  sam,
 }
 
 // Sam is selling a Patrol and a Camry. A revived offer has 12 hours to be renewed.
@@ -288,12 +289,12 @@ test "a snapshot with an amendment that nobody could have proposed is refused" {
   good = broker.market.snapshot()
   (deal, backup) = (broker.offer(ali, patrol), broker.offer(bea, patrol))
   amendment = Amendment { ..firm_at(86_000, hour(9)), inspection_until: hour(9) }
-  pending = PendingAmendment { by: sam, amendment }
-  too_soon = PendingAmendment { ..pending, amendment: Amendment { ..amendment, expires: hour(10) } }
+  pending = proposed_by(sam, amendment)
+  too_soon = proposed_by(sam, Amendment { ..amendment, expires: hour(10) })
   (changed, is_sound) = each(
     (Offer { ..deal, pending, is_amended: true }, true),
     (Offer { ..deal, pending, stage: :firm }, false),
-    (Offer { ..deal, pending: each(too_soon, PendingAmendment { ..pending, by: bea }) }, false),
+    (Offer { ..deal, pending: each(too_soon, proposed_by(bea, amendment)) }, false),
     (Offer { ..backup, pending }, false),
     (Offer { ..backup, is_amended: true }, false),
   )

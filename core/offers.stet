@@ -67,7 +67,8 @@ pub data Offer {
   terms: Terms,
   stage: Stage,
   // Only a deal can have one. It binds nobody, and the deal stands as agreed meanwhile.
-  pending: PendingAmendment? = none,
+  // It's boxed because offers are copied a lot, and few have one.
+  pending: Box<PendingAmendment>? = none,
   // Whether an amendment has ever been accepted. If so, a completed sale has to give its price.
   is_amended: Bool = false,
 }
@@ -280,7 +281,7 @@ pub fn Offer.propose_amendment(self, reply: AmendmentReply, now: Moment) -> Chan
   }
 
   var change = @as_of(now).moved(@stage, :amendment_proposed)
-  change.offer.pending = PendingAmendment { by: reply.by, amendment }
+  change.offer.pending = Box.of(PendingAmendment { by: reply.by, amendment })
   change
 }
 
@@ -305,7 +306,7 @@ pub fn Offer.drop_amendment(self, by: UserId, revision: Int, now: Moment) -> Cha
 fn Offer.live_amendment(self, now: Moment) -> read PendingAmendment fails Refusal {
   pending = @pending else fail :no_amendment
   if pending.amendment.expires <= now { fail :no_amendment }
-  pending
+  pending.value
 }
 
 pub fn Offer.pass_inspection(self) -> Change fails Refusal {

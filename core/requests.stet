@@ -76,7 +76,8 @@ pub spec fn takes_effect(event: Event, before: Book, after: Book, new_offer: Off
       and proposes(reply, was, offer)
     :accept(reply) => after.get(reply.offer) is some(deal) and is_deal(deal)
     :propose_amendment(reply) => after.get(reply.offer) is some(deal)
-      and deal.pending == PendingAmendment { by: reply.by, amendment: reply.amendment }
+      and deal.pending is some(pending)
+      and (pending.by, pending.amendment) == (reply.by, reply.amendment)
     :drop_amendment(id, _, _) => after.get(id) is some(deal) and deal.pending is none
     :pass_inspection(id) => after.get(id) is some(deal) and deal.stage == :firm
     else => true

@@ -6,10 +6,7 @@ part requests
 import ./book { Book }
 import ./events { Event }
 import ./notices { Notice }
-import ./offers {
-  AmendmentReply, CarId, News, Offer, OfferId, PendingAmendment, Reply, Stage, Terms, UserId,
-  Window,
-}
+import ./offers { AmendmentReply, CarId, News, Offer, OfferId, Reply, Stage, Terms, UserId, Window }
 
 // Rules 1 and 2.
 pub spec fn no_deals_overlap(book: Book) -> Bool {

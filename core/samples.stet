@@ -1,6 +1,6 @@
 // People, cars and terms for the tests.
 
-import ./offers { Aed, Amendment, CarId, Offer, OfferId, Reply, Terms, UserId }
+import ./offers { Aed, Amendment, CarId, Offer, OfferId, PendingAmendment, Reply, Terms, UserId }
 
 pub const ali = UserId("ali")
 pub const bea = UserId("bea")
@@ -25,6 +25,10 @@ pub fn inspected(price: Aed) -> Terms { Terms { ..as_is(price), inspection: 72h 
 // An amendment that has no inspection.
 pub fn firm_at(price: Aed, expires: Moment) -> Amendment {
   Amendment { price, inspection_until: none, expires }
+}
+
+pub fn proposed_by(by: UserId, amendment: Amendment) -> Box<PendingAmendment> {
+  Box.of(PendingAmendment { by, amendment })
 }
 
 // A new offer for one of Sam's cars.

@@ -73,7 +73,7 @@ fn written(offer: Offer) -> WrittenOffer {
     price: terms.price.text(),
     inspection_seconds: some(terms.inspection),
     expires: terms.expires,
-    pending: some(pending.map(written_amendment)),
+    pending: some(pending.map(boxed => written_amendment(boxed.value))),
     is_amended: some(some(is_amended)),
   }
 }
@@ -97,7 +97,7 @@ fn offer_in(offer: WrittenOffer) -> Offer? {
   Offer { id, car, buyer, seller, revision, terms, stage, pending, is_amended }
 }
 
-fn amendments_in(offer: WrittenOffer) -> (PendingAmendment?, Bool)? {
+fn amendments_in(offer: WrittenOffer) -> (Box<PendingAmendment>?, Bool)? {
   if offer.pending is none and offer.is_amended is none { return (none, false) }
   is_amended = try (try offer.is_amended)
   pending = (try offer.pending) else return (none, is_amended)
@@ -107,7 +107,7 @@ fn amendments_in(offer: WrittenOffer) -> (PendingAmendment?, Bool)? {
     expires: pending.expires,
   }
 
-  (PendingAmendment { by: pending.by, amendment }, is_amended)
+  (Box.of(PendingAmendment { by: pending.by, amendment }), is_amended)
 }
 
 fn parts_of(stage: Stage) -> (StageName, Moment?) {

@@ -1,4 +1,4 @@
-import ./samples { bea, bid, hour, inspected, patrol }
+import ./samples { bea, bid, hour, inspected, patrol, proposed_by }
 
 test "any notice reads back" (notice: Notice) { expect from_line(to_line(notice)) == notice }
 
@@ -14,7 +14,7 @@ fn revival() -> Notice {
 
 fn proposal() -> Notice {
   amendment = Amendment { price: 86_000, inspection_until: hour(96), expires: hour(18) }
-  pending = PendingAmendment { by: bea, amendment }
+  pending = proposed_by(bea, amendment)
   offer = Offer { ..revival().offer, stage: :inspecting(hour(72)), pending, is_amended: true }
   Notice { to: bea, news: :accepted, offer, deadline: hour(72) }
 }

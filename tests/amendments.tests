@@ -2,10 +2,10 @@
 
 import ../broker { Broker, Outcome, read_notice, read_record, write_notice, write_record }
 import ../core/events { Event }
-import ../core/offers {
-  Amendment, AmendmentReply, News, Offer, OfferId, PendingAmendment, Terms, UserId,
+import ../core/offers { Amendment, AmendmentReply, News, Offer, OfferId, Terms, UserId }
+import ../core/samples {
+  agreeing, ali, as_is, bea, camry, cy, firm_at, january, patrol, proposed_by, sam,
 }
-import ../core/samples { agreeing, ali, as_is, bea, camry, cy, firm_at, january, patrol, sam }
 
 const deal_id = OfferId(1)
 const inspection_end = january(10, 10)
@@ -72,7 +72,7 @@ test "a proposal leaves the deal as it was agreed" {
   var broker = struck()
   agreed = broker.deal()
   expect broker.step(today(12), propose(ali, 2, alis_cut), :amendment_proposed) == today(18)
-  pending = PendingAmendment { by: ali, amendment: alis_cut }
+  pending = proposed_by(ali, alis_cut)
   expect broker.deal() == Offer { ..agreed, revision: 3, pending }
   expect broker.deal().deadline() == inspection_end
 }
@@ -172,7 +172,7 @@ test "an amendment's expiry takes its turn among other offers' deadlines" {
 test "the price is bargained down, and nobody else is disturbed" {
   var broker = proposed(alis_cut)
   expect broker.step(today(13), propose(sam, 3, sams_cut), :amendment_proposed) == today(20)
-  expect broker.deal().pending == PendingAmendment { by: sam, amendment: sams_cut }
+  expect broker.deal().pending == proposed_by(sam, sams_cut)
   expect broker.step(today(14), accept(ali, 4, sams_cut), :amended) is none
 
   terms = Terms { price: 87_500, inspection: none, expires: january(8, 9) }

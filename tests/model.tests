@@ -137,7 +137,10 @@ fn Model.act(edit self, now: Moment, event: Event) fails Refusal {
         fail :deadline_too_soon
       }
 
-      @set(deal, deal.stage, :amendment_proposed, PendingAmendment { by: reply.by, amendment })
+      @set(deal, deal.stage, :amendment_proposed, Box.of(PendingAmendment {
+        by: reply.by,
+        amendment,
+      }))
     }
     :accept_amendment(reply) => {
       var deal = @find(reply.offer)
@@ -219,7 +222,7 @@ fn Model.set(
   before: Offer,
   stage: Stage,
   news: News,
-  pending: PendingAmendment? = none,
+  pending: Box<PendingAmendment>? = none,
 ) {
   offer = Offer { ..before, stage, pending, revision: before.revision + 1 }
   @offers.retain(other => other.id != offer.id)
