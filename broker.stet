@@ -10,9 +10,9 @@ must only panic explicitly
 part proved
 
 import ./core/events { Event }
-import ./core/market { Market }
+import ./core/market { Market, Turn }
 import ./core/notices { Notice }
-import ./core/offers { CarId, Offer, OfferId, Refusal, UserId, Window }
+import ./core/offers { AmendmentReply, CarId, Offer, OfferId, Refusal, UserId, Window }
 import ./core/records { BadRecord }
 import ./core/rules
 import ./core/snapshots { BadSnapshot, Snapshot }
@@ -55,12 +55,18 @@ export fn Broker.report(edit self, now: Moment, event: Event) -> Outcome fails R
   claim if fails { identical(self, old self) }
   claim rules.deals_are_agreed(before, @market.book, event, now)
   claim rules.inspections_are_kept(before, @market.book, event)
-  claim rules.deals_stand(before, @market.book, event)
+  claim rules.deals_stand(before, @market.book, event, now)
   claim rules.inspections_get_their_window(before, @market.book, now)
   claim rules.only_holds_are_revived(before, @market.book, now, @market.renewal_window)
   claim @market.renewal_window == old @market.renewal_window
   claim rules.revisions_rise(before, @market.book)
-  claim rules.proposals_are_meant(before, @market.book, event) by { cases event }
+  claim rules.proposals_are_meant(before, @market.book, event, now)
+  claim if succeeds { rules.amendments_are_meant(before, @market.book, event, now) }
+  claim if rules.only_amends(event) { rules.deals_survive(before, @market.book, now) }
+  claim if succeeds and rules.only_amends(event) and not rules.has_overdue(before, now) {
+    rules.nobody_else_hears(before, @market.book, result.notices)
+  }
+
   claim if succeeds {
     rules.closed_exactly_when_due(before, @market.book, event, now)
   }
@@ -114,19 +120,27 @@ export fn Broker.report(edit self, now: Moment, event: Event) -> Outcome fails R
 
   plan = @market.plan(event, now)
 
-  // No event moves an offer out of a hold or revives one directly. Only the end of a deal does.
-  prove if plan is :change(change) {
-    before.get(change.offer.id) is some(was)
-      and not was.is_on_hold()
-      and change.offer.stage is not :revived(_)
-  }
-
   var notices = List<Notice>()
   @market.close_overdue(now, edit notices)
+  spec halfway = @market
+  spec told = notices
+  proof halfway.still_fits(old @market, plan, event, now)
   @market.carry_out(plan, now, edit notices)
-  proof @market.holds_are_justified()
-  new_offer = if plan is :open(offer) { some(offer.id) } else { none }
-  Outcome { notices, new_offer, next_deadline: @next_deadline() }
+  spec turn = Turn { before: old @market, halfway, after: @market, plan, event, now }
+  proof {
+    @market.holds_are_justified()
+    @market.announces_in_turn(old @market, halfway, [], told, notices, @market.book)
+    turn.keeps_deals()
+    turn.keeps_holds()
+    turn.keeps_proposals()
+    turn.keeps_amendments()
+    turn.closes_what_it_should()
+    turn.takes_effect()
+    turn.lets_backups_step_in()
+    turn.disturbs_nobody(told, notices)
+  }
+
+  Outcome { notices, new_offer: plan.new_offer(), next_deadline: @next_deadline() }
 }
 
 // Returns the earliest deadline of any offer, or expiry of any amendment.

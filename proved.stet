@@ -24,6 +24,35 @@ pub fn never_comes_back(edit broker: Broker, id: OfferId, later: [Reported]) -> 
   true
 }
 
+// Rule 15. Once an amendment has been accepted, the sale can only be completed by giving the price
+// of the last one that was, whatever else is reported meanwhile.
+pub fn sells_at_amended_price(
+  edit broker: Broker,
+  now: Moment,
+  first: AmendmentReply,
+  later: [Reported],
+) -> Bool {
+  claim result
+
+  _ = broker.report(now, :accept_amendment(first)) catch _ { return true }
+  var agreed = first.amendment.price
+  for reported in later {
+    invariant Int(first.offer) <= broker.market.offers_made
+    invariant if broker.market.book.get(first.offer) is some(deal) {
+      deal.is_deal() and deal.is_amended and deal.terms.price == agreed
+    }
+
+    _ = broker.report(reported.now, reported.event) catch _ { continue }
+    match reported.event {
+      :accept_amendment(reply) if reply.offer == first.offer => agreed = reply.amendment.price
+      :complete_sale(id, paid) if id == first.offer and paid != agreed => return false
+      else => {}
+    }
+  }
+
+  true
+}
+
 // Rule 5. Whether an event is refused, and why, never depends on a price that's somebody else's.
 pub fn refusals_hide_prices(edit one: Broker, edit other: Broker, now: Moment, event: Event) -> Bool
     fails nothing {
@@ -50,7 +79,7 @@ proof fn plans_hide_prices(one: Market, other: Market, now: Moment, event: Event
   require identical(one.sellers, other.sellers)
   require rules.differ_only_in_secrets(one.book, other.book, event)
   claim if one.plan(event, now) fails refusal { other.plan(event, now) fails refusal }
-  claim if one.plan(event, now) succeeds { other.plan(event, now) succeeds }
+  claim if other.plan(event, now) fails refusal { one.plan(event, now) fails refusal }
 
   if event is :delist_car(car, user) | :make_offer(car, user, _) {
     one.book.is_found_in(other.book, car, user)

@@ -13,6 +13,8 @@ pub type Book {
   buyer_deals: Map<UserId, OfferId> = Map(),
   timers: Timers = Timers.new(),
 }
+  claim every _, offer in @offers { offer.has_sound_amendments() }
+
   // Every offer is in the indexes.
   claim every id, offer in @offers {
     offer.id == id
@@ -191,9 +193,9 @@ spec fn has_timer(offer: Offer, due: Moment) -> Bool {
 }
 
 // No other offer is between the same car and buyer, and if this is a deal, no other deal has
-// either.
+// either. Nor does it have an amendment that it couldn't have been given.
 pub spec fn Book.admits(self, offer: Offer) -> Bool {
-  every id: OfferId {
+  (offer.stage == :closed or offer.has_sound_amendments()) and every id: OfferId {
     if @get(id) is some(other) {
       if id == offer.id {
         other.car == offer.car and other.buyer == offer.buyer
@@ -228,11 +230,13 @@ pub proof fn Book.obstacles_are_deals(self, offer: Offer) {
   if @buyer_deals.get(offer.buyer) is some(id) { prove @has_deal(id) }
 }
 
-// What this book's indexes find, so do those of a book whose offers only have other terms.
+// What this book's indexes find, so do those of a book whose offers only have other terms, or other
+// amendments pending.
 pub proof fn Book.is_found_in(self, other: Book, car: CarId, buyer: UserId) {
   require every id: OfferId {
     if @get(id) is some(offer) {
-      other.get(id) is some(twin) and twin == Offer { ..offer, terms: twin.terms }
+      other.get(id) is some(twin)
+        and twin == Offer { ..offer, terms: twin.terms, pending: twin.pending }
     }
   }
 

@@ -2,15 +2,13 @@
 
 part of market
 
-// Every offer is for a listed car, names its seller, has a number that's been given out, and has no
-// amendment that it couldn't have been given.
+// Every offer is for a listed car, names its seller, and has a number that's been given out.
 pub spec fn Market.is_sound(self) -> Bool {
   every id: OfferId {
     if @book.get(id) is some(offer) {
       Int(id) <= @offers_made
         and @sellers.get(offer.car) == offer.seller
         and offer.buyer != offer.seller
-        and offer.has_sound_amendments()
     }
   }
 }
@@ -31,10 +29,7 @@ spec fn Market.fits(self, plan: Plan) -> Bool {
     :wait => true
     :list(car, _) => not @sellers.has(car)
     :delist(car) => @book.deal_for(car) is none
-    :open(offer) => Int(offer.id) == @offers_made + 1
-      and @sellers.get(offer.car) == offer.seller
-      and offer.buyer != offer.seller
-      and @book.between(offer.car, offer.buyer) is none
+    :open(offer) => @is_next(offer) and @book.between(offer.car, offer.buyer) is none
     :change(change) => @book.get(change.offer.id) is some(was)
       and may_become(was, change.offer)
       and rules.leads_to(change.news, change.offer)
@@ -44,9 +39,28 @@ spec fn Market.fits(self, plan: Plan) -> Bool {
   }
 }
 
+// The offer is a new one for a listed car, with the next number.
+spec fn Market.is_next(self, offer: Offer) -> Bool {
+  Int(offer.id) == @offers_made + 1
+    and @sellers.get(offer.car) == offer.seller
+    and offer.buyer != offer.seller
+    and offer.pending is none
+    and not offer.is_amended
+}
+
 // The news closes an offer that isn't a deal, before its deadline.
 spec fn is_letdown(news: News) -> Bool {
   news is :withdrawn | :declined | :car_delisted | :sold_elsewhere | :bought_elsewhere
+}
+
+spec fn Market.has_carried_out(self, before: Market, plan: Plan, now: Moment) -> Bool {
+  opaque
+  (every id: OfferId {
+    plan.turns(id, before.book.get(id), @book.get(id), now + before.renewal_window)
+  })
+    and every car: CarId {
+      @sellers.get(car) == plan.seller_after(car, before.sellers.get(car))
+    }
 }
 
 // What carrying out the plan does to one offer.
@@ -88,10 +102,14 @@ spec fn is_opened(offer: Offer, id: OfferId, before: Offer?, after: Offer?) -> B
 
 // Only `realign` puts an offer on hold or takes it off, and a deal stays one until it's closed.
 spec fn may_become(was: Offer, offer: Offer) -> Bool {
-  offer == Offer { ..was, revision: offer.revision, terms: offer.terms, stage: offer.stage }
+  (offer.id, offer.car, offer.buyer, offer.seller) == (was.id, was.car, was.buyer, was.seller)
     and not was.is_on_hold()
     and not offer.is_on_hold()
-    and (offer.stage != :closed or offer.terms == was.terms)
+    and if offer.stage == :closed {
+      offer.terms == was.terms and offer.pending is none
+    } else {
+      offer.has_sound_amendments()
+    }
     and (offer.stage == :closed or offer.is_deal() or not was.is_deal())
 }
 
@@ -110,6 +128,78 @@ spec fn is_nudged(before: Offer?, after: Offer?, renew_by: Moment) -> Bool {
 spec fn is_eased(before: Offer?, after: Offer?, renew_by: Moment) -> Bool {
   after == before
     or (before is some(was) and was.is_on_hold() and is_nudged(before, after, renew_by))
+}
+
+// What the expiry of its amendment does to a deal.
+spec fn has_lapsed(before: Offer?, after: Offer?) -> Bool {
+  before is some(was)
+    and after is some(deal)
+    and was.pending is not none
+    and deal.revision == was.revision + 1
+    and deal == Offer { ..was, revision: deal.revision, pending: none }
+}
+
+// What meeting each deadline up to `now` does to the offers.
+spec fn Market.has_waited(self, before: Market, now: Moment) -> Bool {
+  opaque
+  every id: OfferId {
+    was = before.book.get(id)
+    if before.is_overdue(id, now) {
+      @book.get(id) is none
+    } else if was?.amendment_deadline() is some(due) and due <= now {
+      has_lapsed(was, @book.get(id))
+    } else {
+      is_eased(was, @book.get(id), now + before.renewal_window)
+    }
+  }
+}
+
+// Time has passed, so there are no new offers, terms or deals.
+spec fn has_aged(before: Book, after: Book) -> Bool {
+  every id: OfferId {
+    if after.get(id) is some(offer) {
+      before.get(id) is some(was)
+        and (offer == was
+          or has_lapsed(was, offer)
+          or (not offer.is_deal()
+            and offer == Offer { ..was, revision: offer.revision, stage: offer.stage }))
+    }
+  }
+}
+
+// Unless an offer was overdue, meeting the deadlines changed only deals, and told only of expiries.
+spec fn Market.has_only_lapsed(
+  self,
+  was: Market,
+  now: Moment,
+  earlier: [Notice],
+  notices: [Notice],
+) -> Bool {
+  rules.has_overdue(was.book, now)
+    or (adds_only(:amendment_expired, earlier, notices)
+      and every id: OfferId { was.book.has_deal(id) or @book.get(id) == was.book.get(id) })
+}
+
+// Waiting tells nobody anything. A change to a deal that stays one has only its own news, and
+// changes no other offer.
+spec fn Market.is_discreet(
+  self,
+  was: Market,
+  plan: Plan,
+  earlier: [Notice],
+  notices: [Notice],
+) -> Bool {
+  match plan {
+    :wait => notices == earlier
+    :change(change) if change.offer.is_deal() and was.book.has_deal(change.offer.id) =>
+      adds_only(change.news, earlier, notices) and @book.differs_only_at(was.book, change.offer.id)
+    else => true
+  }
+}
+
+// Each notice that a step added has this news.
+spec fn adds_only(news: News, earlier: [Notice], notices: [Notice]) -> Bool {
+  every notice in notices { earlier.has(notice) or notice.news == news }
 }
 
 spec fn Market.is_overdue(self, id: OfferId, now: Moment) -> Bool {
@@ -163,6 +253,39 @@ spec fn Market.has_announced(
 
 spec fn is_fit_to_send(notice: Notice, book: Book) -> Bool {
   rules.is_private(notice, book) and rules.is_truthful(notice, book)
+}
+
+// Time passes, and then there's another step. Together they've announced all that they did.
+pub proof fn Market.announces_in_turn(
+  self,
+  first: Market,
+  halfway: Market,
+  earlier: [Notice],
+  told: [Notice],
+  notices: [Notice],
+  proposed: Book,
+) {
+  require halfway.has_announced(first, earlier, told, first.book)
+    and has_aged(first.book, halfway.book)
+  require @has_announced(halfway, told, notices, halfway.book)
+    or @has_announced(halfway, told, notices, @book)
+  require identical(proposed, @book) or has_aged(first.book, @book)
+  claim @has_announced(first, earlier, notices, proposed)
+
+  prove every notice in notices {
+    earlier.has(notice) or is_fit_to_send(notice, first.book) or is_fit_to_send(notice, proposed)
+  } by {
+    was_fit_to_send(notice, first.book, halfway.book)
+    was_fit_to_send(notice, first.book, @book)
+  }
+
+  prove rules.changes_are_told(first.book, @book, notices)
+}
+
+proof fn was_fit_to_send(notice: Notice, before: Book, after: Book) {
+  claim if has_aged(before, after) and is_fit_to_send(notice, after) {
+    is_fit_to_send(notice, before)
+  }
 }
 
 pub proof fn Market.holds_are_justified(self) {

@@ -4,14 +4,14 @@
 // Overdue offers are closed between the two, so a plan has to treat them as already gone. The same
 // goes for amendments that have expired, each of which will have raised its deal's revision.
 
-part invariants
+part invariants, turns
 
 import ./book { Book }
 import ./events { Event }
 import ./index { has_no_repeats }
 import ./notices { Notice, announce }
 import ./offers {
-  CarId, Change, News, Offer, OfferId, Refusal, Terms, UserId, Window, check_expiry,
+  CarId, Change, News, Offer, OfferId, Refusal, Stage, Terms, UserId, Window, check_expiry,
 }
 import ./rules
 import ./snapshots { BadSnapshot, Snapshot }
@@ -34,6 +34,10 @@ pub type Plan =
   | close(OfferId, News)
   | sell(Offer)
 
+pub fn Plan.new_offer(self) -> OfferId? {
+  if self is :open(offer) { offer.id } else { none }
+}
+
 pub fn Market.new(renewal_window: Window) -> Market {
   claim result.is_sound() and result.is_aligned()
 
@@ -41,6 +45,10 @@ pub fn Market.new(renewal_window: Window) -> Market {
 }
 
 pub fn Market.plan(self, event: Event, now: Moment) -> Plan fails Refusal {
+  claim succeeds == rules.is_valid(event, @book, @sellers, now) by { cases event }
+  claim if rules.is_from_stranger(event, @book) { fails :no_such_offer } by { cases event }
+  claim if succeeds { @is_planned(result, event, now) } by { cases event }
+
   match event {
     :list_car(car, seller) => {
       if @sellers.has(car) { fail :already_listed }
@@ -56,16 +64,16 @@ pub fn Market.plan(self, event: Event, now: Moment) -> Plan fails Refusal {
     :accept(reply) => :change(@live(reply.offer, now).accept(reply, now))
     :renew(reply) => :change(@live(reply.offer, now).renew(reply, now))
     :withdraw(id, by) => :close(id, @live(id, now).withdrawal(by))
-    :back_out(id, by) => :change(@live(id, now).as_of(now).back_out(by))
+    :back_out(id, by) => :change(@live(id, now).back_out(by, now))
     :propose_amendment(reply) => :change(@live(reply.offer, now).propose_amendment(reply, now))
     :accept_amendment(reply) => :change(@live(reply.offer, now).accept_amendment(reply, now))
     :drop_amendment(id, by, revision) => :change(@live(id, now).drop_amendment(by, revision, now))
-    :pass_inspection(id) => :change(@live(id, now).as_of(now).pass_inspection())
-    :fail_inspection(id) => :change(@live(id, now).as_of(now).fail_inspection())
+    :pass_inspection(id) => :change(@live(id, now).pass_inspection(now))
+    :fail_inspection(id) => :change(@live(id, now).fail_inspection(now))
     :complete_sale(id, paid) => {
-      deal = @live(id, now).as_of(now)
+      deal = @live(id, now)
       deal.check_sale(paid)
-      :sell(deal)
+      :sell(deal.as_of(now))
     }
     :tick => :wait
   }
@@ -100,35 +108,43 @@ pub fn Market.close_overdue(edit self, now: Moment, edit notices: List<Notice>) 
   proved require @is_sound() and @is_aligned()
   claim @is_sound() and @is_aligned() and @differs_only_in_offers(old self)
   claim @has_announced(old self, old notices, notices, old @book)
-  claim every id: OfferId {
-    if (old self).is_overdue(id, now) {
-      @book.get(id) is none
-    } else if (old @book).get(id) is some(was) and was.is_deal() {
-      @book.get(id) == was.as_of(now)
-    } else {
-      is_eased((old @book).get(id), @book.get(id), now + @renewal_window)
-    }
-  }
+  claim @has_only_lapsed(old self, now, old notices, notices)
+  claim @has_waited(old self, now)
 
   timers = @book.overdue(now)
   for done, timer in timers {
     invariant @is_sound() and @is_aligned() and @differs_only_in_offers(old self)
     invariant @has_announced(old self, old notices, notices, old @book)
+    invariant @has_only_lapsed(old self, now, old notices, notices)
     invariant every other: OfferId {
       was = (old @book).get(other)
-      if was is some(offer) and offer.deadline() is some(due) and timers[..done].has((due, other)) {
+      if was?.deadline() is some(due) and timers[..done].has((due, other)) {
         @book.get(other) is none
-      } else if was is some(deal)
-          and deal.amendment_deadline() is some(due)
-          and timers[..done].has((due, other)) {
-        @book.get(other) == deal.as_of(now)
+      } else if was?.amendment_deadline() is some(due) and timers[..done].has((due, other)) {
+        has_lapsed(was, @book.get(other))
       } else {
         is_eased(was, @book.get(other), now + @renewal_window)
       }
     }
 
     (_, id) = timer
+    spec first = (old @book).at(id)
+    prove every met in timers[..done] { met < timer }
+    prove if first.amendment_deadline() is some(due) {
+      timers[..done].has((due, id)) == (due != timer.0)
+    }
+
+    prove if first.deadline() is some(due) { not timers[..done].has((due, id)) }
+    prove @book.get(id) is some(offer)
+      and (offer.amendment_deadline() is none) == (first.deadline() == timer.0)
+    spec halfway = self
+    spec told = notices
+    prove has_aged(old @book, @book)
     @apply(@book.at(id).lapsed(), now, edit notices)
+    prove has_aged(old @book, @book)
+    prove @has_announced(old self, old notices, notices, old @book) by {
+      @announces_in_turn(old self, halfway, old notices, told, notices, old @book)
+    }
   }
 }
 
@@ -136,15 +152,10 @@ pub fn Market.carry_out(edit self, plan: Plan, now: Moment, edit notices: List<N
   proved require @is_sound() and @is_aligned() and @fits(plan)
   claim @is_sound() and @is_aligned()
   claim @has_announced(old self, old notices, notices, @book)
-  claim every id: OfferId {
-    plan.turns(id, (old @book).get(id), @book.get(id), now + @renewal_window)
-  }
-
+  claim @has_carried_out(old self, plan, now)
+  claim @is_discreet(old self, plan, old notices, notices)
   claim @renewal_window == old @renewal_window
   claim @offers_made == old @offers_made + if plan is :open(_) { 1 } else { 0 }
-  claim every car: CarId {
-    @sellers.get(car) == plan.seller_after(car, (old @sellers).get(car))
-  }
 
   match plan {
     :wait => {}
@@ -178,6 +189,7 @@ fn Market.apply(edit self, change: Change, now: Moment, edit notices: List<Notic
     @has_announced(old self, old notices, notices, @book)
   }
 
+  claim @is_discreet(old self, :change(change), old notices, notices)
   claim @book.reflects(change.offer)
   claim every id: OfferId {
     id == change.offer.id or is_nudged((old @book).get(id), @book.get(id), now + @renewal_window)

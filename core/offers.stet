@@ -216,7 +216,11 @@ pub fn Offer.amendment_deadline(self) -> Moment? {
 
 // Returns an offer that isn't overdue as it will be once the deadlines up to `now` have been met.
 pub fn Offer.as_of(self, now: Moment) -> Offer {
-  if @amendment_deadline() is some(due) and due <= now { @lapsed().offer } else { self }
+  if @amendment_deadline() is some(due) and due <= now {
+    @moved(@stage, :amendment_expired).offer
+  } else {
+    self
+  }
 }
 
 // Any change voids a pending amendment, which was proposed for the deal as it stood.
@@ -264,10 +268,10 @@ pub fn Offer.withdrawal(self, by: UserId) -> News fails Refusal {
   if by == @buyer { :withdrawn } else { :declined }
 }
 
-pub fn Offer.back_out(self, by: UserId) -> Change fails Refusal {
+pub fn Offer.back_out(self, by: UserId, now: Moment) -> Change fails Refusal {
   @check_party(by)
   if not @is_deal() { fail :not_a_deal }
-  @moved(:closed, if by == @buyer { :buyer_backed_out } else { :seller_backed_out })
+  @as_of(now).moved(:closed, if by == @buyer { :buyer_backed_out } else { :seller_backed_out })
 }
 
 // The inspection can't end before the expiry, so an acceptance never leaves the deal overdue.
@@ -309,14 +313,14 @@ fn Offer.live_amendment(self, now: Moment) -> read PendingAmendment fails Refusa
   pending.value
 }
 
-pub fn Offer.pass_inspection(self) -> Change fails Refusal {
+pub fn Offer.pass_inspection(self, now: Moment) -> Change fails Refusal {
   if @stage is not :inspecting(_) { fail :no_inspection_due }
-  @moved(:firm, :inspection_passed)
+  @as_of(now).moved(:firm, :inspection_passed)
 }
 
-pub fn Offer.fail_inspection(self) -> Change fails Refusal {
+pub fn Offer.fail_inspection(self, now: Moment) -> Change fails Refusal {
   if @stage is not :inspecting(_) { fail :no_inspection_due }
-  @moved(:closed, :inspection_failed)
+  @as_of(now).moved(:closed, :inspection_failed)
 }
 
 // A payment can cross an amendment, so once there's been one, the price is never assumed.

@@ -58,6 +58,6 @@ test "a withdrawal that comes too late doesn't break the deal" {
   deal = first.accept(agreeing(sam, first), hour(0)).offer
   expect deal.withdrawal(ali) fails :is_a_deal
   expect deal.counter(agreeing(ali, deal), hour(0)) fails :is_a_deal
-  expect deal.back_out(sam).news == :seller_backed_out
-  expect first.back_out(ali) fails :not_a_deal
+  expect deal.back_out(sam, hour(0)).news == :seller_backed_out
+  expect first.back_out(ali, hour(0)) fails :not_a_deal
 }

@@ -50,19 +50,6 @@ pub spec fn is_valid(event: Event, book: Book, sellers: Map<CarId, UserId>, now:
   }
 }
 
-spec fn may_amend(user: UserId, revision: Int, deal: Offer) -> Bool {
-  is_deal(deal) and is_party(user, deal) and revision == deal.revision
-}
-
-spec fn accepts_amendment_exactly(reply: AmendmentReply, deal: Offer, now: Moment) -> Bool {
-  reply.offer == deal.id
-    and may_amend(reply.by, reply.revision, deal)
-    and deal.pending is some(pending)
-    and reply.by != pending.by
-    and reply.amendment == pending.amendment
-    and now < pending.amendment.expires
-}
-
 // What an event that succeeds does to its own offer. `closed_exactly_when_due` covers the events
 // that end one.
 pub spec fn takes_effect(event: Event, before: Book, after: Book, new_offer: OfferId?) -> Bool {
@@ -78,6 +65,9 @@ pub spec fn takes_effect(event: Event, before: Book, after: Book, new_offer: Off
     :propose_amendment(reply) => after.get(reply.offer) is some(deal)
       and deal.pending is some(pending)
       and (pending.by, pending.amendment) == (reply.by, reply.amendment)
+    :accept_amendment(reply) => before.get(reply.offer) is some(was)
+      and after.get(reply.offer) is some(deal)
+      and is_amended_to(reply.amendment, was, deal)
     :drop_amendment(id, _, _) => after.get(id) is some(deal) and deal.pending is none
     :pass_inspection(id) => after.get(id) is some(deal) and deal.stage == :firm
     else => true

@@ -1,12 +1,14 @@
 // The rules in NOTES.md, as broker.stet claims them. They read the offers with `Book.get` alone,
 // and call none of the code that they judge.
 
-part requests
+part amendments, requests
 
 import ./book { Book }
 import ./events { Event }
 import ./notices { Notice }
-import ./offers { AmendmentReply, CarId, News, Offer, OfferId, Reply, Stage, Terms, UserId, Window }
+import ./offers {
+  Amendment, AmendmentReply, CarId, News, Offer, OfferId, Reply, Stage, Terms, UserId, Window,
+}
 
 // Rules 1 and 2.
 pub spec fn no_deals_overlap(book: Book) -> Bool {
@@ -17,13 +19,16 @@ pub spec fn no_deals_overlap(book: Book) -> Bool {
   }
 }
 
-// Rule 3. A deal keeps its terms, and a new one comes only from an exact acceptance.
+// Rules 3 and 13. A deal keeps its terms unless it's amended, and a new one comes only from an
+// exact acceptance.
 pub spec fn deals_are_agreed(before: Book, after: Book, event: Event, now: Moment) -> Bool {
   every id: OfferId {
     if after.get(id) is some(deal) and is_deal(deal) {
       before.get(id) is some(was)
-        and is_same_bargain(was, deal)
-        and (is_deal(was) or (event is :accept(reply) and accepts_exactly(reply, was, now)))
+        and (amends(event, was, deal, now)
+          or (is_same_bargain(was, deal)
+            and deal.is_amended == was.is_amended
+            and (is_deal(was) or (event is :accept(reply) and accepts_exactly(reply, was, now)))))
     }
   }
 }
@@ -37,22 +42,26 @@ pub spec fn accepts_exactly(reply: Reply, offer: Offer, now: Moment) -> Bool {
       or (offer.stage == :awaiting_buyer and reply.by == offer.buyer))
 }
 
-// Rule 3. A deal with an inspection condition only becomes firm by passing it.
+// Rule 3. A deal with an inspection condition only becomes firm by passing it. An amendment that
+// makes it firm takes the condition away.
 pub spec fn inspections_are_kept(before: Book, after: Book, event: Event) -> Bool {
   every id: OfferId {
     if after.get(id) is some(deal) and deal.stage == :firm and deal.terms.inspection is not none {
-      before.get(id) == deal or event == :pass_inspection(id)
+      before.get(id)?.stage == :firm or event == :pass_inspection(id)
     }
   }
 }
 
-// Rules 3 and 7. Until a deal closes, the only thing that can happen to it is that it passes its
-// inspection. So it's never held or revived, its deadline stays put, and once firm it stays firm.
-pub spec fn deals_stand(before: Book, after: Book, event: Event) -> Bool {
+// Rules 3, 7 and 13. Until a deal closes, it can only pass its inspection, be amended, or gain or
+// lose a pending amendment. So it's never held or revived, and once firm it stays firm.
+pub spec fn deals_stand(before: Book, after: Book, event: Event, now: Moment) -> Bool {
   every id: OfferId {
     if before.get(id) is some(was) and is_deal(was) and after.get(id) is some(deal) {
-      deal == was
-        or (event == :pass_inspection(id) and was.stage is :inspecting(_) and deal.stage == :firm)
+      (was.stage != :firm or deal.stage == :firm)
+        and (deal == was
+          or (event == :pass_inspection(id) and was.stage is :inspecting(_) and deal.stage == :firm)
+          or amends(event, was, deal, now)
+          or (deal.stage == was.stage and changes_pending(event, was, now)))
     }
   }
 }
@@ -93,12 +102,13 @@ pub spec fn revisions_rise(before: Book, after: Book) -> Bool {
 
 // Rules 3 and 4. An offer only gets new terms, or comes to await an acceptance, when the side that
 // would be bound proposes them. After a hold, that takes its buyer's renewal.
-pub spec fn proposals_are_meant(before: Book, after: Book, event: Event) -> Bool {
+pub spec fn proposals_are_meant(before: Book, after: Book, event: Event, now: Moment) -> Bool {
   every id: OfferId {
     if after.get(id) is some(offer) {
       if before.get(id) is some(was) {
         offer == was
           or (is_same_bargain(was, offer) and not is_open(offer))
+          or amends(event, was, offer, now)
           or (event is :counter(reply) and is_open(was) and proposes(reply, was, offer))
           or (event is :renew(reply)
             and was.stage is :revived(_)
@@ -111,7 +121,7 @@ pub spec fn proposals_are_meant(before: Book, after: Book, event: Event) -> Bool
   }
 }
 
-spec fn proposes(reply: Reply, was: Offer, offer: Offer) -> Bool {
+pub spec fn proposes(reply: Reply, was: Offer, offer: Offer) -> Bool {
   reply.offer == was.id
     and reply.revision == was.revision
     and is_same_bargain(Offer { ..was, terms: reply.terms }, offer)
@@ -119,11 +129,13 @@ spec fn proposes(reply: Reply, was: Offer, offer: Offer) -> Bool {
       or (reply.by == was.seller and offer.stage == :awaiting_buyer))
 }
 
-// Rule 5. The notice goes to the buyer or the seller of an offer, and has that offer's own terms.
+// Rule 5. The notice goes to the buyer or the seller of an offer, and has that offer's own terms,
+// and no amendment but its own.
 pub spec fn is_private(notice: Notice, book: Book) -> Bool {
   book.get(notice.offer.id) is some(offer)
     and is_party(notice.to, offer)
     and is_same_bargain(offer, notice.offer)
+    and (notice.offer.pending is none or notice.offer.pending == offer.pending)
 }
 
 // Rule 5. Somebody names an offer that isn't theirs, or that doesn't exist.
@@ -140,13 +152,15 @@ spec fn is_own(id: OfferId, user: UserId, book: Book) -> Bool {
   book.get(id) is some(offer) and is_party(user, offer)
 }
 
-// Rule 5. The books differ only in prices that whoever is behind the event may not see.
+// Rule 5. The books differ only in prices and pending amendments that whoever is behind the event
+// may not see. A sale that gives a price is checked against that deal's agreed one.
 pub spec fn differ_only_in_secrets(one: Book, other: Book, event: Event) -> Bool {
   every id: OfferId {
     one.get(id) == other.get(id)
       or (one.get(id) is some(a)
         and other.get(id) is some(b)
-        and b == Offer { ..a, terms: Terms { ..a.terms, price: b.terms.price } }
+        and b == Offer { ..a, terms: Terms { ..a.terms, price: b.terms.price }, pending: b.pending }
+        and not (event is :complete_sale(sold, some(_)) and sold == id and a.terms != b.terms)
         and not (actor(event) is some(user) and is_party(user, a)))
   }
 }
@@ -239,8 +253,17 @@ spec fn shows(notice: Notice, id: OfferId, now: Offer?) -> Bool {
 pub spec fn is_truthful(notice: Notice, book: Book) -> Bool {
   notice.deadline == deadline(notice.offer)
     and leads_to(notice.news, notice.offer)
-    and (not is_deal(notice.offer) or book.get(notice.offer.id) == notice.offer)
+    and (not is_deal(notice.offer) or is_real(notice.offer, book))
     and (notice.news != :sold or (book.get(notice.offer.id) is some(deal) and deal.stage == :firm))
+}
+
+// One call may tell of an amendment's expiry, and then change that deal again.
+spec fn is_real(shown: Offer, book: Book) -> Bool {
+  book.get(shown.id) is some(deal)
+    and (shown == deal
+      or (deal.pending is not none
+        and shown.revision == deal.revision + 1
+        and shown == Offer { ..deal, revision: shown.revision, pending: none }))
 }
 
 pub spec fn leads_to(news: News, offer: Offer) -> Bool {
