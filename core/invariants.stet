@@ -276,7 +276,6 @@ pub proof fn Market.announces_in_turn(
     earlier.has(notice) or is_fit_to_send(notice, first.book) or is_fit_to_send(notice, proposed)
   } by {
     was_fit_to_send(notice, first.book, halfway.book)
-    was_fit_to_send(notice, first.book, @book)
   }
 
   prove rules.changes_are_told(first.book, @book, notices)

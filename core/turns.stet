@@ -189,7 +189,6 @@ pub proof fn Turn.takes_effect(self) {
     (@before.book.get(id) is none and @after.book.get(id) is not none) == (@plan.new_offer() == id)
   }
 
-  unfold @halfway.has_waited(@before, @now)
   unfold @after.has_carried_out(@halfway, @plan, @now)
   unfold @before.is_planned(@plan, @event, @now)
   cases @plan
