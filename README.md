@@ -1,6 +1,6 @@
 # Used Car Offer Broker
 
-A library for a Go backend that runs private offers and counteroffers between the buyers and sellers of used cars. When a deal is struck, it suspends that buyer's other offers and lines up the car's other bidders as backups. If the deal fails, it revives them and asks each buyer for fresh consent.
+A library for a Go backend that runs private offers and counteroffers between the buyers and sellers of used cars. When a deal is struck, it suspends that buyer's other offers and lines up the car's other bidders as backups. If the deal fails, it revives them and asks each buyer for fresh consent. The two sides of a deal can also agree on another price or inspection deadline, without breaking it.
 
 The backend reports each event with its time, and gets back notices and the next deadline. It keeps the messaging, the payments and the clock. NOTES.md has the finer rules.
 
@@ -85,11 +85,13 @@ func main() {
 
 - **Errors.** A refused event returns a `broker.Refusal`, such as `RefusalOutOfDate`, and changes nothing. An empty name, or a price or a window that isn't positive, returns `ErrInvalidArgument`.
 - **Time.** Pass the time of the call, even for an inspection that failed yesterday or a tick that's late. New deadlines run from it, so an earlier time leaves the backups less time to renew, or none.
+- **Amendments.** A deal stands as agreed while one is pending, and notices and both lists show it as `Offer.Pending`. To accept it, quote the deal's revision and repeat `Pending.Amendment`. One with no `InspectionUntil` waives the inspection, so to change only the price, copy the deal's deadline into it. A notice's `Deadline` is still when the offer closes, while `NextDeadline` counts the amendment's expiry too. A payment can cross an amendment, so give `CompleteSale` the price that was really paid.
 - **Privacy.** An outcome has notices for several people, and even its first may be about a stranger's overdue offer, so never show it to the one who acted. `NewOffer` has the number of the offer that they made. The backend has to vouch for who each person is, and that a seller owns the car, since whoever lists it first sees its offers.
 - **Pages.** `ShoppingList(buyer)` and `OffersFor(car, viewer)` return offers as of the last event that wasn't refused.
 - **Restarts.** The broker is in memory. Store the record of each event that succeeds before you send its notices, and store `Save()` at the start and now and then. To restart, call `BrokerRestore`, read the later records and report them again, in order and with their own times. Never skip one. They give the same notices, so send any that hadn't gone out. A notice's `To`, offer and revision identify it. If an event can't be stored, restart in the same way, since the broker has already applied it.
+- **Rolling back.** A release from before amendments can't read today's snapshots or written notices, or the new kinds of record.
 - **Goroutines** may share a broker. Hold a lock of your own, as site.go does, from each `Report` until its event is stored and its notices are queued, and around `Save`. Otherwise notices can overtake each other, and a replay can give offers each other's numbers.
-- **Speed.** On a site with 50,000 cars and 200,000 live offers, an offer takes about 7 µs, and a deal about 5 µs more for each offer that it holds. Writing or reading a record or a notice takes about 3 µs.
+- **Speed.** On a site with 50,000 cars and 200,000 live offers, an offer takes about 7 µs, and a deal about 5 µs more for each offer that it holds. An amendment costs the same however many that is. Writing or reading a record or a notice takes about 3 µs.
 
 ## Records and written notices
 Don't give an event or a notice to Go's `json.Marshal` or `gob`, which lose what kind it is or refuse it. These four functions need no broker.
@@ -139,19 +141,26 @@ Every field is always there. A notice from a release before amendments lacks the
 | `offer.stage` | `awaiting_seller`, `awaiting_buyer`, `backup`, `suspended`, `revived`, `inspecting`, `firm` or `closed` |
 | `offer.stage_until` | When the time to renew or to inspect ends, for `revived` and `inspecting`, and otherwise null |
 | `offer.price` | Dirhams with two places, in quotes so that no reader rounds them |
-| `offer.inspection_seconds` | The inspection window, which may have a fraction, or null if there's no inspection |
+| `offer.inspection_seconds` | The inspection window, which may have a fraction, or null if there's no inspection. An amendment that moves the inspection's end changes only `stage_until` |
 | `offer.expires` | The expiry in its terms. Tell people the `deadline`, since this doesn't apply during a hold or a deal |
 | `offer.pending` | The pending amendment, or null. It has who it's `by`, its `price` in quotes, `inspection_until` or null for no inspection, and when it `expires` |
 | `offer.is_amended` | Whether the deal has had an amendment accepted |
 
 ## What's proved
-These hold for any events at any times, and for a restored broker. core/rules.stet and core/requests.stet state them, and proved.stet has those that take several calls.
+These hold for any events at any times, and for a restored broker. core/rules.stet, core/requests.stet and core/amendments.stet state them, and proved.stet has those that take several calls.
 
 **Deals**
 - A car has at most one live deal, and so does a buyer.
 - A deal comes only from the awaited side accepting the current revision and its exact terms before they expire.
-- Until a deal closes, the only thing that can happen to it is that it passes its inspection. Its terms and its deadline never change, and a firm deal stays firm.
-- A deal with an inspection condition gets that long from the acceptance, and only becomes firm by passing.
+- Until a deal closes, it can only pass its inspection, be amended, or gain or lose a pending amendment. Its terms and its deadline change only by an amendment, except that a pass ends the deadline. A firm deal stays firm.
+- A deal with an inspection condition gets that long from the acceptance, and only becomes firm by passing, or by an amendment that has no inspection.
+
+**Amendments**
+- A deal is amended only when the other side accepts the pending amendment, exactly, at the current revision and before it expires. It then has that price and that inspection deadline, or is firm with no window, and the rest of its terms stay.
+- What's pending was proposed by the side that it names. It stays until it expires, is replaced, accepted or dropped, or the deal passes or closes, and no event that succeeds leaves an expired one.
+- Proposing, accepting, dropping or a tick never ends a deal whose inspection wasn't already overdue, leaves it overdue, or releases an offer that it holds.
+- If no offer is overdue, such an event changes no offer but a deal, and each of its notices tells a deal's own side about an amendment. That it adds nothing for anybody else when some offer is overdue is only tested.
+- Once an amendment has been accepted, the sale is completed only by giving the price of the last one that was, whatever else is reported meanwhile.
 
 **Holds and backups**
 - An offer that isn't a deal is on hold exactly while its car or its buyer is in one. It's suspended if its buyer is, and otherwise a backup.
@@ -161,15 +170,15 @@ These hold for any events at any times, and for a restored broker. core/rules.st
 
 **Events**
 - An event succeeds exactly if it's valid, as `is_valid` in core/requests.stet spells out for each kind, and then it takes effect. So a side can always back out of a live deal or withdraw any other live offer, and a buyer can always renew in time. A refused event changes nothing.
-- After an event that succeeds, an offer is gone exactly if its deadline had come or the event ended it. Both sides of each offer that changed have a notice of how it now stands, and the next deadline is the earliest one.
-- Each notice has the deadline of the offer that it shows, and news that fits that offer's stage. A deal that it shows is a real one, as it stood before the event or after it, and only a firm deal's sides are told `sold`.
+- After an event that succeeds, an offer is gone exactly if its deadline had come or the event ended it. Both sides of each offer that changed have a notice of how it now stands, and the next deadline is the earliest one, counting amendments' expiries.
+- Each notice has the deadline of the offer that it shows, and news that fits that offer's stage. A deal that it shows is a real one, as it stood before the event, after it, or with just its pending amendment gone, and only a firm deal's sides are told `sold`.
 - A car takes offers only from its listing until it's delisted or sold, and keeps its seller for all that time.
 - Each new offer gets the next number, and once it has closed, that number never finds an offer again.
 
 **Privacy**
-- Each notice goes to the buyer or the seller of one offer, and carries that offer's own terms. The two lists show a person all of the offers asked for that they're a side of, as they stand, and nothing else.
+- Each notice goes to the buyer or the seller of one offer, and carries that offer's own terms and no other offer's amendment. The two lists show a person all of the offers asked for that they're a side of, as they stand, and nothing else.
 - Whoever names an offer that isn't theirs is refused as `no_such_offer`, just as if it didn't exist, whatever price they guess.
-- Whether anyone's event is refused, and why, doesn't depend on the price of an offer that they aren't a side of.
+- Whether anyone's event is refused, and why, doesn't depend on the price or the pending amendment of an offer that they aren't a side of. The backend's own `CompleteSale` is checked against that deal's price if it gives one, so don't pass its refusal on to a stranger.
 
 **Records and written notices**
 - Any event with its time, and any notice, reads back exactly as it was written, and neither line has a CR or an LF in it. For a name that has U+0085, U+2028 or U+2029, which are escaped too, reading back is checked on every call instead.
@@ -186,15 +195,15 @@ These hold for any events at any times, and for a restored broker. core/rules.st
 
 ## What's checked at run time
 - Arguments from Go are checked on every call, for empty names and for prices and windows that aren't positive.
-- `BrokerRestore` refuses a snapshot that doesn't match its CRC-32, or whose cars, deals and holds don't fit together. That catches damage and not forgery, so keep snapshots where only the backend can write. One from a release that wrote no checksum is still restored, with only the second check.
+- `BrokerRestore` refuses a snapshot that doesn't match its CRC-32, or whose cars, deals, holds and amendments don't fit together. That catches damage and not forgery, so keep snapshots where only the backend can write. One from a release that wrote no checksum is still restored, with only the second check.
 - `ReadRecord` refuses a line that doesn't match its CRC-32. That too catches damage and not forgery, and it can't tell that a whole record is missing, repeated or out of order.
-- `ReadNotice` refuses text that lacks a field, has an unknown one, or has a value that doesn't fit. A notice has no checksum.
+- `ReadNotice` refuses text that lacks a field, has an unknown one, or has a value that doesn't fit. Text that lacks both `pending` and `is_amended` is taken for an earlier release's. A notice has no checksum.
 
 ## What's only tested
 - Long random runs are compared with a plain model, for the rest of the rules: which reason a refusal gives, exactly which news a notice has (such as why its offer closed), that there are no other notices, and that the lists are in order and have no repeats.
 - The same run with one buyer's prices changed tells another buyer exactly the same things, down to the text of their written notices.
 - Random runs are restarted at every event, from a snapshot and the later records, which give the same notices in the same order and the same deadlines. No two notices in a run share a recipient, an offer and a revision, so a backend that skips those it has sent delivers each once.
 - Snapshots and records are damaged in drawn ways, such as a flipped bit or a torn write, and have to be refused.
-- Examples check the order of the notices, the fields of a written notice, and that the first release's records are still read.
+- Examples check the order of the notices, the fields of a written notice, and that earlier releases' records, snapshots and written notices are still read.
 - The small caller restarts, stops when it can't store an event, and stores and sends 2,000 simultaneous offers in order. A test fails if the lock is taken out of its `Report` or its `Save`.
-- The generated Go repeats a run of 20,000 drawn events, and has to give the same outcomes, lists and snapshots as a native build. That run meets every kind of event, news and refusal, and writes and reads back each event and notice. The other tests in hosts/go include racing acceptances, the example and the large site above, and that a call about one offer allocates no more for a popular car.
+- The generated Go repeats a run of 20,000 drawn events, and has to give the same outcomes, lists and snapshots as a native build. That run meets every kind of event, news and refusal, and writes and reads back each event and notice. The other tests in hosts/go include racing acceptances, payments that cross an amendment, the example and the large site above, and that a call about one offer or its amendment allocates no more for a popular car.
