@@ -133,6 +133,32 @@ func TestAnAmendmentCostsNoMoreForADealThatHoldsACrowd(t *testing.T) {
 	}
 }
 
+func TestALateTickOnASiteFullOfAmendments(t *testing.T) {
+	const size = 50_000
+	cars := names("car", size)
+	s := newTestSite(t, cars...)
+	s.send = func(broker.Notice) {}
+	terms := asIs(50_000)
+	terms.Inspection = &threeDays
+	cut := broker.Amendment{Price: dirhams(49_000), Expires: opening.Add(time.Hour)}
+	for i, buyer := range names("buyer", size) {
+		offer := s.must(broker.EventMakeOffer{Car: cars[i], Buyer: buyer, Terms: terms}).Notices[0].Offer
+		deal := s.must(broker.EventAccept{Reply: reply("sam", offer, terms)}).Notices[0].Offer
+		s.must(broker.EventProposeAmendment{Reply: amendmentReply(buyer, deal, cut)})
+	}
+	mustEqual(t, s.Save(), nil)
+	s.reopen()
+
+	s.clock = opening.Add(threeDays)
+	began := time.Now()
+	notices := s.must(broker.EventTick{}).Notices
+	t.Log("50,000 expiries and 50,000 overdue inspections", time.Since(began))
+	mustEqual(t, len(notices), 4*size)
+	for i, notice := range notices {
+		mustEqual(t, notice.News == broker.NewsAmendmentExpired, i < 2*size)
+	}
+}
+
 func TestALargeSite(t *testing.T) {
 	const size = 50_000
 	cars, buyers := names("car", size), names("buyer", size)
