@@ -128,6 +128,8 @@ pub fn Market.close_overdue(edit self, now: Moment, edit notices: List<Notice>) 
     }
 
     (_, id) = timer
+
+    // The timers are in order, so this one is for the first deadline that its offer has left.
     spec first = (old @book).at(id)
     prove every met in timers[..done] { met < timer }
     prove if first.amendment_deadline() is some(due) {
@@ -137,6 +139,7 @@ pub fn Market.close_overdue(edit self, now: Moment, edit notices: List<Notice>) 
     prove if first.deadline() is some(due) { not timers[..done].has((due, id)) }
     prove @book.get(id) is some(offer)
       and (offer.amendment_deadline() is none) == (first.deadline() == timer.0)
+
     spec halfway = self
     spec told = notices
     prove has_aged(old @book, @book)
