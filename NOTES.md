@@ -1,12 +1,12 @@
 # Notes
 
 ## Open questions
-None.
+- Should a buyer be kept from feeling for an instant price? They're never shown it, but they can raise their offer in small steps until it's accepted, and then even back out. The ticket gives no limit on counteroffers, so the broker has none, and a site that wants one has to keep it.
 
 ## Rules that must always hold
 1. My car is never promised to two buyers at once.
 2. I'm never in deals for two cars at once.
-3. I'm only bound to the exact terms that one side proposed and the other accepted, while they were current and before they expired.
+3. I'm only bound to the exact terms that one side proposed and the other accepted, while they were current and before they expired. An instant price that they meet counts as the seller's acceptance.
 4. Once my offer has been put on hold, nobody can hold me to it until I agree again.
 5. No other buyer is told my price, in a notice or in its written form, or can learn it from a refusal.
 6. My offer is on hold only while a deal stands in its way, and comes back when that deal fails.
@@ -19,6 +19,8 @@ None.
 13. My deal's price, or its inspection deadline, is amended only to exactly what one side proposed and the other accepted, while it was pending. A firm deal stays firm.
 14. Proposing, accepting or dropping an amendment, or letting it expire, never ends my deal or releases an offer that it holds, and no other buyer hears of it.
 15. An amended deal is completed only at its agreed price.
+16. An offer is accepted on my behalf only if it meets the instant price that I have set for that car at that moment.
+17. No notice, list or refusal shows a buyer my instant price.
 
 ## Other rules
 - A buyer's live offers are their one shopping list. After a purchase they can start a new one.
@@ -27,10 +29,14 @@ None.
 - An offer that's made while its car or its buyer is in a deal starts on hold. One that's held for both reasons is `suspended`.
 - An offer that's on hold can be withdrawn by either side, but not changed.
 - An offer doesn't expire while it's on hold. It binds nobody until its buyer renews it, with a new expiry.
-- Backups step in together. They're revived oldest first and never ranked by price, each is asked for consent, and the seller chooses among those who give it.
+- Backups step in together. They're revived oldest first and never ranked by price, each is asked for consent, and the seller chooses among those who give it. With an instant price, the first renewal that meets it wins.
 - A backup isn't told why a deal fell through. The site can choose to share that.
 - While backups are asked to renew, the seller may accept a newcomer, which puts them on hold again.
-- A renewal may change the terms, and the seller always has to accept it, whoever spoke last before the hold.
+- A renewal may change the terms, and it always takes the seller's acceptance, by hand or by their instant price, whoever spoke last before the hold.
+- A seller may set, replace or clear a listed car's instant price at any time, even during a deal, and clearing nothing succeeds. That has no notice of its own, and is refused as `no_such_car` if the car isn't listed or isn't theirs.
+- An instant price outlasts a failed deal, even one that the seller backed out of, and ends when the car is delisted or sold.
+- An offer meets an instant price if it awaits the seller, its price is at least as high, and it has no inspection or one no longer than is allowed. If no window is given, none is allowed. So an offer that's on hold or revived doesn't meet it until its buyer renews it, as rules 2 and 4 require.
+- An offer that meets the instant price is accepted on its own terms, by the event that brought that about and at its time. If several do, the highest wins, and in a tie the oldest. Overdue offers close first, then come the event's own notices, and then the usual ones for an acceptance.
 - A deadline is missed at its very moment. Times count to the microsecond.
 - An inspection's window runs from the acceptance, unless an amendment moves its end. If no result comes in time, the deal fails, and a later result is refused.
 - A renewal's window runs from the time of the event that revived the offer, so a late tick doesn't shorten it, but a backdated event does.
