@@ -2,8 +2,8 @@ import bytes
 import codec
 import ./core/offers { Amendment, News, Stage, Terms }
 import ./core/samples {
-  agreeing, ali, as_is, bea, camry, cy, firm_at, hour, inspected, patrol, proposed_by, proposing,
-  sam,
+  agreeing, ali, as_is, at_least, bea, camry, cy, firm_at, hour, inspected, patrol, proposed_by,
+  proposing, sam,
 }
 
 // Sam is selling a Patrol and a Camry. A revived offer has 12 hours to be renewed.
@@ -306,6 +306,17 @@ test "a snapshot with an amendment that nobody could have proposed is refused" {
   } else {
     expect Broker.restore(saved) fails :inconsistent
   }
+}
+
+test "a snapshot keeps an instant price, unless its car isn't listed" {
+  var broker = showroom()
+  _ = broker.report(hour(0), :set_instant_price(patrol, sam, at_least(90_000)))
+  expect Broker.restore(broker.save()).market.instant_prices
+    == Map.of_pairs([(patrol, at_least(90_000))])
+
+  var snapshot = broker.market.snapshot()
+  snapshot.sellers.swap_remove(patrol)
+  expect Broker.restore(snapshot.to_bytes()) fails :inconsistent
 }
 
 // Saved from Go by a release that wrote no checksum. Ali has a deal for the Patrol.

@@ -1,6 +1,6 @@
 // What the backend reports.
 
-import ./offers { Aed, AmendmentReply, CarId, OfferId, Reply, Terms, UserId }
+import ./offers { Aed, AmendmentReply, CarId, InstantPrice, OfferId, Reply, Terms, UserId }
 
 // Something that happened on the site. The backend vouches that each person is who it says.
 pub type Event =
@@ -8,6 +8,10 @@ pub type Event =
   | list_car(car: CarId, seller: UserId)
   // A seller takes a car off the market, which closes its offers.
   | delist_car(car: CarId, seller: UserId)
+  // A seller says what they'd take for a car, in place of anything that they said before.
+  | set_instant_price(car: CarId, seller: UserId, instant_price: InstantPrice)
+  // A seller goes back to answering each offer for a car.
+  | clear_instant_price(car: CarId, seller: UserId)
   // A buyer starts to bargain for a car.
   | make_offer(car: CarId, buyer: UserId, terms: Terms)
   // Either side proposes new terms.

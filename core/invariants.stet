@@ -29,6 +29,7 @@ spec fn Market.fits(self, plan: Plan) -> Bool {
     :wait => true
     :list(car, _) => not @sellers.has(car)
     :delist(car) => @book.deal_for(car) is none
+    :set_price(car, _) | :clear_price(car) => @sellers.has(car)
     :open(offer) => @is_next(offer) and @book.between(offer.car, offer.buyer) is none
     :change(change) => @book.get(change.offer.id) is some(was)
       and may_become(was, change.offer)

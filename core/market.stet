@@ -11,7 +11,8 @@ import ./events { Event }
 import ./index { has_no_repeats }
 import ./notices { Notice, announce }
 import ./offers {
-  CarId, Change, News, Offer, OfferId, Refusal, Stage, Terms, UserId, Window, check_expiry,
+  CarId, Change, InstantPrice, News, Offer, OfferId, Refusal, Stage, Terms, UserId, Window,
+  check_expiry,
 }
 import ./rules
 import ./snapshots { BadSnapshot, Snapshot }
@@ -20,6 +21,8 @@ pub type Market {
   pub readonly renewal_window: Window,
   // The seller of each car that's listed.
   pub readonly sellers: Map<CarId, UserId> = Map(),
+  // These are kept apart from the offers, so that nothing which shows an offer can show one.
+  pub readonly instant_prices: Map<CarId, InstantPrice> = Map(),
   pub readonly book: Book = Book.new(),
   pub readonly offers_made: Size = 0,
 }
@@ -28,6 +31,8 @@ pub type Plan =
   | wait
   | list(CarId, UserId)
   | delist(CarId)
+  | set_price(CarId, InstantPrice)
+  | clear_price(CarId)
   | open(Offer)
   | change(Change)
   // This keeps only the id, since an offer that's on hold may be revived before it's carried out.
@@ -55,9 +60,17 @@ pub fn Market.plan(self, event: Event, now: Moment) -> Plan fails Refusal {
       :list(car, seller)
     }
     :delist_car(car, seller) => {
-      if @sellers.get(car) != seller { fail :no_such_car }
+      @check_seller(car, seller)
       if @is_live(@book.deal_for(car), now) { fail :car_in_deal }
       :delist(car)
+    }
+    :set_instant_price(car, seller, instant) => {
+      @check_seller(car, seller)
+      :set_price(car, instant)
+    }
+    :clear_instant_price(car, seller) => {
+      @check_seller(car, seller)
+      :clear_price(car)
     }
     :make_offer(car, buyer, terms) => :open(@new_offer(car, buyer, terms, now))
     :counter(reply) => :change(@live(reply.offer, now).counter(reply, now))
@@ -77,6 +90,10 @@ pub fn Market.plan(self, event: Event, now: Moment) -> Plan fails Refusal {
     }
     :tick => :wait
   }
+}
+
+fn Market.check_seller(self, car: CarId, user: UserId) fails Refusal {
+  if @sellers.get(car) != user { fail :no_such_car }
 }
 
 fn Market.new_offer(self, car: CarId, buyer: UserId, terms: Terms, now: Moment) -> Offer
@@ -164,6 +181,8 @@ pub fn Market.carry_out(edit self, plan: Plan, now: Moment, edit notices: List<N
     :wait => {}
     :list(car, seller) => @sellers[car] = seller
     :delist(car) => @delist(car, :car_delisted, edit notices)
+    :set_price(car, instant) => @instant_prices[car] = instant
+    :clear_price(car) => @instant_prices.swap_remove(car)
     :open(offer) => @open(offer, edit notices)
     :change(change) => @apply(change, now, edit notices)
     :close(id, news) => @close_all([id], news, edit notices)
@@ -280,6 +299,7 @@ fn Market.delist(edit self, car: CarId, news: News, edit notices: List<Notice>) 
 
   @close_all(@book.for_car(car), news, edit notices)
   @sellers.swap_remove(car)
+  @instant_prices.swap_remove(car)
 }
 
 fn Market.close_all(edit self, ids: [OfferId], news: News, edit notices: List<Notice>) {
@@ -321,6 +341,7 @@ pub fn Market.snapshot(self) -> Snapshot {
     sellers: @sellers,
     offers: @book.all(),
     offers_made: @offers_made,
+    instant_prices: @instant_prices,
   }
 }
 
@@ -334,8 +355,9 @@ pub fn Market.restore(snapshot: Snapshot) -> Market fails BadSnapshot {
     if saver.is_sound() and saver.is_aligned() and saver.is_held_in(snapshot) { succeeds }
   }
 
-  Snapshot { renewal_window, sellers, offers, offers_made } = snapshot
-  var market = Market { renewal_window, sellers, offers_made }
+  Snapshot { renewal_window, sellers, offers, offers_made, instant_prices } = snapshot
+  if instant_prices.any((car, _) => not sellers.has(car)) { fail :inconsistent }
+  var market = Market { renewal_window, sellers, instant_prices, offers_made }
   for done, offer in offers {
     invariant market.is_sound() and market.has_offers(offers[..done])
 

@@ -25,6 +25,13 @@ pub data Terms {
   expires: Moment,
 }
 
+// What a seller would take for a car without being asked. No buyer is shown it.
+pub data InstantPrice {
+  price: Aed,
+  // The longest inspection window that's allowed. If this isn't given, no inspection is.
+  longest_inspection: Window?,
+}
+
 // What one side of a deal proposes in place of its price and its inspection's deadline.
 pub data Amendment {
   price: Aed,
@@ -156,7 +163,7 @@ pub table Obstacle | first_stage: Stage {
 // Why an event was refused.
 pub table Refusal   | reason: Str {
   already_listed    | "the car is already listed"
-  no_such_car       | "the car isn't listed, or it's somebody else's to delist"
+  no_such_car       | "the car isn't listed, or it's somebody else's to delist or to price"
   own_car           | "a seller can't bid for their own car"
   already_bidding   | "the buyer already has a live offer for this car"
   no_such_offer     | "there's no such live offer, or it's somebody else's"

@@ -5,7 +5,7 @@ import crc
 import json { Json }
 import ./events { Event }
 import ./json_lines { Seconds }
-import ./offers { Aed, AmendmentReply, CarId, OfferId, Reply, Terms, UserId }
+import ./offers { Aed, AmendmentReply, CarId, InstantPrice, OfferId, Reply, Terms, UserId }
 
 data Record { at: Moment, event: WrittenEvent }
 
@@ -18,6 +18,8 @@ Record is Json { is_saved = true }
 type WrittenEvent =
   | list_car(car: CarId, seller: UserId)
   | delist_car(car: CarId, seller: UserId)
+  | set_instant_price(car: CarId, seller: UserId, instant_price: WrittenInstantPrice)
+  | clear_instant_price(car: CarId, seller: UserId)
   | make_offer(car: CarId, buyer: UserId, terms: WrittenTerms)
   | counter(reply: WrittenReply)
   | accept(reply: WrittenReply)
@@ -36,6 +38,7 @@ type WrittenEvent =
 
 data WrittenReply { offer: OfferId, by: UserId, revision: Int, terms: WrittenTerms }
 data WrittenTerms { price: Aed, inspection: Seconds?, expires: Moment }
+data WrittenInstantPrice { price: Aed, longest_inspection: Seconds? }
 
 pub fn to_line(at: Moment, event: Event) -> Text {
   body = json_lines.encode(Record { at, event: WrittenEvent.of(event) })
@@ -55,6 +58,9 @@ fn WrittenEvent.of(event: Event) -> WrittenEvent {
   match event {
     :list_car(car, seller) => :list_car(car, seller)
     :delist_car(car, seller) => :delist_car(car, seller)
+    :set_instant_price(car, seller, instant) =>
+      :set_instant_price(car, seller, WrittenInstantPrice.of(instant))
+    :clear_instant_price(car, seller) => :clear_instant_price(car, seller)
     :make_offer(car, buyer, terms) => :make_offer(car, buyer, WrittenTerms.of(terms))
     :counter(reply) => :counter(WrittenReply.of(reply))
     :accept(reply) => :accept(WrittenReply.of(reply))
@@ -76,6 +82,9 @@ fn WrittenEvent.event(self) -> Event {
   match self {
     :list_car(car, seller) => :list_car(car, seller)
     :delist_car(car, seller) => :delist_car(car, seller)
+    :set_instant_price(car, seller, instant) =>
+      :set_instant_price(car, seller, instant.instant_price())
+    :clear_instant_price(car, seller) => :clear_instant_price(car, seller)
     :make_offer(car, buyer, terms) => :make_offer(car, buyer, terms.terms())
     :counter(reply) => :counter(reply.reply())
     :accept(reply) => :accept(reply.reply())
@@ -108,6 +117,14 @@ fn WrittenTerms.of(terms: Terms) -> WrittenTerms {
 
 fn WrittenTerms.terms(self) -> Terms {
   Terms { price: @price, inspection: @inspection, expires: @expires }
+}
+
+fn WrittenInstantPrice.of(instant: InstantPrice) -> WrittenInstantPrice {
+  WrittenInstantPrice { price: instant.price, longest_inspection: instant.longest_inspection }
+}
+
+fn WrittenInstantPrice.instant_price(self) -> InstantPrice {
+  InstantPrice { price: @price, longest_inspection: @longest_inspection }
 }
 
 // Why a line couldn't be read as a record.

@@ -1,5 +1,5 @@
 import ./offers { Amendment }
-import ./samples { ali, as_is, firm_at, hour, inspected, patrol, sam }
+import ./samples { ali, as_is, at_least, firm_at, hour, inspected, patrol, sam }
 
 test "any event reads back, with its time" (at: Moment, event: Event) {
   expect from_line(to_line(at, event)) == (at, event)
@@ -68,6 +68,23 @@ test "the first records of amendments are still read" {
   ]
 
   expect amendment_records.map(line => from_line(line)) == events.map(event => (hour(9), event))
+}
+
+// And for these, from the release that added instant prices.
+const instant_price_records: List<Text> = [
+  `d63cb27f {"at":"1970-01-01T09:00:00.000Z","event":{"set_instant_price":["patrol","sam",{"price":90000.00,"longest_inspection":259200}]}}`,
+  `7487bc4c {"at":"1970-01-01T09:00:00.000Z","event":{"set_instant_price":["patrol","sam",{"price":87000.50}]}}`,
+  `4e93cfd2 {"at":"1970-01-01T09:00:00.000Z","event":{"clear_instant_price":["patrol","sam"]}}`,
+]
+
+test "the first records of instant prices are still read" {
+  events: List<Event> = [
+    :set_instant_price(patrol, sam, at_least(90_000)),
+    :set_instant_price(patrol, sam, InstantPrice { price: 87_000.5, longest_inspection: none }),
+    :clear_instant_price(patrol, sam),
+  ]
+
+  expect instant_price_records.map(line => from_line(line)) == events.map(event => (hour(9), event))
 }
 
 test "a whole record is refused if its kind, a field or a value is unknown" {

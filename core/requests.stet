@@ -8,6 +8,8 @@ pub spec fn is_valid(event: Event, book: Book, sellers: Map<CarId, UserId>, now:
   match event {
     :list_car(car, _) => not sellers.has(car)
     :delist_car(car, seller) => sellers.get(car) == seller and not has_live_deal(book, car, now)
+    :set_instant_price(car, seller, _) | :clear_instant_price(car, seller) =>
+      sellers.get(car) == seller
     :make_offer(car, buyer, terms) => sellers.get(car) is some(seller)
       and buyer != seller
       and not has_live_bid(book, car, buyer, now)

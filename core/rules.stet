@@ -169,6 +169,7 @@ pub spec fn differ_only_in_secrets(one: Book, other: Book, event: Event) -> Bool
 spec fn actor(event: Event) -> UserId? {
   match event {
     :list_car(_, user) | :delist_car(_, user) | :make_offer(_, user, _) => user
+    :set_instant_price(_, user, _) | :clear_instant_price(_, user) => user
     :withdraw(_, user) | :back_out(_, user) | :drop_amendment(_, user, _) => user
     :propose_amendment(reply) | :accept_amendment(reply) => reply.by
     :counter(reply) | :accept(reply) | :renew(reply) => reply.by

@@ -1,6 +1,8 @@
 // People, cars and terms for the tests.
 
-import ./offers { Aed, Amendment, CarId, Offer, OfferId, PendingAmendment, Reply, Terms, UserId }
+import ./offers {
+  Aed, Amendment, CarId, InstantPrice, Offer, OfferId, PendingAmendment, Reply, Terms, UserId,
+}
 
 pub const ali = UserId("ali")
 pub const bea = UserId("bea")
@@ -21,6 +23,9 @@ pub fn as_is(price: Aed) -> Terms { Terms { price, inspection: none, expires: ho
 
 // These allow 72 hours for an inspection.
 pub fn inspected(price: Aed) -> Terms { Terms { ..as_is(price), inspection: 72h } }
+
+// This allows 72 hours for an inspection.
+pub fn at_least(price: Aed) -> InstantPrice { InstantPrice { price, longest_inspection: 72h } }
 
 // An amendment that has no inspection.
 pub fn firm_at(price: Aed, expires: Moment) -> Amendment {

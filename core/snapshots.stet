@@ -2,13 +2,14 @@
 
 import bytes { Bytes }
 import crc
-import ./offers { CarId, Offer, UserId, Window }
+import ./offers { CarId, InstantPrice, Offer, UserId, Window }
 
 pub data Snapshot {
   renewal_window: Window,
   sellers: Map<CarId, UserId>,
   offers: List<Offer>,
   offers_made: Size,
+  instant_prices: Map<CarId, InstantPrice> = Map(),
 }
 
 pub Snapshot is Bytes { is_saved = true }

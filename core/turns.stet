@@ -32,6 +32,10 @@ spec fn Market.is_planned(self, plan: Plan, event: Event, now: Moment) -> Bool {
     :delist(car) => @sellers.get(car) is some(seller)
       and event == :delist_car(car, seller)
       and @is_gone_by(@book.deal_for(car), now)
+    :set_price(car, instant) =>
+      @sellers.get(car) is some(seller) and event == :set_instant_price(car, seller, instant)
+    :clear_price(car) =>
+      @sellers.get(car) is some(seller) and event == :clear_instant_price(car, seller)
     :open(offer) => event == :make_offer(offer.car, offer.buyer, offer.terms)
       and offer.revision == 1
       and @is_next(offer)

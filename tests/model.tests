@@ -4,12 +4,13 @@
 import ../core/events { Event }
 import ../core/notices { Notice }
 import ../core/offers {
-  CarId, News, Offer, OfferId, PendingAmendment, Refusal, Reply, Stage, UserId,
+  CarId, InstantPrice, News, Offer, OfferId, PendingAmendment, Refusal, Reply, Stage, UserId,
 }
 
 pub data Model {
   window: Duration,
   listings: List<(CarId, UserId)> = [],
+  instant_prices: List<(CarId, InstantPrice)> = [],
   offers: List<Offer> = [],
   made: Int = 0,
   notices: List<Notice> = [],
@@ -95,6 +96,11 @@ fn Model.act(edit self, now: Moment, event: Event) fails Refusal {
       if not @listings.has((car, seller)) { fail :no_such_car }
       if @offers.any(offer => offer.car == car and is_deal(offer)) { fail :car_in_deal }
       @take_off_market(car, :car_delisted)
+    }
+    :set_instant_price(car, seller, _) | :clear_instant_price(car, seller) => {
+      if not @listings.has((car, seller)) { fail :no_such_car }
+      @instant_prices.retain(entry => entry.0 != car)
+      if event is :set_instant_price(_, _, instant) { @instant_prices.push((car, instant)) }
     }
     :make_offer(car, buyer, terms) => {
       (_, seller) = @listings.first_where(listing => listing.0 == car) else fail :no_such_car
@@ -194,6 +200,7 @@ fn Model.inspected(self, id: OfferId) -> Offer fails Refusal {
 
 fn Model.take_off_market(edit self, car: CarId, news: News) {
   @listings.retain(listing => listing.0 != car)
+  @instant_prices.retain(entry => entry.0 != car)
   for offer in copy @offers {
     if offer.car == car { @set(offer, :closed, news) }
   }

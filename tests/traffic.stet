@@ -4,7 +4,9 @@
 import random { Rng }
 import ../broker { Broker }
 import ../core/events { Event }
-import ../core/offers { Aed, Amendment, AmendmentReply, CarId, Offer, Reply, Terms, UserId }
+import ../core/offers {
+  Aed, Amendment, AmendmentReply, CarId, InstantPrice, Offer, Reply, Terms, UserId,
+}
 import ../core/samples { ali, bea, camry, cy, hour, patrol, sam }
 
 pub const people = [ali, bea, cy, sam]
@@ -35,6 +37,7 @@ pub fn Traffic.next(edit self, live: [Offer]) -> Event {
   if @one_in(10) { return :list_car(car, @pick([sam, cy])) }
   if @one_in(30) { return :delist_car(car, @pick([sam, cy])) }
   if @one_in(20) { return :tick }
+  if @one_in(12) { return @about_instant_price(car) }
   if live.is_empty() or @one_in(3) {
     buyer = @pick(people)
     return :make_offer(car, buyer, @terms_for(buyer))
@@ -42,6 +45,15 @@ pub fn Traffic.next(edit self, live: [Offer]) -> Event {
 
   @seen = @seen.last_items(5) + [@pick(live)]
   @about(if @one_in(8) { @pick(copy @seen) } else { @seen[@seen.size - 1] })
+}
+
+fn Traffic.about_instant_price(edit self, car: CarId) -> Event {
+  seller = @pick([sam, cy])
+  if @one_in(3) { return :clear_instant_price(car, seller) }
+  :set_instant_price(car, seller, InstantPrice {
+    price: Aed.units(@pick([5_000, 6_000, 7_000, 8_000])),
+    longest_inspection: if @one_in(3) { none } else { @pick([3h, 12h]) },
+  })
 }
 
 fn Traffic.about(edit self, offer: Offer) -> Event {

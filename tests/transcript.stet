@@ -4,7 +4,7 @@
 import codec
 import ../broker { Broker, Outcome }
 import ../core/events { Event }
-import ../core/offers { Amendment, AmendmentReply, Offer, Reply, Terms }
+import ../core/offers { Amendment, AmendmentReply, Offer, Reply, Terms, Window }
 import ./traffic { Traffic, cars, live_offers, people }
 
 fn main() {
@@ -33,6 +33,9 @@ fn event_text(event: Event) -> Text {
   match event {
     :list_car(car, seller) => "list_car {car} {seller}"
     :delist_car(car, seller) => "delist_car {car} {seller}"
+    :set_instant_price(car, seller, instant) =>
+      "set_instant_price {car} {seller} {instant.price} {window_text(instant.longest_inspection)}"
+    :clear_instant_price(car, seller) => "clear_instant_price {car} {seller}"
     :make_offer(car, buyer, terms) => "make_offer {car} {buyer} {terms_text(terms)}"
     :counter(reply) => "counter {reply_text(reply)}"
     :accept(reply) => "accept {reply_text(reply)}"
@@ -88,8 +91,11 @@ fn amendment_text(amendment: Amendment) -> Text {
 }
 
 fn terms_text(terms: Terms) -> Text {
-  inspection = if terms.inspection is some(window) { "{window.micros()}" } else { "-" }
-  "{terms.price} {inspection} {terms.expires.micros()}"
+  "{terms.price} {window_text(terms.inspection)} {terms.expires.micros()}"
+}
+
+fn window_text(window: Window?) -> Text {
+  if window is some(length) { "{length.micros()}" } else { "-" }
 }
 
 fn time_text(time: Moment?) -> Text {

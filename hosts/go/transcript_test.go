@@ -165,6 +165,12 @@ func (w *words) event() broker.Event {
 		return broker.EventListCar{Car: w.text(), Seller: w.text()}
 	case "delist_car":
 		return broker.EventDelistCar{Car: w.text(), Seller: w.text()}
+	case "set_instant_price":
+		return broker.EventSetInstantPrice{Car: w.text(), Seller: w.text(), InstantPrice: broker.InstantPrice{
+			Price: sure(broker.ParseAed(w.text())), LongestInspection: w.window(),
+		}}
+	case "clear_instant_price":
+		return broker.EventClearInstantPrice{Car: w.text(), Seller: w.text()}
 	case "make_offer":
 		return broker.EventMakeOffer{Car: w.text(), Buyer: w.text(), Terms: w.terms()}
 	case "counter":
