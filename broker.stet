@@ -45,7 +45,8 @@ export fn Broker.new(renewal_window: Window) -> Broker {
 }
 
 // Applies an event, after ending the offers and amendments whose deadlines have come. An event
-// that's refused changes nothing, so those then wait for the next one.
+// that's refused changes nothing, so those then wait for the next one. If an offer then meets its
+// car's instant price, it's accepted for the seller.
 //
 // `now` is the time of this call, even for news of something earlier. New deadlines run from it, so
 // an earlier time would leave the buyers of revived offers less time to renew, or none.
@@ -126,6 +127,8 @@ export fn Broker.report(edit self, now: Moment, event: Event) -> Outcome fails R
   spec told = notices
   proof halfway.still_fits(old @market, plan, event, now)
   @market.carry_out(plan, now, edit notices)
+  answer = @market.plan_instant_answer(plan, now)
+  @market.carry_out(answer, now, edit notices)
   spec turn = Turn { before: old @market, halfway, after: @market, plan, event, now }
   proof {
     @market.holds_are_justified()

@@ -319,6 +319,16 @@ test "a snapshot keeps an instant price, unless its car isn't listed" {
   expect Broker.restore(snapshot.to_bytes()) fails :inconsistent
 }
 
+test "a snapshot in which an offer that meets the instant price still waits is refused" {
+  var broker = showroom()
+  _ = broker.bid(ali, patrol, as_is(90_000))
+  var snapshot = broker.market.snapshot()
+  snapshot.instant_prices[patrol] = at_least(90_000.01)
+  expect Broker.restore(snapshot.to_bytes()).offer(ali, patrol).stage == :awaiting_seller
+  snapshot.instant_prices[patrol] = at_least(90_000)
+  expect Broker.restore(snapshot.to_bytes()) fails :inconsistent
+}
+
 // Saved from Go by a release that wrote no checksum. Ali has a deal for the Patrol.
 const unchecked_snapshot: List<Text> = [
   "842f0b3e3a32ab94d06446706174726f6c4373616d4563616d72794373616d03a3077f087712955cd85d8eb98fc256",

@@ -3,6 +3,8 @@
 //
 // Overdue offers are closed between the two, so a plan has to treat them as already gone. The same
 // goes for amendments that have expired, each of which will have raised its deal's revision.
+//
+// Last, if an offer now meets its car's instant price, a second plan accepts it for the seller.
 
 part invariants, turns
 
@@ -188,6 +190,27 @@ pub fn Market.carry_out(edit self, plan: Plan, now: Moment, edit notices: List<N
     :close(id, news) => @close_all([id], news, edit notices)
     :sell(deal) => @sell(deal, edit notices)
   }
+}
+
+// Plans the acceptance, if any, that follows from a plan that has just been carried out. No offer
+// met an instant price before it, and the end of a deal only revives offers, so this looks no
+// further than what that plan named.
+pub fn Market.plan_instant_answer(self, done: Plan, now: Moment) -> Plan {
+  winner = match done {
+    :set_price(car, _) => @instant_winner(car, @book.for_car(car))
+    :open(offer) | :change(Change { offer, .. }) if offer.stage == :awaiting_seller =>
+      @instant_winner(offer.car, [offer.id])
+    else => none
+  }
+
+  if winner is some(id) { :change(@book.at(id).accepted(now)) } else { :wait }
+}
+
+// Of these offers for a car, returns the highest that meets its instant price, or the oldest such.
+fn Market.instant_winner(self, car: CarId, ids: [OfferId]) -> OfferId? {
+  instant = try @instant_prices.get(car)
+  good_enough = ids.filter(id => @book.at(id).meets(instant))
+  try good_enough.min_by(id => (-@book.at(id).terms.price, id))
 }
 
 fn Market.open(edit self, offer: Offer, edit notices: List<Notice>) {
@@ -386,6 +409,7 @@ pub fn Market.restore(snapshot: Snapshot) -> Market fails BadSnapshot {
 
 fn Market.has_room_for(self, offer: Offer) -> Bool {
   offer.stage != :closed
+    and not (@instant_prices.get(offer.car) is some(instant) and offer.meets(instant))
     and offer.has_sound_amendments()
     and Int(offer.id) <= @offers_made
     and @sellers.get(offer.car) == offer.seller

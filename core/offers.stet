@@ -253,6 +253,17 @@ pub fn Offer.accept(self, reply: Reply, now: Moment) -> Change fails Refusal {
   awaited = if @stage == :awaiting_seller { @seller } else { @buyer }
   if reply.by != awaited { fail :own_proposal }
   if reply.terms != @terms { fail :terms_differ }
+  @accepted(now)
+}
+
+// Only terms that await the seller are the buyer's own, and still have their consent.
+pub fn Offer.meets(self, instant: InstantPrice) -> Bool {
+  if @stage != :awaiting_seller or @terms.price < instant.price { return false }
+  window = @terms.inspection else return true
+  instant.longest_inspection is some(longest) and window <= longest
+}
+
+pub fn Offer.accepted(self, now: Moment) -> Change {
   @moved(
     if @terms.inspection is some(window) { :inspecting(now + window) } else { :firm },
     :accepted,

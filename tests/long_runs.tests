@@ -1,7 +1,7 @@
 import ../broker { Broker, Outcome, write_notice }
 import ../core/events { Event }
 import ../core/notices { Notice }
-import ../core/offers { News, Refusal }
+import ../core/offers { News, Offer, Refusal }
 import ../core/samples { bea }
 import ./model { Model }
 import ./traffic { Traffic, cars, live_offers, people }
@@ -79,5 +79,34 @@ fn beas_view(take traffic: Traffic) -> (List<Text>, List<Refusal?>) {
 }
 
 test "nothing that Bea hears depends on whether Ali outbids her" (seed: Int) {
-  expect beas_view(Traffic.new(seed, -4_000)) == beas_view(Traffic.new(seed, 4_000))
+  expect beas_view(Traffic.new(seed, -4_000, none)) == beas_view(Traffic.new(seed, 4_000, none))
+}
+
+// The other prices are whole thousands of fils, so Ali's meet and beat the same ones in both runs.
+test "with instant prices, it doesn't depend on how far he outbids her" (seed: Int) {
+  expect beas_view(Traffic.new(seed, 1)) == beas_view(Traffic.new(seed, 999))
+}
+
+// Returns every answer that the broker gives in a run.
+fn all_answers(take traffic: Traffic) -> (List<Outcome>, List<(Int, Refusal)>, List<Offer>) {
+  var broker = Broker.new(window)
+  var outcomes = List<Outcome>(), refusals = List<(Int, Refusal)>(), shown = List<Offer>()
+  for step in 0..200 {
+    event = traffic.next(live_offers(broker))
+    outcomes.push(broker.report(traffic.now, event) catch refusal {
+      refusals.push((step, refusal))
+      continue
+    })
+
+    shown.extend(live_offers(broker))
+    for car in cars {
+      shown.extend(people.flat_map(viewer => broker.offers_for(car, viewer)))
+    }
+  }
+
+  (outcomes, refusals, shown)
+}
+
+test "no answer depends on an instant price, beyond which offers meet it" (seed: Int) {
+  expect all_answers(Traffic.new(seed, 0, 0)) == all_answers(Traffic.new(seed, 0, -999))
 }

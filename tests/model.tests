@@ -69,7 +69,25 @@ pub fn Model.after(self, now: Moment, event: Event) -> Model fails Refusal {
 
   next.act(now, event)
   next.review(now)
+  for (car, instant) in copy next.instant_prices { next.sell_instantly(now, car, instant) }
   next
+}
+
+fn Model.sell_instantly(edit self, now: Moment, car: CarId, instant: InstantPrice) {
+  if @offers.any(offer => offer.car == car and is_deal(offer)) { return }
+  var best: Offer? = none
+  for offer in @offers {
+    if offer.car != car or offer.stage != :awaiting_seller { continue }
+    if offer.terms.price < instant.price { continue }
+    if (offer.terms.inspection else 0s) > (instant.longest_inspection else 0s) { continue }
+    if best is some(older) and older.terms.price >= offer.terms.price { continue }
+    best = offer
+  }
+
+  offer = best else return
+  reply = Reply { offer: offer.id, by: offer.seller, revision: offer.revision, terms: offer.terms }
+  @act(now, :accept(reply)) catch refusal { panic("the seller is refused as {refusal.name}") }
+  @review(now)
 }
 
 fn Model.check_reply(self, event: Event, reply: Reply) fails Refusal {

@@ -21,12 +21,14 @@ pub type Traffic {
   pub readonly now: Moment = hour(0),
   // This is added to every price in Ali's offers.
   alis_markup: Int,
+  // This is added to every instant price. If it's none, nobody sets one.
+  instant_markup: Int?,
   // Recent offers as they once stood.
   seen: List<Offer> = [],
 }
 
-pub fn Traffic.new(seed: Int, alis_markup: Int = 0) -> Traffic {
-  Traffic { rng: random.new(seed), alis_markup }
+pub fn Traffic.new(seed: Int, alis_markup: Int = 0, instant_markup: Int? = 0) -> Traffic {
+  Traffic { rng: random.new(seed), alis_markup, instant_markup }
 }
 
 // Moves the clock, and returns the next event. Only Sam and Cy sell, and everyone bids.
@@ -37,7 +39,7 @@ pub fn Traffic.next(edit self, live: [Offer]) -> Event {
   if @one_in(10) { return :list_car(car, @pick([sam, cy])) }
   if @one_in(30) { return :delist_car(car, @pick([sam, cy])) }
   if @one_in(20) { return :tick }
-  if @one_in(12) { return @about_instant_price(car) }
+  if @instant_markup is some(markup) and @one_in(12) { return @about_instant_price(car, markup) }
   if live.is_empty() or @one_in(3) {
     buyer = @pick(people)
     return :make_offer(car, buyer, @terms_for(buyer))
@@ -47,11 +49,11 @@ pub fn Traffic.next(edit self, live: [Offer]) -> Event {
   @about(if @one_in(8) { @pick(copy @seen) } else { @seen[@seen.size - 1] })
 }
 
-fn Traffic.about_instant_price(edit self, car: CarId) -> Event {
+fn Traffic.about_instant_price(edit self, car: CarId, markup: Int) -> Event {
   seller = @pick([sam, cy])
   if @one_in(3) { return :clear_instant_price(car, seller) }
   :set_instant_price(car, seller, InstantPrice {
-    price: Aed.units(@pick([5_000, 6_000, 7_000, 8_000])),
+    price: Aed.units(@pick([5_000, 6_000, 7_000, 8_000]) + markup),
     longest_inspection: if @one_in(3) { none } else { @pick([3h, 12h]) },
   })
 }
