@@ -133,6 +133,42 @@ func TestAnAmendmentCostsNoMoreForADealThatHoldsACrowd(t *testing.T) {
 	}
 }
 
+func TestAnOfferBelowTheInstantPriceCostsNoMoreForAPopularCar(t *testing.T) {
+	cost := func(s *testSite) uint64 {
+		s.must(pricing("patrol", 60_000))
+		return bytesPerRun(func() {
+			offer := s.bid("bea", "patrol", asIs(40_000))
+			s.must(broker.EventCounter{Reply: reply("bea", offer, asIs(59_000))})
+			s.must(broker.EventWithdraw{Offer: offer.ID, By: "bea"})
+			clear(s.inbox)
+		})
+	}
+	if few, many := cost(crowdedSite(t, 2)), cost(crowdedSite(t, 5_000)); many > 2*few+1024 {
+		t.Errorf("it takes %d bytes among 2 rivals, and %d among 5,000", few, many)
+	}
+}
+
+func TestAnInstantPriceChoosesAmongACrowd(t *testing.T) {
+	const size = 100_000
+	s := newTestSite(t, "patrol")
+	s.send = func(broker.Notice) {}
+	s.must(pricing("patrol", 60_000))
+	for i, buyer := range names("buyer", size) {
+		s.must(broker.EventMakeOffer{Car: "patrol", Buyer: buyer, Terms: asIs(50_000 + int64(i%1_000))})
+	}
+
+	began := time.Now()
+	mustEqual(t, len(s.must(pricing("patrol", 55_000)).Notices), 0)
+	t.Log("a price that none of 100,000 offers meets", time.Since(began))
+
+	began = time.Now()
+	notices := s.must(pricing("patrol", 50_000)).Notices
+	t.Log("a price that they all meet", time.Since(began))
+	mustEqual(t, len(notices), 2*size)
+	mustEqual(t, notices[0].News, broker.NewsAccepted)
+	mustEqual(t, notices[0].To, "buyer999")
+}
+
 func TestALateTickOnASiteFullOfAmendments(t *testing.T) {
 	const size = 50_000
 	cars := names("car", size)

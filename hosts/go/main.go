@@ -1,5 +1,5 @@
-// This is a small caller of the broker. It plays out one sale on a made-up clock, and prints what
-// the buyers are told.
+// This is a small caller of the broker. It plays out one sale and the start of another on a made-up
+// clock, and prints what the buyers are told.
 package main
 
 import (
@@ -90,6 +90,12 @@ func main() {
 	for _, paid := range []broker.Aed{dirhams(82_000), dirhams(80_500)} {
 		report(broker.EventCompleteSale{Offer: beas, Paid: &paid})
 	}
+
+	fmt.Println("Sam says what he'd take for the Camry. Ali offers less, and Cy more.")
+	instant := broker.InstantPrice{Price: dirhams(42_000), LongestInspection: &threeDays}
+	report(broker.EventSetInstantPrice{Car: "Camry", Seller: "Sam", InstantPrice: instant})
+	report(broker.EventMakeOffer{Car: "Camry", Buyer: "Ali", Terms: terms(41_000)})
+	report(broker.EventMakeOffer{Car: "Camry", Buyer: "Cy", Terms: terms(43_000)})
 }
 
 // once skips the notices that a restart sends again.

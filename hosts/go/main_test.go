@@ -32,4 +32,9 @@ func Example() {
 	// A payment comes at the old price, and then one at the new.
 	//   refused: those aren't the offer's current terms
 	//   to Bea: Patrol at AED 80500.00: sold
+	// Sam says what he'd take for the Camry. Ali offers less, and Cy more.
+	//   to Ali: Camry at AED 41000.00: offered, until 10 Jan 21:00
+	//   to Cy: Camry at AED 43000.00: offered, until 10 Jan 21:00
+	//   to Cy: Camry at AED 43000.00: accepted, until 12 Jan 21:00
+	//   to Ali: Camry at AED 41000.00: lined_up
 }
