@@ -12,7 +12,9 @@ part proved
 import ./core/events { Event }
 import ./core/market { Market, Turn }
 import ./core/notices { Notice }
-import ./core/offers { AmendmentReply, CarId, Offer, OfferId, Refusal, UserId, Window }
+import ./core/offers {
+  AmendmentReply, CarId, InstantPrice, Offer, OfferId, Refusal, UserId, Window,
+}
 import ./core/records { BadRecord }
 import ./core/rules
 import ./core/snapshots { BadSnapshot, Snapshot }
@@ -24,6 +26,7 @@ pub type Broker { market: Market }
   claim rules.no_deals_overlap(@market.book)
   claim rules.held_exactly_when_blocked(@market.book)
   claim rules.suspended_exactly_when_buying(@market.book)
+  claim rules.no_good_offer_waits(@market.book, @market.instant_prices)
 
 // What the backend has to do after an event.
 pub data Outcome {
@@ -54,7 +57,7 @@ export fn Broker.report(edit self, now: Moment, event: Event) -> Outcome fails R
   spec before = old @market.book
 
   claim if fails { identical(self, old self) }
-  claim rules.deals_are_agreed(before, @market.book, event, now)
+  claim rules.deals_are_agreed(before, @market.book, @market.instant_prices, event, now)
   claim rules.inspections_are_kept(before, @market.book, event)
   claim rules.deals_stand(before, @market.book, event, now)
   claim rules.inspections_get_their_window(before, @market.book, now)
@@ -95,6 +98,14 @@ export fn Broker.report(edit self, now: Moment, event: Event) -> Outcome fails R
   }
 
   claim if succeeds {
+    rules.instant_prices_follow(old @market.instant_prices, @market.instant_prices, before, event)
+  }
+
+  claim if succeeds {
+    rules.best_offer_wins(before, @market.book, @market.instant_prices, now)
+  }
+
+  claim if succeeds {
     rules.numbers_are_fresh(
       before,
       @market.book,
@@ -127,20 +138,29 @@ export fn Broker.report(edit self, now: Moment, event: Event) -> Outcome fails R
   spec told = notices
   proof halfway.still_fits(old @market, plan, event, now)
   @market.carry_out(plan, now, edit notices)
+  spec acted = @market
+  spec acted_notices = notices
+  proof {
+    acted.announces_in_turn(old @market, halfway, [], told, notices, acted.book)
+    acted.shows_what_was_done(halfway, plan, now)
+  }
+
   answer = @market.plan_instant_answer(plan, now)
   @market.carry_out(answer, now, edit notices)
-  spec turn = Turn { before: old @market, halfway, after: @market, plan, event, now }
+  spec turn = Turn { before: old @market, halfway, acted, after: @market, plan, answer, event, now }
   proof {
     @market.holds_are_justified()
-    @market.announces_in_turn(old @market, halfway, [], told, notices, @market.book)
+    turn.answers_in_turn(acted_notices, notices)
     turn.keeps_deals()
     turn.keeps_holds()
     turn.keeps_proposals()
     turn.keeps_amendments()
+    turn.keeps_instant_prices()
+    turn.serves_the_best_offer()
     turn.closes_what_it_should()
     turn.takes_effect()
     turn.lets_backups_step_in()
-    turn.disturbs_nobody(told, notices)
+    turn.disturbs_nobody(told, acted_notices, notices)
   }
 
   Outcome { notices, new_offer: plan.new_offer(), next_deadline: @next_deadline() }

@@ -53,7 +53,47 @@ pub fn sells_at_amended_price(
   true
 }
 
-// Rule 5. Whether an event is refused, and why, never depends on a price that's somebody else's.
+// Rule 16, from the seller's side. For as long as a car stays listed, an offer that nobody accepts
+// by hand becomes its deal only on terms that its seller last said they'd take, and hasn't taken
+// back.
+pub fn sells_only_as_told(
+  edit broker: Broker,
+  now: Moment,
+  car: CarId,
+  seller: UserId,
+  id: OfferId,
+  later: [Reported],
+) -> Bool {
+  claim result
+
+  _ = broker.report(now, :list_car(car, seller)) catch _ { return true }
+  var told: InstantPrice? = none
+  for reported in later {
+    invariant broker.market.sellers.get(car) == seller
+    invariant broker.market.instant_prices.get(car) == told
+
+    was_deal = broker.market.book.get(id) is some(was) and was.is_deal()
+    _ = broker.report(reported.now, reported.event) catch _ { continue }
+    if not broker.market.sellers.has(car) { return true }
+    match reported.event {
+      :set_instant_price(named, by, instant) if (named, by) == (car, seller) => told = instant
+      :clear_instant_price(named, by) if (named, by) == (car, seller) => told = none
+      :accept(reply) if reply.offer == id => continue
+      else => {}
+    }
+
+    deal = broker.market.book.get(id) else continue
+    if was_deal or not deal.is_deal() or deal.car != car { continue }
+    least = told else return false
+    if deal.terms.price < least.price { return false }
+    if (deal.terms.inspection else 0s) > (least.longest_inspection else 0s) { return false }
+  }
+
+  true
+}
+
+// Rules 5 and 17. Whether an event is refused, and why, never depends on a price that's somebody
+// else's. The two brokers may have any instant prices, so it never depends on those either.
 pub fn refusals_hide_prices(edit one: Broker, edit other: Broker, now: Moment, event: Event) -> Bool
     fails nothing {
   proved require identical(one.market.sellers, other.market.sellers)
@@ -101,6 +141,7 @@ spec fn knows_the_same(one: Market, other: Market) -> Bool {
   one.renewal_window == other.renewal_window
     and one.offers_made == other.offers_made
     and one.sellers == other.sellers
+    and one.instant_prices == other.instant_prices
     and every id: OfferId { one.book.get(id) == other.book.get(id) }
 }
 

@@ -2,9 +2,10 @@
 
 part of market
 
-// Every offer is for a listed car, names its seller, and has a number that's been given out.
+// Every offer is for a listed car, names its seller, and has a number that's been given out. Only
+// a listed car has an instant price.
 pub spec fn Market.is_sound(self) -> Bool {
-  every id: OfferId {
+  (every car: CarId { @sellers.has(car) or not @instant_prices.has(car) }) and every id: OfferId {
     if @book.get(id) is some(offer) {
       Int(id) <= @offers_made
         and @sellers.get(offer.car) == offer.seller
@@ -22,6 +23,8 @@ spec fn Market.is_aligned_at(self, id: OfferId) -> Bool {
   offer = @book.get(id) else return true
   offer.is_aligned(@book.obstacle(offer.car, offer.buyer))
 }
+
+spec fn Market.is_settled(self) -> Bool { rules.no_good_offer_waits(@book, @instant_prices) }
 
 // The plan can be carried out on the market as it stands.
 spec fn Market.fits(self, plan: Plan) -> Bool {
@@ -61,6 +64,7 @@ spec fn Market.has_carried_out(self, before: Market, plan: Plan, now: Moment) ->
   })
     and every car: CarId {
       @sellers.get(car) == plan.seller_after(car, before.sellers.get(car))
+        and @instant_prices.get(car) == plan.price_after(car, before.instant_prices.get(car))
     }
 }
 
@@ -70,7 +74,11 @@ spec fn Plan.turns(self, id: OfferId, before: Offer?, after: Offer?, renew_by: M
     :wait | :list(_, _) => after == before
     :delist(car) if before?.car == car => after is none
     :open(offer) => is_opened(offer, id, before, after)
-    :change(change) if id != change.offer.id => is_nudged(before, after, renew_by)
+    :change(change) if id != change.offer.id => if change.offer.stage == :awaiting_seller {
+      after == before
+    } else {
+      is_nudged(before, after, renew_by)
+    }
     :change(change) => if change.offer.stage == :closed {
       after is none
     } else {
@@ -90,6 +98,65 @@ spec fn Plan.seller_after(self, car: CarId, before: UserId?) -> UserId? {
     :sell(deal) if deal.car == car => none
     else => before
   }
+}
+
+// A car's instant price once the plan has been carried out.
+spec fn Plan.price_after(self, car: CarId, before: InstantPrice?) -> InstantPrice? {
+  match self {
+    :set_price(named, instant) if named == car => instant
+    :clear_price(named) | :delist(named) if named == car => none
+    :sell(deal) if deal.car == car => none
+    else => before
+  }
+}
+
+// The offer that the plan left awaiting its seller, if any, is in the book.
+spec fn Market.shows(self, done: Plan) -> Bool {
+  match done {
+    :open(offer) | :change(Change { offer, .. }) if offer.stage == :awaiting_seller =>
+      @book.get(offer.id)?.car == offer.car
+    else => true
+  }
+}
+
+// Carrying out the plan may have made the offer meet its car's instant price.
+spec fn Plan.puts_forward(self, offer: Offer) -> Bool {
+  match self {
+    :set_price(car, _) => car == offer.car
+    :open(named) | :change(Change { offer: named, .. }) =>
+      named.stage == :awaiting_seller and named.id == offer.id
+    else => false
+  }
+}
+
+// The answer accepts the best offer that the plan put forward and that's ready, if there is one.
+spec fn Market.is_answer(self, answer: Plan, done: Plan, now: Moment) -> Bool {
+  opaque
+  (answer is :wait
+      or (answer is :change(change)
+        and @book.get(change.offer.id) is some(was)
+        and done.puts_forward(was)
+        and rules.is_ready(was, @instant_prices)
+        and is_struck(was, change.offer, now)))
+    and every id: OfferId {
+      if @book.get(id) is some(rival)
+          and done.puts_forward(rival)
+          and rules.is_ready(rival, @instant_prices) {
+        answer is :change(change) and rules.is_no_worse(change.offer, rival)
+      }
+    }
+}
+
+// What an acceptance does to an offer.
+spec fn is_struck(was: Offer, deal: Offer, now: Moment) -> Bool {
+  deal.revision == was.revision + 1
+    and deal == Offer { ..was, revision: deal.revision, stage: deal.stage }
+    and deal.stage
+      == if was.terms.inspection is some(window) {
+        Stage.inspecting(now + window)
+      } else {
+        Stage.firm
+      }
 }
 
 // What opening an offer does to the one that has this id.
@@ -212,8 +279,10 @@ spec fn Market.differs_only_in_offers(self, other: Market) -> Bool {
 }
 
 spec fn Market.has_delisted(self, was: Market, car: CarId) -> Bool {
-  not @sellers.has(car) and every other: CarId {
-    other == car or @sellers.get(other) == was.sellers.get(other)
+  not @sellers.has(car) and not @instant_prices.has(car) and every other: CarId {
+    other == car
+      or (@sellers.get(other) == was.sellers.get(other)
+        and @instant_prices.get(other) == was.instant_prices.get(other))
   }
 }
 
@@ -222,6 +291,7 @@ pub spec fn Market.is_held_in(self, snapshot: Snapshot) -> Bool {
   snapshot.renewal_window == @renewal_window
     and snapshot.offers_made == @offers_made
     and snapshot.sellers == @sellers
+    and snapshot.instant_prices == @instant_prices
     and @has_offers(snapshot.offers)
 }
 
@@ -305,6 +375,7 @@ pub proof fn Market.holds_are_justified(self) {
 // A market that has some of another's offers has room for one more of them.
 proof fn Market.has_room_for_part_of(self, whole: Market, offer: Offer) {
   require whole.is_sound() and @sellers == whole.sellers and @offers_made == whole.offers_made
+  require whole.is_settled() and @instant_prices == whole.instant_prices
   require every id: OfferId { @book.get(id) is none or @book.get(id) == whole.book.get(id) }
   require whole.book.get(offer.id) == offer and @book.get(offer.id) is none
   claim @has_room_for(offer)

@@ -46,7 +46,7 @@ pub fn Plan.new_offer(self) -> OfferId? {
 }
 
 pub fn Market.new(renewal_window: Window) -> Market {
-  claim result.is_sound() and result.is_aligned()
+  claim result.is_sound() and result.is_aligned() and result.is_settled()
 
   Market { renewal_window }
 }
@@ -196,6 +196,9 @@ pub fn Market.carry_out(edit self, plan: Plan, now: Moment, edit notices: List<N
 // met an instant price before it, and the end of a deal only revives offers, so this looks no
 // further than what that plan named.
 pub fn Market.plan_instant_answer(self, done: Plan, now: Moment) -> Plan {
+  proved require @shows(done)
+  claim @fits(result) and @is_answer(result, done, now)
+
   winner = match done {
     :set_price(car, _) => @instant_winner(car, @book.for_car(car))
     :open(offer) | :change(Change { offer, .. }) if offer.stage == :awaiting_seller =>
@@ -208,9 +211,33 @@ pub fn Market.plan_instant_answer(self, done: Plan, now: Moment) -> Plan {
 
 // Of these offers for a car, returns the highest that meets its instant price, or the oldest such.
 fn Market.instant_winner(self, car: CarId, ids: [OfferId]) -> OfferId? {
+  proved require every id in ids { @book.get(id) is some(offer) and offer.car == car }
+  claim if result is some(id) {
+    ids.has(id) and rules.is_ready(@book.at(id), @instant_prices)
+  }
+
+  claim every id in ids {
+    if rules.is_ready(@book.at(id), @instant_prices) {
+      result is some(winner) and rules.is_no_worse(@book.at(winner), @book.at(id))
+    }
+  }
+
   instant = try @instant_prices.get(car)
-  good_enough = ids.filter(id => @book.at(id).meets(instant))
-  try good_enough.min_by(id => (-@book.at(id).terms.price, id))
+  var best: OfferId? = none
+  for done, id in ids {
+    invariant if best is some(leader) { ids.has(leader) and @book.at(leader).meets(instant) }
+    invariant every other in ids[..done] {
+      if @book.at(other).meets(instant) {
+        best is some(leader) and rules.is_no_worse(@book.at(leader), @book.at(other))
+      }
+    }
+
+    offer = @book.at(id)
+    if best is some(leader) and @book.at(leader).outranks(offer) { continue }
+    if offer.meets(instant) { best = id }
+  }
+
+  best
 }
 
 fn Market.open(edit self, offer: Offer, edit notices: List<Notice>) {
@@ -236,6 +263,10 @@ fn Market.apply(edit self, change: Change, now: Moment, edit notices: List<Notic
 
   claim @is_discreet(old self, :change(change), old notices, notices)
   claim @book.reflects(change.offer)
+  claim if change.offer.stage == :awaiting_seller {
+    @book.differs_only_at(old @book, change.offer.id)
+  }
+
   claim every id: OfferId {
     id == change.offer.id or is_nudged((old @book).get(id), @book.get(id), now + @renewal_window)
   }
@@ -371,21 +402,31 @@ pub fn Market.snapshot(self) -> Snapshot {
 // Refuses offers that break the rules which events keep, since later events rely on those.
 pub fn Market.restore(snapshot: Snapshot) -> Market fails BadSnapshot {
   claim if succeeds {
-    result.is_sound() and result.is_aligned() and result.is_held_in(snapshot)
+    result.is_sound()
+      and result.is_aligned()
+      and result.is_settled()
+      and result.is_held_in(snapshot)
   }
 
   claim every saver: Market {
-    if saver.is_sound() and saver.is_aligned() and saver.is_held_in(snapshot) { succeeds }
+    if saver.is_sound()
+        and saver.is_aligned()
+        and saver.is_settled()
+        and saver.is_held_in(snapshot) {
+      succeeds
+    }
   }
 
   Snapshot { renewal_window, sellers, offers, offers_made, instant_prices } = snapshot
   if instant_prices.any((car, _) => not sellers.has(car)) { fail :inconsistent }
   var market = Market { renewal_window, sellers, instant_prices, offers_made }
   for done, offer in offers {
-    invariant market.is_sound() and market.has_offers(offers[..done])
+    invariant market.is_sound() and market.is_settled() and market.has_offers(offers[..done])
 
     prove every saver: Market {
-      if saver.is_sound() and saver.is_held_in(snapshot) { market.has_room_for(offer) }
+      if saver.is_sound() and saver.is_settled() and saver.is_held_in(snapshot) {
+        market.has_room_for(offer)
+      }
     } by {
       market.has_room_for_part_of(saver, offer)
     }

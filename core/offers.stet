@@ -263,6 +263,11 @@ pub fn Offer.meets(self, instant: InstantPrice) -> Bool {
   instant.longest_inspection is some(longest) and window <= longest
 }
 
+// The higher price wins, and in a tie the older offer.
+pub fn Offer.outranks(self, other: Offer) -> Bool {
+  if @terms.price == other.terms.price { @id < other.id } else { @terms.price > other.terms.price }
+}
+
 pub fn Offer.accepted(self, now: Moment) -> Change {
   @moved(
     if @terms.inspection is some(window) { :inspecting(now + window) } else { :firm },

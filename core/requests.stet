@@ -58,11 +58,12 @@ pub spec fn takes_effect(event: Event, before: Book, after: Book, new_offer: Off
   match event {
     :make_offer(car, buyer, terms) => new_offer is some(id)
       and after.get(id) is some(offer)
-      and (offer.car, offer.buyer, offer.terms, offer.revision) == (car, buyer, terms, 1)
+      and (offer.car, offer.buyer, offer.terms) == (car, buyer, terms)
+      and offer.revision == if is_deal(offer) { 2 } else { 1 }
     :counter(reply) | :renew(reply) => before.get(reply.offer) is some(was)
       and after.get(reply.offer) is some(offer)
       and offer.revision > was.revision
-      and proposes(reply, was, offer)
+      and (proposes(reply, was, offer) or (is_deal(offer) and has_buyers_terms(event, was, offer)))
     :accept(reply) => after.get(reply.offer) is some(deal) and is_deal(deal)
     :propose_amendment(reply) => after.get(reply.offer) is some(deal)
       and deal.pending is some(pending)

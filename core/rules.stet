@@ -1,13 +1,14 @@
 // The rules in NOTES.md, as broker.stet claims them. They read the offers with `Book.get` alone,
 // and call none of the code that they judge.
 
-part amendments, requests
+part amendments, instant_prices, requests
 
 import ./book { Book }
 import ./events { Event }
 import ./notices { Notice }
 import ./offers {
-  Amendment, AmendmentReply, CarId, News, Offer, OfferId, Reply, Stage, Terms, UserId, Window,
+  Amendment, AmendmentReply, CarId, InstantPrice, News, Offer, OfferId, Reply, Stage, Terms, UserId,
+  Window,
 }
 
 // Rules 1 and 2.
@@ -19,18 +20,28 @@ pub spec fn no_deals_overlap(book: Book) -> Bool {
   }
 }
 
-// Rules 3 and 13. A deal keeps its terms unless it's amended, and a new one comes only from an
-// exact acceptance.
-pub spec fn deals_are_agreed(before: Book, after: Book, event: Event, now: Moment) -> Bool {
+// Rules 3, 13 and 16. A deal keeps its terms unless it's amended, and a new one comes only from an
+// exact acceptance, or from meeting the instant price.
+pub spec fn deals_are_agreed(
+  before: Book,
+  after: Book,
+  prices: Map<CarId, InstantPrice>,
+  event: Event,
+  now: Moment,
+) -> Bool {
   every id: OfferId {
     if after.get(id) is some(deal) and is_deal(deal) {
-      before.get(id) is some(was)
-        and (amends(event, was, deal, now)
-          or (is_same_bargain(was, deal)
-            and deal.is_amended == was.is_amended
-            and (is_deal(was) or (event is :accept(reply) and accepts_exactly(reply, was, now)))))
+      is_instant_deal(event, before.get(id), deal, prices, now)
+        or (before.get(id) is some(was) and is_agreed(event, was, deal, now))
     }
   }
+}
+
+spec fn is_agreed(event: Event, was: Offer, deal: Offer, now: Moment) -> Bool {
+  amends(event, was, deal, now)
+    or (is_same_bargain(was, deal)
+      and deal.is_amended == was.is_amended
+      and (is_deal(was) or (event is :accept(reply) and accepts_exactly(reply, was, now))))
 }
 
 pub spec fn accepts_exactly(reply: Reply, offer: Offer, now: Moment) -> Bool {
@@ -69,9 +80,9 @@ pub spec fn deals_stand(before: Book, after: Book, event: Event, now: Moment) ->
 // Rule 7. A new deal has the time that its terms allow for an inspection, from the acceptance.
 pub spec fn inspections_get_their_window(before: Book, after: Book, now: Moment) -> Bool {
   every id: OfferId {
-    if before.get(id) is some(was) and not is_deal(was) and after.get(id) is some(deal) {
+    if not (before.get(id) is some(was) and is_deal(was)) and after.get(id) is some(deal) {
       if deal.stage is :inspecting(until) {
-        was.terms.inspection is some(window) and until == now + window
+        deal.terms.inspection is some(window) and until == now + window
       }
     }
   }
@@ -109,6 +120,7 @@ pub spec fn proposals_are_meant(before: Book, after: Book, event: Event, now: Mo
         offer == was
           or (is_same_bargain(was, offer) and not is_open(offer))
           or amends(event, was, offer, now)
+          or (is_deal(offer) and has_buyers_terms(event, was, offer))
           or (event is :counter(reply) and is_open(was) and proposes(reply, was, offer))
           or (event is :renew(reply)
             and was.stage is :revived(_)

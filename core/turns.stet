@@ -4,11 +4,14 @@
 part of market
 
 // An event is planned, the deadlines that have come are met, and the plan is then carried out.
+// Last comes the answer that an instant price gives.
 pub spec data Turn {
   before: Market,
   halfway: Market,
+  acted: Market,
   after: Market,
   plan: Plan,
+  answer: Plan,
   event: Event,
   now: Moment,
 }
@@ -20,7 +23,10 @@ spec fn Turn.is_taken(self) -> Bool {
     and @before.is_planned(@plan, @event, @now)
     and @halfway.differs_only_in_offers(@before)
     and @halfway.has_waited(@before, @now)
-    and @after.has_carried_out(@halfway, @plan, @now)
+    and @acted.has_carried_out(@halfway, @plan, @now)
+    and @acted.renewal_window == @before.renewal_window
+    and @acted.is_answer(@answer, @plan, @now)
+    and @after.has_carried_out(@acted, @answer, @now)
 }
 
 // The plan is what the event asks for, once the deadlines up to `now` have been met.
@@ -38,6 +44,8 @@ spec fn Market.is_planned(self, plan: Plan, event: Event, now: Moment) -> Bool {
       @sellers.get(car) is some(seller) and event == :clear_instant_price(car, seller)
     :open(offer) => event == :make_offer(offer.car, offer.buyer, offer.terms)
       and offer.revision == 1
+      and offer.stage == :awaiting_seller
+      and now < offer.terms.expires
       and @is_next(offer)
       and @is_gone_by(@book.between(offer.car, offer.buyer), now)
     :change(change) => @book.get(change.offer.id) is some(was)
@@ -76,10 +84,13 @@ spec fn follows(event: Event, was: Offer, offer: Offer, now: Moment) -> Bool {
   same_terms = offer.terms == was.terms and offer.is_amended == was.is_amended
   same_deal = same_terms and offer.stage == was.stage
   match event {
-    :counter(reply) =>
-      was.stage is :awaiting_seller | :awaiting_buyer and rules.proposes(reply, was, offer)
-    :renew(reply) =>
-      was.stage is :revived(_) and reply.by == was.buyer and rules.proposes(reply, was, offer)
+    :counter(reply) => was.stage is :awaiting_seller | :awaiting_buyer
+      and rules.proposes(reply, was, offer)
+      and now < reply.terms.expires
+    :renew(reply) => was.stage is :revived(_)
+      and reply.by == was.buyer
+      and rules.proposes(reply, was, offer)
+      and now < reply.terms.expires
     :accept(reply) => rules.accepts_exactly(reply, was, now)
       and same_terms
       and offer.pending is none
@@ -130,15 +141,41 @@ pub proof fn Market.still_fits(self, before: Market, plan: Plan, event: Event, n
   cases plan
 }
 
+pub proof fn Market.shows_what_was_done(self, halfway: Market, plan: Plan, now: Moment) {
+  require @has_carried_out(halfway, plan, now)
+  claim @shows(plan)
+
+  unfold @has_carried_out(halfway, plan, now)
+}
+
+// An acceptance keeps every offer's terms and every other deal, so the earlier notices stay true.
+pub proof fn Turn.answers_in_turn(self, told: [Notice], notices: [Notice]) {
+  require @is_taken()
+  require @acted.has_announced(@before, [], told, @acted.book)
+  require @after.has_announced(@acted, told, notices, @after.book)
+  claim @after.has_announced(@before, [], notices, @after.book)
+
+  prove every notice in notices {
+    if is_fit_to_send(notice, @acted.book) { is_fit_to_send(notice, @after.book) }
+  } by {
+    unfold @after.has_carried_out(@acted, @answer, @now)
+    unfold @acted.is_answer(@answer, @plan, @now)
+  }
+
+  prove rules.changes_are_told(@before.book, @after.book, notices)
+}
+
 pub proof fn Turn.keeps_deals(self) {
   require @is_taken()
-  claim rules.deals_are_agreed(@before.book, @after.book, @event, @now)
+  claim rules.deals_are_agreed(@before.book, @after.book, @after.instant_prices, @event, @now)
   claim rules.inspections_are_kept(@before.book, @after.book, @event)
   claim rules.deals_stand(@before.book, @after.book, @event, @now)
   claim rules.inspections_get_their_window(@before.book, @after.book, @now)
 
   unfold @halfway.has_waited(@before, @now)
-  unfold @after.has_carried_out(@halfway, @plan, @now)
+  unfold @acted.has_carried_out(@halfway, @plan, @now)
+  unfold @acted.is_answer(@answer, @plan, @now)
+  unfold @after.has_carried_out(@acted, @answer, @now)
   unfold @before.is_planned(@plan, @event, @now)
   cases @plan
 }
@@ -149,7 +186,9 @@ pub proof fn Turn.keeps_holds(self) {
   claim rules.revisions_rise(@before.book, @after.book)
 
   unfold @halfway.has_waited(@before, @now)
-  unfold @after.has_carried_out(@halfway, @plan, @now)
+  unfold @acted.has_carried_out(@halfway, @plan, @now)
+  unfold @acted.is_answer(@answer, @plan, @now)
+  unfold @after.has_carried_out(@acted, @answer, @now)
   unfold @before.is_planned(@plan, @event, @now)
   cases @plan
 }
@@ -159,7 +198,9 @@ pub proof fn Turn.keeps_proposals(self) {
   claim rules.proposals_are_meant(@before.book, @after.book, @event, @now)
 
   unfold @halfway.has_waited(@before, @now)
-  unfold @after.has_carried_out(@halfway, @plan, @now)
+  unfold @acted.has_carried_out(@halfway, @plan, @now)
+  unfold @acted.is_answer(@answer, @plan, @now)
+  unfold @after.has_carried_out(@acted, @answer, @now)
   unfold @before.is_planned(@plan, @event, @now)
   cases @plan
 }
@@ -170,7 +211,36 @@ pub proof fn Turn.keeps_amendments(self) {
   claim if rules.only_amends(@event) { rules.deals_survive(@before.book, @after.book, @now) }
 
   unfold @halfway.has_waited(@before, @now)
-  unfold @after.has_carried_out(@halfway, @plan, @now)
+  unfold @acted.has_carried_out(@halfway, @plan, @now)
+  unfold @acted.is_answer(@answer, @plan, @now)
+  unfold @after.has_carried_out(@acted, @answer, @now)
+  unfold @before.is_planned(@plan, @event, @now)
+  cases @plan
+}
+
+pub proof fn Turn.keeps_instant_prices(self) {
+  require @is_taken()
+  claim rules.instant_prices_follow(
+    @before.instant_prices, @after.instant_prices, @before.book, @event,
+  )
+
+  unfold @halfway.has_waited(@before, @now)
+  unfold @acted.has_carried_out(@halfway, @plan, @now)
+  unfold @acted.is_answer(@answer, @plan, @now)
+  unfold @after.has_carried_out(@acted, @answer, @now)
+  unfold @before.is_planned(@plan, @event, @now)
+  cases @plan
+}
+
+pub proof fn Turn.serves_the_best_offer(self) {
+  require @is_taken() and @before.is_settled() and rules.held_exactly_when_blocked(@after.book)
+  claim @after.is_settled()
+  claim rules.best_offer_wins(@before.book, @after.book, @after.instant_prices, @now)
+
+  unfold @halfway.has_waited(@before, @now)
+  unfold @acted.has_carried_out(@halfway, @plan, @now)
+  unfold @acted.is_answer(@answer, @plan, @now)
+  unfold @after.has_carried_out(@acted, @answer, @now)
   unfold @before.is_planned(@plan, @event, @now)
   cases @plan
 }
@@ -181,7 +251,9 @@ pub proof fn Turn.closes_what_it_should(self) {
   claim rules.listings_follow(@before.sellers, @after.sellers, @before.book, @event)
 
   unfold @halfway.has_waited(@before, @now)
-  unfold @after.has_carried_out(@halfway, @plan, @now)
+  unfold @acted.has_carried_out(@halfway, @plan, @now)
+  unfold @acted.is_answer(@answer, @plan, @now)
+  unfold @after.has_carried_out(@acted, @answer, @now)
   unfold @before.is_planned(@plan, @event, @now)
   cases @plan
 }
@@ -193,7 +265,9 @@ pub proof fn Turn.takes_effect(self) {
     (@before.book.get(id) is none and @after.book.get(id) is not none) == (@plan.new_offer() == id)
   }
 
-  unfold @after.has_carried_out(@halfway, @plan, @now)
+  unfold @acted.has_carried_out(@halfway, @plan, @now)
+  unfold @acted.is_answer(@answer, @plan, @now)
+  unfold @after.has_carried_out(@acted, @answer, @now)
   unfold @before.is_planned(@plan, @event, @now)
   cases @plan
 }
@@ -207,22 +281,32 @@ pub proof fn Turn.lets_backups_step_in(self) {
   }
 
   unfold @halfway.has_waited(@before, @now)
-  unfold @after.has_carried_out(@halfway, @plan, @now)
+  unfold @acted.has_carried_out(@halfway, @plan, @now)
+  unfold @acted.is_answer(@answer, @plan, @now)
+  unfold @after.has_carried_out(@acted, @answer, @now)
   unfold @before.is_planned(@plan, @event, @now)
   cases @plan
 }
 
-pub proof fn Turn.disturbs_nobody(self, told: [Notice], notices: [Notice]) {
+pub proof fn Turn.disturbs_nobody(
+  self,
+  told: [Notice],
+  acted_notices: [Notice],
+  notices: [Notice],
+) {
   require @is_taken()
   require @halfway.has_only_lapsed(@before, @now, [], told)
-  require @after.is_discreet(@halfway, @plan, told, notices)
+  require @acted.is_discreet(@halfway, @plan, told, acted_notices)
+  require @after.is_discreet(@acted, @answer, acted_notices, notices)
   require @after.has_announced(@before, [], notices, @after.book)
   claim if rules.only_amends(@event) and not rules.has_overdue(@before.book, @now) {
     rules.nobody_else_hears(@before.book, @after.book, notices)
   }
 
   unfold @halfway.has_waited(@before, @now)
-  unfold @after.has_carried_out(@halfway, @plan, @now)
+  unfold @acted.has_carried_out(@halfway, @plan, @now)
+  unfold @acted.is_answer(@answer, @plan, @now)
+  unfold @after.has_carried_out(@acted, @answer, @now)
   unfold @after.has_announced(@before, [], notices, @after.book)
   unfold @before.is_planned(@plan, @event, @now)
   cases @plan
