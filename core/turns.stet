@@ -144,8 +144,6 @@ pub proof fn Market.still_fits(self, before: Market, plan: Plan, event: Event, n
 pub proof fn Market.shows_what_was_done(self, halfway: Market, plan: Plan, now: Moment) {
   require @has_carried_out(halfway, plan, now)
   claim @shows(plan)
-
-  unfold @has_carried_out(halfway, plan, now)
 }
 
 // An acceptance keeps every offer's terms and every other deal, so the earlier notices stay true.
@@ -224,12 +222,8 @@ pub proof fn Turn.keeps_instant_prices(self) {
     @before.instant_prices, @after.instant_prices, @before.book, @event,
   )
 
-  unfold @halfway.has_waited(@before, @now)
-  unfold @acted.has_carried_out(@halfway, @plan, @now)
-  unfold @acted.is_answer(@answer, @plan, @now)
   unfold @after.has_carried_out(@acted, @answer, @now)
   unfold @before.is_planned(@plan, @event, @now)
-  cases @plan
 }
 
 pub proof fn Turn.serves_the_best_offer(self) {
@@ -265,11 +259,8 @@ pub proof fn Turn.takes_effect(self) {
     (@before.book.get(id) is none and @after.book.get(id) is not none) == (@plan.new_offer() == id)
   }
 
-  unfold @acted.has_carried_out(@halfway, @plan, @now)
-  unfold @acted.is_answer(@answer, @plan, @now)
   unfold @after.has_carried_out(@acted, @answer, @now)
   unfold @before.is_planned(@plan, @event, @now)
-  cases @plan
 }
 
 pub proof fn Turn.lets_backups_step_in(self) {
