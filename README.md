@@ -1,6 +1,6 @@
 # Used Car Offer Broker
 
-A library for a Go backend that runs private offers and counteroffers between the buyers and sellers of used cars. When a deal is struck, it suspends that buyer's other offers and lines up the car's other bidders as backups. If the deal fails, it revives them and asks each buyer for fresh consent. The two sides of a deal can also agree on another price or inspection deadline, without breaking it.
+A library for a Go backend that runs private offers and counteroffers between the buyers and sellers of used cars. When a deal is struck, it suspends that buyer's other offers and lines up the car's other bidders as backups. If the deal fails, it revives them and asks each buyer for fresh consent. The two sides of a deal can also agree on another price or inspection deadline, without breaking it. A seller can set an instant price, so that a good enough offer is accepted for them at once.
 
 The backend reports each event with its time, and gets back notices and the next deadline. It keeps the messaging, the payments and the clock. NOTES.md has the finer rules.
 
@@ -8,7 +8,7 @@ The backend reports each event with its time, and gets back notices and the next
 
     stet release broker.stet --lib go -o dist/go
     cd hosts/go
-    go run .     # plays out one sale
+    go run .     # plays out a sale, and an instant deal
     go test .    # one test runs stet, for a native build to compare with
 
 dist/go is a plain Go module that needs no cgo. To use it, copy the `require` and `replace` lines from hosts/go/go.mod. hosts/go/site.go is a small backend to start from, which stores its events and can restart. Give it a `Store` on your database, since the one in store.go is only in memory.
@@ -69,6 +69,8 @@ func main() {
 | Event | Whose it is | What it does |
 |-|-|-|
 | `ListCar`, `DelistCar` | the seller's | Opens a car to offers, or closes them all |
+| `SetInstantPrice` | the seller's | Has offers accepted for them from that `Price` up, with an inspection of at most `LongestInspection`, or with none if that isn't given |
+| `ClearInstantPrice` | the seller's | Takes that back |
 | `MakeOffer` | a buyer's | Proposes a price, an expiry and perhaps an inspection |
 | `Counter` | either side's | Proposes new terms |
 | `Accept` | the side that's awaited | Strikes a deal, and puts the offers around it on hold |
@@ -86,12 +88,13 @@ func main() {
 - **Errors.** A refused event returns a `broker.Refusal`, such as `RefusalOutOfDate`, and changes nothing. An empty name, or a price or a window that isn't positive, returns `ErrInvalidArgument`.
 - **Time.** Pass the time of the call, even for an inspection that failed yesterday or a tick that's late. New deadlines run from it, so an earlier time leaves the backups less time to renew, or none.
 - **Amendments.** A deal stands as agreed while one is pending, and notices and both lists show it as `Offer.Pending`. To accept it, quote the deal's revision and repeat `Pending.Amendment`. One with no `InspectionUntil` waives the inspection, so to change only the price, copy the deal's deadline into it. A notice's `Deadline` is still when the offer closes, while `NextDeadline` counts the amendment's expiry too. A payment can cross an amendment, so give `CompleteSale` the price that was really paid.
+- **Instant prices.** Once a car has one, a `MakeOffer`, a buyer's `Counter` or `Renew`, or `SetInstantPrice` itself may strike a deal. The outcome then has the usual `accepted` notices after the event's own, and there's no `Accept` to report or store. An offer that's on hold or revived isn't accepted until its buyer renews it. The instant price outlasts a failed deal, so a seller who no longer wants to sell at it has to clear it before they back out. No call but `Save` returns it, so keep your own copy for the seller's page. A buyer can still find it by raising their offer in small steps, unless you limit how often they counter.
 - **Privacy.** An outcome has notices for several people, and even its first may be about a stranger's overdue offer, so never show it to the one who acted. `NewOffer` has the number of the offer that they made. The backend has to vouch for who each person is, and that a seller owns the car, since whoever lists it first sees its offers.
 - **Pages.** `ShoppingList(buyer)` and `OffersFor(car, viewer)` return offers as of the last event that wasn't refused.
 - **Restarts.** The broker is in memory. Store the record of each event that succeeds before you send its notices, and store `Save()` at the start and now and then. To restart, call `BrokerRestore`, read the later records and report them again, in order and with their own times. Never skip one. They give the same notices, so send any that hadn't gone out. A notice's `To`, offer and revision identify it. If an event can't be stored, restart in the same way, since the broker has already applied it.
-- **Rolling back.** A release from before amendments can't read today's snapshots or written notices, or the new kinds of record.
+- **Rolling back.** A release from before amendments can't read today's snapshots or written notices, or the new kinds of record. One from before instant prices can't read today's snapshots, even if they have none, or the records that set and clear them.
 - **Goroutines** may share a broker. Hold a lock of your own, as site.go does, from each `Report` until its event is stored and its notices are queued, and around `Save`. Otherwise notices can overtake each other, and a replay can give offers each other's numbers.
-- **Speed.** On a site with 50,000 cars and 200,000 live offers, an offer takes about 7 µs, and a deal about 5 µs more for each offer that it holds. An amendment costs the same however many that is. Writing or reading a record or a notice takes about 3 µs.
+- **Speed.** On a site with 50,000 cars and 200,000 live offers, an offer takes about 7 µs, and a deal about 5 µs more for each offer that it holds. An amendment costs the same however many that is. Setting an instant price looks at each of the car's offers, for about 0.1 µs, but a later offer is checked by itself. Writing or reading a record or a notice takes about 3 µs.
 
 ## Records and written notices
 Don't give an event or a notice to Go's `json.Marshal` or `gob`, which lose what kind it is or refuse it. These four functions need no broker.
@@ -114,6 +117,8 @@ It begins with the CRC-32 of all that follows the space, in hex, so store it byt
 | Kind | Values |
 |-|-|
 | `list_car`, `delist_car` | `[car, seller]` |
+| `set_instant_price` | `[car, seller, instant price]` |
+| `clear_instant_price` | `[car, seller]` |
 | `make_offer` | `[car, buyer, terms]` |
 | `counter`, `accept`, `renew` | An object with the `offer`'s number, who it's `by`, the `revision` and the `terms` |
 | `withdraw`, `back_out` | `[offer, by]` |
@@ -123,7 +128,7 @@ It begins with the CRC-32 of all that follows the space, in hex, so store it byt
 | `complete_sale_at` | `[offer, price]`, for a `CompleteSale` that gives its price |
 | `tick` | None, so it's just `"event":"tick"` |
 
-Terms have the `price` in dirhams, the `inspection` window in seconds if there is one, and the time when the offer `expires`. An amendment has its `price`, `inspection_until` if there's an inspection, and the time when it `expires`.
+Terms have the `price` in dirhams, the `inspection` window in seconds if there is one, and the time when the offer `expires`. An amendment has its `price`, `inspection_until` if there's an inspection, and the time when it `expires`. An instant price has its `price`, and `longest_inspection` in seconds if it allows an inspection.
 
 ### A notice
 ```json
@@ -147,13 +152,18 @@ Every field is always there. A notice from a release before amendments lacks the
 | `offer.is_amended` | Whether the deal has had an amendment accepted |
 
 ## What's proved
-These hold for any events at any times, and for a restored broker. core/rules.stet, core/requests.stet and core/amendments.stet state them, and proved.stet has those that take several calls.
+These hold for any events at any times, and for a restored broker. core/rules.stet, core/requests.stet, core/amendments.stet and core/instant_prices.stet state them, and proved.stet has those that take several calls.
 
 **Deals**
 - A car has at most one live deal, and so does a buyer.
-- A deal comes only from the awaited side accepting the current revision and its exact terms before they expire.
+- A deal comes only from the awaited side accepting the current revision and its exact terms before they expire, or from an instant price.
 - Until a deal closes, it can only pass its inspection, be amended, or gain or lose a pending amendment. Its terms and its deadline change only by an amendment, except that a pass ends the deadline. A firm deal stays firm.
 - A deal with an inspection condition gets that long from the acceptance, and only becomes firm by passing, or by an amendment that has no inspection.
+
+**Instant prices**
+- An offer is accepted for a seller only if it meets the instant price that the car has at that moment. The deal has the buyer's own terms, which haven't expired, and which the buyer either proposed in that event or had left awaiting the seller.
+- A car has the instant price that its seller last set, until they clear it or the car is delisted or sold. Nobody else can set or clear it, and a new listing has none.
+- No offer that meets its car's instant price is left awaiting the seller. If a new instant price is met by offers that aren't overdue, the highest of them becomes the deal, and in a tie the oldest.
 
 **Amendments**
 - A deal is amended only when the other side accepts the pending amendment, exactly, at the current revision and before it expires. It then has that price and that inspection deadline, or is firm with no window, and the rest of its terms stay.
@@ -179,12 +189,13 @@ These hold for any events at any times, and for a restored broker. core/rules.st
 - Each notice goes to the buyer or the seller of one offer, and carries that offer's own terms and no other offer's amendment. The two lists show a person all of the offers asked for that they're a side of, as they stand, and nothing else.
 - Whoever names an offer that isn't theirs is refused as `no_such_offer`, just as if it didn't exist, whatever price they guess.
 - Whether anyone's event is refused, and why, doesn't depend on the price or the pending amendment of an offer that they aren't a side of. The backend's own `CompleteSale` is checked against that deal's price if it gives one, so don't pass its refusal on to a stranger.
+- Nor does any refusal depend on an instant price. Notices and lists have no field for one, and their prices are only those that an offer's own sides proposed. That they give nothing else away about it, beyond which offers met it, is only tested.
 
 **Records and written notices**
 - Any event with its time, and any notice, reads back exactly as it was written, and neither line has a CR or an LF in it. For a name that has U+0085, U+2028 or U+2029, which are escaped too, reading back is checked on every call instead.
 
 **Restarts and faults**
-- A broker's own snapshot is always restored, with the same cars, offers, count of offers and renewal window.
+- A broker's own snapshot is always restored, with the same cars, instant prices, offers, count of offers and renewal window.
 - No arithmetic overflows, and no lookup misses, short of 2^56 offers or changes to one.
 
 **Where the proofs stop**
@@ -195,15 +206,16 @@ These hold for any events at any times, and for a restored broker. core/rules.st
 
 ## What's checked at run time
 - Arguments from Go are checked on every call, for empty names and for prices and windows that aren't positive.
-- `BrokerRestore` refuses a snapshot that doesn't match its CRC-32, or whose cars, deals, holds and amendments don't fit together. That catches damage and not forgery, so keep snapshots where only the backend can write. One from a release that wrote no checksum is still restored, with only the second check.
+- `BrokerRestore` refuses a snapshot that doesn't match its CRC-32, or whose cars, instant prices, deals, holds and amendments don't fit together. That catches damage and not forgery, so keep snapshots where only the backend can write. One from a release that wrote no checksum is still restored, with only the second check.
 - `ReadRecord` refuses a line that doesn't match its CRC-32. That too catches damage and not forgery, and it can't tell that a whole record is missing, repeated or out of order.
 - `ReadNotice` refuses text that lacks a field, has an unknown one, or has a value that doesn't fit. Text that lacks both `pending` and `is_amended` is taken for an earlier release's. A notice has no checksum.
 
 ## What's only tested
 - Long random runs are compared with a plain model, for the rest of the rules: which reason a refusal gives, exactly which news a notice has (such as why its offer closed), that there are no other notices, and that the lists are in order and have no repeats.
-- The same run with one buyer's prices changed tells another buyer exactly the same things, down to the text of their written notices.
+- The same run with one buyer's prices changed tells another buyer exactly the same things, down to the text of their written notices. With instant prices, that's for changes that leave each price above and below the same others, since a deal that follows at once shows who met the price or bid higher.
+- The same run with other instant prices, which the same offers meet, gives the same outcomes, refusals and lists.
 - Random runs are restarted at every event, from a snapshot and the later records, which give the same notices in the same order and the same deadlines. No two notices in a run share a recipient, an offer and a revision, so a backend that skips those it has sent delivers each once.
 - Snapshots and records are damaged in drawn ways, such as a flipped bit or a torn write, and have to be refused.
 - Examples check the order of the notices, the fields of a written notice, and that earlier releases' records, snapshots and written notices are still read.
 - The small caller restarts, stops when it can't store an event, and stores and sends 2,000 simultaneous offers in order. A test fails if the lock is taken out of its `Report` or its `Save`.
-- The generated Go repeats a run of 20,000 drawn events, and has to give the same outcomes, lists and snapshots as a native build. That run meets every kind of event, news and refusal, and writes and reads back each event and notice. The other tests in hosts/go include racing acceptances, payments that cross an amendment, the example and the large site above, and that a call about one offer or its amendment allocates no more for a popular car.
+- The generated Go repeats a run of 20,000 drawn events, and has to give the same outcomes, lists and snapshots as a native build. That run meets every kind of event, news and refusal, and writes and reads back each event and notice. The other tests in hosts/go include racing acceptances, offers that race to meet instant prices, payments that cross an amendment, the example and the large site above, and that a call about one offer or its amendment allocates no more for a popular car.
