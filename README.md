@@ -88,7 +88,7 @@ func main() {
 - **Errors.** A refused event returns a `broker.Refusal`, such as `RefusalOutOfDate`, and changes nothing. An empty name, or a price or a window that isn't positive, returns `ErrInvalidArgument`.
 - **Time.** Pass the time of the call, even for an inspection that failed yesterday or a tick that's late. New deadlines run from it, so an earlier time leaves the backups less time to renew, or none.
 - **Amendments.** A deal stands as agreed while one is pending, and notices and both lists show it as `Offer.Pending`. To accept it, quote the deal's revision and repeat `Pending.Amendment`. One with no `InspectionUntil` waives the inspection, so to change only the price, copy the deal's deadline into it. A notice's `Deadline` is still when the offer closes, while `NextDeadline` counts the amendment's expiry too. A payment can cross an amendment, so give `CompleteSale` the price that was really paid.
-- **Instant prices.** Once a car has one, a `MakeOffer`, a buyer's `Counter` or `Renew`, or `SetInstantPrice` itself may strike a deal. The outcome then has the usual `accepted` notices after the event's own, and there's no `Accept` to report or store. An offer that's on hold or revived isn't accepted until its buyer renews it. The instant price outlasts a failed deal, so a seller who no longer wants to sell at it has to clear it before they back out. No call but `Save` returns it, so keep your own copy for the seller's page. A buyer can still find it by raising their offer in small steps, unless you limit how often they counter.
+- **Instant prices.** Once a car has one, a `MakeOffer`, a buyer's `Counter` or `Renew`, or `SetInstantPrice` itself may strike a deal. The outcome then has the usual `accepted` notices after the event's own, and there's no `Accept` to report or store. An offer that's on hold or revived isn't accepted until its buyer renews it. The instant price outlasts a failed deal, so a seller who no longer wants to sell at it has to clear it before they back out. No call but `Save` returns it, so keep your own copy for the seller's page. A buyer can still find it by trying different prices, unless you limit how often they offer and counter.
 - **Privacy.** An outcome has notices for several people, and even its first may be about a stranger's overdue offer, so never show it to the one who acted. `NewOffer` has the number of the offer that they made. The backend has to vouch for who each person is, and that a seller owns the car, since whoever lists it first sees its offers.
 - **Pages.** `ShoppingList(buyer)` and `OffersFor(car, viewer)` return offers as of the last event that wasn't refused.
 - **Restarts.** The broker is in memory. Store the record of each event that succeeds before you send its notices, and store `Save()` at the start and now and then. To restart, call `BrokerRestore`, read the later records and report them again, in order and with their own times. Never skip one. They give the same notices, so send any that hadn't gone out. A notice's `To`, offer and revision identify it. If an event can't be stored, restart in the same way, since the broker has already applied it.
@@ -157,19 +157,19 @@ These hold for any events at any times, and for a restored broker. core/rules.st
 **Deals**
 - A car has at most one live deal, and so does a buyer.
 - A deal comes only from the awaited side accepting the current revision and its exact terms before they expire, or from an instant price.
-- Until a deal closes, it can only pass its inspection, be amended, or gain or lose a pending amendment. Its terms and its deadline change only by an amendment, except that a pass ends the deadline. A firm deal stays firm.
+- A live deal is never put on hold, and a firm one stays firm. Only an accepted amendment changes its terms or moves its inspection's deadline.
 - A deal with an inspection condition gets that long from the acceptance, and only becomes firm by passing, or by an amendment that has no inspection.
 
 **Instant prices**
-- An offer is accepted for a seller only if it meets the instant price that the car has at that moment. The deal has the buyer's own terms, which haven't expired, and which the buyer either proposed in that event or had left awaiting the seller.
+- An offer is accepted for a seller only if it meets the instant price that the car has at that moment, and only on the buyer's own current, unexpired terms.
 - A car has the instant price that its seller last set, until they clear it or the car is delisted or sold. Nobody else can set or clear it, and a new listing has none.
-- No offer that meets its car's instant price is left awaiting the seller. If a new instant price is met by offers that aren't overdue, the highest of them becomes the deal, and in a tie the oldest.
+- No offer that meets its car's instant price is left awaiting the seller. If several meet a new one, the highest becomes the deal, and in a tie the oldest. An offer that's on hold, revived or overdue doesn't count, however high it is.
 
 **Amendments**
 - A deal is amended only when the other side accepts the pending amendment, exactly, at the current revision and before it expires. It then has that price and that inspection deadline, or is firm with no window, and the rest of its terms stay.
-- What's pending was proposed by the side that it names. It stays until it expires, is replaced, accepted or dropped, or the deal passes or closes, and no event that succeeds leaves an expired one.
-- Proposing, accepting, dropping or a tick never ends a deal whose inspection wasn't already overdue, leaves it overdue, or releases an offer that it holds.
-- If no offer is overdue, such an event changes no offer but a deal, and each of its notices tells a deal's own side about an amendment. That it adds nothing for anybody else when some offer is overdue is only tested.
+- A pending amendment was proposed by the side that it names. It stays until it's replaced, accepted or dropped, or the deal passes its inspection or closes. Once it has expired, the next event that succeeds ends it.
+- Proposing, accepting or dropping an amendment, or letting it expire, never ends a deal, makes its inspection overdue, or releases an offer that it holds.
+- Only a deal's two sides hear of its amendments, and the offers that it holds don't change. That's proved for an amendment's own event, or a tick, when no offer on the site is overdue. Otherwise it's only tested.
 - Once an amendment has been accepted, the sale is completed only by giving the price of the last one that was, whatever else is reported meanwhile.
 
 **Holds and backups**
@@ -179,20 +179,21 @@ These hold for any events at any times, and for a restored broker. core/rules.st
 - An offer only gets new terms when its own buyer or seller proposes them. Every change that leaves it live raises the revision.
 
 **Events**
-- An event succeeds exactly if it's valid, as `is_valid` in core/requests.stet spells out for each kind, and then it takes effect. So a side can always back out of a live deal or withdraw any other live offer, and a buyer can always renew in time. A refused event changes nothing.
+- An event succeeds exactly if it's valid, as `is_valid` in core/requests.stet spells out for each kind, and then it takes effect. So a side can always back out of a live deal or withdraw any other live offer, and a buyer can always renew a revived offer before its deadline. A refused event changes nothing.
 - After an event that succeeds, an offer is gone exactly if its deadline had come or the event ended it. Both sides of each offer that changed have a notice of how it now stands, and the next deadline is the earliest one, counting amendments' expiries.
-- Each notice has the deadline of the offer that it shows, and news that fits that offer's stage. A deal that it shows is a real one, as it stood before the event, after it, or with just its pending amendment gone, and only a firm deal's sides are told `sold`.
+- A notice's deadline and news fit the offer that it shows. Nobody is told of a deal that wasn't struck, and only a firm deal's sides are told `sold`. It's only tested that the notices come in the right order, and that none is extra, such as one that calls a live offer closed.
 - A car takes offers only from its listing until it's delisted or sold, and keeps its seller for all that time.
 - Each new offer gets the next number, and once it has closed, that number never finds an offer again.
 
 **Privacy**
 - Each notice goes to the buyer or the seller of one offer, and carries that offer's own terms and no other offer's amendment. The two lists show a person all of the offers asked for that they're a side of, as they stand, and nothing else.
-- Whoever names an offer that isn't theirs is refused as `no_such_offer`, just as if it didn't exist, whatever price they guess.
-- Whether anyone's event is refused, and why, doesn't depend on the price or the pending amendment of an offer that they aren't a side of. The backend's own `CompleteSale` is checked against that deal's price if it gives one, so don't pass its refusal on to a stranger.
-- Nor does any refusal depend on an instant price. Notices and lists have no field for one, and their prices are only those that an offer's own sides proposed. That they give nothing else away about it, beyond which offers met it, is only tested.
+- Whoever names an offer that isn't theirs is refused as `no_such_offer`, just as if it didn't exist, whatever price they guess. `PassInspection`, `FailInspection` and `CompleteSale` name no person, so the backend has to check who's behind them.
+- When the broker decides whether to refuse someone's event, and why, it ignores every instant price, and the prices and pending amendments of offers that aren't theirs. But `CompleteSale` is checked against the deal's price, so don't pass its refusal on to a stranger.
+- Notices and lists have no field for an instant price, and show only prices that an offer's own sides proposed.
+- That doesn't keep an instant price secret. An instant deal shows in notices, lists and later refusals. So a buyer learns whether their own offer met the price, and can find it exactly by offering and backing out. A backup can tell that a rival's offer met it. That nothing more is given away is only tested.
 
 **Records and written notices**
-- Any event with its time, and any notice, reads back exactly as it was written, and neither line has a CR or an LF in it. For a name that has U+0085, U+2028 or U+2029, which are escaped too, reading back is checked on every call instead.
+- Any event with its time, and any notice, reads back exactly as it was written, to the microsecond, and neither line has a CR or an LF in it. If a name has one of Unicode's other line breaks (U+0085, U+2028 or U+2029), reading back is checked on every call instead.
 
 **Restarts and faults**
 - A broker's own snapshot is always restored, with the same cars, instant prices, offers, count of offers and renewal window.
@@ -201,7 +202,8 @@ These hold for any events at any times, and for a restored broker. core/rules.st
 **Where the proofs stop**
 - They take each event's person and time on trust, and say nothing of how long a call takes.
 - A deadline that would fall after April of the year 20237 is moved back to then, in the claims as in the code.
-- They're about one broker's history. One that's restored from an old snapshot, and isn't given the later events, hands out those numbers and revisions again, so a late result or payment can reach another buyer's deal.
+- They're about one broker. Two that run at once, as during a deployment, can each promise the same car.
+- They take it that a restart replays every later record. If one is missing, the broker may accept an offer at an instant price that the seller had replaced. It may also use an offer's number again, so that a late result or payment reaches another buyer's deal.
 - They're about the Stet source. The Go module is generated from it by a part of the toolchain that's still experimental.
 
 ## What's checked at run time
