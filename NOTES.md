@@ -1,7 +1,7 @@
 # Notes
 
 ## Open questions
-- Should a buyer be kept from feeling for an instant price? They're never shown it, but they can raise their offer in small steps until it's accepted, and then even back out. The ticket gives no limit on counteroffers, so the broker has none, and a site that wants one has to keep it.
+None.
 
 ## Rules that must always hold
 1. My car is never promised to two buyers at once.
@@ -37,6 +37,7 @@
 - An instant price outlasts a failed deal, even one that the seller backed out of, and ends when the car is delisted or sold.
 - An offer meets an instant price if it awaits the seller, its price is at least as high, and it has no inspection or one no longer than is allowed. If no window is given, none is allowed. So an offer that's on hold or revived doesn't meet it until its buyer renews it, as rules 2 and 4 require.
 - An offer that meets the instant price is accepted on its own terms, by the event that brought that about and at its time. If several do, the highest wins, and in a tie the oldest. Overdue offers close first, then come the event's own notices, and then the usual ones for an acceptance.
+- The broker doesn't limit offers, counteroffers or back-outs, so a buyer can find an instant price. A site that minds has to limit them.
 - A deadline is missed at its very moment. Times count to the microsecond.
 - An inspection's window runs from the acceptance, unless an amendment moves its end. If no result comes in time, the deal fails, and a later result is refused.
 - A renewal's window runs from the time of the event that revived the offer, so a late tick doesn't shorten it, but a backdated event does.
