@@ -1,0 +1,101 @@
+package main
+
+import (
+	"errors"
+	"testing"
+	"time"
+
+	"stet/broker"
+)
+
+// backend is what outlasts a site, and what several may share: the store, the clock and the messaging.
+// It skips repeated notices, as the demo does.
+type backend struct {
+	MemoryStore
+	t     *testing.T
+	clock time.Time
+	send  func(broker.Notice)
+	heard []broker.Notice
+}
+
+func newBackend(t *testing.T) *backend {
+	b := &backend{t: t, clock: january(7, 9)}
+	b.send = once(b.deliver)
+	return b
+}
+
+func (b *backend) deliver(notice broker.Notice) {
+	b.heard = append(b.heard, notice)
+}
+
+func (b *backend) open() (*Site, error) {
+	return OpenSite(b, 12*time.Hour, func() time.Time { return b.clock }, b.send)
+}
+
+// mustOpen opens a site, and reports the events through it.
+func (b *backend) mustOpen(events ...broker.Event) *Site {
+	b.t.Helper()
+	site, err := b.open()
+	if err != nil {
+		b.t.Fatal(err)
+	}
+	for _, event := range events {
+		mustBe(b.t, reporting(site, event)(), nil)
+	}
+	return site
+}
+
+// mustHaveHeard checks all that a person has been told of an offer.
+func (b *backend) mustHaveHeard(user string, offer broker.Int, want ...broker.News) {
+	b.t.Helper()
+	var got []broker.News
+	for _, notice := range b.heard {
+		if notice.To == user && notice.Offer.ID == offer {
+			got = append(got, notice.News)
+		}
+	}
+	mustEqual(b.t, got, want)
+}
+
+func mustBe(t *testing.T, got, want error) {
+	t.Helper()
+	if !errors.Is(got, want) {
+		t.Fatalf("got %v, want %v", got, want)
+	}
+}
+
+func reporting(site *Site, event broker.Event) func() error {
+	return func() error {
+		_, err := site.Report(event)
+		return err
+	}
+}
+
+func listing(car string) broker.Event { return broker.EventListCar{Car: car, Seller: "Sam"} }
+
+func asking(car string, price int64) broker.Event {
+	instant := broker.InstantPrice{Price: dirhams(price), LongestInspection: &threeDays}
+	return broker.EventSetInstantPrice{Car: car, Seller: "Sam", InstantPrice: instant}
+}
+
+func bidding(buyer, car string, price int64) broker.EventMakeOffer {
+	return broker.EventMakeOffer{Car: car, Buyer: buyer, Terms: broker.Terms{Price: dirhams(price), Expires: january(8, 9)}}
+}
+
+// standing is the gist of an offer.
+type standing struct {
+	id    broker.Int
+	buyer string
+	price int64
+	stage broker.Stage
+}
+
+func mustStand(t *testing.T, site *Site, car string, want ...standing) {
+	t.Helper()
+	offers := sure(site.broker.OffersFor(car, "Sam"))
+	mustEqual(t, len(offers), len(want))
+	for i, offer := range offers {
+		mustEqual(t, offer.Terms.Price, dirhams(want[i].price))
+		mustEqual(t, standing{offer.ID, offer.Buyer, want[i].price, offer.Stage}, want[i])
+	}
+}

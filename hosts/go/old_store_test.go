@@ -1,0 +1,36 @@
+package main
+
+import (
+	"encoding/hex"
+	"testing"
+
+	"stet/broker"
+)
+
+// oldBackend has what an earlier release stored: a snapshot with Sam's Patrol, and the records of an
+// instant price and of Bea's offer. Sites have data like this, so it must never be edited to suit a change.
+func oldBackend(t *testing.T) *backend {
+	b := newBackend(t)
+	b.snapshot = sure(hex.DecodeString("75ef8e70852f0b3e3ad49c32ab94d06246506174726f6c4353616d0060601c00b0eb0e0a"))
+	b.records = []string{
+		`d042547a {"at":"2027-01-07T09:00:00.000Z","event":{"set_instant_price":["Patrol","Sam",{"price":90000.00,"longest_inspection":259200}]}}`,
+		`173ff649 {"at":"2027-01-07T09:00:00.000Z","event":{"make_offer":["Patrol","Bea",{"price":88000.00,"expires":"2027-01-08T09:00:00.000Z"}]}}`,
+	}
+	return b
+}
+
+func TestASiteCarriesOnFromWhatAnEarlierReleaseStored(t *testing.T) {
+	b := oldBackend(t)
+	site := b.mustOpen()
+	mustStand(t, site, "Patrol", standing{1, "Bea", 88_000, broker.StageAwaitingSeller{}})
+
+	sure(site.Report(bidding("Ali", "Patrol", 92_000)))
+	b.mustHaveHeard("Ali", 2, broker.NewsOffered, broker.NewsAccepted)
+	b.mustHaveHeard("Bea", 1, broker.NewsOffered, broker.NewsLinedUp)
+
+	both := []standing{{1, "Bea", 88_000, broker.StageBackup{}}, {2, "Ali", 92_000, broker.StageFirm{}}}
+	site = b.mustOpen()
+	mustStand(t, site, "Patrol", both...)
+	mustBe(t, site.Save(), nil)
+	mustStand(t, b.mustOpen(), "Patrol", both...)
+}
