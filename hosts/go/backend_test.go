@@ -16,6 +16,34 @@ type backend struct {
 	clock time.Time
 	send  func(broker.Notice)
 	heard []broker.Notice
+	// If this is set, the next write to the store goes through it.
+	fault fault
+}
+
+// A fault stands in for one write, which it may or may not carry out.
+type fault func(write func() error) error
+
+func panicsBefore(func() error) error { panic(errStore) }
+
+func panicsAfter(write func() error) error {
+	write()
+	panic(errStore)
+}
+
+func (b *backend) write(write func() error) error {
+	if fault := b.fault; fault != nil {
+		b.fault = nil
+		return fault(write)
+	}
+	return write()
+}
+
+func (b *backend) Add(record string) error {
+	return b.write(func() error { return b.MemoryStore.Add(record) })
+}
+
+func (b *backend) Replace(snapshot []byte) error {
+	return b.write(func() error { return b.MemoryStore.Replace(snapshot) })
 }
 
 func newBackend(t *testing.T) *backend {
@@ -55,6 +83,31 @@ func (b *backend) mustHaveHeard(user string, offer broker.Int, want ...broker.Ne
 		}
 	}
 	mustEqual(b.t, got, want)
+}
+
+// mustBeClosed checks that each call fails as closed, tells nobody anything and stores nothing.
+func (b *backend) mustBeClosed(calls ...func() error) {
+	b.t.Helper()
+	state := func() []any { return []any{len(b.heard), b.snapshot, b.records} }
+	before := state()
+	for _, call := range calls {
+		mustBe(b.t, call(), broker.ErrClosed)
+		mustEqual(b.t, state(), before)
+	}
+}
+
+var errCutShort = errors.New("the call never returned")
+
+// survive makes a call as a web server would, in a goroutine whose panic ends only that call.
+func survive(call func() error) error {
+	err, done := errCutShort, make(chan struct{})
+	go func() {
+		defer close(done)
+		defer func() { recover() }()
+		err = call()
+	}()
+	<-done
+	return err
 }
 
 func mustBe(t *testing.T, got, want error) {
