@@ -2,6 +2,7 @@ package main
 
 import (
 	"errors"
+	"runtime"
 	"testing"
 	"time"
 
@@ -16,6 +17,8 @@ type backend struct {
 	clock time.Time
 	send  func(broker.Notice)
 	heard []broker.Notice
+	// This has every record that the store has ever kept, even those that a snapshot has replaced.
+	history []string
 	// If this is set, the next write to the store goes through it.
 	fault fault
 }
@@ -30,6 +33,19 @@ func panicsAfter(write func() error) error {
 	panic(errStore)
 }
 
+func failsBefore(func() error) error { return errStore }
+
+func failsAfter(write func() error) error {
+	write()
+	return errStore
+}
+
+// exits ends the goroutine, which runs deferred calls but leaves them nothing to recover.
+func exits(func() error) error {
+	runtime.Goexit()
+	return nil
+}
+
 func (b *backend) write(write func() error) error {
 	if fault := b.fault; fault != nil {
 		b.fault = nil
@@ -39,7 +55,13 @@ func (b *backend) write(write func() error) error {
 }
 
 func (b *backend) Add(record string) error {
-	return b.write(func() error { return b.MemoryStore.Add(record) })
+	return b.write(func() error {
+		err := b.MemoryStore.Add(record)
+		if err == nil {
+			b.history = append(b.history, record)
+		}
+		return err
+	})
 }
 
 func (b *backend) Replace(snapshot []byte) error {
