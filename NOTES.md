@@ -21,6 +21,7 @@ None.
 15. An amended deal is completed only at its agreed price.
 16. An offer is accepted on my behalf only if it meets the instant price that I have set for that car at that moment.
 17. No notice, list or refusal shows a buyer my instant price.
+18. Whatever fails in the small caller's store, my car is never promised to two buyers at once.
 
 ## Other rules
 - A buyer's live offers are their one shopping list. After a purchase they can start a new one.
@@ -61,3 +62,4 @@ None.
 - A record is read only byte for byte as it was written, so one with a line break left at its end is damaged. A notice's JSON may be spaced and ordered in any way.
 - Writing doesn't judge. An event that a broker would refuse, or a notice that no broker would give, is written and read back like any other.
 - The small caller doesn't start if a record is damaged or its event is refused. A restart keeps the renewal window that the site began with.
+- The small caller stops if it can't store an event, or if its store panics, whether or not anything was kept. Every later event and save then fails as closed, until it's opened again. A save for which the store returns an error doesn't stop it.

@@ -82,6 +82,7 @@ func (s *Site) restart(snapshot []byte, records []string) (err error) {
 // Report tells the broker of an event, stores it, and sends the notices that follow from it. If the
 // event is refused, the error is a broker.Refusal, and nothing is stored. If it can't be stored, this
 // call and every later one fail with broker.ErrClosed, and the backend has to open the site again.
+// A panic in the store reaches the caller, and stops the site too.
 func (s *Site) Report(event broker.Event) (broker.Outcome, error) {
 	s.mutex.Lock()
 	defer s.mutex.Unlock()
@@ -98,7 +99,7 @@ func (s *Site) Report(event broker.Event) (broker.Outcome, error) {
 	if err != nil {
 		return broker.Outcome{}, s.abandon(err)
 	}
-	if err := s.store.Add(record); err != nil {
+	if err := s.stopOnPanic(func() error { return s.store.Add(record) }); err != nil {
 		return broker.Outcome{}, s.abandon(err)
 	}
 	for _, notice := range outcome.Notices {
@@ -113,7 +114,22 @@ func (s *Site) abandon(cause error) error {
 	return fmt.Errorf("an event may not have been stored (%w), so %w", cause, broker.ErrClosed)
 }
 
-// Save stores a snapshot, so that a restart needs only the records after it.
+// stopOnPanic runs the backend's code, and closes the broker if that never returns. A web server
+// survives a panic, and nobody can then say how far the step got.
+func (s *Site) stopOnPanic(step func() error) error {
+	hasReturned := false
+	defer func() {
+		if !hasReturned {
+			s.broker.Close()
+		}
+	}()
+	err := step()
+	hasReturned = true
+	return err
+}
+
+// Save stores a snapshot, so that a restart needs only the records after it. If the store returns an
+// error the site carries on, since it can restart from either snapshot.
 func (s *Site) Save() error {
 	s.mutex.Lock()
 	defer s.mutex.Unlock()
@@ -122,7 +138,7 @@ func (s *Site) Save() error {
 	if err != nil {
 		return err
 	}
-	return s.store.Replace(snapshot)
+	return s.stopOnPanic(func() error { return s.store.Replace(snapshot) })
 }
 
 // CloseOverdue reports a tick if a deadline has come. A backend calls it from a timer.
