@@ -1,0 +1,78 @@
+package main
+
+import (
+	"errors"
+	"testing"
+
+	"stet/broker"
+)
+
+var alisFirmDeal = standing{1, "Ali", 92_000, broker.StageFirm{}}
+
+// twoSites opens two sites on one store, where Sam's Patrol has an instant price.
+func twoSites(t *testing.T) (b *backend, first, second *Site) {
+	b = newBackend(t)
+	return b, b.mustOpen(listing("Patrol"), asking("Patrol", 90_000)), b.mustOpen()
+}
+
+func TestASiteThatHasMissedAnEventStoresNoOther(t *testing.T) {
+	b, first, second := twoSites(t)
+	sure(first.Report(bidding("Ali", "Patrol", 92_000)))
+	b.mustHaveHeard("Ali", 1, broker.NewsOffered, broker.NewsAccepted)
+	beas := bidding("Bea", "Patrol", 91_000)
+	b.mustBeClosed(reporting(second, beas), second.CloseOverdue)
+
+	mustStand(t, b.mustOpen(beas), "Patrol", alisFirmDeal, standing{2, "Bea", 91_000, broker.StageBackup{}})
+	b.mustBeClosed(reporting(first, broker.EventBackOut{Offer: 1, By: "Ali"}))
+}
+
+func TestOfTwoSitesOffersAtTheSameMomentOneSucceeds(t *testing.T) {
+	for range 200 {
+		b, first, second := twoSites(t)
+		start, alis, beas := make(chan struct{}), make(chan error), make(chan error)
+		go func() { <-start; alis <- reporting(first, bidding("Ali", "Patrol", 92_000))() }()
+		go func() { <-start; beas <- reporting(second, bidding("Bea", "Patrol", 91_000))() }()
+		close(start)
+
+		won, lost, deal := <-alis, <-beas, alisFirmDeal
+		if errors.Is(won, broker.ErrClosed) {
+			won, lost, deal = lost, won, standing{1, "Bea", 91_000, broker.StageFirm{}}
+		}
+		mustBe(t, won, nil)
+		mustBe(t, lost, broker.ErrClosed)
+		b.mustHaveHeard(deal.buyer, 1, broker.NewsOffered, broker.NewsAccepted)
+		mustEqual(t, len(b.heard), 4)
+		mustStand(t, b.mustOpen(), "Patrol", deal)
+	}
+}
+
+func TestASiteThatHasMissedAnEventCannotSaveOverIt(t *testing.T) {
+	for _, firstSaves := range []bool{false, true} {
+		b, first, second := twoSites(t)
+		sure(first.Report(bidding("Ali", "Patrol", 92_000)))
+		if firstSaves {
+			mustBe(t, first.Save(), nil)
+			mustEqual(t, len(b.records), 0)
+		}
+		b.mustBeClosed(second.Save, second.CloseOverdue)
+		mustStand(t, b.mustOpen(), "Patrol", alisFirmDeal)
+	}
+}
+
+// A refusal would have the backend take Ali's payment for one that came too late.
+func TestASiteThatHasMissedADealDoesNotDenyIt(t *testing.T) {
+	b, first, second := twoSites(t)
+	sure(first.Report(bidding("Ali", "Patrol", 92_000)))
+	b.mustBeClosed(reporting(second, broker.EventCompleteSale{Offer: 1}), second.CloseOverdue)
+}
+
+// The first site starts, and strikes a deal, after the second has found the store empty.
+func TestTwoSitesCanStartOnAnEmptyStore(t *testing.T) {
+	b := newBackend(t)
+	b.fault = func(write func() error) error {
+		b.mustOpen(listing("Patrol"), asking("Patrol", 90_000), bidding("Ali", "Patrol", 92_000))
+		return write()
+	}
+	mustStand(t, b.mustOpen(), "Patrol", alisFirmDeal)
+	mustStand(t, b.mustOpen(), "Patrol", alisFirmDeal)
+}
