@@ -3,6 +3,7 @@ package main
 import (
 	"errors"
 	"runtime"
+	"sync"
 	"testing"
 	"time"
 
@@ -19,6 +20,7 @@ type backend struct {
 	heard []broker.Notice
 	// This has every record that the store has ever kept, even those that a snapshot has replaced.
 	history []string
+	adding  sync.Mutex
 	// If this is set, the next write to the store goes through it.
 	fault fault
 }
@@ -56,6 +58,9 @@ func (b *backend) write(write func() error) error {
 
 func (b *backend) Add(record string) error {
 	return b.write(func() error {
+		b.adding.Lock()
+		defer b.adding.Unlock()
+
 		err := b.MemoryStore.Add(record)
 		if err == nil {
 			b.history = append(b.history, record)

@@ -18,11 +18,12 @@ var (
 
 // trouble is what may go wrong in a run.
 type trouble struct {
+	otherSites  int
 	storeFaults []fault
 }
 
-// run makes drawn calls to a site. It compares them with a model, which is one broker that gets just
-// the events that were stored, and never fails or restarts.
+// run makes drawn calls to the sites on one store. It compares them with a model, which is one
+// broker that gets just the events that were stored, and never fails or restarts.
 type run struct {
 	*backend
 	trouble
@@ -36,7 +37,8 @@ type run struct {
 // watchedSite is a site, and what the run expects of it.
 type watchedSite struct {
 	*Site
-	isStopped bool
+	eventsSeen int
+	isStopped  bool
 }
 
 // eachRun plays many runs, and gives each to finish once all of its notices have been delivered.
@@ -45,10 +47,13 @@ func eachRun(t *testing.T, trouble trouble, finish func(*run)) {
 		passed := t.Run(fmt.Sprint("seed ", seed), func(t *testing.T) {
 			r := &run{backend: newBackend(t), trouble: trouble, random: rand.New(rand.NewPCG(seed, 0))}
 			r.model = sure(broker.NewBroker(12 * time.Hour))
-			site := r.reopen()
+			sites, turn := make([]*watchedSite, 1+r.otherSites), 0
 			for range 150 {
-				if r.oneIn(15) || site.isStopped && r.oneIn(2) {
-					site = r.reopen()
+				if r.oneIn(4) {
+					turn = r.random.IntN(len(sites))
+				}
+				if site := sites[turn]; site == nil || r.oneIn(15) || site.isStopped && r.oneIn(2) {
+					sites[turn] = r.reopen()
 				} else {
 					r.call(site)
 				}
@@ -74,7 +79,7 @@ func (r *run) reopen() *watchedSite {
 	for _, car := range drawnCars {
 		mustEqual(r.t, sure(site.broker.OffersFor(car, "Sam")), sure(r.model.OffersFor(car, "Sam")))
 	}
-	return &watchedSite{Site: site}
+	return &watchedSite{Site: site, eventsSeen: len(r.history)}
 }
 
 // call saves or reports an event, perhaps with a fault.
@@ -83,8 +88,9 @@ func (r *run) call(site *watchedSite) {
 	if !isSave {
 		call = reporting(site.Site, r.drawEvent())
 	}
-	if site.isStopped {
-		r.mustBeClosed(call)
+	if site.isStopped || site.eventsSeen < len(r.history) {
+		r.mustBeClosed(call, site.CloseOverdue)
+		site.isStopped = true
 		return
 	}
 
@@ -98,6 +104,7 @@ func (r *run) call(site *watchedSite) {
 	err := survive(call)
 	r.fault = nil
 	r.updateModel()
+	site.eventsSeen = len(r.history)
 
 	if hasFailed {
 		// People may have heard too little for now, but nothing that wasn't stored.
@@ -176,4 +183,8 @@ func TestWhateverFailsInTheStorePeopleHearJustWhatWasStored(t *testing.T) {
 	if !t.Failed() && !(news[broker.NewsRenewed] && news[broker.NewsInspectionFailed] && news[broker.NewsSold]) {
 		t.Fatalf("the runs only got as far as %v", news)
 	}
+}
+
+func TestOnlyASiteThatHasSeenEveryEventCarriesOn(t *testing.T) {
+	eachRun(t, trouble{otherSites: 2, storeFaults: storeFaults}, func(*run) {})
 }

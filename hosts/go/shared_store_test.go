@@ -2,6 +2,8 @@ package main
 
 import (
 	"errors"
+	"fmt"
+	"sync"
 	"testing"
 
 	"stet/broker"
@@ -75,4 +77,40 @@ func TestTwoSitesCanStartOnAnEmptyStore(t *testing.T) {
 	}
 	mustStand(t, b.mustOpen(), "Patrol", alisFirmDeal)
 	mustStand(t, b.mustOpen(), "Patrol", alisFirmDeal)
+}
+
+// Each buyer has a site of their own, which saves now and then, and is opened again whenever it stops.
+func TestManySitesAtOnceLoseNothingAndPromiseEachCarOnce(t *testing.T) {
+	b := newBackend(t)
+	cars, buyers := names("car", 30), names("buyer", 8)
+	for _, car := range cars {
+		b.mustOpen(listing(car), asking(car, 90_000))
+	}
+
+	var group sync.WaitGroup
+	for _, buyer := range buyers {
+		group.Add(1)
+		go func() {
+			defer group.Done()
+			site := sure(b.open())
+			for i, car := range cars {
+				bid := bidding(fmt.Sprint(buyer, " of ", car), car, 92_000)
+				for errors.Is(reporting(site, bid)(), broker.ErrClosed) {
+					site = sure(b.open())
+				}
+				if i%4 == 0 {
+					site.Save()
+				}
+			}
+		}()
+	}
+	group.Wait()
+
+	mustPromiseEachCarOnce(t, b.heard)
+	site := b.mustOpen()
+	for _, car := range cars {
+		mustEqual(t, len(sure(site.broker.OffersFor(car, "Sam"))), len(buyers))
+	}
+	_, due := play(readAll(t, b.history))
+	mustEqual(t, b.heard, due)
 }
