@@ -11,7 +11,7 @@ The backend reports each event with its time, and gets back notices and the next
     go run .     # plays out a sale, and an instant deal
     go test .    # one test runs stet, for a native build to compare with
 
-dist/go is a plain Go module that needs no cgo. To use it, copy the `require` and `replace` lines from hosts/go/go.mod. hosts/go/site.go is a small backend to start from, which stores its events and can restart. Give it a `Store` on your database, since the one in store.go is only in memory.
+dist/go is a plain Go module that needs no cgo. To use it, copy the `require` and `replace` lines from hosts/go/go.mod. hosts/go/site.go is a small backend to start from, which stores its events and can restart. Give it a `Store` on your database, since the one in store.go is only in memory. [The small caller's store](#the-small-callers-store) says what it has to do.
 
 ## Use it
 
@@ -95,6 +95,15 @@ func main() {
 - **Rolling back.** A release from before amendments can't read today's snapshots or written notices, or the new kinds of record. One from before instant prices can't read today's snapshots, even if they have none, or the records that set and clear them.
 - **Goroutines** may share a broker. Hold a lock of your own, as site.go does, from each `Report` until its event is stored and its notices are queued, and around `Save`. Otherwise notices can overtake each other, and a replay can give offers each other's numbers.
 - **Speed.** On a site with 50,000 cars and 200,000 live offers, an offer takes about 7 µs, and a deal about 5 µs more for each offer that it holds. An amendment costs the same however many that is. Setting an instant price looks at each of the car's offers, for about 0.1 µs, but a later offer is checked by itself. Writing or reading a record or a notice takes about 3 µs.
+
+## The small caller's store
+Several sites may share a store, as during a deployment. Beside the snapshot and the records, the store keeps a `Mark`, which is a 32-byte hash of the events so far, and it takes a write only from a site that has the same one. A site that has missed an event *stops* at its next event or save: that call and every later one fail with `ErrClosed`, and nobody is told anything. So does one that can't store an event, or whose store panics. Open it again, and repeat the call if it hasn't taken effect.
+
+Your own `Store` has to:
+- **Check and write in one step.** `Add` and `Replace` return `ErrBehind` and change nothing unless the stored mark is `seen`. Otherwise they store `next` along with the record or the snapshot, all or nothing. In SQL, begin the transaction with `UPDATE site SET mark = :next WHERE mark = :seen`, and go on only if that matched a row. `Check` only compares, and is called for each refusal.
+- **Return only once a write would survive a crash,** and have `Load` and `Check` see every such write. `Load` reads the snapshot, the records and the mark at one moment, with the records byte for byte and in the order they were added. Their times may tie or go back, so don't sort by those.
+- **Compare with `MarkOf(snapshot, records)` while it has no mark,** under the same lock. That's when it's empty, or was filled by a release from before marks. `Load` gives a zero mark until one is stored.
+- **Shut out sites from before marks,** which neither check the mark nor move it. Stop them before a newer one takes events, or have the database refuse their writes.
 
 ## Records and written notices
 Don't give an event or a notice to Go's `json.Marshal` or `gob`, which lose what kind it is or refuse it. These four functions need no broker.

@@ -56,12 +56,12 @@ func (b *backend) write(write func() error) error {
 	return write()
 }
 
-func (b *backend) Add(record string) error {
+func (b *backend) Add(seen, next Mark, record string) error {
 	return b.write(func() error {
 		b.adding.Lock()
 		defer b.adding.Unlock()
 
-		err := b.MemoryStore.Add(record)
+		err := b.MemoryStore.Add(seen, next, record)
 		if err == nil {
 			b.history = append(b.history, record)
 		}
@@ -69,8 +69,8 @@ func (b *backend) Add(record string) error {
 	})
 }
 
-func (b *backend) Replace(snapshot []byte) error {
-	return b.write(func() error { return b.MemoryStore.Replace(snapshot) })
+func (b *backend) Replace(seen, next Mark, snapshot []byte) error {
+	return b.write(func() error { return b.MemoryStore.Replace(seen, next, snapshot) })
 }
 
 func newBackend(t *testing.T) *backend {
@@ -115,7 +115,7 @@ func (b *backend) mustHaveHeard(user string, offer broker.Int, want ...broker.Ne
 // mustBeClosed checks that each call fails as closed, tells nobody anything and stores nothing.
 func (b *backend) mustBeClosed(calls ...func() error) {
 	b.t.Helper()
-	state := func() []any { return []any{len(b.heard), b.snapshot, b.records} }
+	state := func() []any { return []any{len(b.heard), b.snapshot, b.records, b.mark} }
 	before := state()
 	for _, call := range calls {
 		mustBe(b.t, call(), broker.ErrClosed)

@@ -30,18 +30,18 @@ func lag(calls *atomic.Int64) {
 	}
 }
 
-func (l *laggard) Add(record string) error {
+func (l *laggard) Add(seen, next Mark, record string) error {
 	lag(&l.adds)
-	return l.MemoryStore.Add(record)
+	return l.MemoryStore.Add(seen, next, record)
 }
 
 // Replace waits a while for more records, which can come only if the site isn't locked.
-func (l *laggard) Replace(snapshot []byte) error {
+func (l *laggard) Replace(seen, next Mark, snapshot []byte) error {
 	before := l.adds.Load()
 	for waits := 0; waits < 100 && l.adds.Load() < before+10; waits++ {
 		time.Sleep(time.Millisecond)
 	}
-	return l.MemoryStore.Replace(snapshot)
+	return l.MemoryStore.Replace(seen, next, snapshot)
 }
 
 func (l *laggard) send(notice broker.Notice) {
@@ -58,7 +58,7 @@ func (l *laggard) open() *Site {
 
 // rush has 2,000 buyers make an offer for one car at once, and returns each one's offer number. The
 // goroutine that gets a number then calls after.
-func rush(site *Site, after func(offer broker.Int)) map[string]broker.Int {
+func rush(t *testing.T, site *Site, after func(offer broker.Int)) map[string]broker.Int {
 	sure(site.Report(broker.EventListCar{Car: "patrol", Seller: "sam"}))
 	buyers := names("buyer", 2_000)
 	offers := make([]broker.Int, len(buyers))
@@ -69,7 +69,12 @@ func rush(site *Site, after func(offer broker.Int)) map[string]broker.Int {
 		go func() {
 			defer group.Done()
 			<-start
-			offers[i] = *sure(site.Report(broker.EventMakeOffer{Car: "patrol", Buyer: buyer, Terms: asIs(50_000)})).NewOffer
+			outcome, err := site.Report(broker.EventMakeOffer{Car: "patrol", Buyer: buyer, Terms: asIs(50_000)})
+			if err != nil {
+				t.Error(err)
+				return
+			}
+			offers[i] = *outcome.NewOffer
 			after(offers[i])
 		}()
 	}
@@ -83,8 +88,6 @@ func rush(site *Site, after func(offer broker.Int)) map[string]broker.Int {
 	return numbers
 }
 
-const renumbered = "after a replay, buyers have lost their offers or their numbers"
-
 func mustHaveNumbers(t *testing.T, b *broker.Broker, want map[string]broker.Int) {
 	t.Helper()
 	got := map[string]broker.Int{}
@@ -92,13 +95,13 @@ func mustHaveNumbers(t *testing.T, b *broker.Broker, want map[string]broker.Int)
 		got[offer.Buyer] = offer.ID
 	}
 	if !reflect.DeepEqual(got, want) {
-		t.Fatal(renumbered)
+		t.Fatal("after a replay, buyers have lost their offers or their numbers")
 	}
 }
 
 func TestARushOfOffersIsStoredAndSentInOrder(t *testing.T) {
 	var l laggard
-	numbers := rush(l.open(), func(broker.Int) {})
+	numbers := rush(t, l.open(), func(broker.Int) {})
 
 	replayed, notices := play(readAll(t, recordsIn(&l)))
 	mustHaveNumbers(t, replayed, numbers)
@@ -110,7 +113,7 @@ func TestARushOfOffersIsStoredAndSentInOrder(t *testing.T) {
 func TestASnapshotDuringARushLosesNoOffer(t *testing.T) {
 	var l laggard
 	site := l.open()
-	numbers := rush(site, func(offer broker.Int) {
+	numbers := rush(t, site, func(offer broker.Int) {
 		if offer == 100 {
 			if err := site.Save(); err != nil {
 				t.Error(err)
@@ -121,7 +124,7 @@ func TestASnapshotDuringARushLosesNoOffer(t *testing.T) {
 }
 
 // Whether those two notice a missing lock depends on how goroutines are run, so this tries them on
-// site.go without one.
+// site.go without one. The store then finds that a call has been overtaken, and the site stops.
 func TestTakingALockOutFailsATest(t *testing.T) {
 	const lock = "\ts.mutex.Lock()\n\tdefer s.mutex.Unlock()\n"
 	for method, test := range map[string]string{
@@ -134,7 +137,7 @@ func TestTakingALockOutFailsATest(t *testing.T) {
 		overlay := tempFile(t, string(sure(json.Marshal(map[string]any{"Replace": map[string]string{"site.go": unlocked}}))))
 
 		printed, _ := exec.Command("go", "test", "-count=1", "-overlay", overlay, "-run", test, ".").CombinedOutput()
-		if !strings.Contains(string(printed), renumbered) {
+		if !strings.Contains(string(printed), ErrBehind.Error()) {
 			t.Errorf("without the lock in %s, %s printed:\n%s", method, test, printed)
 		}
 	}

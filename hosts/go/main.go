@@ -5,6 +5,7 @@ package main
 import (
 	"fmt"
 	"log"
+	"sync"
 	"time"
 
 	"stet/broker"
@@ -98,14 +99,18 @@ func main() {
 	report(broker.EventMakeOffer{Car: "Camry", Buyer: "Cy", Terms: terms(43_000)})
 }
 
-// once skips the notices that a restart sends again.
+// once skips the notices that a restart sends again. Several sites may share it.
 func once(deliver func(broker.Notice)) func(broker.Notice) {
 	type key struct {
 		to              string
 		offer, revision broker.Int
 	}
+	var mutex sync.Mutex
 	delivered := map[key]bool{}
 	return func(notice broker.Notice) {
+		mutex.Lock()
+		defer mutex.Unlock()
+
 		if k := (key{notice.To, notice.Offer.ID, notice.Offer.Revision}); !delivered[k] {
 			delivered[k] = true
 			deliver(notice)

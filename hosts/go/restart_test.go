@@ -25,7 +25,7 @@ func (s *testSite) reopen() {
 }
 
 func recordsIn(store Store) []string {
-	_, records, err := store.Load()
+	_, records, _, err := store.Load()
 	return sure(records, err)
 }
 
@@ -99,9 +99,9 @@ type failingStore struct {
 	keeps bool
 }
 
-func (f failingStore) Add(record string) error {
+func (f failingStore) Add(seen, next Mark, record string) error {
 	if f.keeps {
-		f.Store.Add(record)
+		f.Store.Add(seen, next, record)
 	}
 	return errStore
 }
@@ -138,7 +138,7 @@ const overlongInspection = "b8feee45842f0b3e3a32ab94d06246706174726f6c4373616d01
 
 func TestASiteStopsIfAnEventsOutcomeIsLost(t *testing.T) {
 	s := newTestSite(t)
-	mustEqual(t, s.store.Replace(sure(hex.DecodeString(overlongInspection))), nil)
+	s.store = &MemoryStore{snapshot: sure(hex.DecodeString(overlongInspection))}
 	s.reopen()
 	s.mustFail(broker.EventTick{}, broker.ErrAnswerLost)
 	s.mustFail(broker.EventTick{}, broker.ErrClosed)

@@ -68,6 +68,39 @@ func TestASiteThatHasMissedADealDoesNotDenyIt(t *testing.T) {
 	b.mustBeClosed(reporting(second, broker.EventCompleteSale{Offer: 1}), second.CloseOverdue)
 }
 
+func TestTwoSitesCanShareWhatAnEarlierReleaseStored(t *testing.T) {
+	b := oldBackend(t)
+	first, second := b.mustOpen(), b.mustOpen()
+	mustBe(t, first.Save(), nil)
+	sure(second.Report(bidding("Ali", "Patrol", 92_000)))
+	b.mustBeClosed(reporting(first, bidding("Cy", "Patrol", 91_000)))
+}
+
+func TestASiteNoticesARecordThatAnEarlierReleaseStoresAfterItOpens(t *testing.T) {
+	b := oldBackend(t)
+	site := b.mustOpen()
+	b.records = append(b.records, sure(broker.WriteRecord(b.clock, bidding("Ali", "Patrol", 92_000))))
+	b.mustBeClosed(reporting(site, bidding("Cy", "Patrol", 91_000)))
+}
+
+// uncheckable is a store that fails when it's asked for its mark.
+type uncheckable struct {
+	Store
+	fault fault
+}
+
+func (u uncheckable) Check(Mark) error { return u.fault(func() error { return nil }) }
+
+func TestASiteStopsIfItCannotTellWhetherARefusalIsRight(t *testing.T) {
+	for _, fault := range storeFaults {
+		b, site, _ := twoSites(t)
+		site.store = uncheckable{b, fault}
+		err := survive(reporting(site, listing("Patrol")))
+		mustEqual(t, err == errCutShort || errors.Is(err, broker.ErrClosed), true)
+		b.mustBeClosed(reporting(site, listing("Camry")), site.Save)
+	}
+}
+
 // The first site starts, and strikes a deal, after the second has found the store empty.
 func TestTwoSitesCanStartOnAnEmptyStore(t *testing.T) {
 	b := newBackend(t)

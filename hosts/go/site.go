@@ -19,6 +19,9 @@ type Site struct {
 	store  Store
 	now    func() time.Time
 	send   func(broker.Notice)
+	// This stands for the events that the broker has had. The store takes nothing from a site whose mark
+	// isn't its own, so several may share it.
+	mark Mark
 }
 
 // OpenSite returns a site that carries on from the store's last snapshot and the later records. If
@@ -29,16 +32,10 @@ type Site struct {
 // come before the later records' notices were sent, so they're sent again, and whoever delivers them
 // has to skip one whose recipient, offer and revision it has seen.
 func OpenSite(store Store, renewalWindow time.Duration, now func() time.Time, send func(broker.Notice)) (*Site, error) {
-	snapshot, records, err := store.Load()
-	if err != nil {
-		return nil, err
-	}
-
 	s := &Site{store: store, now: now, send: send}
-	if snapshot == nil && len(records) == 0 {
-		err = s.start(renewalWindow)
-	} else {
-		err = s.restart(snapshot, records)
+	err := s.load(renewalWindow)
+	if errors.Is(err, ErrBehind) {
+		err = s.load(renewalWindow) // The store was empty, but another site started first.
 	}
 	if err != nil {
 		return nil, err
@@ -46,12 +43,31 @@ func OpenSite(store Store, renewalWindow time.Duration, now func() time.Time, se
 	return s, nil
 }
 
+func (s *Site) load(renewalWindow time.Duration) error {
+	snapshot, records, mark, err := s.store.Load()
+	if err != nil {
+		return err
+	}
+	if snapshot == nil && len(records) == 0 {
+		return s.start(renewalWindow)
+	}
+	if s.mark = mark; mark == (Mark{}) {
+		s.mark = MarkOf(snapshot, records)
+	}
+	return s.restart(snapshot, records)
+}
+
 // start saves at once, so that records are always replayed with the window that they first had.
 func (s *Site) start(renewalWindow time.Duration) (err error) {
 	if s.broker, err = broker.NewBroker(renewalWindow); err != nil {
 		return err
 	}
-	return s.Save()
+	snapshot, err := s.broker.Save()
+	if err != nil {
+		return err
+	}
+	s.mark = MarkOf(snapshot, nil)
+	return s.store.Replace(Mark{}, s.mark, snapshot)
 }
 
 // restart fails at a record that can't be replayed, since skipping it could undo a deal or give later
@@ -80,9 +96,10 @@ func (s *Site) restart(snapshot []byte, records []string) (err error) {
 }
 
 // Report tells the broker of an event, stores it, and sends the notices that follow from it. If the
-// event is refused, the error is a broker.Refusal, and nothing is stored. If it can't be stored, this
-// call and every later one fail with broker.ErrClosed, and the backend has to open the site again.
-// A panic in the store reaches the caller, and stops the site too.
+// event is refused, the error is a broker.Refusal, and nothing is stored. If the store fails, or has an
+// event that this site hasn't seen, the site stops: this call and every later one fail with
+// broker.ErrClosed, and the backend has to open it again. A panic in the store reaches the caller, and
+// stops the site too.
 func (s *Site) Report(event broker.Event) (broker.Outcome, error) {
 	s.mutex.Lock()
 	defer s.mutex.Unlock()
@@ -91,7 +108,14 @@ func (s *Site) Report(event broker.Event) (broker.Outcome, error) {
 	outcome, err := s.broker.Report(now, event)
 	if errors.Is(err, broker.ErrAborted) {
 		return broker.Outcome{}, s.abandon(err) // It may have applied the event.
-	} else if err != nil {
+	}
+	if errors.As(err, new(broker.Refusal)) {
+		// A site that's behind would deny that another site's deal exists.
+		if err := s.stopOnPanic(func() error { return s.store.Check(s.mark) }); err != nil {
+			return broker.Outcome{}, s.abandon(err)
+		}
+	}
+	if err != nil {
 		return broker.Outcome{}, err
 	}
 
@@ -99,19 +123,21 @@ func (s *Site) Report(event broker.Event) (broker.Outcome, error) {
 	if err != nil {
 		return broker.Outcome{}, s.abandon(err)
 	}
-	if err := s.stopOnPanic(func() error { return s.store.Add(record) }); err != nil {
+	next := s.mark.after(record)
+	if err := s.stopOnPanic(func() error { return s.store.Add(s.mark, next, record) }); err != nil {
 		return broker.Outcome{}, s.abandon(err)
 	}
+	s.mark = next
 	for _, notice := range outcome.Notices {
 		s.send(notice)
 	}
 	return outcome, nil
 }
 
-// abandon closes a broker that may know more than the store does, so that nothing is built on it.
+// abandon closes a broker that may know more or less than the store does, so that nothing is built on it.
 func (s *Site) abandon(cause error) error {
 	s.broker.Close()
-	return fmt.Errorf("an event may not have been stored (%w), so %w", cause, broker.ErrClosed)
+	return fmt.Errorf("the site may not match its store (%w), so %w", cause, broker.ErrClosed)
 }
 
 // stopOnPanic runs the backend's code, and closes the broker if that never returns. A web server
@@ -128,8 +154,8 @@ func (s *Site) stopOnPanic(step func() error) error {
 	return err
 }
 
-// Save stores a snapshot, so that a restart needs only the records after it. If the store returns an
-// error the site carries on, since it can restart from either snapshot.
+// Save stores a snapshot, so that a restart needs only the records after it. It stops a site that hasn't
+// seen every stored event. After any other error the site carries on, since either snapshot will do.
 func (s *Site) Save() error {
 	s.mutex.Lock()
 	defer s.mutex.Unlock()
@@ -138,7 +164,11 @@ func (s *Site) Save() error {
 	if err != nil {
 		return err
 	}
-	return s.stopOnPanic(func() error { return s.store.Replace(snapshot) })
+	err = s.stopOnPanic(func() error { return s.store.Replace(s.mark, s.mark, snapshot) })
+	if errors.Is(err, ErrBehind) {
+		return s.abandon(err)
+	}
+	return err
 }
 
 // CloseOverdue reports a tick if a deadline has come. A backend calls it from a timer.
