@@ -1,0 +1,58 @@
+package main
+
+import (
+	"slices"
+	"testing"
+
+	"stet/broker"
+)
+
+// mustNotOpen spoils the store, checks that opening fails and sends nothing, even a repeat, and then puts
+// the store back as it was.
+func (b *backend) mustNotOpen(spoil func()) {
+	b.t.Helper()
+	snapshot, records, mark, send := b.snapshot, b.records, b.mark, b.send
+	b.snapshot, b.records = slices.Clone(snapshot), slices.Clone(records)
+	b.send = func(notice broker.Notice) { b.t.Fatalf("a spoiled store sent %s", describe(notice)) }
+	spoil()
+	if _, err := b.open(); err == nil {
+		b.t.Fatal("a spoiled store was opened")
+	}
+	b.snapshot, b.records, b.mark, b.send = snapshot, records, mark, send
+}
+
+func (b *backend) dropRecord(i int) { b.records = slices.Delete(b.records, i, i+1) }
+
+func (b *backend) swapRecords(i, j int) { b.records[i], b.records[j] = b.records[j], b.records[i] }
+
+func TestARestartDoesNotBringBackAnInstantPriceThatWasCorrected(t *testing.T) {
+	for _, saves := range []bool{false, true} {
+		b := newBackend(t)
+		site := b.mustOpen(listing("Patrol"), asking("Patrol", 9_000))
+		mistake := b.records[1]
+		if saves {
+			mustBe(t, site.Save(), nil)
+		}
+		correction := len(b.records)
+		sure(site.Report(asking("Patrol", 90_000)))
+		sure(site.Report(bidding("Ali", "Patrol", 50_000)))
+
+		b.mustNotOpen(func() { b.dropRecord(correction) })
+		b.mustNotOpen(func() { b.records = append(b.records, mistake) })
+		mustStand(t, b.mustOpen(), "Patrol", standing{1, "Ali", 50_000, broker.StageAwaitingSeller{}})
+	}
+}
+
+func TestARestartDoesNotSwapTwoOffersNumbers(t *testing.T) {
+	b := newBackend(t)
+	b.mustOpen(
+		listing("Patrol"), listing("Camry"), asking("Patrol", 90_000), asking("Camry", 40_000),
+		bidding("Ali", "Patrol", 92_000), bidding("Bea", "Camry", 41_000),
+	)
+	b.mustNotOpen(func() { b.swapRecords(4, 5) })
+
+	b.mustOpen(broker.EventCompleteSale{Offer: 1})
+	for _, user := range []string{"Ali", "Sam"} {
+		b.mustHaveHeard(user, 1, broker.NewsOffered, broker.NewsAccepted, broker.NewsSold)
+	}
+}
