@@ -56,3 +56,45 @@ func TestARestartDoesNotSwapTwoOffersNumbers(t *testing.T) {
 		b.mustHaveHeard(user, 1, broker.NewsOffered, broker.NewsAccepted, broker.NewsSold)
 	}
 }
+
+// mustOpenOnlyAsStored tries every record missing, at every other place, and swapped with every other.
+func (b *backend) mustOpenOnlyAsStored() {
+	b.t.Helper()
+	for i, record := range b.records {
+		b.mustNotOpen(func() { b.dropRecord(i) })
+		b.mustNotOpen(func() { b.records = b.records[:i] })
+		for j := range len(b.records) + 1 {
+			b.mustNotOpen(func() { b.records = slices.Insert(b.records, j, record) })
+			if j < i && b.records[j] != record {
+				b.mustNotOpen(func() { b.swapRecords(i, j) })
+			}
+		}
+	}
+	b.mustNotOpen(func() { b.snapshot, b.records = nil, nil })
+	b.mustOpen()
+}
+
+func TestASiteOpensOnlyFromJustWhatWasStored(t *testing.T) {
+	eachRun(t, trouble{otherSites: 1, storeFaults: storeFaults}, func(r *run) {
+		r.mustOpenOnlyAsStored()
+
+		saved := len(r.history) - len(r.records)
+		for events, older := range r.snapshots {
+			if events != saved {
+				r.mustNotOpen(func() { r.snapshot = older })
+				r.mustNotOpen(func() { r.records = r.history[events:] })
+			}
+		}
+		for at := range r.snapshot {
+			r.mustNotOpen(func() { r.snapshot[at] ^= 1 << r.random.IntN(8) })
+			r.mustNotOpen(func() { r.snapshot = r.snapshot[:at] })
+		}
+		r.mustNotOpen(func() { r.mark = Mark{} })
+	})
+}
+
+func TestAnEarlierReleasesRecordsAreCheckedOnceAnotherFollows(t *testing.T) {
+	b := oldBackend(t)
+	b.mustOpen(bidding("Ali", "Patrol", 92_000))
+	b.mustOpenOnlyAsStored()
+}

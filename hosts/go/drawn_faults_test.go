@@ -32,6 +32,8 @@ type run struct {
 	// These are how many records the model has had, and the notices that it gave.
 	modelled int
 	due      []broker.Notice
+	// These are the snapshots that the store has had, by how many events each stands for.
+	snapshots map[int][]byte
 }
 
 // watchedSite is a site, and what the run expects of it.
@@ -46,6 +48,7 @@ func eachRun(t *testing.T, trouble trouble, finish func(*run)) {
 	for seed := range uint64(200) {
 		passed := t.Run(fmt.Sprint("seed ", seed), func(t *testing.T) {
 			r := &run{backend: newBackend(t), trouble: trouble, random: rand.New(rand.NewPCG(seed, 0))}
+			r.snapshots = map[int][]byte{}
 			r.model = sure(broker.NewBroker(12 * time.Hour))
 			sites, turn := make([]*watchedSite, 1+r.otherSites), 0
 			for range 150 {
@@ -124,6 +127,7 @@ func (r *run) updateModel() {
 		r.due = append(r.due, outcome.Notices...)
 	}
 	r.modelled = len(r.history)
+	r.snapshots[len(r.history)-len(r.records)] = r.snapshot
 }
 
 // drawEvent mostly bids, or answers a recent notice. The clock often stands still, so records can be alike.
