@@ -92,12 +92,17 @@ func main() {
 - **Privacy.** An outcome has notices for several people, and even its first may be about a stranger's overdue offer, so never show it to the one who acted. `NewOffer` has the number of the offer that they made. The backend has to vouch for who each person is, and that a seller owns the car, since whoever lists it first sees its offers.
 - **Pages.** `ShoppingList(buyer)` and `OffersFor(car, viewer)` return offers as of the last event that wasn't refused.
 - **Restarts.** The broker is in memory. Store the record of each event that succeeds before you send its notices, and store `Save()` at the start and now and then. To restart, call `BrokerRestore`, read the later records and report them again, in order and with their own times. Never skip one. They give the same notices, so send any that hadn't gone out. A notice's `To`, offer and revision identify it. If an event can't be stored, restart in the same way, since the broker has already applied it.
-- **Rolling back.** A release from before amendments can't read today's snapshots or written notices, or the new kinds of record. One from before instant prices can't read today's snapshots, even if they have none, or the records that set and clear them.
+- **Rolling back.** A release from before amendments can't read today's snapshots or written notices, or the new kinds of record. One from before instant prices can't read today's snapshots, even if they have none, or the records that set and clear them. A small caller from before marks can't read the snapshots that today's stores, which begin with `mark:` and the mark's 32 bytes. If it writes to a store that has a mark, today's then refuses to open that store.
 - **Goroutines** may share a broker. Hold a lock of your own, as site.go does, from each `Report` until its event is stored and its notices are queued, and around `Save`. Otherwise notices can overtake each other, and a replay can give offers each other's numbers.
 - **Speed.** On a site with 50,000 cars and 200,000 live offers, an offer takes about 7 µs, and a deal about 5 µs more for each offer that it holds. An amendment costs the same however many that is. Setting an instant price looks at each of the car's offers, for about 0.1 µs, but a later offer is checked by itself. Writing or reading a record or a notice takes about 3 µs.
 
 ## The small caller's store
 Several sites may share a store, as during a deployment. Beside the snapshot and the records, the store keeps a `Mark`, which is a 32-byte hash of the events so far, and it takes a write only from a site that has the same one. A site that has missed an event *stops* at its next event or save: that call and every later one fail with `ErrClosed`, and nobody is told anything. So does one that can't store an event, or whose store panics. Open it again, and repeat the call if it hasn't taken effect.
+
+A restart works the mark out again from the snapshot and the records. If a record is missing, repeated or out of order, or they follow another snapshot, `OpenSite` fails and sends nothing. The error is `ErrDisorder`, unless something couldn't be read or replayed first. That has limits:
+- The loss of the very last records goes unnoticed if the mark goes back with them, as when a database is restored from a backup. A car that they promised can then be promised again.
+- Records that a release from before marks stored are believed as they're found, even if some are missing, repeated or out of order. They're checked from when this release first writes to that store, but only against how they then stood.
+- It catches damage and not forgery.
 
 Your own `Store` has to:
 - **Check and write in one step.** `Add` and `Replace` return `ErrBehind` and change nothing unless the stored mark is `seen`. Otherwise they store `next` along with the record or the snapshot, all or nothing. In SQL, begin the transaction with `UPDATE site SET mark = :next WHERE mark = :seen`, and go on only if that matched a row. `Check` only compares, and is called for each refusal.

@@ -9,6 +9,9 @@ import (
 	"stet/broker"
 )
 
+// ErrDisorder means that a store doesn't hold just what it was given, so a site can't be opened on it.
+var ErrDisorder = errors.New("a record is missing, repeated or out of order, or the snapshot isn't theirs")
+
 // Site is the part of a backend that surrounds the broker. It keeps the clock, the storage and the
 // messaging.
 type Site struct {
@@ -48,13 +51,10 @@ func (s *Site) load(renewalWindow time.Duration) error {
 	if err != nil {
 		return err
 	}
-	if snapshot == nil && len(records) == 0 {
+	if snapshot == nil && len(records) == 0 && mark == (Mark{}) {
 		return s.start(renewalWindow)
 	}
-	if s.mark = mark; mark == (Mark{}) {
-		s.mark = MarkOf(snapshot, records)
-	}
-	return s.restart(snapshot, records)
+	return s.restart(snapshot, records, mark)
 }
 
 // start saves at once, so that records are always replayed with the window that they first had.
@@ -62,18 +62,19 @@ func (s *Site) start(renewalWindow time.Duration) (err error) {
 	if s.broker, err = broker.NewBroker(renewalWindow); err != nil {
 		return err
 	}
-	snapshot, err := s.broker.Save()
+	saved, err := s.broker.Save()
 	if err != nil {
 		return err
 	}
-	s.mark = MarkOf(snapshot, nil)
-	return s.store.Replace(Mark{}, s.mark, snapshot)
+	s.mark = MarkOf(saved, nil)
+	return s.store.Replace(Mark{}, s.mark, withMark(s.mark, saved))
 }
 
-// restart fails at a record that can't be replayed, since skipping it could undo a deal or give later
-// offers other numbers. It then sends nothing.
-func (s *Site) restart(snapshot []byte, records []string) (err error) {
-	if s.broker, err = broker.BrokerRestore(snapshot); err != nil {
+// restart fails unless it can replay just the records that were stored, in their order, since any others
+// could undo a deal or give later offers other numbers. It then sends nothing.
+func (s *Site) restart(snapshot []byte, records []string, stored Mark) (err error) {
+	_, saved, isMarked := cutMark(snapshot)
+	if s.broker, err = broker.BrokerRestore(saved); err != nil {
 		return err
 	}
 
@@ -88,6 +89,12 @@ func (s *Site) restart(snapshot []byte, records []string) (err error) {
 			return fmt.Errorf("replaying record %d: %w", i+1, err)
 		}
 		notices = append(notices, outcome.Notices...)
+	}
+
+	// An earlier release left no mark to check its records against.
+	isFromEarlierRelease := !isMarked && stored == Mark{}
+	if s.mark = MarkOf(snapshot, records); s.mark != stored && !isFromEarlierRelease {
+		return ErrDisorder
 	}
 	for _, notice := range notices {
 		s.send(notice)
@@ -160,11 +167,11 @@ func (s *Site) Save() error {
 	s.mutex.Lock()
 	defer s.mutex.Unlock()
 
-	snapshot, err := s.broker.Save()
+	saved, err := s.broker.Save()
 	if err != nil {
 		return err
 	}
-	err = s.stopOnPanic(func() error { return s.store.Replace(s.mark, s.mark, snapshot) })
+	err = s.stopOnPanic(func() error { return s.store.Replace(s.mark, s.mark, withMark(s.mark, saved)) })
 	if errors.Is(err, ErrBehind) {
 		return s.abandon(err)
 	}
