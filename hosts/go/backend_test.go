@@ -23,6 +23,8 @@ type backend struct {
 	adding  sync.Mutex
 	// If this is set, the next write to the store goes through it.
 	fault fault
+	// If this is set, it's called before each delivery, and may panic.
+	beforeDelivery func(broker.Notice)
 }
 
 // A fault stands in for one write, which it may or may not carry out.
@@ -80,6 +82,9 @@ func newBackend(t *testing.T) *backend {
 }
 
 func (b *backend) deliver(notice broker.Notice) {
+	if b.beforeDelivery != nil {
+		b.beforeDelivery(notice)
+	}
 	b.heard = append(b.heard, notice)
 }
 

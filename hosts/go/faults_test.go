@@ -39,3 +39,33 @@ func TestASiteStopsIfItsStorePanicsAfterKeepingARecord(t *testing.T) {
 		standing{1, "Ali", 92_000, broker.StageInspecting{Until: january(10, 9)}},
 		standing{2, "Bea", 91_000, broker.StageBackup{}})
 }
+
+func TestANoticeThatCouldNotBeQueuedIsSentWhenTheSiteIsOpenedAgain(t *testing.T) {
+	b := newBackend(t)
+	alis := bidding("Ali", "Patrol", 92_000)
+	alis.Terms.Inspection = &threeDays
+	site := b.mustOpen(listing("Patrol"), alis, bidding("Bea", "Patrol", 91_000),
+		broker.EventAccept{Reply: broker.Reply{Offer: 1, By: "Sam", Revision: 1, Terms: alis.Terms}})
+
+	b.clock = january(7, 15)
+	b.beforeDelivery = func(notice broker.Notice) {
+		if notice.To == "Bea" {
+			b.beforeDelivery = nil
+			panic("the queue is down")
+		}
+	}
+	mustBe(t, survive(reporting(site, broker.EventFailInspection{Offer: 1})), errCutShort)
+	b.mustBeClosed(site.Save, reporting(site, broker.EventTick{}), site.CloseOverdue)
+
+	b.mustOpen()
+	for _, user := range []string{"Ali", "Sam"} {
+		b.mustHaveHeard(user, 1, broker.NewsOffered, broker.NewsAccepted, broker.NewsInspectionFailed)
+	}
+	for _, user := range []string{"Bea", "Sam"} {
+		b.mustHaveHeard(user, 2, broker.NewsOffered, broker.NewsLinedUp, broker.NewsRevived)
+	}
+	for _, revived := range b.heard[len(b.heard)-2:] {
+		mustEqual(t, revived.Offer.Revision, 3)
+		mustEqual(t, *revived.Deadline, january(8, 3))
+	}
+}
