@@ -20,6 +20,7 @@ var (
 type trouble struct {
 	otherSites  int
 	storeFaults []fault
+	sendFaults  []fault
 }
 
 // run makes drawn calls to the sites on one store. It compares them with a model, which is one
@@ -77,12 +78,31 @@ func pick[T any](r *run, choices []T) T { return choices[r.random.IntN(len(choic
 
 // reopen checks that a restart gives the model's offers, and sends whatever hadn't been delivered.
 func (r *run) reopen() *watchedSite {
+	if len(r.sendFaults) > 0 && r.oneIn(3) {
+		r.breakADelivery(func() {})
+		survive(func() error {
+			_, err := r.open()
+			return err
+		})
+		r.beforeDelivery = nil
+	}
+
 	site := r.mustOpen()
 	mustEqual(r.t, r.heard, r.due)
 	for _, car := range drawnCars {
 		mustEqual(r.t, sure(site.broker.OffersFor(car, "Sam")), sure(r.model.OffersFor(car, "Sam")))
 	}
 	return &watchedSite{Site: site, eventsSeen: len(r.history)}
+}
+
+// breakADelivery may have one of the next deliveries fail, and calls onFailure if it comes to that.
+func (r *run) breakADelivery(onFailure func()) {
+	r.beforeDelivery = func(broker.Notice) {
+		if r.oneIn(3) {
+			onFailure()
+			pick(r, r.sendFaults)(nil)
+		}
+	}
 }
 
 // call saves or reports an event, perhaps with a fault.
@@ -104,8 +124,11 @@ func (r *run) call(site *watchedSite) {
 			return pick(r, r.storeFaults)(write)
 		}
 	}
+	if len(r.sendFaults) > 0 && r.oneIn(3) {
+		r.breakADelivery(func() { hasFailed = true })
+	}
 	err := survive(call)
-	r.fault = nil
+	r.fault, r.beforeDelivery = nil, nil
 	r.updateModel()
 	site.eventsSeen = len(r.history)
 
@@ -191,4 +214,10 @@ func TestWhateverFailsInTheStorePeopleHearJustWhatWasStored(t *testing.T) {
 
 func TestOnlyASiteThatHasSeenEveryEventCarriesOn(t *testing.T) {
 	eachRun(t, trouble{otherSites: 2, storeFaults: storeFaults}, func(*run) {})
+}
+
+func TestWhateverFailsInSendingEachStoredEventsNoticesArriveOnceAndInOrder(t *testing.T) {
+	sendFaults := []fault{panicsBefore, exits}
+	eachRun(t, trouble{sendFaults: sendFaults}, func(*run) {})
+	eachRun(t, trouble{otherSites: 2, storeFaults: storeFaults, sendFaults: sendFaults}, func(*run) {})
 }
