@@ -23,6 +23,7 @@ None.
 17. No notice, list or refusal shows a buyer my instant price.
 18. Whatever fails in the small caller's store, and however many sites share it, my car is never promised to two buyers at once.
 19. The small caller's restart gives the deals and offer numbers that people were told of, or refuses to start, within the limits in README.md.
+20. Once the small caller has stored an event, no failure in sending keeps its notices from me for good.
 
 ## Other rules
 - A buyer's live offers are their one shopping list. After a purchase they can start a new one.
@@ -64,4 +65,5 @@ None.
 - Writing doesn't judge. An event that a broker would refuse, or a notice that no broker would give, is written and read back like any other.
 - The small caller doesn't start, and sends nothing, if a record is damaged or its event is refused, or if the records don't follow on from the snapshot and from each other. A restart keeps the renewal window that the site began with.
 - The small caller stops if it can't store an event, or if its store panics, whether or not anything was kept. Every later event and save then fails as closed, until it's opened again. A save for which the store returns an error doesn't stop it.
+- It stops too if sending a notice panics. The event stands, and its notices are sent when the site is opened again.
 - Several sites may be opened on one store. One that hasn't seen every stored event stores nothing: its next event or save fails as closed, tells nobody anything, and stops it. That goes even for an event that it would have refused, since the refusal could be wrong. Another site's save doesn't stop it.

@@ -97,7 +97,9 @@ func main() {
 - **Speed.** On a site with 50,000 cars and 200,000 live offers, an offer takes about 7 µs, and a deal about 5 µs more for each offer that it holds. An amendment costs the same however many that is. Setting an instant price looks at each of the car's offers, for about 0.1 µs, but a later offer is checked by itself. Writing or reading a record or a notice takes about 3 µs.
 
 ## The small caller's store
-Several sites may share a store, as during a deployment. Beside the snapshot and the records, the store keeps a `Mark`, which is a 32-byte hash of the events so far, and it takes a write only from a site that has the same one. A site that has missed an event *stops* at its next event or save: that call and every later one fail with `ErrClosed`, and nobody is told anything. So does one that can't store an event, or whose store panics. Open it again, and repeat the call if it hasn't taken effect.
+Several sites may share a store, as during a deployment. Beside the snapshot and the records, the store keeps a `Mark`, which is a 32-byte hash of the events so far, and it takes a write only from a site that has the same one. A site that has missed an event *stops* at its next event or save: that call and every later one fail with `ErrClosed`, and nobody is told anything. So does one that can't store an event, or whose store or `send` panics. The panic still reaches you. Open the site again, and repeat the call if it hasn't taken effect.
+
+`send` has to panic if it can't queue a notice. Opening sends the notices of every record since the snapshot, so skip the repeats as `once` in main.go does, and count a notice as delivered only after it has been.
 
 A restart works the mark out again from the snapshot and the records. If a record is missing, repeated or out of order, or they follow another snapshot, `OpenSite` fails and sends nothing. The error is `ErrDisorder`, unless something couldn't be read or replayed first. That has limits:
 - The loss of the very last records goes unnoticed if the mark goes back with them, as when a database is restored from a backup. A car that they promised can then be promised again.

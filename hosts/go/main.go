@@ -112,8 +112,8 @@ func once(deliver func(broker.Notice)) func(broker.Notice) {
 		defer mutex.Unlock()
 
 		if k := (key{notice.To, notice.Offer.ID, notice.Offer.Revision}); !delivered[k] {
-			delivered[k] = true
 			deliver(notice)
+			delivered[k] = true // Only now, so that one whose delivery panicked isn't skipped next time.
 		}
 	}
 }

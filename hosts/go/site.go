@@ -31,9 +31,9 @@ type Site struct {
 // the store is empty, it starts a new one, and only then is renewalWindow used.
 //
 // The site reads the time from now, and gives each notice to send. That runs under the site's lock,
-// so it should queue what broker.WriteNotice returns, and not report events itself. A crash may have
-// come before the later records' notices were sent, so they're sent again, and whoever delivers them
-// has to skip one whose recipient, offer and revision it has seen.
+// so it should queue what broker.WriteNotice returns, and not report events itself. It has to panic if
+// it can't. A crash may have come before the later records' notices were sent, so they're sent again, and
+// whoever delivers them has to skip one whose recipient, offer and revision it has already delivered.
 func OpenSite(store Store, renewalWindow time.Duration, now func() time.Time, send func(broker.Notice)) (*Site, error) {
 	s := &Site{store: store, now: now, send: send}
 	err := s.load(renewalWindow)
@@ -96,17 +96,15 @@ func (s *Site) restart(snapshot []byte, records []string, stored Mark) (err erro
 	if s.mark = MarkOf(snapshot, records); s.mark != stored && !isFromEarlierRelease {
 		return ErrDisorder
 	}
-	for _, notice := range notices {
-		s.send(notice)
-	}
+	s.sendAll(notices)
 	return nil
 }
 
 // Report tells the broker of an event, stores it, and sends the notices that follow from it. If the
 // event is refused, the error is a broker.Refusal, and nothing is stored. If the store fails, or has an
 // event that this site hasn't seen, the site stops: this call and every later one fail with
-// broker.ErrClosed, and the backend has to open it again. A panic in the store reaches the caller, and
-// stops the site too.
+// broker.ErrClosed, and the backend has to open it again. A panic in the store or in sending reaches the
+// caller, and stops the site too.
 func (s *Site) Report(event broker.Event) (broker.Outcome, error) {
 	s.mutex.Lock()
 	defer s.mutex.Unlock()
@@ -135,10 +133,19 @@ func (s *Site) Report(event broker.Event) (broker.Outcome, error) {
 		return broker.Outcome{}, s.abandon(err)
 	}
 	s.mark = next
-	for _, notice := range outcome.Notices {
+
+	// A later save would drop the record, from which a restart sends the notices that didn't go out.
+	s.stopOnPanic(func() error {
+		s.sendAll(outcome.Notices)
+		return nil
+	})
+	return outcome, nil
+}
+
+func (s *Site) sendAll(notices []broker.Notice) {
+	for _, notice := range notices {
 		s.send(notice)
 	}
-	return outcome, nil
 }
 
 // abandon closes a broker that may know more or less than the store does, so that nothing is built on it.
