@@ -1,6 +1,8 @@
 package main
 
 import (
+	"math/rand/v2"
+	"strings"
 	"testing"
 	"time"
 
@@ -41,4 +43,53 @@ func TestTheWordingOfACounterofferSaysIfItHasNoInspection(t *testing.T) {
 	b.mustOpen(listing("Patrol"), failedDeal[1].event,
 		broker.EventCounter{Reply: broker.Reply{Offer: 1, By: "Sam", Revision: 1, Terms: terms}})
 	mustEqual(t, b.lastWording("Ali"), "to Ali: Patrol at AED 91000.00: countered, until 8 Jan 13:00 (with the inspection waived)")
+}
+
+// Whatever was offered and whoever proposes what, this accepts it and sees what the broker does to the
+// inspection. The wording that was answered has to have said so.
+func TestNobodyLosesAnInspectionUnawares(t *testing.T) {
+	mustHaveWarned := func(b *backend, site *Site, answer broker.Event, by string, wasFirm bool) {
+		t.Helper()
+		wording := b.lastWording(by)
+		sure(site.Report(answer))
+		deal := sure(site.broker.ShoppingList("Ali"))[0]
+		inspecting, isInspecting := deal.Stage.(broker.StageInspecting)
+		_, proposal, _ := strings.Cut(wording, " proposes ")
+		end := inspecting.Until.Add(4 * time.Hour).Format(" 2 Jan 15:04")
+		if strings.Contains(wording, "waived") != (!wasFirm && !isInspecting) ||
+			strings.Contains(proposal, end) != (deal.IsAmended && isInspecting) {
+			t.Fatalf("%q led to %s", wording, offerText(deal))
+		}
+	}
+
+	random := rand.New(rand.NewPCG(1, 0))
+	drawWindow := func() *time.Duration {
+		window := time.Hour + time.Duration(random.IntN(10_000))*time.Minute
+		return []*time.Duration{&window, &window, &window, nil}[random.IntN(4)]
+	}
+	for range 500 {
+		b := newBackend(t)
+		bid := bidding("Ali", "Patrol", 90_000)
+		bid.Terms.Inspection = drawWindow()
+		site := b.mustOpen(listing("Patrol"), bid)
+		shown := func() broker.Offer { return b.heard[len(b.heard)-1].Offer }
+
+		terms := broker.Terms{Price: dirhams(91_000), Inspection: drawWindow(), Expires: january(8, 9)}
+		sure(site.Report(broker.EventCounter{Reply: reply("Sam", shown(), terms)}))
+		mustHaveWarned(b, site, broker.EventAccept{Reply: reply("Ali", shown(), terms)}, "Ali", false)
+
+		for range 3 {
+			sides := []string{"Ali", "Sam"}
+			by := random.IntN(2)
+			cut := broker.Amendment{Price: dirhams(89_000), Expires: january(7, 10)}
+			wasFirm := shown().Stage == broker.StageFirm{}
+			if window := drawWindow(); window != nil && !wasFirm {
+				until := b.clock.Add(*window)
+				cut.InspectionUntil = &until
+			}
+			sure(site.Report(broker.EventProposeAmendment{Reply: amendmentReply(sides[by], shown(), cut)}))
+			answer := broker.EventAcceptAmendment{Reply: amendmentReply(sides[1-by], shown(), cut)}
+			mustHaveWarned(b, site, answer, sides[1-by], wasFirm)
+		}
+	}
 }
