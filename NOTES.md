@@ -1,7 +1,7 @@
 # Notes
 
 ## Open questions
-None.
+- Should the demo's wording give the length of a counteroffer's inspection window? It says when a seller's counteroffer has no inspection, but not when it has a shorter one. The ticket asks only about amendments, so the demo's other lines are as they were.
 
 ## Rules that must always hold
 1. My car is never promised to two buyers at once.
@@ -67,3 +67,4 @@ None.
 - The small caller stops if it can't store an event, or if its store panics, whether or not anything was kept. Every later event and save then fails as closed, until it's opened again. A save for which the store returns an error doesn't stop it.
 - It stops too if sending a notice panics. The event stands, and its notices are sent when the site is opened again.
 - Several sites may be opened on one store. One that hasn't seen every stored event stores nothing: its next event or save fails as closed, tells nobody anything, and stops it. That goes even for an event that it would have refused, since the refusal could be wrong. Another site's save doesn't stop it.
+- The demo's wording of a pending amendment gives the inspection's proposed end, in Dubai's time, or says that the inspection is waived. For a deal that's already firm it says neither. A seller's counteroffer with no inspection is worded as a waiver too.

@@ -87,7 +87,7 @@ func main() {
 
 - **Errors.** A refused event returns a `broker.Refusal`, such as `RefusalOutOfDate`, and changes nothing. An empty name, or a price or a window that isn't positive, returns `ErrInvalidArgument`.
 - **Time.** Pass the time of the call, even for an inspection that failed yesterday or a tick that's late. New deadlines run from it, so an earlier time leaves the backups less time to renew, or none.
-- **Amendments.** A deal stands as agreed while one is pending, and notices and both lists show it as `Offer.Pending`. To accept it, quote the deal's revision and repeat `Pending.Amendment`. One with no `InspectionUntil` waives the inspection, so to change only the price, copy the deal's deadline into it. A notice's `Deadline` is still when the offer closes, while `NextDeadline` counts the amendment's expiry too. A payment can cross an amendment, so give `CompleteSale` the price that was really paid.
+- **Amendments.** A deal stands as agreed while one is pending, and notices and both lists show it as `Offer.Pending`. To accept it, quote the deal's revision and repeat `Pending.Amendment`. One with no `InspectionUntil` waives the inspection, so to change only the price, copy the deal's deadline into it. Tell the other side of a waiver or a new end, as `describe` in main.go does. A notice's `Deadline` is still when the offer closes, while `NextDeadline` counts the amendment's expiry too. A payment can cross an amendment, so give `CompleteSale` the price that was really paid.
 - **Instant prices.** Once a car has one, a `MakeOffer`, a buyer's `Counter` or `Renew`, or `SetInstantPrice` itself may strike a deal. The outcome then has the usual `accepted` notices after the event's own, and there's no `Accept` to report or store. An offer that's on hold or revived isn't accepted until its buyer renews it. The instant price outlasts a failed deal, so a seller who no longer wants to sell at it has to clear it before they back out. No call but `Save` returns it, so keep your own copy for the seller's page. A buyer can still find it by trying different prices, unless you limit their offers, counteroffers and back-outs.
 - **Privacy.** An outcome has notices for several people, and even its first may be about a stranger's overdue offer, so never show it to the one who acted. `NewOffer` has the number of the offer that they made. The backend has to vouch for who each person is, and that a seller owns the car, since whoever lists it first sees its offers.
 - **Pages.** `ShoppingList(buyer)` and `OffersFor(car, viewer)` return offers as of the last event that wasn't refused.

@@ -122,10 +122,22 @@ func describe(notice broker.Notice) string {
 	offer := notice.Offer
 	line := fmt.Sprintf("to %s: %s at AED %s: %s", notice.To, offer.Car, offer.Terms.Price, notice.News)
 	if notice.Deadline != nil {
-		line += notice.Deadline.In(dubai).Format(", until 2 Jan 15:04")
+		line += ", until " + inDubai(*notice.Deadline)
 	}
+
+	// Whoever accepts a proposal that leaves the inspection out gives it up, so they have to be told.
 	if pending := offer.Pending; pending != nil {
-		line += fmt.Sprintf(" (%s proposes AED %s)", pending.By, pending.Amendment.Price)
+		inspection := ""
+		if until := pending.Amendment.InspectionUntil; until != nil {
+			inspection = ", with the inspection ending " + inDubai(*until)
+		} else if offer.Stage != (broker.StageFirm{}) {
+			inspection = ", with the inspection waived"
+		}
+		line += fmt.Sprintf(" (%s proposes AED %s%s)", pending.By, pending.Amendment.Price, inspection)
+	} else if offer.Stage == (broker.StageAwaitingBuyer{}) && offer.Terms.Inspection == nil {
+		line += " (with the inspection waived)"
 	}
 	return line
 }
+
+func inDubai(at time.Time) string { return at.In(dubai).Format("2 Jan 15:04") }
