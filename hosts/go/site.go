@@ -114,14 +114,8 @@ func (s *Site) Report(event broker.Event) (broker.Outcome, error) {
 	if errors.Is(err, broker.ErrAborted) {
 		return broker.Outcome{}, s.abandon(err) // It may have applied the event.
 	}
-	if errors.As(err, new(broker.Refusal)) {
-		// A site that's behind would deny that another site's deal exists.
-		if err := s.stopOnPanic(func() error { return s.store.Check(s.mark) }); err != nil {
-			return broker.Outcome{}, s.abandon(err)
-		}
-	}
 	if err != nil {
-		return broker.Outcome{}, err
+		return broker.Outcome{}, s.confirm(err)
 	}
 
 	record, err := broker.WriteRecord(now, event)
@@ -129,17 +123,27 @@ func (s *Site) Report(event broker.Event) (broker.Outcome, error) {
 		return broker.Outcome{}, s.abandon(err)
 	}
 	next := s.mark.after(record)
-	if err := s.stopOnPanic(func() error { return s.store.Add(s.mark, next, record) }); err != nil {
+	s.stopOnPanic(func() { err = s.store.Add(s.mark, next, record) })
+	if err != nil {
 		return broker.Outcome{}, s.abandon(err)
 	}
 	s.mark = next
 
 	// A later save would drop the record, from which a restart sends the notices that didn't go out.
-	s.stopOnPanic(func() error {
-		s.sendAll(outcome.Notices)
-		return nil
-	})
+	s.stopOnPanic(func() { s.sendAll(outcome.Notices) })
 	return outcome, nil
+}
+
+// confirm passes a refusal on only if the site has seen every stored event. One that's behind would deny
+// that another site's deal exists.
+func (s *Site) confirm(failure error) (err error) {
+	if errors.As(failure, new(broker.Refusal)) {
+		s.stopOnPanic(func() { err = s.store.Check(s.mark) })
+	}
+	if err != nil {
+		return s.abandon(err)
+	}
+	return failure
 }
 
 func (s *Site) sendAll(notices []broker.Notice) {
@@ -156,16 +160,15 @@ func (s *Site) abandon(cause error) error {
 
 // stopOnPanic runs the backend's code, and closes the broker if that never returns. A web server
 // survives a panic, and nobody can then say how far the step got.
-func (s *Site) stopOnPanic(step func() error) error {
+func (s *Site) stopOnPanic(step func()) {
 	hasReturned := false
 	defer func() {
 		if !hasReturned {
 			s.broker.Close()
 		}
 	}()
-	err := step()
+	step()
 	hasReturned = true
-	return err
 }
 
 // Save stores a snapshot, so that a restart needs only the records after it. It stops a site that hasn't
@@ -178,7 +181,7 @@ func (s *Site) Save() error {
 	if err != nil {
 		return err
 	}
-	err = s.stopOnPanic(func() error { return s.store.Replace(s.mark, s.mark, withMark(s.mark, saved)) })
+	s.stopOnPanic(func() { err = s.store.Replace(s.mark, s.mark, withMark(s.mark, saved)) })
 	if errors.Is(err, ErrBehind) {
 		return s.abandon(err)
 	}
