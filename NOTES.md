@@ -68,3 +68,4 @@
 - It stops too if sending a notice panics. The event stands, and its notices are sent when the site is opened again.
 - Several sites may be opened on one store. One that hasn't seen every stored event stores nothing: its next event or save fails as closed, tells nobody anything, and stops it. That goes even for an event that it would have refused, since the refusal could be wrong. Another site's save doesn't stop it.
 - The demo's wording of a pending amendment gives the inspection's proposed end, in Dubai's time, or says that the inspection is waived. For a deal that's already firm it says neither. A seller's counteroffer with no inspection is worded as a waiver too.
+- The broker's lists can show an event that the small caller is still storing, and that a restart undoes if that fails. Only notices wait for the store.

@@ -91,13 +91,13 @@ func main() {
 - **Instant prices.** Once a car has one, a `MakeOffer`, a buyer's `Counter` or `Renew`, or `SetInstantPrice` itself may strike a deal. The outcome then has the usual `accepted` notices after the event's own, and there's no `Accept` to report or store. An offer that's on hold or revived isn't accepted until its buyer renews it. The instant price outlasts a failed deal, so a seller who no longer wants to sell at it has to clear it before they back out. No call but `Save` returns it, so keep your own copy for the seller's page. A buyer can still find it by trying different prices, unless you limit their offers, counteroffers and back-outs.
 - **Privacy.** An outcome has notices for several people, and even its first may be about a stranger's overdue offer, so never show it to the one who acted. `NewOffer` has the number of the offer that they made. The backend has to vouch for who each person is, and that a seller owns the car, since whoever lists it first sees its offers.
 - **Pages.** `ShoppingList(buyer)` and `OffersFor(car, viewer)` return offers as of the last event that wasn't refused.
-- **Restarts.** The broker is in memory. Store the record of each event that succeeds before you send its notices, and store `Save()` at the start and now and then. To restart, call `BrokerRestore`, read the later records and report them again, in order and with their own times. Never skip one. They give the same notices, so send any that hadn't gone out. A notice's `To`, offer and revision identify it. If an event can't be stored, restart in the same way, since the broker has already applied it.
+- **Restarts.** The broker is in memory. Store the record of each event that succeeds before you send its notices, and store `Save()` at the start and now and then. To restart, call `BrokerRestore`, read the later records and report them again, in order and with their own times. Never skip one. They give the same notices, so send any that hadn't gone out. A notice's `To`, offer and revision identify it. If an event can't be stored, restart in the same way, since the broker has already applied it. If a notice can't be queued, don't store a snapshot until it has been, since a restart finds it only in the records.
 - **Rolling back.** A release from before amendments can't read today's snapshots or written notices, or the new kinds of record. One from before instant prices can't read today's snapshots, even if they have none, or the records that set and clear them. A small caller from before marks can't read the snapshots that today's stores, which begin with `mark:` and the mark's 32 bytes. If it writes to a store that has a mark, today's then refuses to open that store.
 - **Goroutines** may share a broker. Hold a lock of your own, as site.go does, from each `Report` until its event is stored and its notices are queued, and around `Save`. Otherwise notices can overtake each other, and a replay can give offers each other's numbers.
 - **Speed.** On a site with 50,000 cars and 200,000 live offers, an offer takes about 7 µs, and a deal about 5 µs more for each offer that it holds. An amendment costs the same however many that is. Setting an instant price looks at each of the car's offers, for about 0.1 µs, but a later offer is checked by itself. Writing or reading a record or a notice takes about 3 µs.
 
 ## The small caller's store
-Several sites may share a store, as during a deployment. Beside the snapshot and the records, the store keeps a `Mark`, which is a 32-byte hash of the events so far, and it takes a write only from a site that has the same one. A site that has missed an event *stops* at its next event or save: that call and every later one fail with `ErrClosed`, and nobody is told anything. So does one that can't store an event, or whose store or `send` panics. The panic still reaches you. Open the site again, and repeat the call if it hasn't taken effect.
+Several sites may share a store, as during a deployment. Beside the snapshot and the records, the store keeps a `Mark`, which is a 32-byte hash of the events so far, and it takes a write only from a site that has the same one. A site that has missed an event *stops* at its next event or save: that call and every later one fail with `ErrClosed`, and nobody is told anything. So does one that can't store an event, or whose store or `send` panics. The panic still reaches you. Open the site again, and repeat the call if it hasn't taken effect. `CloseOverdue` knows only its own site's deadlines, so when you shut one site down, open the remaining one again.
 
 `send` has to panic if it can't queue a notice. Opening sends the notices of every record since the snapshot, so skip the repeats as `once` in main.go does, and count a notice as delivered only after it has been.
 
@@ -107,7 +107,7 @@ A restart works the mark out again from the snapshot and the records. If a recor
 - It catches damage and not forgery.
 
 Your own `Store` has to:
-- **Check and write in one step.** `Add` and `Replace` return `ErrBehind` and change nothing unless the stored mark is `seen`. Otherwise they store `next` along with the record or the snapshot, all or nothing. In SQL, begin the transaction with `UPDATE site SET mark = :next WHERE mark = :seen`, and go on only if that matched a row. `Check` only compares, and is called for each refusal.
+- **Check and write in one step.** `Add` and `Replace` return `ErrBehind` and change nothing unless the stored mark is `seen`. Otherwise they store `next` along with the record or the snapshot, all or nothing. In SQL, begin the transaction with `UPDATE site SET mark = :next WHERE mark = :seen`, and go on only if that matched a row. `Check` only compares, and is called for each refusal, since a site that's behind could refuse a valid payment.
 - **Return only once a write would survive a crash,** and have `Load` and `Check` see every such write. `Load` reads the snapshot, the records and the mark at one moment, with the records byte for byte and in the order they were added. Their times may tie or go back, so don't sort by those.
 - **Compare with `MarkOf(snapshot, records)` while it has no mark,** under the same lock. That's when it's empty, or was filled by a release from before marks. `Load` gives a zero mark until one is stored.
 - **Shut out sites from before marks,** which neither check the mark nor move it. Stop them before a newer one takes events, or have the database refuse their writes.
@@ -218,14 +218,14 @@ These hold for any events at any times, and for a restored broker. core/rules.st
 **Where the proofs stop**
 - They take each event's person and time on trust, and say nothing of how long a call takes.
 - A deadline that would fall after April of the year 20237 is moved back to then, in the claims as in the code.
-- They're about one broker. Two that run at once, as during a deployment, can each promise the same car.
-- They take it that a restart replays every later record. If one is missing, the broker may accept an offer at an instant price that the seller had replaced. It may also use an offer's number again, so that a late result or payment reaches another buyer's deal.
+- They're about one broker. Two that run at once, as during a deployment, can each promise the same car. The small caller prevents that, which is only tested.
+- They take it that a restart replays every later record. If one is missing, the broker may accept an offer at an instant price that the seller had replaced. It may also use an offer's number again, so that a late result or payment reaches another buyer's deal. The small caller checks for that at each restart.
 - They're about the Stet source. The Go module is generated from it by a part of the toolchain that's still experimental.
 
 ## What's checked at run time
 - Arguments from Go are checked on every call, for empty names and for prices and windows that aren't positive.
 - `BrokerRestore` refuses a snapshot that doesn't match its CRC-32, or whose cars, instant prices, deals, holds and amendments don't fit together. That catches damage and not forgery, so keep snapshots where only the backend can write. One from a release that wrote no checksum is still restored, with only the second check.
-- `ReadRecord` refuses a line that doesn't match its CRC-32. That too catches damage and not forgery, and it can't tell that a whole record is missing, repeated or out of order.
+- `ReadRecord` refuses a line that doesn't match its CRC-32. That too catches damage and not forgery, and it can't tell that a whole record is missing, repeated or out of order. The small caller can, within [its limits](#the-small-callers-store).
 - `ReadNotice` refuses text that lacks a field, has an unknown one, or has a value that doesn't fit. Text that lacks both `pending` and `is_amended` is taken for an earlier release's. A notice has no checksum.
 
 ## What's only tested
@@ -236,4 +236,7 @@ These hold for any events at any times, and for a restored broker. core/rules.st
 - Snapshots and records are damaged in drawn ways, such as a flipped bit or a torn write, and have to be refused.
 - Examples check the order of the notices, the fields of a written notice, and that earlier releases' records, snapshots and written notices are still read.
 - The small caller restarts, stops when it can't store an event, and stores and sends 2,000 simultaneous offers in order. A test fails if the lock is taken out of its `Report` or its `Save`.
+- In drawn runs of up to three sites on one store, any write may fail or panic, kept or not, and any delivery may panic. People have to hear just the stored events' notices, once each and in order, no car may be promised twice, and a restart has to give the same offers. Eight sites also race for the same cars. All of that is on `MemoryStore`, so test your own store.
+- Such runs' stores must not open with any record missing, repeated or swapped, or with an older or damaged snapshot. What an earlier release stored still opens.
+- The demo's wording of drawn counteroffers and amendments is compared with what accepting them does to the inspection.
 - The generated Go repeats a run of 20,000 drawn events, and has to give the same outcomes, lists and snapshots as a native build. That run meets every kind of event, news and refusal, and writes and reads back each event and notice. The other tests in hosts/go include racing acceptances, offers that race to meet instant prices, payments that cross an amendment, the example and the large site above, and that a call about one offer or its amendment allocates no more for a popular car.

@@ -1,4 +1,5 @@
 # Reviews
+The bug below has been fixed, and so have 4, 5, 8, 10 and 13. The owner settled the other questions as the program behaves.
 
 ## 7 January 2027, at 218381c
 **No bug found.** The library was built as README.md says, and called from Go.
