@@ -2,6 +2,7 @@ package main
 
 import (
 	"encoding/hex"
+	"slices"
 	"testing"
 
 	"stet/broker"
@@ -33,4 +34,13 @@ func TestASiteCarriesOnFromWhatAnEarlierReleaseStored(t *testing.T) {
 	mustStand(t, site, "Patrol", both...)
 	mustBe(t, site.Save(), nil)
 	mustStand(t, b.mustOpen(), "Patrol", both...)
+}
+
+// This is how the same events are stored with marks, which later releases have to go on reading.
+func TestASiteOpensFromAStoredMark(t *testing.T) {
+	b := oldBackend(t)
+	before := sure(hex.DecodeString("490eed80a2439e4d33e274caedec1cdfdeb630db14f71ee14422a46d5592f4cd"))
+	b.snapshot = slices.Concat([]byte("mark:"), before, b.snapshot)
+	b.mark = Mark(sure(hex.DecodeString("34ff8ac6a2002fabecc10d17876085cdd02925f0d21248d08e47b9835445e2af")))
+	mustStand(t, b.mustOpen(), "Patrol", standing{1, "Bea", 88_000, broker.StageAwaitingSeller{}})
 }
