@@ -1,29 +1,21 @@
 # Notes
 
-## Open questions
-- Should the demo's wording give the length of a counteroffer's inspection window? It says when a seller's counteroffer has no inspection, but not when it has a shorter one. The ticket asks only about amendments, so the demo's other lines are as they were.
-
 ## Rules that must always hold
-1. My car is never promised to two buyers at once.
+1. My car is never promised to two buyers at once, whatever fails in the small caller's store, and however many sites share it.
 2. I'm never in deals for two cars at once.
-3. I'm only bound to the exact terms that one side proposed and the other accepted, while they were current and before they expired. An instant price that they meet counts as the seller's acceptance.
+3. I'm only bound to the exact terms that one side proposed and the other accepted, while they were current and before they expired. An offer is accepted on my behalf only if it meets the instant price that I have set for that car at that moment.
 4. Once my offer has been put on hold, nobody can hold me to it until I agree again.
-5. No other buyer is told my price, in a notice or in its written form, or can learn it from a refusal.
+5. No other buyer is told my price, in a notice or in its written form, or can learn it from a refusal. No notice, list or refusal shows a buyer my instant price.
 6. My offer is on hold only while a deal stands in its way, and comes back when that deal fails.
 7. I'm told whenever my offer changes, and no deadline is missed.
 8. My car takes offers only from when I list it until I delist or sell it, and nobody else becomes its seller meanwhile.
 9. An offer's number is never used again, so a late reply can't reach another offer.
 10. An event or a notice that's written and read back is exactly the one that was written. A damaged record is refused, and later releases read today's records, snapshots and written notices.
-11. A restart from a snapshot and the later records gives the same offers, deadlines and notices as if there had been no restart.
-12. Events are stored, and notices are sent, in the order in which the broker took the events. An event is stored before its notices are sent.
+11. A restart from a snapshot and the later records gives the same offers, deadlines and notices as if there had been no restart. The small caller refuses to start if it can't give the deals and offer numbers that people were told of, within the limits in README.md.
+12. Events are stored, and notices are sent, in the order in which the broker took the events. An event is stored before its notices are sent, and once it has been, no failure in sending keeps them from me for good.
 13. My deal's price, or its inspection deadline, is amended only to exactly what one side proposed and the other accepted, while it was pending. A firm deal stays firm.
 14. Proposing, accepting or dropping an amendment, or letting it expire, never ends my deal or releases an offer that it holds, and no other buyer hears of it.
 15. An amended deal is completed only at its agreed price.
-16. An offer is accepted on my behalf only if it meets the instant price that I have set for that car at that moment.
-17. No notice, list or refusal shows a buyer my instant price.
-18. Whatever fails in the small caller's store, and however many sites share it, my car is never promised to two buyers at once.
-19. The small caller's restart gives the deals and offer numbers that people were told of, or refuses to start, within the limits in README.md.
-20. Once the small caller has stored an event, no failure in sending keeps its notices from me for good.
 
 ## Other rules
 - A buyer's live offers are their one shopping list. After a purchase they can start a new one.

@@ -90,6 +90,7 @@ func main() {
 - **Amendments.** A deal stands as agreed while one is pending, and notices and both lists show it as `Offer.Pending`. To accept it, quote the deal's revision and repeat `Pending.Amendment`. One with no `InspectionUntil` waives the inspection, so to change only the price, copy the deal's deadline into it. Tell the other side of a waiver or a new end, as `describe` in main.go does. A notice's `Deadline` is still when the offer closes, while `NextDeadline` counts the amendment's expiry too. A payment can cross an amendment, so give `CompleteSale` the price that was really paid.
 - **Instant prices.** Once a car has one, a `MakeOffer`, a buyer's `Counter` or `Renew`, or `SetInstantPrice` itself may strike a deal. The outcome then has the usual `accepted` notices after the event's own, and there's no `Accept` to report or store. An offer that's on hold or revived isn't accepted until its buyer renews it. The instant price outlasts a failed deal, so a seller who no longer wants to sell at it has to clear it before they back out. No call but `Save` returns it, so keep your own copy for the seller's page. A buyer can still find it by trying different prices, unless you limit their offers, counteroffers and back-outs.
 - **Privacy.** An outcome has notices for several people, and even its first may be about a stranger's overdue offer, so never show it to the one who acted. `NewOffer` has the number of the offer that they made. The backend has to vouch for who each person is, and that a seller owns the car, since whoever lists it first sees its offers.
+- **Wording.** A site's own messages should give all of an offer's terms. The demo's don't say how long a counteroffer allows for the inspection.
 - **Pages.** `ShoppingList(buyer)` and `OffersFor(car, viewer)` return offers as of the last event that wasn't refused.
 - **Restarts.** The broker is in memory. Store the record of each event that succeeds before you send its notices, and store `Save()` at the start and now and then. To restart, call `BrokerRestore`, read the later records and report them again, in order and with their own times. Never skip one. They give the same notices, so send any that hadn't gone out. A notice's `To`, offer and revision identify it. If an event can't be stored, restart in the same way, since the broker has already applied it. If a notice can't be queued, don't store a snapshot until it has been, since a restart finds it only in the records.
 - **Rolling back.** A release from before amendments can't read today's snapshots or written notices, or the new kinds of record. One from before instant prices can't read today's snapshots, even if they have none, or the records that set and clear them. A small caller from before marks can't read the snapshots that today's stores, which begin with `mark:` and the mark's 32 bytes. If it writes to a store that has a mark, today's then refuses to open that store.

@@ -53,7 +53,7 @@ pub fn sells_at_amended_price(
   true
 }
 
-// Rule 16, from the seller's side. For as long as a car stays listed, an offer that nobody accepts
+// Rule 3, from the seller's side. For as long as a car stays listed, an offer that nobody accepts
 // by hand becomes its deal only on terms that its seller last said they'd take, and hasn't taken
 // back.
 pub fn sells_only_as_told(
@@ -92,7 +92,7 @@ pub fn sells_only_as_told(
   true
 }
 
-// Rules 5 and 17. Whether an event is refused, and why, never depends on a price that's somebody
+// Rule 5. Whether an event is refused, and why, never depends on a price that's somebody
 // else's. The two brokers may have any instant prices, so it never depends on those either.
 pub fn refusals_hide_prices(edit one: Broker, edit other: Broker, now: Moment, event: Event) -> Bool
     fails nothing {

@@ -2,7 +2,7 @@
 
 part of rules
 
-// Rule 16. A car has the instant price that its seller last set, until they clear it or the car is
+// Rule 3. A car has the instant price that its seller last set, until they clear it or the car is
 // delisted or sold. A new listing has none.
 pub spec fn instant_prices_follow(
   before: Map<CarId, InstantPrice>,
@@ -21,7 +21,7 @@ pub spec fn instant_prices_follow(
   }
 }
 
-// Rules 3 and 16. The deal has its buyer's own terms, which haven't expired and are good enough.
+// Rule 3. The deal has its buyer's own terms, which haven't expired and are good enough.
 spec fn is_instant_deal(
   event: Event,
   before: Offer?,

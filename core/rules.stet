@@ -20,7 +20,7 @@ pub spec fn no_deals_overlap(book: Book) -> Bool {
   }
 }
 
-// Rules 3, 13 and 16. A deal keeps its terms unless it's amended, and a new one comes only from an
+// Rules 3 and 13. A deal keeps its terms unless it's amended, and a new one comes only from an
 // exact acceptance, or from meeting the instant price.
 pub spec fn deals_are_agreed(
   before: Book,
