@@ -1,7 +1,7 @@
 import bytes
 import codec
 import ./core/offers { Amendment, News, Stage, Terms }
-import ./core/samples {
+import ./tests/samples {
   agreeing, ali, as_is, at_least, bea, camry, cy, firm_at, hour, inspected, patrol, proposed_by,
   proposing, sam,
 }

@@ -1,6 +1,6 @@
-import ./samples { agreeing, ali, as_is, bea, bid, hour, patrol, proposing, sam }
+import ../tests/samples { agreeing, ali, as_is, bea, hour, new_offer, patrol, proposing, sam }
 
-const first = bid(1, ali, patrol)
+const first = new_offer(1, ali, patrol)
 
 test "a counteroffer replaces the terms and passes the turn" {
   second = first.counter(proposing(sam, first, as_is(99_000)), hour(0)).offer

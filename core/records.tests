@@ -1,5 +1,5 @@
 import ./offers { Amendment }
-import ./samples { ali, as_is, at_least, firm_at, hour, inspected, patrol, sam }
+import ../tests/samples { ali, as_is, at_least, firm_at, hour, inspected, patrol, sam }
 
 test "any event reads back, with its time" (at: Moment, event: Event) {
   expect from_line(to_line(at, event)) == (at, event)

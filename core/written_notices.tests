@@ -1,4 +1,4 @@
-import ./samples { bea, bid, hour, inspected, patrol, proposed_by }
+import ../tests/samples { bea, hour, inspected, new_offer, patrol, proposed_by }
 
 test "any notice reads back" (notice: Notice) { expect from_line(to_line(notice)) == notice }
 
@@ -8,7 +8,7 @@ test "a stage is written by the name that the library has for it" (notice: Notic
 }
 
 fn revival() -> Notice {
-  offer = Offer { ..bid(2, bea, patrol), terms: inspected(88_000), stage: :revived(hour(27)) }
+  offer = Offer { ..new_offer(2, bea, patrol), terms: inspected(88_000), stage: :revived(hour(27)) }
   Notice { to: bea, news: :revived, offer, deadline: hour(27) }
 }
 

@@ -3,7 +3,7 @@
 import ../broker { Broker, Outcome, read_notice, read_record, write_notice, write_record }
 import ../core/events { Event }
 import ../core/offers { Amendment, AmendmentReply, News, Offer, OfferId, Terms, UserId }
-import ../core/samples {
+import ./samples {
   agreeing, ali, as_is, bea, camry, cy, firm_at, january, patrol, proposed_by, sam,
 }
 

@@ -4,7 +4,7 @@ import ../broker { Broker, Outcome, read_record, write_record }
 import ../core/events { Event }
 import ../core/notices { Notice }
 import ../core/offers { Aed, InstantPrice, News, Offer, OfferId, Terms, UserId, Window }
-import ../core/samples { agreeing, ali, at_least, bea, camry, cy, january, patrol, proposing, sam }
+import ./samples { agreeing, ali, at_least, bea, camry, cy, january, patrol, proposing, sam }
 
 const dana = UserId("dana")
 const silence = Outcome { notices: [], new_offer: none, next_deadline: none }

@@ -2,7 +2,7 @@ import ../broker { Broker, Outcome, write_notice }
 import ../core/events { Event }
 import ../core/notices { Notice }
 import ../core/offers { News, Offer, Refusal }
-import ../core/samples { bea }
+import ./samples { bea }
 import ./model { Model }
 import ./traffic { Traffic, cars, live_offers, people }
 

@@ -4,7 +4,7 @@
 import codec
 import ../broker { Broker, read_notice, read_record }
 import ../core/notices { Notice }
-import ../core/samples { ali, cy, firm_at, january, proposed_by }
+import ./samples { ali, cy, firm_at, january, proposed_by }
 
 // From the last release without amendments. Ali has a deal for Sam's Patrol, which holds Bea's
 // offer for it and Ali's for Dana's Camry.

@@ -4,7 +4,7 @@ import ../broker { Broker, Outcome, read_record, write_record }
 import ../core/events { Event }
 import ../core/notices { Notice }
 import ../core/offers { CarId, OfferId, UserId }
-import ../core/samples { agreeing, ali, as_is, hour, patrol, sam }
+import ./samples { agreeing, ali, as_is, hour, patrol, sam }
 import ./traffic { Traffic, live_offers }
 
 // The record of an event that succeeded, with a snapshot from just before it.

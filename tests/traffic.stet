@@ -7,7 +7,7 @@ import ../core/events { Event }
 import ../core/offers {
   Aed, Amendment, AmendmentReply, CarId, InstantPrice, Offer, Reply, Terms, UserId,
 }
-import ../core/samples { ali, bea, camry, cy, hour, patrol, sam }
+import ./samples { ali, bea, camry, cy, hour, patrol, sam }
 
 pub const people = [ali, bea, cy, sam]
 pub const cars = [patrol, camry, CarId("sunny")]

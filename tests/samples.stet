@@ -1,6 +1,6 @@
 // People, cars and terms for the tests.
 
-import ./offers {
+import ../core/offers {
   Aed, Amendment, CarId, InstantPrice, Offer, OfferId, PendingAmendment, Reply, Terms, UserId,
 }
 
@@ -37,7 +37,7 @@ pub fn proposed_by(by: UserId, amendment: Amendment) -> Box<PendingAmendment> {
 }
 
 // A new offer for one of Sam's cars.
-pub fn bid(number: Int, buyer: UserId, car: CarId) -> Offer {
+pub fn new_offer(number: Int, buyer: UserId, car: CarId) -> Offer {
   Offer {
     id: OfferId(number),
     car,
