@@ -1,44 +1,23 @@
 import bytes
 import codec
 import ./core/offers { Amendment, News, Stage, Terms }
+import ./tests/helpers { bid, heard_by_name, offer_of, showroom }
 import ./tests/samples {
   agreeing, ali, as_is, at_least, bea, camry, cy, firm_at, hour, inspected, patrol, proposed_by,
   proposing, sam,
 }
 
-// Sam is selling a Patrol and a Camry. A revived offer has 12 hours to be renewed.
-fn showroom() -> Broker {
-  var broker = Broker.new(12h)
-  for car in [patrol, camry] { _ = broker.report(hour(0), :list_car(car, sam)) }
-  broker
-}
-
-// Makes an offer at hour 0.
-fn Broker.bid(edit self, buyer: UserId, car: CarId, terms: Terms) -> Offer {
-  _ = @report(hour(0), :make_offer(car, buyer, terms))
-  @offer(buyer, car)
-}
-
-fn Broker.offer(self, buyer: UserId, car: CarId) -> Offer {
-  @offers_for(car, buyer).first() else panic("the test expects a live offer")
-}
-
-// What the buyers are told, in order.
-fn Outcome.heard(self) -> List<(UserId, CarId, News)> {
-  @notices.filter(notice => notice.to != sam).map(n => (n.to, n.offer.car, n.news))
-}
-
 test "an offer and a counteroffer are announced to both sides" {
   var broker = showroom()
   made = broker.report(hour(0), :make_offer(patrol, ali, as_is(90_000)))
-  offer = broker.offer(ali, patrol)
+  offer = offer_of(broker, ali, patrol)
   expect made.new_offer == offer.id and offer.terms == as_is(90_000)
   expect made.notices
     == [ali, sam].map(to => Notice { to, news: :offered, offer, deadline: hour(48) })
 
   countered = broker.report(hour(1), :counter(proposing(sam, offer, as_is(99_000))))
-  expect countered.heard() == [(ali, patrol, :countered)] and countered.new_offer is none
-  expect broker.offer(ali, patrol).terms == as_is(99_000)
+  expect heard_by_name(countered) == [(ali, patrol, :countered)] and countered.new_offer is none
+  expect offer_of(broker, ali, patrol).terms == as_is(99_000)
 }
 
 test "an offer needs a listed car, somebody else's, and a future expiry" {
@@ -51,32 +30,32 @@ test "an offer needs a listed car, somebody else's, and a future expiry" {
 
 test "a buyer has one offer at a time for a car, and each has a new number" {
   var broker = showroom()
-  first = broker.bid(ali, patrol, as_is(90_000))
+  first = bid(edit broker, hour(0), ali, patrol, as_is(90_000))
   expect broker.report(hour(0), :make_offer(patrol, ali, as_is(1))) fails :already_bidding
 
   _ = broker.report(hour(0), :withdraw(first.id, ali))
-  expect broker.bid(ali, patrol, as_is(80_000)).id != first.id
+  expect bid(edit broker, hour(0), ali, patrol, as_is(80_000)).id != first.id
   expect broker.report(hour(0), :counter(agreeing(sam, first))) fails :no_such_offer
 }
 
 test "only its seller can delist a car, which closes its offers" {
   var broker = showroom()
-  _ = broker.bid(ali, patrol, as_is(90_000))
-  _ = broker.bid(bea, patrol, as_is(85_000))
-  kept = broker.bid(ali, camry, as_is(40_000))
+  _ = bid(edit broker, hour(0), ali, patrol, as_is(90_000))
+  _ = bid(edit broker, hour(0), bea, patrol, as_is(85_000))
+  kept = bid(edit broker, hour(0), ali, camry, as_is(40_000))
   expect broker.report(hour(1), :list_car(patrol, cy)) fails :already_listed
   expect broker.report(hour(1), :delist_car(patrol, ali)) fails :no_such_car
 
   delisted = broker.report(hour(1), :delist_car(patrol, sam))
-  expect delisted.heard() == [(ali, patrol, :car_delisted), (bea, patrol, :car_delisted)]
+  expect heard_by_name(delisted) == [(ali, patrol, :car_delisted), (bea, patrol, :car_delisted)]
   expect broker.shopping_list(ali) == [kept]
   expect broker.report(hour(1), :make_offer(patrol, cy, as_is(1))) fails :no_such_car
 }
 
 test "a seller sees every offer for their car, and a buyer only their own" {
   var broker = showroom()
-  alis = broker.bid(ali, patrol, as_is(90_000))
-  beas = broker.bid(bea, patrol, as_is(85_000))
+  alis = bid(edit broker, hour(0), ali, patrol, as_is(90_000))
+  beas = bid(edit broker, hour(0), bea, patrol, as_is(85_000))
   expect broker.offers_for(patrol, sam) == [alis, beas]
   expect broker.offers_for(patrol, bea) == [beas]
   expect broker.offers_for(patrol, cy).is_empty()
@@ -84,8 +63,8 @@ test "a seller sees every offer for their car, and a buyer only their own" {
 
 test "a stranger is refused alike for a right guess at a price and for a wrong one" {
   var broker = showroom()
-  alis = broker.bid(ali, patrol, as_is(90_000))
-  _ = broker.bid(bea, patrol, as_is(85_000))
+  alis = bid(edit broker, hour(0), ali, patrol, as_is(90_000))
+  _ = bid(edit broker, hour(0), bea, patrol, as_is(85_000))
   guess = proposing(bea, alis, as_is(each(89_999.99, 90_000, 90_000.01)))
   probe = each(Event.accept(guess), :counter(guess), :renew(guess))
   expect broker.report(hour(1), probe) fails :no_such_offer
@@ -95,10 +74,10 @@ test "a stranger is refused alike for a right guess at a price and for a wrong o
 // Patrol.
 fn after_deal(terms: Terms) -> (Broker, Outcome) {
   var broker = showroom()
-  _ = broker.bid(bea, patrol, as_is(85_000))
-  offer = broker.bid(ali, patrol, terms)
-  _ = broker.bid(ali, camry, as_is(40_000))
-  _ = broker.bid(cy, camry, as_is(38_000))
+  _ = bid(edit broker, hour(0), bea, patrol, as_is(85_000))
+  offer = bid(edit broker, hour(0), ali, patrol, terms)
+  _ = bid(edit broker, hour(0), ali, camry, as_is(40_000))
+  _ = bid(edit broker, hour(0), cy, camry, as_is(38_000))
   outcome = broker.report(hour(1), :accept(agreeing(sam, offer)))
   (broker, outcome)
 }
@@ -107,11 +86,11 @@ fn with_deal(terms: Terms) -> Broker { after_deal(terms).0 }
 
 test "a deal lines up the car's other bidders and suspends the buyer's other offers" {
   var (broker, outcome) = after_deal(as_is(90_000))
-  expect outcome.heard()
+  expect heard_by_name(outcome)
     == [(ali, patrol, :accepted), (bea, patrol, :lined_up), (ali, camry, :suspended)]
-  expect broker.offer(cy, camry).stage == :awaiting_seller
+  expect offer_of(broker, cy, camry).stage == :awaiting_seller
 
-  held = each(broker.offer(bea, patrol), broker.offer(ali, camry))
+  held = each(offer_of(broker, bea, patrol), offer_of(broker, ali, camry))
   expect broker.report(hour(2), :accept(agreeing(sam, held))) fails :on_hold
   expect broker.report(hour(2), :counter(agreeing(held.buyer, held))) fails :on_hold
   expect broker.report(hour(2), :renew(agreeing(held.buyer, held))) fails :not_renewable
@@ -120,19 +99,19 @@ test "a deal lines up the car's other bidders and suspends the buyer's other off
 
 test "an offer that's made during a deal starts on hold" {
   var broker = with_deal(as_is(90_000))
-  _ = broker.report(hour(2), :withdraw(broker.offer(ali, camry).id, ali))
-  expect broker.bid(ali, camry, as_is(41_000)).stage == :suspended
-  expect broker.bid(cy, patrol, as_is(200_000)).stage == :backup
+  _ = broker.report(hour(2), :withdraw(offer_of(broker, ali, camry).id, ali))
+  expect bid(edit broker, hour(0), ali, camry, as_is(41_000)).stage == :suspended
+  expect bid(edit broker, hour(0), cy, patrol, as_is(200_000)).stage == :backup
 }
 
 test "a revived offer needs its buyer's fresh consent" {
   var broker = with_deal(as_is(90_000))
-  held = broker.offer(bea, patrol)
-  outcome = broker.report(hour(2), :back_out(broker.offer(ali, patrol).id, ali))
-  expect outcome.heard()
+  held = offer_of(broker, bea, patrol)
+  outcome = broker.report(hour(2), :back_out(offer_of(broker, ali, patrol).id, ali))
+  expect heard_by_name(outcome)
     == [(ali, patrol, :buyer_backed_out), (bea, patrol, :revived), (ali, camry, :revived)]
 
-  revived = broker.offer(bea, patrol)
+  revived = offer_of(broker, bea, patrol)
   expect revived.stage == :revived(hour(14))
   expect broker.report(hour(3), :accept(agreeing(sam, revived))) fails :needs_renewal
   expect broker.report(hour(3), :counter(agreeing(sam, revived))) fails :needs_renewal
@@ -140,69 +119,70 @@ test "a revived offer needs its buyer's fresh consent" {
   expect broker.report(hour(3), :renew(agreeing(bea, held))) fails :out_of_date
 
   _ = broker.report(hour(3), :renew(proposing(bea, revived, as_is(84_000))))
-  _ = broker.report(hour(4), :accept(agreeing(sam, broker.offer(bea, patrol))))
-  expect broker.offer(bea, patrol).stage == :firm
-  expect broker.offer(bea, patrol).terms == as_is(84_000)
+  _ = broker.report(hour(4), :accept(agreeing(sam, offer_of(broker, bea, patrol))))
+  expect offer_of(broker, bea, patrol).stage == :firm
+  expect offer_of(broker, bea, patrol).terms == as_is(84_000)
 }
 
 test "an offer that two deals hold is revived only when both have failed" {
   var broker = with_deal(as_is(90_000))
-  second = broker.report(hour(2), :accept(agreeing(sam, broker.offer(cy, camry))))
-  expect second.heard() == [(cy, camry, :accepted)]
+  second = broker.report(hour(2), :accept(agreeing(sam, offer_of(broker, cy, camry))))
+  expect heard_by_name(second) == [(cy, camry, :accepted)]
 
-  _ = broker.report(hour(3), :back_out(broker.offer(ali, patrol).id, sam))
-  expect broker.offer(ali, camry).stage == :backup
-  _ = broker.report(hour(4), :back_out(broker.offer(cy, camry).id, sam))
-  expect broker.offer(ali, camry).stage == :revived(hour(16))
+  _ = broker.report(hour(3), :back_out(offer_of(broker, ali, patrol).id, sam))
+  expect offer_of(broker, ali, camry).stage == :backup
+  _ = broker.report(hour(4), :back_out(offer_of(broker, cy, camry).id, sam))
+  expect offer_of(broker, ali, camry).stage == :revived(hour(16))
 }
 
 test "a failed inspection revives the backups and the buyer's other offers" {
   var broker = with_deal(inspected(90_000))
-  deal = broker.offer(ali, patrol)
+  deal = offer_of(broker, ali, patrol)
   expect deal.stage == :inspecting(hour(73))
 
   outcome = broker.report(hour(5), :fail_inspection(deal.id))
-  expect outcome.heard()
+  expect heard_by_name(outcome)
     == [(ali, patrol, :inspection_failed), (bea, patrol, :revived), (ali, camry, :revived)]
   expect broker.report(hour(5), :pass_inspection(deal.id)) fails :no_such_offer
 }
 
 test "a passed inspection is final, and the backups wait for the sale" {
   var broker = with_deal(inspected(90_000))
-  deal = broker.offer(ali, patrol)
+  deal = offer_of(broker, ali, patrol)
   expect broker.report(hour(5), :complete_sale(deal.id, none)) fails :inspection_due
 
   outcome = broker.report(hour(5), :pass_inspection(deal.id))
-  expect outcome.heard() == [(ali, patrol, :inspection_passed)]
-  expect broker.offer(bea, patrol).stage == :backup
+  expect heard_by_name(outcome) == [(ali, patrol, :inspection_passed)]
+  expect offer_of(broker, bea, patrol).stage == :backup
   expect broker.report(hour(6), :fail_inspection(deal.id)) fails :no_inspection_due
 }
 
 test "a sale closes the car's offers and the buyer's, and the buyer can start again" {
   var broker = with_deal(as_is(90_000))
-  expect broker.report(hour(2), :complete_sale(broker.offer(cy, camry).id, none)) fails :not_a_deal
+  cys = offer_of(broker, cy, camry)
+  expect broker.report(hour(2), :complete_sale(cys.id, none)) fails :not_a_deal
 
-  outcome = broker.report(hour(2), :complete_sale(broker.offer(ali, patrol).id, none))
-  expect outcome.heard()
+  outcome = broker.report(hour(2), :complete_sale(offer_of(broker, ali, patrol).id, none))
+  expect heard_by_name(outcome)
     == [(ali, patrol, :sold), (bea, patrol, :sold_elsewhere), (ali, camry, :bought_elsewhere)]
   expect broker.report(hour(3), :make_offer(patrol, cy, as_is(1))) fails :no_such_car
-  expect broker.bid(ali, camry, as_is(40_000)).stage == :awaiting_seller
+  expect bid(edit broker, hour(0), ali, camry, as_is(40_000)).stage == :awaiting_seller
 }
 
 test "an offer expires at its deadline, whether or not a tick has come" {
   var broker = showroom()
-  offer = broker.bid(ali, patrol, as_is(90_000))
+  offer = bid(edit broker, hour(0), ali, patrol, as_is(90_000))
   early = broker.report(hour(48) - 1us, :tick)
   expect early.notices.is_empty() and early.next_deadline == hour(48)
   expect broker.report(hour(48), :accept(agreeing(sam, offer))) fails :no_such_offer
 
   due = broker.report(hour(48), :tick)
-  expect due.heard() == [(ali, patrol, :expired)] and due.next_deadline is none
+  expect heard_by_name(due) == [(ali, patrol, :expired)] and due.next_deadline is none
 }
 
 test "a clock that goes back doesn't bring back an expired offer" {
   var broker = showroom()
-  offer = broker.bid(ali, patrol, as_is(90_000))
+  offer = bid(edit broker, hour(0), ali, patrol, as_is(90_000))
   _ = broker.report(hour(48), :tick)
   expect broker.report(hour(47), :accept(agreeing(sam, offer))) fails :no_such_offer
 }
@@ -210,40 +190,40 @@ test "a clock that goes back doesn't bring back an expired offer" {
 test "a failed inspection that's backdated uses up the backups' window" {
   var broker = with_deal(inspected(90_000))
   _ = broker.report(hour(20), :tick)
-  _ = broker.report(hour(5), :fail_inspection(broker.offer(ali, patrol).id))
-  expect broker.report(hour(20), :tick).heard()
+  _ = broker.report(hour(5), :fail_inspection(offer_of(broker, ali, patrol).id))
+  expect heard_by_name(broker.report(hour(20), :tick))
     == [(bea, patrol, :not_renewed), (ali, camry, :not_renewed)]
 }
 
 test "a new offer can replace one that's overdue" {
   var broker = showroom()
-  _ = broker.bid(ali, patrol, as_is(90_000))
+  _ = bid(edit broker, hour(0), ali, patrol, as_is(90_000))
   outcome =
     broker.report(hour(48), :make_offer(patrol, ali, Terms { ..as_is(1), expires: hour(50) }))
-  expect outcome.heard() == [(ali, patrol, :expired), (ali, patrol, :offered)]
+  expect heard_by_name(outcome) == [(ali, patrol, :expired), (ali, patrol, :offered)]
 }
 
 test "backups outlast their own expiry, and get a full window after an overdue inspection" {
   var broker = with_deal(inspected(90_000))
-  deal = broker.offer(ali, patrol)
-  expect broker.report(hour(72), :tick).heard() == [(cy, camry, :expired)]
+  deal = offer_of(broker, ali, patrol)
+  expect heard_by_name(broker.report(hour(72), :tick)) == [(cy, camry, :expired)]
   expect broker.report(hour(73), :pass_inspection(deal.id)) fails :no_such_offer
 
   late = broker.report(hour(100), :tick)
-  expect late.heard()
+  expect heard_by_name(late)
     == [(ali, patrol, :inspection_overdue), (bea, patrol, :revived), (ali, camry, :revived)]
   expect late.next_deadline == hour(112)
 
   // The old terms have expired by now, so consent needs a new expiry.
-  revived = broker.offer(bea, patrol)
+  revived = offer_of(broker, bea, patrol)
   expect broker.report(hour(101), :renew(agreeing(bea, revived))) fails :expiry_passed
-  expect broker.report(hour(112), :tick).heard()
+  expect heard_by_name(broker.report(hour(112), :tick))
     == [(bea, patrol, :not_renewed), (ali, camry, :not_renewed)]
 }
 
 test "an offer that's revived and withdrawn in one call gets a revision for each" {
   var broker = with_deal(inspected(90_000))
-  held = broker.offer(bea, patrol)
+  held = offer_of(broker, bea, patrol)
   outcome = broker.report(hour(73), :withdraw(held.id, bea))
   told = outcome.notices.filter(notice => notice.to == bea)
   expect told.map(notice => (notice.news, notice.offer.revision))
@@ -267,9 +247,9 @@ test "a snapshot with a damaged price is refused" {
 test "a snapshot that breaks a rule is refused" {
   broker = with_deal(as_is(90_000))
   good = broker.market.snapshot()
-  backup = broker.offer(bea, patrol)
-  suspended = broker.offer(ali, camry)
-  open = broker.offer(cy, camry)
+  backup = offer_of(broker, bea, patrol)
+  suspended = offer_of(broker, ali, camry)
+  open = offer_of(broker, cy, camry)
   spoiled = each(
     Offer { ..backup, stage: each(Stage.firm, :awaiting_seller, :suspended, :closed) },
     Offer { ..suspended, stage: :firm },
@@ -287,7 +267,7 @@ test "a snapshot that breaks a rule is refused" {
 test "a snapshot with an amendment that nobody could have proposed is refused" {
   broker = with_deal(inspected(90_000))
   good = broker.market.snapshot()
-  (deal, backup) = (broker.offer(ali, patrol), broker.offer(bea, patrol))
+  (deal, backup) = (offer_of(broker, ali, patrol), offer_of(broker, bea, patrol))
   amendment = Amendment { ..firm_at(86_000, hour(9)), inspection_until: hour(9) }
   pending = proposed_by(sam, amendment)
   too_soon = proposed_by(sam, Amendment { ..amendment, expires: hour(10) })
@@ -302,7 +282,7 @@ test "a snapshot with an amendment that nobody could have proposed is refused" {
   offers = good.offers.map(offer => if offer.id == changed.id { changed } else { offer })
   saved = Snapshot { ..good, offers }.to_bytes()
   if is_sound {
-    expect Broker.restore(saved).offer(ali, patrol) == changed
+    expect offer_of(Broker.restore(saved), ali, patrol) == changed
   } else {
     expect Broker.restore(saved) fails :inconsistent
   }
@@ -321,10 +301,10 @@ test "a snapshot keeps an instant price, unless its car isn't listed" {
 
 test "a snapshot in which an offer that meets the instant price still waits is refused" {
   var broker = showroom()
-  _ = broker.bid(ali, patrol, as_is(90_000))
+  _ = bid(edit broker, hour(0), ali, patrol, as_is(90_000))
   var snapshot = broker.market.snapshot()
   snapshot.instant_prices[patrol] = at_least(90_000.01)
-  expect Broker.restore(snapshot.to_bytes()).offer(ali, patrol).stage == :awaiting_seller
+  expect offer_of(Broker.restore(snapshot.to_bytes()), ali, patrol).stage == :awaiting_seller
   snapshot.instant_prices[patrol] = at_least(90_000)
   expect Broker.restore(snapshot.to_bytes()) fails :inconsistent
 }
@@ -339,8 +319,8 @@ const unchecked_snapshot: List<Text> = [
 
 test "a snapshot from before the checksum is still restored" {
   broker = Broker.restore(codec.from_hex(unchecked_snapshot.join("")) else panic("it's hex"))
-  deal = broker.offer(ali, patrol)
+  deal = offer_of(broker, ali, patrol)
   expect deal.stage is :inspecting(_) and deal.terms.price == 90_000
-  expect broker.offer(bea, patrol).stage == :backup
-  expect broker.offer(ali, camry).stage == :suspended
+  expect offer_of(broker, bea, patrol).stage == :backup
+  expect offer_of(broker, ali, camry).stage == :suspended
 }

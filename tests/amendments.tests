@@ -1,10 +1,12 @@
 // Ali has a deal for Sam's Patrol, and they amend it.
 
-import ../broker { Broker, Outcome, read_notice, read_record, write_notice, write_record }
+import ../broker { Broker, read_notice, read_record, write_notice, write_record }
 import ../core/events { Event }
 import ../core/offers { Amendment, AmendmentReply, News, Offer, OfferId, Terms, UserId }
+import ./helpers { heard }
 import ./samples {
-  agreeing, ali, as_is, bea, camry, cy, firm_at, january, patrol, proposed_by, sam,
+  agreeing, ali, as_is, bea, camry, cy, dana, firm_at, january, patrol, proposed_by, sam, today,
+  until_tomorrow,
 }
 
 const deal_id = OfferId(1)
@@ -12,18 +14,15 @@ const inspection_end = january(10, 10)
 const alis_cut = firm_at(86_000, today(18))
 const sams_cut = firm_at(87_500, today(20))
 
-fn today(hours: Int) -> Moment { january(7, hours) }
-
 // The deal is at revision 2. It holds Bea's offer for the Patrol, and Ali's for Dana's Camry.
 fn struck() -> Broker {
   var broker = Broker.new(12h)
-  terms = Terms { price: 90_000, inspection: 72h, expires: january(8, 9) }
   events: List<Event> = [
     :list_car(patrol, sam),
-    :list_car(camry, UserId("dana")),
-    :make_offer(patrol, ali, terms),
-    :make_offer(patrol, bea, Terms { ..terms, price: 88_000, inspection: none }),
-    :make_offer(camry, ali, Terms { ..terms, price: 40_000, inspection: none }),
+    :list_car(camry, dana),
+    :make_offer(patrol, ali, until_tomorrow(90_000, 72h)),
+    :make_offer(patrol, bea, until_tomorrow(88_000)),
+    :make_offer(camry, ali, until_tomorrow(40_000)),
   ]
 
   for event in events { _ = broker.report(today(9), event) }
@@ -49,12 +48,6 @@ fn accept(by: UserId, revision: Int, amendment: Amendment) -> Event {
 fn Broker.deal(self) -> Offer { @shopping_list(ali)[0] }
 
 fn Broker.held(self) -> List<Offer> { [@shopping_list(bea)[0], @shopping_list(ali)[1]] }
-
-// Each offer's number, news and revision, as its buyer is told them.
-fn Outcome.heard(self) -> List<(Int, News, Int)> {
-  to_buyers = @notices.filter(notice => notice.to == notice.offer.buyer)
-  to_buyers.map(notice => (Int(notice.offer.id), notice.news, Int(notice.offer.revision)))
-}
 
 // Reports an event that has to give this news to Ali and Sam alone, and returns the next deadline.
 fn Broker.step(edit self, now: Moment, event: Event, news: News) -> Moment? {
@@ -107,7 +100,7 @@ test "a pass voids an amendment with no extra notice" {
   var broker = proposed(alis_cut)
   expect broker.step(today(13), :pass_inspection(deal_id), :inspection_passed) is none
   expect broker.deal() == Offer { ..struck().deal(), revision: 4, stage: :firm }
-  expect broker.report(today(13), :complete_sale(deal_id, none)).heard()[0] == (1, :sold, 5)
+  expect heard(broker.report(today(13), :complete_sale(deal_id, none)))[0] == (1, :sold, 5)
 }
 
 test "so does the end of the deal" {
@@ -118,7 +111,7 @@ test "so does the end of the deal" {
   )
 
   outcome = broker.report(today(13), event)
-  expect outcome.heard() == [(1, news, 4), (2, :revived, 3), (3, :revived, 3)]
+  expect heard(outcome) == [(1, news, 4), (2, :revived, 3), (3, :revived, 3)]
   expect outcome.notices[0].offer.pending is none and outcome.next_deadline == january(8, 1)
 }
 
@@ -133,7 +126,7 @@ test "an amendment lapses at its expiry, and the deal goes on" {
 
 test "a late tick tells of the expiry, and then of the overdue inspection" {
   var broker = proposed(alis_cut)
-  expect broker.report(inspection_end, :tick).heard()
+  expect heard(broker.report(inspection_end, :tick))
     == [(1, :amendment_expired, 4), (1, :inspection_overdue, 5), (2, :revived, 3), (3, :revived, 3)]
 }
 
@@ -143,7 +136,7 @@ test "an inspection that's overdue first, or at the same moment, just fails the 
   expect broker.next_deadline() == inspection_end
 
   outcome = broker.report(expires, :tick)
-  expect outcome.heard() == [(1, :inspection_overdue, 4), (2, :revived, 3), (3, :revived, 3)]
+  expect heard(outcome) == [(1, :inspection_overdue, 4), (2, :revived, 3), (3, :revived, 3)]
   expect outcome.next_deadline == expires + 12h
 }
 
@@ -156,7 +149,7 @@ test "an event that comes before the tick follows the expiry, with a revision of
     (:back_out(deal_id, ali), :buyer_backed_out),
   )
 
-  expect broker.report(today(18), event).heard()[..2] == [(1, :amendment_expired, 4), (1, news, 5)]
+  expect heard(broker.report(today(18), event))[..2] == [(1, :amendment_expired, 4), (1, news, 5)]
 }
 
 test "an amendment's expiry takes its turn among other offers' deadlines" {
@@ -165,7 +158,7 @@ test "an amendment's expiry takes its turn among other offers' deadlines" {
     _ = broker.report(today(12), :make_offer(camry, buyer, Terms { ..as_is(1), expires }))
   }
 
-  expect broker.report(inspection_end, :tick).heard()[..4]
+  expect heard(broker.report(inspection_end, :tick))[..4]
     == [(5, :expired, 2), (1, :amendment_expired, 4), (4, :expired, 2), (1, :inspection_overdue, 5)]
 }
 
@@ -175,7 +168,7 @@ test "the price is bargained down, and nobody else is disturbed" {
   expect broker.deal().pending == proposed_by(sam, sams_cut)
   expect broker.step(today(14), accept(ali, 4, sams_cut), :amended) is none
 
-  terms = Terms { price: 87_500, inspection: none, expires: january(8, 9) }
+  terms = until_tomorrow(87_500)
   expect broker.deal()
     == Offer { ..struck().deal(), revision: 5, terms, stage: :firm, is_amended: true }
   expect broker.held().map(offer => (offer.stage, offer.revision))
@@ -228,7 +221,7 @@ test "an inspection can be cut short, but an acceptance never leaves it overdue"
   sooner = Amendment { ..alis_cut, inspection_until: today(18) }
   var broker = proposed(sooner)
   expect broker.step(today(18) - 1us, accept(sam, 3, sooner), :amended) == today(18)
-  expect broker.report(today(18), :tick).heard()[0] == (1, :inspection_overdue, 5)
+  expect heard(broker.report(today(18), :tick))[0] == (1, :inspection_overdue, 5)
 }
 
 test "an extension can't be accepted once the inspection is overdue" {
@@ -258,7 +251,7 @@ test "an amended deal is completed only at its agreed price" {
   expect broker.report(today(15), :complete_sale(deal_id, 89_000)) fails :terms_differ
 
   outcome = broker.report(today(15), :complete_sale(deal_id, 87_500))
-  expect outcome.heard() == [(1, :sold, 7), (2, :sold_elsewhere, 3), (3, :bought_elsewhere, 3)]
+  expect heard(outcome) == [(1, :sold, 7), (2, :sold_elsewhere, 3), (3, :bought_elsewhere, 3)]
   sold = outcome.notices[0].offer
   expect sold.terms.price == 87_500 and sold.pending is none and outcome.next_deadline is none
 }
@@ -266,7 +259,7 @@ test "an amended deal is completed only at its agreed price" {
 test "a sale that comes before the tick follows the expiry too" {
   var broker = bargained_down()
   _ = broker.report(today(15), propose(sam, 5, firm_at(89_000, today(20))))
-  expect broker.report(today(20), :complete_sale(deal_id, 87_500)).heard()[..2]
+  expect heard(broker.report(today(20), :complete_sale(deal_id, 87_500)))[..2]
     == [(1, :amendment_expired, 7), (1, :sold, 8)]
 }
 
@@ -276,7 +269,7 @@ test "a price is checked last, even if the deal was never amended" {
   expect broker.report(today(13), :complete_sale(deal_id, 1)) fails :inspection_due
   _ = broker.report(today(13), :pass_inspection(deal_id))
   expect broker.report(today(13), :complete_sale(deal_id, 89_999.99)) fails :terms_differ
-  expect broker.report(today(13), :complete_sale(deal_id, 90_000)).heard()[0] == (1, :sold, 4)
+  expect heard(broker.report(today(13), :complete_sale(deal_id, 90_000)))[0] == (1, :sold, 4)
 }
 
 test "an amendment that kept the price still makes the sale give it" {

@@ -2,40 +2,20 @@
 
 import ../broker { Broker, Outcome, read_record, write_record }
 import ../core/events { Event }
-import ../core/notices { Notice }
-import ../core/offers { Aed, InstantPrice, News, Offer, OfferId, Terms, UserId, Window }
-import ./samples { agreeing, ali, at_least, bea, camry, cy, january, patrol, proposing, sam }
+import ../core/offers { InstantPrice, OfferId, Terms }
+import ./helpers { bid, heard, heard_by_name, offer_of }
+import ./samples {
+  agreeing, ali, at_least, bea, camry, cy, dana, january, patrol, proposing, sam, today,
+  until_tomorrow,
+}
 
-const dana = UserId("dana")
 const silence = Outcome { notices: [], new_offer: none, next_deadline: none }
-
-fn today(hours: Int) -> Moment { january(7, hours) }
 
 fn priced() -> Broker {
   var broker = Broker.new(12h)
   expect broker.report(today(9), :list_car(patrol, sam)) == silence
   expect broker.report(today(9), :set_instant_price(patrol, sam, at_least(90_000))) == silence
   broker
-}
-
-fn terms(price: Aed, inspection: Window? = none) -> Terms {
-  Terms { price, inspection, expires: january(8, 9) }
-}
-
-// A buyer's oldest offer.
-fn Broker.offer(self, buyer: UserId) -> Offer { @shopping_list(buyer)[0] }
-
-// Each offer's number, news and revision, which its buyer and then its seller have to be told.
-fn Outcome.heard(self) -> List<(Int, News, Int)> {
-  @notices.chunks(2).map(pair => {
-    Notice { news, offer, .. } = pair[0]
-    expect pair == [offer.buyer, offer.seller].map(to => Notice { ..pair[0], to })
-    (Int(offer.id), news, Int(offer.revision))
-  })
-}
-
-fn Broker.bid(edit self, buyer: UserId, offered: Terms) -> List<(Int, News, Int)> {
-  @report(today(10), :make_offer(patrol, buyer, offered)).heard()
 }
 
 test "only the seller of a listed car can set or clear its instant price" {
@@ -58,35 +38,37 @@ test "clearing succeeds even if there's nothing to clear" {
   }
 }
 
-const beas_offer = Event.make_offer(patrol, bea, terms(88_000))
-const alis_offer = Event.make_offer(patrol, ali, terms(92_000, 72h))
+const beas_offer = Event.make_offer(patrol, bea, until_tomorrow(88_000))
+const alis_offer = Event.make_offer(patrol, ali, until_tomorrow(92_000, 72h))
 
 // Ali's deal holds Bea's offer.
 fn struck() -> (Broker, Outcome) {
   var broker = priced()
-  expect broker.report(today(10), beas_offer).heard() == [(1, :offered, 1)]
+  expect heard(broker.report(today(10), beas_offer)) == [(1, :offered, 1)]
   outcome = broker.report(today(11), alis_offer)
   (broker, outcome)
 }
 
 test "an offer that meets the instant price is accepted at once, on its own terms" {
   (broker, outcome) = struck()
-  expect outcome.heard() == [(2, :offered, 1), (2, :accepted, 2), (1, :lined_up, 2)]
+  expect heard(outcome) == [(2, :offered, 1), (2, :accepted, 2), (1, :lined_up, 2)]
   expect outcome.new_offer == OfferId(2) and outcome.next_deadline == january(10, 11)
-  expect broker.offer(ali).terms == terms(92_000, 72h)
-  expect broker.offer(ali).stage == :inspecting(january(10, 11))
+  expect offer_of(broker, ali, patrol).terms == until_tomorrow(92_000, 72h)
+  expect offer_of(broker, ali, patrol).stage == :inspecting(january(10, 11))
 }
 
 test "exactly the instant price is enough" {
   var broker = priced()
-  expect broker.bid(ali, terms(90_000)) == [(1, :offered, 1), (1, :accepted, 2)]
-  expect broker.offer(ali).stage == :firm
+  expect heard(broker.report(today(10), :make_offer(patrol, ali, until_tomorrow(90_000))))
+    == [(1, :offered, 1), (1, :accepted, 2)]
+  expect offer_of(broker, ali, patrol).stage == :firm
 }
 
 test "a fils less or a microsecond more awaits the seller, who can still accept it" {
   var broker = priced()
-  expect broker.bid(ali, each(terms(89_999.99), terms(95_000, 72h + 1us))) == [(1, :offered, 1)]
-  expect broker.report(today(11), :accept(agreeing(sam, broker.offer(ali)))).heard()
+  terms = each(until_tomorrow(89_999.99), until_tomorrow(95_000, 72h + 1us))
+  expect heard(broker.report(today(10), :make_offer(patrol, ali, terms))) == [(1, :offered, 1)]
+  expect heard(broker.report(today(11), :accept(agreeing(sam, offer_of(broker, ali, patrol)))))
     == [(1, :accepted, 2)]
 }
 
@@ -94,73 +76,81 @@ test "an instant price with no window allows no inspection" {
   var broker = priced()
   as_seen = InstantPrice { price: 90_000, longest_inspection: none }
   expect broker.report(today(9), :set_instant_price(patrol, sam, as_seen)) == silence
-  expect broker.bid(ali, terms(95_000, 1h)) == [(1, :offered, 1)]
-  expect broker.offer(ali).stage == :awaiting_seller
-  expect broker.bid(bea, terms(90_000))[1] == (2, :accepted, 2)
+  expect heard(broker.report(today(10), :make_offer(patrol, ali, until_tomorrow(95_000, 1h))))
+    == [(1, :offered, 1)]
+  expect offer_of(broker, ali, patrol).stage == :awaiting_seller
+  expect heard(broker.report(today(10), :make_offer(patrol, bea, until_tomorrow(90_000))))[1]
+    == (2, :accepted, 2)
 }
 
 test "the buyer's counteroffer can meet it, but not the seller's" {
   var broker = priced()
-  _ = broker.bid(bea, terms(88_000))
-  sams = proposing(sam, broker.offer(bea), terms(93_000))
-  expect broker.report(today(11), :counter(sams)).heard() == [(1, :countered, 2)]
-  expect broker.report(today(11), :set_instant_price(patrol, sam, at_least(90_000))).heard() == []
+  _ = bid(edit broker, today(10), bea, patrol, until_tomorrow(88_000))
+  sams = proposing(sam, offer_of(broker, bea, patrol), until_tomorrow(93_000))
+  expect heard(broker.report(today(11), :counter(sams))) == [(1, :countered, 2)]
+  expect heard(broker.report(today(11), :set_instant_price(patrol, sam, at_least(90_000)))) == []
 
-  beas = proposing(bea, broker.offer(bea), terms(90_000))
-  expect broker.report(today(12), :counter(beas)).heard() == [(1, :countered, 3), (1, :accepted, 4)]
-  expect broker.offer(bea).stage == :firm and broker.offer(bea).terms == terms(90_000)
-  expect broker.report(today(13), :complete_sale(OfferId(1), none)).heard() == [(1, :sold, 5)]
+  beas = proposing(bea, offer_of(broker, bea, patrol), until_tomorrow(90_000))
+  expect heard(broker.report(today(12), :counter(beas))) == [(1, :countered, 3), (1, :accepted, 4)]
+  expect offer_of(broker, bea, patrol).stage == :firm
+    and offer_of(broker, bea, patrol).terms == until_tomorrow(90_000)
+  expect heard(broker.report(today(13), :complete_sale(OfferId(1), none))) == [(1, :sold, 5)]
 }
 
 const lowering = Event.set_instant_price(patrol, sam, at_least(87_000))
 
 fn with_three_low_offers() -> Broker {
   var broker = priced()
-  _ = broker.bid(bea, terms(88_000))
-  for buyer in [ali, cy] { _ = broker.bid(buyer, terms(89_000)) }
+  _ = bid(edit broker, today(10), bea, patrol, until_tomorrow(88_000))
+  for buyer in [ali, cy] {
+    _ = bid(edit broker, today(10), buyer, patrol, until_tomorrow(89_000))
+  }
+
   broker
 }
 
 test "a lower instant price takes the highest offer, and in a tie the oldest" {
   var broker = with_three_low_offers()
-  expect broker.report(today(11), lowering).heard()
+  expect heard(broker.report(today(11), lowering))
     == [(2, :accepted, 2), (1, :lined_up, 2), (3, :lined_up, 2)]
-  expect broker.offer(ali).stage == :firm and broker.offer(ali).terms.price == 89_000
+  expect offer_of(broker, ali, patrol).stage == :firm
+    and offer_of(broker, ali, patrol).terms.price == 89_000
 }
 
 test "overdue offers close first" {
   var broker = with_three_low_offers()
-  expect broker.report(january(8, 9), lowering).heard()
+  expect heard(broker.report(january(8, 9), lowering))
     == [(1, :expired, 2), (2, :expired, 2), (3, :expired, 2)]
   expect broker.offers_for(patrol, sam) == []
 }
 
 test "a higher offer whose inspection is too long doesn't stand in the way" {
   var broker = priced()
-  _ = broker.bid(ali, terms(99_000, 73h))
-  _ = broker.bid(bea, terms(88_000, 2h))
-  expect broker.report(today(11), lowering).heard() == [(2, :accepted, 2), (1, :lined_up, 2)]
-  expect broker.offer(bea).stage == :inspecting(today(13))
+  _ = bid(edit broker, today(10), ali, patrol, until_tomorrow(99_000, 73h))
+  _ = bid(edit broker, today(10), bea, patrol, until_tomorrow(88_000, 2h))
+  expect heard(broker.report(today(11), lowering)) == [(2, :accepted, 2), (1, :lined_up, 2)]
+  expect offer_of(broker, bea, patrol).stage == :inspecting(today(13))
 }
 
 test "it outlasts a failed deal, and a renewal can meet it" {
   var broker = struck().0
-  expect broker.report(today(15), :fail_inspection(OfferId(2))).heard()
+  expect heard(broker.report(today(15), :fail_inspection(OfferId(2))))
     == [(2, :inspection_failed, 3), (1, :revived, 3)]
-  expect broker.offer(bea).stage == :revived(january(8, 3))
+  expect offer_of(broker, bea, patrol).stage == :revived(january(8, 3))
 
-  outcome = broker.report(today(16), :renew(proposing(bea, broker.offer(bea), terms(90_000))))
-  expect outcome.heard() == [(1, :renewed, 4), (1, :accepted, 5)]
-  expect broker.offer(bea).stage == :firm and outcome.next_deadline is none
+  renewal = proposing(bea, offer_of(broker, bea, patrol), until_tomorrow(90_000))
+  outcome = broker.report(today(16), :renew(renewal))
+  expect heard(outcome) == [(1, :renewed, 4), (1, :accepted, 5)]
+  expect offer_of(broker, bea, patrol).stage == :firm and outcome.next_deadline is none
 }
 
 test "a backup that's high enough isn't accepted until its buyer renews it" {
   var broker = struck().0
-  expect broker.report(today(12), lowering).heard() == []
-  expect broker.report(today(15), :back_out(OfferId(2), sam)).heard()
+  expect heard(broker.report(today(12), lowering)) == []
+  expect heard(broker.report(today(15), :back_out(OfferId(2), sam)))
     == [(2, :seller_backed_out, 3), (1, :revived, 3)]
-  expect broker.report(today(15), lowering).heard() == []
-  expect broker.report(today(16), :renew(agreeing(bea, broker.offer(bea)))).heard()
+  expect heard(broker.report(today(15), lowering)) == []
+  expect heard(broker.report(today(16), :renew(agreeing(bea, offer_of(broker, bea, patrol)))))
     == [(1, :renewed, 4), (1, :accepted, 5)]
 }
 
@@ -169,16 +159,16 @@ test "a buyer who has a deal isn't given a second one" {
   _ = broker.report(today(12), :list_car(camry, dana))
   pricing = Event.set_instant_price(camry, dana, at_least(40_000))
   _ = broker.report(today(12), pricing)
-  expect broker.report(today(12), :make_offer(camry, ali, terms(50_000))).heard()
+  expect heard(broker.report(today(12), :make_offer(camry, ali, until_tomorrow(50_000))))
     == [(3, :offered, 1)]
-  expect broker.report(today(12), pricing).heard() == []
+  expect heard(broker.report(today(12), pricing)) == []
   expect broker.offers_for(camry, ali)[0].stage == :suspended
 }
 
 test "a newcomer takes a car whose inspection is overdue, and the backups wait again" {
   var broker = struck().0
-  late = Terms { ..terms(90_000), expires: january(11, 9) }
-  expect broker.report(january(10, 11), :make_offer(patrol, cy, late)).heard() == [
+  late = Terms { ..until_tomorrow(90_000), expires: january(11, 9) }
+  expect heard(broker.report(january(10, 11), :make_offer(patrol, cy, late))) == [
     (2, :inspection_overdue, 3),
     (1, :revived, 3),
     (3, :offered, 1),
@@ -193,12 +183,13 @@ test "it ends when it's cleared, or the car is delisted or sold" {
   events: List<Event> = each(
     [clear, clear],
     [:delist_car(patrol, sam), relist],
-    [:make_offer(patrol, bea, terms(90_000)), :complete_sale(OfferId(1), none), relist],
+    [:make_offer(patrol, bea, until_tomorrow(90_000)), :complete_sale(OfferId(1), none), relist],
   )
 
   for event in events { _ = broker.report(today(9), event) }
-  expect broker.bid(ali, terms(95_000)).map(told => told.1) == [:offered]
-  expect broker.offer(ali).stage == :awaiting_seller
+  outcome = broker.report(today(10), :make_offer(patrol, ali, until_tomorrow(95_000)))
+  expect heard_by_name(outcome) == [(ali, patrol, :offered)]
+  expect offer_of(broker, ali, patrol).stage == :awaiting_seller
 }
 
 test "a restart keeps it, from a snapshot or from its record" {

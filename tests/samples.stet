@@ -1,12 +1,14 @@
-// People, cars and terms for the tests.
+// People, cars, times and terms for the tests.
 
 import ../core/offers {
   Aed, Amendment, CarId, InstantPrice, Offer, OfferId, PendingAmendment, Reply, Terms, UserId,
+  Window,
 }
 
 pub const ali = UserId("ali")
 pub const bea = UserId("bea")
 pub const cy = UserId("cy")
+pub const dana = UserId("dana")
 pub const sam = UserId("sam")
 pub const patrol = CarId("patrol")
 pub const camry = CarId("camry")
@@ -16,6 +18,13 @@ pub fn hour(count: Int) -> Moment { Moment.epoch() + count * 1h }
 // A whole hour in January 2027, in UTC.
 pub fn january(day: Int, hours: Int) -> Moment {
   Moment.from_seconds(1_798_761_600) + (day - 1) * 24h + hours * 1h
+}
+
+pub fn today(hours: Int) -> Moment { january(7, hours) }
+
+// These expire at 09:00 on the day after `today`.
+pub fn until_tomorrow(price: Aed, inspection: Window? = none) -> Terms {
+  Terms { price, inspection, expires: january(8, 9) }
 }
 
 // These expire at hour 48, and have no inspection.
