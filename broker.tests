@@ -1,5 +1,4 @@
 import bytes
-import codec
 import ./core/offers { Amendment, News, Stage, Terms }
 import ./tests/helpers { bid, heard_by_name, offer_of, showroom }
 import ./tests/samples {
@@ -307,20 +306,4 @@ test "a snapshot in which an offer that meets the instant price still waits is r
   expect offer_of(Broker.restore(snapshot.to_bytes()), ali, patrol).stage == :awaiting_seller
   snapshot.instant_prices[patrol] = at_least(90_000)
   expect Broker.restore(snapshot.to_bytes()) fails :inconsistent
-}
-
-// Saved from Go by a release that wrote no checksum. Ali has a deal for the Patrol.
-const unchecked_snapshot: List<Text> = [
-  "842f0b3e3a32ab94d06446706174726f6c4373616d4563616d72794373616d03a3077f087712955cd85d8eb98fc256",
-  "d24373616dc0709446706174726f6c020243626561836e4eebe40df91a20b381e01e4036d3f19b64064373616dc117",
-  "8c1e4096aa0fb0640646706174726f6c010243616c69836e4eebe40df91a4054891c002086593c1e4036d3f19b6406",
-  "4373616dc09c384563616d7279030243616c69836e4eebe40df91a00093de01e4036d3f19b64061c00b0eb0e0a",
-]
-
-test "a snapshot from before the checksum is still restored" {
-  broker = Broker.restore(codec.from_hex(unchecked_snapshot.join("")) else panic("it's hex"))
-  deal = offer_of(broker, ali, patrol)
-  expect deal.stage is :inspecting(_) and deal.terms.price == 90_000
-  expect offer_of(broker, bea, patrol).stage == :backup
-  expect offer_of(broker, ali, camry).stage == :suspended
 }

@@ -10,7 +10,8 @@ import ./offers { Aed, AmendmentReply, CarId, InstantPrice, OfferId, Reply, Term
 data Record { at: Moment, event: WrittenEvent }
 
 // Later releases have to read these, so `stet check` refuses a change to the types that would stop
-// them. It can't see a change to the checksum, but records.tests has a line of each kind.
+// them. It can't see a change to the checksum, but tests/old_data.tests has a line of each
+// kind.
 Record is Json { is_saved = true }
 
 // This is an Event with its windows in seconds. A Window can't be in seconds itself, since a
