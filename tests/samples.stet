@@ -9,6 +9,7 @@ pub const ali = UserId("ali")
 pub const bea = UserId("bea")
 pub const cy = UserId("cy")
 pub const dana = UserId("dana")
+pub const eve = UserId("eve")
 pub const sam = UserId("sam")
 pub const patrol = CarId("patrol")
 pub const camry = CarId("camry")
