@@ -2,7 +2,6 @@ package main
 
 import (
 	"errors"
-	"sync"
 	"testing"
 	"time"
 
@@ -68,37 +67,28 @@ func TestAnAmendmentOrAPaymentNeedsAPositivePrice(t *testing.T) {
 // This calls the broker directly, so that it doesn't rely on the site's lock.
 func TestOfAnswersAndPaymentsThatCrossOnlyOneCounts(t *testing.T) {
 	for range 200 {
-		s := newTestSite(t, "patrol")
+		s := newTestSite(t, "Patrol")
 		agreed := asIs(90_000)
-		s.must(broker.EventAccept{Reply: reply("sam", s.bid("ali", "patrol", agreed), agreed)})
+		s.must(broker.EventAccept{Reply: reply("Sam", s.bid("Ali", "Patrol", agreed), agreed)})
 		cut := broker.Amendment{Price: dirhams(86_000), Expires: opening.Add(time.Hour)}
-		s.must(broker.EventProposeAmendment{Reply: amendmentReply("ali", s.latest("ali"), cut)})
-		deal := s.latest("ali")
+		s.must(broker.EventProposeAmendment{Reply: amendmentReply("Ali", s.latest("Ali"), cut)})
+		deal := s.latest("Ali")
 
 		// Whichever comes first rules the others out, except that the old price can be paid after a drop.
 		events := []broker.Event{
-			broker.EventAcceptAmendment{Reply: amendmentReply("sam", deal, cut)},
-			broker.EventDropAmendment{Offer: deal.ID, By: "ali", Revision: deal.Revision},
+			broker.EventAcceptAmendment{Reply: amendmentReply("Sam", deal, cut)},
+			broker.EventDropAmendment{Offer: deal.ID, By: "Ali", Revision: deal.Revision},
 			broker.EventCompleteSale{Offer: deal.ID, Paid: &agreed.Price},
 			broker.EventCompleteSale{Offer: deal.ID},
 		}
 		succeeded := make([]bool, len(events))
-		start := make(chan struct{})
-		var group sync.WaitGroup
-		for i, event := range events {
-			group.Add(1)
-			go func() {
-				defer group.Done()
-				<-start
-				_, err := s.broker.Report(opening, event)
-				succeeded[i] = err == nil
-				if err != nil && !errors.As(err, new(broker.Refusal)) {
-					t.Error(err)
-				}
-			}()
-		}
-		close(start)
-		group.Wait()
+		race(events, func(i int, event broker.Event) {
+			_, err := s.broker.Report(opening, event)
+			succeeded[i] = err == nil
+			if err != nil && !errors.As(err, new(broker.Refusal)) {
+				t.Error(err)
+			}
+		})
 
 		amended, dropped, paid, paidUnpriced := succeeded[0], succeeded[1], succeeded[2], succeeded[3]
 		if amended && dropped || paid && paidUnpriced || amended == (paid || paidUnpriced) {

@@ -1,7 +1,6 @@
 package main
 
 import (
-	"errors"
 	"runtime"
 	"sync"
 	"testing"
@@ -128,43 +127,11 @@ func (b *backend) mustBeClosed(calls ...func() error) {
 	}
 }
 
-var errCutShort = errors.New("the call never returned")
-
-// survive makes a call as a web server would, in a goroutine whose panic ends only that call.
-func survive(call func() error) error {
-	err, done := errCutShort, make(chan struct{})
-	go func() {
-		defer close(done)
-		defer func() { recover() }()
-		err = call()
-	}()
-	<-done
-	return err
-}
-
-func mustBe(t *testing.T, got, want error) {
-	t.Helper()
-	if !errors.Is(got, want) {
-		t.Fatalf("got %v, want %v", got, want)
-	}
-}
-
 func reporting(site *Site, event broker.Event) func() error {
 	return func() error {
 		_, err := site.Report(event)
 		return err
 	}
-}
-
-func listing(car string) broker.Event { return broker.EventListCar{Car: car, Seller: "Sam"} }
-
-func asking(car string, price int64) broker.Event {
-	instant := broker.InstantPrice{Price: dirhams(price), LongestInspection: &threeDays}
-	return broker.EventSetInstantPrice{Car: car, Seller: "Sam", InstantPrice: instant}
-}
-
-func bidding(buyer, car string, price int64) broker.EventMakeOffer {
-	return broker.EventMakeOffer{Car: car, Buyer: buyer, Terms: broker.Terms{Price: dirhams(price), Expires: january(8, 9)}}
 }
 
 // standing is the gist of an offer.

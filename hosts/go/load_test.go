@@ -2,22 +2,12 @@ package main
 
 import (
 	"errors"
-	"fmt"
 	"runtime"
-	"sync"
 	"testing"
 	"time"
 
 	"stet/broker"
 )
-
-func names(prefix string, count int) []string {
-	list := make([]string, count)
-	for i := range list {
-		list[i] = fmt.Sprint(prefix, i)
-	}
-	return list
-}
 
 // This calls the broker directly, so that it doesn't rely on the site's lock.
 func TestAcceptancesThatRaceNeverShareACarOrABuyer(t *testing.T) {
@@ -30,27 +20,18 @@ func TestAcceptancesThatRaceNeverShareACarOrABuyer(t *testing.T) {
 		}
 	}
 
-	start := make(chan struct{})
 	deals := make(chan broker.Offer, len(offers))
-	var group sync.WaitGroup
-	for _, offer := range offers {
-		group.Add(1)
-		go func() {
-			defer group.Done()
-			<-start
-			_, err := s.broker.Report(opening, broker.EventAccept{Reply: reply("sam", offer, offer.Terms)})
-			if err == nil {
-				deals <- offer
-			} else if !errors.Is(err, broker.RefusalOutOfDate) {
-				t.Error(err)
-			}
-			if list, err := s.broker.ShoppingList(offer.Buyer); err != nil || len(list) != size {
-				t.Errorf("%s has %d offers: %v", offer.Buyer, len(list), err)
-			}
-		}()
-	}
-	close(start)
-	group.Wait()
+	race(offers, func(_ int, offer broker.Offer) {
+		_, err := s.broker.Report(opening, broker.EventAccept{Reply: reply("Sam", offer, offer.Terms)})
+		if err == nil {
+			deals <- offer
+		} else if !errors.Is(err, broker.RefusalOutOfDate) {
+			t.Error(err)
+		}
+		if list, err := s.broker.ShoppingList(offer.Buyer); err != nil || len(list) != size {
+			t.Errorf("%s has %d offers: %v", offer.Buyer, len(list), err)
+		}
+	})
 	close(deals)
 
 	// Everybody bid for everything, so each car ends up with its own buyer.
@@ -66,9 +47,9 @@ func TestAcceptancesThatRaceNeverShareACarOrABuyer(t *testing.T) {
 
 // crowdedSite has Ali's offer for the Patrol, among as many others for it as there are rivals.
 func crowdedSite(t *testing.T, rivals int) *testSite {
-	s := newTestSite(t, "patrol")
-	for _, buyer := range append(names("buyer", rivals), "ali") {
-		s.bid(buyer, "patrol", asIs(50_000))
+	s := newTestSite(t, "Patrol")
+	for _, buyer := range append(names("buyer", rivals), "Ali") {
+		s.bid(buyer, "Patrol", asIs(50_000))
 	}
 	return s
 }
@@ -90,18 +71,18 @@ func bytesPerRun(work func()) uint64 {
 func TestACallAboutOneOfferCostsNoMoreForAPopularCar(t *testing.T) {
 	quiet, crowded := crowdedSite(t, 2), crowdedSite(t, 5_000)
 	for name, work := range map[string]func(*testSite){
-		"a buyer's page":     func(s *testSite) { sure(s.broker.OffersFor("patrol", "ali")) },
-		"a passer-by's page": func(s *testSite) { sure(s.broker.OffersFor("patrol", "cy")) },
-		"a shopping list":    func(s *testSite) { sure(s.broker.ShoppingList("ali")) },
+		"a buyer's page":     func(s *testSite) { sure(s.broker.OffersFor("Patrol", "Ali")) },
+		"a passer-by's page": func(s *testSite) { sure(s.broker.OffersFor("Patrol", "Cy")) },
+		"a shopping list":    func(s *testSite) { sure(s.broker.ShoppingList("Ali")) },
 		"the next deadline":  func(s *testSite) { sure(s.broker.NextDeadline()) },
 		"an idle tick":       func(s *testSite) { s.must(broker.EventTick{}) },
 		"a refusal": func(s *testSite) {
-			s.mustFail(broker.EventMakeOffer{Car: "patrol", Buyer: "ali", Terms: asIs(1)}, broker.RefusalAlreadyBidding)
+			s.mustFail(broker.EventMakeOffer{Car: "Patrol", Buyer: "Ali", Terms: asIs(1)}, broker.RefusalAlreadyBidding)
 		},
 		"an offer, a counteroffer and a withdrawal": func(s *testSite) {
-			offer := s.bid("bea", "patrol", asIs(40_000))
-			s.must(broker.EventCounter{Reply: reply("sam", offer, asIs(60_000))})
-			s.must(broker.EventWithdraw{Offer: offer.ID, By: "bea"})
+			offer := s.bid("Bea", "Patrol", asIs(40_000))
+			s.must(broker.EventCounter{Reply: reply("Sam", offer, asIs(60_000))})
+			s.must(broker.EventWithdraw{Offer: offer.ID, By: "Bea"})
 			clear(s.inbox)
 		},
 	} {
@@ -114,18 +95,18 @@ func TestACallAboutOneOfferCostsNoMoreForAPopularCar(t *testing.T) {
 
 func TestAnAmendmentCostsNoMoreForADealThatHoldsACrowd(t *testing.T) {
 	cost := func(s *testSite) uint64 {
-		s.must(broker.EventAccept{Reply: reply("sam", s.latest("ali"), asIs(50_000))})
+		s.must(broker.EventAccept{Reply: reply("Sam", s.latest("Ali"), asIs(50_000))})
 		return bytesPerRun(func() {
 			cut := broker.Amendment{Price: dirhams(49_000), Expires: s.clock.Add(time.Minute)}
-			propose := func() { s.must(broker.EventProposeAmendment{Reply: amendmentReply("ali", s.latest("ali"), cut)}) }
+			propose := func() { s.must(broker.EventProposeAmendment{Reply: amendmentReply("Ali", s.latest("Ali"), cut)}) }
 			propose()
-			s.must(broker.EventAcceptAmendment{Reply: amendmentReply("sam", s.latest("ali"), cut)})
+			s.must(broker.EventAcceptAmendment{Reply: amendmentReply("Sam", s.latest("Ali"), cut)})
 			propose()
-			s.must(broker.EventDropAmendment{Offer: s.latest("ali").ID, By: "sam", Revision: s.latest("ali").Revision})
+			s.must(broker.EventDropAmendment{Offer: s.latest("Ali").ID, By: "Sam", Revision: s.latest("Ali").Revision})
 			propose()
 			s.clock = cut.Expires
 			s.must(broker.EventTick{})
-			s.inbox["sam"] = nil
+			s.inbox["Sam"] = nil
 		})
 	}
 	if few, many := cost(crowdedSite(t, 2)), cost(crowdedSite(t, 5_000)); many > 2*few+1024 {
@@ -135,11 +116,11 @@ func TestAnAmendmentCostsNoMoreForADealThatHoldsACrowd(t *testing.T) {
 
 func TestAnOfferBelowTheInstantPriceCostsNoMoreForAPopularCar(t *testing.T) {
 	cost := func(s *testSite) uint64 {
-		s.must(pricing("patrol", 60_000))
+		s.must(asking("Patrol", 60_000))
 		return bytesPerRun(func() {
-			offer := s.bid("bea", "patrol", asIs(40_000))
-			s.must(broker.EventCounter{Reply: reply("bea", offer, asIs(59_000))})
-			s.must(broker.EventWithdraw{Offer: offer.ID, By: "bea"})
+			offer := s.bid("Bea", "Patrol", asIs(40_000))
+			s.must(broker.EventCounter{Reply: reply("Bea", offer, asIs(59_000))})
+			s.must(broker.EventWithdraw{Offer: offer.ID, By: "Bea"})
 			clear(s.inbox)
 		})
 	}
@@ -150,19 +131,19 @@ func TestAnOfferBelowTheInstantPriceCostsNoMoreForAPopularCar(t *testing.T) {
 
 func TestAnInstantPriceChoosesAmongACrowd(t *testing.T) {
 	const size = 100_000
-	s := newTestSite(t, "patrol")
+	s := newTestSite(t, "Patrol")
 	s.send = func(broker.Notice) {}
-	s.must(pricing("patrol", 60_000))
+	s.must(asking("Patrol", 60_000))
 	for i, buyer := range names("buyer", size) {
-		s.must(broker.EventMakeOffer{Car: "patrol", Buyer: buyer, Terms: asIs(50_000 + int64(i%1_000))})
+		s.must(broker.EventMakeOffer{Car: "Patrol", Buyer: buyer, Terms: asIs(50_000 + int64(i%1_000))})
 	}
 
 	began := time.Now()
-	mustEqual(t, len(s.must(pricing("patrol", 55_000)).Notices), 0)
+	mustEqual(t, len(s.must(asking("Patrol", 55_000)).Notices), 0)
 	t.Log("a price that none of 100,000 offers meets", time.Since(began))
 
 	began = time.Now()
-	notices := s.must(pricing("patrol", 50_000)).Notices
+	notices := s.must(asking("Patrol", 50_000)).Notices
 	t.Log("a price that they all meet", time.Since(began))
 	mustEqual(t, len(notices), 2*size)
 	mustEqual(t, notices[0].News, broker.NewsAccepted)
@@ -179,7 +160,7 @@ func TestALateTickOnASiteFullOfAmendments(t *testing.T) {
 	cut := broker.Amendment{Price: dirhams(49_000), Expires: opening.Add(time.Hour)}
 	for i, buyer := range names("buyer", size) {
 		offer := s.must(broker.EventMakeOffer{Car: cars[i], Buyer: buyer, Terms: terms}).Notices[0].Offer
-		deal := s.must(broker.EventAccept{Reply: reply("sam", offer, terms)}).Notices[0].Offer
+		deal := s.must(broker.EventAccept{Reply: reply("Sam", offer, terms)}).Notices[0].Offer
 		s.must(broker.EventProposeAmendment{Reply: amendmentReply(buyer, deal, cut)})
 	}
 	mustEqual(t, s.Save(), nil)
@@ -222,7 +203,7 @@ func TestALargeSite(t *testing.T) {
 	})
 	first := sure(s.broker.OffersFor(cars[0], "dealer"))[0]
 	timed("a deal that holds 100,000", func() {
-		mustChange(broker.EventAccept{Reply: reply("sam", first, first.Terms)}, 2*size)
+		mustChange(broker.EventAccept{Reply: reply("Sam", first, first.Terms)}, 2*size)
 	})
 	timed("amending it 1,000 times", func() {
 		deal := sure(s.broker.OffersFor(cars[0], "dealer"))[0]
@@ -230,7 +211,7 @@ func TestALargeSite(t *testing.T) {
 			amendment := broker.Amendment{Price: dirhams(39_999 - cut), Expires: opening.Add(time.Hour)}
 			mustChange(broker.EventProposeAmendment{Reply: amendmentReply("dealer", deal, amendment)}, 1)
 			deal.Revision++
-			mustChange(broker.EventAcceptAmendment{Reply: amendmentReply("sam", deal, amendment)}, 1)
+			mustChange(broker.EventAcceptAmendment{Reply: amendmentReply("Sam", deal, amendment)}, 1)
 			deal.Revision++
 		}
 	})

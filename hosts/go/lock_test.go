@@ -4,7 +4,6 @@ import (
 	"encoding/json"
 	"os"
 	"os/exec"
-	"path/filepath"
 	"reflect"
 	"strings"
 	"sync"
@@ -59,27 +58,18 @@ func (l *laggard) open() *Site {
 // rush has 2,000 buyers make an offer for one car at once, and returns each one's offer number. The
 // goroutine that gets a number then calls after.
 func rush(t *testing.T, site *Site, after func(offer broker.Int)) map[string]broker.Int {
-	sure(site.Report(broker.EventListCar{Car: "patrol", Seller: "sam"}))
+	sure(site.Report(broker.EventListCar{Car: "Patrol", Seller: "Sam"}))
 	buyers := names("buyer", 2_000)
 	offers := make([]broker.Int, len(buyers))
-	start := make(chan struct{})
-	var group sync.WaitGroup
-	for i, buyer := range buyers {
-		group.Add(1)
-		go func() {
-			defer group.Done()
-			<-start
-			outcome, err := site.Report(broker.EventMakeOffer{Car: "patrol", Buyer: buyer, Terms: asIs(50_000)})
-			if err != nil {
-				t.Error(err)
-				return
-			}
-			offers[i] = *outcome.NewOffer
-			after(offers[i])
-		}()
-	}
-	close(start)
-	group.Wait()
+	race(buyers, func(i int, buyer string) {
+		outcome, err := site.Report(broker.EventMakeOffer{Car: "Patrol", Buyer: buyer, Terms: asIs(50_000)})
+		if err != nil {
+			t.Error(err)
+			return
+		}
+		offers[i] = *outcome.NewOffer
+		after(offers[i])
+	})
 
 	numbers := map[string]broker.Int{}
 	for i, buyer := range buyers {
@@ -91,7 +81,7 @@ func rush(t *testing.T, site *Site, after func(offer broker.Int)) map[string]bro
 func mustHaveNumbers(t *testing.T, b *broker.Broker, want map[string]broker.Int) {
 	t.Helper()
 	got := map[string]broker.Int{}
-	for _, offer := range sure(b.OffersFor("patrol", "sam")) {
+	for _, offer := range sure(b.OffersFor("Patrol", "Sam")) {
 		got[offer.Buyer] = offer.ID
 	}
 	if !reflect.DeepEqual(got, want) {
@@ -133,20 +123,12 @@ func TestTakingALockOutFailsATest(t *testing.T) {
 	} {
 		source := string(sure(os.ReadFile("site.go")))
 		at := strings.Index(source, "func (s *Site) "+method+"(")
-		unlocked := tempFile(t, source[:at]+strings.Replace(source[at:], lock, "", 1))
-		overlay := tempFile(t, string(sure(json.Marshal(map[string]any{"Replace": map[string]string{"site.go": unlocked}}))))
+		unlocked := tempFile(t, "site.go", source[:at]+strings.Replace(source[at:], lock, "", 1))
+		overlay := tempFile(t, "overlay.json", string(sure(json.Marshal(map[string]any{"Replace": map[string]string{"site.go": unlocked}}))))
 
 		printed, _ := exec.Command("go", "test", "-count=1", "-overlay", overlay, "-run", test, ".").CombinedOutput()
 		if !strings.Contains(string(printed), ErrBehind.Error()) {
 			t.Errorf("without the lock in %s, %s printed:\n%s", method, test, printed)
 		}
 	}
-}
-
-func tempFile(t *testing.T, text string) string {
-	file := filepath.Join(t.TempDir(), "file")
-	if err := os.WriteFile(file, []byte(text), 0o600); err != nil {
-		t.Fatal(err)
-	}
-	return file
 }

@@ -3,7 +3,6 @@ package main
 import (
 	"os"
 	"os/exec"
-	"path/filepath"
 	"strings"
 	"testing"
 )
@@ -20,10 +19,7 @@ func TestTheReadmesExampleOnABusySite(t *testing.T) {
 	_, rest, _ := strings.Cut(string(sure(os.ReadFile("../../README.md"))), "```go\n")
 	example, _, _ := strings.Cut(rest, "```")
 	const call = "outcome, err := b.Report("
-	file := filepath.Join(t.TempDir(), "example.go")
-	if err := os.WriteFile(file, []byte(strings.Replace(example, call, overdueOffer+call, 1)), 0o600); err != nil {
-		t.Fatal(err)
-	}
+	file := tempFile(t, "example.go", strings.Replace(example, call, overdueOffer+call, 1))
 
 	const expired = "bea expired 40000.00\ncy expired 40000.00\n"
 	const want = expired +

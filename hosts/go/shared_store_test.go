@@ -3,7 +3,6 @@ package main
 import (
 	"errors"
 	"fmt"
-	"sync"
 	"testing"
 
 	"stet/broker"
@@ -31,12 +30,14 @@ func TestASiteThatHasMissedAnEventStoresNoOther(t *testing.T) {
 func TestOfTwoSitesOffersAtTheSameMomentOneSucceeds(t *testing.T) {
 	for range 200 {
 		b, first, second := twoSites(t)
-		start, alis, beas := make(chan struct{}), make(chan error), make(chan error)
-		go func() { <-start; alis <- reporting(first, bidding("Ali", "Patrol", 92_000))() }()
-		go func() { <-start; beas <- reporting(second, bidding("Bea", "Patrol", 91_000))() }()
-		close(start)
+		calls := []func() error{
+			reporting(first, bidding("Ali", "Patrol", 92_000)),
+			reporting(second, bidding("Bea", "Patrol", 91_000)),
+		}
+		errs := make([]error, len(calls))
+		race(calls, func(i int, call func() error) { errs[i] = call() })
 
-		won, lost, deal := <-alis, <-beas, alisFirmDeal
+		won, lost, deal := errs[0], errs[1], alisFirmDeal
 		if errors.Is(won, broker.ErrClosed) {
 			won, lost, deal = lost, won, standing{1, "Bea", 91_000, broker.StageFirm{}}
 		}
@@ -120,24 +121,18 @@ func TestManySitesAtOnceLoseNothingAndPromiseEachCarOnce(t *testing.T) {
 		b.mustOpen(listing(car), asking(car, 90_000))
 	}
 
-	var group sync.WaitGroup
-	for _, buyer := range buyers {
-		group.Add(1)
-		go func() {
-			defer group.Done()
-			site := sure(b.open())
-			for i, car := range cars {
-				bid := bidding(fmt.Sprint(buyer, " of ", car), car, 92_000)
-				for errors.Is(reporting(site, bid)(), broker.ErrClosed) {
-					site = sure(b.open())
-				}
-				if i%4 == 0 {
-					site.Save()
-				}
+	race(buyers, func(_ int, buyer string) {
+		site := sure(b.open())
+		for i, car := range cars {
+			bid := bidding(fmt.Sprint(buyer, " of ", car), car, 92_000)
+			for errors.Is(reporting(site, bid)(), broker.ErrClosed) {
+				site = sure(b.open())
 			}
-		}()
-	}
-	group.Wait()
+			if i%4 == 0 {
+				site.Save()
+			}
+		}
+	})
 
 	mustPromiseEachCarOnce(t, b.heard)
 	site := b.mustOpen()

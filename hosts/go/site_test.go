@@ -11,9 +11,6 @@ import (
 	"stet/broker"
 )
 
-// A Go time has nanoseconds and a zone, and the broker's has neither.
-var opening = time.Date(2027, 1, 7, 9, 0, 0, 123_456_789, time.FixedZone("Dubai", 4*60*60))
-
 // testSite is a site whose clock the test sets, and whose notices are kept.
 type testSite struct {
 	*Site
@@ -29,7 +26,7 @@ func newTestSite(t *testing.T, cars ...string) *testSite {
 		t.Fatal(err)
 	}
 	for _, car := range cars {
-		s.must(broker.EventListCar{Car: car, Seller: "sam"})
+		s.must(broker.EventListCar{Car: car, Seller: "Sam"})
 	}
 	return s
 }
@@ -81,18 +78,14 @@ func (s *testSite) mustHaveHeard(user string, want ...broker.News) {
 	}
 }
 
-func asIs(price int64) broker.Terms {
-	return broker.Terms{Price: dirhams(price), Expires: opening.Add(48 * time.Hour)}
-}
-
 func TestBargaining(t *testing.T) {
-	s := newTestSite(t, "patrol")
-	offer := s.bid("ali", "patrol", asIs(90_000))
-	s.must(broker.EventCounter{Reply: reply("sam", offer, asIs(99_000))})
-	s.mustFail(broker.EventCounter{Reply: reply("ali", offer, asIs(91_000))}, broker.RefusalOutOfDate)
+	s := newTestSite(t, "Patrol")
+	offer := s.bid("Ali", "Patrol", asIs(90_000))
+	s.must(broker.EventCounter{Reply: reply("Sam", offer, asIs(99_000))})
+	s.mustFail(broker.EventCounter{Reply: reply("Ali", offer, asIs(91_000))}, broker.RefusalOutOfDate)
 
-	s.mustHaveHeard("ali", broker.NewsOffered, broker.NewsCountered)
-	if price := s.latest("ali").Terms.Price.String(); price != "99000.00" {
+	s.mustHaveHeard("Ali", broker.NewsOffered, broker.NewsCountered)
+	if price := s.latest("Ali").Terms.Price.String(); price != "99000.00" {
 		t.Fatalf("the price is %s", price)
 	}
 }
@@ -107,76 +100,76 @@ func (s *testSite) mustSee(car, viewer string, want ...broker.Offer) {
 }
 
 func TestASellerSeesEveryOfferAndABuyerOnlyTheirOwn(t *testing.T) {
-	s := newTestSite(t, "patrol")
-	alis := s.bid("علي", "patrol", asIs(90_000))
-	beas := s.bid("bea", "patrol", asIs(85_000))
+	s := newTestSite(t, "Patrol")
+	alis := s.bid("علي", "Patrol", asIs(90_000))
+	beas := s.bid("Bea", "Patrol", asIs(85_000))
 
-	s.mustSee("patrol", "sam", alis, beas)
-	s.mustSee("patrol", "علي", alis)
-	s.mustSee("patrol", "cy")
-	s.mustSee("camry", "sam")
-	if _, err := s.broker.OffersFor("patrol", ""); !errors.Is(err, broker.ErrInvalidArgument) {
+	s.mustSee("Patrol", "Sam", alis, beas)
+	s.mustSee("Patrol", "علي", alis)
+	s.mustSee("Patrol", "Cy")
+	s.mustSee("Camry", "Sam")
+	if _, err := s.broker.OffersFor("Patrol", ""); !errors.Is(err, broker.ErrInvalidArgument) {
 		t.Fatalf("a viewer with no name gave %v", err)
 	}
 }
 
 func TestOnlyItsOwnSidesCanWithdrawAnOffer(t *testing.T) {
-	s := newTestSite(t, "patrol")
-	alis := s.bid("ali", "patrol", asIs(90_000))
-	beas := s.bid("bea", "patrol", asIs(85_000))
-	s.mustFail(broker.EventWithdraw{Offer: alis.ID, By: "bea"}, broker.RefusalNoSuchOffer)
+	s := newTestSite(t, "Patrol")
+	alis := s.bid("Ali", "Patrol", asIs(90_000))
+	beas := s.bid("Bea", "Patrol", asIs(85_000))
+	s.mustFail(broker.EventWithdraw{Offer: alis.ID, By: "Bea"}, broker.RefusalNoSuchOffer)
 
-	s.must(broker.EventWithdraw{Offer: alis.ID, By: "ali"})
-	s.mustSee("patrol", "sam", beas)
-	s.must(broker.EventWithdraw{Offer: beas.ID, By: "sam"})
-	s.mustHaveHeard("ali", broker.NewsOffered, broker.NewsWithdrawn)
-	s.mustHaveHeard("bea", broker.NewsOffered, broker.NewsDeclined)
+	s.must(broker.EventWithdraw{Offer: alis.ID, By: "Ali"})
+	s.mustSee("Patrol", "Sam", beas)
+	s.must(broker.EventWithdraw{Offer: beas.ID, By: "Sam"})
+	s.mustHaveHeard("Ali", broker.NewsOffered, broker.NewsWithdrawn)
+	s.mustHaveHeard("Bea", broker.NewsOffered, broker.NewsDeclined)
 }
 
 func TestACarCanBeDelistedOnlyByItsSellerAndOutsideADeal(t *testing.T) {
-	s := newTestSite(t, "patrol")
-	offer := s.bid("ali", "patrol", asIs(90_000))
-	s.bid("bea", "patrol", asIs(85_000))
-	delist := broker.EventDelistCar{Car: "patrol", Seller: "sam"}
-	s.mustFail(broker.EventDelistCar{Car: "patrol", Seller: "ali"}, broker.RefusalNoSuchCar)
-	s.must(broker.EventAccept{Reply: reply("sam", offer, offer.Terms)})
+	s := newTestSite(t, "Patrol")
+	offer := s.bid("Ali", "Patrol", asIs(90_000))
+	s.bid("Bea", "Patrol", asIs(85_000))
+	delist := broker.EventDelistCar{Car: "Patrol", Seller: "Sam"}
+	s.mustFail(broker.EventDelistCar{Car: "Patrol", Seller: "Ali"}, broker.RefusalNoSuchCar)
+	s.must(broker.EventAccept{Reply: reply("Sam", offer, offer.Terms)})
 	s.mustFail(delist, broker.RefusalCarInDeal)
 
-	s.must(broker.EventBackOut{Offer: offer.ID, By: "sam"})
+	s.must(broker.EventBackOut{Offer: offer.ID, By: "Sam"})
 	s.must(delist)
-	s.mustHaveHeard("bea", broker.NewsOffered, broker.NewsLinedUp, broker.NewsRevived, broker.NewsCarDelisted)
-	s.mustSee("patrol", "sam")
-	s.mustFail(broker.EventMakeOffer{Car: "patrol", Buyer: "cy", Terms: asIs(1)}, broker.RefusalNoSuchCar)
+	s.mustHaveHeard("Bea", broker.NewsOffered, broker.NewsLinedUp, broker.NewsRevived, broker.NewsCarDelisted)
+	s.mustSee("Patrol", "Sam")
+	s.mustFail(broker.EventMakeOffer{Car: "Patrol", Buyer: "Cy", Terms: asIs(1)}, broker.RefusalNoSuchCar)
 }
 
 func TestBadValuesAreRejectedAndTheBrokerCarriesOn(t *testing.T) {
-	s := newTestSite(t, "patrol")
+	s := newTestSite(t, "Patrol")
 	noTime := asIs(90_000)
 	noTime.Inspection = new(time.Duration)
 	for _, event := range []broker.Event{
 		nil,
-		broker.EventListCar{Car: "", Seller: "sam"},
-		broker.EventListCar{Car: "\xff", Seller: "sam"},
-		broker.EventMakeOffer{Car: "patrol", Buyer: "", Terms: asIs(90_000)},
-		broker.EventMakeOffer{Car: "patrol", Buyer: "ali", Terms: asIs(0)},
-		broker.EventMakeOffer{Car: "patrol", Buyer: "ali", Terms: asIs(-1)},
-		broker.EventMakeOffer{Car: "patrol", Buyer: "ali", Terms: noTime},
+		broker.EventListCar{Car: "", Seller: "Sam"},
+		broker.EventListCar{Car: "\xff", Seller: "Sam"},
+		broker.EventMakeOffer{Car: "Patrol", Buyer: "", Terms: asIs(90_000)},
+		broker.EventMakeOffer{Car: "Patrol", Buyer: "Ali", Terms: asIs(0)},
+		broker.EventMakeOffer{Car: "Patrol", Buyer: "Ali", Terms: asIs(-1)},
+		broker.EventMakeOffer{Car: "Patrol", Buyer: "Ali", Terms: noTime},
 	} {
 		s.mustFail(event, broker.ErrInvalidArgument)
 	}
-	s.bid("ali", "patrol", asIs(90_000))
+	s.bid("Ali", "Patrol", asIs(90_000))
 }
 
 func TestABackupStepsInWhenTheInspectionIsOverdue(t *testing.T) {
-	s := newTestSite(t, "patrol")
+	s := newTestSite(t, "Patrol")
 	window := 72 * time.Hour
 	terms := asIs(90_000)
 	terms.Inspection = &window
-	offer := s.bid("ali", "patrol", terms)
-	s.bid("bea", "patrol", asIs(85_000))
+	offer := s.bid("Ali", "Patrol", terms)
+	s.bid("Bea", "Patrol", asIs(85_000))
 
 	// These terms still have their nanoseconds and zone, and have to count as the same.
-	s.clock = *s.must(broker.EventAccept{Reply: reply("sam", offer, terms)}).NextDeadline
+	s.clock = *s.must(broker.EventAccept{Reply: reply("Sam", offer, terms)}).NextDeadline
 	if want := opening.Add(window).Truncate(time.Microsecond); !s.clock.Equal(want) {
 		t.Fatalf("the deadline is %v, want %v", s.clock, want)
 	}
@@ -184,29 +177,29 @@ func TestABackupStepsInWhenTheInspectionIsOverdue(t *testing.T) {
 		t.Fatal(err)
 	}
 
-	revived := s.latest("bea")
-	s.mustFail(broker.EventAccept{Reply: reply("sam", revived, revived.Terms)}, broker.RefusalNeedsRenewal)
+	revived := s.latest("Bea")
+	s.mustFail(broker.EventAccept{Reply: reply("Sam", revived, revived.Terms)}, broker.RefusalNeedsRenewal)
 	fresh := broker.Terms{Price: dirhams(85_000), Expires: s.clock.Add(time.Hour)}
-	s.must(broker.EventRenew{Reply: reply("bea", revived, fresh)})
-	s.must(broker.EventAccept{Reply: reply("sam", s.latest("bea"), fresh)})
+	s.must(broker.EventRenew{Reply: reply("Bea", revived, fresh)})
+	s.must(broker.EventAccept{Reply: reply("Sam", s.latest("Bea"), fresh)})
 	s.must(broker.EventCompleteSale{Offer: revived.ID})
 
-	s.mustHaveHeard("ali", broker.NewsOffered, broker.NewsAccepted, broker.NewsInspectionOverdue)
-	s.mustHaveHeard("bea", broker.NewsOffered, broker.NewsLinedUp, broker.NewsRevived,
+	s.mustHaveHeard("Ali", broker.NewsOffered, broker.NewsAccepted, broker.NewsInspectionOverdue)
+	s.mustHaveHeard("Bea", broker.NewsOffered, broker.NewsLinedUp, broker.NewsRevived,
 		broker.NewsRenewed, broker.NewsAccepted, broker.NewsSold)
 }
 
 func TestARestartKeepsDealsAndDeadlines(t *testing.T) {
-	s := newTestSite(t, "patrol")
+	s := newTestSite(t, "Patrol")
 	longest := time.Duration(math.MaxInt64)
 	farOff := broker.Terms{
 		Price:      broker.AedFromUnits(math.MaxInt64),
 		Inspection: &longest,
 		Expires:    time.Date(12_000, 1, 1, 0, 0, 0, 0, time.UTC),
 	}
-	offer := s.bid("ali", "patrol", farOff)
-	s.bid("bea", "patrol", asIs(85_000))
-	deadline := *s.must(broker.EventAccept{Reply: reply("sam", offer, farOff)}).NextDeadline
+	offer := s.bid("Ali", "Patrol", farOff)
+	s.bid("Bea", "Patrol", asIs(85_000))
+	deadline := *s.must(broker.EventAccept{Reply: reply("Sam", offer, farOff)}).NextDeadline
 
 	saved, err := s.broker.Save()
 	if err != nil {
@@ -223,5 +216,5 @@ func TestARestartKeepsDealsAndDeadlines(t *testing.T) {
 		t.Fatalf("the deadline is %v, want %v", restored, deadline)
 	}
 	s.must(broker.EventFailInspection{Offer: offer.ID})
-	s.mustHaveHeard("bea", broker.NewsOffered, broker.NewsLinedUp, broker.NewsRevived)
+	s.mustHaveHeard("Bea", broker.NewsOffered, broker.NewsLinedUp, broker.NewsRevived)
 }

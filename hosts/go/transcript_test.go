@@ -251,10 +251,3 @@ func timeText(at *time.Time) string {
 	}
 	return fmt.Sprint(at.UnixMicro())
 }
-
-func sure[T any](value T, err error) T {
-	if err != nil {
-		panic(err)
-	}
-	return value
-}
