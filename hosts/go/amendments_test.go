@@ -13,66 +13,68 @@ var (
 	samsCut = broker.Amendment{Price: dirhams(87_500), Expires: january(7, 20)}
 )
 
-// proposedSite has Ali's deal for the Patrol, in which he asked at 12:00 for a lower price.
-func proposedSite(t *testing.T) *testSite {
-	s := newTestSite(t)
-	s.play(failedDeal[:4])
-	s.clock = january(7, 12)
-	s.must(broker.EventProposeAmendment{Reply: amendmentReply("Ali", s.latest("Ali"), alisCut)})
-	return s
+// withProposal has Ali's deal for the Patrol, in which he asked at 12:00 for a lower price.
+func withProposal(t *testing.T) *backend {
+	b := startBackend(t)
+	b.mustPlay(failedDeal[:4])
+	b.clock = january(7, 12)
+	b.must(broker.EventProposeAmendment{Reply: amendmentReply("Ali", b.latest("Ali"), alisCut)})
+	return b
 }
 
 func TestASiteRestartsInTheMiddleOfAnAmendment(t *testing.T) {
-	bargain := func(restarts bool) (*testSite, broker.Outcome) {
-		s := proposedSite(t)
-		mustEqual(t, s.Save(), nil)
-		s.clock = january(7, 13)
-		s.must(broker.EventProposeAmendment{Reply: amendmentReply("Sam", s.latest("Sam"), samsCut)})
+	bargain := func(restarts bool) (*backend, broker.Outcome) {
+		b := withProposal(t)
+		mustEqual(t, b.site.Save(), nil)
+		b.clock = january(7, 13)
+		b.must(broker.EventProposeAmendment{Reply: amendmentReply("Sam", b.latest("Sam"), samsCut)})
 		if restarts {
-			mustEqual(t, len(recordsIn(s.store)), 1)
-			s.reopen()
+			mustEqual(t, len(b.records), 1)
+			b.mustOpen()
 		}
-		s.clock = january(7, 14)
-		return s, s.must(broker.EventAcceptAmendment{Reply: amendmentReply("Ali", s.latest("Ali"), samsCut)})
+		b.clock = january(7, 14)
+		return b, b.must(broker.EventAcceptAmendment{Reply: amendmentReply("Ali", b.latest("Ali"), samsCut)})
 	}
 
 	_, want := bargain(false)
-	s, got := bargain(true)
+	b, got := bargain(true)
 	mustEqual(t, got, want)
-	for _, notice := range s.inbox["Ali"] {
+	for _, notice := range allTo("Ali", b.sent) {
 		checkNotice(t, notice)
 	}
 
-	mustEqual(t, s.Save(), nil)
-	s.reopen()
-	s.mustFail(broker.EventCompleteSale{Offer: 1}, broker.RefusalPriceNeeded)
-	s.must(broker.EventCompleteSale{Offer: 1, Paid: &samsCut.Price})
+	mustEqual(t, b.site.Save(), nil)
+	b.mustOpen()
+	b.mustFail(broker.EventCompleteSale{Offer: 1}, broker.RefusalPriceNeeded)
+	b.must(broker.EventCompleteSale{Offer: 1, Paid: &samsCut.Price})
 }
 
 func TestTheSitesTimerEndsAnAmendment(t *testing.T) {
-	s := proposedSite(t)
-	s.clock = alisCut.Expires
-	mustEqual(t, s.CloseOverdue(), nil)
-	s.mustHaveHeard("Ali", broker.NewsOffered, broker.NewsAccepted, broker.NewsAmendmentProposed, broker.NewsAmendmentExpired)
-	s.mustHaveHeard("Bea", broker.NewsOffered, broker.NewsLinedUp)
+	b := withProposal(t)
+	b.clock = alisCut.Expires
+	mustEqual(t, b.site.CloseOverdue(), nil)
+	b.mustHaveHeard("Ali", news{1: {
+		broker.NewsOffered, broker.NewsAccepted, broker.NewsAmendmentProposed, broker.NewsAmendmentExpired,
+	}})
+	b.mustHaveHeard("Bea", news{2: {broker.NewsOffered, broker.NewsLinedUp}})
 }
 
 func TestAnAmendmentOrAPaymentNeedsAPositivePrice(t *testing.T) {
-	s := proposedSite(t)
+	b := withProposal(t)
 	free := broker.Amendment{Expires: january(7, 18)}
-	s.mustFail(broker.EventProposeAmendment{Reply: amendmentReply("Ali", s.latest("Ali"), free)}, broker.ErrInvalidArgument)
-	s.mustFail(broker.EventCompleteSale{Offer: 1, Paid: &free.Price}, broker.ErrInvalidArgument)
+	b.mustFail(broker.EventProposeAmendment{Reply: amendmentReply("Ali", b.latest("Ali"), free)}, broker.ErrInvalidArgument)
+	b.mustFail(broker.EventCompleteSale{Offer: 1, Paid: &free.Price}, broker.ErrInvalidArgument)
 }
 
 // This calls the broker directly, so that it doesn't rely on the site's lock.
 func TestOfAnswersAndPaymentsThatCrossOnlyOneCounts(t *testing.T) {
 	for range 200 {
-		s := newTestSite(t, "Patrol")
+		b := startBackend(t, "Patrol")
 		agreed := asIs(90_000)
-		s.must(broker.EventAccept{Reply: reply("Sam", s.bid("Ali", "Patrol", agreed), agreed)})
+		b.must(broker.EventAccept{Reply: reply("Sam", b.bid("Ali", "Patrol", agreed), agreed)})
 		cut := broker.Amendment{Price: dirhams(86_000), Expires: opening.Add(time.Hour)}
-		s.must(broker.EventProposeAmendment{Reply: amendmentReply("Ali", s.latest("Ali"), cut)})
-		deal := s.latest("Ali")
+		b.must(broker.EventProposeAmendment{Reply: amendmentReply("Ali", b.latest("Ali"), cut)})
+		deal := b.latest("Ali")
 
 		// Whichever comes first rules the others out, except that the old price can be paid after a drop.
 		events := []broker.Event{
@@ -83,7 +85,7 @@ func TestOfAnswersAndPaymentsThatCrossOnlyOneCounts(t *testing.T) {
 		}
 		succeeded := make([]bool, len(events))
 		race(events, func(i int, event broker.Event) {
-			_, err := s.broker.Report(opening, event)
+			_, err := b.site.broker.Report(opening, event)
 			succeeded[i] = err == nil
 			if err != nil && !errors.As(err, new(broker.Refusal)) {
 				t.Error(err)

@@ -7,20 +7,6 @@ import (
 	"stet/broker"
 )
 
-// mustNotOpen spoils the store, checks that opening fails and sends nothing, even a repeat, and then puts
-// the store back as it was.
-func (b *backend) mustNotOpen(spoil func()) {
-	b.t.Helper()
-	snapshot, records, mark, send := b.snapshot, b.records, b.mark, b.send
-	b.snapshot, b.records = slices.Clone(snapshot), slices.Clone(records)
-	b.send = func(notice broker.Notice) { b.t.Fatalf("a spoiled store sent %s", describe(notice)) }
-	spoil()
-	if _, err := b.open(); err == nil {
-		b.t.Fatal("a spoiled store was opened")
-	}
-	b.snapshot, b.records, b.mark, b.send = snapshot, records, mark, send
-}
-
 func (b *backend) dropRecord(i int) { b.records = slices.Delete(b.records, i, i+1) }
 
 func (b *backend) swapRecords(i, j int) { b.records[i], b.records[j] = b.records[j], b.records[i] }
@@ -52,9 +38,9 @@ func TestARestartDoesNotSwapTwoOffersNumbers(t *testing.T) {
 	b.mustNotOpen(func() { b.swapRecords(4, 5) })
 
 	b.mustOpen(broker.EventCompleteSale{Offer: 1})
-	for _, user := range []string{"Ali", "Sam"} {
-		b.mustHaveHeard(user, 1, broker.NewsOffered, broker.NewsAccepted, broker.NewsSold)
-	}
+	sold := []broker.News{broker.NewsOffered, broker.NewsAccepted, broker.NewsSold}
+	b.mustHaveHeard("Ali", news{1: sold})
+	b.mustHaveHeard("Sam", news{1: sold, 2: {broker.NewsOffered, broker.NewsAccepted}})
 }
 
 // mustOpenOnlyAsStored tries every record missing, at every other place, and swapped with every other.

@@ -201,14 +201,14 @@ func mustPromiseEachCarOnce(t *testing.T, heard []broker.Notice) {
 }
 
 func TestWhateverFailsInTheStorePeopleHearJustWhatWasStored(t *testing.T) {
-	news := map[broker.News]bool{}
+	met := map[broker.News]bool{}
 	eachRun(t, trouble{storeFaults: storeFaults}, func(r *run) {
 		for _, notice := range r.heard {
-			news[notice.News] = true
+			met[notice.News] = true
 		}
 	})
-	if !t.Failed() && !(news[broker.NewsRenewed] && news[broker.NewsInspectionFailed] && news[broker.NewsSold]) {
-		t.Fatalf("the runs only got as far as %v", news)
+	if !t.Failed() && !(met[broker.NewsRenewed] && met[broker.NewsInspectionFailed] && met[broker.NewsSold]) {
+		t.Fatalf("the runs only got as far as %v", met)
 	}
 }
 

@@ -28,12 +28,12 @@ func TestASiteStopsIfItsStorePanicsBeforeKeepingARecord(t *testing.T) {
 	b, site := afterAPanic(t, panicsBefore)
 	mustStand(t, site, "Patrol")
 	sure(site.Report(bidding("Bea", "Patrol", 91_000)))
-	b.mustHaveHeard("Bea", 1, broker.NewsOffered, broker.NewsAccepted)
+	b.mustHaveHeard("Bea", news{1: {broker.NewsOffered, broker.NewsAccepted}})
 }
 
 func TestASiteStopsIfItsStorePanicsAfterKeepingARecord(t *testing.T) {
 	b, site := afterAPanic(t, panicsAfter)
-	b.mustHaveHeard("Ali", 1, broker.NewsOffered, broker.NewsAccepted)
+	b.mustHaveHeard("Ali", news{1: {broker.NewsOffered, broker.NewsAccepted}})
 	sure(site.Report(bidding("Bea", "Patrol", 91_000)))
 	mustStand(t, site, "Patrol",
 		standing{1, "Ali", 92_000, broker.StageInspecting{Until: january(10, 9)}},
@@ -58,12 +58,11 @@ func TestANoticeThatCouldNotBeQueuedIsSentWhenTheSiteIsOpenedAgain(t *testing.T)
 	b.mustBeClosed(site.Save, reporting(site, broker.EventTick{}), site.CloseOverdue)
 
 	b.mustOpen()
-	for _, user := range []string{"Ali", "Sam"} {
-		b.mustHaveHeard(user, 1, broker.NewsOffered, broker.NewsAccepted, broker.NewsInspectionFailed)
-	}
-	for _, user := range []string{"Bea", "Sam"} {
-		b.mustHaveHeard(user, 2, broker.NewsOffered, broker.NewsLinedUp, broker.NewsRevived)
-	}
+	ofAlis := []broker.News{broker.NewsOffered, broker.NewsAccepted, broker.NewsInspectionFailed}
+	ofBeas := []broker.News{broker.NewsOffered, broker.NewsLinedUp, broker.NewsRevived}
+	b.mustHaveHeard("Ali", news{1: ofAlis})
+	b.mustHaveHeard("Bea", news{2: ofBeas})
+	b.mustHaveHeard("Sam", news{1: ofAlis, 2: ofBeas})
 	for _, revived := range b.heard[len(b.heard)-2:] {
 		mustEqual(t, revived.Offer.Revision, 3)
 		mustEqual(t, *revived.Deadline, january(8, 3))

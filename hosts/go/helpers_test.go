@@ -8,6 +8,7 @@ import (
 	"os"
 	"path/filepath"
 	"reflect"
+	"slices"
 	"strings"
 	"sync"
 	"testing"
@@ -73,6 +74,19 @@ func tempFile(t *testing.T, name, text string) string {
 		t.Fatal(err)
 	}
 	return file
+}
+
+func allTo(user string, notices []broker.Notice) []broker.Notice {
+	return slices.DeleteFunc(slices.Clone(notices), func(notice broker.Notice) bool { return notice.To != user })
+}
+
+func lastTo(user string, notices []broker.Notice) broker.Notice {
+	for _, notice := range slices.Backward(notices) {
+		if notice.To == user {
+			return notice
+		}
+	}
+	panic(user + " has had no notice")
 }
 
 // play reports the events to a new broker, and returns it and all of their notices.

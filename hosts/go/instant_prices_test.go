@@ -9,33 +9,32 @@ import (
 
 func TestASiteKeepsAnInstantPriceOverARestart(t *testing.T) {
 	for _, saves := range []bool{false, true} {
-		s := newTestSite(t, "Patrol")
-		s.must(asking("Patrol", 90_000))
-		s.bid("Bea", "Patrol", asIs(88_000))
+		b := startBackend(t, "Patrol")
+		b.must(asking("Patrol", 90_000))
+		b.bid("Bea", "Patrol", asIs(88_000))
 		if saves {
-			mustEqual(t, s.Save(), nil)
+			mustEqual(t, b.site.Save(), nil)
 		}
-		s.reopen()
-		clear(s.inbox)
+		b.mustOpen()
 
-		s.bid("Ali", "Patrol", asIs(92_000))
-		s.mustHaveHeard("Ali", broker.NewsOffered, broker.NewsAccepted)
-		s.mustHaveHeard("Bea", broker.NewsLinedUp)
+		b.bid("Ali", "Patrol", asIs(92_000))
+		b.mustHaveHeard("Ali", news{2: {broker.NewsOffered, broker.NewsAccepted}})
+		b.mustHaveHeard("Bea", news{1: {broker.NewsOffered, broker.NewsLinedUp}})
 	}
 }
 
 func TestAnInstantPriceAndItsWindowHaveToBePositive(t *testing.T) {
-	s := newTestSite(t, "Patrol")
-	s.mustFail(asking("Patrol", 0), broker.ErrInvalidArgument)
+	b := startBackend(t, "Patrol")
+	b.mustFail(asking("Patrol", 0), broker.ErrInvalidArgument)
 	hasty := broker.InstantPrice{Price: dirhams(90_000), LongestInspection: new(time.Duration)}
-	s.mustFail(broker.EventSetInstantPrice{Car: "Patrol", Seller: "Sam", InstantPrice: hasty}, broker.ErrInvalidArgument)
+	b.mustFail(broker.EventSetInstantPrice{Car: "Patrol", Seller: "Sam", InstantPrice: hasty}, broker.ErrInvalidArgument)
 }
 
 // This calls the broker directly, so that it doesn't rely on the site's lock.
 func TestOffersThatRaceWithInstantPricesNeverShareACarOrABuyer(t *testing.T) {
 	const size = 12
 	cars, buyers := names("car", size), names("buyer", size)
-	s := newTestSite(t, cars...)
+	b := startBackend(t, cars...)
 	var events []broker.Event
 	for _, car := range cars {
 		events = append(events, asking(car, 50_000), broker.EventMakeOffer{Car: car, Buyer: "Cy", Terms: asIs(49_999)})
@@ -45,7 +44,7 @@ func TestOffersThatRaceWithInstantPricesNeverShareACarOrABuyer(t *testing.T) {
 	}
 
 	race(events, func(_ int, event broker.Event) {
-		if _, err := s.broker.Report(opening, event); err != nil {
+		if _, err := b.site.broker.Report(opening, event); err != nil {
 			t.Error(err)
 		}
 	})
@@ -54,7 +53,7 @@ func TestOffersThatRaceWithInstantPricesNeverShareACarOrABuyer(t *testing.T) {
 	served := map[string]bool{}
 	for _, car := range cars {
 		deals := 0
-		for _, offer := range sure(s.broker.OffersFor(car, "Sam")) {
+		for _, offer := range sure(b.site.broker.OffersFor(car, "Sam")) {
 			if offer.Stage == (broker.StageFirm{}) {
 				deals++
 				served[offer.Buyer] = true

@@ -12,23 +12,23 @@ import (
 // This calls the broker directly, so that it doesn't rely on the site's lock.
 func TestAcceptancesThatRaceNeverShareACarOrABuyer(t *testing.T) {
 	const size = 12
-	s := newTestSite(t, names("car", size)...)
+	b := startBackend(t, names("car", size)...)
 	var offers []broker.Offer
 	for _, buyer := range names("buyer", size) {
 		for _, car := range names("car", size) {
-			offers = append(offers, s.bid(buyer, car, asIs(50_000)))
+			offers = append(offers, b.bid(buyer, car, asIs(50_000)))
 		}
 	}
 
 	deals := make(chan broker.Offer, len(offers))
 	race(offers, func(_ int, offer broker.Offer) {
-		_, err := s.broker.Report(opening, broker.EventAccept{Reply: reply("Sam", offer, offer.Terms)})
+		_, err := b.site.broker.Report(opening, broker.EventAccept{Reply: reply("Sam", offer, offer.Terms)})
 		if err == nil {
 			deals <- offer
 		} else if !errors.Is(err, broker.RefusalOutOfDate) {
 			t.Error(err)
 		}
-		if list, err := s.broker.ShoppingList(offer.Buyer); err != nil || len(list) != size {
+		if list, err := b.site.broker.ShoppingList(offer.Buyer); err != nil || len(list) != size {
 			t.Errorf("%s has %d offers: %v", offer.Buyer, len(list), err)
 		}
 	})
@@ -45,13 +45,14 @@ func TestAcceptancesThatRaceNeverShareACarOrABuyer(t *testing.T) {
 	}
 }
 
-// crowdedSite has Ali's offer for the Patrol, among as many others for it as there are rivals.
-func crowdedSite(t *testing.T, rivals int) *testSite {
-	s := newTestSite(t, "Patrol")
+// withCrowd has Ali's offer for the Patrol, among as many others for it as there are rivals.
+func withCrowd(t *testing.T, rivals int) *backend {
+	b := startBackend(t, "Patrol")
+	b.stopWatching()
 	for _, buyer := range append(names("buyer", rivals), "Ali") {
-		s.bid(buyer, "Patrol", asIs(50_000))
+		b.bid(buyer, "Patrol", asIs(50_000))
 	}
-	return s
+	return b
 }
 
 // bytesPerRun measures work by the memory that it allocates, which is steadier than a clock.
@@ -69,21 +70,20 @@ func bytesPerRun(work func()) uint64 {
 
 // Only a call that shows or changes a crowd's offers may cost more for the crowd.
 func TestACallAboutOneOfferCostsNoMoreForAPopularCar(t *testing.T) {
-	quiet, crowded := crowdedSite(t, 2), crowdedSite(t, 5_000)
-	for name, work := range map[string]func(*testSite){
-		"a buyer's page":     func(s *testSite) { sure(s.broker.OffersFor("Patrol", "Ali")) },
-		"a passer-by's page": func(s *testSite) { sure(s.broker.OffersFor("Patrol", "Cy")) },
-		"a shopping list":    func(s *testSite) { sure(s.broker.ShoppingList("Ali")) },
-		"the next deadline":  func(s *testSite) { sure(s.broker.NextDeadline()) },
-		"an idle tick":       func(s *testSite) { s.must(broker.EventTick{}) },
-		"a refusal": func(s *testSite) {
-			s.mustFail(broker.EventMakeOffer{Car: "Patrol", Buyer: "Ali", Terms: asIs(1)}, broker.RefusalAlreadyBidding)
+	quiet, crowded := withCrowd(t, 2), withCrowd(t, 5_000)
+	for name, work := range map[string]func(*backend){
+		"a buyer's page":     func(b *backend) { sure(b.site.broker.OffersFor("Patrol", "Ali")) },
+		"a passer-by's page": func(b *backend) { sure(b.site.broker.OffersFor("Patrol", "Cy")) },
+		"a shopping list":    func(b *backend) { sure(b.site.broker.ShoppingList("Ali")) },
+		"the next deadline":  func(b *backend) { sure(b.site.broker.NextDeadline()) },
+		"an idle tick":       func(b *backend) { b.must(broker.EventTick{}) },
+		"a refusal": func(b *backend) {
+			b.mustFail(broker.EventMakeOffer{Car: "Patrol", Buyer: "Ali", Terms: asIs(1)}, broker.RefusalAlreadyBidding)
 		},
-		"an offer, a counteroffer and a withdrawal": func(s *testSite) {
-			offer := s.bid("Bea", "Patrol", asIs(40_000))
-			s.must(broker.EventCounter{Reply: reply("Sam", offer, asIs(60_000))})
-			s.must(broker.EventWithdraw{Offer: offer.ID, By: "Bea"})
-			clear(s.inbox)
+		"an offer, a counteroffer and a withdrawal": func(b *backend) {
+			offer := b.bid("Bea", "Patrol", asIs(40_000))
+			b.must(broker.EventCounter{Reply: reply("Sam", offer, asIs(60_000))})
+			b.must(broker.EventWithdraw{Offer: offer.ID, By: "Bea"})
 		},
 	} {
 		few, many := bytesPerRun(func() { work(quiet) }), bytesPerRun(func() { work(crowded) })
@@ -94,56 +94,56 @@ func TestACallAboutOneOfferCostsNoMoreForAPopularCar(t *testing.T) {
 }
 
 func TestAnAmendmentCostsNoMoreForADealThatHoldsACrowd(t *testing.T) {
-	cost := func(s *testSite) uint64 {
-		s.must(broker.EventAccept{Reply: reply("Sam", s.latest("Ali"), asIs(50_000))})
+	cost := func(b *backend) uint64 {
+		shown := sure(b.site.broker.ShoppingList("Ali"))[0]
+		step := func(event broker.Event) { shown = lastTo("Ali", b.must(event).Notices).Offer }
+		step(broker.EventAccept{Reply: reply("Sam", shown, asIs(50_000))})
 		return bytesPerRun(func() {
-			cut := broker.Amendment{Price: dirhams(49_000), Expires: s.clock.Add(time.Minute)}
-			propose := func() { s.must(broker.EventProposeAmendment{Reply: amendmentReply("Ali", s.latest("Ali"), cut)}) }
+			cut := broker.Amendment{Price: dirhams(49_000), Expires: b.clock.Add(time.Minute)}
+			propose := func() { step(broker.EventProposeAmendment{Reply: amendmentReply("Ali", shown, cut)}) }
 			propose()
-			s.must(broker.EventAcceptAmendment{Reply: amendmentReply("Sam", s.latest("Ali"), cut)})
+			step(broker.EventAcceptAmendment{Reply: amendmentReply("Sam", shown, cut)})
 			propose()
-			s.must(broker.EventDropAmendment{Offer: s.latest("Ali").ID, By: "Sam", Revision: s.latest("Ali").Revision})
+			step(broker.EventDropAmendment{Offer: shown.ID, By: "Sam", Revision: shown.Revision})
 			propose()
-			s.clock = cut.Expires
-			s.must(broker.EventTick{})
-			s.inbox["Sam"] = nil
+			b.clock = cut.Expires
+			step(broker.EventTick{})
 		})
 	}
-	if few, many := cost(crowdedSite(t, 2)), cost(crowdedSite(t, 5_000)); many > 2*few+1024 {
+	if few, many := cost(withCrowd(t, 2)), cost(withCrowd(t, 5_000)); many > 2*few+1024 {
 		t.Errorf("it takes %d bytes among 2 rivals, and %d among 5,000", few, many)
 	}
 }
 
 func TestAnOfferBelowTheInstantPriceCostsNoMoreForAPopularCar(t *testing.T) {
-	cost := func(s *testSite) uint64 {
-		s.must(asking("Patrol", 60_000))
+	cost := func(b *backend) uint64 {
+		b.must(asking("Patrol", 60_000))
 		return bytesPerRun(func() {
-			offer := s.bid("Bea", "Patrol", asIs(40_000))
-			s.must(broker.EventCounter{Reply: reply("Bea", offer, asIs(59_000))})
-			s.must(broker.EventWithdraw{Offer: offer.ID, By: "Bea"})
-			clear(s.inbox)
+			offer := b.bid("Bea", "Patrol", asIs(40_000))
+			b.must(broker.EventCounter{Reply: reply("Bea", offer, asIs(59_000))})
+			b.must(broker.EventWithdraw{Offer: offer.ID, By: "Bea"})
 		})
 	}
-	if few, many := cost(crowdedSite(t, 2)), cost(crowdedSite(t, 5_000)); many > 2*few+1024 {
+	if few, many := cost(withCrowd(t, 2)), cost(withCrowd(t, 5_000)); many > 2*few+1024 {
 		t.Errorf("it takes %d bytes among 2 rivals, and %d among 5,000", few, many)
 	}
 }
 
 func TestAnInstantPriceChoosesAmongACrowd(t *testing.T) {
 	const size = 100_000
-	s := newTestSite(t, "Patrol")
-	s.send = func(broker.Notice) {}
-	s.must(asking("Patrol", 60_000))
+	b := startBackend(t, "Patrol")
+	b.stopWatching()
+	b.must(asking("Patrol", 60_000))
 	for i, buyer := range names("buyer", size) {
-		s.must(broker.EventMakeOffer{Car: "Patrol", Buyer: buyer, Terms: asIs(50_000 + int64(i%1_000))})
+		b.must(broker.EventMakeOffer{Car: "Patrol", Buyer: buyer, Terms: asIs(50_000 + int64(i%1_000))})
 	}
 
 	began := time.Now()
-	mustEqual(t, len(s.must(asking("Patrol", 55_000)).Notices), 0)
+	mustEqual(t, len(b.must(asking("Patrol", 55_000)).Notices), 0)
 	t.Log("a price that none of 100,000 offers meets", time.Since(began))
 
 	began = time.Now()
-	notices := s.must(asking("Patrol", 50_000)).Notices
+	notices := b.must(asking("Patrol", 50_000)).Notices
 	t.Log("a price that they all meet", time.Since(began))
 	mustEqual(t, len(notices), 2*size)
 	mustEqual(t, notices[0].News, broker.NewsAccepted)
@@ -153,22 +153,23 @@ func TestAnInstantPriceChoosesAmongACrowd(t *testing.T) {
 func TestALateTickOnASiteFullOfAmendments(t *testing.T) {
 	const size = 50_000
 	cars := names("car", size)
-	s := newTestSite(t, cars...)
-	s.send = func(broker.Notice) {}
+	b := startBackend(t, cars...)
+	b.stopWatching()
 	terms := asIs(50_000)
 	terms.Inspection = &threeDays
 	cut := broker.Amendment{Price: dirhams(49_000), Expires: opening.Add(time.Hour)}
 	for i, buyer := range names("buyer", size) {
-		offer := s.must(broker.EventMakeOffer{Car: cars[i], Buyer: buyer, Terms: terms}).Notices[0].Offer
-		deal := s.must(broker.EventAccept{Reply: reply("Sam", offer, terms)}).Notices[0].Offer
-		s.must(broker.EventProposeAmendment{Reply: amendmentReply(buyer, deal, cut)})
+		offer := b.must(broker.EventMakeOffer{Car: cars[i], Buyer: buyer, Terms: terms}).Notices[0].Offer
+		deal := b.must(broker.EventAccept{Reply: reply("Sam", offer, terms)}).Notices[0].Offer
+		b.must(broker.EventProposeAmendment{Reply: amendmentReply(buyer, deal, cut)})
 	}
-	mustEqual(t, s.Save(), nil)
-	s.reopen()
+	mustEqual(t, b.site.Save(), nil)
+	b.mustOpen()
+	b.stopWatching()
 
-	s.clock = opening.Add(threeDays)
+	b.clock = opening.Add(threeDays)
 	began := time.Now()
-	notices := s.must(broker.EventTick{}).Notices
+	notices := b.must(broker.EventTick{}).Notices
 	t.Log("50,000 expiries and 50,000 overdue inspections", time.Since(began))
 	mustEqual(t, len(notices), 4*size)
 	for i, notice := range notices {
@@ -179,15 +180,15 @@ func TestALateTickOnASiteFullOfAmendments(t *testing.T) {
 func TestALargeSite(t *testing.T) {
 	const size = 50_000
 	cars, buyers := names("car", size), names("buyer", size)
-	s := newTestSite(t, cars...)
-	s.send = func(broker.Notice) {}
+	b := startBackend(t, cars...)
+	b.stopWatching()
 	timed := func(what string, work func()) {
 		began := time.Now()
 		work()
 		t.Log(what, time.Since(began))
 	}
 	mustChange := func(event broker.Event, offers int) {
-		if got := len(s.must(event).Notices); got != 2*offers {
+		if got := len(b.must(event).Notices); got != 2*offers {
 			t.Fatalf("%+v gave %d notices, want %d", event, got, 2*offers)
 		}
 	}
@@ -201,12 +202,12 @@ func TestALargeSite(t *testing.T) {
 			mustChange(broker.EventMakeOffer{Car: cars[i], Buyer: "dealer", Terms: asIs(40_000)}, 1)
 		}
 	})
-	first := sure(s.broker.OffersFor(cars[0], "dealer"))[0]
+	first := sure(b.site.broker.OffersFor(cars[0], "dealer"))[0]
 	timed("a deal that holds 100,000", func() {
 		mustChange(broker.EventAccept{Reply: reply("Sam", first, first.Terms)}, 2*size)
 	})
 	timed("amending it 1,000 times", func() {
-		deal := sure(s.broker.OffersFor(cars[0], "dealer"))[0]
+		deal := sure(b.site.broker.OffersFor(cars[0], "dealer"))[0]
 		for cut := range int64(1_000) {
 			amendment := broker.Amendment{Price: dirhams(39_999 - cut), Expires: opening.Add(time.Hour)}
 			mustChange(broker.EventProposeAmendment{Reply: amendmentReply("dealer", deal, amendment)}, 1)
@@ -216,11 +217,11 @@ func TestALargeSite(t *testing.T) {
 		}
 	})
 	timed("saving and restoring", func() {
-		saved, err := s.broker.Save()
+		saved, err := b.site.broker.Save()
 		if err != nil {
 			t.Fatal(err)
 		}
-		if s.broker, err = broker.BrokerRestore(saved); err != nil {
+		if b.site.broker, err = broker.BrokerRestore(saved); err != nil {
 			t.Fatal(err)
 		}
 	})
@@ -228,7 +229,7 @@ func TestALargeSite(t *testing.T) {
 		mustChange(broker.EventBackOut{Offer: first.ID, By: "dealer"}, 2*size)
 	})
 	timed("closing them all", func() {
-		s.clock = opening.Add(48 * time.Hour)
+		b.clock = opening.Add(48 * time.Hour)
 		mustChange(broker.EventTick{}, 4*size-1)
 	})
 }

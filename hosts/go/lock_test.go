@@ -93,7 +93,7 @@ func TestARushOfOffersIsStoredAndSentInOrder(t *testing.T) {
 	var l laggard
 	numbers := rush(t, l.open(), func(broker.Int) {})
 
-	replayed, notices := play(readAll(t, recordsIn(&l)))
+	replayed, notices := play(readAll(t, l.records))
 	mustHaveNumbers(t, replayed, numbers)
 	if !reflect.DeepEqual(notices, l.sent) {
 		t.Fatal("a replay gives the notices in another order than they were sent")

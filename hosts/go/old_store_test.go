@@ -26,8 +26,8 @@ func TestASiteCarriesOnFromWhatAnEarlierReleaseStored(t *testing.T) {
 	mustStand(t, site, "Patrol", standing{1, "Bea", 88_000, broker.StageAwaitingSeller{}})
 
 	sure(site.Report(bidding("Ali", "Patrol", 92_000)))
-	b.mustHaveHeard("Ali", 2, broker.NewsOffered, broker.NewsAccepted)
-	b.mustHaveHeard("Bea", 1, broker.NewsOffered, broker.NewsLinedUp)
+	b.mustHaveHeard("Ali", news{2: {broker.NewsOffered, broker.NewsAccepted}})
+	b.mustHaveHeard("Bea", news{1: {broker.NewsOffered, broker.NewsLinedUp}})
 
 	both := []standing{{1, "Bea", 88_000, broker.StageBackup{}}, {2, "Ali", 92_000, broker.StageFirm{}}}
 	site = b.mustOpen()

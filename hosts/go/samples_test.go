@@ -12,11 +12,13 @@ import (
 // january returns a whole hour in January 2027, in UTC as the library gives its times.
 func january(day, hour int) time.Time { return time.Date(2027, 1, day, hour, 0, 0, 0, time.UTC) }
 
-// A Go time has nanoseconds and a zone, and the broker's has neither.
-var opening = time.Date(2027, 1, 7, 9, 0, 0, 123_456_789, time.FixedZone("Dubai", 4*60*60))
+// opening is when each test begins. A Go time has nanoseconds and a zone, and the broker's has neither, so
+// to the broker this is just 09:00 UTC.
+var opening = january(7, 9).Add(789 * time.Nanosecond).In(dubai)
 
+// asIs returns terms that have no inspection, and expire a day after the opening.
 func asIs(price int64) broker.Terms {
-	return broker.Terms{Price: dirhams(price), Expires: opening.Add(48 * time.Hour)}
+	return broker.Terms{Price: dirhams(price), Expires: opening.Add(24 * time.Hour)}
 }
 
 func names(prefix string, count int) []string {
@@ -36,7 +38,7 @@ func asking(car string, price int64) broker.Event {
 }
 
 func bidding(buyer, car string, price int64) broker.EventMakeOffer {
-	return broker.EventMakeOffer{Car: car, Buyer: buyer, Terms: broker.Terms{Price: dirhams(price), Expires: january(8, 9)}}
+	return broker.EventMakeOffer{Car: car, Buyer: buyer, Terms: asIs(price)}
 }
 
 // timed is an event and the time at which it's reported.

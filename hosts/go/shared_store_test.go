@@ -19,7 +19,7 @@ func twoSites(t *testing.T) (b *backend, first, second *Site) {
 func TestASiteThatHasMissedAnEventStoresNoOther(t *testing.T) {
 	b, first, second := twoSites(t)
 	sure(first.Report(bidding("Ali", "Patrol", 92_000)))
-	b.mustHaveHeard("Ali", 1, broker.NewsOffered, broker.NewsAccepted)
+	b.mustHaveHeard("Ali", news{1: {broker.NewsOffered, broker.NewsAccepted}})
 	beas := bidding("Bea", "Patrol", 91_000)
 	b.mustBeClosed(reporting(second, beas), second.CloseOverdue)
 
@@ -43,7 +43,7 @@ func TestOfTwoSitesOffersAtTheSameMomentOneSucceeds(t *testing.T) {
 		}
 		mustBe(t, won, nil)
 		mustBe(t, lost, broker.ErrClosed)
-		b.mustHaveHeard(deal.buyer, 1, broker.NewsOffered, broker.NewsAccepted)
+		b.mustHaveHeard(deal.buyer, news{1: {broker.NewsOffered, broker.NewsAccepted}})
 		mustEqual(t, len(b.heard), 4)
 		mustStand(t, b.mustOpen(), "Patrol", deal)
 	}

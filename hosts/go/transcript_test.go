@@ -38,8 +38,8 @@ func TestALongDrawnRunGivesTheNativeAnswers(t *testing.T) {
 	for _, event := range broker.EventCases() {
 		cases = append(cases, fmt.Sprintf("%T", event))
 	}
-	for _, news := range broker.NewsCases() {
-		cases = append(cases, news)
+	for _, kind := range broker.NewsCases() {
+		cases = append(cases, kind)
 	}
 	for _, refusal := range broker.RefusalCases() {
 		cases = append(cases, refusal)

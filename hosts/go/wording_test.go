@@ -9,16 +9,6 @@ import (
 	"stet/broker"
 )
 
-// lastWording returns what a person reads in their last notice.
-func (b *backend) lastWording(user string) (wording string) {
-	for _, notice := range b.heard {
-		if notice.To == user {
-			wording = describe(notice)
-		}
-	}
-	return wording
-}
-
 func TestTheWordingOfAnAmendmentSaysWhatBecomesOfTheInspection(t *testing.T) {
 	b := newBackend(t)
 	site := b.mustOpen(listing("Patrol"), failedDeal[1].event, failedDeal[3].event)
@@ -26,7 +16,7 @@ func TestTheWordingOfAnAmendmentSaysWhatBecomesOfTheInspection(t *testing.T) {
 		deal := sure(site.broker.ShoppingList("Ali"))[0]
 		cut := broker.Amendment{Price: dirhams(89_000), InspectionUntil: until, Expires: january(7, 15)}
 		sure(site.Report(broker.EventProposeAmendment{Reply: amendmentReply("Sam", deal, cut)}))
-		return b.lastWording("Ali")
+		return describe(lastTo("Ali", b.heard))
 	}
 
 	const start = "to Ali: Patrol at AED 90000.00: amendment_proposed"
@@ -42,7 +32,7 @@ func TestTheWordingOfACounterofferSaysIfItHasNoInspection(t *testing.T) {
 	terms := broker.Terms{Price: dirhams(91_000), Expires: january(8, 9)}
 	b.mustOpen(listing("Patrol"), failedDeal[1].event,
 		broker.EventCounter{Reply: broker.Reply{Offer: 1, By: "Sam", Revision: 1, Terms: terms}})
-	mustEqual(t, b.lastWording("Ali"), "to Ali: Patrol at AED 91000.00: countered, until 8 Jan 13:00 (with the inspection waived)")
+	mustEqual(t, describe(lastTo("Ali", b.heard)), "to Ali: Patrol at AED 91000.00: countered, until 8 Jan 13:00 (with the inspection waived)")
 }
 
 // Whatever was offered and whoever proposes what, this accepts it and sees what the broker does to the
@@ -50,7 +40,7 @@ func TestTheWordingOfACounterofferSaysIfItHasNoInspection(t *testing.T) {
 func TestNobodyLosesAnInspectionUnawares(t *testing.T) {
 	mustHaveWarned := func(b *backend, site *Site, answer broker.Event, by string, wasFirm bool) {
 		t.Helper()
-		wording := b.lastWording(by)
+		wording := describe(lastTo(by, b.heard))
 		sure(site.Report(answer))
 		deal := sure(site.broker.ShoppingList("Ali"))[0]
 		inspecting, isInspecting := deal.Stage.(broker.StageInspecting)

@@ -33,9 +33,9 @@ func TestEventsWithTheSameFieldsHaveDifferentRecords(t *testing.T) {
 }
 
 func TestANoticeOfAFirmDealCanWaitInAQueue(t *testing.T) {
-	s := newTestSite(t, "Patrol")
-	offer := s.bid("Ali", "Patrol", asIs(90_000))
-	checkNotice(t, s.must(broker.EventAccept{Reply: reply("Sam", offer, offer.Terms)}).Notices[0])
+	b := startBackend(t, "Patrol")
+	offer := b.bid("Ali", "Patrol", asIs(90_000))
+	checkNotice(t, b.must(broker.EventAccept{Reply: reply("Sam", offer, offer.Terms)}).Notices[0])
 }
 
 func TestRecordsGiveANewBrokerTheSameNotices(t *testing.T) {
