@@ -7,7 +7,6 @@ import (
 	"errors"
 	"fmt"
 	"reflect"
-	"runtime"
 	"slices"
 	"sync"
 	"testing"
@@ -28,8 +27,7 @@ type backend struct {
 	// This has every record that the store has ever kept, even those that a snapshot has replaced.
 	history []string
 	adding  sync.Mutex
-	// If this is set, the next write to the store goes through it.
-	fault fault
+	faults
 
 	// These are the notices that have been sent since the last mustOpen, counting a restart's repeats.
 	sent    []broker.Notice
@@ -37,8 +35,8 @@ type backend struct {
 	// These are all that have ever been delivered, which deliverOnce does for each notice that's new.
 	heard       []broker.Notice
 	deliverOnce func(broker.Notice)
-	// If this is set, it's called before each delivery, and may panic.
-	beforeDelivery func(broker.Notice)
+	// If they're set, these are called before each notice is sent and delivered. They may wait or panic.
+	beforeSending, beforeDelivery func(broker.Notice)
 }
 
 // newBackend returns a backend with an empty store, and no site yet.
@@ -68,6 +66,10 @@ func startBackend(t *testing.T, cars ...string) *backend {
 func (b *backend) open() (*Site, error) {
 	hasSent := map[string]bool{}
 	return OpenSite(b, b.renewalWindow, func() time.Time { return b.clock }, func(notice broker.Notice) {
+		if b.beforeSending != nil {
+			b.beforeSending(notice)
+		}
+
 		b.sending.Lock()
 		key := fmt.Sprint(notice.To, " ", notice.Offer.ID, " ", notice.Offer.Revision)
 		if hasSent[key] {
@@ -191,67 +193,21 @@ type standing struct {
 	stage broker.Stage
 }
 
-func mustStand(t *testing.T, site *Site, car string, want ...standing) {
-	t.Helper()
-	offers := sure(site.broker.OffersFor(car, "Sam"))
-	mustEqual(t, len(offers), len(want))
+// mustStand checks the gist of all of a car's offers.
+func (b *backend) mustStand(car string, want ...standing) {
+	b.t.Helper()
+	offers := sure(b.site.broker.OffersFor(car, "Sam"))
+	mustEqual(b.t, len(offers), len(want))
 	for i, offer := range offers {
-		mustEqual(t, offer.Terms.Price, dirhams(want[i].price))
-		mustEqual(t, standing{offer.ID, offer.Buyer, want[i].price, offer.Stage}, want[i])
+		mustEqual(b.t, offer.Terms.Price, dirhams(want[i].price))
+		mustEqual(b.t, standing{offer.ID, offer.Buyer, want[i].price, offer.Stage}, want[i])
 	}
 }
 
+// reporting returns a call that reports an event to any site, for survive, race or mustBeClosed.
 func reporting(site *Site, event broker.Event) func() error {
 	return func() error {
 		_, err := site.Report(event)
 		return err
 	}
-}
-
-// A fault stands in for one write, which it may or may not carry out.
-type fault func(write func() error) error
-
-func panicsBefore(func() error) error { panic(errStore) }
-
-func panicsAfter(write func() error) error {
-	write()
-	panic(errStore)
-}
-
-func failsBefore(func() error) error { return errStore }
-
-func failsAfter(write func() error) error {
-	write()
-	return errStore
-}
-
-// exits ends the goroutine, which runs deferred calls but leaves them nothing to recover.
-func exits(func() error) error {
-	runtime.Goexit()
-	return nil
-}
-
-func (b *backend) write(write func() error) error {
-	if fault := b.fault; fault != nil {
-		b.fault = nil
-		return fault(write)
-	}
-	return write()
-}
-
-func (b *backend) Add(seen, next Mark, record string) error {
-	return b.write(func() error {
-		b.adding.Lock()
-		defer b.adding.Unlock()
-
-		err := b.MemoryStore.Add(seen, next, record)
-		if err == nil {
-			b.history = append(b.history, record)
-		}
-		return err
-	})
-}
-
-func (b *backend) Replace(seen, next Mark, snapshot []byte) error {
-	return b.write(func() error { return b.MemoryStore.Replace(seen, next, snapshot) })
 }

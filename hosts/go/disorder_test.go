@@ -20,12 +20,13 @@ func TestARestartDoesNotBringBackAnInstantPriceThatWasCorrected(t *testing.T) {
 			mustBe(t, site.Save(), nil)
 		}
 		correction := len(b.records)
-		sure(site.Report(asking("Patrol", 90_000)))
-		sure(site.Report(bidding("Ali", "Patrol", 50_000)))
+		b.must(asking("Patrol", 90_000))
+		b.must(bidding("Ali", "Patrol", 50_000))
 
 		b.mustNotOpen(func() { b.dropRecord(correction) })
 		b.mustNotOpen(func() { b.records = append(b.records, mistake) })
-		mustStand(t, b.mustOpen(), "Patrol", standing{1, "Ali", 50_000, broker.StageAwaitingSeller{}})
+		b.mustOpen()
+		b.mustStand("Patrol", standing{1, "Ali", 50_000, broker.StageAwaitingSeller{}})
 	}
 }
 

@@ -13,7 +13,6 @@ import (
 var (
 	drawnCars   = []string{"Patrol", "Camry"}
 	drawnBuyers = []string{"Ali", "Bea", "Cy"}
-	storeFaults = []fault{failsBefore, failsAfter, panicsBefore, panicsAfter, exits}
 )
 
 // trouble is what may go wrong in a run.
@@ -119,7 +118,7 @@ func (r *run) call(site *watchedSite) {
 
 	hasFailed := false
 	if len(r.storeFaults) > 0 && r.oneIn(8) {
-		r.fault = func(write func() error) error {
+		r.nextWrite = func(write func() error) error {
 			hasFailed = true
 			return pick(r, r.storeFaults)(write)
 		}
@@ -128,7 +127,7 @@ func (r *run) call(site *watchedSite) {
 		r.breakADelivery(func() { hasFailed = true })
 	}
 	err := survive(call)
-	r.fault, r.beforeDelivery = nil, nil
+	r.nextWrite, r.beforeDelivery = nil, nil
 	r.updateModel()
 	site.eventsSeen = len(r.history)
 

@@ -7,12 +7,12 @@ import (
 )
 
 // afterAPanic has the store panic on Ali's instant deal, and then opens the site again.
-func afterAPanic(t *testing.T, panics fault) (*backend, *Site) {
+func afterAPanic(t *testing.T, panics fault) *backend {
 	b := newBackend(t)
 	site := b.mustOpen(listing("Patrol"), asking("Patrol", 90_000))
 	alis := bidding("Ali", "Patrol", 92_000)
 	alis.Terms.Inspection = &threeDays
-	b.fault = panics
+	b.nextWrite = panics
 	mustBe(t, survive(reporting(site, alis)), errCutShort)
 
 	b.mustBeClosed(
@@ -21,21 +21,22 @@ func afterAPanic(t *testing.T, panics fault) (*backend, *Site) {
 		site.Save,
 	)
 	mustEqual(t, len(b.heard), 0)
-	return b, b.mustOpen()
+	b.mustOpen()
+	return b
 }
 
 func TestASiteStopsIfItsStorePanicsBeforeKeepingARecord(t *testing.T) {
-	b, site := afterAPanic(t, panicsBefore)
-	mustStand(t, site, "Patrol")
-	sure(site.Report(bidding("Bea", "Patrol", 91_000)))
+	b := afterAPanic(t, panicsBefore)
+	b.mustStand("Patrol")
+	b.must(bidding("Bea", "Patrol", 91_000))
 	b.mustHaveHeard("Bea", news{1: {broker.NewsOffered, broker.NewsAccepted}})
 }
 
 func TestASiteStopsIfItsStorePanicsAfterKeepingARecord(t *testing.T) {
-	b, site := afterAPanic(t, panicsAfter)
+	b := afterAPanic(t, panicsAfter)
 	b.mustHaveHeard("Ali", news{1: {broker.NewsOffered, broker.NewsAccepted}})
-	sure(site.Report(bidding("Bea", "Patrol", 91_000)))
-	mustStand(t, site, "Patrol",
+	b.must(bidding("Bea", "Patrol", 91_000))
+	b.mustStand("Patrol",
 		standing{1, "Ali", 92_000, broker.StageInspecting{Until: january(10, 9)}},
 		standing{2, "Bea", 91_000, broker.StageBackup{}})
 }

@@ -6,7 +6,6 @@ import (
 	"os/exec"
 	"reflect"
 	"strings"
-	"sync"
 	"sync/atomic"
 	"testing"
 	"time"
@@ -14,13 +13,25 @@ import (
 	"stet/broker"
 )
 
-// laggard is a store and a queue that are slow now and then, so that unless the site holds its lock,
+// slowBackend has a store and a queue that are slow now and then, so that unless the site holds its lock,
 // other calls overtake. Each has a lock of its own, so the tests fail on order and not on a data race.
-type laggard struct {
-	MemoryStore
-	adds, sends atomic.Int64
-	queue       sync.Mutex
-	sent        []broker.Notice
+func slowBackend(t *testing.T) *backend {
+	b := startBackend(t, "Patrol")
+	var adds, sends atomic.Int64
+	b.beforeSending = func(broker.Notice) { lag(&sends) }
+	b.everyAdd = func(add func() error) error {
+		lag(&adds)
+		return add()
+	}
+	// A save waits a while for more records, which can come only if the site isn't locked.
+	b.everyReplace = func(replace func() error) error {
+		before := adds.Load()
+		for waits := 0; waits < 100 && adds.Load() < before+10; waits++ {
+			time.Sleep(time.Millisecond)
+		}
+		return replace()
+	}
+	return b
 }
 
 func lag(calls *atomic.Int64) {
@@ -29,40 +40,13 @@ func lag(calls *atomic.Int64) {
 	}
 }
 
-func (l *laggard) Add(seen, next Mark, record string) error {
-	lag(&l.adds)
-	return l.MemoryStore.Add(seen, next, record)
-}
-
-// Replace waits a while for more records, which can come only if the site isn't locked.
-func (l *laggard) Replace(seen, next Mark, snapshot []byte) error {
-	before := l.adds.Load()
-	for waits := 0; waits < 100 && l.adds.Load() < before+10; waits++ {
-		time.Sleep(time.Millisecond)
-	}
-	return l.MemoryStore.Replace(seen, next, snapshot)
-}
-
-func (l *laggard) send(notice broker.Notice) {
-	lag(&l.sends)
-	l.queue.Lock()
-	defer l.queue.Unlock()
-
-	l.sent = append(l.sent, notice)
-}
-
-func (l *laggard) open() *Site {
-	return sure(OpenSite(l, 12*time.Hour, func() time.Time { return opening }, l.send))
-}
-
 // rush has 2,000 buyers make an offer for one car at once, and returns each one's offer number. The
 // goroutine that gets a number then calls after.
 func rush(t *testing.T, site *Site, after func(offer broker.Int)) map[string]broker.Int {
-	sure(site.Report(broker.EventListCar{Car: "Patrol", Seller: "Sam"}))
 	buyers := names("buyer", 2_000)
 	offers := make([]broker.Int, len(buyers))
 	race(buyers, func(i int, buyer string) {
-		outcome, err := site.Report(broker.EventMakeOffer{Car: "Patrol", Buyer: buyer, Terms: asIs(50_000)})
+		outcome, err := site.Report(bidding(buyer, "Patrol", 50_000))
 		if err != nil {
 			t.Error(err)
 			return
@@ -90,27 +74,26 @@ func mustHaveNumbers(t *testing.T, b *broker.Broker, want map[string]broker.Int)
 }
 
 func TestARushOfOffersIsStoredAndSentInOrder(t *testing.T) {
-	var l laggard
-	numbers := rush(t, l.open(), func(broker.Int) {})
+	b := slowBackend(t)
+	numbers := rush(t, b.site, func(broker.Int) {})
 
-	replayed, notices := play(readAll(t, l.records))
+	replayed, notices := play(readAll(t, b.records))
 	mustHaveNumbers(t, replayed, numbers)
-	if !reflect.DeepEqual(notices, l.sent) {
+	if !reflect.DeepEqual(notices, b.sent) {
 		t.Fatal("a replay gives the notices in another order than they were sent")
 	}
 }
 
 func TestASnapshotDuringARushLosesNoOffer(t *testing.T) {
-	var l laggard
-	site := l.open()
-	numbers := rush(t, site, func(offer broker.Int) {
+	b := slowBackend(t)
+	numbers := rush(t, b.site, func(offer broker.Int) {
 		if offer == 100 {
-			if err := site.Save(); err != nil {
+			if err := b.site.Save(); err != nil {
 				t.Error(err)
 			}
 		}
 	})
-	mustHaveNumbers(t, l.open().broker, numbers)
+	mustHaveNumbers(t, b.mustOpen().broker, numbers)
 }
 
 // Whether those two notice a missing lock depends on how goroutines are run, so this tries them on

@@ -22,18 +22,19 @@ func oldBackend(t *testing.T) *backend {
 
 func TestASiteCarriesOnFromWhatAnEarlierReleaseStored(t *testing.T) {
 	b := oldBackend(t)
-	site := b.mustOpen()
-	mustStand(t, site, "Patrol", standing{1, "Bea", 88_000, broker.StageAwaitingSeller{}})
+	b.mustOpen()
+	b.mustStand("Patrol", standing{1, "Bea", 88_000, broker.StageAwaitingSeller{}})
 
-	sure(site.Report(bidding("Ali", "Patrol", 92_000)))
+	b.must(bidding("Ali", "Patrol", 92_000))
 	b.mustHaveHeard("Ali", news{2: {broker.NewsOffered, broker.NewsAccepted}})
 	b.mustHaveHeard("Bea", news{1: {broker.NewsOffered, broker.NewsLinedUp}})
 
 	both := []standing{{1, "Bea", 88_000, broker.StageBackup{}}, {2, "Ali", 92_000, broker.StageFirm{}}}
-	site = b.mustOpen()
-	mustStand(t, site, "Patrol", both...)
-	mustBe(t, site.Save(), nil)
-	mustStand(t, b.mustOpen(), "Patrol", both...)
+	b.mustOpen()
+	b.mustStand("Patrol", both...)
+	mustBe(t, b.site.Save(), nil)
+	b.mustOpen()
+	b.mustStand("Patrol", both...)
 }
 
 // This is how the same events are stored with marks, which later releases have to go on reading.
@@ -42,5 +43,6 @@ func TestASiteOpensFromAStoredMark(t *testing.T) {
 	before := sure(hex.DecodeString("490eed80a2439e4d33e274caedec1cdfdeb630db14f71ee14422a46d5592f4cd"))
 	b.snapshot = slices.Concat([]byte("mark:"), before, b.snapshot)
 	b.mark = Mark(sure(hex.DecodeString("34ff8ac6a2002fabecc10d17876085cdd02925f0d21248d08e47b9835445e2af")))
-	mustStand(t, b.mustOpen(), "Patrol", standing{1, "Bea", 88_000, broker.StageAwaitingSeller{}})
+	b.mustOpen()
+	b.mustStand("Patrol", standing{1, "Bea", 88_000, broker.StageAwaitingSeller{}})
 }

@@ -64,32 +64,18 @@ func TestASiteDoesNotRestartFromWhatItCannotReplay(t *testing.T) {
 	mustBe(t, b.mustNotOpen(func() { b.snapshot = nil }), broker.BadSnapshotUnreadable)
 }
 
-var errStore = errors.New("the database didn't answer")
-
-// failingStore reports an error for each record, whether or not it has kept it.
-type failingStore struct {
-	Store
-	keeps bool
-}
-
-func (f failingStore) Add(seen, next Mark, record string) error {
-	if f.keeps {
-		f.Store.Add(seen, next, record)
-	}
-	return errStore
-}
-
 func TestNobodyHearsOfAnEventUnlessItWasStored(t *testing.T) {
 	for _, keeps := range []bool{false, true} {
 		b := startBackend(t)
 		b.mustPlay(failedDeal[:3])
-		store := b.site.store
-		b.site.store = failingStore{store, keeps}
+		b.nextWrite = failsBefore
+		if keeps {
+			b.nextWrite = failsAfter
+		}
 		b.mustFail(failedDeal[3].event, errStore)
 		b.mustHaveHeard("Ali", news{1: {broker.NewsOffered}})
 
-		// Nothing may be built on that deal, even once the store works again.
-		b.site.store = store
+		// Nothing may be built on that deal, though the store works again.
 		b.mustFail(failedDeal[4].event, broker.ErrClosed)
 		if err := b.site.Save(); !errors.Is(err, broker.ErrClosed) {
 			t.Fatalf("saving gave %v", err)

@@ -23,7 +23,8 @@ func TestASiteThatHasMissedAnEventStoresNoOther(t *testing.T) {
 	beas := bidding("Bea", "Patrol", 91_000)
 	b.mustBeClosed(reporting(second, beas), second.CloseOverdue)
 
-	mustStand(t, b.mustOpen(beas), "Patrol", alisFirmDeal, standing{2, "Bea", 91_000, broker.StageBackup{}})
+	b.mustOpen(beas)
+	b.mustStand("Patrol", alisFirmDeal, standing{2, "Bea", 91_000, broker.StageBackup{}})
 	b.mustBeClosed(reporting(first, broker.EventBackOut{Offer: 1, By: "Ali"}))
 }
 
@@ -45,7 +46,8 @@ func TestOfTwoSitesOffersAtTheSameMomentOneSucceeds(t *testing.T) {
 		mustBe(t, lost, broker.ErrClosed)
 		b.mustHaveHeard(deal.buyer, news{1: {broker.NewsOffered, broker.NewsAccepted}})
 		mustEqual(t, len(b.heard), 4)
-		mustStand(t, b.mustOpen(), "Patrol", deal)
+		b.mustOpen()
+		b.mustStand("Patrol", deal)
 	}
 }
 
@@ -58,7 +60,8 @@ func TestASiteThatHasMissedAnEventCannotSaveOverIt(t *testing.T) {
 			mustEqual(t, len(b.records), 0)
 		}
 		b.mustBeClosed(second.Save, second.CloseOverdue)
-		mustStand(t, b.mustOpen(), "Patrol", alisFirmDeal)
+		b.mustOpen()
+		b.mustStand("Patrol", alisFirmDeal)
 	}
 }
 
@@ -84,18 +87,10 @@ func TestASiteNoticesARecordThatAnEarlierReleaseStoresAfterItOpens(t *testing.T)
 	b.mustBeClosed(reporting(site, bidding("Cy", "Patrol", 91_000)))
 }
 
-// uncheckable is a store that fails when it's asked for its mark.
-type uncheckable struct {
-	Store
-	fault fault
-}
-
-func (u uncheckable) Check(Mark) error { return u.fault(func() error { return nil }) }
-
 func TestASiteStopsIfItCannotTellWhetherARefusalIsRight(t *testing.T) {
 	for _, fault := range storeFaults {
 		b, site, _ := twoSites(t)
-		site.store = uncheckable{b, fault}
+		b.everyCheck = fault
 		err := survive(reporting(site, listing("Patrol")))
 		mustEqual(t, err == errCutShort || errors.Is(err, broker.ErrClosed), true)
 		b.mustBeClosed(reporting(site, listing("Camry")), site.Save)
@@ -105,12 +100,14 @@ func TestASiteStopsIfItCannotTellWhetherARefusalIsRight(t *testing.T) {
 // The first site starts, and strikes a deal, after the second has found the store empty.
 func TestTwoSitesCanStartOnAnEmptyStore(t *testing.T) {
 	b := newBackend(t)
-	b.fault = func(write func() error) error {
+	b.nextWrite = func(write func() error) error {
 		b.mustOpen(listing("Patrol"), asking("Patrol", 90_000), bidding("Ali", "Patrol", 92_000))
 		return write()
 	}
-	mustStand(t, b.mustOpen(), "Patrol", alisFirmDeal)
-	mustStand(t, b.mustOpen(), "Patrol", alisFirmDeal)
+	b.mustOpen()
+	b.mustStand("Patrol", alisFirmDeal)
+	b.mustOpen()
+	b.mustStand("Patrol", alisFirmDeal)
 }
 
 // Each buyer has a site of their own, which saves now and then, and is opened again whenever it stops.

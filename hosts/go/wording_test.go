@@ -11,11 +11,11 @@ import (
 
 func TestTheWordingOfAnAmendmentSaysWhatBecomesOfTheInspection(t *testing.T) {
 	b := newBackend(t)
-	site := b.mustOpen(listing("Patrol"), failedDeal[1].event, failedDeal[3].event)
+	b.mustOpen(listing("Patrol"), failedDeal[1].event, failedDeal[3].event)
 	propose := func(until *time.Time) string {
-		deal := sure(site.broker.ShoppingList("Ali"))[0]
+		deal := sure(b.site.broker.ShoppingList("Ali"))[0]
 		cut := broker.Amendment{Price: dirhams(89_000), InspectionUntil: until, Expires: january(7, 15)}
-		sure(site.Report(broker.EventProposeAmendment{Reply: amendmentReply("Sam", deal, cut)}))
+		b.must(broker.EventProposeAmendment{Reply: amendmentReply("Sam", deal, cut)})
 		return describe(lastTo("Ali", b.heard))
 	}
 
@@ -23,7 +23,7 @@ func TestTheWordingOfAnAmendmentSaysWhatBecomesOfTheInspection(t *testing.T) {
 	sooner := january(8, 9)
 	mustEqual(t, propose(nil), start+", until 10 Jan 13:00 (Sam proposes AED 89000.00, with the inspection waived)")
 	mustEqual(t, propose(&sooner), start+", until 10 Jan 13:00 (Sam proposes AED 89000.00, with the inspection ending 8 Jan 13:00)")
-	sure(site.Report(broker.EventPassInspection{Offer: 1}))
+	b.must(broker.EventPassInspection{Offer: 1})
 	mustEqual(t, propose(nil), start+" (Sam proposes AED 89000.00)")
 }
 
@@ -38,11 +38,11 @@ func TestTheWordingOfACounterofferSaysIfItHasNoInspection(t *testing.T) {
 // Whatever was offered and whoever proposes what, this accepts it and sees what the broker does to the
 // inspection. The wording that was answered has to have said so.
 func TestNobodyLosesAnInspectionUnawares(t *testing.T) {
-	mustHaveWarned := func(b *backend, site *Site, answer broker.Event, by string, wasFirm bool) {
+	mustHaveWarned := func(b *backend, answer broker.Event, by string, wasFirm bool) {
 		t.Helper()
 		wording := describe(lastTo(by, b.heard))
-		sure(site.Report(answer))
-		deal := sure(site.broker.ShoppingList("Ali"))[0]
+		b.must(answer)
+		deal := sure(b.site.broker.ShoppingList("Ali"))[0]
 		inspecting, isInspecting := deal.Stage.(broker.StageInspecting)
 		_, proposal, _ := strings.Cut(wording, " proposes ")
 		end := inspecting.Until.Add(4 * time.Hour).Format(" 2 Jan 15:04")
@@ -61,12 +61,12 @@ func TestNobodyLosesAnInspectionUnawares(t *testing.T) {
 		b := newBackend(t)
 		bid := bidding("Ali", "Patrol", 90_000)
 		bid.Terms.Inspection = drawWindow()
-		site := b.mustOpen(listing("Patrol"), bid)
+		b.mustOpen(listing("Patrol"), bid)
 		shown := func() broker.Offer { return b.heard[len(b.heard)-1].Offer }
 
 		terms := broker.Terms{Price: dirhams(91_000), Inspection: drawWindow(), Expires: january(8, 9)}
-		sure(site.Report(broker.EventCounter{Reply: reply("Sam", shown(), terms)}))
-		mustHaveWarned(b, site, broker.EventAccept{Reply: reply("Ali", shown(), terms)}, "Ali", false)
+		b.must(broker.EventCounter{Reply: reply("Sam", shown(), terms)})
+		mustHaveWarned(b, broker.EventAccept{Reply: reply("Ali", shown(), terms)}, "Ali", false)
 
 		for range 3 {
 			sides := []string{"Ali", "Sam"}
@@ -77,9 +77,9 @@ func TestNobodyLosesAnInspectionUnawares(t *testing.T) {
 				until := b.clock.Add(*window)
 				cut.InspectionUntil = &until
 			}
-			sure(site.Report(broker.EventProposeAmendment{Reply: amendmentReply(sides[by], shown(), cut)}))
+			b.must(broker.EventProposeAmendment{Reply: amendmentReply(sides[by], shown(), cut)})
 			answer := broker.EventAcceptAmendment{Reply: amendmentReply(sides[1-by], shown(), cut)}
-			mustHaveWarned(b, site, answer, sides[1-by], wasFirm)
+			mustHaveWarned(b, answer, sides[1-by], wasFirm)
 		}
 	}
 }
