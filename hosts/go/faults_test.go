@@ -41,6 +41,21 @@ func TestASiteStopsIfItsStorePanicsAfterKeepingARecord(t *testing.T) {
 		standing{2, "Bea", 91_000, broker.StageBackup{}})
 }
 
+func TestASiteCarriesOnIfItsStoreReturnsAnErrorForASave(t *testing.T) {
+	for _, fails := range []fault{failsBefore, failsAfter} {
+		b := startBackend(t, "Patrol", "Camry")
+		offer := b.bid("Ali", "Patrol", asIs(90_000))
+		b.nextWrite = fails
+		mustEqual(t, b.site.Save(), errStore)
+
+		b.must(broker.EventAccept{Reply: reply("Sam", offer, offer.Terms)})
+		b.mustOpen()
+		deal := offer
+		deal.Revision, deal.Stage = 2, broker.StageFirm{}
+		b.mustSee("Patrol", "Ali", deal)
+	}
+}
+
 func TestANoticeThatCouldNotBeQueuedIsSentWhenTheSiteIsOpenedAgain(t *testing.T) {
 	b := newBackend(t)
 	alis := bidding("Ali", "Patrol", 92_000)

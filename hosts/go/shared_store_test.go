@@ -72,6 +72,21 @@ func TestASiteThatHasMissedADealDoesNotDenyIt(t *testing.T) {
 	b.mustBeClosed(reporting(second, broker.EventCompleteSale{Offer: 1}), second.CloseOverdue)
 }
 
+func TestASitesTimerKnowsOfAnothersDeadlinesOnlyOnceItIsOpenedAgain(t *testing.T) {
+	b := startBackend(t, "Patrol", "Camry")
+	second := sure(b.open())
+	b.must(bidding("Ali", "Patrol", 90_000))
+	b.clock, b.sent = january(8, 9), nil
+	mustBe(t, second.CloseOverdue(), nil)
+	mustEqual(t, len(b.sent), 0)
+
+	mustBe(t, b.mustOpen().CloseOverdue(), nil)
+	for _, user := range []string{"Ali", "Sam"} {
+		b.mustHaveHeard(user, news{1: {broker.NewsOffered, broker.NewsExpired}})
+		mustEqual(t, b.latest(user).Revision, 2)
+	}
+}
+
 func TestTwoSitesCanShareWhatAnEarlierReleaseStored(t *testing.T) {
 	b := oldBackend(t)
 	first, second := b.mustOpen(), b.mustOpen()

@@ -35,6 +35,19 @@ func TestTheWordingOfACounterofferSaysIfItHasNoInspection(t *testing.T) {
 	mustEqual(t, describe(lastTo("Ali", b.heard)), "to Ali: Patrol at AED 91000.00: countered, until 8 Jan 13:00 (with the inspection waived)")
 }
 
+// README.md tells a site to give all of the terms, since the demo doesn't.
+func TestTheWordingOfACounterofferLeavesOutAShorterInspection(t *testing.T) {
+	b := startBackend(t, "Patrol", "Camry")
+	offer := b.bid("Ali", "Patrol", alisTerms)
+	terms, oneHour := asIs(91_000), time.Hour
+	terms.Inspection = &oneHour
+	b.must(broker.EventCounter{Reply: reply("Sam", offer, terms)})
+	mustEqual(t, describe(lastTo("Ali", b.heard)), "to Ali: Patrol at AED 91000.00: countered, until 8 Jan 13:00")
+
+	b.must(broker.EventAccept{Reply: reply("Ali", b.latest("Ali"), terms)})
+	b.mustStand("Patrol", standing{1, "Ali", 91_000, broker.StageInspecting{Until: january(7, 10)}})
+}
+
 // Whatever was offered and whoever proposes what, this accepts it and sees what the broker does to the
 // inspection. The wording that was answered has to have said so.
 func TestNobodyLosesAnInspectionUnawares(t *testing.T) {
