@@ -87,7 +87,7 @@ func main() {
 
 - **Errors.** A refused event returns a `broker.Refusal`, such as `RefusalOutOfDate`, and changes nothing. An empty name, or a price or a window that isn't positive, returns `ErrInvalidArgument`.
 - **Time.** Pass the time of the call, even for an inspection that failed yesterday or a tick that's late. New deadlines run from it, so an earlier time leaves the backups less time to renew, or none.
-- **Amendments.** A deal stands as agreed while one is pending, and notices and both lists show it as `Offer.Pending`. To accept it, quote the deal's revision and repeat `Pending.Amendment`. One with no `InspectionUntil` waives the inspection, so to change only the price, copy the deal's deadline into it. Tell the other side of a waiver or a new end, as `describe` in main.go does. A notice's `Deadline` is still when the offer closes, while `NextDeadline` counts the amendment's expiry too. A payment can cross an amendment, so give `CompleteSale` the price that was really paid.
+- **Amendments.** A deal stands as agreed while one is pending, and notices and both lists show it as `Offer.Pending`. To accept it, quote the deal's revision and repeat `Pending.Amendment`. One with no `InspectionUntil` waives the inspection, so to change only the price, copy the deal's deadline into it. Tell the other side of a waiver or a new end, as `describe` in messages.go does. A notice's `Deadline` is still when the offer closes, while `NextDeadline` counts the amendment's expiry too. A payment can cross an amendment, so give `CompleteSale` the price that was really paid.
 - **Instant prices.** Once a car has one, a `MakeOffer`, a buyer's `Counter` or `Renew`, or `SetInstantPrice` itself may strike a deal. The outcome then has the usual `accepted` notices after the event's own, and there's no `Accept` to report or store. An offer that's on hold or revived isn't accepted until its buyer renews it. The instant price outlasts a failed deal, so a seller who no longer wants to sell at it has to clear it before they back out. No call but `Save` returns it, so keep your own copy for the seller's page. A buyer can still find it by trying different prices, unless you limit their offers, counteroffers and back-outs.
 - **Privacy.** An outcome has notices for several people, and even its first may be about a stranger's overdue offer, so never show it to the one who acted. `NewOffer` has the number of the offer that they made. The backend has to vouch for who each person is, and that a seller owns the car, since whoever lists it first sees its offers.
 - **Wording.** A site's own messages should give all of an offer's terms. The demo's don't say how long a counteroffer allows for the inspection.
@@ -100,7 +100,7 @@ func main() {
 ## The small caller's store
 Several sites may share a store, as during a deployment. Beside the snapshot and the records, the store keeps a `Mark`, which is a 32-byte hash of the events so far, and it takes a write only from a site that has the same one. A site that has missed an event *stops* at its next event or save: that call and every later one fail with `ErrClosed`, and nobody is told anything. So does one that can't store an event, or whose store or `send` panics. The panic still reaches you. Open the site again, and repeat the call if it hasn't taken effect. `CloseOverdue` knows only its own site's deadlines, so when you shut one site down, open the remaining one again.
 
-`send` has to panic if it can't queue a notice. Opening sends the notices of every record since the snapshot, so skip the repeats as `once` in main.go does, and count a notice as delivered only after it has been.
+`send` has to panic if it can't queue a notice. Opening sends the notices of every record since the snapshot, so skip the repeats as `once` in messages.go does, and count a notice as delivered only after it has been.
 
 A restart works the mark out again from the snapshot and the records. If a record is missing, repeated or out of order, or they follow another snapshot, `OpenSite` fails and sends nothing. The error is `ErrDisorder`, unless something couldn't be read or replayed first. That has limits:
 - The loss of the very last records goes unnoticed if the mark goes back with them, as when a database is restored from a backup. A car that they promised can then be promised again.

@@ -76,6 +76,12 @@ func tempFile(t *testing.T, name, text string) string {
 	return file
 }
 
+// overlayWith returns a file for go's -overlay flag, which builds with this text in place of a source file.
+func overlayWith(t *testing.T, name, text string) string {
+	overlay := map[string]any{"Replace": map[string]string{name: tempFile(t, name, text)}}
+	return tempFile(t, "overlay.json", string(sure(json.Marshal(overlay))))
+}
+
 func allTo(user string, notices []broker.Notice) []broker.Notice {
 	return slices.DeleteFunc(slices.Clone(notices), func(notice broker.Notice) bool { return notice.To != user })
 }

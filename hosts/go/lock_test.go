@@ -1,7 +1,6 @@
 package main
 
 import (
-	"encoding/json"
 	"os"
 	"os/exec"
 	"reflect"
@@ -106,8 +105,7 @@ func TestTakingALockOutFailsATest(t *testing.T) {
 	} {
 		source := string(sure(os.ReadFile("site.go")))
 		at := strings.Index(source, "func (s *Site) "+method+"(")
-		unlocked := tempFile(t, "site.go", source[:at]+strings.Replace(source[at:], lock, "", 1))
-		overlay := tempFile(t, "overlay.json", string(sure(json.Marshal(map[string]any{"Replace": map[string]string{"site.go": unlocked}}))))
+		overlay := overlayWith(t, "site.go", source[:at]+strings.Replace(source[at:], lock, "", 1))
 
 		printed, _ := exec.Command("go", "test", "-count=1", "-overlay", overlay, "-run", test, ".").CombinedOutput()
 		if !strings.Contains(string(printed), ErrBehind.Error()) {

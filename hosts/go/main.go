@@ -1,17 +1,17 @@
-// This is a small caller of the broker. It plays out one sale and the start of another on a made-up
-// clock, and prints what the buyers are told.
+// This is a demo of the broker. It plays out one sale and the start of another on a made-up clock, and
+// prints what the buyers are told.
+//
+// The other files are the small caller that it runs on: site.go, store.go, mark.go and messages.go. A
+// backend copies those, and needs nothing from this one.
 package main
 
 import (
 	"fmt"
 	"log"
-	"sync"
 	"time"
 
 	"stet/broker"
 )
-
-var dubai = time.FixedZone("Dubai", 4*60*60)
 
 func main() {
 	// Each person answers the last notice that they got about an offer.
@@ -99,45 +99,14 @@ func main() {
 	report(broker.EventMakeOffer{Car: "Camry", Buyer: "Cy", Terms: terms(43_000)})
 }
 
-// once skips the notices that a restart sends again. Several sites may share it.
-func once(deliver func(broker.Notice)) func(broker.Notice) {
-	type key struct {
-		to              string
-		offer, revision broker.Int
-	}
-	var mutex sync.Mutex
-	delivered := map[key]bool{}
-	return func(notice broker.Notice) {
-		mutex.Lock()
-		defer mutex.Unlock()
-
-		if k := (key{notice.To, notice.Offer.ID, notice.Offer.Revision}); !delivered[k] {
-			deliver(notice)
-			delivered[k] = true // Only now, so that one whose delivery panicked isn't skipped next time.
-		}
-	}
+// reply answers an offer as somebody was shown it. To accept or renew, pass the offer's own terms.
+func reply(by string, shown broker.Offer, terms broker.Terms) broker.Reply {
+	return broker.Reply{Offer: shown.ID, By: by, Revision: shown.Revision, Terms: terms}
 }
 
-func describe(notice broker.Notice) string {
-	offer := notice.Offer
-	line := fmt.Sprintf("to %s: %s at AED %s: %s", notice.To, offer.Car, offer.Terms.Price, notice.News)
-	if notice.Deadline != nil {
-		line += ", until " + inDubai(*notice.Deadline)
-	}
-
-	// Whoever accepts a proposal that leaves the inspection out gives it up, so they have to be told.
-	if pending := offer.Pending; pending != nil {
-		inspection := ""
-		if until := pending.Amendment.InspectionUntil; until != nil {
-			inspection = ", with the inspection ending " + inDubai(*until)
-		} else if offer.Stage != (broker.StageFirm{}) {
-			inspection = ", with the inspection waived"
-		}
-		line += fmt.Sprintf(" (%s proposes AED %s%s)", pending.By, pending.Amendment.Price, inspection)
-	} else if offer.Stage == (broker.StageAwaitingBuyer{}) && offer.Terms.Inspection == nil {
-		line += " (with the inspection waived)"
-	}
-	return line
+// amendmentReply does the same for a deal's amendment. To accept one, pass the one that's pending.
+func amendmentReply(by string, shown broker.Offer, amendment broker.Amendment) broker.AmendmentReply {
+	return broker.AmendmentReply{Offer: shown.ID, By: by, Revision: shown.Revision, Amendment: amendment}
 }
 
-func inDubai(at time.Time) string { return at.In(dubai).Format("2 Jan 15:04") }
+func dirhams(count int64) broker.Aed { return broker.AedFromUnits(count * 100) }

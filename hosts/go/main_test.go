@@ -1,5 +1,18 @@
 package main
 
+import (
+	"os"
+	"os/exec"
+	"testing"
+)
+
+func TestTheSmallCallerBuildsWithoutTheDemo(t *testing.T) {
+	overlay := overlayWith(t, "main.go", "package main\n\nfunc main() {}\n")
+	if printed, err := exec.Command("go", "build", "-overlay", overlay, "-o", os.DevNull, ".").CombinedOutput(); err != nil {
+		t.Fatalf("%v, after printing:\n%s", err, printed)
+	}
+}
+
 func Example() {
 	main()
 	// Output:

@@ -197,15 +197,3 @@ func (s *Site) CloseOverdue() error {
 	_, err = s.Report(broker.EventTick{})
 	return err
 }
-
-// reply answers an offer as somebody was shown it. To accept or renew, pass the offer's own terms.
-func reply(by string, shown broker.Offer, terms broker.Terms) broker.Reply {
-	return broker.Reply{Offer: shown.ID, By: by, Revision: shown.Revision, Terms: terms}
-}
-
-// amendmentReply does the same for a deal's amendment. To accept one, pass the one that's pending.
-func amendmentReply(by string, shown broker.Offer, amendment broker.Amendment) broker.AmendmentReply {
-	return broker.AmendmentReply{Offer: shown.ID, By: by, Revision: shown.Revision, Amendment: amendment}
-}
-
-func dirhams(count int64) broker.Aed { return broker.AedFromUnits(count * 100) }
