@@ -128,9 +128,11 @@ func (b *backend) must(event broker.Event) broker.Outcome {
 
 func (b *backend) mustFail(event broker.Event, want error) {
 	b.t.Helper()
-	if _, err := b.site.Report(event); !errors.Is(err, want) {
+	outcome, err := b.site.Report(event)
+	if !errors.Is(err, want) {
 		b.t.Fatalf("%+v: got %v, want %v", event, err, want)
 	}
+	mustEqual(b.t, outcome, broker.Outcome{})
 }
 
 // mustPlay reports each event at its time.

@@ -111,64 +111,42 @@ func (s *Site) Report(event broker.Event) (broker.Outcome, error) {
 
 	now := s.now()
 	outcome, err := s.broker.Report(now, event)
-	if errors.Is(err, broker.ErrAborted) {
-		return broker.Outcome{}, s.abandon(err) // It may have applied the event.
+	var failure error
+	switch {
+	case err == nil:
+		failure = s.stopOnPanic(func() error { return s.storeAndSend(now, event, outcome.Notices) })
+	case errors.Is(err, broker.ErrAborted):
+		failure = err // The broker may have applied the event.
+	case errors.As(err, new(broker.Refusal)):
+		// A site that's behind would deny that another site's deal exists.
+		failure = s.stopOnPanic(func() error { return s.store.Check(s.mark) })
 	}
-	if err != nil {
-		return broker.Outcome{}, s.confirm(err)
+	if failure != nil {
+		return broker.Outcome{}, s.stop(failure)
 	}
-
-	record, err := broker.WriteRecord(now, event)
-	if err != nil {
-		return broker.Outcome{}, s.abandon(err)
-	}
-	next := s.mark.after(record)
-	s.stopOnPanic(func() { err = s.store.Add(s.mark, next, record) })
-	if err != nil {
-		return broker.Outcome{}, s.abandon(err)
-	}
-	s.mark = next
-
-	// A later save would drop the record, from which a restart sends the notices that didn't go out.
-	s.stopOnPanic(func() { s.sendAll(outcome.Notices) })
-	return outcome, nil
+	return outcome, err
 }
 
-// confirm passes a refusal on only if the site has seen every stored event. One that's behind would deny
-// that another site's deal exists.
-func (s *Site) confirm(failure error) (err error) {
-	if errors.As(failure, new(broker.Refusal)) {
-		s.stopOnPanic(func() { err = s.store.Check(s.mark) })
-	}
+// storeAndSend tells nobody of an event until it's stored. If the sending is cut short the site has to stop
+// too, since a later save would drop the record, from which a restart sends the rest.
+func (s *Site) storeAndSend(now time.Time, event broker.Event, notices []broker.Notice) error {
+	record, err := broker.WriteRecord(now, event)
 	if err != nil {
-		return s.abandon(err)
+		return err
 	}
-	return failure
+	next := s.mark.after(record)
+	if err := s.store.Add(s.mark, next, record); err != nil {
+		return err
+	}
+	s.mark = next
+	s.sendAll(notices)
+	return nil
 }
 
 func (s *Site) sendAll(notices []broker.Notice) {
 	for _, notice := range notices {
 		s.send(notice)
 	}
-}
-
-// abandon closes a broker that may know more or less than the store does, so that nothing is built on it.
-func (s *Site) abandon(cause error) error {
-	s.broker.Close()
-	return fmt.Errorf("the site may not match its store (%w), so %w", cause, broker.ErrClosed)
-}
-
-// stopOnPanic runs the backend's code, and closes the broker if that never returns. A web server
-// survives a panic, and nobody can then say how far the step got.
-func (s *Site) stopOnPanic(step func()) {
-	hasReturned := false
-	defer func() {
-		if !hasReturned {
-			s.broker.Close()
-		}
-	}()
-	step()
-	hasReturned = true
 }
 
 // Save stores a snapshot, so that a restart needs only the records after it. It stops a site that hasn't
@@ -181,9 +159,9 @@ func (s *Site) Save() error {
 	if err != nil {
 		return err
 	}
-	s.stopOnPanic(func() { err = s.store.Replace(s.mark, s.mark, withMark(s.mark, saved)) })
+	err = s.stopOnPanic(func() error { return s.store.Replace(s.mark, s.mark, withMark(s.mark, saved)) })
 	if errors.Is(err, ErrBehind) {
-		return s.abandon(err)
+		return s.stop(err)
 	}
 	return err
 }
@@ -195,5 +173,26 @@ func (s *Site) CloseOverdue() error {
 		return err
 	}
 	_, err = s.Report(broker.EventTick{})
+	return err
+}
+
+// stop is the one way in which a site stops. It's for a broker that may know more or less than the store
+// does, or than people have been told. Closing it makes every later call fail, so nothing is built on it.
+func (s *Site) stop(cause error) error {
+	s.broker.Close()
+	return fmt.Errorf("the site may not match its store (%w), so %w", cause, broker.ErrClosed)
+}
+
+// stopOnPanic runs a step that calls the backend's code, and stops the site if that never returns. A web
+// server survives a panic, and nobody can then say how far the step got.
+func (s *Site) stopOnPanic(step func() error) error {
+	hasReturned := false
+	defer func() {
+		if !hasReturned {
+			s.stop(nil) // The caller gets the panic, and no error.
+		}
+	}()
+	err := step()
+	hasReturned = true
 	return err
 }
