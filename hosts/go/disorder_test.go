@@ -81,7 +81,7 @@ func TestASiteOpensOnlyFromJustWhatWasStored(t *testing.T) {
 }
 
 func TestAnEarlierReleasesRecordsAreCheckedOnceAnotherFollows(t *testing.T) {
-	b := oldBackend(t)
+	b := backendFromBeforeMarks(t)
 	b.mustOpen(bidding("Ali", "Patrol", 92_000))
 	b.mustOpenOnlyAsStored()
 }

@@ -39,3 +39,29 @@ func cutMark(snapshot []byte) (mark Mark, saved []byte, isMarked bool) {
 	}
 	return Mark(rest), rest[len(mark):], true
 }
+
+// contents is all that a store holds. Its mark is zero until one has been stored, so a zero mark may mean
+// that the store is empty, or that a release from before marks filled it. These methods alone tell which.
+type contents struct {
+	snapshot []byte
+	records  []string
+	mark     Mark
+}
+
+func (c contents) hasMark() bool { return c.mark != Mark{} }
+
+func (c contents) isEmpty() bool { return !c.hasMark() && c.snapshot == nil && len(c.records) == 0 }
+
+// isFromBeforeMarks is false if the snapshot has a mark, since the store must then have lost its own.
+func (c contents) isFromBeforeMarks() bool {
+	_, _, isMarked := cutMark(c.snapshot)
+	return !c.hasMark() && !c.isEmpty() && !isMarked
+}
+
+// currentMark returns the mark that a site has once it has seen all of these contents.
+func (c contents) currentMark() Mark {
+	if c.hasMark() {
+		return c.mark
+	}
+	return MarkOf(c.snapshot, c.records)
+}

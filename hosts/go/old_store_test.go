@@ -8,9 +8,10 @@ import (
 	"stet/broker"
 )
 
-// oldBackend has what an earlier release stored: a snapshot with Sam's Patrol, and the records of an
-// instant price and of Bea's offer. Sites have data like this, so it must never be edited to suit a change.
-func oldBackend(t *testing.T) *backend {
+// backendFromBeforeMarks has what the instant prices release stored: a snapshot with Sam's Patrol, and the
+// records of an instant price and of Bea's offer. Sites have data like this, so it must never be edited to
+// suit a change.
+func backendFromBeforeMarks(t *testing.T) *backend {
 	b := newBackend(t)
 	b.snapshot = sure(hex.DecodeString("75ef8e70852f0b3e3ad49c32ab94d06246506174726f6c4353616d0060601c00b0eb0e0a"))
 	b.records = []string{
@@ -21,7 +22,7 @@ func oldBackend(t *testing.T) *backend {
 }
 
 func TestASiteCarriesOnFromWhatAnEarlierReleaseStored(t *testing.T) {
-	b := oldBackend(t)
+	b := backendFromBeforeMarks(t)
 	b.mustOpen()
 	b.mustStand("Patrol", standing{1, "Bea", 88_000, broker.StageAwaitingSeller{}})
 
@@ -39,7 +40,7 @@ func TestASiteCarriesOnFromWhatAnEarlierReleaseStored(t *testing.T) {
 
 // This is how the same events are stored with marks, which later releases have to go on reading.
 func TestASiteOpensFromAStoredMark(t *testing.T) {
-	b := oldBackend(t)
+	b := backendFromBeforeMarks(t)
 	before := sure(hex.DecodeString("490eed80a2439e4d33e274caedec1cdfdeb630db14f71ee14422a46d5592f4cd"))
 	b.snapshot = slices.Concat([]byte("mark:"), before, b.snapshot)
 	b.mark = Mark(sure(hex.DecodeString("34ff8ac6a2002fabecc10d17876085cdd02925f0d21248d08e47b9835445e2af")))

@@ -88,7 +88,7 @@ func TestASitesTimerKnowsOfAnothersDeadlinesOnlyOnceItIsOpenedAgain(t *testing.T
 }
 
 func TestTwoSitesCanShareWhatAnEarlierReleaseStored(t *testing.T) {
-	b := oldBackend(t)
+	b := backendFromBeforeMarks(t)
 	first, second := b.mustOpen(), b.mustOpen()
 	mustBe(t, first.Save(), nil)
 	sure(second.Report(bidding("Ali", "Patrol", 92_000)))
@@ -96,7 +96,7 @@ func TestTwoSitesCanShareWhatAnEarlierReleaseStored(t *testing.T) {
 }
 
 func TestASiteNoticesARecordThatAnEarlierReleaseStoresAfterItOpens(t *testing.T) {
-	b := oldBackend(t)
+	b := backendFromBeforeMarks(t)
 	site := b.mustOpen()
 	b.records = append(b.records, sure(broker.WriteRecord(b.clock, bidding("Ali", "Patrol", 92_000))))
 	b.mustBeClosed(reporting(site, bidding("Cy", "Patrol", 91_000)))

@@ -51,10 +51,11 @@ func (s *Site) load(renewalWindow time.Duration) error {
 	if err != nil {
 		return err
 	}
-	if snapshot == nil && len(records) == 0 && mark == (Mark{}) {
+	stored := contents{snapshot, records, mark}
+	if stored.isEmpty() {
 		return s.start(renewalWindow)
 	}
-	return s.restart(snapshot, records, mark)
+	return s.restart(stored)
 }
 
 // start saves at once, so that records are always replayed with the window that they first had.
@@ -67,19 +68,19 @@ func (s *Site) start(renewalWindow time.Duration) (err error) {
 		return err
 	}
 	s.mark = MarkOf(saved, nil)
-	return s.store.Replace(Mark{}, s.mark, withMark(s.mark, saved))
+	return s.store.Replace(MarkOf(nil, nil), s.mark, withMark(s.mark, saved))
 }
 
 // restart fails unless it can replay just the records that were stored, in their order, since any others
 // could undo a deal or give later offers other numbers. It then sends nothing.
-func (s *Site) restart(snapshot []byte, records []string, stored Mark) (err error) {
-	_, saved, isMarked := cutMark(snapshot)
+func (s *Site) restart(stored contents) (err error) {
+	_, saved, _ := cutMark(stored.snapshot)
 	if s.broker, err = broker.BrokerRestore(saved); err != nil {
 		return err
 	}
 
 	var notices []broker.Notice
-	for i, record := range records {
+	for i, record := range stored.records {
 		now, event, err := broker.ReadRecord([]byte(record))
 		if err != nil {
 			return fmt.Errorf("reading record %d: %w", i+1, err)
@@ -92,8 +93,8 @@ func (s *Site) restart(snapshot []byte, records []string, stored Mark) (err erro
 	}
 
 	// An earlier release left no mark to check its records against.
-	isFromEarlierRelease := !isMarked && stored == Mark{}
-	if s.mark = MarkOf(snapshot, records); s.mark != stored && !isFromEarlierRelease {
+	s.mark = MarkOf(stored.snapshot, stored.records)
+	if s.mark != stored.mark && !stored.isFromBeforeMarks() {
 		return ErrDisorder
 	}
 	s.sendAll(notices)

@@ -43,11 +43,7 @@ func (m *MemoryStore) Check(seen Mark) error {
 }
 
 func (m *MemoryStore) check(seen Mark) error {
-	mark := m.mark
-	if mark == (Mark{}) {
-		mark = MarkOf(m.snapshot, m.records)
-	}
-	if mark != seen {
+	if (contents{m.snapshot, m.records, m.mark}).currentMark() != seen {
 		return ErrBehind
 	}
 	return nil
