@@ -169,7 +169,7 @@ Every field is always there. A notice from a release before amendments lacks the
 | `offer.is_amended` | Whether the deal has had an amendment accepted |
 
 ## What's proved
-These hold for any events at any times, and for a restored broker. core/rules.stet, core/requests.stet, core/amendments.stet and core/instant_prices.stet state them, and proved.stet has those that take several calls.
+These hold for any events at any times, and for a restored broker. core/rules.stet and its parts in core/rules/ state them, and proved.stet has those that take several calls.
 
 **Deals**
 - A car has at most one live deal, and so does a buyer.
@@ -196,7 +196,7 @@ These hold for any events at any times, and for a restored broker. core/rules.st
 - An offer only gets new terms when its own buyer or seller proposes them. Every change that leaves it live raises the revision.
 
 **Events**
-- An event succeeds exactly if it's valid, as `is_valid` in core/requests.stet spells out for each kind, and then it takes effect. So a side can always back out of a live deal or withdraw any other live offer, and a buyer can always renew a revived offer before its deadline. A refused event changes nothing.
+- An event succeeds exactly if it's valid, as `is_valid` in core/rules/requests.stet spells out for each kind, and then it takes effect. So a side can always back out of a live deal or withdraw any other live offer, and a buyer can always renew a revived offer before its deadline. A refused event changes nothing.
 - After an event that succeeds, an offer is gone exactly if its deadline had come or the event ended it. Both sides of each offer that changed have a notice of how it now stands, and the next deadline is the earliest one, counting amendments' expiries.
 - A notice's deadline and news fit the offer that it shows. Nobody is told of a deal that wasn't struck, and only a firm deal's sides are told `sold`. It's only tested that the notices come in the right order, and that none is extra, such as one that calls a live offer closed.
 - A car takes offers only from its listing until it's delisted or sold, and keeps its seller for all that time.

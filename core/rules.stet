@@ -1,7 +1,7 @@
 // The rules in NOTES.md, as broker.stet claims them. They read the offers with `Book.get` alone,
 // and call none of the code that they judge.
 
-part amendments, instant_prices, requests
+part rules/amendments, rules/instant_prices, rules/requests
 
 import ./book { Book }
 import ./events { Event }
