@@ -1,4 +1,7 @@
-// One offer, and what its buyer and seller may do with it. Nothing here knows of other offers.
+// One offer, its deadline and its holds. The parts have what its buyer and seller may do with it.
+// Nothing here knows of other offers.
+
+part offers/bargaining, offers/deals, offers/amendments, offers/instant_prices
 
 // The backend's own name for a car.
 pub type CarId = distinct Text where not it.is_empty()
@@ -24,25 +27,6 @@ pub data Terms {
   // The terms can be accepted before this moment, but not at it.
   expires: Moment,
 }
-
-// What a seller would take for a car without being asked. No buyer is shown it.
-pub data InstantPrice {
-  price: Aed,
-  // The longest inspection window that's allowed. If this isn't given, no inspection is.
-  longest_inspection: Window?,
-}
-
-// What one side of a deal proposes in place of its price and its inspection's deadline.
-pub data Amendment {
-  price: Aed,
-  // When the inspection is to end. If this isn't given there's no inspection, so the deal is firm.
-  inspection_until: Moment?,
-  // It can be accepted before this moment, but not at it.
-  expires: Moment,
-}
-
-// An amendment that waits for the other side's answer.
-pub data PendingAmendment { by: UserId, amendment: Amendment }
 
 // Where an offer stands.
 pub type Stage =
@@ -88,15 +72,6 @@ pub data Reply {
   revision: Int,
   // The terms that they accept or propose.
   terms: Terms,
-}
-
-// Somebody's proposal or acceptance of an amendment, to a deal as they last saw it.
-pub data AmendmentReply {
-  offer: OfferId,
-  by: UserId,
-  // The revision that they were shown.
-  revision: Int,
-  amendment: Amendment,
 }
 
 // What has just happened to an offer.
@@ -194,14 +169,6 @@ pub fn Offer.is_deal(self) -> Bool { @stage is :inspecting(_) | :firm }
 
 pub fn Offer.is_on_hold(self) -> Bool { @stage is :backup | :suspended }
 
-// Only a deal is amended, and what's pending is something that one of its sides could propose.
-pub fn Offer.has_sound_amendments(self) -> Bool {
-  if not @is_deal() { return @pending is none and not @is_amended }
-  pending = @pending else return true
-  until = pending.amendment.inspection_until else return @involves(pending.by)
-  @involves(pending.by) and @stage != :firm and pending.amendment.expires <= until
-}
-
 // Returns the moment at which the offer closes unless something happens first. One that's on hold
 // has none, whatever its terms say, and nor does a firm deal.
 export fn Offer.deadline(self) -> Moment? {
@@ -214,144 +181,10 @@ export fn Offer.deadline(self) -> Moment? {
 
 pub fn Offer.is_overdue(self, now: Moment) -> Bool { @deadline() is some(due) and due <= now }
 
-// Returns the moment at which the pending amendment lapses. That's none if the deal would fail by
-// then, which voids it.
-pub fn Offer.amendment_deadline(self) -> Moment? {
-  expires = (try @pending).amendment.expires
-  if @is_overdue(expires) { none } else { expires }
-}
-
-// Returns an offer that isn't overdue as it will be once the deadlines up to `now` have been met.
-pub fn Offer.as_of(self, now: Moment) -> Offer {
-  if @amendment_deadline() is some(due) and due <= now {
-    @moved(@stage, :amendment_expired).offer
-  } else {
-    self
-  }
-}
-
 // Any change voids a pending amendment, which was proposed for the deal as it stood.
 pub fn Offer.moved(self, stage: Stage, news: News) -> Change {
   revision = Size.of(@revision + 1) else panic("no offer changes 2^56 times")
   Change { offer: Offer { ..self, revision, stage, pending: none }, news }
-}
-
-// Either side may counter, even if the last word was theirs. It's then the other's turn.
-pub fn Offer.counter(self, reply: Reply, now: Moment) -> Change fails Refusal {
-  @check_current(reply.by, reply.revision)
-  @check_open()
-  check_expiry(reply.terms.expires, now)
-  turn: Stage = if reply.by == @buyer { :awaiting_seller } else { :awaiting_buyer }
-  Offer { ..self, terms: reply.terms }.moved(turn, :countered)
-}
-
-// The terms are compared as well as the revision, since a broker that's restored from an old copy
-// can give the same revision to other terms.
-pub fn Offer.accept(self, reply: Reply, now: Moment) -> Change fails Refusal {
-  @check_current(reply.by, reply.revision)
-  @check_open()
-  awaited = if @stage == :awaiting_seller { @seller } else { @buyer }
-  if reply.by != awaited { fail :own_proposal }
-  if reply.terms != @terms { fail :terms_differ }
-  @accepted(now)
-}
-
-// Only terms that await the seller are the buyer's own, and still have their consent.
-pub fn Offer.meets(self, instant: InstantPrice) -> Bool {
-  if @stage != :awaiting_seller or @terms.price < instant.price { return false }
-  window = @terms.inspection else return true
-  instant.longest_inspection is some(longest) and window <= longest
-}
-
-// The higher price wins, and in a tie the older offer.
-pub fn Offer.outranks(self, other: Offer) -> Bool {
-  if @terms.price == other.terms.price { @id < other.id } else { @terms.price > other.terms.price }
-}
-
-pub fn Offer.accepted(self, now: Moment) -> Change {
-  @moved(
-    if @terms.inspection is some(window) { :inspecting(now + window) } else { :firm },
-    :accepted,
-  )
-}
-
-// Whoever spoke last before the hold, the seller has to accept the renewed terms.
-pub fn Offer.renew(self, reply: Reply, now: Moment) -> Change fails Refusal {
-  @check_current(reply.by, reply.revision)
-  if @stage is not :revived(_) or reply.by != @buyer { fail :not_renewable }
-  check_expiry(reply.terms.expires, now)
-  Offer { ..self, terms: reply.terms }.moved(:awaiting_seller, :renewed)
-}
-
-// This asks for no revision, since whoever wants out wants it whatever the terms are by now. But if
-// an acceptance got in first, they have to hear of that before they break a deal.
-pub fn Offer.withdrawal(self, by: UserId) -> News fails Refusal {
-  @check_party(by)
-  if @is_deal() { fail :is_a_deal }
-  if by == @buyer { :withdrawn } else { :declined }
-}
-
-pub fn Offer.back_out(self, by: UserId, now: Moment) -> Change fails Refusal {
-  @check_party(by)
-  if not @is_deal() { fail :not_a_deal }
-  @as_of(now).moved(:closed, if by == @buyer { :buyer_backed_out } else { :seller_backed_out })
-}
-
-// The inspection can't end before the expiry, so an acceptance never leaves the deal overdue.
-pub fn Offer.propose_amendment(self, reply: AmendmentReply, now: Moment) -> Change fails Refusal {
-  @check_current_deal(reply.by, reply.revision)
-  amendment = reply.amendment
-  if amendment.inspection_until is not none and @stage == :firm { fail :no_inspection_due }
-  check_expiry(amendment.expires, now)
-  if amendment.inspection_until is some(until) and until < amendment.expires {
-    fail :deadline_too_soon
-  }
-
-  var change = @as_of(now).moved(@stage, :amendment_proposed)
-  change.offer.pending = Box.of(PendingAmendment { by: reply.by, amendment })
-  change
-}
-
-pub fn Offer.accept_amendment(self, reply: AmendmentReply, now: Moment) -> Change fails Refusal {
-  @check_current_deal(reply.by, reply.revision)
-  PendingAmendment { by, amendment } = @live_amendment(now)
-  if reply.by == by { fail :own_proposal }
-  if reply.amendment != amendment { fail :terms_differ }
-  var deal = Offer { ..self, is_amended: true }
-  deal.terms.price = amendment.price
-  if amendment.inspection_until is some(until) { return deal.moved(:inspecting(until), :amended) }
-  deal.terms.inspection = none
-  deal.moved(:firm, :amended)
-}
-
-pub fn Offer.drop_amendment(self, by: UserId, revision: Int, now: Moment) -> Change fails Refusal {
-  @check_current_deal(by, revision)
-  _ = @live_amendment(now)
-  @moved(@stage, :amendment_dropped)
-}
-
-fn Offer.live_amendment(self, now: Moment) -> read PendingAmendment fails Refusal {
-  pending = @pending else fail :no_amendment
-  if pending.amendment.expires <= now { fail :no_amendment }
-  pending.value
-}
-
-pub fn Offer.pass_inspection(self, now: Moment) -> Change fails Refusal {
-  if @stage is not :inspecting(_) { fail :no_inspection_due }
-  @as_of(now).moved(:firm, :inspection_passed)
-}
-
-pub fn Offer.fail_inspection(self, now: Moment) -> Change fails Refusal {
-  if @stage is not :inspecting(_) { fail :no_inspection_due }
-  @as_of(now).moved(:closed, :inspection_failed)
-}
-
-// A payment can cross an amendment, so once there's been one, the price is never assumed.
-pub fn Offer.check_sale(self, paid: Aed?) fails Refusal {
-  if not @is_deal() { fail :not_a_deal }
-  if @stage != :firm { fail :inspection_due }
-  if paid is some(price) and price != @terms.price { fail :terms_differ }
-  if paid is none and @is_amended { fail :price_needed }
 }
 
 // Meets the offer's first deadline, which ends its amendment or else closes it.
@@ -393,19 +226,4 @@ fn Offer.check_party(self, user: UserId) fails Refusal {
 fn Offer.check_current(self, by: UserId, revision: Int) fails Refusal {
   @check_party(by)
   if revision != @revision { fail :out_of_date }
-}
-
-fn Offer.check_current_deal(self, by: UserId, revision: Int) fails Refusal {
-  @check_current(by, revision)
-  if not @is_deal() { fail :not_a_deal }
-}
-
-fn Offer.check_open(self) fails Refusal {
-  match @stage {
-    :awaiting_seller | :awaiting_buyer => {}
-    :backup | :suspended => fail :on_hold
-    :revived(_) => fail :needs_renewal
-    :inspecting(_) | :firm => fail :is_a_deal
-    :closed => fail :no_such_offer
-  }
 }
