@@ -1,4 +1,4 @@
-// Which offers a seller's instant price accepts. core/market.stet decides when to look.
+// Which offers a seller's instant price accepts. The market decides when to look.
 
 part of offers
 

@@ -286,25 +286,6 @@ spec fn Market.has_delisted(self, was: Market, car: CarId) -> Bool {
   }
 }
 
-// The snapshot has all that the market knows, and nothing else.
-pub spec fn Market.is_held_in(self, snapshot: Snapshot) -> Bool {
-  snapshot.renewal_window == @renewal_window
-    and snapshot.offers_made == @offers_made
-    and snapshot.sellers == @sellers
-    and snapshot.instant_prices == @instant_prices
-    and @has_offers(snapshot.offers)
-}
-
-spec fn Market.has_offers(self, offers: [Offer]) -> Bool {
-  (every offer in offers { @book.get(offer.id) == offer })
-    and (every id: OfferId {
-      if @book.get(id) is some(offer) { offers.has(offer) }
-    })
-    and (every j in 0..offers.size {
-      every i in 0..j { offers[i].id != offers[j].id }
-    })
-}
-
 // A step keeps the earlier notices, and adds private, true ones that tell of all its changes. Each
 // shows the terms from before the step, or else those in `proposed`.
 spec fn Market.has_announced(
@@ -369,29 +350,5 @@ pub proof fn Market.holds_are_justified(self) {
     }
   } by {
     if @book.get(id) is some(offer) { @book.obstacles_are_deals(offer) }
-  }
-}
-
-// A market that has some of another's offers has room for one more of them.
-proof fn Market.has_room_for_part_of(self, whole: Market, offer: Offer) {
-  require whole.is_sound() and @sellers == whole.sellers and @offers_made == whole.offers_made
-  require whole.is_settled() and @instant_prices == whole.instant_prices
-  require every id: OfferId { @book.get(id) is none or @book.get(id) == whole.book.get(id) }
-  require whole.book.get(offer.id) == offer and @book.get(offer.id) is none
-  claim @has_room_for(offer)
-
-  @book.is_found_in(whole.book, offer.car, offer.buyer)
-  @book.obstacles_are_deals(offer)
-}
-
-proof fn Market.is_aligned_like(self, other: Market) {
-  require other.is_aligned() and every id: OfferId { @book.get(id) == other.book.get(id) }
-  claim @is_aligned()
-
-  prove every id: OfferId { @is_aligned_at(id) } by {
-    if @book.get(id) is some(offer) {
-      @book.is_found_in(other.book, offer.car, offer.buyer)
-      other.book.is_found_in(@book, offer.car, offer.buyer)
-    }
   }
 }
