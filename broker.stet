@@ -133,7 +133,7 @@ export fn Broker.report(edit self, now: Moment, event: Event) -> Outcome fails R
   plan = @market.plan(event, now)
 
   var notices = List<Notice>()
-  @market.close_overdue(now, edit notices)
+  @market.meet_deadlines(now, edit notices)
   spec halfway = @market
   spec told = notices
   proof halfway.still_fits(old @market, plan, event, now)

@@ -123,7 +123,7 @@ pub fn Book.next_deadline(self) -> Moment? {
 }
 
 // Returns each deadline that has come, in order. A deal's amendment may have one before its own.
-pub fn Book.overdue(self, now: Moment) -> List<Timer> {
+pub fn Book.deadlines_due_by(self, now: Moment) -> List<Timer> {
   claim is_in_order(result)
   claim every timer in result {
     timer.0 <= now and @get(timer.1) is some(offer) and has_timer(offer, timer.0)

@@ -187,8 +187,8 @@ pub fn Offer.moved(self, stage: Stage, news: News) -> Change {
   Change { offer: Offer { ..self, revision, stage, pending: none }, news }
 }
 
-// Meets the offer's first deadline, which ends its amendment or else closes it.
-pub fn Offer.lapsed(self) -> Change {
+// Ends the offer's amendment if that expires first, and otherwise closes the offer.
+pub fn Offer.meet_first_deadline(self) -> Change {
   if @amendment_deadline() is not none { return @moved(@stage, :amendment_expired) }
   news: News = match @stage {
     :revived(_) => :not_renewed

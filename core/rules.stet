@@ -93,8 +93,8 @@ pub spec fn inspections_get_their_window(before: Book, after: Book, now: Moment)
 pub spec fn only_holds_are_revived(before: Book, after: Book, now: Moment, window: Window) -> Bool {
   every id: OfferId {
     if after.get(id) is some(offer) {
-      if before.get(id) is some(was) and is_held(was) {
-        is_held(offer) or offer.stage == :revived(now + window)
+      if before.get(id) is some(was) and is_on_hold(was) {
+        is_on_hold(offer) or offer.stage == :revived(now + window)
       } else {
         offer.stage is not :revived(_) or before.get(id) == offer
       }
@@ -194,7 +194,7 @@ pub spec fn held_exactly_when_blocked(book: Book) -> Bool {
   opaque
   every id: OfferId {
     if book.get(id) is some(offer) and not is_deal(offer) {
-      is_held(offer) == is_blocked(book, offer)
+      is_on_hold(offer) == is_blocked(book, offer)
     }
   }
 }
@@ -281,7 +281,7 @@ spec fn is_real(shown: Offer, book: Book) -> Bool {
 
 pub spec fn leads_to(news: News, offer: Offer) -> Bool {
   match news {
-    :offered => offer.stage == :awaiting_seller or is_held(offer)
+    :offered => offer.stage == :awaiting_seller or is_on_hold(offer)
     :countered => is_open(offer)
     :accepted => is_deal(offer)
     :lined_up => offer.stage == :backup
@@ -359,7 +359,7 @@ spec fn is_due(offer: Offer, now: Moment) -> Bool { deadline(offer) is some(due)
 
 spec fn is_deal(offer: Offer) -> Bool { offer.stage is :inspecting(_) | :firm }
 
-spec fn is_held(offer: Offer) -> Bool { offer.stage is :backup | :suspended }
+spec fn is_on_hold(offer: Offer) -> Bool { offer.stage is :backup | :suspended }
 
 spec fn is_open(offer: Offer) -> Bool { offer.stage is :awaiting_seller | :awaiting_buyer }
 

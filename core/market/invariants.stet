@@ -199,7 +199,7 @@ spec fn is_eased(before: Offer?, after: Offer?, renew_by: Moment) -> Bool {
 }
 
 // What the expiry of its amendment does to a deal.
-spec fn has_lapsed(before: Offer?, after: Offer?) -> Bool {
+spec fn has_amendment_expired(before: Offer?, after: Offer?) -> Bool {
   before is some(was)
     and after is some(deal)
     and was.pending is not none
@@ -208,14 +208,14 @@ spec fn has_lapsed(before: Offer?, after: Offer?) -> Bool {
 }
 
 // What meeting each deadline up to `now` does to the offers.
-spec fn Market.has_waited(self, before: Market, now: Moment) -> Bool {
+spec fn Market.has_met_deadlines(self, before: Market, now: Moment) -> Bool {
   opaque
   every id: OfferId {
     was = before.book.get(id)
     if before.is_overdue(id, now) {
       @book.get(id) is none
     } else if was?.amendment_deadline() is some(due) and due <= now {
-      has_lapsed(was, @book.get(id))
+      has_amendment_expired(was, @book.get(id))
     } else {
       is_eased(was, @book.get(id), now + before.renewal_window)
     }
@@ -228,7 +228,7 @@ spec fn has_aged(before: Book, after: Book) -> Bool {
     if after.get(id) is some(offer) {
       before.get(id) is some(was)
         and (offer == was
-          or has_lapsed(was, offer)
+          or has_amendment_expired(was, offer)
           or (not offer.is_deal()
             and offer == Offer { ..was, revision: offer.revision, stage: offer.stage }))
     }
@@ -236,7 +236,7 @@ spec fn has_aged(before: Book, after: Book) -> Bool {
 }
 
 // Unless an offer was overdue, meeting the deadlines changed only deals, and told only of expiries.
-spec fn Market.has_only_lapsed(
+spec fn Market.has_only_expired_amendments(
   self,
   was: Market,
   now: Moment,

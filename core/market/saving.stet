@@ -3,7 +3,7 @@
 part of market
 
 pub fn Market.snapshot(self) -> Snapshot {
-  claim @is_held_in(result)
+  claim @is_saved_in(result)
 
   Snapshot {
     renewal_window: @renewal_window,
@@ -20,14 +20,14 @@ pub fn Market.restore(snapshot: Snapshot) -> Market fails BadSnapshot {
     result.is_sound()
       and result.is_aligned()
       and result.is_settled()
-      and result.is_held_in(snapshot)
+      and result.is_saved_in(snapshot)
   }
 
   claim every saver: Market {
     if saver.is_sound()
         and saver.is_aligned()
         and saver.is_settled()
-        and saver.is_held_in(snapshot) {
+        and saver.is_saved_in(snapshot) {
       succeeds
     }
   }
@@ -39,19 +39,19 @@ pub fn Market.restore(snapshot: Snapshot) -> Market fails BadSnapshot {
     invariant market.is_sound() and market.is_settled() and market.has_offers(offers[..done])
 
     prove every saver: Market {
-      if saver.is_sound() and saver.is_settled() and saver.is_held_in(snapshot) {
-        market.has_room_for(offer)
+      if saver.is_sound() and saver.is_settled() and saver.is_saved_in(snapshot) {
+        market.can_restore(offer)
       }
     } by {
-      market.has_room_for_part_of(saver, offer)
+      market.can_restore_part_of(saver, offer)
     }
 
-    if not market.has_room_for(offer) { fail :inconsistent }
+    if not market.can_restore(offer) { fail :inconsistent }
     market.book.put(offer)
   }
 
   prove every saver: Market {
-    if saver.is_aligned() and saver.is_held_in(snapshot) { market.is_aligned() }
+    if saver.is_aligned() and saver.is_saved_in(snapshot) { market.is_aligned() }
   } by {
     market.is_aligned_like(saver)
   }
@@ -63,20 +63,32 @@ pub fn Market.restore(snapshot: Snapshot) -> Market fails BadSnapshot {
   market
 }
 
-fn Market.has_room_for(self, offer: Offer) -> Bool {
-  offer.stage != :closed
-    and not (@instant_prices.get(offer.car) is some(instant) and offer.meets(instant))
-    and offer.has_sound_amendments()
-    and Int(offer.id) <= @offers_made
+// Whether a snapshot's offer can join those that have been restored so far.
+fn Market.can_restore(self, offer: Offer) -> Bool {
+  could_be_live(offer) and @could_have_taken(offer) and not @clashes_with(offer)
+}
+
+fn could_be_live(offer: Offer) -> Bool {
+  offer.stage != :closed and offer.buyer != offer.seller and offer.has_sound_amendments()
+}
+
+// Its number has been given out, its seller has listed the car, and no instant price would have
+// accepted it.
+fn Market.could_have_taken(self, offer: Offer) -> Bool {
+  Int(offer.id) <= @offers_made
     and @sellers.get(offer.car) == offer.seller
-    and offer.buyer != offer.seller
-    and @book.get(offer.id) is none
-    and @book.between(offer.car, offer.buyer) is none
-    and (not offer.is_deal() or @book.obstacle(offer.car, offer.buyer) == :nothing)
+    and not (@instant_prices.get(offer.car) is some(instant) and offer.meets(instant))
+}
+
+// Another offer has its number, or its car and its buyer. Two deals can't share even one of those.
+fn Market.clashes_with(self, offer: Offer) -> Bool {
+  @book.get(offer.id) is not none
+    or @book.between(offer.car, offer.buyer) is not none
+    or (offer.is_deal() and @book.obstacle(offer.car, offer.buyer) != :nothing)
 }
 
 // The snapshot has all that the market knows, and nothing else.
-pub spec fn Market.is_held_in(self, snapshot: Snapshot) -> Bool {
+pub spec fn Market.is_saved_in(self, snapshot: Snapshot) -> Bool {
   snapshot.renewal_window == @renewal_window
     and snapshot.offers_made == @offers_made
     and snapshot.sellers == @sellers
@@ -94,13 +106,13 @@ spec fn Market.has_offers(self, offers: [Offer]) -> Bool {
     })
 }
 
-// A market that has some of another's offers has room for one more of them.
-proof fn Market.has_room_for_part_of(self, whole: Market, offer: Offer) {
+// A market that has some of another's offers can restore one more of them.
+proof fn Market.can_restore_part_of(self, whole: Market, offer: Offer) {
   require whole.is_sound() and @sellers == whole.sellers and @offers_made == whole.offers_made
   require whole.is_settled() and @instant_prices == whole.instant_prices
   require every id: OfferId { @book.get(id) is none or @book.get(id) == whole.book.get(id) }
   require whole.book.get(offer.id) == offer and @book.get(offer.id) is none
-  claim @has_room_for(offer)
+  claim @can_restore(offer)
 
   @book.is_found_in(whole.book, offer.car, offer.buyer)
   @book.obstacles_are_deals(offer)

@@ -22,7 +22,7 @@ spec fn Turn.is_taken(self) -> Bool {
     and @after.is_aligned()
     and @before.is_planned(@plan, @event, @now)
     and @halfway.differs_only_in_offers(@before)
-    and @halfway.has_waited(@before, @now)
+    and @halfway.has_met_deadlines(@before, @now)
     and @acted.has_carried_out(@halfway, @plan, @now)
     and @acted.renewal_window == @before.renewal_window
     and @acted.is_answer(@answer, @plan, @now)
@@ -66,7 +66,7 @@ spec fn Market.is_planned(self, plan: Plan, event: Event, now: Moment) -> Bool {
       and event is :complete_sale(id, _)
       and id == deal.id
       and if was.amendment_deadline() is some(due) and due <= now {
-        has_lapsed(was, deal)
+        has_amendment_expired(was, deal)
       } else {
         deal == was
       }
@@ -123,10 +123,10 @@ spec fn follows(event: Event, was: Offer, offer: Offer, now: Moment) -> Bool {
 
 pub proof fn Market.still_fits(self, before: Market, plan: Plan, event: Event, now: Moment) {
   require before.is_sound() and before.is_planned(plan, event, now)
-  require @differs_only_in_offers(before) and @has_waited(before, now)
+  require @differs_only_in_offers(before) and @has_met_deadlines(before, now)
   claim @fits(plan) and has_aged(before.book, @book)
 
-  unfold @has_waited(before, now)
+  unfold @has_met_deadlines(before, now)
   unfold before.is_planned(plan, event, now)
   if plan is :delist(car) and @book.deal_for(car) is some(id) {
     prove before.book.get(id) is some(was) and was.is_deal() and was.car == car
@@ -170,7 +170,7 @@ pub proof fn Turn.keeps_deals(self) {
   claim rules.deals_stand(@before.book, @after.book, @event, @now)
   claim rules.inspections_get_their_window(@before.book, @after.book, @now)
 
-  unfold @halfway.has_waited(@before, @now)
+  unfold @halfway.has_met_deadlines(@before, @now)
   unfold @acted.has_carried_out(@halfway, @plan, @now)
   unfold @acted.is_answer(@answer, @plan, @now)
   unfold @after.has_carried_out(@acted, @answer, @now)
@@ -183,7 +183,7 @@ pub proof fn Turn.keeps_holds(self) {
   claim rules.only_holds_are_revived(@before.book, @after.book, @now, @before.renewal_window)
   claim rules.revisions_rise(@before.book, @after.book)
 
-  unfold @halfway.has_waited(@before, @now)
+  unfold @halfway.has_met_deadlines(@before, @now)
   unfold @acted.has_carried_out(@halfway, @plan, @now)
   unfold @acted.is_answer(@answer, @plan, @now)
   unfold @after.has_carried_out(@acted, @answer, @now)
@@ -195,7 +195,7 @@ pub proof fn Turn.keeps_proposals(self) {
   require @is_taken()
   claim rules.proposals_are_meant(@before.book, @after.book, @event, @now)
 
-  unfold @halfway.has_waited(@before, @now)
+  unfold @halfway.has_met_deadlines(@before, @now)
   unfold @acted.has_carried_out(@halfway, @plan, @now)
   unfold @acted.is_answer(@answer, @plan, @now)
   unfold @after.has_carried_out(@acted, @answer, @now)
@@ -208,7 +208,7 @@ pub proof fn Turn.keeps_amendments(self) {
   claim rules.amendments_are_meant(@before.book, @after.book, @event, @now)
   claim if rules.only_amends(@event) { rules.deals_survive(@before.book, @after.book, @now) }
 
-  unfold @halfway.has_waited(@before, @now)
+  unfold @halfway.has_met_deadlines(@before, @now)
   unfold @acted.has_carried_out(@halfway, @plan, @now)
   unfold @acted.is_answer(@answer, @plan, @now)
   unfold @after.has_carried_out(@acted, @answer, @now)
@@ -231,7 +231,7 @@ pub proof fn Turn.serves_the_best_offer(self) {
   claim @after.is_settled()
   claim rules.best_offer_wins(@before.book, @after.book, @after.instant_prices, @now)
 
-  unfold @halfway.has_waited(@before, @now)
+  unfold @halfway.has_met_deadlines(@before, @now)
   unfold @acted.has_carried_out(@halfway, @plan, @now)
   unfold @acted.is_answer(@answer, @plan, @now)
   unfold @after.has_carried_out(@acted, @answer, @now)
@@ -244,7 +244,7 @@ pub proof fn Turn.closes_what_it_should(self) {
   claim rules.closed_exactly_when_due(@before.book, @after.book, @event, @now)
   claim rules.listings_follow(@before.sellers, @after.sellers, @before.book, @event)
 
-  unfold @halfway.has_waited(@before, @now)
+  unfold @halfway.has_met_deadlines(@before, @now)
   unfold @acted.has_carried_out(@halfway, @plan, @now)
   unfold @acted.is_answer(@answer, @plan, @now)
   unfold @after.has_carried_out(@acted, @answer, @now)
@@ -271,7 +271,7 @@ pub proof fn Turn.lets_backups_step_in(self) {
     }
   }
 
-  unfold @halfway.has_waited(@before, @now)
+  unfold @halfway.has_met_deadlines(@before, @now)
   unfold @acted.has_carried_out(@halfway, @plan, @now)
   unfold @acted.is_answer(@answer, @plan, @now)
   unfold @after.has_carried_out(@acted, @answer, @now)
@@ -286,7 +286,7 @@ pub proof fn Turn.disturbs_nobody(
   notices: [Notice],
 ) {
   require @is_taken()
-  require @halfway.has_only_lapsed(@before, @now, [], told)
+  require @halfway.has_only_expired_amendments(@before, @now, [], told)
   require @acted.is_discreet(@halfway, @plan, told, acted_notices)
   require @after.is_discreet(@acted, @answer, acted_notices, notices)
   require @after.has_announced(@before, [], notices, @after.book)
@@ -294,7 +294,7 @@ pub proof fn Turn.disturbs_nobody(
     rules.nobody_else_hears(@before.book, @after.book, notices)
   }
 
-  unfold @halfway.has_waited(@before, @now)
+  unfold @halfway.has_met_deadlines(@before, @now)
   unfold @acted.has_carried_out(@halfway, @plan, @now)
   unfold @acted.is_answer(@answer, @plan, @now)
   unfold @after.has_carried_out(@acted, @answer, @now)

@@ -83,7 +83,7 @@ pub spec fn deals_survive(before: Book, after: Book, now: Moment) -> Bool {
         and is_deal(deal)
         and not is_due(deal, now)
         and if other != id and before.get(other) is some(held) and overlap(was, held) {
-          after.get(other) is some(offer) and is_held(offer)
+          after.get(other) is some(offer) and is_on_hold(offer)
         } else {
           true
         }
