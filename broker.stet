@@ -10,7 +10,7 @@ must only panic explicitly
 part proved
 
 import ./core/events { Event }
-import ./core/market { Market, Turn }
+import ./core/market { Market, Progress, Turn }
 import ./core/notices { Notice }
 import ./core/offers {
   AmendmentReply, CarId, InstantPrice, Offer, OfferId, Refusal, UserId, Window,
@@ -23,9 +23,12 @@ import ./core/written_notices { BadNotice }
 // All of one site's listed cars and live offers.
 pub type Broker { market: Market }
   claim @market.is_sound() and @market.is_aligned()
+  // Rules 1 and 2.
   claim rules.no_deals_overlap(@market.book)
+  // Rule 6.
   claim rules.held_exactly_when_blocked(@market.book)
   claim rules.suspended_exactly_when_buying(@market.book)
+  // An instant price takes effect at once.
   claim rules.no_good_offer_waits(@market.book, @market.instant_prices)
 
 // What the backend has to do after an event.
@@ -56,21 +59,52 @@ export fn Broker.new(renewal_window: Window) -> Broker {
 export fn Broker.report(edit self, now: Moment, event: Event) -> Outcome fails Refusal {
   spec before = old @market.book
 
-  claim if fails { identical(self, old self) }
-  claim rules.deals_are_agreed(before, @market.book, @market.instant_prices, event, now)
-  claim rules.inspections_are_kept(before, @market.book, event)
-  claim rules.deals_stand(before, @market.book, event, now)
-  claim rules.inspections_get_their_window(before, @market.book, now)
-  claim rules.only_holds_are_revived(before, @market.book, now, @market.renewal_window)
-  claim @market.renewal_window == old @market.renewal_window
-  claim rules.revisions_rise(before, @market.book)
-  claim rules.proposals_are_meant(before, @market.book, event, now)
-  claim if succeeds { rules.amendments_are_meant(before, @market.book, event, now) }
-  claim if rules.only_amends(event) { rules.deals_survive(before, @market.book, now) }
-  claim if succeeds and rules.only_amends(event) and not rules.has_overdue(before, now) {
-    rules.nobody_else_hears(before, @market.book, result.notices)
+  // An event succeeds exactly if it's valid, and then takes effect. A broker that refused
+  // everything would keep the numbered rules too, but not these.
+  claim succeeds == rules.is_valid(event, before, old @market.sellers, now)
+  claim if succeeds {
+    rules.takes_effect(event, before, @market.book, result.new_offer)
   }
 
+  claim if fails { identical(self, old self) }
+
+  // Rule 3. Nobody is bound except to what they agreed to. Rules 1 and 2 are claimed of `Broker`.
+  claim rules.deals_are_agreed(before, @market.book, @market.instant_prices, event, now)
+  claim rules.deals_stand(before, @market.book, event, now)
+  claim rules.inspections_are_kept(before, @market.book, event)
+  claim rules.proposals_are_meant(before, @market.book, event, now)
+  claim rules.revisions_rise(before, @market.book)
+
+  // Rule 3, for instant prices. The seller's latest one counts, and it takes the best offer.
+  claim if succeeds {
+    rules.best_offer_wins(before, @market.book, @market.instant_prices, now)
+  }
+
+  claim if succeeds {
+    rules.instant_prices_follow(old @market.instant_prices, @market.instant_prices, before, event)
+  }
+
+  // Rules 4 and 6. An offer on hold comes back when the deal fails, and then needs fresh consent.
+  claim rules.only_holds_are_revived(before, @market.book, now, @market.renewal_window)
+  claim @market.renewal_window == old @market.renewal_window
+  claim every id: OfferId {
+    if before.get(id) is some(deal) and rules.breaks(event, deal, now) {
+      succeeds and rules.backups_step_in(deal, before, @market.book, now + @market.renewal_window)
+    }
+  }
+
+  // Rule 5. Prices stay private. The last of these lets proved.stet compare two refusals.
+  claim if succeeds {
+    every notice in result.notices {
+      rules.is_private(notice, before) or rules.is_private(notice, @market.book)
+    }
+  }
+
+  claim if rules.is_from_stranger(event, before) { fails :no_such_offer }
+  claim if (old @market).plan(event, now) fails refusal { fails refusal } else { succeeds }
+
+  // Rule 7. No deadline is missed, and people are told the truth about every change.
+  claim rules.inspections_get_their_window(before, @market.book, now)
   claim if succeeds {
     rules.closed_exactly_when_due(before, @market.book, event, now)
   }
@@ -82,29 +116,16 @@ export fn Broker.report(edit self, now: Moment, event: Event) -> Outcome fails R
   claim if succeeds { rules.changes_are_told(before, @market.book, result.notices) }
   claim if succeeds {
     every notice in result.notices {
-      rules.is_private(notice, before) or rules.is_private(notice, @market.book)
-    }
-  }
-
-  claim if succeeds {
-    every notice in result.notices {
       rules.is_truthful(notice, before) or rules.is_truthful(notice, @market.book)
     }
   }
 
-  claim if rules.is_from_stranger(event, before) { fails :no_such_offer }
+  // Rule 8. A car takes offers only while it's listed.
   claim if succeeds {
     rules.listings_follow(old @market.sellers, @market.sellers, before, event)
   }
 
-  claim if succeeds {
-    rules.instant_prices_follow(old @market.instant_prices, @market.instant_prices, before, event)
-  }
-
-  claim if succeeds {
-    rules.best_offer_wins(before, @market.book, @market.instant_prices, now)
-  }
-
+  // Rule 9. An offer's number is never used again.
   claim if succeeds {
     rules.numbers_are_fresh(
       before,
@@ -115,54 +136,33 @@ export fn Broker.report(edit self, now: Moment, event: Event) -> Outcome fails R
     )
   }
 
-  // proved.stet compares two refusals by their plans.
-  claim if (old @market).plan(event, now) fails refusal { fails refusal } else { succeeds }
-
-  // A broker that refused everything would keep the rules too, but not these.
-  claim succeeds == rules.is_valid(event, before, old @market.sellers, now)
-  claim if succeeds {
-    rules.takes_effect(event, before, @market.book, result.new_offer)
+  // Rules 13 and 14. An amendment needs both sides, and disturbs nothing else.
+  claim if succeeds { rules.amendments_are_meant(before, @market.book, event, now) }
+  claim if rules.only_amends(event) { rules.deals_survive(before, @market.book, now) }
+  claim if succeeds and rules.only_amends(event) and not rules.has_overdue(before, now) {
+    rules.nobody_else_hears(before, @market.book, result.notices)
   }
 
-  claim every id: OfferId {
-    if before.get(id) is some(deal) and rules.breaks(event, deal, now) {
-      succeeds and rules.backups_step_in(deal, before, @market.book, now + @market.renewal_window)
-    }
-  }
-
+  // 1. Check the event. Only this step can refuse it, and it changes nothing. The `spec` lines
+  // after the others note where each one left things, for the proof.
   plan = @market.plan(event, now)
 
+  // 2. End the offers and amendments whose deadlines have come.
   var notices = List<Notice>()
   @market.meet_deadlines(now, edit notices)
-  spec halfway = @market
-  spec told = notices
-  proof halfway.still_fits(old @market, plan, event, now)
-  @market.carry_out(plan, now, edit notices)
-  spec acted = @market
-  spec acted_notices = notices
-  proof {
-    acted.announces_in_turn(old @market, halfway, [], told, notices, acted.book)
-    acted.shows_what_was_done(halfway, plan, now)
-  }
+  spec waited = Progress { market: @market, notices }
 
+  // 3. Do what the event asks.
+  @market.carry_out(plan, now, edit notices)
+  spec acted = Progress { market: @market, notices }
+
+  // 4. Accept the offer, if any, that now meets an instant price.
   answer = @market.plan_instant_answer(plan, now)
   @market.carry_out(answer, now, edit notices)
-  spec turn = Turn { before: old @market, halfway, acted, after: @market, plan, answer, event, now }
-  proof {
-    @market.holds_are_justified()
-    turn.answers_in_turn(acted_notices, notices)
-    turn.keeps_deals()
-    turn.keeps_holds()
-    turn.keeps_proposals()
-    turn.keeps_amendments()
-    turn.keeps_instant_prices()
-    turn.serves_the_best_offer()
-    turn.closes_what_it_should()
-    turn.takes_effect()
-    turn.lets_backups_step_in()
-    turn.disturbs_nobody(told, acted_notices, notices)
-  }
+  spec after = Progress { market: @market, notices }
 
+  spec turn = Turn { event, now, plan, answer, before: old @market, waited, acted, after }
+  proof turn.keeps_the_rules()
   Outcome { notices, new_offer: plan.new_offer(), next_deadline: @next_deadline() }
 }
 

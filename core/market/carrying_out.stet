@@ -6,7 +6,7 @@ pub fn Market.carry_out(edit self, plan: Plan, now: Moment, edit notices: List<N
   proved require @is_sound() and @is_aligned() and @fits(plan)
   claim @is_sound() and @is_aligned()
   claim @has_announced(old self, old notices, notices, @book)
-  claim @has_carried_out(old self, plan, now)
+  claim @has_carried_out(old self, plan, now) and @shows(plan)
   claim @is_discreet(old self, plan, old notices, notices)
   claim @renewal_window == old @renewal_window
   claim @offers_made == old @offers_made + if plan is :open(_) { 1 } else { 0 }

@@ -12,6 +12,13 @@ pub fn Market.meet_deadlines(edit self, now: Moment, edit notices: List<Notice>)
   claim @has_only_expired_amendments(old self, now, old notices, notices)
   claim @has_met_deadlines(old self, now)
 
+  // A plan that was made beforehand can still be carried out.
+  claim every plan: Plan, event: Event {
+    if (old self).is_planned(plan, event, now) { @fits(plan) }
+  } by {
+    @still_fits(old self, plan, event, now)
+  }
+
   timers = @book.deadlines_due_by(now)
   for done, timer in timers {
     invariant @is_sound() and @is_aligned() and @differs_only_in_offers(old self)

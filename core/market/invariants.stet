@@ -308,7 +308,7 @@ spec fn is_fit_to_send(notice: Notice, book: Book) -> Bool {
 }
 
 // Time passes, and then there's another step. Together they've announced all that they did.
-pub proof fn Market.announces_in_turn(
+proof fn Market.announces_in_turn(
   self,
   first: Market,
   halfway: Market,

@@ -60,6 +60,8 @@ pub fn Market.restore(snapshot: Snapshot) -> Market fails BadSnapshot {
     if not offer.is_aligned(market.book.obstacle(offer.car, offer.buyer)) { fail :inconsistent }
   }
 
+  prove market.is_aligned()
+  prove market.is_saved_in(snapshot)
   market
 }
 

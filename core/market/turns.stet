@@ -1,32 +1,146 @@
-// Why an event that succeeds keeps the rules. There are too many to prove in one search, so each
-// lemma takes a few.
+// Why an event that succeeds keeps the rules.
+//
+// What each step does is stated by an `opaque` spec function, which keeps the other proofs quick. A
+// lemma here looks inside those that it needs with `unfold`. That reaches no further than its own
+// lemma, so some of those lines have to be repeated.
 
 part of market
 
-// An event is planned, the deadlines that have come are met, and the plan is then carried out.
-// Last comes the answer that an instant price gives.
+// The market and the notices so far, after one of the steps of `Broker.report`.
+pub spec data Progress { market: Market, notices: List<Notice> }
+
+// All that `Broker.report` did for an event.
 pub spec data Turn {
-  before: Market,
-  halfway: Market,
-  acted: Market,
-  after: Market,
-  plan: Plan,
-  answer: Plan,
   event: Event,
   now: Moment,
+  plan: Plan,
+  // This is the acceptance, if any, that an instant price gave.
+  answer: Plan,
+  before: Market,
+  // These are from when the deadlines had been met, and the plan and the answer carried out.
+  waited: Progress,
+  acted: Progress,
+  after: Progress,
 }
 
+// The rules follow from what each step claims, for each kind of plan. They're in the order that
+// `Broker.report` has them.
+pub proof fn Turn.keeps_the_rules(self) {
+  spec before = @before
+  spec after = @after.market
+
+  require @is_taken() and @is_announced() and before.is_settled()
+
+  claim rules.takes_effect(@event, before.book, after.book, @plan.new_offer())
+
+  // Rule 3.
+  claim rules.deals_are_agreed(before.book, after.book, after.instant_prices, @event, @now)
+  claim rules.deals_stand(before.book, after.book, @event, @now)
+  claim rules.inspections_are_kept(before.book, after.book, @event)
+  claim rules.proposals_are_meant(before.book, after.book, @event, @now)
+  claim rules.revisions_rise(before.book, after.book)
+  claim after.is_settled()
+  claim rules.best_offer_wins(before.book, after.book, after.instant_prices, @now)
+  claim rules.instant_prices_follow(
+    before.instant_prices, after.instant_prices, before.book, @event,
+  )
+
+  // Rules 4 and 6.
+  claim rules.held_exactly_when_blocked(after.book)
+  claim rules.suspended_exactly_when_buying(after.book)
+  claim rules.only_holds_are_revived(before.book, after.book, @now, before.renewal_window)
+  claim every id: OfferId {
+    if before.book.get(id) is some(deal) and rules.breaks(@event, deal, @now) {
+      rules.backups_step_in(deal, before.book, after.book, @now + before.renewal_window)
+    }
+  }
+
+  // Rules 5 and 7.
+  claim after.has_announced(before, [], @after.notices, after.book)
+  claim rules.inspections_get_their_window(before.book, after.book, @now)
+  claim rules.closed_exactly_when_due(before.book, after.book, @event, @now)
+
+  // Rules 8 and 9.
+  claim rules.listings_follow(before.sellers, after.sellers, before.book, @event)
+  claim every id: OfferId {
+    (before.book.get(id) is none and after.book.get(id) is not none) == (@plan.new_offer() == id)
+  }
+
+  // Rules 13 and 14.
+  claim rules.amendments_are_meant(before.book, after.book, @event, @now)
+  claim if rules.only_amends(@event) { rules.deals_survive(before.book, after.book, @now) }
+  claim if rules.only_amends(@event) and not rules.has_overdue(before.book, @now) {
+    rules.nobody_else_hears(before.book, after.book, @after.notices)
+  }
+
+  after.holds_are_justified()
+  @announces_everything()
+  @leaves_no_good_offer_waiting()
+  unfold before.is_planned(@plan, @event, @now)
+  unfold @waited.market.has_met_deadlines(before, @now)
+  unfold @acted.market.has_carried_out(@waited.market, @plan, @now)
+  unfold @acted.market.is_answer(@answer, @plan, @now)
+  unfold after.has_carried_out(@acted.market, @answer, @now)
+  cases @plan
+}
+
+// What the steps claim of the market.
 spec fn Turn.is_taken(self) -> Bool {
+  (waited, acted, after) = (@waited.market, @acted.market, @after.market)
   @before.is_sound()
     and @before.is_aligned()
-    and @after.is_aligned()
+    and after.is_aligned()
     and @before.is_planned(@plan, @event, @now)
-    and @halfway.differs_only_in_offers(@before)
-    and @halfway.has_met_deadlines(@before, @now)
-    and @acted.has_carried_out(@halfway, @plan, @now)
-    and @acted.renewal_window == @before.renewal_window
-    and @acted.is_answer(@answer, @plan, @now)
-    and @after.has_carried_out(@acted, @answer, @now)
+    and waited.differs_only_in_offers(@before)
+    and waited.has_met_deadlines(@before, @now)
+    and acted.has_carried_out(waited, @plan, @now)
+    and acted.renewal_window == @before.renewal_window
+    and acted.is_answer(@answer, @plan, @now)
+    and after.has_carried_out(acted, @answer, @now)
+}
+
+// What they claim of the notices.
+spec fn Turn.is_announced(self) -> Bool {
+  (waited, acted, after) = (@waited.market, @acted.market, @after.market)
+  waited.has_announced(@before, [], @waited.notices, @before.book)
+    and waited.has_only_expired_amendments(@before, @now, [], @waited.notices)
+    and acted.has_announced(waited, @waited.notices, @acted.notices, acted.book)
+    and acted.is_discreet(waited, @plan, @waited.notices, @acted.notices)
+    and after.has_announced(acted, @acted.notices, @after.notices, after.book)
+    and after.is_discreet(acted, @answer, @acted.notices, @after.notices)
+}
+
+// This takes several times as long when it's proved among the other rules.
+proof fn Turn.leaves_no_good_offer_waiting(self) {
+  require @is_taken() and @before.is_settled()
+  claim @after.market.is_settled()
+
+  unfold @waited.market.has_met_deadlines(@before, @now)
+  unfold @acted.market.has_carried_out(@waited.market, @plan, @now)
+  unfold @acted.market.is_answer(@answer, @plan, @now)
+  unfold @after.market.has_carried_out(@acted.market, @answer, @now)
+  unfold @before.is_planned(@plan, @event, @now)
+  cases @plan
+}
+
+// Each step has announced its own changes, so together they've announced them all.
+proof fn Turn.announces_everything(self) {
+  require @is_taken() and @is_announced()
+  claim @after.market.has_announced(@before, [], @after.notices, @after.market.book)
+
+  (waited, acted, after) = (@waited.market, @acted.market, @after.market)
+  waited.still_fits(@before, @plan, @event, @now)
+  acted.announces_in_turn(@before, waited, [], @waited.notices, @acted.notices, acted.book)
+
+  // An acceptance keeps every offer's terms and every other deal, so the earlier notices stay true.
+  prove every notice in @after.notices {
+    if is_fit_to_send(notice, acted.book) { is_fit_to_send(notice, after.book) }
+  } by {
+    unfold after.has_carried_out(acted, @answer, @now)
+    unfold acted.is_answer(@answer, @plan, @now)
+  }
+
+  prove rules.changes_are_told(@before.book, after.book, @after.notices)
 }
 
 // The plan is what the event asks for, once the deadlines up to `now` have been met.
@@ -121,7 +235,8 @@ spec fn follows(event: Event, was: Offer, offer: Offer, now: Moment) -> Bool {
   }
 }
 
-pub proof fn Market.still_fits(self, before: Market, plan: Plan, event: Event, now: Moment) {
+// Meeting the deadlines doesn't spoil a plan that was made beforehand.
+proof fn Market.still_fits(self, before: Market, plan: Plan, event: Event, now: Moment) {
   require before.is_sound() and before.is_planned(plan, event, now)
   require @differs_only_in_offers(before) and @has_met_deadlines(before, now)
   claim @fits(plan) and has_aged(before.book, @book)
@@ -139,166 +254,4 @@ pub proof fn Market.still_fits(self, before: Market, plan: Plan, event: Event, n
   }
 
   cases plan
-}
-
-pub proof fn Market.shows_what_was_done(self, halfway: Market, plan: Plan, now: Moment) {
-  require @has_carried_out(halfway, plan, now)
-  claim @shows(plan)
-}
-
-// An acceptance keeps every offer's terms and every other deal, so the earlier notices stay true.
-pub proof fn Turn.answers_in_turn(self, told: [Notice], notices: [Notice]) {
-  require @is_taken()
-  require @acted.has_announced(@before, [], told, @acted.book)
-  require @after.has_announced(@acted, told, notices, @after.book)
-  claim @after.has_announced(@before, [], notices, @after.book)
-
-  prove every notice in notices {
-    if is_fit_to_send(notice, @acted.book) { is_fit_to_send(notice, @after.book) }
-  } by {
-    unfold @after.has_carried_out(@acted, @answer, @now)
-    unfold @acted.is_answer(@answer, @plan, @now)
-  }
-
-  prove rules.changes_are_told(@before.book, @after.book, notices)
-}
-
-pub proof fn Turn.keeps_deals(self) {
-  require @is_taken()
-  claim rules.deals_are_agreed(@before.book, @after.book, @after.instant_prices, @event, @now)
-  claim rules.inspections_are_kept(@before.book, @after.book, @event)
-  claim rules.deals_stand(@before.book, @after.book, @event, @now)
-  claim rules.inspections_get_their_window(@before.book, @after.book, @now)
-
-  unfold @halfway.has_met_deadlines(@before, @now)
-  unfold @acted.has_carried_out(@halfway, @plan, @now)
-  unfold @acted.is_answer(@answer, @plan, @now)
-  unfold @after.has_carried_out(@acted, @answer, @now)
-  unfold @before.is_planned(@plan, @event, @now)
-  cases @plan
-}
-
-pub proof fn Turn.keeps_holds(self) {
-  require @is_taken()
-  claim rules.only_holds_are_revived(@before.book, @after.book, @now, @before.renewal_window)
-  claim rules.revisions_rise(@before.book, @after.book)
-
-  unfold @halfway.has_met_deadlines(@before, @now)
-  unfold @acted.has_carried_out(@halfway, @plan, @now)
-  unfold @acted.is_answer(@answer, @plan, @now)
-  unfold @after.has_carried_out(@acted, @answer, @now)
-  unfold @before.is_planned(@plan, @event, @now)
-  cases @plan
-}
-
-pub proof fn Turn.keeps_proposals(self) {
-  require @is_taken()
-  claim rules.proposals_are_meant(@before.book, @after.book, @event, @now)
-
-  unfold @halfway.has_met_deadlines(@before, @now)
-  unfold @acted.has_carried_out(@halfway, @plan, @now)
-  unfold @acted.is_answer(@answer, @plan, @now)
-  unfold @after.has_carried_out(@acted, @answer, @now)
-  unfold @before.is_planned(@plan, @event, @now)
-  cases @plan
-}
-
-pub proof fn Turn.keeps_amendments(self) {
-  require @is_taken()
-  claim rules.amendments_are_meant(@before.book, @after.book, @event, @now)
-  claim if rules.only_amends(@event) { rules.deals_survive(@before.book, @after.book, @now) }
-
-  unfold @halfway.has_met_deadlines(@before, @now)
-  unfold @acted.has_carried_out(@halfway, @plan, @now)
-  unfold @acted.is_answer(@answer, @plan, @now)
-  unfold @after.has_carried_out(@acted, @answer, @now)
-  unfold @before.is_planned(@plan, @event, @now)
-  cases @plan
-}
-
-pub proof fn Turn.keeps_instant_prices(self) {
-  require @is_taken()
-  claim rules.instant_prices_follow(
-    @before.instant_prices, @after.instant_prices, @before.book, @event,
-  )
-
-  unfold @after.has_carried_out(@acted, @answer, @now)
-  unfold @before.is_planned(@plan, @event, @now)
-}
-
-pub proof fn Turn.serves_the_best_offer(self) {
-  require @is_taken() and @before.is_settled() and rules.held_exactly_when_blocked(@after.book)
-  claim @after.is_settled()
-  claim rules.best_offer_wins(@before.book, @after.book, @after.instant_prices, @now)
-
-  unfold @halfway.has_met_deadlines(@before, @now)
-  unfold @acted.has_carried_out(@halfway, @plan, @now)
-  unfold @acted.is_answer(@answer, @plan, @now)
-  unfold @after.has_carried_out(@acted, @answer, @now)
-  unfold @before.is_planned(@plan, @event, @now)
-  cases @plan
-}
-
-pub proof fn Turn.closes_what_it_should(self) {
-  require @is_taken()
-  claim rules.closed_exactly_when_due(@before.book, @after.book, @event, @now)
-  claim rules.listings_follow(@before.sellers, @after.sellers, @before.book, @event)
-
-  unfold @halfway.has_met_deadlines(@before, @now)
-  unfold @acted.has_carried_out(@halfway, @plan, @now)
-  unfold @acted.is_answer(@answer, @plan, @now)
-  unfold @after.has_carried_out(@acted, @answer, @now)
-  unfold @before.is_planned(@plan, @event, @now)
-  cases @plan
-}
-
-pub proof fn Turn.takes_effect(self) {
-  require @is_taken()
-  claim rules.takes_effect(@event, @before.book, @after.book, @plan.new_offer())
-  claim every id: OfferId {
-    (@before.book.get(id) is none and @after.book.get(id) is not none) == (@plan.new_offer() == id)
-  }
-
-  unfold @after.has_carried_out(@acted, @answer, @now)
-  unfold @before.is_planned(@plan, @event, @now)
-}
-
-pub proof fn Turn.lets_backups_step_in(self) {
-  require @is_taken() and rules.held_exactly_when_blocked(@after.book)
-  claim every id: OfferId {
-    if @before.book.get(id) is some(deal) and rules.breaks(@event, deal, @now) {
-      rules.backups_step_in(deal, @before.book, @after.book, @now + @before.renewal_window)
-    }
-  }
-
-  unfold @halfway.has_met_deadlines(@before, @now)
-  unfold @acted.has_carried_out(@halfway, @plan, @now)
-  unfold @acted.is_answer(@answer, @plan, @now)
-  unfold @after.has_carried_out(@acted, @answer, @now)
-  unfold @before.is_planned(@plan, @event, @now)
-  cases @plan
-}
-
-pub proof fn Turn.disturbs_nobody(
-  self,
-  told: [Notice],
-  acted_notices: [Notice],
-  notices: [Notice],
-) {
-  require @is_taken()
-  require @halfway.has_only_expired_amendments(@before, @now, [], told)
-  require @acted.is_discreet(@halfway, @plan, told, acted_notices)
-  require @after.is_discreet(@acted, @answer, acted_notices, notices)
-  require @after.has_announced(@before, [], notices, @after.book)
-  claim if rules.only_amends(@event) and not rules.has_overdue(@before.book, @now) {
-    rules.nobody_else_hears(@before.book, @after.book, notices)
-  }
-
-  unfold @halfway.has_met_deadlines(@before, @now)
-  unfold @acted.has_carried_out(@halfway, @plan, @now)
-  unfold @acted.is_answer(@answer, @plan, @now)
-  unfold @after.has_carried_out(@acted, @answer, @now)
-  unfold @after.has_announced(@before, [], notices, @after.book)
-  unfold @before.is_planned(@plan, @event, @now)
-  cases @plan
 }
