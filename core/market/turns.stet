@@ -129,15 +129,11 @@ proof fn Turn.announces_everything(self) {
   claim @after.market.has_announced(@before, [], @after.notices, @after.market.book)
 
   (waited, acted, after) = (@waited.market, @acted.market, @after.market)
-  waited.still_fits(@before, @plan, @event, @now)
   acted.announces_in_turn(@before, waited, [], @waited.notices, @acted.notices, acted.book)
 
   // An acceptance keeps every offer's terms and every other deal, so the earlier notices stay true.
   prove every notice in @after.notices {
     if is_fit_to_send(notice, acted.book) { is_fit_to_send(notice, after.book) }
-  } by {
-    unfold after.has_carried_out(acted, @answer, @now)
-    unfold acted.is_answer(@answer, @plan, @now)
   }
 
   prove rules.changes_are_told(@before.book, after.book, @after.notices)
