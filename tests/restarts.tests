@@ -1,4 +1,4 @@
-// What README.md promises a backend that restarts.
+// What STORAGE.md promises a backend that restarts.
 
 import ../broker { Broker, Outcome, read_record, write_record }
 import ../core/events { Event }
