@@ -48,18 +48,18 @@ type contents struct {
 	mark     Mark
 }
 
-func (c contents) hasMark() bool { return c.mark != Mark{} }
+func (c *contents) hasMark() bool { return c.mark != Mark{} }
 
-func (c contents) isEmpty() bool { return !c.hasMark() && c.snapshot == nil && len(c.records) == 0 }
+func (c *contents) isEmpty() bool { return !c.hasMark() && c.snapshot == nil && len(c.records) == 0 }
 
 // isFromBeforeMarks is false if the snapshot has a mark, since the store must then have lost its own.
-func (c contents) isFromBeforeMarks() bool {
+func (c *contents) isFromBeforeMarks() bool {
 	_, _, isMarked := cutMark(c.snapshot)
 	return !c.hasMark() && !c.isEmpty() && !isMarked
 }
 
 // currentMark returns the mark that a site has once it has seen all of these contents.
-func (c contents) currentMark() Mark {
+func (c *contents) currentMark() Mark {
 	if c.hasMark() {
 		return c.mark
 	}

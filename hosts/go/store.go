@@ -43,7 +43,7 @@ func (m *MemoryStore) Check(seen Mark) error {
 }
 
 func (m *MemoryStore) check(seen Mark) error {
-	if (contents{m.snapshot, m.records, m.mark}).currentMark() != seen {
+	if (&contents{m.snapshot, m.records, m.mark}).currentMark() != seen {
 		return ErrBehind
 	}
 	return nil
