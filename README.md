@@ -11,7 +11,7 @@ The backend tells the broker of each *event*, such as an offer or an inspection 
 4. A deal is *firm* once the car has passed its inspection, or at once if there's none. The backend then reports the completed sale, which closes the offers on hold.
 5. A deal fails if the car fails its inspection, if no result comes in time, or if a side backs out. The offers that it held are then *revived*. A revived offer binds nobody until its buyer *renews* it, and it closes if they don't do so in time.
 
-The two sides of a deal can also agree on an *amendment*, which changes its price or its inspection without breaking it. And a seller can set an *instant price*, so that a good enough offer is accepted for them at once.
+The two sides of a deal can also agree on an *amendment*, which changes its price or its inspection without breaking it. And a seller can set an *instant price*, so that a good enough offer is accepted for them at once. An offer or a deal is *live* until it closes.
 
 ## Run the example
 You need `stet`, and Go 1.24 or later. From the top of this project, run these commands. The first proves and tests the library as it builds it, so it takes a few minutes.
@@ -22,7 +22,7 @@ cd hosts/go
 go run ./example
 ```
 
-The last one prints this:
+The last one prints this, where `lined_up` means that an offer has become a backup:
 
 ```text
 Sam lists his Patrol.
